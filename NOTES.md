@@ -1,0 +1,16 @@
+# Notes
+
+## Open questions
+- **Does "holding the heading" mean an autopilot?** It's taken to mean that the turning moment that the joystick asks for is met first, even when that is zero. Nothing steers back to a compass heading, so the officer has to counter the wind's turning effect.
+- **Where does forward force rank?** The spec puts only heading above sideways. Here the turn comes before both forces, and they share what's left.
+- **What if the station in control goes silent?** The spec allows no way to change hands but an offer and an acceptance, so it keeps control, and its last request stands.
+- **Should there be a quay?** The spec names none, so the water is open, and the consoles draw the berth.
+
+## Rules that must always hold
+1. Exactly one station has control, and it changes hands only when that station offers it and the station that it was offered to accepts.
+2. Only the joystick at the station in control moves the ship.
+3. No thruster pushes while it points into its forbidden sector, even as it swivels through.
+4. Asking to move sideways never costs me the heading, however short the power is.
+5. The thrusters never draw more power than there is, and a pod never swivels faster than it can.
+6. The reply tells me exactly what part of my request isn't being met.
+7. A datagram that arrives twice, or after a newer one, changes nothing.
