@@ -1,0 +1,87 @@
+// Serves the simulated ship to training consoles over UDP.
+import cli
+import error
+import json
+import net
+import serving
+import shared_state { SharedState, Visitor }
+import tasks
+import server/auth
+import server/config
+import ./control { Station }
+import ./protocol
+import ./ship { Ship }
+
+const max_datagram_size = 1200
+
+shared port Simulator = SharedState<Ship>
+
+// Nothing in a Ship grows, so it has no tables to list.
+fn visit_tables(edit _ship: Ship, edit _visitor: Visitor) {}
+
+data Datagram { sender: net.Peer, bytes: List<u8> }
+
+// Returns none for a datagram without a valid token. A sender's address can be forged, and a reply
+// is larger than its request, so answering strangers would let them flood someone else.
+fn answer(bytes: [u8], tokens: config.Tokens) -> Text? {
+  message = json.parse(bytes) catch _ { return none }
+  _ = try auth.verify_token_text(try protocol.read_token(message.root()), tokens)
+  _ = protocol.read_command(message.root()) catch e {
+    return shared_state.read(Simulator, ship => protocol.write_reply(ship, "malformed", "{e}"))
+  }
+
+  shared_state.read(Simulator, ship => protocol.write_reply(ship, "ok"))
+}
+
+fn next_datagram(socket: net.Socket) -> tasks.Next<Datagram> {
+  var bytes = List<u8>()
+  match Udp.receive(socket, edit bytes, max_datagram_size) {
+    :ok(_, sender) => :ok(Datagram { sender, bytes })
+    :refused | :timed_out => :not_yet
+    :closed | :canceled | :malformed => :done
+  }
+}
+
+// Answers datagrams until it's canceled.
+fn serve(socket: net.Socket, tokens: config.Tokens) {
+  tasks.workers<Datagram>(
+    limits: tasks.request_limits,
+    () => next_datagram(socket),
+    datagram => {
+      reply = answer(datagram.bytes, tokens) else return
+      _ = Udp.reply(socket, datagram.sender, reply)  // If it's lost, the console asks again.
+    },
+  )
+
+  if not tasks.is_canceled() { fail error.other("the socket failed") }
+}
+
+fn read_tokens() -> config.Tokens {
+  tokens = config.tokens_from_env("CONSOLES")
+  if tokens.names().first_where(name => Station.from_name(name) is none) is some(name) {
+    fail config.exit_error(2, "CONSOLES: no console is called {name}")
+  }
+
+  if not tokens.has(Station.center.name) {
+    fail config.exit_error(2, "CONSOLES: center needs a token, since it starts with control")
+  }
+
+  tokens
+}
+
+// Simulates a ship for docking practice. CONSOLES holds NAME:TOKEN pairs, with commas between them.
+data Options is cli.Cli {
+  listen: net.Address,  // where consoles send their datagrams
+}
+
+fn main() {
+  Options { listen: address } = cli.read<Options>("ship")
+  tokens = read_tokens()
+  _serving = serving.begin()
+  socket = net.listen_udp(address.host, address.port)
+  port = net.LocalPort.of_socket(socket) else panic("an open UDP socket has a port")
+  Console.line("listening on {address.line_with_port(port)}")
+  with Simulator = shared_state.new(Ship(), visit_tables) {
+    tasks.cancel_when(() => serve(socket, tokens), () => { _ = Signal.wait_for_term() })
+  }
+}
