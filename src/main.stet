@@ -10,6 +10,7 @@ import server/auth
 import server/config
 import ./control { Station }
 import ./protocol
+import ./reply
 import ./ship { Ship }
 
 const max_datagram_size = 1200
@@ -25,12 +26,18 @@ data Datagram { sender: net.Peer, bytes: List<u8> }
 // is larger than its request, so answering strangers would let them flood someone else.
 fn answer(bytes: [u8], tokens: config.Tokens) -> Text? {
   message = json.parse(bytes) catch _ { return none }
-  _ = try auth.verify_token_text(try protocol.read_token(message.root()), tokens)
-  _ = protocol.read_command(message.root()) catch e {
-    return shared_state.read(Simulator, ship => protocol.write_reply(ship, "malformed", "{e}"))
-  }
+  signed_in = try auth.verify_token_text(try protocol.read_token(message.root()), tokens)
+  sender = Station.from_name(signed_in.id) else panic("the names were checked at startup")
+  asked = protocol.read_command(message.root()) catch e { return report(:malformed("{e}")) }
+  command = asked else return report(:ok)
+  shared_state.change(Simulator, (state, _) => {
+    state.obey(sender, command) catch refusal { return reply.write(state, :refused(refusal)) }
+    reply.write(state, :ok)
+  })
+}
 
-  shared_state.read(Simulator, ship => protocol.write_reply(ship, "ok"))
+fn report(outcome: reply.Outcome) -> Text {
+  shared_state.read(Simulator, state => reply.write(state, outcome))
 }
 
 fn next_datagram(socket: net.Socket) -> tasks.Next<Datagram> {
@@ -48,12 +55,21 @@ fn serve(socket: net.Socket, tokens: config.Tokens) {
     limits: tasks.request_limits,
     () => next_datagram(socket),
     datagram => {
-      reply = answer(datagram.bytes, tokens) else return
-      _ = Udp.reply(socket, datagram.sender, reply)  // If it's lost, the console asks again.
+      text = answer(datagram.bytes, tokens) else return
+      _ = Udp.reply(socket, datagram.sender, text)  // If it's lost, the console asks again.
     },
   )
 
   if not tasks.is_canceled() { fail error.other("the socket failed") }
+}
+
+// Keeps the ship in step with real time until it's canceled. Steps that are late are caught up.
+fn keep_time() {
+  var due = Clock.monotonic() + ship.step
+  while tasks.sleep(max(due - Clock.monotonic(), 0s)) is :woke {
+    shared_state.change(Simulator, (state, _) => state.advance())
+    due += ship.step
+  }
 }
 
 fn read_tokens() -> config.Tokens {
@@ -82,6 +98,9 @@ fn main() {
   port = net.LocalPort.of_socket(socket) else panic("an open UDP socket has a port")
   Console.line("listening on {address.line_with_port(port)}")
   with Simulator = shared_state.new(Ship(), visit_tables) {
-    tasks.cancel_when(() => serve(socket, tokens), () => { _ = Signal.wait_for_term() })
+    tasks.cancel_when(
+      () => tasks.cancel_when(() => serve(socket, tokens), keep_time),
+      () => { _ = Signal.wait_for_term() },
+    )
   }
 }

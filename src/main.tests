@@ -1,5 +1,5 @@
 // These tests run the real main on a simulated network and clock.
-import server/scenarios { checkpoint, send_sigterm, udp_connect_to, write_bytes }
+import server/scenarios { checkpoint, send_sigterm, udp_connect_to, wait, write_bytes }
 
 with scenarios
 
@@ -50,6 +50,44 @@ test "a console is told what's wrong with its message" {
     reply = send("center", `"command":"sink"`)
     expect reply.at("result").text() == "malformed"
     expect reply.at("detail").text() == `"command": isn't a known command`
+  })
+}
+
+fn holder() -> Text { status().at("control").at("holder").text() }
+
+fn result_of(console: Str, fields: Str) -> Text { send(console, fields).at("result").text() }
+
+test "a wing sees an offer, accepts it, and has control" {
+  with_ship(() => {
+    expect result_of("center", `"command":"offer","to":"port_wing"`) == "ok"
+    expect status("port_wing").at("control").at("offer").at("id").int() == 1
+    expect holder() == "center"
+    expect result_of("port_wing", `"command":"accept","offer":1`) == "ok"
+    expect holder() == "port_wing"
+    expect result_of("center", `"command":"offer","to":"center"`) == "not_in_control"
+  })
+}
+
+test "an offer lapses as real time passes" {
+  with_ship(() => {
+    _ = send("center", `"command":"offer","to":"port_wing"`)
+    wait(30s)
+    expect result_of("port_wing", `"command":"accept","offer":1`) == "no_such_offer"
+  })
+}
+
+test "when a withdrawal races two acceptances, exactly one of them wins" {
+  with_ship(() => {
+    _ = send("center", `"command":"offer","to":"port_wing"`)
+    accept = `"command":"accept","offer":1`
+    racers = [("center", `"command":"withdraw"`), ("port_wing", accept), ("starboard_wing", accept)]
+    results =
+      simulate(only: [], () => tasks.map(racers, ((name, fields)) => result_of(name, fields)))
+    if holder() == "center" {
+      expect results == ["ok", "no_such_offer", "no_such_offer"]
+    } else {
+      expect holder() == "port_wing" and results == ["not_in_control", "ok", "no_such_offer"]
+    }
   })
 }
 

@@ -1,8 +1,26 @@
 // The whole simulated ship, and what the consoles may ask of it.
-import ./control { Control }
+import ./control { Control, Station }
 
-pub type Command = status
+// The simulation moves on in steps of this length.
+pub const step = 100ms
 
-pub type Ship { pub readonly control: Control }
+pub type Command = offer(to: Station) | accept(offer_id: Int) | withdraw
 
-pub fn Ship.new() -> Ship { Ship { control: Control() } }
+pub type Ship { pub readonly elapsed: Duration, pub readonly control: Control }
+
+pub fn Ship.new() -> Ship { Ship { elapsed: 0s, control: Control() } }
+
+pub fn Ship.obey(edit self, sender: Station, command: Command) fails control.Refusal {
+  match command {
+    :offer(to) => @control.make_offer(sender, to)
+    :accept(offer_id) => @control.accept(sender, offer_id)
+    :withdraw => @control.withdraw_offer(sender)
+  }
+}
+
+pub fn Ship.advance(edit self) {
+  claim @control.holder == old @control.holder
+
+  @elapsed += step
+  @control.advance(step)
+}
