@@ -1,5 +1,6 @@
 // Which bridge station has control, and how it's handed over.
 import json { Json }
+import ./refusal { Refusal }
 
 const offer_lifetime = 30s
 
@@ -8,8 +9,6 @@ pub Station is Json
 
 // An acceptance names its offer by `id`, so one that's delayed can't take up a later offer.
 pub data Offer { id: Int, to: Station, time_left: Duration }
-
-pub type Refusal = not_in_control | already_in_control | no_such_offer
 
 // There's one `holder`, and it isn't optional, so exactly one station has control.
 pub type Control {

@@ -11,14 +11,15 @@ import server/config
 import ./control { Station }
 import ./protocol
 import ./reply
-import ./ship { Ship }
+import ./session { Session }
+import ./ship
 
 const max_datagram_size = 1200
 
-shared port Simulator = SharedState<Ship>
+shared port Simulator = SharedState<Session>
 
-// Nothing in a Ship grows, so it has no tables to list.
-fn visit_tables(edit _ship: Ship, edit _visitor: Visitor) {}
+// Nothing in a Session grows, so it has no tables to list.
+fn visit_tables(edit _session: Session, edit _visitor: Visitor) {}
 
 data Datagram { sender: net.Peer, bytes: List<u8> }
 
@@ -28,16 +29,23 @@ fn answer(bytes: [u8], tokens: config.Tokens) -> Text? {
   message = json.parse(bytes) catch _ { return none }
   signed_in = try auth.verify_token_text(try protocol.read_token(message.root()), tokens)
   sender = Station.from_name(signed_in.id) else panic("the names were checked at startup")
-  asked = protocol.read_command(message.root()) catch e { return report(:malformed("{e}")) }
-  command = asked else return report(:ok)
+  request = protocol.read_request(message.root()) catch e {
+    return report(sender, :malformed("{e}"))
+  }
+
+  :command(seq, command) = request else return report(sender, :ok)
   shared_state.change(Simulator, (state, _) => {
-    state.obey(sender, command) catch refusal { return reply.write(state, :refused(refusal)) }
-    reply.write(state, :ok)
+    // The refusal is caught inside the change, so that the command's number is still recorded.
+    state.receive(sender, seq, command) catch refusal {
+      return reply.write(state, sender, :refused(refusal))
+    }
+
+    reply.write(state, sender, :ok)
   })
 }
 
-fn report(outcome: reply.Outcome) -> Text {
-  shared_state.read(Simulator, state => reply.write(state, outcome))
+fn report(recipient: Station, outcome: reply.Outcome) -> Text {
+  shared_state.read(Simulator, state => reply.write(state, recipient, outcome))
 }
 
 fn next_datagram(socket: net.Socket) -> tasks.Next<Datagram> {
@@ -97,7 +105,7 @@ fn main() {
   socket = net.listen_udp(address.host, address.port)
   port = net.LocalPort.of_socket(socket) else panic("an open UDP socket has a port")
   Console.line("listening on {address.line_with_port(port)}")
-  with Simulator = shared_state.new(Ship(), visit_tables) {
+  with Simulator = shared_state.new(Session(), visit_tables) {
     tasks.cancel_when(
       () => tasks.cancel_when(() => serve(socket, tokens), keep_time),
       () => { _ = Signal.wait_for_term() },

@@ -59,28 +59,32 @@ fn result_of(console: Str, fields: Str) -> Text { send(console, fields).at("resu
 
 test "a wing sees an offer, accepts it, and has control" {
   with_ship(() => {
-    expect result_of("center", `"command":"offer","to":"port_wing"`) == "ok"
+    expect result_of("center", `"seq":1,"command":"offer","to":"port_wing"`) == "ok"
     expect status("port_wing").at("control").at("offer").at("id").int() == 1
     expect holder() == "center"
-    expect result_of("port_wing", `"command":"accept","offer":1`) == "ok"
+    expect result_of("port_wing", `"seq":1,"command":"accept","offer":1`) == "ok"
     expect holder() == "port_wing"
-    expect result_of("center", `"command":"offer","to":"center"`) == "not_in_control"
+    expect result_of("center", `"seq":2,"command":"offer","to":"center"`) == "not_in_control"
   })
 }
 
 test "an offer lapses as real time passes" {
   with_ship(() => {
-    _ = send("center", `"command":"offer","to":"port_wing"`)
+    _ = send("center", `"seq":1,"command":"offer","to":"port_wing"`)
     wait(30s)
-    expect result_of("port_wing", `"command":"accept","offer":1`) == "no_such_offer"
+    expect result_of("port_wing", `"seq":1,"command":"accept","offer":1`) == "no_such_offer"
   })
 }
 
 test "when a withdrawal races two acceptances, exactly one of them wins" {
   with_ship(() => {
-    _ = send("center", `"command":"offer","to":"port_wing"`)
-    accept = `"command":"accept","offer":1`
-    racers = [("center", `"command":"withdraw"`), ("port_wing", accept), ("starboard_wing", accept)]
+    _ = send("center", `"seq":1,"command":"offer","to":"port_wing"`)
+    accept = `"seq":1,"command":"accept","offer":1`
+    racers = [
+      ("center", `"seq":2,"command":"withdraw"`),
+      ("port_wing", accept),
+      ("starboard_wing", accept),
+    ]
     results =
       simulate(only: [], () => tasks.map(racers, ((name, fields)) => result_of(name, fields)))
     if holder() == "center" {
@@ -88,6 +92,16 @@ test "when a withdrawal races two acceptances, exactly one of them wins" {
     } else {
       expect holder() == "port_wing" and results == ["not_in_control", "ok", "no_such_offer"]
     }
+  })
+}
+
+test "a copy of a refused acceptance can't take control once there's an offer" {
+  with_ship(() => {
+    accept = `"seq":5,"command":"accept","offer":1`
+    expect result_of("port_wing", accept) == "no_such_offer"
+    _ = send("center", `"seq":1,"command":"offer","to":"port_wing"`)
+    expect result_of("port_wing", accept) == "out_of_order"
+    expect holder() == "center" and status("port_wing").at("last_seq").int() == 5
   })
 }
 

@@ -3,13 +3,19 @@ import json
 import ./control { Station }
 import ./ship { Command }
 
+pub type Request = status | command(seq: Int, command: Command)
+
 // Returns none if the datagram isn't a JSON object with a token.
 pub fn read_token(message: json.Node) -> Text? { message.at("token").as_text() }
 
-// Returns none for a request that only asks for the ship's status.
-pub fn read_command(message: json.Node) -> Command? fails json.Error {
+pub fn read_request(message: json.Node) -> Request fails json.Error {
+  if message.at("command").text() == "status" { return :status }
+  command = read_command(message)
+  :command(message.at("seq").int(), command)
+}
+
+fn read_command(message: json.Node) -> Command fails json.Error {
   match message.at("command").text() {
-    "status" => none
     "offer" => :offer(message.at("to").decode<Station>())
     "accept" => :accept(message.at("offer").int())
     "withdraw" => :withdraw

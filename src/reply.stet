@@ -1,12 +1,20 @@
 // Writes the reply to a datagram. Every reply has the ship's whole state, so a console that misses
 // one loses nothing.
 import json { Json }
-import ./control { Control, Refusal, Station }
-import ./ship { Ship }
+import ./control { Control, Station }
+import ./refusal { Refusal }
+import ./session { Session }
 
 pub type Outcome = ok | refused(Refusal) | malformed(detail: Text)
 
-data Reply is Json { result: Text, detail: Text?, time_ms: Int, control: ControlReport }
+data Reply is Json {
+  result: Text,
+  detail: Text?,
+  last_seq: Int,
+  time_ms: Int,
+  control: ControlReport,
+}
+
 data ControlReport { holder: Station, offer: OfferReport? }
 data OfferReport { id: Int, to: Station, expires_in_ms: Int }
 
@@ -19,7 +27,8 @@ fn report_control(control: Control) -> ControlReport {
   }
 }
 
-pub fn write(ship: Ship, outcome: Outcome) -> Text {
+pub fn write(session: Session, recipient: Station, outcome: Outcome) -> Text {
+  ship = session.ship
   reply = Reply {
     result: match outcome {
       :ok => "ok"
@@ -27,6 +36,7 @@ pub fn write(ship: Ship, outcome: Outcome) -> Text {
       :malformed(_) => "malformed"
     },
     detail: if outcome is :malformed(detail) { detail } else { none },
+    last_seq: session.last_seq(recipient),
     time_ms: ship.elapsed.ms(),
     control: report_control(ship.control),
   }

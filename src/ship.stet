@@ -1,5 +1,6 @@
 // The whole simulated ship, and what the consoles may ask of it.
 import ./control { Control, Station }
+import ./refusal { Refusal }
 
 // The simulation moves on in steps of this length.
 pub const step = 100ms
@@ -10,7 +11,7 @@ pub type Ship { pub readonly elapsed: Duration, pub readonly control: Control }
 
 pub fn Ship.new() -> Ship { Ship { elapsed: 0s, control: Control() } }
 
-pub fn Ship.obey(edit self, sender: Station, command: Command) fails control.Refusal {
+pub fn Ship.obey(edit self, sender: Station, command: Command) fails Refusal {
   match command {
     :offer(to) => @control.make_offer(sender, to)
     :accept(offer_id) => @control.accept(sender, offer_id)

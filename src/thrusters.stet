@@ -1,0 +1,91 @@
+// The ship's thrusters: where they are, what they can do, and what a setting of them adds up to.
+//
+// Positions are in meters from the middle of the ship, forces in newtons, and power in watts.
+// Ahead, to starboard and clockwise are positive.
+import ./angle { Angle, degree }
+
+// A push on the hull, with its turning moment in newton meters.
+pub data Effort { forward: Int = 0, sideways: Int = 0, turn: Int = 0 }
+
+// Three fixed tunnel thrusters in the bow push to either side, and always share the load equally.
+pub const tunnel_count = 3
+pub const tunnels_ahead = 120  // the position of the middle one
+pub const max_tunnel_thrust = 300_000
+
+pub type TunnelThrust = Int where -max_tunnel_thrust <= it <= max_tunnel_thrust
+
+// Two pods at the stern swivel all the way around. A pod pushes the ship the way that it points,
+// and throws its wash the other way.
+pub const pods_ahead = -130
+pub const max_pod_thrust = 800_000
+
+pub type PodThrust = Int where 0 <= it <= max_pod_thrust
+
+// At `sector_middle`, a pod's wash goes straight into the other pod.
+pub table Side | abeam: Int | sector_middle: Angle {
+  port         | -9         | 2700
+  starboard    | 9          | 900
+}
+
+pub const sector_half_width = 20 * degree
+
+// A value for each pod.
+pub data Pods<T> { port: T, starboard: T }
+
+pub data Thrusts { each_tunnel: TunnelThrust, pods: Pods<PodThrust> }
+
+pub const stopped = Thrusts { each_tunnel: 0, pods: Pods { port: 0, starboard: 0 } }
+
+// This is enough to run every thruster flat out.
+pub const full_power = 18_000_000
+
+pub type Watts = Int where 0 <= it <= full_power
+
+// A propeller's power is its thrust to the power of 1.5, divided by one of these.
+pub const tunnel_efficiency = 75
+pub const pod_efficiency = 130
+
+// The edges of the sector are allowed.
+pub fn Side.forbids(self, direction: Angle) -> Bool {
+  claim result == match self {
+    :port => 2500 < direction < 2900
+    :starboard => 700 < direction < 1100
+  }
+
+  angle.distance(direction, @sector_middle) < sector_half_width
+}
+
+pub fn tunnel_power(thrust: TunnelThrust) -> Int {
+  (thrust * thrust * thrust.abs()).isqrt() / tunnel_efficiency
+}
+
+pub fn pod_power(thrust: PodThrust) -> Int { (thrust * thrust * thrust).isqrt() / pod_efficiency }
+
+pub fn Thrusts.power(self) -> Int {
+  tunnel_count * tunnel_power(@each_tunnel) + pod_power(@pods.port) + pod_power(@pods.starboard)
+}
+
+// The part of a thrust that acts along an axis, given the cosine between the two.
+fn component(thrust: PodThrust, cosine: F64) -> Int {
+  (F64(thrust) * cosine).round().to_int(-thrust, thrust) else panic("a cosine is from -1 to 1")
+}
+
+fn Side.effort(self, direction: Angle, thrust: PodThrust) -> Effort {
+  forward = component(thrust, angle.to_radians(direction).cos())
+  sideways = component(thrust, angle.to_radians(direction).sin())
+  Effort { forward, sideways, turn: pods_ahead * sideways - @abeam * forward }
+}
+
+// What these thrusts do to the hull, with the pods pointing in these directions.
+pub fn Thrusts.effort(self, directions: Pods<Angle>) -> Effort {
+  claim if self == stopped { result == Effort {} }
+
+  bow = tunnel_count * @each_tunnel
+  port = Side.port.effort(directions.port, @pods.port)
+  starboard = Side.starboard.effort(directions.starboard, @pods.starboard)
+  Effort {
+    forward: port.forward + starboard.forward,
+    sideways: bow + port.sideways + starboard.sideways,
+    turn: tunnels_ahead * bow + port.turn + starboard.turn,
+  }
+}

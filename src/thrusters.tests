@@ -1,0 +1,31 @@
+const ahead = Pods<Angle> { port: 0, starboard: 0 }
+const port_pod_only = Thrusts { each_tunnel: 0, pods: Pods { port: 1000, starboard: 0 } }
+
+test "pushing the bow to starboard turns the ship clockwise" {
+  thrusts = Thrusts { ..stopped, each_tunnel: 1000 }
+  expect thrusts.effort(ahead) == Effort { sideways: 3000, turn: 360_000 }
+}
+
+test "pushing the stern to starboard turns the ship counterclockwise" {
+  expect port_pod_only.effort(Pods { ..ahead, port: 900 })
+    == Effort { sideways: 1000, turn: -130_000 }
+}
+
+test "the port pod going ahead alone turns the ship a little to starboard" {
+  expect port_pod_only.effort(ahead) == Effort { forward: 1000, turn: 9000 }
+}
+
+test "full power is enough for every thruster at once" {
+  pods = Pods<PodThrust> { port: max_pod_thrust, starboard: max_pod_thrust }
+  power = Thrusts { each_tunnel: -max_tunnel_thrust, pods }.power()
+  expect power / 1000 == 17_581 and power <= full_power
+}
+
+test "a direction is forbidden just when its wash goes within 20 degrees of the other pod" {
+  (side, other) = each((Side.port, Side.starboard), (Side.starboard, Side.port))
+  for direction in 0..3600 {
+    wash_to_starboard = -angle.to_radians(direction).sin()
+    toward_other = wash_to_starboard * F64((other.abeam - side.abeam).sign())
+    expect side.forbids(direction) == (toward_other > F64(19.95).to_radians().cos())
+  }
+}
