@@ -67,6 +67,7 @@ pub fn Thrusts.power(self) -> Int {
 
 // The part of a thrust that acts along an axis, given the cosine between the two.
 fn component(thrust: PodThrust, cosine: F64) -> Int {
+  if thrust == 0 { return 0 }
   (F64(thrust) * cosine).round().to_int(-thrust, thrust) else panic("a cosine is from -1 to 1")
 }
 

@@ -1,0 +1,110 @@
+// Divides a request among the thrusters, with the pods pointing wherever they do at the moment.
+//
+// A numerical search proposes the thrusts, and a small check in whole numbers decides whether to
+// use them. The claims rest on the check alone.
+import ./angle { Angle }
+import ./priorities { Stern }
+import ./search { Span }
+import ./thrusters { Effort, PodThrust, Pods, Side, Thrusts, TunnelThrust, Watts }
+
+// In newton meters. It covers rounding thrusts to whole newtons, and is about 4 N at the bow.
+pub const turn_tolerance = 500
+
+// What a newton of a pod's thrust does to the hull, and how many it may give.
+data Reach { forward: F64, sideways: F64, turn: F64, thrusts: Span }
+
+fn reach(side: Side, direction: Angle) -> Reach {
+  forward = angle.to_radians(direction).cos()
+  sideways = angle.to_radians(direction).sin()
+  high = if side.forbids(direction) { 0.0 } else { F64(thrusters.max_pod_thrust) }
+  turn = F64(thrusters.pods_ahead) * sideways - F64(side.abeam) * forward
+  Reach { forward, sideways, turn, thrusts: Span { low: 0.0, high } }
+}
+
+fn stern(pods: Pods<Reach>, port: F64, starboard: F64) -> Stern {
+  Stern {
+    forward: port * pods.port.forward + starboard * pods.starboard.forward,
+    sideways: port * pods.port.sideways + starboard * pods.starboard.sideways,
+    turn: port * pods.port.turn + starboard * pods.starboard.turn,
+    power: priorities.pod_power(port) + priorities.pod_power(starboard),
+  }
+}
+
+fn newtons(force: F64) -> Int { force.round().to_int() else panic("a thrust is a number") }
+
+fn propose(request: Effort, directions: Pods<Angle>, available: Watts) -> Thrusts {
+  pods = Pods {
+    port: reach(:port, directions.port),
+    starboard: reach(:starboard, directions.starboard),
+  }
+
+  best = search.lowest(pods.port.thrusts, pods.starboard.thrusts, (port, starboard) => {
+    stern(pods, port, starboard).cost(request, available)
+  })
+
+  bow = stern(pods, best.0, best.1).bow_force(request, available)
+  Thrusts {
+    each_tunnel: newtons(bow / F64(thrusters.tunnel_count)),
+    pods: Pods { port: newtons(best.0), starboard: newtons(best.1) },
+  }
+}
+
+pub fn is_safe(thrusts: Thrusts, directions: Pods<Angle>, available: Watts) -> Bool {
+  thrusts.power() <= available
+    and (thrusts.pods.port == 0 or not Side.port.forbids(directions.port))
+    and (thrusts.pods.starboard == 0 or not Side.starboard.forbids(directions.starboard))
+}
+
+pub fn turn_missed(thrusts: Thrusts, turn: Int, directions: Pods<Angle>) -> Int {
+  (turn - thrusts.effort(directions).turn).abs()
+}
+
+// Takes the search's proposal if it's safe and turns the ship as well as `fallback` does.
+fn improve(
+  fallback: Thrusts,
+  request: Effort,
+  directions: Pods<Angle>,
+  available: Watts,
+) -> Thrusts {
+  claim result == fallback or is_safe(result, directions, available)
+  claim turn_missed(result, request.turn, directions)
+    <= turn_missed(fallback, request.turn, directions) + turn_tolerance
+
+  proposed = propose(request, directions, available)
+  turn_lost = turn_missed(proposed, request.turn, directions)
+    - turn_missed(fallback, request.turn, directions)
+  if is_safe(proposed, directions, available) and turn_lost <= turn_tolerance {
+    proposed
+  } else {
+    fallback
+  }
+}
+
+fn without_sideways(forward: Int, turn: Int, directions: Pods<Angle>, available: Watts) -> Thrusts {
+  // A search could leave two pods that face each other pushing a little.
+  if forward == 0 and turn == 0 { return thrusters.stopped }
+  improve(thrusters.stopped, Effort { forward, turn }, directions, available)
+}
+
+pub fn allocate(request: Effort, directions: Pods<Angle>, available: Watts) -> Thrusts {
+  claim is_safe(result, directions, available)
+
+  // On any power, the turn is met as well as if no sideways force had been asked for.
+  claim {
+    plain = without_sideways(request.forward, request.turn, directions, available)
+    if request.sideways == 0 {
+      result == plain
+    } else {
+      turn_missed(result, request.turn, directions)
+        <= turn_missed(plain, request.turn, directions) + 500
+    }
+  }
+
+  // A ship that isn't asked to turn isn't turned, and none is turned the wrong way.
+  claim if request.turn >= 0 { result.effort(directions).turn >= -1000 }
+  claim if request.turn <= 0 { result.effort(directions).turn <= 1000 }
+
+  heading_first = without_sideways(request.forward, request.turn, directions, available)
+  if request.sideways == 0 { return heading_first }
+  improve(heading_first, request, directions, available)
+}

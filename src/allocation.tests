@@ -1,0 +1,94 @@
+import random
+
+const ahead = Pods<Angle> { port: 0, starboard: 0 }
+const to_starboard = Pods<Angle> { port: 1100, starboard: 700 }
+
+fn in_kilonewtons(forward: Int, sideways: Int, turn: Int) -> Effort {
+  Effort { forward: forward * 1000, sideways: sideways * 1000, turn: turn * 1000 }
+}
+
+fn given(
+  request: Effort,
+  directions: Pods<Angle>,
+  available: Watts = thrusters.full_power,
+) -> Effort {
+  allocate(request, directions, available).effort(directions)
+}
+
+test "going ahead is shared equally by the pods" {
+  thrusts = allocate(in_kilonewtons(1000, 0, 0), ahead, thrusters.full_power)
+  expect thrusts.each_tunnel == 0
+  expect (thrusts.pods.port - 500_000).abs() < 10 and (thrusts.pods.starboard - 500_000).abs() < 10
+}
+
+test "nothing runs with the joystick centered, or in a blackout" (directions: Pods<Angle>) {
+  expect allocate(Effort {}, directions, thrusters.full_power) == thrusters.stopped
+  expect allocate(in_kilonewtons(100, 100, 100), directions, 0) == thrusters.stopped
+}
+
+test "pods that face each other don't push against each other for nothing" {
+  directions =
+    each(Pods<Angle> { port: 963, starboard: 2772 }, Pods<Angle> { port: 900, starboard: 2700 })
+  expect allocate(Effort {}, directions, thrusters.full_power) == thrusters.stopped
+}
+
+test "the bow doesn't push sideways until the stern can balance it" {
+  expect allocate(in_kilonewtons(0, 600, 0), ahead, thrusters.full_power) == thrusters.stopped
+}
+
+test "as power falls, the sideways force gives way, and the turn is met for as long as it can be" {
+  request = in_kilonewtons(0, 1000, -60_000)
+  var sideways = request.sideways + 10
+  for tenths in reverse 0..100 {
+    effort = given(request, to_starboard, tenths * 100_000)
+    is_turn_met = (effort.turn - request.turn).abs() <= turn_tolerance
+    expect is_turn_met == (tenths >= 16)  // By hand, this turn takes at least 1.503 MW.
+    if is_turn_met { expect effort.sideways <= sideways }
+    if tenths >= 80 { expect (effort.sideways - request.sideways).abs() < 10 }
+    sideways = effort.sideways + 10
+  }
+}
+
+// Generated numbers lean small, so these tests draw their own from a seed.
+fn any_directions(edit rng: random.Rng) -> Pods<Angle> {
+  Pods { port: rng.below(3600), starboard: rng.below(3600) }
+}
+
+fn any_thrusts(edit rng: random.Rng, directions: Pods<Angle>) -> Thrusts {
+  Thrusts {
+    each_tunnel: rng.below(600_001) - 300_000,
+    pods: Pods {
+      port: if Side.port.forbids(directions.port) { 0 } else { rng.below(800_001) },
+      starboard: if Side.starboard.forbids(directions.starboard) { 0 } else { rng.below(800_001) },
+    },
+  }
+}
+
+test "a request that some setting meets is met, on about that setting's power" (seed: u64) {
+  var rng = random.new(seed)
+  directions = any_directions(edit rng)
+  setting = any_thrusts(edit rng, directions)
+  request = setting.effort(directions)
+  effort = given(request, directions, setting.power() + 100)
+  expect (effort.turn - request.turn).abs() <= turn_tolerance
+  expect (effort.forward - request.forward).abs() + (effort.sideways - request.sideways).abs()
+    < 1000
+}
+
+test "no setting on a grid comes closer to the turn" (seed: u64) {
+  var rng = random.new(seed)
+  directions = any_directions(edit rng)
+  available = rng.below(thrusters.full_power)
+  request =
+    in_kilonewtons(rng.below(4000) - 2000, rng.below(4000) - 2000, rng.below(600_000) - 300_000)
+  missed = turn_missed(allocate(request, directions, available), request.turn, directions)
+  for each_tunnel in -300_000..=300_000 by 50_000 {
+    for port in 0..=800_000 by 100_000 {
+      for starboard in 0..=800_000 by 100_000 {
+        other = Thrusts { each_tunnel, pods: Pods { port, starboard } }
+        if not is_safe(other, directions, available) { continue }
+        expect missed <= turn_missed(other, request.turn, directions) + turn_tolerance
+      }
+    }
+  }
+}

@@ -1,0 +1,57 @@
+// What to give up when a request can't be met. A search tries out pushes at the stern, and this
+// module completes each with the bow thrusters and says how good the whole is.
+import ./thrusters { Effort, Watts, max_tunnel_thrust, tunnel_count, tunnels_ahead }
+
+// Kept back so that rounding thrusts to whole newtons can't overdraw the power.
+const rounding_reserve_watts = 50.0
+
+// Beside a quay, a push that nobody asked for is worse than one that's missing.
+const unasked_penalty = 2.0
+
+// Small enough to matter only between settings that meet the request equally well.
+const newtons_per_watt = 0.0001
+
+// What both pods do together.
+pub data Stern { forward: F64, sideways: F64, turn: F64, power: F64 }
+
+// Costs are compared field by field, so this order is the priority: nothing makes up for going over
+// a limit, and no gain in force makes up for any loss of turn. Each field is convex in the stern's
+// thrusts, which the search relies on.
+pub data Cost { overload: F64, turn_missed: F64, force_missed: F64 }
+pub Cost is Ordered
+
+// This is `thrusters.pod_power` without its rounding, whose steps would mislead a search.
+pub fn pod_power(thrust: F64) -> F64 { thrust * thrust.sqrt() / F64(thrusters.pod_efficiency) }
+
+fn Stern.spare_power(self, available: Watts) -> F64 {
+  F64(available) - rounding_reserve_watts - @power
+}
+
+fn Stern.bow_force_needed(self, request: Effort) -> F64 {
+  (F64(request.turn) - @turn) / F64(tunnels_ahead)
+}
+
+// The total force at the bow that comes closest to the requested turn, on the power that's left.
+pub fn Stern.bow_force(self, request: Effort, available: Watts) -> F64 {
+  watts_each = max(@spare_power(available), 0.0) / F64(tunnel_count)
+  affordable = (watts_each * F64(thrusters.tunnel_efficiency)).cbrt().powi(2)
+  limit = F64(tunnel_count) * min(affordable, F64(max_tunnel_thrust))
+  @bow_force_needed(request).clamp(-limit, limit)
+}
+
+fn force_missed(asked: F64, given: F64) -> F64 {
+  unasked = given - given.clamp(min(asked, 0.0), max(asked, 0.0))
+  (asked - given).abs() + unasked_penalty * unasked.abs()
+}
+
+pub fn Stern.cost(self, request: Effort, available: Watts) -> Cost {
+  bow = @bow_force(request, available)
+  Cost {
+    overload: max(-@spare_power(available), 0.0),
+    // As a force at the bow, so that it's exactly zero whenever the turn is met.
+    turn_missed: (@bow_force_needed(request) - bow).abs(),
+    force_missed: force_missed(F64(request.forward), @forward)
+      + force_missed(F64(request.sideways), @sideways + bow)
+      + newtons_per_watt * @power,
+  }
+}
