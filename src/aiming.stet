@@ -1,0 +1,112 @@
+// Decides where the pods should swivel to for a request.
+//
+// It finds the best single force for the stern, and points both pods along it. If that's in one
+// pod's forbidden sector, that pod stops at the sector's edge, and the other leans as far the other
+// way, so that together they still push along it.
+import ./allocation
+import ./angle { Angle, degree }
+import ./priorities { Cost, Stern }
+import ./search { Span }
+import ./thrusters { Effort, Pods, Side, Watts, max_pod_thrust, sector_half_width }
+
+// Crossing its sector costs a pod seven seconds of thrust. So when the wanted direction is this
+// close to the sector's middle, the pod takes whichever edge it's nearer to.
+const crossing_margin = 5 * degree
+
+// In newtons. The direction of a smaller force is mostly the search's rounding.
+const least_force_to_aim = 100.0
+
+fn cost_of_stern_force(forward: F64, sideways: F64, request: Effort, available: Watts) -> Cost {
+  // Near abeam the pods are spread, at worst to the sector's edges, and so have to push harder.
+  spread = angle.to_radians(sector_half_width).cos()
+  each_pod = max((forward * forward + sideways * sideways).sqrt(), sideways.abs() / spread) / 2.0
+  turn = F64(thrusters.pods_ahead) * sideways
+  stern = Stern { forward, sideways, turn, power: 2.0 * priorities.pod_power(each_pod) }
+  cost = stern.cost(request, available)
+  Cost { ..cost, overload: cost.overload + max(each_pod - F64(max_pod_thrust), 0.0) }
+}
+
+// Returns none if the stern has nothing to do.
+fn stern_direction(request: Effort, available: Watts) -> Angle? {
+  forces = Span { low: F64(-2 * max_pod_thrust), high: F64(2 * max_pod_thrust) }
+  best = search.lowest(forces, forces, (sideways, forward) => {
+    cost_of_stern_force(forward, sideways, request, available)
+  })
+
+  (sideways, forward) = best
+  if forward.hypot(sideways) < least_force_to_aim {
+    none
+  } else {
+    angle.of_force(forward, sideways)
+  }
+}
+
+// The allowed direction that stands in for `wanted`, for a pod that points at `present`.
+fn nearest_allowed(side: Side, wanted: Angle, present: Angle) -> Angle {
+  claim not side.forbids(result)
+
+  if not side.forbids(wanted) { return wanted }
+  middle = side.sector_middle
+  guide = if angle.distance(wanted, middle) <= crossing_margin { present } else { wanted }
+  if angle.offset(middle, guide) < 0 {
+    middle - sector_half_width
+  } else {
+    middle + sector_half_width
+  }
+}
+
+pub spec fn are_allowed(directions: Pods<Angle>) -> Bool {
+  not Side.port.forbids(directions.port) and not Side.starboard.forbids(directions.starboard)
+}
+
+fn both_allowed(wanted: Pods<Angle>, present: Pods<Angle>) -> Pods<Angle> {
+  Pods {
+    port: nearest_allowed(:port, wanted.port, present.port),
+    starboard: nearest_allowed(:starboard, wanted.starboard, present.starboard),
+  }
+}
+
+fn propose(request: Effort, present: Pods<Angle>, available: Watts) -> Pods<Angle> {
+  claim are_allowed(result)
+
+  wanted = stern_direction(request, available) else return both_allowed(present, present)
+  held = both_allowed(Pods { port: wanted, starboard: wanted }, present)
+
+  // The sectors don't overlap, so at most one pod is held off, and the other makes up for it.
+  leaning = Pods<Angle> {
+    port: angle.wrap(held.port + wanted - held.starboard),
+    starboard: angle.wrap(held.starboard + wanted - held.port),
+  }
+
+  both_allowed(leaning, present)
+}
+
+// How far the turn would be from the one asked for, once the pods had reached these directions.
+fn turn_missed_at(directions: Pods<Angle>, request: Effort, available: Watts) -> Int {
+  thrusts = allocation.allocate(request, directions, available)
+  allocation.turn_missed(thrusts, request.turn, directions)
+}
+
+pub fn aim(request: Effort, present: Pods<Angle>, available: Watts) -> Pods<Angle> {
+  claim are_allowed(result)
+
+  // Asking for sideways force never sends the pods to where they'd turn the ship less well.
+  claim {
+    plain_request = Effort { ..request, sideways: 0 }
+    plain = propose(plain_request, present, available)
+    if request.sideways == 0 {
+      result == plain
+    } else {
+      turn_missed_at(result, request, available)
+        <= turn_missed_at(plain, plain_request, available) + 500
+    }
+  }
+
+  heading_request = Effort { ..request, sideways: 0 }
+  heading_first = propose(heading_request, present, available)
+  if request.sideways == 0 { return heading_first }
+  proposed = propose(request, present, available)
+  turn_lost = turn_missed_at(proposed, request, available)
+    - turn_missed_at(heading_first, heading_request, available)
+  if turn_lost <= allocation.turn_tolerance { proposed } else { heading_first }
+}
