@@ -1,0 +1,62 @@
+// The thrusters as they run: the standing request, where the pods have got to, and what each gives.
+import ./aiming
+import ./allocation
+import ./angle { Angle }
+import ./thrusters { Effort, Pods, Thrusts, Watts }
+
+// In tenths of a degree for each step of 100 ms, so half a turn takes 30 seconds.
+const swivel_per_step = 6
+
+pub type Propulsion {
+  pub readonly request: Effort,
+  pub readonly available: Watts,
+  pub readonly targets: Pods<Angle>,
+  pub readonly directions: Pods<Angle>,
+  pub readonly thrusts: Thrusts,
+}
+  // No pod pushes while it points into its forbidden sector, or is left pointing there.
+  claim if 2500 < @directions.port < 2900 { @thrusts.pods.port == 0 }
+  claim if 700 < @directions.starboard < 1100 { @thrusts.pods.starboard == 0 }
+  claim aiming.are_allowed(@targets)
+  // The thrusters never draw more power than there is.
+  claim @thrusts.power() <= @available
+  // The thrusts are never out of date, so what `allocate` claims about the heading always holds.
+  claim @thrusts == allocation.allocate(@request, @directions, @available)
+  // A pod never jumps.
+  claim every method {
+    angle.distance(old @directions.port, @directions.port) <= 6
+      and angle.distance(old @directions.starboard, @directions.starboard) <= 6
+  }
+
+pub fn Propulsion.new() -> Propulsion {
+  request = Effort {}
+  available = thrusters.full_power
+  directions = Pods<Angle> { port: 0, starboard: 0 }
+  thrusts = allocation.allocate(request, directions, available)
+  Propulsion { request, available, targets: directions, directions, thrusts }
+}
+
+// The thrusts change at once, and the pods follow as time passes.
+pub fn Propulsion.set(edit self, request: Effort, available: Watts) {
+  claim @request == request and @available == available and @directions == old @directions
+  claim @targets == aiming.aim(request, @directions, available)
+
+  @request = request
+  @available = available
+  @targets = aiming.aim(request, @directions, available)
+  @thrusts = allocation.allocate(request, @directions, available)
+}
+
+pub fn Propulsion.advance(edit self) {
+  claim @request == old @request and @available == old @available and @targets == old @targets
+
+  if @directions == @targets { return }
+  @directions = Pods {
+    port: angle.move_toward(@directions.port, @targets.port, swivel_per_step),
+    starboard: angle.move_toward(@directions.starboard, @targets.starboard, swivel_per_step),
+  }
+
+  @thrusts = allocation.allocate(@request, @directions, @available)
+}
+
+pub fn Propulsion.delivered(self) -> Effort { @thrusts.effort(@directions) }

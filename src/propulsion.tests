@@ -1,0 +1,69 @@
+import random
+import ./thrusters { full_power }
+
+fn settle(edit propulsion: Propulsion) {
+  while propulsion.directions != propulsion.targets { propulsion.advance() }
+}
+
+test "going astern takes 30 seconds of swiveling, and never pushes ahead" {
+  var propulsion = Propulsion()
+  propulsion.set(Effort { forward: -600_000 }, full_power)
+  for _ in 0..300 {
+    expect propulsion.directions != propulsion.targets and propulsion.delivered().forward <= 0
+    propulsion.advance()
+  }
+
+  expect propulsion.directions == Pods { port: 1800, starboard: 1800 }
+  expect (propulsion.delivered().forward + 600_000).abs() < 10
+}
+
+test "a pod stops while it crosses its sector, and the others hold the turn" {
+  var propulsion = Propulsion()
+  request = Effort { forward: 300_000, sideways: 300_000, turn: -40_000_000 }
+  propulsion.set(request, full_power)
+  settle(edit propulsion)
+  expect propulsion.thrusts.pods.starboard > 100_000
+
+  propulsion.set(Effort { ..request, forward: -300_000 }, full_power)
+  var steps_in_sector = 0
+  while propulsion.directions != propulsion.targets {
+    propulsion.advance()
+    expect (propulsion.delivered().turn - request.turn).abs() <= 500
+    if 700 < propulsion.directions.starboard < 1100 {
+      expect propulsion.thrusts.pods.starboard == 0
+      steps_in_sector += 1
+    }
+  }
+
+  expect steps_in_sector >= 66 and propulsion.thrusts.pods.starboard > 100_000
+}
+
+test "losing power cuts the sideways force at once, and leaves the turn" {
+  var propulsion = Propulsion()
+  request = Effort { sideways: 1_200_000, turn: -30_000_000 }
+  propulsion.set(request, full_power)
+  settle(edit propulsion)
+  propulsion.set(request, 2_000_000)
+  expect propulsion.thrusts.power() <= 2_000_000
+  expect 0 < propulsion.delivered().sideways < 600_000
+  expect (propulsion.delivered().turn - request.turn).abs() <= 500
+}
+
+test "the pods come to rest though a console repeats its request at every step" (seed: u64) {
+  var rng = random.new(seed), propulsion = Propulsion()
+  request = Effort {
+    forward: rng.below(1_000_000) - 500_000,
+    sideways: rng.below(4_000_000) - 2_000_000,
+    turn: rng.below(600_000_000) - 300_000_000,
+  }
+
+  available = rng.below(full_power)
+  for _ in 0..400 {
+    propulsion.set(request, available)
+    if propulsion.directions == propulsion.targets { break }
+    propulsion.advance()
+  }
+
+  propulsion.set(request, available)
+  expect propulsion.directions == propulsion.targets
+}
