@@ -105,6 +105,68 @@ test "a copy of a refused acceptance can't take control once there's an offer" {
   })
 }
 
+fn joystick(seq: Int, forward: Int, sideways: Int, turn: Int) -> Text {
+  "\"seq\":{seq},\"command\":\"joystick\","
+    + "\"forward_kn\":{forward},\"sideways_kn\":{sideways},\"turn_knm\":{turn}"
+}
+
+fn effort(shown: json.Doc, part: Str) -> (Int, Int, Int) {
+  axes = shown.at("effort").at(part)
+  (axes.at("forward_kn").int(), axes.at("sideways_kn").int(), axes.at("turn_knm").int())
+}
+
+fn thruster(shown: json.Doc, index: Int) -> Text {
+  ["name", "state", "thrust_kn", "angle_deg"]
+    .map(field => shown.at("thrusters").item(index).at(field).json().replace(`"`, ""))
+    .join(" ")
+}
+
+test "a sideways request is unmet until the pods have swiveled" {
+  with_ship(() => {
+    first = send("center", joystick(1, 0, 600, 0))
+    expect effort(first, "unmet") == (0, 600, 0)
+    expect thruster(first, 0) == "bow_1 idle 0 90"
+      and thruster(first, 3) == "port_pod swiveling 0 0"
+
+    wait(20s)
+    later = status("port_wing")
+    expect effort(later, "delivered") == (0, 600, 0) and effort(later, "unmet") == (0, 0, 0)
+    expect thruster(later, 2) == "bow_3 pushing 105 90"
+    expect thruster(later, 3) == "port_pod pushing 151 110"
+    expect thruster(later, 4) == "starboard_pod pushing 151 70"
+  })
+}
+
+test "a console sees a pod stopped in its forbidden sector" {
+  with_ship(() => {
+    _ = send("center", joystick(1, -300, 300, -40_000))
+    wait(14.95s)  // `send` took 100 ms, so this makes 150 steps.
+    expect thruster(status(), 4) == "starboard_pod in_forbidden_sector 0 90"
+  })
+}
+
+test "only the joystick in control counts, and its request outlasts a handover" {
+  with_ship(() => {
+    _ = send("center", `"seq":1,"command":"offer","to":"port_wing"`)
+    expect result_of("center", joystick(2, 200, 0, 0)) == "ok"
+    expect result_of("port_wing", joystick(1, 900, 0, 0)) == "not_in_control"
+    _ = send("port_wing", `"seq":2,"command":"accept","offer":1`)
+    expect result_of("center", joystick(3, 900, 0, 0)) == "not_in_control"
+    expect effort(status(), "delivered") == (200, 0, 0)
+    expect effort(send("port_wing", joystick(3, 50, 0, 0)), "delivered") == (50, 0, 0)
+  })
+}
+
+test "a huge request is partly met, and one that's out of range is rejected" {
+  with_ship(() => {
+    expect effort(send("center", joystick(1, 100_000, 0, 0)), "unmet") == (98_400, 0, 0)
+    rejected = send("center", joystick(2, 0, Int.max_value(), 0))
+    expect rejected.at("detail").text()
+      == `"sideways_kn": must be a whole number from -100000 to 100000`
+    expect effort(rejected, "requested") == (100_000, 0, 0)
+  })
+}
+
 test "a shutdown is prompt and clean" {
   with_ship(() => {
     since = checkpoint()

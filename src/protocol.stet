@@ -2,6 +2,11 @@
 import json
 import ./control { Station }
 import ./ship { Command }
+import ./thrusters { Effort }
+
+// These are well past what the thrusters can give, which is a matter for the reply's `unmet`.
+const max_force_kn = 100_000
+const max_turn_knm = 10_000_000
 
 pub type Request = status | command(seq: Int, command: Command)
 
@@ -16,9 +21,18 @@ pub fn read_request(message: json.Node) -> Request fails json.Error {
 
 fn read_command(message: json.Node) -> Command fails json.Error {
   match message.at("command").text() {
+    "joystick" => :joystick(read_effort(message))
     "offer" => :offer(message.at("to").decode<Station>())
     "accept" => :accept(message.at("offer").int())
     "withdraw" => :withdraw
     else => fail message.at("command").error("isn't a known command")
+  }
+}
+
+fn read_effort(message: json.Node) -> Effort fails json.Error {
+  Effort {
+    forward: 1000 * message.at("forward_kn").int(-max_force_kn, max_force_kn),
+    sideways: 1000 * message.at("sideways_kn").int(-max_force_kn, max_force_kn),
+    turn: 1000 * message.at("turn_knm").int(-max_turn_knm, max_turn_knm),
   }
 }

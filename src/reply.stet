@@ -1,9 +1,12 @@
 // Writes the reply to a datagram. Every reply has the ship's whole state, so a console that misses
 // one loses nothing.
 import json { Json }
+import ./angle { Angle }
 import ./control { Control, Station }
+import ./propulsion { Propulsion }
 import ./refusal { Refusal }
 import ./session { Session }
+import ./thrusters { Effort, PodThrust, Side, TunnelThrust }
 
 pub type Outcome = ok | refused(Refusal) | malformed(detail: Text)
 
@@ -13,10 +16,98 @@ data Reply is Json {
   last_seq: Int,
   time_ms: Int,
   control: ControlReport,
+  effort: EffortReport,
+  power: PowerReport,
+  thrusters: List<ThrusterReport>,
 }
 
 data ControlReport { holder: Station, offer: OfferReport? }
 data OfferReport { id: Int, to: Station, expires_in_ms: Int }
+data Axes { forward_kn: Int, sideways_kn: Int, turn_knm: Int }
+data EffortReport { requested: Axes, delivered: Axes, unmet: Axes }
+data PowerReport { used_kw: Int, available_kw: Int }
+
+type ThrusterState = idle | pushing | swiveling | in_forbidden_sector
+
+data ThrusterReport {
+  name: Text,
+  state: ThrusterState,
+  thrust_kn: Int,
+  power_kw: Int,
+  angle_deg: F64,
+  target_deg: F64?,
+}
+
+// Rounds to the nearest.
+fn thousands(amount: Int) -> Int {
+  claim (result * 1000 - amount).abs() <= 500
+
+  (amount + 500).floor_div(1000)
+}
+
+fn axes(effort: Effort) -> Axes {
+  Axes {
+    forward_kn: thousands(effort.forward),
+    sideways_kn: thousands(effort.sideways),
+    turn_knm: thousands(effort.turn),
+  }
+}
+
+fn report_effort(request: Effort, given: Effort) -> EffortReport {
+  // What's shown as unmet is the true shortfall, apart from rounding.
+  claim (result.unmet.forward_kn * 1000 - (request.forward - given.forward)).abs() <= 1000
+  claim (result.unmet.sideways_kn * 1000 - (request.sideways - given.sideways)).abs() <= 1000
+  claim (result.unmet.turn_knm * 1000 - (request.turn - given.turn)).abs() <= 1000
+
+  // Subtracting after rounding makes the figures in a reply add up.
+  requested = axes(request)
+  delivered = axes(given)
+  unmet = Axes {
+    forward_kn: requested.forward_kn - delivered.forward_kn,
+    sideways_kn: requested.sideways_kn - delivered.sideways_kn,
+    turn_knm: requested.turn_knm - delivered.turn_knm,
+  }
+
+  EffortReport { requested, delivered, unmet }
+}
+
+fn report_tunnel(number: Int, thrust: TunnelThrust) -> ThrusterReport {
+  ThrusterReport {
+    name: "bow_{number}",
+    state: if thousands(thrust) == 0 { :idle } else { :pushing },
+    thrust_kn: thousands(thrust),
+    power_kw: thousands(thrusters.tunnel_power(thrust)),
+    angle_deg: 90.0,
+    target_deg: none,
+  }
+}
+
+fn report_pod(side: Side, thrust: PodThrust, direction: Angle, target: Angle) -> ThrusterReport {
+  ThrusterReport {
+    name: "{side.name}_pod",
+    state: if side.forbids(direction) {
+      :in_forbidden_sector
+    } else if direction != target {
+      :swiveling
+    } else if thousands(thrust) == 0 {
+      :idle
+    } else {
+      :pushing
+    },
+    thrust_kn: thousands(thrust),
+    power_kw: thousands(thrusters.pod_power(thrust)),
+    angle_deg: angle.to_degrees(direction),
+    target_deg: angle.to_degrees(target),
+  }
+}
+
+fn report_thrusters(propulsion: Propulsion) -> List<ThrusterReport> {
+  Propulsion { thrusts, directions, targets, .. } = propulsion
+  List.filled_by(thrusters.tunnel_count, i => report_tunnel(i + 1, thrusts.each_tunnel)) + [
+    report_pod(:port, thrusts.pods.port, directions.port, targets.port),
+    report_pod(:starboard, thrusts.pods.starboard, directions.starboard, targets.starboard),
+  ]
+}
 
 fn report_control(control: Control) -> ControlReport {
   ControlReport {
@@ -39,6 +130,12 @@ pub fn write(session: Session, recipient: Station, outcome: Outcome) -> Text {
     last_seq: session.last_seq(recipient),
     time_ms: ship.elapsed.ms(),
     control: report_control(ship.control),
+    effort: report_effort(ship.propulsion.request, ship.propulsion.delivered()),
+    power: PowerReport {
+      used_kw: thousands(ship.propulsion.thrusts.power()),
+      available_kw: thousands(ship.propulsion.available),
+    },
+    thrusters: report_thrusters(ship.propulsion),
   }
 
   json.encode(reply) + "\n"
