@@ -167,6 +167,18 @@ test "a huge request is partly met, and one that's out of range is rejected" {
   })
 }
 
+fn position(field: Str) -> F64 { status().at("position").at(field).float() }
+
+test "a sideways request walks the ship to port on a steady heading" {
+  with_ship(() => {
+    _ = send("center", joystick(1, 0, -600, 0))
+    wait(2m)
+    expect -36.0 < position("east_m") < -30.0 and position("north_m").abs() < 2.0
+    expect position("heading_deg").to_radians().cos() > 0.9999
+    expect -1.2 < status().at("motion").at("sideways_knots").float() < -0.9
+  })
+}
+
 test "a shutdown is prompt and clean" {
   with_ship(() => {
     since = checkpoint()

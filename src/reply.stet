@@ -3,6 +3,7 @@
 import json { Json }
 import ./angle { Angle }
 import ./control { Control, Station }
+import ./hull { Hull, Velocity }
 import ./propulsion { Propulsion }
 import ./refusal { Refusal }
 import ./session { Session }
@@ -16,6 +17,8 @@ data Reply is Json {
   last_seq: Int,
   time_ms: Int,
   control: ControlReport,
+  position: PositionReport,
+  motion: MotionReport,
   effort: EffortReport,
   power: PowerReport,
   thrusters: List<ThrusterReport>,
@@ -23,6 +26,8 @@ data Reply is Json {
 
 data ControlReport { holder: Station, offer: OfferReport? }
 data OfferReport { id: Int, to: Station, expires_in_ms: Int }
+data PositionReport { north_m: F64, east_m: F64, heading_deg: F64 }
+data MotionReport { forward_knots: F64, sideways_knots: F64, turn_deg_per_min: F64 }
 data Axes { forward_kn: Int, sideways_kn: Int, turn_knm: Int }
 data EffortReport { requested: Axes, delivered: Axes, unmet: Axes }
 data PowerReport { used_kw: Int, available_kw: Int }
@@ -36,6 +41,26 @@ data ThrusterReport {
   power_kw: Int,
   angle_deg: F64,
   target_deg: F64?,
+}
+
+// Adding zero turns -0 into 0.
+fn two_places(number: F64) -> F64 { (number * 100.0).round() / 100.0 + 0.0 }
+
+fn report_position(body: Hull) -> PositionReport {
+  PositionReport {
+    north_m: two_places(body.north),
+    east_m: two_places(body.east),
+    heading_deg: two_places(body.heading.to_degrees()) % 360.0,
+  }
+}
+
+fn report_motion(body: Hull) -> MotionReport {
+  over_ground = body.motion_through(Velocity {})
+  MotionReport {
+    forward_knots: two_places(over_ground.forward / hull.knot),
+    sideways_knots: two_places(over_ground.sideways / hull.knot),
+    turn_deg_per_min: two_places(body.turn_rate.to_degrees() * 60.0),
+  }
 }
 
 // Rounds to the nearest.
@@ -130,6 +155,8 @@ pub fn write(session: Session, recipient: Station, outcome: Outcome) -> Text {
     last_seq: session.last_seq(recipient),
     time_ms: ship.elapsed.ms(),
     control: report_control(ship.control),
+    position: report_position(ship.hull),
+    motion: report_motion(ship.hull),
     effort: report_effort(ship.propulsion.request, ship.propulsion.delivered()),
     power: PowerReport {
       used_kw: thousands(ship.propulsion.thrusts.power()),

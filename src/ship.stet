@@ -1,5 +1,6 @@
 // The whole simulated ship, and what the consoles may ask of it.
 import ./control { Control, Station }
+import ./hull { Hull, Velocity }
 import ./propulsion { Propulsion }
 import ./refusal { Refusal }
 import ./thrusters { Effort }
@@ -13,10 +14,11 @@ pub type Ship {
   pub readonly elapsed: Duration,
   pub readonly control: Control,
   pub readonly propulsion: Propulsion,
+  pub readonly hull: Hull,
 }
 
 pub fn Ship.new() -> Ship {
-  Ship { elapsed: 0s, control: Control(), propulsion: Propulsion() }
+  Ship { elapsed: 0s, control: Control(), propulsion: Propulsion(), hull: Hull {} }
 }
 
 pub fn Ship.obey(edit self, sender: Station, command: Command) fails Refusal {
@@ -60,5 +62,6 @@ pub fn Ship.advance(edit self) {
 
   @elapsed += step
   @control.advance(step)
+  @hull.advance(step, @propulsion.delivered(), wind: Velocity {}, current: Velocity {})
   @propulsion.advance()
 }
