@@ -8,6 +8,7 @@ import shared_state { SharedState, Visitor }
 import tasks
 import server/auth
 import server/config
+import ./console { Sender }
 import ./control { Station }
 import ./protocol
 import ./reply
@@ -28,7 +29,7 @@ data Datagram { sender: net.Peer, bytes: List<u8> }
 fn answer(bytes: [u8], tokens: config.Tokens) -> Text? {
   message = json.parse(bytes) catch _ { return none }
   signed_in = try auth.verify_token_text(try protocol.read_token(message.root()), tokens)
-  sender = Station.from_name(signed_in.id) else panic("the names were checked at startup")
+  sender = console.named(signed_in.id) else panic("the names were checked at startup")
   request = protocol.read_request(message.root()) catch e {
     return report(sender, :malformed("{e}"))
   }
@@ -44,7 +45,7 @@ fn answer(bytes: [u8], tokens: config.Tokens) -> Text? {
   })
 }
 
-fn report(recipient: Station, outcome: reply.Outcome) -> Text {
+fn report(recipient: Sender, outcome: reply.Outcome) -> Text {
   shared_state.read(Simulator, state => reply.write(state, recipient, outcome))
 }
 
@@ -82,7 +83,7 @@ fn keep_time() {
 
 fn read_tokens() -> config.Tokens {
   tokens = config.tokens_from_env("CONSOLES")
-  if tokens.names().first_where(name => Station.from_name(name) is none) is some(name) {
+  if tokens.names().first_where(name => console.named(name) is none) is some(name) {
     fail config.exit_error(2, "CONSOLES: no console is called {name}")
   }
 

@@ -3,7 +3,7 @@ import server/scenarios { checkpoint, send_sigterm, udp_connect_to, wait, write_
 
 with scenarios
 
-const consoles: List<Text> = ["center", "port_wing", "starboard_wing"]
+const consoles: List<Text> = ["center", "port_wing", "starboard_wing", "instructor"]
 
 fn token_of(console: Str) -> Text { "{console}-0123456789abcdef" }
 
@@ -176,6 +176,56 @@ test "a sideways request walks the ship to port on a steady heading" {
     expect -36.0 < position("east_m") < -30.0 and position("north_m").abs() < 2.0
     expect position("heading_deg").to_radians().cos() > 0.9999
     expect -1.2 < status().at("motion").at("sideways_knots").float() < -0.9
+  })
+}
+
+test "a wind from the west and a current toward the east both carry the ship east" {
+  condition = each(`"wind","knots":20,"from_deg":270`, `"current","knots":1.5,"toward_deg":90`)
+  with_ship(() => {
+    expect result_of("instructor", `"seq":1,"command":` + condition) == "ok"
+    wait(1m)
+    expect position("east_m") > 5.0 and position("north_m") == 0.0
+  })
+}
+
+test "when the instructor cuts the power, sideways force is unmet and the turn isn't" {
+  with_ship(() => {
+    _ = send("center", joystick(1, 0, 1000, -30_000))
+    wait(20s)
+    expect effort(status(), "unmet") == (0, 0, 0)
+
+    short = send("instructor", `"seq":1,"command":"power","available_kw":2000`)
+
+    // By hand, 2 MW gives this turn and 562 kN sideways.
+    expect effort(short, "unmet") == (0, 438, 0) and short.at("power").at("used_kw").int() == 2000
+
+    blackout = send("instructor", `"seq":2,"command":"power","available_kw":0`)
+    expect effort(blackout, "delivered") == (0, 0, 0)
+  })
+}
+
+test "the instructor can't steer, and a station can't set the conditions" {
+  with_ship(() => {
+    expect result_of("instructor", joystick(1, 100, 0, 0)) == "not_a_station"
+    expect result_of("center", `"seq":1,"command":"offer","to":"instructor"`) == "malformed"
+    expect result_of("center", `"seq":1,"command":"power","available_kw":0`) == "not_the_instructor"
+  })
+}
+
+test "conditions that are out of range are rejected" {
+  with_ship(() => {
+    conditions = [
+      `"wind","knots":101,"from_deg":0`,
+      `"wind","knots":"NaN","from_deg":0`,
+      `"wind","knots":5,"from_deg":1e999`,
+      `"current","knots":-1,"toward_deg":0`,
+      `"current","knots":1`,
+      `"power","available_kw":18001`,
+    ]
+
+    for condition in conditions {
+      expect result_of("instructor", `"seq":1,"command":` + condition) == "malformed"
+    }
   })
 }
 

@@ -2,7 +2,8 @@
 import json
 import ./control { Station }
 import ./ship { Command }
-import ./thrusters { Effort }
+import ./thrusters { Effort, full_power }
+import ./weather { Current, Wind }
 
 // These are well past what the thrusters can give, which is a matter for the reply's `unmet`.
 const max_force_kn = 100_000
@@ -25,6 +26,9 @@ fn read_command(message: json.Node) -> Command fails json.Error {
     "offer" => :offer(message.at("to").decode<Station>())
     "accept" => :accept(message.at("offer").int())
     "withdraw" => :withdraw
+    "wind" => :set(:wind(message.decode<Wind>()))
+    "current" => :set(:current(message.decode<Current>()))
+    "power" => :set(:power(1000 * message.at("available_kw").int(0, full_power / 1000)))
     else => fail message.at("command").error("isn't a known command")
   }
 }

@@ -2,12 +2,14 @@
 // one loses nothing.
 import json { Json }
 import ./angle { Angle }
+import ./console { Sender }
 import ./control { Control, Station }
 import ./hull { Hull, Velocity }
 import ./propulsion { Propulsion }
 import ./refusal { Refusal }
 import ./session { Session }
 import ./thrusters { Effort, PodThrust, Side, TunnelThrust }
+import ./weather { Current, Wind }
 
 pub type Outcome = ok | refused(Refusal) | malformed(detail: Text)
 
@@ -22,6 +24,8 @@ data Reply is Json {
   effort: EffortReport,
   power: PowerReport,
   thrusters: List<ThrusterReport>,
+  wind: Wind,
+  current: Current,
 }
 
 data ControlReport { holder: Station, offer: OfferReport? }
@@ -143,7 +147,7 @@ fn report_control(control: Control) -> ControlReport {
   }
 }
 
-pub fn write(session: Session, recipient: Station, outcome: Outcome) -> Text {
+pub fn write(session: Session, recipient: Sender, outcome: Outcome) -> Text {
   ship = session.ship
   reply = Reply {
     result: match outcome {
@@ -163,6 +167,8 @@ pub fn write(session: Session, recipient: Station, outcome: Outcome) -> Text {
       available_kw: thousands(ship.propulsion.available),
     },
     thrusters: report_thrusters(ship.propulsion),
+    wind: ship.wind,
+    current: ship.current,
   }
 
   json.encode(reply) + "\n"

@@ -1,6 +1,6 @@
 // The ship as the network sees it. Datagrams can be repeated and reordered, so each console numbers
 // its commands, and only one that's newer than all of its others reaches the ship.
-import ./control { Station }
+import ./console { Sender }
 import ./refusal { Refusal }
 import ./ship { Command, Ship }
 
@@ -8,17 +8,17 @@ import ./ship { Command, Ship }
 // could then neither steer nor hand over.
 const max_jump = 1_000_000_000
 
-pub type Session { pub readonly ship: Ship, last_seqs: Map<Station, Int> }
+pub type Session { pub readonly ship: Ship, last_seqs: Map<Sender, Int> }
   // A number that has been used stays used.
   claim every method {
-    every sender: Station { @last_seq(sender) >= (old self).last_seq(sender) }
+    every sender: Sender { @last_seq(sender) >= (old self).last_seq(sender) }
   }
 
 pub fn Session.new() -> Session { Session { ship: Ship(), last_seqs: Map() } }
 
-pub fn Session.last_seq(self, sender: Station) -> Int { @last_seqs.get(sender) else 0 }
+pub fn Session.last_seq(self, sender: Sender) -> Int { @last_seqs.get(sender) else 0 }
 
-pub fn Session.receive(edit self, sender: Station, seq: Int, command: Command) fails Refusal {
+pub fn Session.receive(edit self, sender: Sender, seq: Int, command: Command) fails Refusal {
   // A repeated or overtaken command changes nothing.
   claim if seq <= (old self).last_seq(sender) { fails and identical(self, old self) }
 
