@@ -87,6 +87,29 @@ fn turn_missed_at(directions: Pods<Angle>, request: Effort, available: Watts) ->
   allocation.turn_missed(thrusts, request.turn, directions)
 }
 
+// Where a pod may be weakest on its way: at either end, or stopped in its sector.
+fn weak_points(side: Side, from: Angle, to: Angle) -> List<Angle> {
+  middle = side.sector_middle
+  crosses = angle.distance(from, middle) + angle.distance(middle, to) == angle.distance(from, to)
+  if crosses { [from, middle, to] } else { [from, to] }
+}
+
+fn most_turn_missed_on_the_way(
+  from: Pods<Angle>,
+  to: Pods<Angle>,
+  turn: Int,
+  available: Watts,
+) -> Int {
+  var most = 0
+  for port in weak_points(:port, from.port, to.port) {
+    for starboard in weak_points(:starboard, from.starboard, to.starboard) {
+      most = max(most, turn_missed_at(Pods { port, starboard }, Effort { turn }, available))
+    }
+  }
+
+  most
+}
+
 pub fn aim(request: Effort, present: Pods<Angle>, available: Watts) -> Pods<Angle> {
   claim are_allowed(result)
 
@@ -106,7 +129,10 @@ pub fn aim(request: Effort, present: Pods<Angle>, available: Watts) -> Pods<Angl
   heading_first = propose(heading_request, present, available)
   if request.sideways == 0 { return heading_first }
   proposed = propose(request, present, available)
-  turn_lost = turn_missed_at(proposed, request, available)
+  lost_at_the_end = turn_missed_at(proposed, request, available)
     - turn_missed_at(heading_first, heading_request, available)
+  lost_on_the_way = most_turn_missed_on_the_way(present, proposed, request.turn, available)
+    - most_turn_missed_on_the_way(present, heading_first, request.turn, available)
+  turn_lost = max(lost_at_the_end, lost_on_the_way)
   if turn_lost <= allocation.turn_tolerance { proposed } else { heading_first }
 }

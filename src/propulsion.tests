@@ -67,3 +67,40 @@ test "the pods come to rest though a console repeats its request at every step" 
   propulsion.set(request, available)
   expect propulsion.directions == propulsion.targets
 }
+
+// The most turn that's lost while the pods swivel, when sideways force is added to a request.
+fn turn_lost_on_the_way(request: Effort, available: Watts) -> Int {
+  var propulsion = Propulsion()
+  propulsion.set(Effort { ..request, sideways: 0 }, available)
+  settle(edit propulsion)
+  missed_before = (propulsion.delivered().turn - request.turn).abs()
+  propulsion.set(request, available)
+  var worst = 0
+  for _ in 0..=300 {
+    worst = max(worst, (propulsion.delivered().turn - request.turn).abs())
+    propulsion.advance()
+  }
+
+  worst - missed_before
+}
+
+test "sideways force doesn't send a pod across its sector while the turn needs it" {
+  (request, available) = each(
+    (Effort { forward: -26_339, sideways: 189_862, turn: 96_831_451 }, 3_602_333),
+    (Effort { forward: -37_634, sideways: 763_348, turn: 121_353_324 }, 4_805_541),
+    (Effort { forward: -37_280, sideways: -211_785, turn: -125_489_334 }, 5_414_932),
+  )
+
+  expect turn_lost_on_the_way(request, available) <= 1000
+}
+
+test "adding sideways force costs no turn while the pods swivel" (seed: u64) {
+  var rng = random.new(seed)
+  request = Effort {
+    forward: (rng.below(1_000_000) - 500_000) / (1 + rng.below(10)),
+    sideways: rng.below(2_000_000) - 1_000_000,
+    turn: rng.below(300_000_000) - 150_000_000,
+  }
+
+  expect turn_lost_on_the_way(request, rng.below(6_000_000)) <= 1000
+}
