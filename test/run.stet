@@ -1,0 +1,65 @@
+// Checks the built server on real sockets: it hands control over, survives junk of every size,
+// answers a busy joystick without falling behind real time, and stops cleanly.
+import exec
+import json
+import net
+import settings
+import tasks
+
+const center = "center-0123456789abcdef"
+const wing = "wing-0123456789abcdef"
+
+fn ask(socket: net.Socket, token: Str, fields: Str) -> json.Doc {
+  _ = Udp.write(socket, `{"token":"` + token + `",` + fields + "}")
+  var bytes = List<u8>()
+
+  // A reply has to fit in one Ethernet frame.
+  :ok(_, _) = tasks.limit_waits(10s, () => Udp.receive(socket, edit bytes, 1400))
+    else panic("no reply to {fields}")
+  reply = json.parse(bytes)
+  if reply.at("result").text() != "ok" { panic("refused: {bytes.utf8_lossy()}") }
+  reply
+}
+
+fn joystick(seq: Int, forward: Int, sideways: Int, turn: Int) -> Text {
+  "\"seq\":{seq},\"command\":\"joystick\","
+    + "\"forward_kn\":{forward},\"sideways_kn\":{sideways},\"turn_knm\":{turn}"
+}
+
+fn main() {
+  program = Env.get("PROGRAM") else panic("PROGRAM isn't set")
+  port = settings.port("PORT") else panic("PORT isn't set")
+  command = exec.any_program(program, ["--listen", "127.0.0.1:{port}"])
+  consoles = exec.EnvVar {
+    name: "CONSOLES",
+    value: "center:center-0123456789abcdef,port_wing:wing-0123456789abcdef",
+  }
+
+  :started(server) = exec.start(command, exec.Start {
+    output: :pipe,
+    error: :inherit,
+    settings: [consoles],
+  }) else panic("the server didn't start")
+
+  if Exec.stream(server, :output)?.next() is none { panic("the server didn't start") }
+  started = Clock.monotonic()
+  :ok(socket) = Udp.connect("127.0.0.1", port) else panic("no socket")
+
+  _ = ask(socket, center, `"seq":1,"command":"offer","to":"port_wing"`)
+  _ = ask(socket, wing, `"seq":1,"command":"accept","offer":1`)
+  for size in [0, 1, 1200, 1201, 65_000] { _ = Udp.write(socket, "[".repeat(size)) }
+
+  // The first of these is the largest request there can be.
+  for i in 1..=3000 {
+    sign = if i % 2 == 0 { 1 } else { -1 }
+    _ = ask(socket, wing, joystick(i + 1, 100_000 / i, sign * 100_000 / i, 10_000_000 / i))
+  }
+
+  _ = ask(socket, wing, joystick(5000, 1600, 0, 0))
+  _ = tasks.sleep(3s)
+  real_ms = (Clock.monotonic() - started).ms()
+  last = ask(socket, center, `"command":"status"`)
+  if last.at("time_ms").int() < real_ms - 1000 { panic("the ship fell behind real time") }
+  if last.at("position").at("north_m").float() <= 0.0 { panic("the ship didn't move ahead") }
+  if exec.stop(server, :term, 10s) is not :exited(0) { panic("the server didn't stop cleanly") }
+}
