@@ -14,3 +14,15 @@
 5. The thrusters never draw more power than there is, and a pod never swivels faster than it can.
 6. The reply tells me exactly what part of my request isn't being met.
 7. A datagram that arrives twice, or after a newer one, changes nothing.
+
+## Other rules
+- A request stands until the station in control sends another, even across a handover, so that the ship doesn't lurch.
+- Thrust changes at once. Only swiveling takes time.
+- A pod takes the shorter way around, even if that's through its forbidden sector.
+- With nothing asked of them, the pods stop where they are, or at the edge of a forbidden sector if they're in it.
+- The three bow thrusters always share their load equally, and have no forbidden sector.
+- While the pods swivel, the thrusters give a force only if it's at least three times the unasked force that comes with it.
+- The turn is met even at the price of an unasked force, so a hard turn with the pods pointing ahead kicks the ship ahead and sideways until they come around.
+- When both forces can't be met, the thrusters give the most in total, which may not be in the joystick's proportions.
+- Consoles that share a station's name count as one station, with one run of `seq`.
+- The server exits with 2 if CONSOLES names an unknown console, or has no token for `center`.

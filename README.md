@@ -1,3 +1,91 @@
 # Ship Thruster Console
 
-A simulated cruise ship for docking practice, which training consoles talk to over UDP.
+A simulated cruise ship for docking practice. Training consoles send it joystick requests over UDP. It divides each among three bow thrusters and two slowly swiveling stern pods, moves the hull against wind and current in real time, and replies with the ship's position, each thruster's state and the part of the request that isn't being met.
+
+## Running it
+
+Give each console a token, and start the server:
+
+    stet build
+    token() { od -An -N16 -tx1 /dev/urandom | tr -d ' '; }
+    CENTER=$(token) WING=$(token) INSTRUCTOR=$(token)
+    CONSOLES=center:$CENTER,port_wing:$WING,instructor:$INSTRUCTOR tmp/main --listen 127.0.0.1:9000 &
+
+Once it's listening, the same bash shell can play the consoles:
+
+    exec 3<>/dev/udp/127.0.0.1/9000
+    ask() { printf '{"token":"%s",%s}' "$1" "$2" >&3; timeout 2 head -n 1 <&3; }
+    ask $INSTRUCTOR '"seq":1,"command":"wind","knots":15,"from_deg":270'
+    ask $CENTER '"seq":1,"command":"offer","to":"port_wing"'
+    ask $WING '"seq":1,"command":"accept","offer":1'
+    ask $WING '"seq":2,"command":"joystick","forward_kn":0,"sideways_kn":-600,"turn_knm":0'
+    sleep 20  # The request is unmet until the pods come around.
+    ask $WING '"command":"status"'
+    kill $!
+
+## The ship
+
+| Thruster | Position | Most thrust | Direction |
+|-|-|-|-|
+| `bow_1` to `bow_3` | 120 m ahead of the middle | 300 kN each, at 2.2 MW | Fixed at 90°, with negative thrust to port |
+| `port_pod` | 130 m astern, 9 m to port | 800 kN, at 5.5 MW | Swivels 6° a second. Forbidden between 250° and 290° |
+| `starboard_pod` | 130 m astern, 9 m to starboard | The same | The same, but forbidden between 70° and 110° |
+
+A thruster's angle is the way it pushes the ship, clockwise from the bow. In its forbidden sector, a pod's wash would hit the other pod, so it swivels through with its propeller stopped. Ahead, starboard and clockwise are positive.
+
+The ship starts at rest at the origin, heading north, in a calm, with 18 MW. Nothing is saved, so a restart begins a new exercise.
+
+## The protocol
+
+A datagram is one JSON object of up to 1,200 bytes, with a `token` and a `command`. One that's larger, isn't JSON or has no valid token gets no reply. Tokens travel in the clear, so keep the server on a network that you trust.
+
+The bridge stations are `center`, which starts with control, `port_wing` and `starboard_wing`. The `instructor` sets the conditions.
+
+| `command` | Sender | Other fields |
+|-|-|-|
+| `status` | Any console | |
+| `joystick` | The station in control | `forward_kn` and `sideways_kn`, up to ±100,000, and `turn_knm`, up to ±10,000,000. All are whole numbers |
+| `offer` | The station in control | `to`, another station. It replaces any open offer, and lapses after 30 seconds |
+| `withdraw` | The station in control | |
+| `accept` | The station that has the offer | `offer`, the offer's `id` |
+| `wind` | The instructor | `knots`, up to 100, and `from_deg` |
+| `current` | The instructor | `knots`, up to 10, and `toward_deg` |
+| `power` | The instructor | `available_kw`, a whole number up to 18,000 |
+
+Every command but `status` also has a `seq`, which has to be above that console's last, by no more than a billion. Start at 1. If a reply is lost, it's safe to send the same datagram again. A console that restarts can read `last_seq` from a `status`. The server sends nothing unasked, so consoles poll to see offers and movement.
+
+Every reply is one JSON object with the whole state:
+
+| Field | What it holds |
+|-|-|
+| `result` | `ok`, `out_of_order`, `not_in_control`, `already_in_control`, `no_such_offer`, `not_a_station`, `not_the_instructor`, or `malformed` with a `detail` beside it |
+| `last_seq` | The highest `seq` that this console has used up. A refused command uses one up, unless it's `malformed` or `out_of_order` |
+| `time_ms` | Time since the start, in steps of 100 |
+| `control` | The `holder`, and any open `offer`, with its `id`, `to` and `expires_in_ms` |
+| `position` | `north_m`, `east_m` and `heading_deg` |
+| `motion` | `forward_knots` and `sideways_knots` over the ground, and `turn_deg_per_min` |
+| `effort` | `requested`, `delivered` and `unmet`, each with the joystick's three fields. `unmet` is requested minus delivered, so it also shows a push that wasn't asked for |
+| `power` | `used_kw` and `available_kw` |
+| `thrusters` | For each, its `name`, `thrust_kn`, `power_kw`, `angle_deg`, a pod's `target_deg`, and a `state`: `idle`, `pushing`, `swiveling` (when it may also push) or `in_forbidden_sector` |
+| `wind`, `current` | As the instructor set them |
+
+## What's proved, and what isn't
+
+Proved of the rules themselves:
+- Exactly one station has control. Only it can make an offer, and control changes hands just when the station that was named accepts that offer.
+- The request is always the last one taken from the station that had control.
+- A command whose `seq` isn't above its console's last changes nothing.
+- A pod swivels at most 0.6° in a step, and is never aimed into its forbidden sector.
+- `unmet` is the request minus what's delivered, to within 1 kN or 1 kN·m.
+
+A numerical search proposes each setting of the thrusters. These rules are checked on every proposal, and one that fails gives way to a safe setting. It's proved that the setting in use always meets them:
+- No pod pushes while it points into its forbidden sector.
+- The thrusters draw no more power than there is.
+- With the pods where they are, the turn is met as well as if no sideways force had been asked for, to within 0.5 kN·m. The same goes for the directions that they're sent to.
+- The thrusters don't turn the ship the wrong way, or when no turn is asked for, by more than 1 kN·m.
+
+Only tested: that the search meets a request when it can, that sideways force costs no turn while the pods are on their way, the formulas for a setting's force and power, the hull's motion, the lapsing of offers, tokens, reading and writing datagrams, and keeping up with real time. Nothing proves that the program can't panic. The ship's figures are plausible, and aren't from a real one.
+
+## The code
+
+main.stet has the socket and the clock, and protocol.stet and reply.stet have the JSON. A command goes through session.stet to ship.stet, which holds a `Control`, a `Propulsion` and a `Hull`. aiming.stet chooses where the pods go, allocation.stet chooses the thrusts, and both rank their choices by priorities.stet.
