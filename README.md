@@ -82,7 +82,7 @@ A numerical search proposes each setting of the thrusters. These rules are check
 - No pod pushes while it points into its forbidden sector.
 - The thrusters draw no more power than there is.
 - With the pods where they are, the turn is met as well as if no sideways force had been asked for, to within 0.5 kN·m. The same goes for the directions that they're sent to.
-- The thrusters don't turn the ship the wrong way, or when no turn is asked for, by more than 1 kN·m.
+- The thrusters don't turn the ship the wrong way, or when no turn is asked for, by more than 0.5 kN·m.
 
 Only tested: that the search meets a request when it can, that sideways force costs no turn while the pods are on their way, the formulas for a setting's force and power, the hull's motion, the lapsing of offers, tokens, reading datagrams and passing their commands to these rules, filling in the replies, and keeping up with real time. Nothing proves that the program can't panic. The ship's figures are plausible, and aren't from a real one.
 

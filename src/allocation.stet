@@ -1,11 +1,12 @@
 // Divides a request among the thrusters, with the pods pointing wherever they do at the moment.
 //
-// A numerical search proposes the thrusts, and a small check in whole numbers decides whether to
-// use them. The claims rest on the check alone.
+// A formula proposes thrusts for the turn, and a numerical search adds the forces. A small check in
+// whole numbers decides whether to use each proposal, and the claims rest on that check alone.
 import ./angle { Angle }
 import ./priorities { Stern }
 import ./search { Span }
-import ./thrusters { Effort, PodThrust, Pods, Side, Thrusts, TunnelThrust, Watts }
+import ./thrusters { Effort, PodThrust, Pods, Side, Thrusts, TunnelThrust, Watts, newtons }
+import ./turning
 
 // In newton meters. It covers rounding thrusts to whole newtons, and is about 4 N at the bow.
 pub const turn_tolerance = 500
@@ -17,7 +18,7 @@ fn reach(side: Side, direction: Angle) -> Reach {
   forward = angle.to_radians(direction).cos()
   sideways = angle.to_radians(direction).sin()
   high = if side.forbids(direction) { 0.0 } else { F64(thrusters.max_pod_thrust) }
-  turn = F64(thrusters.pods_ahead) * sideways - F64(side.abeam) * forward
+  turn = side.turn_per_newton(direction)
   Reach { forward, sideways, turn, thrusts: Span { low: 0.0, high } }
 }
 
@@ -29,8 +30,6 @@ fn stern(pods: Pods<Reach>, port: F64, starboard: F64) -> Stern {
     power: priorities.pod_power(port) + priorities.pod_power(starboard),
   }
 }
-
-fn newtons(force: F64) -> Int { force.round().to_int() else panic("a thrust is a number") }
 
 fn propose(request: Effort, directions: Pods<Angle>, available: Watts) -> Thrusts {
   pods = Pods {
@@ -59,31 +58,37 @@ pub fn turn_missed(thrusts: Thrusts, turn: Int, directions: Pods<Angle>) -> Int 
   (turn - thrusts.effort(directions).turn).abs()
 }
 
-// Takes the search's proposal if it's safe and turns the ship as well as `fallback` does.
-fn improve(
+// Takes a proposal if it's safe, and either meets the turn or comes as close as `fallback` does.
+fn choose(
+  proposed: Thrusts,
   fallback: Thrusts,
-  request: Effort,
+  turn: Int,
   directions: Pods<Angle>,
   available: Watts,
 ) -> Thrusts {
   claim result == fallback or is_safe(result, directions, available)
-  claim turn_missed(result, request.turn, directions)
-    <= turn_missed(fallback, request.turn, directions) + turn_tolerance
+  claim turn_missed(result, turn, directions)
+    <= max(turn_missed(fallback, turn, directions), turn_tolerance)
 
-  proposed = propose(request, directions, available)
-  turn_lost = turn_missed(proposed, request.turn, directions)
-    - turn_missed(fallback, request.turn, directions)
-  if is_safe(proposed, directions, available) and turn_lost <= turn_tolerance {
-    proposed
-  } else {
-    fallback
-  }
+  may_miss = max(turn_missed(fallback, turn, directions), turn_tolerance)
+  keeps_turn = turn_missed(proposed, turn, directions) <= may_miss
+  if keeps_turn and is_safe(proposed, directions, available) { proposed } else { fallback }
+}
+
+fn turn_alone(turn: Int, directions: Pods<Angle>, available: Watts) -> Thrusts {
+  proposed = turning.propose(turn, directions, available)
+  choose(proposed, thrusters.stopped, turn, directions, available)
+}
+
+pub fn can_meet_turn(turn: Int, directions: Pods<Angle>, available: Watts) -> Bool {
+  turn_missed(turn_alone(turn, directions, available), turn, directions) <= turn_tolerance
 }
 
 fn without_sideways(forward: Int, turn: Int, directions: Pods<Angle>, available: Watts) -> Thrusts {
   // A search could leave two pods that face each other pushing a little.
   if forward == 0 and turn == 0 { return thrusters.stopped }
-  improve(thrusters.stopped, Effort { forward, turn }, directions, available)
+  proposed = propose(Effort { forward, turn }, directions, available)
+  choose(proposed, turn_alone(turn, directions, available), turn, directions, available)
 }
 
 pub fn allocate(request: Effort, directions: Pods<Angle>, available: Watts) -> Thrusts {
@@ -96,15 +101,21 @@ pub fn allocate(request: Effort, directions: Pods<Angle>, available: Watts) -> T
       result == plain
     } else {
       turn_missed(result, request.turn, directions)
-        <= turn_missed(plain, request.turn, directions) + 500
+        <= max(turn_missed(plain, request.turn, directions), 500)
     }
   }
 
+  // No force that's asked for spoils a turn that could be met.
+  claim if can_meet_turn(request.turn, directions, available) {
+    turn_missed(result, request.turn, directions) <= 500
+  }
+
   // A ship that isn't asked to turn isn't turned, and none is turned the wrong way.
-  claim if request.turn >= 0 { result.effort(directions).turn >= -1000 }
-  claim if request.turn <= 0 { result.effort(directions).turn <= 1000 }
+  claim if request.turn >= 0 { result.effort(directions).turn >= -500 }
+  claim if request.turn <= 0 { result.effort(directions).turn <= 500 }
 
   heading_first = without_sideways(request.forward, request.turn, directions, available)
   if request.sideways == 0 { return heading_first }
-  improve(heading_first, request, directions, available)
+  proposed = propose(request, directions, available)
+  choose(proposed, heading_first, request.turn, directions, available)
 }

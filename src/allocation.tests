@@ -92,3 +92,23 @@ test "no setting on a grid comes closer to the turn" (seed: u64) {
     }
   }
 }
+
+test "the formula for a turn is safe, and comes as close as the search does" (seed: u64) {
+  var rng = random.new(seed)
+  for available in [0, 50, 51, rng.below(100_000), rng.below(18_000_000), 18_000_000] {
+    directions = any_directions(edit rng)
+    turn = rng.below(700_000_000) - 350_000_000
+    by_formula = turning.propose(turn, directions, available)
+    by_search = propose(Effort { turn }, directions, available)
+    expect is_safe(by_formula, directions, available)
+    gap = turn_missed(by_formula, turn, directions) - turn_missed(by_search, turn, directions)
+    expect gap.abs() <= 500
+  }
+}
+
+test "with both pods in their sectors, the most turn is the bow's 900 kN at 120 m" {
+  blocked = Pods<Angle> { port: 2700, starboard: 900 }
+  sign = each(1, -1)
+  expect can_meet_turn(sign * 108_000_000, blocked, thrusters.full_power)
+  expect not can_meet_turn(sign * 108_001_000, blocked, thrusters.full_power)
+}

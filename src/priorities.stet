@@ -3,7 +3,7 @@
 import ./thrusters { Effort, Watts, max_tunnel_thrust, tunnel_count, tunnels_ahead }
 
 // Kept back so that rounding thrusts to whole newtons can't overdraw the power.
-const rounding_reserve_watts = 50.0
+pub const rounding_reserve_watts = 50.0
 
 // Beside a quay, a push that nobody asked for is worse than one that's missing.
 const unasked_penalty = 2.0

@@ -55,6 +55,14 @@ pub fn Side.forbids(self, direction: Angle) -> Bool {
   angle.distance(direction, @sector_middle) < sector_half_width
 }
 
+// The turning moment of a newton of this pod's thrust.
+pub fn Side.turn_per_newton(self, direction: Angle) -> F64 {
+  radians = angle.to_radians(direction)
+  F64(pods_ahead) * radians.sin() - F64(@abeam) * radians.cos()
+}
+
+pub fn newtons(force: F64) -> Int { force.round().to_int() else panic("a thrust is a number") }
+
 pub fn tunnel_power(thrust: TunnelThrust) -> Int {
   (thrust * thrust * thrust.abs()).isqrt() / tunnel_efficiency
 }

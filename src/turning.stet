@@ -1,0 +1,77 @@
+// Works out thrusts for a turn, whatever force comes with it. It takes a formula and no search, so
+// it's quick enough to try at every step of a swivel before the pods set out.
+import ./angle { Angle }
+import ./priorities
+import ./thrusters { Pods, Side, Thrusts, Watts }
+
+// A pod, or the bow thrusters together, as a means of turning the ship one way.
+data Lever { turn_per_newton: F64, efficiency: F64, max_thrust: F64 }
+
+const bow = Lever {
+  turn_per_newton: F64(thrusters.tunnel_count * thrusters.tunnels_ahead),
+  efficiency: F64(thrusters.tunnel_efficiency) / F64(thrusters.tunnel_count),
+  max_thrust: F64(thrusters.max_tunnel_thrust),
+}
+
+// A pod is no use in its forbidden sector, or where it would turn the ship the other way.
+fn pod(side: Side, direction: Angle, turn: Int) -> Lever {
+  arm = F64(turn.sign()) * side.turn_per_newton(direction)
+  Lever {
+    turn_per_newton: if side.forbids(direction) { 0.0 } else { max(arm, 0.0) },
+    efficiency: F64(thrusters.pod_efficiency),
+    max_thrust: F64(thrusters.max_pod_thrust),
+  }
+}
+
+// Power goes as thrust to the 1.5, so it buys the most turn when it's shared in these proportions.
+fn Lever.shares(self) -> F64 { @turn_per_newton.powi(3) * @efficiency.powi(2) }
+
+fn Lever.max_watts(self) -> F64 { @max_thrust * @max_thrust.sqrt() / @efficiency }
+
+fn Lever.thrust(self, watts_per_share: F64) -> F64 {
+  min((watts_per_share * @shares() * @efficiency).cbrt().powi(2), @max_thrust)
+}
+
+// Each pass hands the power that a lever at its limit can't use to the others.
+fn share_power(levers: [Lever], watts: F64) -> F64 {
+  var watts_per_share = 0.0
+  for _ in levers {
+    var spare = watts, shares = 0.0
+    for lever in levers {
+      if watts_per_share * lever.shares() >= lever.max_watts() {
+        spare -= lever.max_watts()
+      } else {
+        shares += lever.shares()
+      }
+    }
+
+    if shares == 0.0 { break }
+    watts_per_share = spare / shares
+  }
+
+  watts_per_share
+}
+
+// The setting that turns the ship hardest, scaled down if that's more than was asked for.
+pub fn propose(turn: Int, directions: Pods<Angle>, available: Watts) -> Thrusts {
+  watts = F64(available) - priorities.rounding_reserve_watts
+  if turn == 0 or watts <= 0.0 { return thrusters.stopped }
+
+  port = pod(:port, directions.port, turn)
+  starboard = pod(:starboard, directions.starboard, turn)
+  watts_per_share = share_power([bow, port, starboard], watts)
+  bow_thrust = bow.thrust(watts_per_share)
+  port_thrust = port.thrust(watts_per_share)
+  starboard_thrust = starboard.thrust(watts_per_share)
+  hardest = bow_thrust * bow.turn_per_newton
+    + port_thrust * port.turn_per_newton
+    + starboard_thrust * starboard.turn_per_newton
+  scale = min(F64(turn).abs() / hardest, 1.0)
+  Thrusts {
+    each_tunnel: turn.sign() * thrusters.newtons(scale * bow_thrust),
+    pods: Pods {
+      port: thrusters.newtons(scale * port_thrust),
+      starboard: thrusters.newtons(scale * starboard_thrust),
+    },
+  }
+}
