@@ -2,6 +2,7 @@
 
 ## Open questions
 - **Does "holding the heading" mean an autopilot?** It's taken to mean that the turning moment that the joystick asks for is met first, even when that is zero. Nothing steers back to a compass heading, so the officer has to counter the wind's turning effect.
+- **What is rule 4 measured against?** The same request without its sideways force, sent at the same moment. Pods that have gone abeam for one request may still be worse placed for the next, or for a later cut in power.
 - **Where does forward force rank?** The spec puts only heading above sideways. Here the turn comes before both forces, and they share what's left.
 - **What if the station in control goes silent?** The spec allows no way to change hands but an offer and an acceptance, so it keeps control, and its last request stands.
 - **Should there be a quay?** The spec names none, so the water is open, and the consoles draw the berth.
@@ -19,6 +20,7 @@
 - A request stands until the station in control sends another, even across a handover, so that the ship doesn't lurch.
 - Thrust changes at once. Only swiveling takes time.
 - A pod takes the shorter way around, even if that's through its forbidden sector.
+- The pods swivel for sideways force only once the turn can be met in full at every step of the way. Until then they go where they would without it.
 - With nothing asked of them, the pods stop where they are, or at the edge of a forbidden sector if they're in it.
 - The three bow thrusters always share their load equally, and have no forbidden sector.
 - While the pods swivel, the thrusters give a force only if it's at least three times the unasked force that comes with it.

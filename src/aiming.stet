@@ -13,6 +13,9 @@ import ./thrusters { Effort, Pods, Side, Watts, max_pod_thrust, sector_half_widt
 // close to the sector's middle, the pod takes whichever edge it's nearer to.
 const crossing_margin = 5 * degree
 
+// In tenths of a degree for each step of 100 ms, so half a turn takes 30 seconds.
+const swivel_per_step = 6
+
 // In newtons. The direction of a smaller force is mostly the search's rounding.
 const least_force_to_aim = 100.0
 
@@ -82,34 +85,36 @@ fn propose(request: Effort, present: Pods<Angle>, available: Watts) -> Pods<Angl
 }
 
 // How far the turn would be from the one asked for, once the pods had reached these directions.
-fn turn_missed_at(directions: Pods<Angle>, request: Effort, available: Watts) -> Int {
+spec fn turn_missed_at(directions: Pods<Angle>, request: Effort, available: Watts) -> Int {
   thrusts = allocation.allocate(request, directions, available)
   allocation.turn_missed(thrusts, request.turn, directions)
 }
 
-// Where a pod may be weakest on its way: at either end, or stopped in its sector.
-fn weak_points(side: Side, from: Angle, to: Angle) -> List<Angle> {
-  middle = side.sector_middle
-  crosses = angle.distance(from, middle) + angle.distance(middle, to) == angle.distance(from, to)
-  if crosses { [from, middle, to] } else { [from, to] }
+// Where the pods point one step later.
+pub fn swivel(from: Pods<Angle>, to: Pods<Angle>) -> Pods<Angle> {
+  Pods {
+    port: angle.move_toward(from.port, to.port, swivel_per_step),
+    starboard: angle.move_toward(from.starboard, to.starboard, swivel_per_step),
+  }
 }
 
-fn most_turn_missed_on_the_way(
+fn can_meet_turn_all_the_way(
+  turn: Int,
   from: Pods<Angle>,
   to: Pods<Angle>,
-  turn: Int,
   available: Watts,
-) -> Int {
-  var most = 0
-  for port in weak_points(:port, from.port, to.port) {
-    for starboard in weak_points(:starboard, from.starboard, to.starboard) {
-      most = max(most, turn_missed_at(Pods { port, starboard }, Effort { turn }, available))
-    }
+) -> Bool {
+  var directions = from
+  while allocation.can_meet_turn(turn, directions, available) {
+    if directions == to { return true }
+    directions = swivel(directions, to)
   }
 
-  most
+  false
 }
 
+// The pods go for sideways force only if the turn can be met in full at every step of the way.
+// Until then, they go just where they would without it.
 pub fn aim(request: Effort, present: Pods<Angle>, available: Watts) -> Pods<Angle> {
   claim are_allowed(result)
 
@@ -121,18 +126,15 @@ pub fn aim(request: Effort, present: Pods<Angle>, available: Watts) -> Pods<Angl
       result == plain
     } else {
       turn_missed_at(result, request, available)
-        <= turn_missed_at(plain, plain_request, available) + 500
+        <= max(turn_missed_at(plain, plain_request, available), 500)
     }
   }
 
-  heading_request = Effort { ..request, sideways: 0 }
-  heading_first = propose(heading_request, present, available)
-  if request.sideways == 0 { return heading_first }
   proposed = propose(request, present, available)
-  lost_at_the_end = turn_missed_at(proposed, request, available)
-    - turn_missed_at(heading_first, heading_request, available)
-  lost_on_the_way = most_turn_missed_on_the_way(present, proposed, request.turn, available)
-    - most_turn_missed_on_the_way(present, heading_first, request.turn, available)
-  turn_lost = max(lost_at_the_end, lost_on_the_way)
-  if turn_lost <= allocation.turn_tolerance { proposed } else { heading_first }
+  if request.sideways == 0
+      or can_meet_turn_all_the_way(request.turn, present, proposed, available) {
+    proposed
+  } else {
+    propose(Effort { ..request, sideways: 0 }, present, available)
+  }
 }

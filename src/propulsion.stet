@@ -4,9 +4,6 @@ import ./allocation
 import ./angle { Angle }
 import ./thrusters { Effort, Pods, Thrusts, Watts }
 
-// In tenths of a degree for each step of 100 ms, so half a turn takes 30 seconds.
-const swivel_per_step = 6
-
 pub type Propulsion {
   pub readonly request: Effort,
   pub readonly available: Watts,
@@ -22,6 +19,8 @@ pub type Propulsion {
   claim @thrusts.power() <= @available
   // The thrusts are never out of date, so what `allocate` claims about the heading always holds.
   claim @thrusts == allocation.allocate(@request, @directions, @available)
+  // Nor are the targets, so a console that repeats its request changes nothing.
+  claim @targets == aiming.aim(@request, @directions, @available)
   // A pod never jumps.
   claim every method {
     angle.distance(old @directions.port, @directions.port) <= 6
@@ -33,7 +32,8 @@ pub fn Propulsion.new() -> Propulsion {
   available = thrusters.full_power
   directions = Pods<Angle> { port: 0, starboard: 0 }
   thrusts = allocation.allocate(request, directions, available)
-  Propulsion { request, available, targets: directions, directions, thrusts }
+  targets = aiming.aim(request, directions, available)
+  Propulsion { request, available, targets, directions, thrusts }
 }
 
 // The thrusts change at once, and the pods follow as time passes.
@@ -48,14 +48,12 @@ pub fn Propulsion.set(edit self, request: Effort, available: Watts) {
 }
 
 pub fn Propulsion.advance(edit self) {
-  claim @request == old @request and @available == old @available and @targets == old @targets
+  claim @request == old @request and @available == old @available
+  claim @directions == aiming.swivel(old @directions, old @targets)
 
   if @directions == @targets { return }
-  @directions = Pods {
-    port: angle.move_toward(@directions.port, @targets.port, swivel_per_step),
-    starboard: angle.move_toward(@directions.starboard, @targets.starboard, swivel_per_step),
-  }
-
+  @directions = aiming.swivel(@directions, @targets)
+  @targets = aiming.aim(@request, @directions, @available)
   @thrusts = allocation.allocate(@request, @directions, @available)
 }
 

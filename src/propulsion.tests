@@ -104,3 +104,78 @@ test "adding sideways force costs no turn while the pods swivel" (seed: u64) {
 
   expect turn_lost_on_the_way(request, rng.below(6_000_000)) <= 1000
 }
+
+fn in_kilonewtons(forward: Int, sideways: Int, turn: Int) -> Effort {
+  Effort { forward: forward * 1000, sideways: sideways * 1000, turn: turn * 1000 }
+}
+
+// Gives one ship the request, and its twin the same without the sideways force. Until both come to
+// rest, the first has to meet the turn, or come as close as its twin.
+fn expect_no_turn_lost(start: Propulsion, request: Effort, available: Watts) {
+  var ship = start, twin = start
+  ship.set(request, available)
+  twin.set(Effort { ..request, sideways: 0 }, available)
+  loop {
+    expect (ship.delivered().turn - request.turn).abs()
+      <= max((twin.delivered().turn - request.turn).abs(), 500)
+    if ship.directions == ship.targets and twin.directions == twin.targets { return }
+    ship.advance()
+    twin.advance()
+  }
+}
+
+test "sideways force costs no turn when the turn is reversed along with it" {
+  (first, second, available) = each(
+    (in_kilonewtons(30, -10, -32_431), in_kilonewtons(-148, 709, 129_832), full_power),
+    (in_kilonewtons(0, -109, 87_249), in_kilonewtons(88, -1276, -66_282), 2_829_000),
+  )
+
+  var propulsion = Propulsion()
+  propulsion.set(first, available)
+  settle(edit propulsion)
+  expect_no_turn_lost(propulsion, second, available)
+}
+
+fn any_request(edit rng: random.Rng) -> Effort {
+  Effort {
+    forward: (rng.below(2_000_000) - 1_000_000) / (1 + rng.below(10)),
+    sideways: rng.below(3_000_000) - 1_500_000,
+    turn: rng.below(400_000_000) - 200_000_000,
+  }
+}
+
+test "sideways force costs no turn, wherever an earlier request has got the pods to" (seed: u64) {
+  var rng = random.new(seed), propulsion = Propulsion()
+  propulsion.set(any_request(edit rng), full_power)
+  for _ in 0..rng.below(300) { propulsion.advance() }
+  request = any_request(edit rng)
+  expect_no_turn_lost(propulsion, request, rng.below(full_power))
+}
+
+test "sideways force that had to wait for the turn comes without being asked for again" {
+  var propulsion = Propulsion()
+  request = in_kilonewtons(200, 500, -70_000)
+  propulsion.set(request, 3_000_000)
+  expect propulsion.delivered().turn > -69_000_000
+  settle(edit propulsion)
+  expect (propulsion.delivered().turn - request.turn).abs() <= 500
+  expect (propulsion.delivered().forward - request.forward).abs() < 2000
+  expect (propulsion.delivered().sideways - request.sideways).abs() < 2000
+}
+
+test "a joystick that trembles at every step doesn't hold the pods back from the turn" (seed: u64) {
+  var rng = random.new(seed), propulsion = Propulsion()
+  request = any_request(edit rng)
+  available = rng.below(full_power)
+  var twin = Propulsion()
+  twin.set(Effort { ..request, sideways: 0 }, available)
+  best = allocation.allocate(twin.request, twin.targets, available).effort(twin.targets)
+  for _ in 0..300 {
+    propulsion.set(Effort { ..request, sideways: request.sideways + rng.below(5000) }, available)
+    if propulsion.directions == propulsion.targets { break }
+    propulsion.advance()
+  }
+
+  expect (propulsion.delivered().turn - request.turn).abs()
+    <= max((best.turn - request.turn).abs(), 500)
+}
