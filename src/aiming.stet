@@ -3,6 +3,8 @@
 // It finds the best single force for the stern, and points both pods along it. If that's in one
 // pod's forbidden sector, that pod stops at the sector's edge, and the other leans as far the other
 // way, so that together they still push along it.
+part proofs/aiming
+
 import ./allocation
 import ./angle { Angle, degree }
 import ./priorities { Cost, Stern }
@@ -69,10 +71,11 @@ fn both_allowed(wanted: Pods<Angle>, present: Pods<Angle>) -> Pods<Angle> {
   }
 }
 
-fn propose(request: Effort, present: Pods<Angle>, available: Watts) -> Pods<Angle> {
+fn point_along(direction: Angle?, present: Pods<Angle>) -> Pods<Angle> {
+  claim never panics
   claim are_allowed(result)
 
-  wanted = stern_direction(request, available) else return both_allowed(present, present)
+  wanted = direction else return both_allowed(present, present)
   held = both_allowed(Pods { port: wanted, starboard: wanted }, present)
 
   // The sectors don't overlap, so at most one pod is held off, and the other makes up for it.
@@ -84,8 +87,14 @@ fn propose(request: Effort, present: Pods<Angle>, available: Watts) -> Pods<Angl
   both_allowed(leaning, present)
 }
 
+fn propose(request: Effort, present: Pods<Angle>, available: Watts) -> Pods<Angle> {
+  claim are_allowed(result)
+
+  point_along(stern_direction(request, available), present)
+}
+
 // How far the turn would be from the one asked for, once the pods had reached these directions.
-spec fn turn_missed_at(directions: Pods<Angle>, request: Effort, available: Watts) -> Int {
+fn turn_missed_at(directions: Pods<Angle>, request: Effort, available: Watts) -> Int {
   thrusts = allocation.allocate(request, directions, available)
   allocation.turn_missed(thrusts, request.turn, directions)
 }
@@ -98,16 +107,48 @@ pub fn swivel(from: Pods<Angle>, to: Pods<Angle>) -> Pods<Angle> {
   }
 }
 
+spec fn way_left(from: Pods<Angle>, to: Pods<Angle>) -> Int {
+  angle.distance(from.port, to.port) + angle.distance(from.starboard, to.starboard)
+}
+
+spec fn is_clear_at(turn: Int, directions: Pods<Angle>, available: Watts) -> Bool {
+  opaque
+
+  allocation.can_meet_turn(turn, directions, available) returns _
+    and allocation.can_meet_turn(turn, directions, available)
+}
+
+spec fn is_way_clear(turn: Int, from: Pods<Angle>, to: Pods<Angle>, available: Watts) -> Bool {
+  decreases way_left(from, to)
+
+  is_clear_at(turn, from, available)
+    and (from == to or is_way_clear(turn, swivel(from, to), to, available))
+}
+
 fn can_meet_turn_all_the_way(
   turn: Int,
   from: Pods<Angle>,
   to: Pods<Angle>,
   available: Watts,
 ) -> Bool {
+  claim result == is_way_clear(turn, from, to, available)
+  claim if result { allocation.can_meet_turn(turn, to, available) }
+
   var directions = from
   while allocation.can_meet_turn(turn, directions, available) {
+    invariant is_way_clear(turn, directions, to, available)
+      == is_way_clear(turn, from, to, available)
+
+    prove is_clear_at(turn, directions, available) by {
+      unfold is_clear_at(turn, directions, available)
+    }
+
     if directions == to { return true }
     directions = swivel(directions, to)
+  }
+
+  prove not is_clear_at(turn, directions, available) by {
+    unfold is_clear_at(turn, directions, available)
   }
 
   false
@@ -117,6 +158,13 @@ fn can_meet_turn_all_the_way(
 // Until then, they go just where they would without it.
 pub fn aim(request: Effort, present: Pods<Angle>, available: Watts) -> Pods<Angle> {
   claim are_allowed(result)
+
+  claim result
+    == if has_clear_way(request, present, available) {
+      propose(request, present, available)
+    } else {
+      propose(Effort { ..request, sideways: 0 }, present, available)
+    }
 
   // Asking for sideways force never sends the pods to where they'd turn the ship less well.
   claim {
@@ -137,4 +185,12 @@ pub fn aim(request: Effort, present: Pods<Angle>, available: Watts) -> Pods<Angl
   } else {
     propose(Effort { ..request, sideways: 0 }, present, available)
   }
+}
+
+// The turn can be met from here to where the whole request wants the pods.
+pub spec fn has_clear_way(request: Effort, present: Pods<Angle>, available: Watts) -> Bool {
+  opaque
+
+  propose(request, present, available) returns _
+    and is_way_clear(request.turn, present, propose(request, present, available), available)
 }

@@ -1,4 +1,6 @@
 // The thrusters as they run: the standing request, where the pods have got to, and what each gives.
+part proofs/propulsion
+
 import ./aiming
 import ./allocation
 import ./angle { Angle }
@@ -21,6 +23,9 @@ pub type Propulsion {
   claim @thrusts == allocation.allocate(@request, @directions, @available)
   // Nor are the targets, so a console that repeats its request changes nothing.
   claim @targets == aiming.aim(@request, @directions, @available)
+  // Both of those calls were really made, so proofs can use their claims.
+  claim allocation.allocate(@request, @directions, @available) returns _
+  claim aiming.aim(@request, @directions, @available) returns _
   // A pod never jumps.
   claim every method {
     angle.distance(old @directions.port, @directions.port) <= 6

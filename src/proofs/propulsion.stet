@@ -1,0 +1,54 @@
+// Follows two ships through time, of which only one is asked for sideways force.
+part of propulsion
+
+// Asking to move sideways never costs the heading. Nothing calls this: it's proved for any state,
+// request and power. However long after the request, the turn is met, or is as close as on a twin
+// that was asked for no sideways force.
+pub fn sideways_force_costs_no_turn(
+  start: Propulsion,
+  request: Effort,
+  available: Watts,
+  steps: Size,
+) -> Bool {
+  claim result
+
+  var ship = start, twin = start
+  ship.set(request, available)
+  twin.set(Effort { ..request, sideways: 0 }, available)
+  for _ in 0..steps {
+    invariant ship.request == request and are_twins(ship, twin)
+
+    advance_twins(edit ship, edit twin)
+  }
+
+  turns_as_well(ship, twin)
+}
+
+// The twin has the same request but for the sideways force. The ship's pods are where the twin's
+// are, unless they've left on a way where the turn can always be met.
+spec fn are_twins(ship: Propulsion, twin: Propulsion) -> Bool {
+  twin.request == Effort { ..ship.request, sideways: 0 }
+    and twin.available == ship.available
+    and (ship.directions == twin.directions
+      or aiming.has_clear_way(ship.request, ship.directions, ship.available))
+}
+
+fn advance_twins(edit ship: Propulsion, edit twin: Propulsion) {
+  proved require are_twins(ship, twin)
+  claim are_twins(ship, twin) and ship.request == old ship.request
+
+  proof aiming.stays_clear_or_ignores_sideways(
+    ship.request, twin.request, ship.directions, ship.available,
+  )
+  ship.advance()
+  twin.advance()
+}
+
+fn turns_as_well(ship: Propulsion, twin: Propulsion) -> Bool {
+  claim if are_twins(ship, twin) { result }
+
+  proof aiming.a_clear_way_meets_the_turn(ship.request, ship.directions, ship.available)
+  prove allocation.allocate(ship.request, ship.directions, ship.available) returns _
+  missed = (ship.request.turn - ship.delivered().turn).abs()
+  missed <= 500 or missed <= (ship.request.turn - twin.delivered().turn).abs()
+}
