@@ -5,6 +5,7 @@
 - **What is rule 4 measured against?** The same request without its sideways force, sent at the same moment. Pods that have gone abeam for one request may still be worse placed for the next, or for a later cut in power.
 - **Where does forward force rank?** The spec puts only heading above sideways. Here the turn comes before both forces, and they share what's left.
 - **What if the station in control goes silent?** The spec allows no way to change hands but an offer and an acceptance, so it keeps control, and its last request stands.
+- **Is a datagram with a wild `seq` "a newer one" in rule 7?** No, or it would lock its console out. It's refused, and so are its copies, but lower numbers still work.
 - **Should there be a quay?** The spec names none, so the water is open, and the consoles draw the berth.
 
 ## Rules that must always hold
@@ -26,5 +27,6 @@
 - While the pods swivel, the thrusters give a force only if it's at least three times the unasked force that comes with it.
 - The turn is met even at the price of an unasked force, so a hard turn with the pods pointing ahead kicks the ship ahead and sideways until they come around.
 - When both forces can't be met, the thrusters give the most in total, which may not be in the joystick's proportions.
+- Once a console has sent 100 different `seq`s that were too high, each further one also rules out all those above it, so that memory stays bounded.
 - Consoles that share a station's name count as one station, with one run of `seq`.
 - The server exits with 2 if CONSOLES names an unknown console, or has no token for `center`.

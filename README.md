@@ -52,14 +52,14 @@ The bridge stations are `center`, which starts with control, `port_wing` and `st
 | `current` | The instructor | `knots`, up to 10, and `toward_deg` |
 | `power` | The instructor | `available_kw`, a whole number up to 18,000 |
 
-Every command but `status` also has a `seq`, which has to be above that console's last, by no more than a billion. Start at 1. If a reply is lost, it's safe to send the same datagram again. A console that restarts can read `last_seq` from a `status`. The server sends nothing unasked, so consoles poll to see offers and movement.
+Every command but `status` also has a `seq`, which has to be above that console's last, by no more than a billion. Start at 1. One that was refused for being too high stays refused. If a reply is lost, it's safe to send the same datagram again. A console that restarts can read `last_seq` from a `status`. The server sends nothing unasked, so consoles poll to see offers and movement.
 
 Every reply is one JSON object with the whole state:
 
 | Field | What it holds |
 |-|-|
 | `result` | `ok`, `out_of_order`, `not_in_control`, `already_in_control`, `no_such_offer`, `not_a_station`, `not_the_instructor`, or `malformed` with a `detail` beside it |
-| `last_seq` | The highest `seq` that this console has used up. A refused command uses one up, unless it's `malformed` or `out_of_order` |
+| `last_seq` | The highest `seq` that this console has used. A refused command counts, unless it's `malformed` or `out_of_order` |
 | `time_ms` | Time since the start, in steps of 100 |
 | `control` | The `holder`, and any open `offer`, with its `id`, `to` and `expires_in_ms` |
 | `position` | `north_m`, `east_m` and `heading_deg` |

@@ -19,7 +19,7 @@ const max_datagram_size = 1200
 
 shared port Simulator = SharedState<Session>
 
-// Nothing in a Session grows, so it has no tables to list.
+// A Session stays small, so it has no tables to list.
 fn visit_tables(edit _session: Session, edit _visitor: Visitor) {}
 
 data Datagram { sender: net.Peer, bytes: List<u8> }

@@ -110,6 +110,16 @@ fn joystick(seq: Int, forward: Int, sideways: Int, turn: Int) -> Text {
     + "\"forward_kn\":{forward},\"sideways_kn\":{sideways},\"turn_knm\":{turn}"
 }
 
+test "a joystick that's refused for a wild number isn't obeyed when its copy comes" {
+  with_ship(() => {
+    wild = joystick(1_000_000_001, 900, 0, 0)
+    expect result_of("center", wild) == "out_of_order"
+    expect result_of("center", joystick(1, 200, 0, 0)) == "ok"
+    expect result_of("center", wild) == "out_of_order"
+    expect effort(status(), "requested") == (200, 0, 0) and status().at("last_seq").int() == 1
+  })
+}
+
 fn effort(shown: json.Doc, part: Str) -> (Int, Int, Int) {
   axes = shown.at("effort").at(part)
   (axes.at("forward_kn").int(), axes.at("sideways_kn").int(), axes.at("turn_knm").int())

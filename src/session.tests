@@ -27,7 +27,7 @@ test "each console has its own numbers, and may skip the ones that were lost" {
 
 test "a wild number doesn't lock a console out" {
   var session = Session()
-  wild = each(Int.min_value(), 0, max_jump + 1, Int.max_value())
+  wild = each(Int.min_value(), 0, 1_000_000_001, Int.max_value())
   expect session.receive(center, wild, :offer(:port_wing)) fails :out_of_order
   expect session.receive(center, 1, :offer(:port_wing)) succeeds
 }
