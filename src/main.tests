@@ -214,6 +214,26 @@ test "when the instructor cuts the power, sideways force is unmet and the turn i
   })
 }
 
+test "the instructor's power limit outlasts joysticks, a handover, the weather and time" {
+  with_ship(() => {
+    _ = send("center", joystick(1, 1000, 0, 0))
+    commands: List<(Text, Text)> = [
+      ("instructor", `"seq":1,"command":"power","available_kw":2000`),
+      ("center", joystick(2, 1600, 0, 0)),
+      ("center", `"seq":3,"command":"offer","to":"port_wing"`),
+      ("port_wing", `"seq":1,"command":"accept","offer":1`),
+      ("instructor", `"seq":2,"command":"wind","knots":20,"from_deg":270`),
+      ("port_wing", joystick(2, 1600, 500, 0)),
+    ]
+
+    for (console, fields) in commands {
+      expect result_of(console, fields) == "ok"
+      wait(2s)
+      expect status().at("power").json() == `{"used_kw":2000,"available_kw":2000}`
+    }
+  })
+}
+
 test "the instructor can't steer, and a station can't set the conditions" {
   with_ship(() => {
     expect result_of("instructor", joystick(1, 100, 0, 0)) == "not_a_station"

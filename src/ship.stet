@@ -1,4 +1,5 @@
 // The whole simulated ship, and what the consoles may ask of it.
+import ./angle
 import ./console { Sender }
 import ./control { Control, Station }
 import ./hull { Hull }
@@ -44,7 +45,20 @@ fn station_of(sender: Sender) -> Station fails Refusal {
   station
 }
 
+// Who may do what, as README.md's table of commands has it.
+pub spec fn Ship.allows(self, sender: Sender, command: Command) -> Bool {
+  has_control = sender == :station(@control.holder)
+  match command {
+    :joystick(_) => has_control
+    :offer(to) => has_control and to != @control.holder
+    :withdraw => has_control and @control.offer is not none
+    :accept(id) => @control.offer is some(offer) and offer.id == id and sender == :station(offer.to)
+    :set(_) => sender == :instructor
+  }
+}
+
 pub fn Ship.obey(edit self, sender: Sender, command: Command) fails Refusal {
+  claim succeeds == (old self).allows(sender, command)
   claim if fails { identical(self, old self) }
 
   // Control changes hands just when the open offer is accepted by the station that it was made to.
@@ -59,6 +73,15 @@ pub fn Ship.obey(edit self, sender: Sender, command: Command) fails Refusal {
     sender == :station(old @control.holder) and command == :offer(offer.to)
   }
 
+  // An offer starts with 30 seconds, and stays as it is until it's replaced, accepted or withdrawn.
+  claim if succeeds {
+    match command {
+      :offer(to) => @control.offer is some(offer) and offer.to == to and offer.time_left == 30s
+      :accept(_) | :withdraw => @control.offer is none
+      :joystick(_) | :set(_) => @control == old @control
+    }
+  }
+
   // The thrusters follow the joystick at the station in control, and nothing else.
   claim @propulsion.request
     == if command is :joystick(request) and sender == :station(old @control.holder) {
@@ -66,6 +89,27 @@ pub fn Ship.obey(edit self, sender: Sender, command: Command) fails Refusal {
     } else {
       old @propulsion.request
     }
+
+  // The power, the wind and the current are what the instructor last set.
+  claim @propulsion.available
+    == if sender == :instructor and command is :set(:power(watts)) {
+      watts
+    } else {
+      old @propulsion.available
+    }
+
+  claim identical(
+    @wind,
+    if sender == :instructor and command is :set(:wind(wind)) { wind } else { old @wind },
+  )
+  claim identical(
+    @current,
+    if sender == :instructor and command is :set(:current(flow)) { flow } else { old @current },
+  )
+
+  // Only time moves anything, so a flood of commands can't swivel a pod faster.
+  claim @propulsion.directions == old @propulsion.directions
+  claim @elapsed == old @elapsed and identical(@hull, old @hull)
 
   match command {
     :joystick(request) => {
@@ -87,6 +131,24 @@ pub fn Ship.advance(edit self) {
   claim @control.holder == old @control.holder and @propulsion.request == old @propulsion.request
   claim if @control.offer is some(offer) {
     old @control.offer is some(earlier) and offer.id == earlier.id and offer.to == earlier.to
+  }
+
+  // Nor does it change what the instructor set.
+  claim @propulsion.available == old @propulsion.available
+  claim identical(@wind, old @wind) and identical(@current, old @current)
+
+  // A pod swivels at most 0.6 degrees in 100 ms.
+  claim @elapsed == old @elapsed + 100ms
+  claim angle.distance(old @propulsion.directions.port, @propulsion.directions.port) <= 6
+  claim angle.distance(old @propulsion.directions.starboard, @propulsion.directions.starboard) <= 6
+
+  // An offer lapses just when its time is up.
+  claim if old @control.offer is some(earlier) {
+    if earlier.time_left > 100ms {
+      @control.offer?.time_left == earlier.time_left - 100ms
+    } else {
+      @control.offer is none
+    }
   }
 
   @elapsed += step
