@@ -259,6 +259,131 @@ test "conditions that are out of range are rejected" {
   })
 }
 
+test "a reply has every field that README.md lists" {
+  with_ship(() => {
+    _ = send("center", `"seq":4,"command":"offer","to":"starboard_wing"`)
+    wait(400ms)
+    _ = send("instructor", `"seq":1,"command":"wind","knots":15,"from_deg":270`)
+    _ = send("instructor", `"seq":2,"command":"current","knots":0.5,"toward_deg":45`)
+    _ = send("instructor", `"seq":3,"command":"power","available_kw":9000`)
+    bow = `"state":"idle","thrust_kn":0,"power_kw":0,"angle_deg":90`
+
+    // By hand, 250 kN takes 250,000 to the power of 1.5 over 130, which is 962 kW.
+    pod = `"state":"pushing","thrust_kn":250,"power_kw":962,"angle_deg":0,"target_deg":0`
+    expected: List<Text> = [
+      `{"result":"ok","last_seq":7,"time_ms":400`,
+      `"control":{"holder":"center","offer":{"id":1,"to":"starboard_wing","expires_in_ms":29600}}`,
+      `"position":{"north_m":0,"east_m":0,"heading_deg":0}`,
+      `"motion":{"forward_knots":0,"sideways_knots":0,"turn_deg_per_min":0}`,
+      `"effort":{"requested":{"forward_kn":500,"sideways_kn":0,"turn_knm":0}`,
+      `"delivered":{"forward_kn":500,"sideways_kn":0,"turn_knm":0}`,
+      `"unmet":{"forward_kn":0,"sideways_kn":0,"turn_knm":0}}`,
+      `"power":{"used_kw":1923,"available_kw":9000}`,
+      `"thrusters":[{"name":"bow_1",` + bow + "}",
+      `{"name":"bow_2",` + bow + "}",
+      `{"name":"bow_3",` + bow + "}",
+      `{"name":"port_pod",` + pod + "}",
+      `{"name":"starboard_pod",` + pod + "}]",
+      `"wind":{"knots":15,"from_deg":270},"current":{"knots":0.5,"toward_deg":45}}`,
+    ]
+
+    expect send("center", joystick(7, 500, 0, 0)).root().json() == expected.join(",")
+  })
+}
+
+test "a pod shows its target from the start, and swivels there at 6 degrees a second" {
+  with_ship(() => {
+    _ = send("center", joystick(1, 0, 600, 0))
+    for _ in 0..10 {
+      wait(2s)
+      shown = status()
+      for (index, target) in [(3, 110.0), (4, 70.0)] {
+        pod = shown.at("thrusters").item(index)
+        expect pod.at("target_deg").float() == target
+        expect pod.at("angle_deg").float()
+          == min(6.0 * shown.at("time_ms").float() / 1000.0, target)
+      }
+    }
+  })
+}
+
+test "the motion that's shown agrees with how the position changes" {
+  with_ship(() => {
+    _ = send("instructor", `"seq":1,"command":"current","knots":2,"toward_deg":280`)
+    _ = send("center", joystick(1, 900, -400, 60_000))
+    wait(3m)  // By now each rate is large beside the rounding of a reply.
+    before = status()
+    wait(2s)
+    middle = status()
+    wait(2s)
+    after = status()
+    expect after.at("time_ms").int() - before.at("time_ms").int() == 4000
+
+    [north, east, turn] = ["north_m", "east_m", "heading_deg"].map(field => {
+      (after.at("position").at(field).float() - before.at("position").at(field).float()) / 4.0
+    }) else panic("there are three fields")
+
+    heading = middle.at("position").at("heading_deg").float().to_radians()
+    rates = [
+      ("forward_knots", (north * heading.cos() + east * heading.sin()) * 3600.0 / 1852.0),
+      ("sideways_knots", (east * heading.cos() - north * heading.sin()) * 3600.0 / 1852.0),
+      ("turn_deg_per_min", turn * 60.0),
+    ]
+
+    for (field, rate) in rates {
+      expect 0.99 < middle.at("motion").at(field).float() / rate < 1.01
+    }
+  })
+}
+
+// From README.md's table: meters ahead, meters to starboard, and the most thrust with its power.
+const layout = [
+  (120.0, 0.0, 300.0, 2200.0),
+  (120.0, 0.0, 300.0, 2200.0),
+  (120.0, 0.0, 300.0, 2200.0),
+  (-130.0, -9.0, 800.0, 5500.0),
+  (-130.0, 9.0, 800.0, 5500.0),
+]
+
+// The margins allow for each figure being rounded by up to a half.
+fn expect_thrusters_to_add_up(shown: json.Doc) {
+  var forward = 0.0, sideways = 0.0, turn = 0.0, power = 0.0
+  for index, (ahead, abeam, most_kn, most_kw) in layout {
+    item = shown.at("thrusters").item(index)
+    thrust = item.at("thrust_kn").float()
+    radians = item.at("angle_deg").float().to_radians()
+    forward += thrust * radians.cos()
+    sideways += thrust * radians.sin()
+    turn += thrust * (ahead * radians.sin() - abeam * radians.cos())
+
+    kilowatts = item.at("power_kw").float()
+    expect (kilowatts - most_kw * (thrust.abs() / most_kn).pow(1.5)).abs() < 16.0
+    power += kilowatts
+  }
+
+  delivered = effort(shown, "delivered")
+  expect (F64(delivered.0) - forward).abs() <= 1.5 and (F64(delivered.1) - sideways).abs() <= 3.0
+  expect (F64(delivered.2) - turn).abs() <= 311.0
+  expect (shown.at("power").at("used_kw").float() - power).abs() <= 3.0
+}
+
+test "the thrusters that are shown add up to the effort and the power that are shown" {
+  with_ship(() => {
+    requests = [(400, 900, -30_000), (-900, 200, -250_000), (-500, -1500, 20_000), (0, 0, 0)]
+    for index, (forward, sideways, turn) in requests {
+      _ = send("center", joystick(index + 1, forward, sideways, turn))
+      for _ in 0..8 {
+        expect_thrusters_to_add_up(status())
+        wait(3s)
+      }
+    }
+
+    for index in 0..5 {
+      expect status().at("thrusters").item(index).at("state").text() == "idle"
+    }
+  })
+}
+
 test "a shutdown is prompt and clean" {
   with_ship(() => {
     since = checkpoint()

@@ -147,9 +147,61 @@ fn report_control(control: Control) -> ControlReport {
   }
 }
 
-pub fn write(session: Session, recipient: Sender, outcome: Outcome) -> Text {
+spec fn shows(figure: Int, amount: Int) -> Bool { (figure * 1000 - amount).abs() <= 500 }
+
+spec fn Axes.show(self, effort: Effort) -> Bool {
+  shows(@forward_kn, effort.forward)
+    and shows(@sideways_kn, effort.sideways)
+    and shows(@turn_knm, effort.turn)
+}
+
+spec fn ThrusterReport.shows_pod(
+  self,
+  side: Side,
+  thrust: PodThrust,
+  direction: Angle,
+  target: Angle,
+) -> Bool {
+  shows(@thrust_kn, thrust)
+    and shows(@power_kw, thrusters.pod_power(thrust))
+    and identical(@angle_deg, F64(direction) / 10.0)
+    and @target_deg is some(degrees)
+    and identical(degrees, F64(target) / 10.0)
+    and (@state == :in_forbidden_sector) == side.forbids(direction)
+}
+
+fn report(session: Session, recipient: Sender, outcome: Outcome) -> Reply {
+  // It shows the standing request, what the thrusters give now, and the exact difference.
+  claim {
+    Propulsion { request, thrusts, directions, .. } = session.ship.propulsion
+    EffortReport { requested, delivered, unmet } = result.effort
+    requested.show(request)
+      and delivered.show(thrusts.effort(directions))
+      and unmet.forward_kn + delivered.forward_kn == requested.forward_kn
+      and unmet.sideways_kn + delivered.sideways_kn == requested.sideways_kn
+      and unmet.turn_knm + delivered.turn_knm == requested.turn_knm
+  }
+
+  // Each thruster's figures are its own.
+  claim {
+    Propulsion { thrusts, directions, targets, .. } = session.ship.propulsion
+    shown = result.thrusters
+    shown.size == 5
+      and every i in 0..3 { shows(shown[i].thrust_kn, thrusts.each_tunnel) }
+      and shown[3].shows_pod(:port, thrusts.pods.port, directions.port, targets.port)
+      and shown[4].shows_pod(
+        :starboard, thrusts.pods.starboard, directions.starboard, targets.starboard,
+      )
+  }
+
+  claim shows(result.power.used_kw, session.ship.propulsion.thrusts.power())
+  claim shows(result.power.available_kw, session.ship.propulsion.available)
+  claim result.power.used_kw <= result.power.available_kw
+  claim result.control.holder == session.ship.control.holder
+  claim result.last_seq == session.last_seq(recipient)
+
   ship = session.ship
-  reply = Reply {
+  Reply {
     result: match outcome {
       :ok => "ok"
       :refused(refusal) => refusal.name
@@ -170,6 +222,10 @@ pub fn write(session: Session, recipient: Sender, outcome: Outcome) -> Text {
     wind: ship.wind,
     current: ship.current,
   }
+}
 
-  json.encode(reply) + "\n"
+pub fn write(session: Session, recipient: Sender, outcome: Outcome) -> Text {
+  claim json.means(result, report(session, recipient, outcome))
+
+  json.encode(report(session, recipient, outcome)) + "\n"
 }
