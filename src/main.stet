@@ -17,6 +17,10 @@ import ./ship
 
 const max_datagram_size = 1200
 
+// Only the clock moves the ship on, and only a datagram commands it.
+claim never uses Session.advance except [keep_time]
+claim never uses Session.receive except [answer]
+
 shared port Simulator = SharedState<Session>
 
 // A Session stays small, so it has no tables to list.
@@ -27,6 +31,17 @@ data Datagram { sender: net.Peer, bytes: List<u8> }
 // Returns none for a datagram without a valid token. A sender's address can be forged, and a reply
 // is larger than its request, so answering strangers would let them flood someone else.
 fn answer(bytes: [u8], tokens: config.Tokens) -> Text? {
+  claim result is none or auth.verify_token_text returned some(_)
+
+  // A command is passed on as it was read, in the name of the console whose token came with it.
+  claim before Session.receive(_, from, number, order) {
+    last auth.verify_token_text returned some(caller)
+      and console.named(caller.id) == from
+      and last protocol.read_request returned :command(read_number, read_order)
+      and number == read_number
+      and identical(order, read_order)
+  }
+
   message = json.parse(bytes) catch _ { return none }
   signed_in = try auth.verify_token_text(try protocol.read_token(message.root()), tokens)
   sender = console.named(signed_in.id) else panic("the names were checked at startup")

@@ -45,6 +45,63 @@ test "a datagram without a valid token gets no reply" {
   })
 }
 
+test "a token that's nearly right moves nothing" {
+  real = token_of("center")
+  with_ship(() => {
+    guesses: List<Text> = [
+      "",
+      "center",
+      real[..real.size - 1],
+      "{real}0",
+      real.upper_ascii(),
+      "center:{real}",
+    ]
+    for guess in guesses {
+      expect send_raw("center", `{"token":"` + guess + `",` + joystick(1, 900, 0, 0) + "}") == ""
+    }
+
+    expect effort(status(), "requested") == (0, 0, 0) and status().at("last_seq").int() == 0
+  })
+}
+
+// All that the port wing is sent in an exercise with a center station that has this token.
+fn seen_by_the_wing(secret: Str) -> List<Text> {
+  var seen = List<Text>()
+  tokens = "CONSOLES=center:{secret},port_wing:{token_of("port_wing")}"
+  scenarios.run(main, settings: ["--listen", "127.0.0.1:8090", tokens], () => {
+    for name in consoles { udp_connect_to(name, 8090) }
+    _ = send_raw("center", `{"token":"` + secret + `","seq":1,"command":"offer","to":"port_wing"}`)
+    messages: List<Text> = [
+      `"command":"status"`,
+      `"command":"sink"`,
+      joystick(1, 100, 0, 0),
+      joystick(1, 100, 0, 0),
+      `"seq":2,"command":"power","available_kw":0`,
+      `"seq":3,"command":"accept","offer":2`,
+      `"seq":4,"command":"accept","offer":1`,
+      `"seq":5,"command":"offer","to":"port_wing"`,
+    ]
+
+    for fields in messages { seen.push(send("port_wing", fields).root().json()) }
+    expect status("port_wing").at("control").at("holder").text() == "port_wing"
+  })
+
+  seen
+}
+
+test "no reply to one console depends on another's token" {
+  expect seen_by_the_wing("first-0123456789abcdef")
+    == seen_by_the_wing("the-second-fedcba9876543210")
+}
+
+test "a datagram of 1,200 bytes is answered, and a longer one isn't" {
+  with_ship(() => {
+    message = `{"token":"` + token_of("center") + `","command":"status"}`
+    expect send_raw("center", message.pad_end(1200)).starts_with(`{"result":"ok"`)
+    expect send_raw("center", message.pad_end(1201)) == ""
+  })
+}
+
 test "a console is told what's wrong with its message" {
   with_ship(() => {
     reply = send("center", `"command":"sink"`)
@@ -242,6 +299,26 @@ test "the instructor can't steer, and a station can't set the conditions" {
   })
 }
 
+test "each number is taken at its limit, and a malformed command leaves its seq unused" {
+  with_ship(() => {
+    for fields in [joystick(1, -100_001, 0, 0), joystick(1, 0, 0, 10_000_001)] {
+      expect result_of("center", fields) == "malformed"
+    }
+
+    taken = send("center", joystick(1, -100_000, 100_000, -10_000_000))
+    expect effort(taken, "requested") == (-100_000, 100_000, -10_000_000)
+    conditions = [
+      `"wind","knots":100,"from_deg":360`,
+      `"current","knots":10,"toward_deg":360`,
+      `"power","available_kw":18000`,
+    ]
+
+    for index, condition in conditions {
+      expect result_of("instructor", "\"seq\":{index + 1},\"command\":{condition}") == "ok"
+    }
+  })
+}
+
 test "conditions that are out of range are rejected" {
   with_ship(() => {
     conditions = [
@@ -249,6 +326,7 @@ test "conditions that are out of range are rejected" {
       `"wind","knots":"NaN","from_deg":0`,
       `"wind","knots":5,"from_deg":1e999`,
       `"current","knots":-1,"toward_deg":0`,
+      `"current","knots":10.1,"toward_deg":0`,
       `"current","knots":1`,
       `"power","available_kw":18001`,
     ]
