@@ -41,6 +41,12 @@ test "a beam wind of 10 m/s blows the ship to leeward, unless 606 kN holds it" {
   expect sail(5, Effort { sideways: -606_375 }, wind).east.abs() < 0.01
 }
 
+test "a head wind of 10 m/s blows the ship astern, unless 68.6 kN holds it" {
+  wind = Velocity { north: -10.0 }
+  expect sail(5, wind: wind).north < -40.0
+  expect sail(5, Effort { forward: 68_600 }, wind).north.abs() < 0.01
+}
+
 test "a wind on the port bow blows the bow off to starboard" {
   expect sail(1, wind: Velocity { north: -7.0, east: 7.0 }).turn_rate > 0.0
 }

@@ -125,6 +125,24 @@ test "a wing sees an offer, accepts it, and has control" {
   })
 }
 
+test "control goes around the bridge, each time by the newest offer's id" {
+  with_ship(() => {
+    stations: List<Text> = ["center", "starboard_wing", "port_wing", "center"]
+    for id in 1..=3 {
+      (from, to) = (stations[id - 1], stations[id])
+      offered = send(from, "\"seq\":{10 * id},\"command\":\"offer\",\"to\":\"{to}\"")
+      expect offered.at("control").at("offer").at("id").int() == id
+
+      stale = send(to, "\"seq\":{10 * id + 1},\"command\":\"accept\",\"offer\":{id - 1}")
+      expect stale.at("result").text() == "no_such_offer" and holder() == from
+      expect stale.at("last_seq").int() == 10 * id + 1
+
+      expect result_of(to, "\"seq\":{10 * id + 2},\"command\":\"accept\",\"offer\":{id}") == "ok"
+      expect holder() == to
+    }
+  })
+}
+
 test "an offer lapses as real time passes" {
   with_ship(() => {
     _ = send("center", `"seq":1,"command":"offer","to":"port_wing"`)
@@ -242,6 +260,7 @@ test "a sideways request walks the ship to port on a steady heading" {
     wait(2m)
     expect -36.0 < position("east_m") < -30.0 and position("north_m").abs() < 2.0
     expect position("heading_deg").to_radians().cos() > 0.9999
+    expect thruster(status(), 0) == "bow_1 pushing -105 90"
     expect -1.2 < status().at("motion").at("sideways_knots").float() < -0.9
   })
 }
@@ -459,6 +478,15 @@ test "the thrusters that are shown add up to the effort and the power that are s
     for index in 0..5 {
       expect status().at("thrusters").item(index).at("state").text() == "idle"
     }
+  })
+}
+
+test "the ship catches up with real time after the machine stalls" {
+  with_ship(() => {
+    before = status().at("time_ms").int()
+    scenarios.main_host().pause(3s)
+    wait(5s)
+    expect status().at("time_ms").int() == before + 5000
   })
 }
 

@@ -168,6 +168,7 @@ spec fn ThrusterReport.shows_pod(
     and @target_deg is some(degrees)
     and identical(degrees, F64(target) / 10.0)
     and (@state == :in_forbidden_sector) == side.forbids(direction)
+    and (@state == :swiveling) == (direction != target and not side.forbids(direction))
 }
 
 fn report(session: Session, recipient: Sender, outcome: Outcome) -> Reply {
@@ -228,4 +229,8 @@ pub fn write(session: Session, recipient: Sender, outcome: Outcome) -> Text {
   claim json.means(result, report(session, recipient, outcome))
 
   json.encode(report(session, recipient, outcome)) + "\n"
+}
+
+test "a heading just short of north is shown as 0, and not as 360" {
+  expect report_position(Hull { heading: F64(359.999).to_radians() }).heading_deg == 0.0
 }

@@ -23,3 +23,12 @@ pub fn Wind.velocity(self) -> Velocity { Velocity.toward(@from_deg.to_radians(),
 pub fn Current.velocity(self) -> Velocity {
   Velocity.toward(@toward_deg.to_radians(), @knots * knot)
 }
+
+test "a wind blows from its bearing, and a current flows toward its own" {
+  // Ten knots is 5.144 m/s.
+  (bearing, north, east) = each((0.0, 5.144, 0.0), (90.0, 0.0, 5.144), (210.0, -4.455, -2.572))
+  air = Wind { knots: 10.0, from_deg: bearing }.velocity()
+  expect (air.north + north).hypot(air.east + east) < 0.001
+  water = Current { knots: 10.0, toward_deg: bearing }.velocity()
+  expect (water.north - north).hypot(water.east - east) < 0.001
+}

@@ -42,3 +42,28 @@ pub proof fn a_clear_way_meets_the_turn(request: Effort, present: Pods<Angle>, a
       and allocation.can_meet_turn(request.turn, present, available)
   }
 }
+
+// While a request stands, the pods are sent elsewhere only as the way becomes clear. It then stays
+// clear, so that happens at most once.
+pub proof fn targets_change_only_as_the_way_clears(
+  request: Effort,
+  present: Pods<Angle>,
+  next: Pods<Angle>,
+  available: Watts,
+) {
+  require aim(request, present, available) returns _, aim(request, next, available) returns _
+  require next == swivel(present, aim(request, present, available))
+  claim aim(request, next, available) == aim(request, present, available)
+    or (not has_clear_way(request, present, available) and has_clear_way(request, next, available))
+
+  followed = if has_clear_way(request, present, available) {
+    request
+  } else {
+    Effort { ..request, sideways: 0 }
+  }
+
+  prove stern_direction(followed, available) returns _
+  swiveling_keeps_the_targets(stern_direction(followed, available), present)
+  prove propose(followed, next, available) == propose(followed, present, available)
+  prove if has_clear_way(request, present, available) { has_clear_way(request, next, available) }
+}
