@@ -29,10 +29,8 @@ pub proof fn stays_clear_or_ignores_sideways(
     next = swivel(present, targets)
     prove stern_direction(request, available) returns _
     swiveling_keeps_the_targets(stern_direction(request, available), present)
-    prove propose(request, next, available) returns _
     prove propose(request, next, available) == targets
     prove if present == targets { next == present }
-    prove is_way_clear(request.turn, next, targets, available)
   }
 }
 

@@ -16,6 +16,7 @@ pub fn sideways_force_costs_no_turn(
   ship.set(request, available)
   twin.set(Effort { ..request, sideways: 0 }, available)
   for _ in 0..steps {
+    // The two start as twins, and each step keeps them so.
     invariant ship.request == request and are_twins(ship, twin)
 
     advance_twins(edit ship, edit twin)
