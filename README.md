@@ -71,21 +71,31 @@ Every reply is one JSON object with the whole state:
 
 ## What's proved, and what isn't
 
-Proved of the rules themselves:
-- Exactly one station has control. Only it can make an offer, and control changes hands just when the station that was named accepts that offer.
-- The request is always the last one taken from the station that had control.
-- A command whose `seq` isn't above its console's last changes nothing.
-- A pod swivels at most 0.6° in a step, and is never aimed into its forbidden sector.
-- `unmet` is the request minus what's delivered, to within 1 kN or 1 kN·m.
+Proved of the commands:
+- Exactly one station has control. Only it can make an offer, and control changes hands just when the station that was named accepts that offer. An offer lapses after 30 seconds of the ship's time.
+- The request is always the last one taken from the station that had control. The power limit, the wind and the current stay as the instructor last set them.
+- A `seq` gets one chance. Whether its command was obeyed or refused, a copy changes nothing, and nor does a command whose `seq` isn't above its console's last.
+- A command that's in order is obeyed just when the table above allows it.
+- There's no reply, and no command is passed on, unless the token check has passed. The command is then passed on as it was read, in the name of that token's console.
 
-A numerical search proposes each setting of the thrusters. These rules are checked on every proposal, and one that fails gives way to a safe setting. It's proved that the setting in use always meets them:
+Proved of the pods:
+- A pod swivels at most 0.6° in a step of 100 ms, no command moves it, and it's never aimed into its forbidden sector.
+- While the request and the power stay the same, the pods' targets change at most once.
+
+A formula and a numerical search propose each setting of the thrusters, and each way for the pods to go. These rules are checked on every proposal, and one that fails gives way to a safe one. It's proved that what's in use always meets them:
 - No pod pushes while it points into its forbidden sector.
 - The thrusters draw no more power than there is.
-- With the pods where they are, the turn is met as well as if no sideways force had been asked for, to within 0.5 kN·m. The same goes for the directions that they're sent to.
+- Sideways force costs no turn. From any state, and at every step until the request or the power changes, the turn is either met to within 0.5 kN·m, or is at least as close as it would be if that request had asked for no sideways force.
 - The thrusters don't turn the ship the wrong way, or when no turn is asked for, by more than 0.5 kN·m.
 
-Only tested: that the search meets a request when it can, that sideways force costs no turn while the pods are on their way, the formulas for a setting's force and power, the hull's motion, the lapsing of offers, tokens, reading datagrams and passing their commands to these rules, filling in the replies, and keeping up with real time. Nothing proves that the program can't panic. The ship's figures are plausible, and aren't from a real one.
+Proved of the reply's JSON:
+- `unmet` is exactly `requested` minus `delivered`, and those are the standing request and what the thrusters give, to the nearest kN or kN·m.
+- It has the right `holder`, `power` and thrusts, and each pod's own angle and target.
+
+The proofs measure force, turn and power by the program's own formulas, which are only tested, against figures worked by hand and the table of thrusters above. They cover calls that return: nothing proves that the program can't panic, and overflow and ranges are checked at run time.
+
+Also only tested: that a request is met when it can be, the hull's motion and the weather's effect on it, which tokens pass and that no reply gives one away, reading datagrams, the rest of the reply and sending it, and keeping the ship's time in step with real time. The ship's figures are plausible, and aren't from a real one.
 
 ## The code
 
-main.stet has the socket and the clock, and protocol.stet and reply.stet have the JSON. A command goes through session.stet to ship.stet, which holds a `Control`, a `Propulsion` and a `Hull`. aiming.stet chooses where the pods go, allocation.stet chooses the thrusts, and both rank their choices by priorities.stet.
+main.stet has the socket and the clock, and protocol.stet and reply.stet have the JSON. A command goes through session.stet, which checks its `seq` by numbering.stet, to ship.stet, which holds a `Control`, a `Propulsion` and a `Hull`. aiming.stet chooses where the pods go, allocation.stet chooses the thrusts, and both rank their choices by priorities.stet. turning.stet has the formula for a turn alone, and src/proofs/ shows that sideways force costs no turn.
