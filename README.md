@@ -74,7 +74,7 @@ Every reply is one JSON object with the whole state:
 Proved of the commands:
 - Exactly one station has control. Only it can make an offer, and control changes hands just when the station that was named accepts that offer. An offer lapses after 30 seconds of the ship's time.
 - The request is always the last one taken from the station that had control. The power limit, the wind and the current stay as the instructor last set them.
-- A `seq` gets one chance. Whether its command was obeyed or refused, a copy changes nothing, and nor does a command whose `seq` isn't above its console's last.
+- Whether a well-formed command was obeyed or refused, a copy of it changes nothing, and nor does a command whose `seq` isn't above its console's last.
 - A command that's in order is obeyed just when the table above allows it.
 - There's no reply, and no command is passed on, unless the token check has passed. The command is then passed on as it was read, in the name of that token's console.
 

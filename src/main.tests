@@ -225,7 +225,7 @@ test "a sideways request is unmet until the pods have swiveled" {
 test "a console sees a pod stopped in its forbidden sector" {
   with_ship(() => {
     _ = send("center", joystick(1, -300, 300, -40_000))
-    wait(14.95s)  // `send` took 100 ms, so this makes 150 steps.
+    wait(14.95s)  // The scene began 62 ms in, so this makes 150 steps.
     expect thruster(status(), 4) == "starboard_pod in_forbidden_sector 0 90"
   })
 }
