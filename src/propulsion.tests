@@ -179,3 +179,36 @@ test "a joystick that trembles at every step doesn't hold the pods back from the
   expect (propulsion.delivered().turn - request.turn).abs()
     <= max((best.turn - request.turn).abs(), 500)
 }
+
+test "sideways force is given when the bow and the pods are all flat out" {
+  var propulsion = Propulsion()
+  propulsion.set(in_kilonewtons(1600, 600, 150_000), full_power)
+  settle(edit propulsion)
+
+  // By hand, the turn takes 323 kN to port at the stern, which leaves 577 of the bow's 900.
+  expect (propulsion.delivered().turn - 150_000_000).abs() <= 500
+  expect propulsion.delivered().sideways > 570_000
+}
+
+test "a turn that can be met isn't left short for the sake of the forward force" {
+  (request, available) = each(
+    (in_kilonewtons(1600, 0, 250_200), full_power),
+    (in_kilonewtons(-316, 0, -184_967), 8_108_000),
+    (in_kilonewtons(0, 0, 310_000), full_power),
+  )
+
+  var propulsion = Propulsion()
+  propulsion.set(request, available)
+  settle(edit propulsion)
+  expect (propulsion.delivered().turn - request.turn).abs() <= 500
+}
+
+test "the turn comes back after the power is cut in the middle of a sideways walk" {
+  var propulsion = Propulsion()
+  request = in_kilonewtons(0, 1200, 60_000)
+  propulsion.set(request, full_power)
+  settle(edit propulsion)
+  propulsion.set(request, 1_520_000)
+  settle(edit propulsion)
+  expect (propulsion.delivered().turn - request.turn).abs() <= 500
+}
