@@ -1,5 +1,6 @@
 import random
 import ./thrusters { full_power }
+import ./turning
 
 const ahead = Pods<Angle> { port: 0, starboard: 0 }
 const astern = Pods<Angle> { port: 1800, starboard: 1800 }
@@ -83,4 +84,73 @@ test "on short power the turn is met, or is within a tenth of the ideal" (
   turn = settled(request, present, available).turn
   expect (turn - request.turn).abs() <= 1000
     or F64(turn * request.turn.sign()) > 0.9 * ideal_turn(available)
+}
+
+// Tries every pair of directions, two degrees apart.
+fn hardest_turn(sign: Int, available: Watts, may_use: fn(Pods<Angle>) -> Bool) -> Int {
+  var hardest = 0
+  for port in 0..3600 by 20 {
+    for starboard in 0..3600 by 20 {
+      directions = Pods<Angle> { port, starboard }
+      if not may_use(directions) { continue }
+      thrusts = turning.propose(sign * 1_000_000_000, directions, available)
+      hardest = max(hardest, sign * thrusts.effort(directions).turn)
+    }
+  }
+
+  hardest
+}
+
+fn is_ahead_of_sector(directions: Pods<Angle>, turn_sign: Int) -> Bool {
+  angle.distance(0, if turn_sign > 0 { directions.port } else { directions.starboard }) < 900
+}
+
+test "whatever else is asked, the turn is met or is as hard as it can be" (seed: u64) {
+  var rng = random.new(seed)
+  available = min(1000 * (1 + rng.below(24_000)), full_power)
+  sign = 2 * rng.below(2) - 1
+
+  // One pod has its sector in the way of the turn, and is only held to the best on its side of it.
+  from_ahead = hardest_turn(sign, available, pods => is_ahead_of_sector(pods, sign))
+  from_astern = hardest_turn(sign, available, pods => not is_ahead_of_sector(pods, sign))
+  expect from_ahead >= from_astern >= from_ahead * 98 / 100
+  for _ in 0..30 {
+    present = Pods<Angle> { port: rng.below(3600), starboard: rng.below(3600) }
+    request = Effort {
+      forward: up_to(edit rng, 2_000_000) / (1 + rng.below(10)),
+      sideways: up_to(edit rng, 2_000_000),
+      turn: sign * from_ahead * (800 + rng.below(300)) / 1000,
+    }
+
+    directions = aim(request, present, available)
+    hardest = if is_ahead_of_sector(directions, sign) { from_ahead } else { from_astern }
+    turn = settled(request, present, available).turn
+    expect sign * turn >= min(sign * request.turn, hardest) - 500
+  }
+}
+
+test "what the thrusters give flat out is given when it's asked for" (seed: u64) {
+  var rng = random.new(seed)
+  for _ in 0..10 {
+    // The pods push together within 45 degrees of ahead, and turn the ship the way the bow does.
+    sign = 2 * rng.below(2) - 1
+    radians = (F64(-sign) * 45.0 * rng.float()).to_radians()
+    stern = thrusters.newtons(1_600_000.0 * radians.sin())
+    request = Effort {
+      forward: thrusters.newtons(1_600_000.0 * radians.cos()),
+      sideways: sign * 900_000 + stern,
+      turn: 120 * sign * 900_000 - 130 * stern,
+    }
+
+    var directions = ahead
+    while directions != aim(request, directions, full_power) {
+      directions = aim(request, directions, full_power)
+    }
+
+    // A tenth of a degree is 2.8 kN at the stern, and takes 3 kN off the bow.
+    effort = settled(request, directions, full_power)
+    expect (effort.turn - request.turn).abs() <= 500
+    expect (effort.forward - request.forward).abs() + (effort.sideways - request.sideways).abs()
+      < 7000
+  }
 }
