@@ -25,7 +25,8 @@
 - With nothing asked of them, the pods stop where they are, or at the edge of a forbidden sector if they're in it.
 - The three bow thrusters always share their load equally, and have no forbidden sector.
 - While the pods swivel, the thrusters give a force only if it's at least three times the unasked force that comes with it.
-- The turn is met even at the price of an unasked force, so a hard turn with the pods pointing ahead kicks the ship ahead and sideways until they come around.
+- The turn is met even at the price of an unasked force, so a hard turn with the pods pointing ahead kicks the ship ahead and sideways until they come around. The last few percent of the hardest turn keep pushing it ahead or astern, by up to 330 kN.
+- A pod doesn't cross its sector just to turn the ship harder, though the far side may give up to 2% more. Nor does it cross for a force, if the turn would then be met less well.
 - When both forces can't be met, the thrusters give the most in total, which may not be in the joystick's proportions.
 - Once a console has sent 100 different `seq`s that were too high, each further one also rules out all those above it, so that memory stays bounded.
 - Consoles that share a station's name count as one station, with one run of `seq`.

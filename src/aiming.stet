@@ -2,7 +2,8 @@
 //
 // It finds the best single force for the stern, and points both pods along it. If that's in one
 // pod's forbidden sector, that pod stops at the sector's edge, and the other leans as far the other
-// way, so that together they still push along it.
+// way, so that together they still push along it. If the turn can't quite be met from there, they
+// swing on toward abeam until it can.
 part proofs/aiming
 
 import ./allocation
@@ -17,6 +18,10 @@ const crossing_margin = 5 * degree
 
 // In tenths of a degree for each step of 100 ms, so half a turn takes 30 seconds.
 const swivel_per_step = 6
+
+// A pod turns the ship hardest at right angles to the line from the ship's middle, which is this
+// far from abeam.
+const toe = 4 * degree
 
 // In newtons. The direction of a smaller force is mostly the search's rounding.
 const least_force_to_aim = 100.0
@@ -39,11 +44,13 @@ fn stern_direction(request: Effort, available: Watts) -> Angle? {
   })
 
   (sideways, forward) = best
-  if forward.hypot(sideways) < least_force_to_aim {
-    none
-  } else {
-    angle.of_force(forward, sideways)
-  }
+  force = forward.hypot(sideways)
+  if force < least_force_to_aim { return none }
+
+  // Near ahead and astern, this rounds to the side that helps the turn. If the bow were flat out,
+  // a pod would have to give up much of its thrust to make up for rounding the other way.
+  half_a_tenth = force * angle.to_radians(1) / 2.0
+  angle.of_force(forward, sideways - F64(request.turn.sign()) * half_a_tenth)
 }
 
 // The allowed direction that stands in for `wanted`, for a pod that points at `present`.
@@ -71,11 +78,10 @@ fn both_allowed(wanted: Pods<Angle>, present: Pods<Angle>) -> Pods<Angle> {
   }
 }
 
-fn point_along(direction: Angle?, present: Pods<Angle>) -> Pods<Angle> {
+fn point_along(wanted: Angle, present: Pods<Angle>) -> Pods<Angle> {
   claim never panics
   claim are_allowed(result)
 
-  wanted = direction else return both_allowed(present, present)
   held = both_allowed(Pods { port: wanted, starboard: wanted }, present)
 
   // The sectors don't overlap, so at most one pod is held off, and the other makes up for it.
@@ -87,10 +93,61 @@ fn point_along(direction: Angle?, present: Pods<Angle>) -> Pods<Angle> {
   both_allowed(leaning, present)
 }
 
+// Where the pods turn the ship hardest, if they push the stern to the same side as `wanted` does,
+// and neither crosses its sector to get there.
+fn hardest_turning(wanted: Angle, from: Pods<Angle>) -> Pods<Angle> {
+  claim never panics
+  claim are_allowed(result)
+
+  abeam = if wanted < 180 * degree { 90 * degree } else { 270 * degree }
+  both_allowed(Pods { port: abeam + toe, starboard: abeam - toe }, from)
+}
+
+fn move_toward(from: Pods<Angle>, to: Pods<Angle>, most: Angle) -> Pods<Angle> {
+  Pods {
+    port: angle.move_toward(from.port, to.port, most),
+    starboard: angle.move_toward(from.starboard, to.starboard, most),
+  }
+}
+
+// How far the pods have to swing toward `to` to meet the turn. If they can't, it's the whole way.
+fn swing_needed(turn: Int, from: Pods<Angle>, to: Pods<Angle>, available: Watts) -> Angle {
+  claim move_toward(from, to, result) == to
+    or allocation.turn_shortfall(turn, move_toward(from, to, result), available) == 0
+
+  whole_way = max(angle.distance(from.port, to.port), angle.distance(from.starboard, to.starboard))
+  for swing in 0..whole_way {
+    if allocation.can_meet_turn(turn, move_toward(from, to, swing), available) { return swing }
+  }
+
+  whole_way
+}
+
+// `wanted` comes from a rough model, which leaves out how far apart the pods are.
+fn point_for_turn(wanted: Angle, turn: Int, present: Pods<Angle>, available: Watts) -> Pods<Angle> {
+  claim are_allowed(result)
+
+  along = point_along(wanted, present)
+  hardest = hardest_turning(wanted, along)
+  swing = swing_needed(turn, along, hardest, available)
+  proof swinging_crosses_no_sector(wanted, present, swing)
+  swung = move_toward(along, hardest, swing)
+
+  // No force is worth crossing a sector for, if the turn would be met less well on the far side.
+  staying = hardest_turning(wanted, present)
+  if allocation.turn_shortfall(turn, staying, available)
+      < allocation.turn_shortfall(turn, swung, available) {
+    staying
+  } else {
+    swung
+  }
+}
+
 fn propose(request: Effort, present: Pods<Angle>, available: Watts) -> Pods<Angle> {
   claim are_allowed(result)
 
-  point_along(stern_direction(request, available), present)
+  wanted = stern_direction(request, available) else return both_allowed(present, present)
+  point_for_turn(wanted, request.turn, present, available)
 }
 
 // How far the turn would be from the one asked for, once the pods had reached these directions.
@@ -101,10 +158,7 @@ fn turn_missed_at(directions: Pods<Angle>, request: Effort, available: Watts) ->
 
 // Where the pods point one step later.
 pub fn swivel(from: Pods<Angle>, to: Pods<Angle>) -> Pods<Angle> {
-  Pods {
-    port: angle.move_toward(from.port, to.port, swivel_per_step),
-    starboard: angle.move_toward(from.starboard, to.starboard, swivel_per_step),
-  }
+  move_toward(from, to, swivel_per_step)
 }
 
 spec fn way_left(from: Pods<Angle>, to: Pods<Angle>) -> Int {
@@ -159,6 +213,11 @@ pub fn aim(request: Effort, present: Pods<Angle>, available: Watts) -> Pods<Angl
     } else {
       propose(Effort { ..request, sideways: 0 }, present, available)
     }
+
+  // Those calls were really made, so proofs can use their claims.
+  claim propose(request, present, available) returns _
+  claim has_clear_way(request, present, available)
+    or propose(Effort { ..request, sideways: 0 }, present, available) returns _
 
   // Asking for sideways force never sends the pods to where they'd turn the ship less well.
   claim {

@@ -80,8 +80,13 @@ fn turn_alone(turn: Int, directions: Pods<Angle>, available: Watts) -> Thrusts {
   choose(proposed, thrusters.stopped, turn, directions, available)
 }
 
+// How much of this turn the thrusters can't give, beyond the tolerance.
+pub fn turn_shortfall(turn: Int, directions: Pods<Angle>, available: Watts) -> Int {
+  max(turn_missed(turn_alone(turn, directions, available), turn, directions) - turn_tolerance, 0)
+}
+
 pub fn can_meet_turn(turn: Int, directions: Pods<Angle>, available: Watts) -> Bool {
-  turn_missed(turn_alone(turn, directions, available), turn, directions) <= turn_tolerance
+  turn_shortfall(turn, directions, available) == 0
 }
 
 fn without_sideways(forward: Int, turn: Int, directions: Pods<Angle>, available: Watts) -> Thrusts {

@@ -1,15 +1,119 @@
 // Shows that pods which have set out for sideways force keep to their way.
 part of aiming
 
-proof fn swiveling_keeps_the_targets(direction: Angle?, present: Pods<Angle>) {
+// The pod whose sector is toward `wanted` is on the same side of that sector in both.
+spec fn on_same_side(wanted: Angle, a: Pods<Angle>, b: Pods<Angle>) -> Bool {
+  hardest_turning(wanted, a) == hardest_turning(wanted, b)
+}
+
+proof fn only_the_side_matters(wanted: Angle, a: Pods<Angle>, b: Pods<Angle>) {
+  claim if on_same_side(wanted, a, b) { point_along(wanted, a) == point_along(wanted, b) }
+}
+
+proof fn pointing_again_changes_nothing(wanted: Angle, present: Pods<Angle>) {
+  claim point_along(wanted, point_along(wanted, present)) == point_along(wanted, present)
+  claim on_same_side(wanted, hardest_turning(wanted, present), present)
+}
+
+proof fn swinging_crosses_no_sector(wanted: Angle, present: Pods<Angle>, swing: Angle) {
   claim {
-    targets = point_along(direction, present)
-    point_along(direction, swivel(present, targets)) == targets
+    along = point_along(wanted, present)
+    swung = move_toward(along, hardest_turning(wanted, along), swing)
+    are_allowed(swung) and on_same_side(wanted, swung, along)
   }
 }
 
-// A way that's clear is still clear a step later. Without one, the sideways force is ignored.
-pub proof fn stays_clear_or_ignores_sideways(
+proof fn swiveling_changes_side_at_most_once(wanted: Angle, from: Pods<Angle>, to: Pods<Angle>) {
+  require are_allowed(to)
+  claim on_same_side(wanted, swivel(from, to), from) or on_same_side(wanted, swivel(from, to), to)
+}
+
+proof fn swiveling_keeps_the_pointing(
+  wanted: Angle,
+  turn: Int,
+  present: Pods<Angle>,
+  next: Pods<Angle>,
+  available: Watts,
+) {
+  require point_for_turn(wanted, turn, present, available) returns _
+  require point_for_turn(wanted, turn, next, available) returns _
+  require next == swivel(present, point_for_turn(wanted, turn, present, available))
+  claim point_for_turn(wanted, turn, next, available)
+    == point_for_turn(wanted, turn, present, available)
+
+  targets = point_for_turn(wanted, turn, present, available)
+  along = point_along(wanted, present)
+  hardest = hardest_turning(wanted, along)
+  staying = hardest_turning(wanted, present)
+  swing = swing_needed(turn, along, hardest, available)
+  swung = move_toward(along, hardest, swing)
+
+  // The pod is on the side where it began or where it's going, and `along` is the same from both.
+  swinging_crosses_no_sector(wanted, present, swing)
+  swiveling_changes_side_at_most_once(wanted, present, targets)
+  pointing_again_changes_nothing(wanted, present)
+  only_the_side_matters(wanted, next, present)
+  only_the_side_matters(wanted, next, along)
+  prove point_along(wanted, next) == along
+  if allocation.turn_shortfall(turn, staying, available)
+      < allocation.turn_shortfall(turn, swung, available) {
+    prove point_for_turn(wanted, turn, present, available) == staying
+    prove hardest_turning(wanted, next) == staying
+    prove point_for_turn(wanted, turn, next, available) == staying
+  } else {
+    prove point_for_turn(wanted, turn, present, available) == swung
+    prove hardest_turning(wanted, next) == staying or hardest_turning(wanted, next) == hardest
+    prove point_for_turn(wanted, turn, next, available) == swung
+  }
+}
+
+proof fn swiveling_keeps_the_targets(
+  request: Effort,
+  present: Pods<Angle>,
+  next: Pods<Angle>,
+  available: Watts,
+) {
+  require propose(request, present, available) returns _,
+    propose(request, next, available) returns _
+  require next == swivel(present, propose(request, present, available))
+  claim propose(request, next, available) == propose(request, present, available)
+
+  prove stern_direction(request, available) returns _
+
+  if stern_direction(request, available) is some(wanted) {
+    swiveling_keeps_the_pointing(wanted, request.turn, present, next, available)
+  }
+}
+
+proof fn aiming_makes_its_proposals(request: Effort, present: Pods<Angle>, available: Watts) {
+  require aim(request, present, available) returns _
+  claim propose(request, present, available) returns _
+  claim has_clear_way(request, present, available)
+    or propose(Effort { ..request, sideways: 0 }, present, available) returns _
+
+  prove are_allowed(aim(request, present, available))
+}
+
+pub proof fn a_clear_way_stays_clear(
+  request: Effort,
+  present: Pods<Angle>,
+  next: Pods<Angle>,
+  available: Watts,
+) {
+  require aim(request, present, available) returns _, aim(request, next, available) returns _
+  require next == swivel(present, aim(request, present, available))
+  claim if has_clear_way(request, present, available) { has_clear_way(request, next, available) }
+
+  if has_clear_way(request, present, available) {
+    targets = propose(request, present, available)
+    aiming_makes_its_proposals(request, next, available)
+    swiveling_keeps_the_targets(request, present, next, available)
+    prove propose(request, next, available) == targets
+    prove if present == targets { next == present }
+  }
+}
+
+pub proof fn sideways_force_needs_a_clear_way(
   request: Effort,
   plain_request: Effort,
   present: Pods<Angle>,
@@ -18,20 +122,8 @@ pub proof fn stays_clear_or_ignores_sideways(
   require plain_request == Effort { ..request, sideways: 0 }
   require aim(request, present, available) returns _
   require aim(plain_request, present, available) returns _
-  claim if has_clear_way(request, present, available) {
-    has_clear_way(request, swivel(present, aim(request, present, available)), available)
-  } else {
-    aim(request, present, available) == aim(plain_request, present, available)
-  }
-
-  if has_clear_way(request, present, available) {
-    targets = propose(request, present, available)
-    next = swivel(present, targets)
-    prove stern_direction(request, available) returns _
-    swiveling_keeps_the_targets(stern_direction(request, available), present)
-    prove propose(request, next, available) == targets
-    prove if present == targets { next == present }
-  }
+  claim has_clear_way(request, present, available)
+    or aim(request, present, available) == aim(plain_request, present, available)
 }
 
 pub proof fn a_clear_way_meets_the_turn(request: Effort, present: Pods<Angle>, available: Watts) {
@@ -54,14 +146,11 @@ pub proof fn targets_change_only_as_the_way_clears(
   claim aim(request, next, available) == aim(request, present, available)
     or (not has_clear_way(request, present, available) and has_clear_way(request, next, available))
 
-  followed = if has_clear_way(request, present, available) {
-    request
-  } else {
-    Effort { ..request, sideways: 0 }
+  aiming_makes_its_proposals(request, next, available)
+  if has_clear_way(request, present, available) {
+    swiveling_keeps_the_targets(request, present, next, available)
+    a_clear_way_stays_clear(request, present, next, available)
+  } else if not has_clear_way(request, next, available) {
+    swiveling_keeps_the_targets(Effort { ..request, sideways: 0 }, present, next, available)
   }
-
-  prove stern_direction(followed, available) returns _
-  swiveling_keeps_the_targets(stern_direction(followed, available), present)
-  prove propose(followed, next, available) == propose(followed, present, available)
-  prove if has_clear_way(request, present, available) { has_clear_way(request, next, available) }
 }

@@ -38,10 +38,15 @@ fn advance_twins(edit ship: Propulsion, edit twin: Propulsion) {
   proved require are_twins(ship, twin)
   claim are_twins(ship, twin) and ship.request == old ship.request
 
-  proof aiming.stays_clear_or_ignores_sideways(
-    ship.request, twin.request, ship.directions, ship.available,
-  )
+  spec present = ship.directions
+  prove if present == twin.directions {
+    ship.targets == twin.targets or aiming.has_clear_way(ship.request, present, ship.available)
+  } by {
+    aiming.sideways_force_needs_a_clear_way(ship.request, twin.request, present, ship.available)
+  }
+
   ship.advance()
+  proof aiming.a_clear_way_stays_clear(ship.request, present, ship.directions, ship.available)
   twin.advance()
 }
 
