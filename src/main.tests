@@ -490,6 +490,29 @@ test "the ship catches up with real time after the machine stalls" {
   })
 }
 
+// Stops the server for a while, and sends it a datagram 200 ms before it wakes.
+fn send_in_a_stall(length: Duration, console: Str, fields: Str) -> json.Doc {
+  scenarios.main_host().pause(length)
+  wait(length - 200ms)
+  message = `{"token":"` + token_of(console) + `",` + fields + "}"
+  json.parse(write_bytes(console, message, 1s).bytes())
+}
+
+test "an offer that lapsed during a stall can't be accepted" {
+  with_ship(() => {
+    _ = send("center", `"seq":1,"command":"offer","to":"port_wing"`)
+    late = send_in_a_stall(35s, "port_wing", `"seq":1,"command":"accept","offer":1`)
+    expect late.at("result").text() == "no_such_offer" and holder() == "center"
+  })
+}
+
+test "a joystick that's moved at the end of a stall doesn't act from its start" {
+  with_ship(() => {
+    _ = send_in_a_stall(35s, "center", joystick(1, 1600, 0, 0))
+    expect effort(status(), "delivered") == (1600, 0, 0) and position("north_m") == 0.0
+  })
+}
+
 test "a shutdown is prompt and clean" {
   with_ship(() => {
     since = checkpoint()
