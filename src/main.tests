@@ -513,6 +513,28 @@ test "a joystick that's moved at the end of a stall doesn't act from its start" 
   })
 }
 
+type StallMs = Int where 300 <= it <= 60_000
+
+test "every datagram is answered at the present time, after any stall" (stall_ms: StallMs) {
+  with_ship(() => {
+    messages: List<(Text, Text)> = [
+      ("center", `"command":"status"`),
+      ("center", `"command":"sink"`),
+      ("center", joystick(1, 100, 0, 0)),
+      ("port_wing", joystick(1, 100, 0, 0)),
+      ("instructor", `"seq":1,"command":"wind","knots":20,"from_deg":270`),
+    ]
+
+    began = Clock.monotonic()
+    began_ms = status().at("time_ms").int()
+    for (console, fields) in messages {
+      shown = send_in_a_stall(Duration.from_ms(stall_ms), console, fields)
+      real_ms = (Clock.monotonic() - began).ms()
+      expect (shown.at("time_ms").int() - began_ms - real_ms).abs() <= 100
+    }
+  })
+}
+
 test "a shutdown is prompt and clean" {
   with_ship(() => {
     since = checkpoint()
