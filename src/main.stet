@@ -18,7 +18,7 @@ import ./ship
 const max_datagram_size = 1200
 
 // Only the clock moves the ship on, and only a datagram commands it.
-claim never uses Session.advance except [keep_time]
+claim never uses Session.advance except [catch_up]
 claim never uses Session.receive except [answer]
 
 shared port Simulator = SharedState<Session>
@@ -30,7 +30,7 @@ data Datagram { sender: net.Peer, bytes: List<u8> }
 
 // Returns none for a datagram without a valid token. A sender's address can be forged, and a reply
 // is larger than its request, so answering strangers would let them flood someone else.
-fn answer(bytes: [u8], tokens: config.Tokens) -> Text? {
+fn answer(bytes: [u8], tokens: config.Tokens, started: MonotonicTime) -> Text? {
   claim result is none or auth.verify_token_text returned some(_)
 
   // A command is passed on as it was read, in the name of the console whose token came with it.
@@ -42,9 +42,13 @@ fn answer(bytes: [u8], tokens: config.Tokens) -> Text? {
       and identical(order, read_order)
   }
 
+  // No command acts in the past, as one could if it waited out a stall.
+  claim before Session.receive(_, _, _, _) { catch_up returned _ }
+
   message = json.parse(bytes) catch _ { return none }
   signed_in = try auth.verify_token_text(try protocol.read_token(message.root()), tokens)
   sender = console.named(signed_in.id) else panic("the names were checked at startup")
+  catch_up(started)
   request = protocol.read_request(message.root()) catch e {
     return report(sender, :malformed("{e}"))
   }
@@ -74,12 +78,12 @@ fn next_datagram(socket: net.Socket) -> tasks.Next<Datagram> {
 }
 
 // Answers datagrams until it's canceled.
-fn serve(socket: net.Socket, tokens: config.Tokens) {
+fn serve(socket: net.Socket, tokens: config.Tokens, started: MonotonicTime) {
   tasks.workers<Datagram>(
     limits: tasks.request_limits,
     () => next_datagram(socket),
     datagram => {
-      text = answer(datagram.bytes, tokens) else return
+      text = answer(datagram.bytes, tokens, started) else return
       _ = Udp.reply(socket, datagram.sender, text)  // If it's lost, the console asks again.
     },
   )
@@ -87,13 +91,17 @@ fn serve(socket: net.Socket, tokens: config.Tokens) {
   if not tasks.is_canceled() { fail error.other("the socket failed") }
 }
 
-// Keeps the ship in step with real time until it's canceled. Steps that are late are caught up.
-fn keep_time() {
-  var due = Clock.monotonic() + ship.step
-  while tasks.sleep(max(due - Clock.monotonic(), 0s)) is :woke {
-    shared_state.change(Simulator, (state, _) => state.advance())
-    due += ship.step
-  }
+// Takes all the steps that are due by now, in an exercise that began at `started`.
+fn catch_up(started: MonotonicTime) {
+  real_time = Clock.monotonic() - started
+  shared_state.change(Simulator, (state, _) => {
+    while state.ship.elapsed + ship.step <= real_time { state.advance() }
+  })
+}
+
+// Moves the ship on until it's canceled, so that steps don't pile up while the consoles are quiet.
+fn keep_time(started: MonotonicTime) {
+  while tasks.sleep(ship.step) is :woke { catch_up(started) }
 }
 
 fn read_tokens() -> config.Tokens {
@@ -121,9 +129,10 @@ fn main() {
   socket = net.listen_udp(address.host, address.port)
   port = net.LocalPort.of_socket(socket) else panic("an open UDP socket has a port")
   Console.line("listening on {address.line_with_port(port)}")
+  started = Clock.monotonic()
   with Simulator = shared_state.new(Session(), visit_tables) {
     tasks.cancel_when(
-      () => tasks.cancel_when(() => serve(socket, tokens), keep_time),
+      () => tasks.cancel_when(() => serve(socket, tokens, started), () => keep_time(started)),
       () => { _ = Signal.wait_for_term() },
     )
   }
