@@ -28,6 +28,13 @@ test "a late acceptance can't take up a newer offer" {
   expect control.accept(:port_wing, 2) succeeds
 }
 
+test "an acceptance of an offer that was withdrawn or has lapsed can't take up the next" {
+  var control = offered_to_port_wing()
+  if each(true, false) { control.withdraw_offer(:center) } else { control.advance(30s) }
+  control.make_offer(:center, :port_wing)
+  expect control.accept(:port_wing, 1) fails :no_such_offer
+}
+
 test "only the holder can withdraw an offer" {
   var control = offered_to_port_wing()
   expect control.withdraw_offer(:port_wing) fails :not_in_control

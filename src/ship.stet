@@ -28,6 +28,8 @@ pub type Ship {
   pub readonly wind: Wind,
   pub readonly current: Current,
 }
+  // An offer's id is this count, which never goes back, so a late acceptance can't fit a new offer.
+  claim every method { @control.offers_made >= old @control.offers_made }
 
 pub fn Ship.new() -> Ship {
   Ship {
@@ -71,6 +73,11 @@ pub fn Ship.obey(edit self, sender: Sender, command: Command) fails Refusal {
   // Only the station in control makes an offer, and it goes to the station that was named.
   claim if @control.offer != old @control.offer and @control.offer is some(offer) {
     sender == :station(old @control.holder) and command == :offer(offer.to)
+  }
+
+  // Each offer has a new id.
+  claim if succeeds and command is :offer(_) {
+    @control.offer is some(offer) and offer.id > old @control.offers_made
   }
 
   // An offer starts with 30 seconds, and stays as it is until it's replaced, accepted or withdrawn.
