@@ -290,6 +290,15 @@ test "when the instructor cuts the power, sideways force is unmet and the turn i
   })
 }
 
+test "in a blackout, no request moves the ship" {
+  with_ship(() => {
+    _ = send("instructor", `"seq":1,"command":"power","available_kw":0`)
+    _ = send("center", joystick(1, 1000, 1000, 100_000))
+    wait(30s)
+    expect status().at("position").json() == `{"north_m":0,"east_m":0,"heading_deg":0}`
+  })
+}
+
 test "the instructor's power limit outlasts joysticks, a handover, the weather and time" {
   with_ship(() => {
     _ = send("center", joystick(1, 1000, 0, 0))

@@ -158,6 +158,9 @@ pub fn Ship.advance(edit self) {
     }
   }
 
+  // The hull feels what the thrusters give, which may not be what was asked of them.
+  claim before Hull.advance(_, _, thrust, _, _) { thrust == (old @propulsion).delivered() }
+
   @elapsed += step
   @control.advance(step)
   @hull.advance(step, @propulsion.delivered(), @wind.velocity(), @current.velocity())
