@@ -193,8 +193,6 @@ fn can_meet_turn_all_the_way(
     invariant is_way_clear(turn, directions, to, available)
       == is_way_clear(turn, from, to, available)
 
-    prove is_clear_at(turn, directions, available)
-
     if directions == to { return true }
     directions = swivel(directions, to)
   }

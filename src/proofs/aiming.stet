@@ -52,7 +52,6 @@ proof fn swiveling_keeps_the_pointing(
   swinging_crosses_no_sector(wanted, present, swing)
   swiveling_changes_side_at_most_once(wanted, present, targets)
   pointing_again_changes_nothing(wanted, present)
-  only_the_side_matters(wanted, next, present)
   only_the_side_matters(wanted, next, along)
   prove point_along(wanted, next) == along
   if allocation.turn_shortfall(turn, staying, available)
@@ -108,22 +107,8 @@ pub proof fn a_clear_way_stays_clear(
     targets = propose(request, present, available)
     aiming_makes_its_proposals(request, next, available)
     swiveling_keeps_the_targets(request, present, next, available)
-    prove propose(request, next, available) == targets
     prove if present == targets { next == present }
   }
-}
-
-pub proof fn sideways_force_needs_a_clear_way(
-  request: Effort,
-  plain_request: Effort,
-  present: Pods<Angle>,
-  available: Watts,
-) {
-  require plain_request == Effort { ..request, sideways: 0 }
-  require aim(request, present, available) returns _
-  require aim(plain_request, present, available) returns _
-  claim has_clear_way(request, present, available)
-    or aim(request, present, available) == aim(plain_request, present, available)
 }
 
 pub proof fn a_clear_way_meets_the_turn(request: Effort, present: Pods<Angle>, available: Watts) {

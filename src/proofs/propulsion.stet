@@ -41,8 +41,6 @@ fn advance_twins(edit ship: Propulsion, edit twin: Propulsion) {
   spec present = ship.directions
   prove if present == twin.directions {
     ship.targets == twin.targets or aiming.has_clear_way(ship.request, present, ship.available)
-  } by {
-    aiming.sideways_force_needs_a_clear_way(ship.request, twin.request, present, ship.available)
   }
 
   ship.advance()
