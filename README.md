@@ -46,13 +46,13 @@ The bridge stations are `center`, which starts with control, `port_wing` and `st
 | `status` | Any console | |
 | `joystick` | The station in control | `forward_kn` and `sideways_kn`, up to ±100,000, and `turn_knm`, up to ±10,000,000. All are whole numbers |
 | `offer` | The station in control | `to`, another station. It replaces any open offer, and lapses after 30 seconds |
-| `withdraw` | The station in control | |
+| `withdraw` | The station in control, while its offer is open | |
 | `accept` | The station that has the offer | `offer`, the offer's `id` |
 | `wind` | The instructor | `knots`, up to 100, and `from_deg` |
 | `current` | The instructor | `knots`, up to 10, and `toward_deg` |
 | `power` | The instructor | `available_kw`, a whole number up to 18,000 |
 
-Every command but `status` also has a `seq`, which has to be above that console's last, by no more than a billion. Start at 1. One that was refused for being too high stays refused. If a reply is lost, it's safe to send the same datagram again. A console that restarts can read `last_seq` from a `status`. The server sends nothing unasked, so consoles poll to see offers and movement.
+Every command but `status` also has a `seq`, which has to be above that console's last, by no more than a billion. Start at 1. One that was refused for being too high stays refused, and after 100 of those, each further one also rules out all above it. If a reply is lost, it's safe to send the same datagram again. A console that restarts can read `last_seq` from a `status`. The server sends nothing unasked, so consoles poll to see offers and movement.
 
 Every reply is one JSON object with the whole state:
 
@@ -72,15 +72,16 @@ Every reply is one JSON object with the whole state:
 ## What's proved, and what isn't
 
 Proved of the commands:
-- Exactly one station has control. Only it can make an offer, and control changes hands just when the station that was named accepts that offer. An offer lapses after 30 seconds of the ship's time.
+- Exactly one station has control. Only it can make an offer, and control changes hands just when the station that was named accepts that offer. An offer lapses after 30 seconds of the ship's time, and its `id` is never used again.
 - The request is always the last one taken from the station that had control. The power limit, the wind and the current stay as the instructor last set them.
 - Whether a well-formed command was obeyed or refused, a copy of it changes nothing, and nor does a command whose `seq` isn't above its console's last.
 - A command that's in order is obeyed just when the table above allows it.
-- There's no reply, and no command is passed on, unless the token check has passed. The command is then passed on as it was read, in the name of that token's console.
+- There's no reply, and no command is passed on, unless the token check has passed. One that's passed on goes as it was read, in the name of that token's console, and after the ship has been told to catch up with real time.
 
-Proved of the pods:
+Proved of the pods and the hull:
 - A pod swivels at most 0.6° in a step of 100 ms, no command moves it, and it's never aimed into its forbidden sector.
 - While the request and the power stay the same, the pods' targets change at most once.
+- The only thrust that the hull is given is what the thrusters deliver.
 
 A formula and a numerical search propose each setting of the thrusters, and each way for the pods to go. These rules are checked on every proposal, and one that fails gives way to a safe one. It's proved that what's in use always meets them:
 - No pod pushes while it points into its forbidden sector.
@@ -94,7 +95,7 @@ Proved of the reply's JSON:
 
 The proofs measure force, turn and power by the program's own formulas, which are only tested, against figures worked by hand and the table of thrusters above. They cover calls that return: nothing proves that the program can't panic, and overflow and ranges are checked at run time.
 
-Also only tested: that a request is met when it can be, the hull's motion and the weather's effect on it, which tokens pass and that no reply gives one away, reading datagrams, the rest of the reply and sending it, and keeping the ship's time in step with real time. The ship's figures are plausible, and aren't from a real one.
+Also only tested: that a moderate request is met, that the pods come to rest where the turn is met or is within 2% of the hardest that they could give, the hull's motion and the weather's effect on it, which tokens pass and that no reply gives one away, reading datagrams and passing them on, the rest of the reply and sending it, and keeping the ship's time in step with real time. The ship's figures are plausible, and aren't from a real one.
 
 ## The code
 
