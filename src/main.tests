@@ -559,3 +559,49 @@ test "the server won't start with an unknown console, or with nobody to take con
     expect ended.exit_code == 2 and ended.stderr.contains("CONSOLES: ")
   })
 }
+
+// What a fresh ship delivers a minute after the last of these requests, which come 30 s apart.
+fn delivered_after(requests: [(Int, Int, Int)], available_kw: Int = 18_000) -> (Int, Int, Int) {
+  var delivered = (0, 0, 0)
+  with_ship(() => {
+    _ = send("instructor", "\"seq\":1,\"command\":\"power\",\"available_kw\":{available_kw}")
+    for index, (forward, sideways, turn) in requests {
+      _ = send("center", joystick(index + 1, forward, sideways, turn))
+      wait(30s)
+    }
+
+    wait(30s)
+    delivered = effort(status(), "delivered")
+  })
+
+  delivered
+}
+
+test "hard over, the ship is pushed neither ahead nor astern" {
+  sign = each(1, -1)
+  (forward, _, turn) = delivered_after([(0, 0, sign * 400_000)])
+  expect -20 <= forward <= 20 and sign * turn >= 296_800
+}
+
+test "hard over, the ship doesn't go ahead when it's asked to go astern" {
+  (forward, _, turn) = delivered_after([(-300, 0, 400_000)])
+  expect -320 <= forward <= 20 and turn >= 296_800
+}
+
+test "hard over after a sideways walk, the ship isn't pushed astern" {
+  (forward, _, turn) = delivered_after([(0, 600, 0), (0, 0, 400_000)])
+  expect -20 <= forward <= 20 and turn >= 296_800
+}
+
+test "hard over on short power, the ship doesn't go ahead when it's asked to go astern" {
+  (forward, _, turn) = delivered_after([(-100, 0, 150_000)], available_kw: 3000)
+  expect -120 <= forward <= 20 and turn >= 91_640
+}
+
+test "a hard turn that needs no unasked push is met in full" {
+  (forward, _, turn) = delivered_after([(0, 0, 300_000)])
+  expect -20 <= forward <= 20 and turn == 300_000
+
+  (_, sideways, turn_under_way) = delivered_after([(1600, 600, 150_000)])
+  expect sideways >= 550 and turn_under_way == 150_000
+}
