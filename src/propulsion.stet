@@ -19,6 +19,12 @@ pub type Propulsion {
   claim aiming.are_allowed(@targets)
   // The thrusters never draw more power than there is.
   claim @thrusts.power() <= @available
+  // At rest, they push ahead or astern by at most 20 kN more than was asked for in that direction.
+  claim if @directions == @targets {
+    min(@request.forward, 0) - 20_000
+      <= @thrusts.effort(@directions).forward
+      <= max(@request.forward, 0) + 20_000
+  }
   // The thrusts are never out of date, so what `allocate` claims about the heading always holds.
   claim @thrusts == allocation.allocate(@request, @directions, @available)
   // Nor are the targets, so a console that repeats its request changes nothing.

@@ -212,3 +212,75 @@ test "the turn comes back after the power is cut in the middle of a sideways wal
   settle(edit propulsion)
   expect (propulsion.delivered().turn - request.turn).abs() <= 500
 }
+
+// The hardest turn at any angles, worked out from README.md's table. Each thruster has its best
+// lever, its efficiency and its most thrust, and all get as much turn from their last watt.
+fn hardest_turn(available: Watts) -> F64 {
+  bow = (120.0, 75.0, 300_000.0)
+  edge = F64(20).to_radians()
+  free_pod = (F64(130).hypot(9.0), 130.0, 800_000.0)
+  held_pod = (130.0 * edge.cos() + 9.0 * edge.sin(), 130.0, 800_000.0)
+  var low = 0.0, high = 1.0, hardest = 0.0
+  for _ in 0..60 {
+    scale = (low + high) / 2.0
+    var turn = 0.0, power = 0.0
+    for (lever, efficiency, most) in [bow, bow, bow, free_pod, held_pod] {
+      thrust = min(scale * (lever * efficiency).powi(2), most)
+      turn += lever * thrust
+      power += thrust.pow(1.5) / efficiency
+    }
+
+    if power > F64(available) {
+      high = scale
+    } else {
+      low = scale
+      hardest = turn
+    }
+  }
+
+  hardest
+}
+
+// The owner's figures, which are in whole kN·m.
+expect (hardest_turn(full_power) / 1000.0 - 312_439.0).abs() < 1.0
+expect (hardest_turn(3_000_000) / 1000.0 - 96_470.0).abs() < 1.0
+
+fn expect_turn_without_unasked_push(
+  edit propulsion: Propulsion,
+  request: Effort,
+  available: Watts,
+) {
+  propulsion.set(request, available)
+  settle(edit propulsion)
+  Effort { forward, turn, .. } = propulsion.delivered()
+  expect min(request.forward, 0) - 20_000 <= forward <= max(request.forward, 0) + 20_000
+  expect (turn - request.turn).abs() <= 500
+    or F64(turn * request.turn.sign()) >= 0.95 * hardest_turn(available)
+}
+
+test "at rest there's no unasked push, and the turn is met or is nearly the hardest" (seed: u64) {
+  var rng = random.new(seed), propulsion = Propulsion()
+  propulsion.set(any_request(edit rng), full_power)
+  for _ in 0..rng.below(300) { propulsion.advance() }
+
+  available = 1000 * min(1 + rng.below(24_000) / (1 + rng.below(3)).pow(4), 18_000)
+  percent = if rng.below(2) == 0 { rng.below(130) } else { 94 + rng.below(8) }
+  Effort { forward, sideways, turn } = any_request(edit rng)
+  request = Effort {
+    forward: forward * rng.below(3),
+    sideways: sideways * rng.below(2),
+    turn: turn.sign() * thrusters.newtons(hardest_turn(available)) * percent / 100,
+  }
+
+  expect_turn_without_unasked_push(edit propulsion, request, available)
+}
+
+test "hard over from either side of a sector, on the least power and on the most" {
+  var propulsion = Propulsion()
+  propulsion.set(Effort { sideways: each(-600_000, 600_000) }, full_power)
+  settle(edit propulsion)
+  request = Effort { turn: each(-400_000_000, 400_000_000) }
+  for kilowatts in [1, 2, 10, 50, 100, 300, 1000, 3000, 9000, 14_000, 16_000, 17_000, 18_000] {
+    expect_turn_without_unasked_push(edit propulsion, request, 1000 * kilowatts)
+  }
+}
