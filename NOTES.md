@@ -4,7 +4,6 @@
 - **Does "holding the heading" mean an autopilot?** It's taken to mean that the turning moment that the joystick asks for is met first, even when that is zero. Nothing steers back to a compass heading, so the officer has to counter the wind's turning effect.
 - **What is rule 4 measured against?** The same request without its sideways force, sent at the same moment. Pods that have gone abeam for one request may still be worse placed for the next, or for a later cut in power. With 1,200 kN sideways and 60,000 kN·m, a cut to 2 MW leaves up to a fifth of the turn unmet for the 20 seconds that they take to come around. The alternative is to refuse such sideways force even on full power.
 - **Where does forward force rank?** The spec puts only heading above sideways. Here the turn comes before both forces, and they share what's left. But forward force may send a pod across its sector, which can cost part of a hard turn for seven seconds. The alternative is to go without that force for as long as the turn needs the pod.
-- **Is the last of the turn worth an unasked push?** It's taken to be. The last few percent of the hardest turn push the ship ahead or astern by up to 330 kN.
 - **What if the station in control goes silent?** The spec allows no way to change hands but an offer and an acceptance, so it keeps control, and its last request stands.
 - **Is a datagram with a wild `seq` "a newer one" in rule 7?** No, or it would lock its console out. It's refused, and so are its copies, but lower numbers still work.
 - **Which should give way after 100 wild numbers?** Memory is bounded, so either some good numbers are lost or a copy may be obeyed. Here each further wild number rules out all those above it. A console that then climbs that far, which is at least a billion, can neither steer nor hand over until a restart. The alternative is to forget wild numbers after a few minutes, and have rule 7 cover them only that long.
@@ -18,6 +17,7 @@
 5. The thrusters never draw more power than there is, and a pod never swivels faster than it can.
 6. The reply tells me exactly what part of my request isn't being met.
 7. A datagram that arrives twice, or after a newer one, changes nothing.
+8. Once the pods are at rest, the thrusters never push me ahead or astern by over 20 kN more than I asked for in that direction.
 
 ## Other rules
 - A request stands until the station in control sends another, even across a handover, so that the ship doesn't lurch.
@@ -27,8 +27,9 @@
 - With nothing asked of them, or no power, the pods stop where they are, or at the edge of a forbidden sector if they're in it.
 - The three bow thrusters always share their load equally, and have no forbidden sector.
 - While the pods swivel, the thrusters give a force only if it's at least three times the unasked force that comes with it.
-- The turn is met even at the price of an unasked force, so a hard turn with the pods pointing ahead kicks the ship ahead and sideways until they come around.
-- A pod doesn't cross its sector just to turn the ship harder, though the far side may give up to 2% more. Nor does it cross for a force, if the turn would then be met less well.
+- Within rule 8, the turn comes before both forces. At rest it's met, or is at least 95% of the hardest that the thrusters could give on that power at any angles. A turn that needs rule 8's 20 kN uses it.
+- A hard turn brings an unasked sideways force. With the pods pointing ahead, it also kicks the ship ahead until they come to rest.
+- A pod doesn't cross its sector just to turn the ship harder, though the far side may give up to 5% more. Nor does it cross for a force, if the turn would then be met less well.
 - When both forces can't be met, the thrusters give the most in total, which may not be in the joystick's proportions.
 - The pods are aimed to push together, and never against each other. So near the thrusters' limits, some force may be unmet that other angles could give.
 - After a stall, the ship makes up the lost time under its standing request, and then takes the commands that were waiting.

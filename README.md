@@ -86,6 +86,7 @@ Proved of the pods and the hull:
 A formula and a numerical search propose each setting of the thrusters, and each way for the pods to go. These rules are checked on every proposal, and one that fails gives way to a safe one. It's proved that what's in use always meets them:
 - No pod pushes while it points into its forbidden sector.
 - The thrusters draw no more power than there is.
+- Whenever both pods are at their targets, the forward force is between zero and the one asked for, to within 20 kN.
 - Sideways force costs no turn. From any state, and at every step until the request or the power changes, the turn is either met to within 0.5 kN·m, or is at least as close as it would be if that request had asked for no sideways force.
 - The thrusters don't turn the ship the wrong way, or when no turn is asked for, by more than 0.5 kN·m.
 
@@ -95,8 +96,8 @@ Proved of the reply's JSON:
 
 The proofs measure force, turn and power by the program's own formulas, which are only tested, against figures worked by hand and the table of thrusters above. They cover calls that return: nothing proves that the program can't panic, and overflow and ranges are checked at run time.
 
-Also only tested: that a moderate request is met, that the pods come to rest where the turn is met or is within 2% of the hardest that they could give, the hull's motion and the weather's effect on it, which tokens pass and that no reply gives one away, reading datagrams and passing them on, the rest of the reply and sending it, and keeping the ship's time in step with real time. The ship's figures are plausible, and aren't from a real one.
+Also only tested: that a moderate request is met, that the pods come to rest where the turn is met or is at least 95% of the hardest that they could give, the hull's motion and the weather's effect on it, which tokens pass and that no reply gives one away, reading datagrams and passing them on, the rest of the reply and sending it, and keeping the ship's time in step with real time. The ship's figures are plausible, and aren't from a real one.
 
 ## The code
 
-main.stet has the socket and the clock, and protocol.stet and reply.stet have the JSON. A command goes through session.stet, which checks its `seq` by numbering.stet, to ship.stet, which holds a `Control`, a `Propulsion` and a `Hull`. aiming.stet chooses where the pods go, allocation.stet chooses the thrusts, and both rank their choices by priorities.stet. turning.stet has the formula for a turn alone, and src/proofs/ shows that sideways force costs no turn.
+main.stet has the socket and the clock, and protocol.stet and reply.stet have the JSON. A command goes through session.stet, which checks its `seq` by numbering.stet, to ship.stet, which holds a `Control`, a `Propulsion` and a `Hull`. aiming.stet chooses where the pods go, allocation.stet chooses the thrusts, and both rank their choices by priorities.stet, within the power and the push that limits.stet allows. turning.stet has the formula for a turn alone, and src/proofs/ shows that sideways force costs no turn.

@@ -3,14 +3,17 @@
 // It finds the best single force for the stern, and points both pods along it. If that's in one
 // pod's forbidden sector, that pod stops at the sector's edge, and the other leans as far the other
 // way, so that together they still push along it. If the turn can't quite be met from there, they
-// swing on toward abeam until it can.
+// swing on toward abeam until it can, but not so far that they'd push the ship ahead or astern
+// unasked.
 part proofs/aiming
 
 import ./allocation
 import ./angle { Angle, degree }
+import ./limits { Limits }
 import ./priorities { Cost, Stern }
 import ./search { Span }
 import ./thrusters { Effort, Pods, Side, Watts, max_pod_thrust, sector_half_width }
+import ./turning
 
 // Crossing its sector costs a pod seven seconds of thrust. So when the wanted direction is this
 // close to the sector's middle, the pod takes whichever edge it's nearer to.
@@ -97,7 +100,7 @@ fn point_along(wanted: Angle, present: Pods<Angle>) -> Pods<Angle> {
 // and neither crosses its sector to get there.
 fn hardest_turning(wanted: Angle, from: Pods<Angle>) -> Pods<Angle> {
   claim never panics
-  claim are_allowed(result)
+  claim are_allowed(result) and is_held(result)
 
   abeam = if wanted < 180 * degree { 90 * degree } else { 270 * degree }
   both_allowed(Pods { port: abeam + toe, starboard: abeam - toe }, from)
@@ -110,49 +113,114 @@ fn move_toward(from: Pods<Angle>, to: Pods<Angle>, most: Angle) -> Pods<Angle> {
   }
 }
 
+// One pod of `hardest` is held at its sector's edge, and so pushes ahead or astern. This leans the
+// other just as far from abeam the other way, to cancel that.
+fn balance(hardest: Pods<Angle>) -> Pods<Angle> {
+  if hardest.port > 180 * degree {
+    Pods { ..hardest, starboard: angle.wrap(180 * degree - hardest.port) }
+  } else {
+    Pods { ..hardest, port: angle.wrap(180 * degree - hardest.starboard) }
+  }
+}
+
+// Goes just far enough toward that balance that the turn brings no more push than it may.
+fn lean_within(turn: Int, hardest: Pods<Angle>, at_rest: Limits) -> Pods<Angle> {
+  claim if is_held(hardest) { is_leaning_from(hardest, result) }
+
+  balanced = balance(hardest)
+  for lean in 0..sector_half_width + toe {
+    leaning = move_toward(hardest, balanced, lean)
+    thrusts = turning.propose(turn, leaning, at_rest.power)
+    if at_rest.allows_forward(thrusts.effort(leaning).forward) { return leaning }
+  }
+
+  balanced
+}
+
 // How far the pods have to swing toward `to` to meet the turn. If they can't, it's the whole way.
-fn swing_needed(turn: Int, from: Pods<Angle>, to: Pods<Angle>, available: Watts) -> Angle {
+fn swing_needed(turn: Int, from: Pods<Angle>, to: Pods<Angle>, at_rest: Limits) -> Angle {
   claim move_toward(from, to, result) == to
-    or allocation.turn_shortfall(turn, move_toward(from, to, result), available) == 0
+    or allocation.turn_shortfall(turn, move_toward(from, to, result), at_rest) == 0
 
   whole_way = max(angle.distance(from.port, to.port), angle.distance(from.starboard, to.starboard))
   for swing in 0..whole_way {
-    if allocation.can_meet_turn(turn, move_toward(from, to, swing), available) { return swing }
+    swung = move_toward(from, to, swing)
+
+    // The first test is only there to spare the second a search.
+    if allocation.can_meet_turn(turn, swung, Limits.swiveling(at_rest.power))
+        and allocation.can_meet_turn(turn, swung, at_rest) {
+      return swing
+    }
   }
 
   whole_way
 }
 
 // `wanted` comes from a rough model, which leaves out how far apart the pods are.
-fn point_for_turn(wanted: Angle, turn: Int, present: Pods<Angle>, available: Watts) -> Pods<Angle> {
-  claim are_allowed(result)
+fn swing_for_turn(wanted: Angle, turn: Int, along: Pods<Angle>, at_rest: Limits) -> Pods<Angle> {
+  proved require along == point_along(wanted, along)
+  claim are_allowed(result) and on_same_side(wanted, result, along)
 
-  along = point_along(wanted, present)
-  hardest = hardest_turning(wanted, along)
-  swing = swing_needed(turn, along, hardest, available)
-  proof swinging_crosses_no_sector(wanted, present, swing)
-  swung = move_toward(along, hardest, swing)
+  if allocation.can_meet_turn(turn, along, at_rest) { return along }
+  hardest = lean_within(turn, hardest_turning(wanted, along), at_rest)
+  swing = swing_needed(turn, along, hardest, at_rest)
+  proof swinging_crosses_no_sector(wanted, along, hardest, swing)
+  move_toward(along, hardest, swing)
+}
+
+// `hardest_here` is on the side of the sector where the pod is now, which `along` may not be.
+fn cross_or_stay(
+  wanted: Angle,
+  turn: Int,
+  along: Pods<Angle>,
+  hardest_here: Pods<Angle>,
+  at_rest: Limits,
+) -> Pods<Angle> {
+  proved require along == point_along(wanted, along), is_held(hardest_here)
+  claim are_allowed(result)
+  claim is_leaning_from(hardest_here, result)
+    or (result == swing_for_turn(wanted, turn, along, at_rest)
+      and on_same_side(wanted, result, along))
+  claim if hardest_here == hardest_turning(wanted, along) {
+    result == swing_for_turn(wanted, turn, along, at_rest)
+  }
+
+  swung = swing_for_turn(wanted, turn, along, at_rest)
+  if hardest_here == hardest_turning(wanted, along) { return swung }
 
   // No force is worth crossing a sector for, if the turn would be met less well on the far side.
-  staying = hardest_turning(wanted, present)
-  if allocation.turn_shortfall(turn, staying, available)
-      < allocation.turn_shortfall(turn, swung, available) {
+  staying = lean_within(turn, hardest_here, at_rest)
+  if allocation.turn_shortfall(turn, staying, at_rest)
+      < allocation.turn_shortfall(turn, swung, at_rest) {
     staying
   } else {
     swung
   }
 }
 
+fn point_for_turn(wanted: Angle, turn: Int, present: Pods<Angle>, at_rest: Limits) -> Pods<Angle> {
+  claim are_allowed(result)
+
+  proof pointing_again_changes_nothing(wanted, present)
+  cross_or_stay(
+    wanted,
+    turn,
+    point_along(wanted, present),
+    hardest_turning(wanted, present),
+    at_rest,
+  )
+}
+
 fn propose(request: Effort, present: Pods<Angle>, available: Watts) -> Pods<Angle> {
   claim are_allowed(result)
 
   wanted = stern_direction(request, available) else return both_allowed(present, present)
-  point_for_turn(wanted, request.turn, present, available)
+  point_for_turn(wanted, request.turn, present, Limits.at_rest(request, available))
 }
 
 // How far the turn would be from the one asked for, once the pods had reached these directions.
 fn turn_missed_at(directions: Pods<Angle>, request: Effort, available: Watts) -> Int {
-  thrusts = allocation.allocate(request, directions, available)
+  thrusts = allocation.allocate(request, directions, Limits.at_rest(request, available))
   allocation.turn_missed(thrusts, request.turn, directions)
 }
 
@@ -165,33 +233,44 @@ spec fn way_left(from: Pods<Angle>, to: Pods<Angle>) -> Int {
   angle.distance(from.port, to.port) + angle.distance(from.starboard, to.starboard)
 }
 
-spec fn is_clear_at(turn: Int, directions: Pods<Angle>, available: Watts) -> Bool {
+spec fn is_clear_at(turn: Int, directions: Pods<Angle>, limits: Limits) -> Bool {
   opaque
 
-  allocation.can_meet_turn(turn, directions, available) returns _
-    and allocation.can_meet_turn(turn, directions, available)
+  allocation.can_meet_turn(turn, directions, limits) returns _
+    and allocation.can_meet_turn(turn, directions, limits)
 }
 
-spec fn is_way_clear(turn: Int, from: Pods<Angle>, to: Pods<Angle>, available: Watts) -> Bool {
-  decreases way_left(from, to)
-
-  is_clear_at(turn, from, available)
-    and (from == to or is_way_clear(turn, swivel(from, to), to, available))
-}
-
-fn can_meet_turn_all_the_way(
-  turn: Int,
+spec fn is_way_clear(
+  request: Effort,
   from: Pods<Angle>,
   to: Pods<Angle>,
   available: Watts,
 ) -> Bool {
-  claim result == is_way_clear(turn, from, to, available)
-  claim if result { allocation.can_meet_turn(turn, to, available) }
+  decreases way_left(from, to)
+
+  is_clear_at(request.turn, from, Limits.on_way(request, from, to, available))
+    and (from == to or is_way_clear(request, swivel(from, to), to, available))
+}
+
+fn can_meet_turn_all_the_way(
+  request: Effort,
+  from: Pods<Angle>,
+  to: Pods<Angle>,
+  available: Watts,
+) -> Bool {
+  claim result == is_way_clear(request, from, to, available)
+  claim if result {
+    allocation.can_meet_turn(request.turn, to, Limits.at_rest(request, available))
+  }
 
   var directions = from
-  while allocation.can_meet_turn(turn, directions, available) {
-    invariant is_way_clear(turn, directions, to, available)
-      == is_way_clear(turn, from, to, available)
+  while allocation.can_meet_turn(
+    request.turn,
+    directions,
+    Limits.on_way(request, directions, to, available),
+  ) {
+    invariant is_way_clear(request, directions, to, available)
+      == is_way_clear(request, from, to, available)
 
     if directions == to { return true }
     directions = swivel(directions, to)
@@ -218,20 +297,21 @@ pub fn aim(request: Effort, present: Pods<Angle>, available: Watts) -> Pods<Angl
     or propose(Effort { ..request, sideways: 0 }, present, available) returns _
 
   // Asking for sideways force never sends the pods to where they'd turn the ship less well.
+  claim if request.sideways == 0 {
+    result == propose(Effort { ..request, sideways: 0 }, present, available)
+  }
+
   claim {
     plain_request = Effort { ..request, sideways: 0 }
     plain = propose(plain_request, present, available)
-    if request.sideways == 0 {
-      result == plain
-    } else {
-      turn_missed_at(result, request, available)
-        <= max(turn_missed_at(plain, plain_request, available), 500)
+    if turn_missed_at(result, request, available) returns missed
+        and turn_missed_at(plain, plain_request, available) returns plain_missed {
+      missed <= max(plain_missed, 500)
     }
   }
 
   proposed = propose(request, present, available)
-  if request.sideways == 0
-      or can_meet_turn_all_the_way(request.turn, present, proposed, available) {
+  if request.sideways == 0 or can_meet_turn_all_the_way(request, present, proposed, available) {
     proposed
   } else {
     propose(Effort { ..request, sideways: 0 }, present, available)
@@ -243,5 +323,5 @@ pub spec fn has_clear_way(request: Effort, present: Pods<Angle>, available: Watt
   opaque
 
   propose(request, present, available) returns _
-    and is_way_clear(request.turn, present, propose(request, present, available), available)
+    and is_way_clear(request, present, propose(request, present, available), available)
 }

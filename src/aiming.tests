@@ -7,7 +7,7 @@ const astern = Pods<Angle> { port: 1800, starboard: 1800 }
 
 fn settled(request: Effort, present: Pods<Angle>, available: Watts) -> Effort {
   directions = aim(request, present, available)
-  allocation.allocate(request, directions, available).effort(directions)
+  allocation.allocate(request, directions, Limits.at_rest(request, available)).effort(directions)
 }
 
 test "both pods point along the force when they may" {
@@ -86,7 +86,7 @@ test "on short power the turn is met, or is within a tenth of the ideal" (
     or F64(turn * request.turn.sign()) > 0.9 * ideal_turn(available)
 }
 
-// Tries every pair of directions, two degrees apart.
+// Tries every pair of directions, two degrees apart, that pushes at most 20 kN ahead or astern.
 fn hardest_turn(sign: Int, available: Watts, may_use: fn(Pods<Angle>) -> Bool) -> Int {
   var hardest = 0
   for port in 0..3600 by 20 {
@@ -94,7 +94,8 @@ fn hardest_turn(sign: Int, available: Watts, may_use: fn(Pods<Angle>) -> Bool) -
       directions = Pods<Angle> { port, starboard }
       if not may_use(directions) { continue }
       thrusts = turning.propose(sign * 1_000_000_000, directions, available)
-      hardest = max(hardest, sign * thrusts.effort(directions).turn)
+      effort = thrusts.effort(directions)
+      if effort.forward.abs() <= 20_000 { hardest = max(hardest, sign * effort.turn) }
     }
   }
 
@@ -105,7 +106,7 @@ fn is_ahead_of_sector(directions: Pods<Angle>, turn_sign: Int) -> Bool {
   angle.distance(0, if turn_sign > 0 { directions.port } else { directions.starboard }) < 900
 }
 
-test "whatever else is asked, the turn is met or is as hard as it can be" (seed: u64) {
+test "whatever else is asked, the turn is met or is as hard as it can be with no push" (seed: u64) {
   var rng = random.new(seed)
   available = min(1000 * (1 + rng.below(24_000)), full_power)
   sign = 2 * rng.below(2) - 1
@@ -113,7 +114,7 @@ test "whatever else is asked, the turn is met or is as hard as it can be" (seed:
   // One pod has its sector in the way of the turn, and is only held to the best on its side of it.
   from_ahead = hardest_turn(sign, available, pods => is_ahead_of_sector(pods, sign))
   from_astern = hardest_turn(sign, available, pods => not is_ahead_of_sector(pods, sign))
-  expect from_ahead >= from_astern >= from_ahead * 98 / 100
+  expect from_ahead >= from_astern >= from_ahead * 96 / 100
   for _ in 0..30 {
     present = Pods<Angle> { port: rng.below(3600), starboard: rng.below(3600) }
     request = Effort {

@@ -3,9 +3,10 @@
 // A formula proposes thrusts for the turn, and a numerical search adds the forces. A small check in
 // whole numbers decides whether to use each proposal, and the claims rest on that check alone.
 import ./angle { Angle }
-import ./priorities { Stern }
+import ./limits { Limits }
+import ./priorities { Cost, Stern }
 import ./search { Span }
-import ./thrusters { Effort, PodThrust, Pods, Side, Thrusts, TunnelThrust, Watts, newtons }
+import ./thrusters { Effort, PodThrust, Pods, Side, Thrusts, TunnelThrust, newtons }
 import ./turning
 
 // In newton meters. It covers rounding thrusts to whole newtons, and is about 4 N at the bow.
@@ -31,25 +32,28 @@ fn stern(pods: Pods<Reach>, port: F64, starboard: F64) -> Stern {
   }
 }
 
-fn propose(request: Effort, directions: Pods<Angle>, available: Watts) -> Thrusts {
+fn propose(request: Effort, directions: Pods<Angle>, limits: Limits) -> Thrusts {
   pods = Pods {
     port: reach(:port, directions.port),
     starboard: reach(:starboard, directions.starboard),
   }
 
   best = search.lowest(pods.port.thrusts, pods.starboard.thrusts, (port, starboard) => {
-    stern(pods, port, starboard).cost(request, available)
+    tried = stern(pods, port, starboard)
+    cost = tried.cost(request, limits.power)
+    Cost { ..cost, overload: cost.overload + limits.excess_forward(tried.forward) }
   })
 
-  bow = stern(pods, best.0, best.1).bow_force(request, available)
+  bow = stern(pods, best.0, best.1).bow_force(request, limits.power)
   Thrusts {
     each_tunnel: newtons(bow / F64(thrusters.tunnel_count)),
     pods: Pods { port: newtons(best.0), starboard: newtons(best.1) },
   }
 }
 
-pub fn is_safe(thrusts: Thrusts, directions: Pods<Angle>, available: Watts) -> Bool {
-  thrusts.power() <= available
+pub fn is_safe(thrusts: Thrusts, directions: Pods<Angle>, limits: Limits) -> Bool {
+  thrusts.power() <= limits.power
+    and limits.allows_forward(thrusts.effort(directions).forward)
     and (thrusts.pods.port == 0 or not Side.port.forbids(directions.port))
     and (thrusts.pods.starboard == 0 or not Side.starboard.forbids(directions.starboard))
 }
@@ -64,44 +68,51 @@ fn choose(
   fallback: Thrusts,
   turn: Int,
   directions: Pods<Angle>,
-  available: Watts,
+  limits: Limits,
 ) -> Thrusts {
-  claim result == fallback or is_safe(result, directions, available)
+  claim result == fallback or is_safe(result, directions, limits)
   claim turn_missed(result, turn, directions)
     <= max(turn_missed(fallback, turn, directions), turn_tolerance)
 
   may_miss = max(turn_missed(fallback, turn, directions), turn_tolerance)
   keeps_turn = turn_missed(proposed, turn, directions) <= may_miss
-  if keeps_turn and is_safe(proposed, directions, available) { proposed } else { fallback }
+  if keeps_turn and is_safe(proposed, directions, limits) { proposed } else { fallback }
 }
 
-fn turn_alone(turn: Int, directions: Pods<Angle>, available: Watts) -> Thrusts {
-  proposed = turning.propose(turn, directions, available)
-  choose(proposed, thrusters.stopped, turn, directions, available)
+fn turn_alone(turn: Int, directions: Pods<Angle>, limits: Limits) -> Thrusts {
+  // The formula takes no account of the forward force, so a search steps in if that's too much.
+  by_formula = turning.propose(turn, directions, limits.power)
+  proposed = if limits.allows_forward(by_formula.effort(directions).forward) {
+    by_formula
+  } else {
+    propose(Effort { turn }, directions, limits)
+  }
+
+  choose(proposed, thrusters.stopped, turn, directions, limits)
 }
 
 // How much of this turn the thrusters can't give, beyond the tolerance.
-pub fn turn_shortfall(turn: Int, directions: Pods<Angle>, available: Watts) -> Int {
-  max(turn_missed(turn_alone(turn, directions, available), turn, directions) - turn_tolerance, 0)
+pub fn turn_shortfall(turn: Int, directions: Pods<Angle>, limits: Limits) -> Int {
+  max(turn_missed(turn_alone(turn, directions, limits), turn, directions) - turn_tolerance, 0)
 }
 
-pub fn can_meet_turn(turn: Int, directions: Pods<Angle>, available: Watts) -> Bool {
-  turn_shortfall(turn, directions, available) == 0
+pub fn can_meet_turn(turn: Int, directions: Pods<Angle>, limits: Limits) -> Bool {
+  turn_shortfall(turn, directions, limits) == 0
 }
 
-fn without_sideways(forward: Int, turn: Int, directions: Pods<Angle>, available: Watts) -> Thrusts {
+fn without_sideways(forward: Int, turn: Int, directions: Pods<Angle>, limits: Limits) -> Thrusts {
   // A search could leave two pods that face each other pushing a little.
   if forward == 0 and turn == 0 { return thrusters.stopped }
-  proposed = propose(Effort { forward, turn }, directions, available)
-  choose(proposed, turn_alone(turn, directions, available), turn, directions, available)
+  proposed = propose(Effort { forward, turn }, directions, limits)
+  choose(proposed, turn_alone(turn, directions, limits), turn, directions, limits)
 }
 
-pub fn allocate(request: Effort, directions: Pods<Angle>, available: Watts) -> Thrusts {
-  claim is_safe(result, directions, available)
+pub fn allocate(request: Effort, directions: Pods<Angle>, limits: Limits) -> Thrusts {
+  claim is_safe(result, directions, limits)
 
   // On any power, the turn is met as well as if no sideways force had been asked for.
   claim {
-    plain = without_sideways(request.forward, request.turn, directions, available)
+    plain = without_sideways(request.forward, request.turn, directions, limits)
     if request.sideways == 0 {
       result == plain
     } else {
@@ -111,7 +122,7 @@ pub fn allocate(request: Effort, directions: Pods<Angle>, available: Watts) -> T
   }
 
   // No force that's asked for spoils a turn that could be met.
-  claim if can_meet_turn(request.turn, directions, available) {
+  claim if can_meet_turn(request.turn, directions, limits) {
     turn_missed(result, request.turn, directions) <= 500
   }
 
@@ -119,8 +130,8 @@ pub fn allocate(request: Effort, directions: Pods<Angle>, available: Watts) -> T
   claim if request.turn >= 0 { result.effort(directions).turn >= -500 }
   claim if request.turn <= 0 { result.effort(directions).turn <= 500 }
 
-  heading_first = without_sideways(request.forward, request.turn, directions, available)
+  heading_first = without_sideways(request.forward, request.turn, directions, limits)
   if request.sideways == 0 { return heading_first }
-  proposed = propose(request, directions, available)
-  choose(proposed, heading_first, request.turn, directions, available)
+  proposed = propose(request, directions, limits)
+  choose(proposed, heading_first, request.turn, directions, limits)
 }

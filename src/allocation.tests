@@ -1,6 +1,8 @@
 import random
+import ./thrusters { Watts }
 
 const ahead = Pods<Angle> { port: 0, starboard: 0 }
+const full_power = Limits.swiveling(thrusters.full_power)
 const to_starboard = Pods<Angle> { port: 1100, starboard: 700 }
 
 fn in_kilonewtons(forward: Int, sideways: Int, turn: Int) -> Effort {
@@ -12,28 +14,29 @@ fn given(
   directions: Pods<Angle>,
   available: Watts = thrusters.full_power,
 ) -> Effort {
-  allocate(request, directions, available).effort(directions)
+  allocate(request, directions, Limits.swiveling(available)).effort(directions)
 }
 
 test "going ahead is shared equally by the pods" {
-  thrusts = allocate(in_kilonewtons(1000, 0, 0), ahead, thrusters.full_power)
+  thrusts = allocate(in_kilonewtons(1000, 0, 0), ahead, full_power)
   expect thrusts.each_tunnel == 0
   expect (thrusts.pods.port - 500_000).abs() < 10 and (thrusts.pods.starboard - 500_000).abs() < 10
 }
 
 test "nothing runs with the joystick centered, or in a blackout" (directions: Pods<Angle>) {
-  expect allocate(Effort {}, directions, thrusters.full_power) == thrusters.stopped
-  expect allocate(in_kilonewtons(100, 100, 100), directions, 0) == thrusters.stopped
+  expect allocate(Effort {}, directions, full_power) == thrusters.stopped
+  expect allocate(in_kilonewtons(100, 100, 100), directions, Limits.swiveling(0))
+    == thrusters.stopped
 }
 
 test "pods that face each other don't push against each other for nothing" {
   directions =
     each(Pods<Angle> { port: 963, starboard: 2772 }, Pods<Angle> { port: 900, starboard: 2700 })
-  expect allocate(Effort {}, directions, thrusters.full_power) == thrusters.stopped
+  expect allocate(Effort {}, directions, full_power) == thrusters.stopped
 }
 
 test "the bow doesn't push sideways until the stern can balance it" {
-  expect allocate(in_kilonewtons(0, 600, 0), ahead, thrusters.full_power) == thrusters.stopped
+  expect allocate(in_kilonewtons(0, 600, 0), ahead, full_power) == thrusters.stopped
 }
 
 test "as power falls, the sideways force gives way, and the turn is met for as long as it can be" {
@@ -81,12 +84,16 @@ test "no setting on a grid comes closer to the turn" (seed: u64) {
   available = rng.below(thrusters.full_power)
   request =
     in_kilonewtons(rng.below(4000) - 2000, rng.below(4000) - 2000, rng.below(600_000) - 300_000)
-  missed = turn_missed(allocate(request, directions, available), request.turn, directions)
+  missed = turn_missed(
+    allocate(request, directions, Limits.swiveling(available)),
+    request.turn,
+    directions,
+  )
   for each_tunnel in -300_000..=300_000 by 50_000 {
     for port in 0..=800_000 by 100_000 {
       for starboard in 0..=800_000 by 100_000 {
         other = Thrusts { each_tunnel, pods: Pods { port, starboard } }
-        if not is_safe(other, directions, available) { continue }
+        if not is_safe(other, directions, Limits.swiveling(available)) { continue }
         expect missed <= turn_missed(other, request.turn, directions) + turn_tolerance
       }
     }
@@ -99,8 +106,8 @@ test "the formula for a turn is safe, and comes as close as the search does" (se
     directions = any_directions(edit rng)
     turn = rng.below(700_000_000) - 350_000_000
     by_formula = turning.propose(turn, directions, available)
-    by_search = propose(Effort { turn }, directions, available)
-    expect is_safe(by_formula, directions, available)
+    by_search = propose(Effort { turn }, directions, Limits.swiveling(available))
+    expect is_safe(by_formula, directions, Limits.swiveling(available))
     gap = turn_missed(by_formula, turn, directions) - turn_missed(by_search, turn, directions)
     expect gap.abs() <= 500
   }
@@ -109,6 +116,26 @@ test "the formula for a turn is safe, and comes as close as the search does" (se
 test "with both pods in their sectors, the most turn is the bow's 900 kN at 120 m" {
   blocked = Pods<Angle> { port: 2700, starboard: 900 }
   sign = each(1, -1)
-  expect can_meet_turn(sign * 108_000_000, blocked, thrusters.full_power)
-  expect not can_meet_turn(sign * 108_001_000, blocked, thrusters.full_power)
+  expect can_meet_turn(sign * 108_000_000, blocked, full_power)
+  expect not can_meet_turn(sign * 108_001_000, blocked, full_power)
+}
+
+test "at rest, no drawn setting comes closer to the turn without an unasked push" (seed: u64) {
+  var rng = random.new(seed)
+  directions = any_directions(edit rng)
+  available = rng.below(thrusters.full_power)
+  request =
+    in_kilonewtons(rng.below(600) - 300, rng.below(4000) - 2000, rng.below(600_000) - 300_000)
+  (low, high) = (min(request.forward, 0) - 20_000, max(request.forward, 0) + 20_000)
+  thrusts = allocate(request, directions, Limits.at_rest(request, available))
+  expect low <= thrusts.effort(directions).forward <= high
+  for _ in 0..2000 {
+    other = any_thrusts(edit rng, directions)
+    if other.power() > available or not (low <= other.effort(directions).forward <= high) {
+      continue
+    }
+
+    expect turn_missed(thrusts, request.turn, directions)
+      <= turn_missed(other, request.turn, directions) + turn_tolerance
+  }
 }

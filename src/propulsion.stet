@@ -4,6 +4,7 @@ part proofs/propulsion
 import ./aiming
 import ./allocation
 import ./angle { Angle }
+import ./limits { Limits }
 import ./thrusters { Effort, Pods, Thrusts, Watts }
 
 pub type Propulsion {
@@ -26,11 +27,11 @@ pub type Propulsion {
       <= max(@request.forward, 0) + 20_000
   }
   // The thrusts are never out of date, so what `allocate` claims about the heading always holds.
-  claim @thrusts == allocation.allocate(@request, @directions, @available)
+  claim @thrusts == allocate(@request, @directions, @targets, @available)
   // Nor are the targets, so a console that repeats its request changes nothing.
   claim @targets == aiming.aim(@request, @directions, @available)
   // Both of those calls were really made, so proofs can use their claims.
-  claim allocation.allocate(@request, @directions, @available) returns _
+  claim allocate(@request, @directions, @targets, @available) returns _
   claim aiming.aim(@request, @directions, @available) returns _
   // A pod never jumps.
   claim every method {
@@ -38,12 +39,21 @@ pub type Propulsion {
       and angle.distance(old @directions.starboard, @directions.starboard) <= 6
   }
 
+fn allocate(
+  request: Effort,
+  directions: Pods<Angle>,
+  targets: Pods<Angle>,
+  available: Watts,
+) -> Thrusts {
+  allocation.allocate(request, directions, Limits.on_way(request, directions, targets, available))
+}
+
 pub fn Propulsion.new() -> Propulsion {
   request = Effort {}
   available = thrusters.full_power
   directions = Pods<Angle> { port: 0, starboard: 0 }
-  thrusts = allocation.allocate(request, directions, available)
   targets = aiming.aim(request, directions, available)
+  thrusts = allocate(request, directions, targets, available)
   Propulsion { request, available, targets, directions, thrusts }
 }
 
@@ -55,7 +65,7 @@ pub fn Propulsion.set(edit self, request: Effort, available: Watts) {
   @request = request
   @available = available
   @targets = aiming.aim(request, @directions, available)
-  @thrusts = allocation.allocate(request, @directions, available)
+  @thrusts = allocate(request, @directions, @targets, available)
 }
 
 pub fn Propulsion.advance(edit self) {
@@ -65,7 +75,7 @@ pub fn Propulsion.advance(edit self) {
   if @directions == @targets { return }
   @directions = aiming.swivel(@directions, @targets)
   @targets = aiming.aim(@request, @directions, @available)
-  @thrusts = allocation.allocate(@request, @directions, @available)
+  @thrusts = allocate(@request, @directions, @targets, @available)
 }
 
 pub fn Propulsion.delivered(self) -> Effort { @thrusts.effort(@directions) }

@@ -169,7 +169,7 @@ test "a joystick that trembles at every step doesn't hold the pods back from the
   available = rng.below(full_power)
   var twin = Propulsion()
   twin.set(Effort { ..request, sideways: 0 }, available)
-  best = allocation.allocate(twin.request, twin.targets, available).effort(twin.targets)
+  best = allocate(twin.request, twin.targets, twin.targets, available).effort(twin.targets)
   for _ in 0..300 {
     propulsion.set(Effort { ..request, sideways: request.sideways + rng.below(5000) }, available)
     if propulsion.directions == propulsion.targets { break }
@@ -194,7 +194,7 @@ test "a turn that can be met isn't left short for the sake of the forward force"
   (request, available) = each(
     (in_kilonewtons(1600, 0, 250_200), full_power),
     (in_kilonewtons(-316, 0, -184_967), 8_108_000),
-    (in_kilonewtons(0, 0, 310_000), full_power),
+    (in_kilonewtons(0, 0, 309_000), full_power),
   )
 
   var propulsion = Propulsion()
@@ -208,7 +208,7 @@ test "the turn comes back after the power is cut in the middle of a sideways wal
   request = in_kilonewtons(0, 1200, 60_000)
   propulsion.set(request, full_power)
   settle(edit propulsion)
-  propulsion.set(request, 1_520_000)
+  propulsion.set(request, 1_540_000)
   settle(edit propulsion)
   expect (propulsion.delivered().turn - request.turn).abs() <= 500
 }
@@ -283,4 +283,26 @@ test "hard over from either side of a sector, on the least power and on the most
   for kilowatts in [1, 2, 10, 50, 100, 300, 1000, 3000, 9000, 14_000, 16_000, 17_000, 18_000] {
     expect_turn_without_unasked_push(edit propulsion, request, 1000 * kilowatts)
   }
+}
+
+test "a turn that could only be met with an unasked push gives way" {
+  (first, request, available) = each(
+    (Effort {}, in_kilonewtons(0, 0, 310_000), full_power),
+    (in_kilonewtons(0, 1200, 60_000), in_kilonewtons(0, 1200, 60_000), 1_520_000),
+  )
+
+  var propulsion = Propulsion()
+  propulsion.set(first, full_power)
+  settle(edit propulsion)
+  expect_turn_without_unasked_push(edit propulsion, request, available)
+}
+
+test "the turn still kicks the ship ahead while the pods swivel" {
+  var propulsion = Propulsion()
+  propulsion.set(in_kilonewtons(0, 0, 400_000), full_power)
+  for _ in 0..50 { propulsion.advance() }
+
+  // By hand, both pods are flat out at 30 degrees, and the bow's 900 kN is at 120 m.
+  expect propulsion.delivered().forward / 1000 == 1385
+  expect (propulsion.delivered().turn - 212_000_000).abs() <= 500
 }

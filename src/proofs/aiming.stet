@@ -15,10 +15,30 @@ proof fn pointing_again_changes_nothing(wanted: Angle, present: Pods<Angle>) {
   claim on_same_side(wanted, hardest_turning(wanted, present), present)
 }
 
-proof fn swinging_crosses_no_sector(wanted: Angle, present: Pods<Angle>, swing: Angle) {
+// One pod is at an edge of its sector, and the other is at its best angle on that beam.
+spec fn is_held(hardest: Pods<Angle>) -> Bool {
+  (hardest.port == 940 and (hardest.starboard == 700 or hardest.starboard == 1100))
+    or (hardest.starboard == 2660 and (hardest.port == 2500 or hardest.port == 2900))
+}
+
+// The pod that's held is still at that edge, and the other is within 20 degrees of abeam.
+spec fn is_leaning_from(hardest: Pods<Angle>, leaning: Pods<Angle>) -> Bool {
+  if hardest.port == 940 {
+    leaning.starboard == hardest.starboard and 700 <= leaning.port <= 1100
+  } else {
+    leaning.port == hardest.port and 2500 <= leaning.starboard <= 2900
+  }
+}
+
+proof fn swinging_crosses_no_sector(
+  wanted: Angle,
+  along: Pods<Angle>,
+  to: Pods<Angle>,
+  swing: Angle,
+) {
+  require along == point_along(wanted, along), is_leaning_from(hardest_turning(wanted, along), to)
   claim {
-    along = point_along(wanted, present)
-    swung = move_toward(along, hardest_turning(wanted, along), swing)
+    swung = move_toward(along, to, swing)
     are_allowed(swung) and on_same_side(wanted, swung, along)
   }
 }
@@ -33,36 +53,30 @@ proof fn swiveling_keeps_the_pointing(
   turn: Int,
   present: Pods<Angle>,
   next: Pods<Angle>,
-  available: Watts,
+  at_rest: Limits,
 ) {
-  require point_for_turn(wanted, turn, present, available) returns _
-  require point_for_turn(wanted, turn, next, available) returns _
-  require next == swivel(present, point_for_turn(wanted, turn, present, available))
-  claim point_for_turn(wanted, turn, next, available)
-    == point_for_turn(wanted, turn, present, available)
+  require point_for_turn(wanted, turn, present, at_rest) returns _
+  require point_for_turn(wanted, turn, next, at_rest) returns _
+  require next == swivel(present, point_for_turn(wanted, turn, present, at_rest))
+  claim point_for_turn(wanted, turn, next, at_rest)
+    == point_for_turn(wanted, turn, present, at_rest)
 
-  targets = point_for_turn(wanted, turn, present, available)
+  targets = point_for_turn(wanted, turn, present, at_rest)
   along = point_along(wanted, present)
-  hardest = hardest_turning(wanted, along)
-  staying = hardest_turning(wanted, present)
-  swing = swing_needed(turn, along, hardest, available)
-  swung = move_toward(along, hardest, swing)
 
   // The pod is on the side where it began or where it's going, and `along` is the same from both.
-  swinging_crosses_no_sector(wanted, present, swing)
   swiveling_changes_side_at_most_once(wanted, present, targets)
   pointing_again_changes_nothing(wanted, present)
   only_the_side_matters(wanted, next, along)
+  only_the_side_matters(wanted, next, present)
+  prove on_same_side(wanted, targets, along) or on_same_side(wanted, targets, present)
   prove point_along(wanted, next) == along
-  if allocation.turn_shortfall(turn, staying, available)
-      < allocation.turn_shortfall(turn, swung, available) {
-    prove point_for_turn(wanted, turn, present, available) == staying
-    prove hardest_turning(wanted, next) == staying
-    prove point_for_turn(wanted, turn, next, available) == staying
+  if on_same_side(wanted, next, present) {
+    prove point_for_turn(wanted, turn, next, at_rest) == targets
   } else {
-    prove point_for_turn(wanted, turn, present, available) == swung
-    prove hardest_turning(wanted, next) == staying or hardest_turning(wanted, next) == hardest
-    prove point_for_turn(wanted, turn, next, available) == swung
+    prove not on_same_side(wanted, targets, present)
+    prove on_same_side(wanted, next, along)
+    prove point_for_turn(wanted, turn, next, at_rest) == targets
   }
 }
 
@@ -80,7 +94,13 @@ proof fn swiveling_keeps_the_targets(
   prove stern_direction(request, available) returns _
 
   if stern_direction(request, available) is some(wanted) {
-    swiveling_keeps_the_pointing(wanted, request.turn, present, next, available)
+    swiveling_keeps_the_pointing(
+      wanted,
+      request.turn,
+      present,
+      next,
+      Limits.at_rest(request, available),
+    )
   }
 }
 
@@ -112,9 +132,18 @@ pub proof fn a_clear_way_stays_clear(
 }
 
 pub proof fn a_clear_way_meets_the_turn(request: Effort, present: Pods<Angle>, available: Watts) {
+  require aim(request, present, available) returns _
   claim if has_clear_way(request, present, available) {
-    allocation.can_meet_turn(request.turn, present, available) returns _
-      and allocation.can_meet_turn(request.turn, present, available)
+    here = Limits.on_way(request, present, aim(request, present, available), available)
+    allocation.can_meet_turn(request.turn, present, here) returns _
+      and allocation.can_meet_turn(request.turn, present, here)
+  }
+
+  if has_clear_way(request, present, available) {
+    targets = aim(request, present, available)
+    prove targets == propose(request, present, available)
+    prove is_way_clear(request, present, targets, available)
+    prove is_clear_at(request.turn, present, Limits.on_way(request, present, targets, available))
   }
 }
 

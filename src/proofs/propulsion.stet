@@ -52,7 +52,7 @@ fn turns_as_well(ship: Propulsion, twin: Propulsion) -> Bool {
   claim if are_twins(ship, twin) { result }
 
   proof aiming.a_clear_way_meets_the_turn(ship.request, ship.directions, ship.available)
-  prove allocation.allocate(ship.request, ship.directions, ship.available) returns _
+  prove allocate(ship.request, ship.directions, ship.targets, ship.available) returns _
   missed = (ship.request.turn - ship.delivered().turn).abs()
   missed <= 500 or missed <= (ship.request.turn - twin.delivered().turn).abs()
 }

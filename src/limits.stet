@@ -1,0 +1,56 @@
+// What a setting of the thrusters has to stay within, even at the cost of the turn.
+import ./angle { Angle }
+import ./thrusters { Effort, Pods, Watts, max_pod_thrust }
+
+// In newtons. Any more would send the ship along the berth against the officer's hand.
+const max_unasked_push = 20_000
+
+// Asking for more than this can't bring more.
+const flat_out = 2 * max_pod_thrust
+
+// Kept back so that rounding thrusts to whole newtons can't push too far.
+const rounding_reserve_newtons = 3.0
+
+pub type Push = Int where it >= 0
+
+// The most power that the thrusters may draw, and the hardest that they may push the ship each way.
+pub data Limits { power: Watts, astern: Push, ahead: Push }
+
+// Until the pods have come around, a turn may bring any kick with it.
+pub fn Limits.swiveling(available: Watts) -> Limits {
+  any_push = flat_out + max_unasked_push
+  Limits { power: available, astern: any_push, ahead: any_push }
+}
+
+pub fn Limits.at_rest(request: Effort, available: Watts) -> Limits {
+  claim never panics
+
+  Limits {
+    power: available,
+    astern: max_unasked_push - request.forward.clamp(-flat_out, 0),
+    ahead: max_unasked_push + request.forward.clamp(0, flat_out),
+  }
+}
+
+// For pods on their way to `targets`, which they may have reached.
+pub fn Limits.on_way(
+  request: Effort,
+  directions: Pods<Angle>,
+  targets: Pods<Angle>,
+  available: Watts,
+) -> Limits {
+  claim never panics
+
+  if directions == targets {
+    Limits.at_rest(request, available)
+  } else {
+    Limits.swiveling(available)
+  }
+}
+
+pub fn Limits.allows_forward(self, forward: Int) -> Bool { -@astern <= forward <= @ahead }
+
+// How far a search has strayed from the forward forces that are allowed.
+pub fn Limits.excess_forward(self, forward: F64) -> F64 {
+  max(max(forward - F64(@ahead), -forward - F64(@astern)) + rounding_reserve_newtons, 0.0)
+}
