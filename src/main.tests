@@ -605,3 +605,42 @@ test "a hard turn that needs no unasked push is met in full" {
   (_, sideways, turn_under_way) = delivered_after([(1600, 600, 150_000)])
   expect sideways >= 550 and turn_under_way == 150_000
 }
+
+// After 30 seconds of a sideways walk, the forward force changes every half second for a minute,
+// at ten requests a second. Returns the most replies in which one pod was in its sector.
+fn replies_in_sector(sideways: Int, forwards: [Int]) -> Int {
+  var in_sector = [0, 0]
+  with_ship(() => {
+    _ = send("center", joystick(1, 0, sideways, 0))
+    wait(30s)
+    for i in 0..600 {
+      forward = forwards[i / 5 % forwards.size]
+      shown = send("center", joystick(i + 2, forward, sideways, 0))
+      expect effort(shown, "requested") == (forward, sideways, 0)
+      for pod in 0..2 {
+        state = shown.at("thrusters").item(3 + pod).at("state").text()
+        if state == "in_forbidden_sector" { in_sector[pod] += 1 }
+      }
+
+      unmet = effort(shown, "unmet")
+      if i >= 300 { expect unmet.0.abs() <= 20 and unmet.1 == 0 and unmet.2 == 0 }
+      wait(100ms)
+    }
+  })
+
+  max(in_sector[0], in_sector[1])
+}
+
+test "a hand that trembles as it trims astern doesn't keep a pod stopped" {
+  (sideways, forwards) = each((1200, [-60, -40]), (-600, [-35, -15]))
+  expect replies_in_sector(sideways, forwards) <= 100
+}
+
+test "a hand that trembles about zero sends no pod into its sector" {
+  expect replies_in_sector(1200, [-10, 10]) == 0
+}
+
+test "a steady trim astern in a sideways walk is met in full" {
+  request = (each(-40, -60, -300), 1200, 0)
+  expect delivered_after([(0, 1200, 0), request]) == request
+}
