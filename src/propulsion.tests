@@ -306,3 +306,61 @@ test "the turn still kicks the ship ahead while the pods swivel" {
   expect propulsion.delivered().forward / 1000 == 1385
   expect (propulsion.delivered().turn - 212_000_000).abs() <= 500
 }
+
+// For 40 seconds, the forward force wanders in the 20 kN above `low`, mostly from end to end.
+fn expect_no_pod_kept_in_sector(edit propulsion: Propulsion, low: Int, edit rng: random.Rng) {
+  longest_hold = 1 + rng.below(30)
+  var port_steps = 0, starboard_steps = 0, hold = 0
+  for _ in 0..400 {
+    if hold == 0 {
+      hold = 1 + rng.below(longest_hold)
+      forward = low + 1000 * (rng.below(61) - 20).clamp(0, 20)
+      propulsion.set(Effort { ..propulsion.request, forward }, full_power)
+    }
+
+    hold -= 1
+    propulsion.advance()
+    if 2500 < propulsion.directions.port < 2900 { port_steps += 1 }
+    if 700 < propulsion.directions.starboard < 1100 { starboard_steps += 1 }
+  }
+
+  expect port_steps <= 100 and starboard_steps <= 100
+}
+
+// A sideways walk at rest, with its pod on either side of the sector. Returns its size in kN.
+fn start_any_walk(edit propulsion: Propulsion, edit rng: random.Rng) -> Int {
+  kilonewtons = (400 + rng.below(1400)).clamp(600, 1600)
+  sideways = kilonewtons * (2 * rng.below(2) - 1)
+  propulsion.set(in_kilonewtons(rng.below(601) - 300, sideways, 0), full_power)
+  settle(edit propulsion)
+  kilonewtons
+}
+
+// Mostly within a few degrees of abeam at the stern, where a pod has two edges to choose from.
+fn any_band(walk_kilonewtons: Int, edit rng: random.Rng) -> Int {
+  reach = walk_kilonewtons / if rng.below(4) == 0 { 2 } else { 16 }
+  1000 * (rng.below(2 * reach + 1) - reach - 10)
+}
+
+test "in a sideways walk, no band of 20 kN keeps a pod in its sector" (seed: u64) {
+  var rng = random.new(seed), propulsion = Propulsion()
+  walk = start_any_walk(edit propulsion, edit rng)
+  expect_no_pod_kept_in_sector(edit propulsion, any_band(walk, edit rng), edit rng)
+}
+
+test "nor does a hand that starts to tremble while a pod is crossing" (seed: u64) {
+  var rng = random.new(seed), propulsion = Propulsion()
+  walk = start_any_walk(edit propulsion, edit rng)
+  forward = if propulsion.request.forward < 0 { 300_000 } else { -300_000 }
+  propulsion.set(Effort { ..propulsion.request, forward }, full_power)
+  for _ in 0..rng.below(100) { propulsion.advance() }
+  expect_no_pod_kept_in_sector(edit propulsion, any_band(walk, edit rng), edit rng)
+}
+
+test "nor does one that trembles in a turn that the far side can only just meet" (seed: u64) {
+  var rng = random.new(seed), propulsion = Propulsion()
+  turn = (2 * rng.below(2) - 1) * (300_000 + rng.below(7000))
+  propulsion.set(in_kilonewtons(0, 0, turn), full_power)
+  settle(edit propulsion)
+  expect_no_pod_kept_in_sector(edit propulsion, -1000 * (100 + rng.below(200)), edit rng)
+}
