@@ -18,18 +18,20 @@
 6. The reply tells me exactly what part of my request isn't being met.
 7. A datagram that arrives twice, or after a newer one, changes nothing.
 8. Once the pods are at rest, the thrusters never push me ahead or astern by over 20 kN more than I asked for in that direction.
+9. A trembling hand never keeps a pod in its forbidden sector. From rest in a sideways walk of 600 to 1,600 kN, on full power and with no turn, a forward force that wanders in any band of 20 kN puts no pod there for more than 10 seconds in all.
 
 ## Other rules
 - A request stands until the station in control sends another, even across a handover, so that the ship doesn't lurch.
 - Thrust changes at once. Only swiveling takes time.
 - A pod takes the shorter way around, even if that's through its forbidden sector.
+- A pod that has entered its sector carries on through while the stern's force leans the way that it's going, however slightly. No request is smoothed or delayed for that.
 - The pods swivel for sideways force only once the turn can be met in full at every step of the way. Until then they go where they would without it.
 - With nothing asked of them, or no power, the pods stop where they are, or at the edge of a forbidden sector if they're in it.
 - The three bow thrusters always share their load equally, and have no forbidden sector.
 - While the pods swivel, the thrusters give a force only if it's at least three times the unasked force that comes with it.
 - Within rule 8, the turn comes before both forces. At rest it's met, or is at least 95% of the hardest that the thrusters could give on that power at any angles. A turn that needs rule 8's 20 kN uses it.
 - A hard turn brings an unasked sideways force. With the pods pointing ahead, it also kicks the ship ahead until they come to rest.
-- A pod doesn't cross its sector just to turn the ship harder, though the far side may give up to 5% more. Nor does it cross for a force, if the turn would then be met less well.
+- A pod doesn't cross its sector just to turn the ship harder, though the far side may give up to 5% more. Nor does it set out to cross for a force, if the turn would then be met less well.
 - When both forces can't be met, the thrusters give the most in total, which may not be in the joystick's proportions.
 - The pods are aimed to push together, and never against each other. So near the thrusters' limits, some force may be unmet that other angles could give.
 - After a stall, the ship makes up the lost time under its standing request, and then takes the commands that were waiting.

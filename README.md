@@ -96,7 +96,7 @@ Proved of the reply's JSON:
 
 The proofs measure force, turn and power by the program's own formulas, which are only tested, against figures worked by hand and the table of thrusters above. They cover calls that return: nothing proves that the program can't panic, and overflow and ranges are checked at run time.
 
-Also only tested: that a moderate request is met, that the pods come to rest where the turn is met or is at least 95% of the hardest that they could give, the hull's motion and the weather's effect on it, which tokens pass and that no reply gives one away, reading datagrams and passing them on, the rest of the reply and sending it, and keeping the ship's time in step with real time. The ship's figures are plausible, and aren't from a real one.
+Also only tested: that a moderate request is met, that the pods come to rest where the turn is met or is at least 95% of the hardest that they could give, that a trembling hand doesn't keep a pod in its sector, the hull's motion and the weather's effect on it, which tokens pass and that no reply gives one away, reading datagrams and passing them on, the rest of the reply and sending it, and keeping the ship's time in step with real time. The ship's figures are plausible, and aren't from a real one.
 
 ## The code
 

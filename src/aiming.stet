@@ -29,6 +29,13 @@ const toe = 4 * degree
 // In newtons. The direction of a smaller force is mostly the search's rounding.
 const least_force_to_aim = 100.0
 
+// Where the pods point, and where they did before their last step.
+pub data Track { previous: Pods<Angle>, present: Pods<Angle> }
+
+pub fn Track.new(previous: Pods<Angle>, present: Pods<Angle>) -> Track {
+  Track { previous, present }
+}
+
 fn cost_of_stern_force(forward: F64, sideways: F64, request: Effort, available: Watts) -> Cost {
   // Near abeam the pods are spread, at worst to the sector's edges, and so have to push harder.
   spread = angle.to_radians(sector_half_width).cos()
@@ -159,7 +166,7 @@ fn swing_needed(turn: Int, from: Pods<Angle>, to: Pods<Angle>, at_rest: Limits) 
 // `wanted` comes from a rough model, which leaves out how far apart the pods are.
 fn swing_for_turn(wanted: Angle, turn: Int, along: Pods<Angle>, at_rest: Limits) -> Pods<Angle> {
   proved require along == point_along(wanted, along)
-  claim are_allowed(result) and on_same_side(wanted, result, along)
+  claim are_allowed(result) and is_on_beam(wanted, result) and on_same_side(wanted, result, along)
 
   if allocation.can_meet_turn(turn, along, at_rest) { return along }
   hardest = lean_within(turn, hardest_turning(wanted, along), at_rest)
@@ -176,8 +183,9 @@ fn cross_or_stay(
   hardest_here: Pods<Angle>,
   at_rest: Limits,
 ) -> Pods<Angle> {
-  proved require along == point_along(wanted, along), is_held(hardest_here)
-  claim are_allowed(result)
+  proved require along == point_along(wanted, along),
+    hardest_here == hardest_turning(wanted, hardest_here)
+  claim are_allowed(result) and is_on_beam(wanted, result)
   claim is_leaning_from(hardest_here, result)
     or (result == swing_for_turn(wanted, turn, along, at_rest)
       and on_same_side(wanted, result, along))
@@ -199,7 +207,7 @@ fn cross_or_stay(
 }
 
 fn point_for_turn(wanted: Angle, turn: Int, present: Pods<Angle>, at_rest: Limits) -> Pods<Angle> {
-  claim are_allowed(result)
+  claim are_allowed(result) and is_on_beam(wanted, result)
 
   proof pointing_again_changes_nothing(wanted, present)
   cross_or_stay(
@@ -211,11 +219,35 @@ fn point_for_turn(wanted: Angle, turn: Int, present: Pods<Angle>, at_rest: Limit
   )
 }
 
-fn propose(request: Effort, present: Pods<Angle>, available: Watts) -> Pods<Angle> {
+// A pod in its sector counts as being through it, so long as `wanted` is on the side that it's
+// moving toward. Sending it in took `crossing_margin` more than that, which is 25 kN of forward
+// force in a walk of 600 kN, so a hand that trembles by less can't call it back.
+fn carry_on(side: Side, wanted: Angle, previous: Angle, present: Angle) -> Angle {
+  middle = side.sector_middle
+  way = angle.offset(previous, present).sign()
+  if side.forbids(present) and way != 0 and way == angle.offset(middle, wanted).sign() {
+    middle + way * sector_half_width
+  } else {
+    present
+  }
+}
+
+fn both_carry_on(wanted: Angle, track: Track) -> Pods<Angle> {
+  claim never panics
+
+  Pods {
+    port: carry_on(:port, wanted, track.previous.port, track.present.port),
+    starboard: carry_on(:starboard, wanted, track.previous.starboard, track.present.starboard),
+  }
+}
+
+fn propose(request: Effort, track: Track, available: Watts) -> Pods<Angle> {
   claim are_allowed(result)
 
-  wanted = stern_direction(request, available) else return both_allowed(present, present)
-  point_for_turn(wanted, request.turn, present, Limits.at_rest(request, available))
+  wanted =
+    stern_direction(request, available) else return both_allowed(track.present, track.present)
+  from = both_carry_on(wanted, track)
+  point_for_turn(wanted, request.turn, from, Limits.at_rest(request, available))
 }
 
 // How far the turn would be from the one asked for, once the pods had reached these directions.
@@ -281,47 +313,48 @@ fn can_meet_turn_all_the_way(
 
 // The pods go for sideways force only if the turn can be met in full at every step of the way.
 // Until then, they go just where they would without it.
-pub fn aim(request: Effort, present: Pods<Angle>, available: Watts) -> Pods<Angle> {
+pub fn aim(request: Effort, track: Track, available: Watts) -> Pods<Angle> {
   claim are_allowed(result)
 
   claim result
-    == if has_clear_way(request, present, available) {
-      propose(request, present, available)
+    == if has_clear_way(request, track, available) {
+      propose(request, track, available)
     } else {
-      propose(Effort { ..request, sideways: 0 }, present, available)
+      propose(Effort { ..request, sideways: 0 }, track, available)
     }
 
   // Those calls were really made, so proofs can use their claims.
-  claim propose(request, present, available) returns _
-  claim has_clear_way(request, present, available)
-    or propose(Effort { ..request, sideways: 0 }, present, available) returns _
+  claim propose(request, track, available) returns _
+  claim has_clear_way(request, track, available)
+    or propose(Effort { ..request, sideways: 0 }, track, available) returns _
 
   // Asking for sideways force never sends the pods to where they'd turn the ship less well.
   claim if request.sideways == 0 {
-    result == propose(Effort { ..request, sideways: 0 }, present, available)
+    result == propose(Effort { ..request, sideways: 0 }, track, available)
   }
 
   claim {
     plain_request = Effort { ..request, sideways: 0 }
-    plain = propose(plain_request, present, available)
+    plain = propose(plain_request, track, available)
     if turn_missed_at(result, request, available) returns missed
         and turn_missed_at(plain, plain_request, available) returns plain_missed {
       missed <= max(plain_missed, 500)
     }
   }
 
-  proposed = propose(request, present, available)
-  if request.sideways == 0 or can_meet_turn_all_the_way(request, present, proposed, available) {
+  proposed = propose(request, track, available)
+  if request.sideways == 0
+      or can_meet_turn_all_the_way(request, track.present, proposed, available) {
     proposed
   } else {
-    propose(Effort { ..request, sideways: 0 }, present, available)
+    propose(Effort { ..request, sideways: 0 }, track, available)
   }
 }
 
 // The turn can be met from here to where the whole request wants the pods.
-pub spec fn has_clear_way(request: Effort, present: Pods<Angle>, available: Watts) -> Bool {
+pub spec fn has_clear_way(request: Effort, track: Track, available: Watts) -> Bool {
   opaque
 
-  propose(request, present, available) returns _
-    and is_way_clear(request, present, propose(request, present, available), available)
+  propose(request, track, available) returns _
+    and is_way_clear(request, track.present, propose(request, track, available), available)
 }

@@ -5,31 +5,45 @@ import ./turning
 const ahead = Pods<Angle> { port: 0, starboard: 0 }
 const astern = Pods<Angle> { port: 1800, starboard: 1800 }
 
+fn aim_from_rest(request: Effort, present: Pods<Angle>, available: Watts) -> Pods<Angle> {
+  aim(request, Track(present, present), available)
+}
+
 fn settled(request: Effort, present: Pods<Angle>, available: Watts) -> Effort {
-  directions = aim(request, present, available)
+  directions = aim_from_rest(request, present, available)
   allocation.allocate(request, directions, Limits.at_rest(request, available)).effort(directions)
 }
 
 test "both pods point along the force when they may" {
-  expect aim(Effort { forward: 500_000 }, astern, full_power) == ahead
-  expect aim(Effort { forward: -500_000 }, ahead, full_power) == astern
+  expect aim_from_rest(Effort { forward: 500_000 }, astern, full_power) == ahead
+  expect aim_from_rest(Effort { forward: -500_000 }, ahead, full_power) == astern
 }
 
 test "to push abeam the pods spread, and neither crosses its sector to get there" {
   to_starboard = Effort { sideways: 600_000 }
-  expect aim(to_starboard, ahead, full_power) == Pods { port: 1100, starboard: 700 }
-  expect aim(to_starboard, astern, full_power) == Pods { port: 700, starboard: 1100 }
-  expect aim(Effort { sideways: -600_000 }, ahead, full_power)
+  expect aim_from_rest(to_starboard, ahead, full_power) == Pods { port: 1100, starboard: 700 }
+  expect aim_from_rest(to_starboard, astern, full_power) == Pods { port: 700, starboard: 1100 }
+  expect aim_from_rest(Effort { sideways: -600_000 }, ahead, full_power)
     == Pods { port: 2900, starboard: 2500 }
 }
 
 test "a trembling joystick doesn't send a pod across its sector" {
   request = Effort { forward: each(-10_000, 10_000), sideways: 600_000 }
-  expect aim(request, Pods { port: 1100, starboard: 700 }, full_power).starboard == 700
+  expect aim_from_rest(request, Pods { port: 1100, starboard: 700 }, full_power).starboard == 700
+}
+
+test "a pod that has entered its sector carries on, until the trim is taken off" {
+  track = Track {
+    previous: Pods { port: 1100, starboard: 724 },
+    present: Pods { port: 1094, starboard: 730 },
+  }
+
+  (forward, edge) = each((-60_000, 1100), (-5000, 1100), (0, 700), (10_000, 700))
+  expect aim(Effort { forward, sideways: 1_200_000 }, track, full_power).starboard == edge
 }
 
 test "idle pods stay where they are, but not in a forbidden sector" {
-  expect aim(Effort {}, Pods { port: 950, starboard: 950 }, full_power)
+  expect aim_from_rest(Effort {}, Pods { port: 950, starboard: 950 }, full_power)
     == Pods { port: 950, starboard: 1100 }
 }
 
@@ -123,7 +137,7 @@ test "whatever else is asked, the turn is met or is as hard as it can be with no
       turn: sign * from_ahead * (800 + rng.below(300)) / 1000,
     }
 
-    directions = aim(request, present, available)
+    directions = aim_from_rest(request, present, available)
     hardest = if is_ahead_of_sector(directions, sign) { from_ahead } else { from_astern }
     turn = settled(request, present, available).turn
     expect sign * turn >= min(sign * request.turn, hardest) - 500
@@ -144,8 +158,8 @@ test "what the thrusters give flat out is given when it's asked for" (seed: u64)
     }
 
     var directions = ahead
-    while directions != aim(request, directions, full_power) {
-      directions = aim(request, directions, full_power)
+    while directions != aim_from_rest(request, directions, full_power) {
+      directions = aim_from_rest(request, directions, full_power)
     }
 
     // A tenth of a degree is 2.8 kN at the stern, and takes 3 kN off the bow.

@@ -1,7 +1,7 @@
 // The thrusters as they run: the standing request, where the pods have got to, and what each gives.
 part proofs/propulsion
 
-import ./aiming
+import ./aiming { Track }
 import ./allocation
 import ./angle { Angle }
 import ./limits { Limits }
@@ -12,6 +12,7 @@ pub type Propulsion {
   pub readonly available: Watts,
   pub readonly targets: Pods<Angle>,
   pub readonly directions: Pods<Angle>,
+  previous: Pods<Angle>,  // the directions before the last swivel
   pub readonly thrusts: Thrusts,
 }
   // No pod pushes while it points into its forbidden sector, or is left pointing there.
@@ -29,10 +30,10 @@ pub type Propulsion {
   // The thrusts are never out of date, so what `allocate` claims about the heading always holds.
   claim @thrusts == allocate(@request, @directions, @targets, @available)
   // Nor are the targets, so a console that repeats its request changes nothing.
-  claim @targets == aiming.aim(@request, @directions, @available)
+  claim @targets == aiming.aim(@request, Track(@previous, @directions), @available)
   // Both of those calls were really made, so proofs can use their claims.
   claim allocate(@request, @directions, @targets, @available) returns _
-  claim aiming.aim(@request, @directions, @available) returns _
+  claim aiming.aim(@request, Track(@previous, @directions), @available) returns _
   // A pod never jumps.
   claim every method {
     angle.distance(old @directions.port, @directions.port) <= 6
@@ -52,29 +53,32 @@ pub fn Propulsion.new() -> Propulsion {
   request = Effort {}
   available = thrusters.full_power
   directions = Pods<Angle> { port: 0, starboard: 0 }
-  targets = aiming.aim(request, directions, available)
+  targets = aiming.aim(request, Track(directions, directions), available)
   thrusts = allocate(request, directions, targets, available)
-  Propulsion { request, available, targets, directions, thrusts }
+  Propulsion { request, available, targets, directions, previous: directions, thrusts }
 }
 
 // The thrusts change at once, and the pods follow as time passes.
 pub fn Propulsion.set(edit self, request: Effort, available: Watts) {
   claim @request == request and @available == available and @directions == old @directions
-  claim @targets == aiming.aim(request, @directions, available)
+  claim @previous == old @previous
+  claim @targets == aiming.aim(request, Track(@previous, @directions), available)
 
   @request = request
   @available = available
-  @targets = aiming.aim(request, @directions, available)
+  @targets = aiming.aim(request, Track(@previous, @directions), available)
   @thrusts = allocate(request, @directions, @targets, available)
 }
 
 pub fn Propulsion.advance(edit self) {
   claim @request == old @request and @available == old @available
   claim @directions == aiming.swivel(old @directions, old @targets)
+  claim Track(@previous, @directions) == Track(old @previous, old @directions).step(old @targets)
 
   if @directions == @targets { return }
+  @previous = @directions
   @directions = aiming.swivel(@directions, @targets)
-  @targets = aiming.aim(@request, @directions, @available)
+  @targets = aiming.aim(@request, Track(@previous, @directions), @available)
   @thrusts = allocate(@request, @directions, @targets, @available)
 }
 

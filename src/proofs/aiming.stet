@@ -6,6 +6,11 @@ spec fn on_same_side(wanted: Angle, a: Pods<Angle>, b: Pods<Angle>) -> Bool {
   hardest_turning(wanted, a) == hardest_turning(wanted, b)
 }
 
+// That pod is within a right angle of its sector's middle, so its way there isn't around the back.
+spec fn is_on_beam(wanted: Angle, directions: Pods<Angle>) -> Bool {
+  if wanted < 1800 { directions.starboard <= 1800 } else { directions.port >= 1800 }
+}
+
 proof fn only_the_side_matters(wanted: Angle, a: Pods<Angle>, b: Pods<Angle>) {
   claim if on_same_side(wanted, a, b) { point_along(wanted, a) == point_along(wanted, b) }
 }
@@ -39,13 +44,21 @@ proof fn swinging_crosses_no_sector(
   require along == point_along(wanted, along), is_leaning_from(hardest_turning(wanted, along), to)
   claim {
     swung = move_toward(along, to, swing)
-    are_allowed(swung) and on_same_side(wanted, swung, along)
+    are_allowed(swung) and is_on_beam(wanted, swung) and on_same_side(wanted, swung, along)
   }
 }
 
-proof fn swiveling_changes_side_at_most_once(wanted: Angle, from: Pods<Angle>, to: Pods<Angle>) {
-  require are_allowed(to)
-  claim on_same_side(wanted, swivel(from, to), from) or on_same_side(wanted, swivel(from, to), to)
+// The pods' track one step later, as `Propulsion.advance` leaves it.
+pub spec fn Track.step(self, targets: Pods<Angle>) -> Track {
+  if @present == targets { self } else { Track(@present, swivel(@present, targets)) }
+}
+
+proof fn swiveling_changes_side_at_most_once(wanted: Angle, track: Track, to: Pods<Angle>) {
+  require are_allowed(to), is_on_beam(wanted, to)
+  claim {
+    next = both_carry_on(wanted, track.step(to))
+    on_same_side(wanted, next, both_carry_on(wanted, track)) or on_same_side(wanted, next, to)
+  }
 }
 
 proof fn swiveling_keeps_the_pointing(
@@ -57,7 +70,8 @@ proof fn swiveling_keeps_the_pointing(
 ) {
   require point_for_turn(wanted, turn, present, at_rest) returns _
   require point_for_turn(wanted, turn, next, at_rest) returns _
-  require next == swivel(present, point_for_turn(wanted, turn, present, at_rest))
+  require on_same_side(wanted, next, present)
+    or on_same_side(wanted, next, point_for_turn(wanted, turn, present, at_rest))
   claim point_for_turn(wanted, turn, next, at_rest)
     == point_for_turn(wanted, turn, present, at_rest)
 
@@ -65,7 +79,6 @@ proof fn swiveling_keeps_the_pointing(
   along = point_along(wanted, present)
 
   // The pod is on the side where it began or where it's going, and `along` is the same from both.
-  swiveling_changes_side_at_most_once(wanted, present, targets)
   pointing_again_changes_nothing(wanted, present)
   only_the_side_matters(wanted, next, along)
   only_the_side_matters(wanted, next, present)
@@ -80,70 +93,61 @@ proof fn swiveling_keeps_the_pointing(
   }
 }
 
-proof fn swiveling_keeps_the_targets(
-  request: Effort,
-  present: Pods<Angle>,
-  next: Pods<Angle>,
-  available: Watts,
-) {
-  require propose(request, present, available) returns _,
-    propose(request, next, available) returns _
-  require next == swivel(present, propose(request, present, available))
-  claim propose(request, next, available) == propose(request, present, available)
+proof fn swiveling_keeps_the_targets(request: Effort, track: Track, next: Track, available: Watts) {
+  require propose(request, track, available) returns _, propose(request, next, available) returns _
+  require next == track.step(propose(request, track, available))
+  claim propose(request, next, available) == propose(request, track, available)
 
   prove stern_direction(request, available) returns _
 
   if stern_direction(request, available) is some(wanted) {
-    swiveling_keeps_the_pointing(
-      wanted,
-      request.turn,
-      present,
-      next,
-      Limits.at_rest(request, available),
-    )
+    at_rest = Limits.at_rest(request, available)
+    from = both_carry_on(wanted, track)
+    targets = point_for_turn(wanted, request.turn, from, at_rest)
+    swiveling_changes_side_at_most_once(wanted, track, targets)
+    swiveling_keeps_the_pointing(wanted, request.turn, from, both_carry_on(wanted, next), at_rest)
   }
 }
 
-proof fn aiming_makes_its_proposals(request: Effort, present: Pods<Angle>, available: Watts) {
-  require aim(request, present, available) returns _
-  claim propose(request, present, available) returns _
-  claim has_clear_way(request, present, available)
-    or propose(Effort { ..request, sideways: 0 }, present, available) returns _
+proof fn aiming_makes_its_proposals(request: Effort, track: Track, available: Watts) {
+  require aim(request, track, available) returns _
+  claim propose(request, track, available) returns _
+  claim has_clear_way(request, track, available)
+    or propose(Effort { ..request, sideways: 0 }, track, available) returns _
 
-  prove are_allowed(aim(request, present, available))
+  prove are_allowed(aim(request, track, available))
 }
 
-pub proof fn a_clear_way_stays_clear(
-  request: Effort,
-  present: Pods<Angle>,
-  next: Pods<Angle>,
-  available: Watts,
-) {
-  require aim(request, present, available) returns _, aim(request, next, available) returns _
-  require next == swivel(present, aim(request, present, available))
-  claim if has_clear_way(request, present, available) { has_clear_way(request, next, available) }
+pub proof fn a_clear_way_stays_clear(request: Effort, track: Track, next: Track, available: Watts) {
+  require aim(request, track, available) returns _, aim(request, next, available) returns _
+  require next == track.step(aim(request, track, available))
+  claim if has_clear_way(request, track, available) { has_clear_way(request, next, available) }
 
-  if has_clear_way(request, present, available) {
-    targets = propose(request, present, available)
+  if has_clear_way(request, track, available) {
+    targets = propose(request, track, available)
     aiming_makes_its_proposals(request, next, available)
-    swiveling_keeps_the_targets(request, present, next, available)
-    prove if present == targets { next == present }
+    swiveling_keeps_the_targets(request, track, next, available)
+    prove if track.present == targets { next == track }
   }
 }
 
-pub proof fn a_clear_way_meets_the_turn(request: Effort, present: Pods<Angle>, available: Watts) {
-  require aim(request, present, available) returns _
-  claim if has_clear_way(request, present, available) {
-    here = Limits.on_way(request, present, aim(request, present, available), available)
-    allocation.can_meet_turn(request.turn, present, here) returns _
-      and allocation.can_meet_turn(request.turn, present, here)
+pub proof fn a_clear_way_meets_the_turn(request: Effort, track: Track, available: Watts) {
+  require aim(request, track, available) returns _
+  claim if has_clear_way(request, track, available) {
+    here = Limits.on_way(request, track.present, aim(request, track, available), available)
+    allocation.can_meet_turn(request.turn, track.present, here) returns _
+      and allocation.can_meet_turn(request.turn, track.present, here)
   }
 
-  if has_clear_way(request, present, available) {
-    targets = aim(request, present, available)
-    prove targets == propose(request, present, available)
-    prove is_way_clear(request, present, targets, available)
-    prove is_clear_at(request.turn, present, Limits.on_way(request, present, targets, available))
+  if has_clear_way(request, track, available) {
+    targets = aim(request, track, available)
+    prove targets == propose(request, track, available)
+    prove is_way_clear(request, track.present, targets, available)
+    prove is_clear_at(
+      request.turn,
+      track.present,
+      Limits.on_way(request, track.present, targets, available),
+    )
   }
 }
 
@@ -151,20 +155,20 @@ pub proof fn a_clear_way_meets_the_turn(request: Effort, present: Pods<Angle>, a
 // clear, so that happens at most once.
 pub proof fn targets_change_only_as_the_way_clears(
   request: Effort,
-  present: Pods<Angle>,
-  next: Pods<Angle>,
+  track: Track,
+  next: Track,
   available: Watts,
 ) {
-  require aim(request, present, available) returns _, aim(request, next, available) returns _
-  require next == swivel(present, aim(request, present, available))
-  claim aim(request, next, available) == aim(request, present, available)
-    or (not has_clear_way(request, present, available) and has_clear_way(request, next, available))
+  require aim(request, track, available) returns _, aim(request, next, available) returns _
+  require next == track.step(aim(request, track, available))
+  claim aim(request, next, available) == aim(request, track, available)
+    or (not has_clear_way(request, track, available) and has_clear_way(request, next, available))
 
   aiming_makes_its_proposals(request, next, available)
-  if has_clear_way(request, present, available) {
-    swiveling_keeps_the_targets(request, present, next, available)
-    a_clear_way_stays_clear(request, present, next, available)
+  if has_clear_way(request, track, available) {
+    swiveling_keeps_the_targets(request, track, next, available)
+    a_clear_way_stays_clear(request, track, next, available)
   } else if not has_clear_way(request, next, available) {
-    swiveling_keeps_the_targets(Effort { ..request, sideways: 0 }, present, next, available)
+    swiveling_keeps_the_targets(Effort { ..request, sideways: 0 }, track, next, available)
   }
 }

@@ -25,34 +25,44 @@ pub fn sideways_force_costs_no_turn(
   turns_as_well(ship, twin)
 }
 
+spec fn Propulsion.track(self) -> Track { Track(@previous, @directions) }
+
 // The twin has the same request but for the sideways force. The ship's pods are where the twin's
 // are, unless they've left on a way where the turn can always be met.
 spec fn are_twins(ship: Propulsion, twin: Propulsion) -> Bool {
   twin.request == Effort { ..ship.request, sideways: 0 }
     and twin.available == ship.available
-    and (ship.directions == twin.directions
-      or aiming.has_clear_way(ship.request, ship.directions, ship.available))
+    and (ship.track() == twin.track()
+      or aiming.has_clear_way(ship.request, ship.track(), ship.available))
 }
 
 fn advance_twins(edit ship: Propulsion, edit twin: Propulsion) {
   proved require are_twins(ship, twin)
   claim are_twins(ship, twin) and ship.request == old ship.request
 
-  spec present = ship.directions
-  prove if present == twin.directions {
-    ship.targets == twin.targets or aiming.has_clear_way(ship.request, present, ship.available)
+  spec track = ship.track()
+  prove if track == twin.track() {
+    ship.targets == twin.targets or aiming.has_clear_way(ship.request, track, ship.available)
   }
 
   ship.advance()
-  proof aiming.a_clear_way_stays_clear(ship.request, present, ship.directions, ship.available)
+  proof aiming.a_clear_way_stays_clear(ship.request, track, ship.track(), ship.available)
   twin.advance()
 }
 
 fn turns_as_well(ship: Propulsion, twin: Propulsion) -> Bool {
   claim if are_twins(ship, twin) { result }
 
-  proof aiming.a_clear_way_meets_the_turn(ship.request, ship.directions, ship.available)
+  proof aiming.a_clear_way_meets_the_turn(ship.request, ship.track(), ship.available)
   prove allocate(ship.request, ship.directions, ship.targets, ship.available) returns _
   missed = (ship.request.turn - ship.delivered().turn).abs()
+  prove if aiming.has_clear_way(ship.request, ship.track(), ship.available) { missed <= 500 }
+  prove if are_twins(ship, twin)
+      and not aiming.has_clear_way(ship.request, ship.track(), ship.available) {
+    ship.targets == twin.targets
+      and Limits.on_way(ship.request, ship.directions, ship.targets, ship.available)
+        == Limits.on_way(twin.request, twin.directions, twin.targets, twin.available)
+  }
+
   missed <= 500 or missed <= (ship.request.turn - twin.delivered().turn).abs()
 }
