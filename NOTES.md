@@ -1,13 +1,7 @@
 # Notes
 
 ## Open questions
-- **Does "holding the heading" mean an autopilot?** It's taken to mean that the turning moment that the joystick asks for is met first, even when that is zero. Nothing steers back to a compass heading, so the officer has to counter the wind's turning effect.
-- **What is rule 4 measured against?** The same request without its sideways force, sent at the same moment. Pods that have gone abeam for one request may still be worse placed for the next, or for a later cut in power. With 1,200 kN sideways and 60,000 kN·m, a cut to 2 MW leaves up to a fifth of the turn unmet for the 20 seconds that they take to come around. The alternative is to refuse such sideways force even on full power.
-- **Where does forward force rank?** The spec puts only heading above sideways. Here the turn comes before both forces, and they share what's left. But forward force may send a pod across its sector, which can cost part of a hard turn for seven seconds. The alternative is to go without that force for as long as the turn needs the pod.
-- **What if the station in control goes silent?** The spec allows no way to change hands but an offer and an acceptance, so it keeps control, and its last request stands.
-- **Is a datagram with a wild `seq` "a newer one" in rule 7?** No, or it would lock its console out. It's refused, and so are its copies, but lower numbers still work.
-- **Which should give way after 100 wild numbers?** Memory is bounded, so either some good numbers are lost or a copy may be obeyed. Here each further wild number rules out all those above it. A console that then climbs that far, which is at least a billion, can neither steer nor hand over until a restart. The alternative is to forget wild numbers after a few minutes, and have rule 7 cover them only that long.
-- **Should there be a quay?** The spec names none, so the water is open, and the consoles draw the berth.
+There are none.
 
 ## Rules that must always hold
 1. Exactly one station has control, and it changes hands only when that station offers it and the station that it was offered to accepts.
@@ -21,6 +15,12 @@
 9. A trembling hand never keeps a pod in its forbidden sector. From rest in a sideways walk of 600 to 1,600 kN, on full power and with no turn, a forward force that wanders in any band of 20 kN puts no pod there for more than 10 seconds in all.
 
 ## Other rules
+- Holding the heading means meeting the turn that's asked for, even when that's zero. Nothing steers back to a compass heading.
+- Rule 4 compares a request with the same one without its sideways force, sent at the same moment. A later request or a cut in power may cost turn while the pods come around.
+- Forward force may send a pod across its sector, which can cost part of a hard turn for seven seconds.
+- A station that goes silent keeps control, and its request stands.
+- A datagram with a wild `seq` isn't "a newer one" in rule 7, so lower numbers still work. It's never forgotten.
+- The water is open, and the consoles draw the berth.
 - A request stands until the station in control sends another, even across a handover, so that the ship doesn't lurch.
 - Thrust changes at once. Only swiveling takes time.
 - A pod takes the shorter way around, even if that's through its forbidden sector.

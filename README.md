@@ -52,7 +52,7 @@ The bridge stations are `center`, which starts with control, `port_wing` and `st
 | `current` | The instructor | `knots`, up to 10, and `toward_deg` |
 | `power` | The instructor | `available_kw`, a whole number up to 18,000 |
 
-Every command but `status` also has a `seq`, which has to be above that console's last, by no more than a billion. Start at 1. One that was refused for being too high stays refused, and after 100 of those, each further one also rules out all above it. If a reply is lost, it's safe to send the same datagram again. A console that restarts can read `last_seq` from a `status`. The server sends nothing unasked, so consoles poll to see offers and movement.
+Every command but `status` also has a `seq`, which has to be above that console's last, by no more than a billion. Start at 1. One that was refused for being too high stays refused, and after 100 of those, each further one also rules out all above it. That sets a ceiling, which is over a billion. A console that climbs to its ceiling can neither steer nor hand over until the server is restarted. If a reply is lost, it's safe to send the same datagram again. A console that restarts can read `last_seq` from a `status`. The server sends nothing unasked, so consoles poll to see offers and movement.
 
 Every reply is one JSON object with the whole state:
 
