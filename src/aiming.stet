@@ -209,7 +209,6 @@ fn cross_or_stay(
 fn point_for_turn(wanted: Angle, turn: Int, present: Pods<Angle>, at_rest: Limits) -> Pods<Angle> {
   claim are_allowed(result) and is_on_beam(wanted, result)
 
-  proof pointing_again_changes_nothing(wanted, present)
   cross_or_stay(
     wanted,
     turn,

@@ -84,12 +84,9 @@ proof fn swiveling_keeps_the_pointing(
   only_the_side_matters(wanted, next, present)
   prove on_same_side(wanted, targets, along) or on_same_side(wanted, targets, present)
   prove point_along(wanted, next) == along
-  if on_same_side(wanted, next, present) {
-    prove point_for_turn(wanted, turn, next, at_rest) == targets
-  } else {
+  if not on_same_side(wanted, next, present) {
     prove not on_same_side(wanted, targets, present)
     prove on_same_side(wanted, next, along)
-    prove point_for_turn(wanted, turn, next, at_rest) == targets
   }
 }
 
@@ -97,8 +94,6 @@ proof fn swiveling_keeps_the_targets(request: Effort, track: Track, next: Track,
   require propose(request, track, available) returns _, propose(request, next, available) returns _
   require next == track.step(propose(request, track, available))
   claim propose(request, next, available) == propose(request, track, available)
-
-  prove stern_direction(request, available) returns _
 
   if stern_direction(request, available) is some(wanted) {
     at_rest = Limits.at_rest(request, available)
@@ -109,25 +104,13 @@ proof fn swiveling_keeps_the_targets(request: Effort, track: Track, next: Track,
   }
 }
 
-proof fn aiming_makes_its_proposals(request: Effort, track: Track, available: Watts) {
-  require aim(request, track, available) returns _
-  claim propose(request, track, available) returns _
-  claim has_clear_way(request, track, available)
-    or propose(Effort { ..request, sideways: 0 }, track, available) returns _
-
-  prove are_allowed(aim(request, track, available))
-}
-
 pub proof fn a_clear_way_stays_clear(request: Effort, track: Track, next: Track, available: Watts) {
   require aim(request, track, available) returns _, aim(request, next, available) returns _
   require next == track.step(aim(request, track, available))
   claim if has_clear_way(request, track, available) { has_clear_way(request, next, available) }
 
   if has_clear_way(request, track, available) {
-    targets = propose(request, track, available)
-    aiming_makes_its_proposals(request, next, available)
     swiveling_keeps_the_targets(request, track, next, available)
-    prove if track.present == targets { next == track }
   }
 }
 
@@ -164,10 +147,8 @@ pub proof fn targets_change_only_as_the_way_clears(
   claim aim(request, next, available) == aim(request, track, available)
     or (not has_clear_way(request, track, available) and has_clear_way(request, next, available))
 
-  aiming_makes_its_proposals(request, next, available)
   if has_clear_way(request, track, available) {
     swiveling_keeps_the_targets(request, track, next, available)
-    a_clear_way_stays_clear(request, track, next, available)
   } else if not has_clear_way(request, next, available) {
     swiveling_keeps_the_targets(Effort { ..request, sideways: 0 }, track, next, available)
   }
