@@ -5,7 +5,7 @@ There are none.
 
 ## Rules that must always hold
 1. Exactly one station has control, and it changes hands only when that station offers it and the station that it was offered to accepts.
-2. Only the joystick at the station in control moves the ship.
+2. Only the joystick at the station in control moves the ship. The one exception is that the instructor places it to begin an exercise.
 3. No thruster pushes while it points into its forbidden sector, even as it swivels through.
 4. Adding sideways force to a request never costs me any of its turn, however short the power is.
 5. The thrusters never draw more power than there is, and a pod never swivels faster than it can.
@@ -13,6 +13,9 @@ There are none.
 7. A datagram that arrives twice, or after a newer one, changes nothing.
 8. Once the pods are at rest, the thrusters never push me ahead or astern by over 20 kN more than I asked for in that direction.
 9. A trembling hand never keeps a pod in its forbidden sector. From rest in a sideways walk of 600 to 1,600 kN, on full power and with no turn, a forward force that wanders in any band of 20 kN puts no pod there for more than 10 seconds in all.
+10. No part of the hull is ever over 1 cm beyond the quay's face, at any speed and in any weather.
+11. I'm told `damaged` exactly when I've touched above 15 cm/s in this exercise, and `docked` only when I've earned it.
+12. Beginning an exercise never changes who has control, and never makes a pod jump.
 
 ## Other rules
 - Holding the heading means meeting the turn that's asked for, even when that's zero. Nothing steers back to a compass heading.
@@ -20,7 +23,6 @@ There are none.
 - Forward force may send a pod across its sector, which can cost part of a hard turn for seven seconds.
 - A station that goes silent keeps control, and its request stands.
 - A datagram with a wild `seq` isn't "a newer one" in rule 7, so lower numbers still work. It's never forgotten.
-- The water is open, and the consoles draw the berth.
 - A request stands until the station in control sends another, even across a handover, so that the ship doesn't lurch.
 - Thrust changes at once. Only swiveling takes time.
 - A pod takes the shorter way around, even if that's through its forbidden sector.
@@ -35,6 +37,11 @@ There are none.
 - When both forces can't be met, the thrusters give the most in total, which may not be in the joystick's proportions.
 - The pods are aimed to push together, and never against each other. So near the thrusters' limits, some force may be unmet that other angles could give.
 - After a stall, the ship makes up the lost time under its standing request, and then takes the commands that were waiting.
-- A restart forgets every `seq`, so a late datagram from the last exercise counts as new.
+- A restart forgets every `seq`, so a late datagram from before it counts as new.
 - Consoles that share a station's name count as one station, with one run of `seq`.
 - The server exits with 2 if CONSOLES names an unknown console, or has no token for `center`.
+- A corner within 1 mm of the quay's face is touching it. Leaning on the quay, however hard, isn't a touch.
+- A ship that's placed on the face while moving toward it touches at that speed, in its first step. One that's placed up to 1 cm beyond the face is put back on it in that step.
+- `docked` goes by the gaps and `ahead_m` as they're shown, to the centimeter, and by the exact speed.
+- The gaps are always those of the berth's `side` of the ship, so a ship that lies the wrong way around is never `docked`.
+- A station's exercise is `not_the_instructor`, even if it's also inside the quay.
