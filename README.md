@@ -33,13 +33,13 @@ Once it's listening, the same bash shell can play the consoles:
 
 A thruster's angle is the way it pushes the ship, clockwise from the bow. In its forbidden sector, a pod's wash would hit the other pod, so it swivels through with its propeller stopped. Ahead, starboard and clockwise are positive.
 
-The ship starts at rest at the origin, heading north, in a calm, with 18 MW. Nothing is saved, so a restart begins a new exercise.
+The ship starts at rest at the origin, heading north, in a calm, with 18 MW. Nothing is saved, so a restart begins there again.
 
 ## The protocol
 
 A datagram is one JSON object of up to 1,200 bytes, with a `token` and a `command`. One that's larger, isn't JSON or has no valid token gets no reply. Tokens travel in the clear, so keep the server on a network that you trust.
 
-The bridge stations are `center`, which starts with control, `port_wing` and `starboard_wing`. The `instructor` sets the conditions.
+The bridge stations are `center`, which starts with control, `port_wing` and `starboard_wing`. The `instructor` sets the conditions and begins exercises.
 
 | `command` | Sender | Other fields |
 |-|-|-|
@@ -51,6 +51,7 @@ The bridge stations are `center`, which starts with control, `port_wing` and `st
 | `wind` | The instructor | `knots`, up to 100, and `from_deg` |
 | `current` | The instructor | `knots`, up to 10, and `toward_deg` |
 | `power` | The instructor | `available_kw`, a whole number up to 18,000 |
+| `exercise` | The instructor | `north_m` and `east_m`, up to ±10,000, `heading_deg`, 0 to 360, and `forward_knots`, 0 to 10. All but `forward_knots` are whole numbers |
 
 Every command but `status` also has a `seq`, which has to be above that console's last, by no more than a billion. Start at 1. One that was refused for being too high stays refused, and after 100 of those, each further one also rules out all above it. That sets a ceiling, which is over a billion. A console that climbs to its ceiling can neither steer nor hand over until the server is restarted. If a reply is lost, it's safe to send the same datagram again. A console that restarts can read `last_seq` from a `status`. The server sends nothing unasked, so consoles poll to see offers and movement.
 

@@ -91,7 +91,7 @@ fn serve(socket: net.Socket, tokens: config.Tokens, started: MonotonicTime) {
   if not tasks.is_canceled() { fail error.other("the socket failed") }
 }
 
-// Takes all the steps that are due by now, in an exercise that began at `started`.
+// Takes all the steps that are due by now, in a simulation that began at `started`.
 fn catch_up(started: MonotonicTime) {
   real_time = Clock.monotonic() - started
   shared_state.change(Simulator, (state, _) => {

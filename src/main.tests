@@ -644,3 +644,82 @@ test "a steady trim astern in a sideways walk is met in full" {
   request = (each(-40, -60, -300), 1200, 0)
   expect delivered_after([(0, 1200, 0), request]) == request
 }
+
+// Meters north, meters east, and a heading in degrees.
+type Place = (Int, Int, Int)
+
+fn place_fields(place: Place) -> Text {
+  "\"north_m\":{place.0},\"east_m\":{place.1},\"heading_deg\":{place.2}"
+}
+
+fn open_water(seq: Int, place: Place, knots: F64 = 0.0) -> Text {
+  "\"seq\":{seq},\"command\":\"exercise\",{place_fields(place)},\"forward_knots\":{knots}"
+}
+
+test "an exercise places the ship, going straight ahead over the ground" {
+  with_ship(() => {
+    _ = send("instructor", `"seq":1,"command":"current","knots":2,"toward_deg":280`)
+    _ = send("center", joystick(1, 900, -400, 60_000))
+    wait(1m)
+    placed = send("instructor", open_water(2, (-100, 50, 210), 2.5))
+    expect placed.at("position").json() == `{"north_m":-100,"east_m":50,"heading_deg":210}`
+    expect placed.at("motion").json()
+      == `{"forward_knots":2.5,"sideways_knots":0,"turn_deg_per_min":0}`
+  })
+}
+
+test "a handover, the request, the pods and the conditions carry on through an exercise" {
+  with_ship(() => {
+    _ = send("instructor", `"seq":1,"command":"wind","knots":15,"from_deg":270`)
+    _ = send("instructor", `"seq":2,"command":"current","knots":0.5,"toward_deg":45`)
+    _ = send("instructor", `"seq":3,"command":"power","available_kw":9000`)
+    _ = send("center", `"seq":1,"command":"offer","to":"port_wing"`)
+    _ = send("port_wing", `"seq":1,"command":"accept","offer":1`)
+    _ = send("port_wing", `"seq":2,"command":"offer","to":"center"`)
+    _ = send("port_wing", joystick(3, 0, 600, 0))
+    wait(5s)
+    before = status("port_wing")
+    expect thruster(before, 3) == "port_pod swiveling 0 30"
+
+    expect result_of("instructor", open_water(4, (0, -50, 0))) == "ok"
+    after = status("port_wing")
+    for field in [
+      "last_seq", "time_ms", "control", "effort", "power", "thrusters", "wind", "current",
+    ] {
+      expect after.at(field).json() == before.at(field).json()
+    }
+
+    wait(1s)
+    expect thruster(status(), 3) == "port_pod swiveling 0 36" and holder() == "port_wing"
+    expect result_of("center", `"seq":2,"command":"accept","offer":2`) == "ok"
+  })
+}
+
+test "a station can't begin an exercise" {
+  with_ship(() => {
+    expect result_of("center", open_water(1, (100, 0, 0))) == "not_the_instructor"
+    expect position("north_m") == 0.0
+  })
+}
+
+test "a placing is taken at its limits, and is malformed beyond them" {
+  with_ship(() => {
+    rejected: List<Text> = [
+      open_water(1, (10_001, 0, 0)),
+      open_water(1, (0, -10_001, 0)),
+      open_water(1, (0, 0, -1)),
+      open_water(1, (0, 0, 361)),
+      open_water(1, (0, 0, 0), -0.1),
+      open_water(1, (0, 0, 0), 10.1),
+      open_water(1, (7, 0, 0)).replace("7", "7.5"),
+      open_water(1, (0, 0, 7)).replace("7", "7.5"),
+      open_water(1, (0, 0, 0), 7.0).replace("7", `"NaN"`),
+      open_water(1, (0, 0, 0)).replace("forward_knots", "knots"),
+    ]
+
+    for fields in rejected { expect result_of("instructor", fields) == "malformed" }
+
+    placed = send("instructor", open_water(1, (-10_000, 10_000, 360), 10.0))
+    expect placed.at("position").json() == `{"north_m":-10000,"east_m":10000,"heading_deg":0}`
+  })
+}

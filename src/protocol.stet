@@ -1,6 +1,7 @@
 // Reads the datagrams that consoles send, each of which is one JSON object. README.md lists them.
 import json
 import ./control { Station }
+import ./exercise { Exercise }
 import ./ship { Command }
 import ./thrusters { Effort, full_power }
 import ./weather { Current, Wind }
@@ -29,6 +30,7 @@ fn read_command(message: json.Node) -> Command fails json.Error {
     "wind" => :set(:wind(message.decode<Wind>()))
     "current" => :set(:current(message.decode<Current>()))
     "power" => :set(:power(1000 * message.at("available_kw").int(0, full_power / 1000)))
+    "exercise" => :begin(message.decode<Exercise>())
     else => fail message.at("command").error("isn't a known command")
   }
 }

@@ -2,6 +2,7 @@
 import ./angle
 import ./console { Sender }
 import ./control { Control, Station }
+import ./exercise { Exercise }
 import ./hull { Hull }
 import ./propulsion { Propulsion }
 import ./refusal { Refusal }
@@ -17,6 +18,7 @@ pub type Command =
   | accept(offer_id: Int)
   | withdraw
   | set(Condition)
+  | begin(Exercise)
 
 pub type Condition = wind(Wind) | current(Current) | power(Watts)
 
@@ -55,7 +57,7 @@ pub spec fn Ship.allows(self, sender: Sender, command: Command) -> Bool {
     :offer(to) => has_control and to != @control.holder
     :withdraw => has_control and @control.offer is not none
     :accept(id) => @control.offer is some(offer) and offer.id == id and sender == :station(offer.to)
-    :set(_) => sender == :instructor
+    :set(_) | :begin(_) => sender == :instructor
   }
 }
 
@@ -85,7 +87,7 @@ pub fn Ship.obey(edit self, sender: Sender, command: Command) fails Refusal {
     match command {
       :offer(to) => @control.offer is some(offer) and offer.to == to and offer.time_left == 30s
       :accept(_) | :withdraw => @control.offer is none
-      :joystick(_) | :set(_) => @control == old @control
+      :joystick(_) | :set(_) | :begin(_) => @control == old @control
     }
   }
 
@@ -114,9 +116,15 @@ pub fn Ship.obey(edit self, sender: Sender, command: Command) fails Refusal {
     if sender == :instructor and command is :set(:current(flow)) { flow } else { old @current },
   )
 
-  // Only time moves anything, so a flood of commands can't swivel a pod faster.
-  claim @propulsion.directions == old @propulsion.directions
-  claim @elapsed == old @elapsed and identical(@hull, old @hull)
+  // Only time moves a pod, so a flood of commands can't swivel one faster.
+  claim @propulsion.directions == old @propulsion.directions and @elapsed == old @elapsed
+
+  // Only an exercise places the hull, and it leaves the thrusters just as they were.
+  claim if succeeds and command is :begin(exercise) {
+    identical(@hull, exercise.placing()) and @propulsion == old @propulsion
+  } else {
+    identical(@hull, old @hull)
+  }
 
   match command {
     :joystick(request) => {
@@ -126,10 +134,11 @@ pub fn Ship.obey(edit self, sender: Sender, command: Command) fails Refusal {
     :offer(to) => @control.make_offer(station_of(sender), to)
     :accept(offer_id) => @control.accept(station_of(sender), offer_id)
     :withdraw => @control.withdraw_offer(station_of(sender))
-    :set(_) if sender != :instructor => fail :not_the_instructor
+    :set(_) | :begin(_) if sender != :instructor => fail :not_the_instructor
     :set(:wind(wind)) => @wind = wind
     :set(:current(current)) => @current = current
     :set(:power(available)) => @propulsion.set(@propulsion.request, available)
+    :begin(exercise) => @hull = exercise.placing()
   }
 }
 
