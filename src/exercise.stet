@@ -1,9 +1,8 @@
 // An exercise as the instructor sets it.
 import json { Json }
 import ./hull { Hull, Velocity, knot }
+import ./quay { Berth, Coordinate, Heading }
 
-pub type Coordinate = Int where -10_000 <= it <= 10_000
-pub type Heading = Int where 0 <= it <= 360
 pub type StartingSpeed = F64 where 0.0 <= it <= 10.0, "must be from 0 to 10"
 
 pub data Exercise {
@@ -11,9 +10,14 @@ pub data Exercise {
   east_m: Coordinate,
   heading_deg: Heading,
   forward_knots: StartingSpeed,
+  berth: Berth?,  // none in open water
 }
 
 pub Exercise is Json
+
+pub fn Exercise.is_inside_the_quay(self) -> Bool {
+  @berth is some(berth) and not berth.keeps_out(@placing())
+}
 
 // The hull as the exercise begins, going straight ahead over the ground.
 pub fn Exercise.placing(self) -> Hull {

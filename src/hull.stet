@@ -6,6 +6,17 @@ import ./thrusters { Effort }
 pub const knot = 1852.0 / 3600.0
 
 const length = 290.0
+pub const half_beam = 18.0
+
+// The hull's outline, in meters ahead of the middle and to starboard of it.
+pub table Corner | ahead: F64    | abeam: F64 {
+  bow            | length / 2.0  | 0.0
+  starboard_fore | 70.0          | half_beam
+  starboard_aft  | -70.0         | half_beam
+  stern          | -length / 2.0 | 0.0
+  port_aft       | -70.0         | -half_beam
+  port_fore      | 70.0          | -half_beam
+}
 
 // Each includes the water that moves with the hull.
 const forward_mass = 55.0e6

@@ -723,3 +723,93 @@ test "a placing is taken at its limits, and is malformed beyond them" {
     expect placed.at("position").json() == `{"north_m":-10000,"east_m":10000,"heading_deg":0}`
   })
 }
+
+// Unless a test says otherwise, the quay's face is at 18 m east.
+fn exercise(
+  seq: Int,
+  place: Place,
+  knots: F64 = 0.0,
+  berth: Place = (0, 0, 0),
+  side: Str = "starboard",
+) -> Text {
+  "{open_water(seq, place, knots)},\"berth\":\{{place_fields(berth)},\"side\":\"{side}\"}"
+}
+
+fn figure(shown: json.Doc, field: Str) -> F64 { shown.at("docking").at(field).float() }
+
+fn gaps(shown: json.Doc) -> (F64, F64) { (figure(shown, "fore_gap_m"), figure(shown, "aft_gap_m")) }
+
+test "while there's a berth, a reply says how the ship lies to it" {
+  with_ship(() => {
+    expect status().root().get("docking") is none
+
+    _ = send("instructor", exercise(1, (-100, -50, 10), 2.0))
+    expected: List<Text> = [
+      `{"berth":{"north_m":0,"east_m":0,"heading_deg":0,"side":"starboard"}`,
+      `"fore_gap_m":38.12,"aft_gap_m":62.43,"fore_closing_cm_s":17.9,"aft_closing_cm_s":17.9`,
+      `"ahead_m":-100}`,
+    ]
+
+    for shown in [status(), send("port_wing", `"command":"sink"`)] {
+      expect shown.at("docking").json() == expected.join(",")
+    }
+
+    to_port = send("instructor", exercise(2, (180, 310, 90), berth: (200, 300, 90), side: "port"))
+    expect gaps(to_port) == (20.0, 20.0) and figure(to_port, "ahead_m") == 10.0
+
+    expect send("instructor", open_water(3, (0, 0, 0))).root().get("docking") is none
+  })
+}
+
+test "in a turn, one shoulder closes as the other opens" {
+  with_ship(() => {
+    _ = send("center", joystick(1, 0, 0, 50_000))
+    wait(30s)
+    _ = send("instructor", exercise(1, (0, -50, 0)))
+    wait(10s)
+
+    // With no drag it would be 50,000 kN·m for 10 s, over the inertia, at 70 m, which is 7.8 cm/s.
+    shown = status()
+    expect 7.0 < figure(shown, "fore_closing_cm_s") < 7.8
+    expect -7.8 < figure(shown, "aft_closing_cm_s") < -7.0
+  })
+}
+
+test "an exercise that's inside the quay only uses up its seq" {
+  place = each((0, 1, 0), (0, -126, 90), (0, -126, 270), (0, 5000, 0))
+  with_ship(() => {
+    _ = send("instructor", exercise(1, (40, -50, 10), 2.0, berth: (5, 5, 5)))
+    wait(10s)
+    before = status()
+    refused = send("instructor", exercise(2, place))
+    expect refused.at("result").text() == "inside_the_quay" and refused.at("last_seq").int() == 2
+    for field in ["position", "motion", "docking"] {
+      expect refused.at(field).json() == before.at(field).json()
+    }
+
+    expect result_of("center", exercise(1, place)) == "not_the_instructor"
+  })
+}
+
+test "an exercise may begin on the face" {
+  with_ship(() => {
+    expect result_of("instructor", exercise(1, (0, -127, 90))) == "ok"
+    berth = (200, 300, 37)
+    expect result_of("instructor", exercise(2, berth, 0.0, berth, "port")) == "ok"
+    expect result_of("instructor", exercise(3, berth, 0.0, berth, "starboard")) == "ok"
+    expect status().at("docking").at("fore_gap_m").json() == "0"
+  })
+}
+
+test "a berth is taken at its limits, and is malformed beyond them" {
+  with_ship(() => {
+    for berth in [(-10_001, 0, 0), (0, 10_001, 0), (0, 0, 361)] {
+      expect result_of("instructor", exercise(1, (0, -50, 0), berth: berth)) == "malformed"
+    }
+
+    expect result_of("instructor", exercise(1, (0, -50, 0), side: "left")) == "malformed"
+    taken = send("instructor", exercise(1, (0, -50, 0), berth: (-10_000, 10_000, 360)))
+    expect taken.at("docking").at("berth").json()
+      == `{"north_m":-10000,"east_m":10000,"heading_deg":360,"side":"starboard"}`
+  })
+}

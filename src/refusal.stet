@@ -6,3 +6,4 @@ pub type Refusal =
   | no_such_offer
   | not_a_station
   | not_the_instructor
+  | inside_the_quay

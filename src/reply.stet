@@ -6,6 +6,7 @@ import ./console { Sender }
 import ./control { Control, Station }
 import ./hull { Hull, Velocity }
 import ./propulsion { Propulsion }
+import ./quay { Berth }
 import ./refusal { Refusal }
 import ./session { Session }
 import ./thrusters { Effort, PodThrust, Side, TunnelThrust }
@@ -26,6 +27,7 @@ data Reply is Json {
   thrusters: List<ThrusterReport>,
   wind: Wind,
   current: Current,
+  docking: DockingReport?,
 }
 
 data ControlReport { holder: Station, offer: OfferReport? }
@@ -47,6 +49,15 @@ data ThrusterReport {
   target_deg: F64?,
 }
 
+data DockingReport {
+  berth: Berth,
+  fore_gap_m: F64,
+  aft_gap_m: F64,
+  fore_closing_cm_s: F64,
+  aft_closing_cm_s: F64,
+  ahead_m: F64,
+}
+
 // Adding zero turns -0 into 0.
 fn two_places(number: F64) -> F64 { (number * 100.0).round() / 100.0 + 0.0 }
 
@@ -64,6 +75,22 @@ fn report_motion(body: Hull) -> MotionReport {
     forward_knots: two_places(over_ground.forward / hull.knot),
     sideways_knots: two_places(over_ground.sideways / hull.knot),
     turn_deg_per_min: two_places(body.turn_rate.to_degrees() * 60.0),
+  }
+}
+
+// To a tenth.
+fn centimeters_a_second(speed: F64) -> F64 { (speed * 1000.0).round() / 10.0 + 0.0 }
+
+fn report_docking(berth: Berth, body: Hull) -> DockingReport {
+  fore = berth.approach(body, berth.fore_shoulder())
+  aft = berth.approach(body, berth.aft_shoulder())
+  DockingReport {
+    berth,
+    fore_gap_m: two_places(fore.gap),
+    aft_gap_m: two_places(aft.gap),
+    fore_closing_cm_s: centimeters_a_second(fore.closing),
+    aft_closing_cm_s: centimeters_a_second(aft.closing),
+    ahead_m: two_places(berth.ahead(body)),
   }
 }
 
@@ -222,6 +249,7 @@ fn report(session: Session, recipient: Sender, outcome: Outcome) -> Reply {
     thrusters: report_thrusters(ship.propulsion),
     wind: ship.wind,
     current: ship.current,
+    docking: ship.berth.map(berth => report_docking(berth, ship.hull)),
   }
 }
 

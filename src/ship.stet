@@ -5,6 +5,7 @@ import ./control { Control, Station }
 import ./exercise { Exercise }
 import ./hull { Hull }
 import ./propulsion { Propulsion }
+import ./quay { Berth }
 import ./refusal { Refusal }
 import ./thrusters { Effort, Watts }
 import ./weather { Current, Wind }
@@ -29,6 +30,7 @@ pub type Ship {
   pub readonly hull: Hull,
   pub readonly wind: Wind,
   pub readonly current: Current,
+  pub readonly berth: Berth?,
 }
   // An offer's id is this count, which never goes back, so a late acceptance can't fit a new offer.
   claim every method { @control.offers_made >= old @control.offers_made }
@@ -41,6 +43,7 @@ pub fn Ship.new() -> Ship {
     hull: Hull {},
     wind: weather.calm,
     current: weather.slack_water,
+    berth: none,
   }
 }
 
@@ -57,7 +60,8 @@ pub spec fn Ship.allows(self, sender: Sender, command: Command) -> Bool {
     :offer(to) => has_control and to != @control.holder
     :withdraw => has_control and @control.offer is not none
     :accept(id) => @control.offer is some(offer) and offer.id == id and sender == :station(offer.to)
-    :set(_) | :begin(_) => sender == :instructor
+    :set(_) => sender == :instructor
+    :begin(exercise) => sender == :instructor and not exercise.is_inside_the_quay()
   }
 }
 
@@ -138,7 +142,11 @@ pub fn Ship.obey(edit self, sender: Sender, command: Command) fails Refusal {
     :set(:wind(wind)) => @wind = wind
     :set(:current(current)) => @current = current
     :set(:power(available)) => @propulsion.set(@propulsion.request, available)
-    :begin(exercise) => @hull = exercise.placing()
+    :begin(exercise) => {
+      if exercise.is_inside_the_quay() { fail :inside_the_quay }
+      @hull = exercise.placing()
+      @berth = exercise.berth
+    }
   }
 }
 
