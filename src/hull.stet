@@ -47,6 +47,9 @@ pub fn Velocity.toward(bearing: F64, speed: F64) -> Velocity {
   Velocity { north: speed * bearing.cos(), east: speed * bearing.sin() }
 }
 
+// A direction over the ground, one meter long.
+pub data Direction { north: F64, east: F64 }
+
 // A velocity along the ship's own axes.
 pub data Motion { forward: F64, sideways: F64 }
 
@@ -117,14 +120,36 @@ pub fn Hull.advance(
   current: Velocity,
 ) {
   seconds = elapsed.float_seconds()
+  @accelerate(seconds, thrust, wind, current)
+  @coast(seconds)
+}
+
+pub fn Hull.accelerate(edit self, seconds: F64, thrust: Effort, wind: Velocity, current: Velocity) {
   water = @water_load(current)
   air = @wind_load(wind)
-  forward = (F64(thrust.forward) + water.forward + air.forward) / forward_mass
-  sideways = (F64(thrust.sideways) + water.sideways + air.sideways) / sideways_mass
+  @bear(seconds, Load {
+    forward: F64(thrust.forward) + water.forward + air.forward,
+    sideways: F64(thrust.sideways) + water.sideways + air.sideways,
+    turn: F64(thrust.turn) + water.turn + air.turn,
+  })
+}
+
+// Gives a corner an impulse, in newton seconds.
+pub fn Hull.push(edit self, corner: Corner, direction: Direction, impulse: F64) {
+  forward = impulse * (direction.north * @heading.cos() + direction.east * @heading.sin())
+  sideways = impulse * (direction.east * @heading.cos() - direction.north * @heading.sin())
+  @bear(1.0, Load { forward, sideways, turn: corner.ahead * sideways - corner.abeam * forward })
+}
+
+fn Hull.bear(edit self, seconds: F64, load: Load) {
+  forward = load.forward / forward_mass
+  sideways = load.sideways / sideways_mass
   @velocity.north += (forward * @heading.cos() - sideways * @heading.sin()) * seconds
   @velocity.east += (forward * @heading.sin() + sideways * @heading.cos()) * seconds
-  @turn_rate += (F64(thrust.turn) + water.turn + air.turn) / turning_inertia * seconds
+  @turn_rate += load.turn / turning_inertia * seconds
+}
 
+pub fn Hull.coast(edit self, seconds: F64) {
   @north += @velocity.north * seconds
   @east += @velocity.east * seconds
   @heading = (@heading + @turn_rate * seconds + tau) % tau

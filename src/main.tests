@@ -813,3 +813,34 @@ test "a berth is taken at its limits, and is malformed beyond them" {
       == `{"north_m":-10000,"east_m":10000,"heading_deg":360,"side":"starboard"}`
   })
 }
+
+// Lets the pods come around for a sideways push, and then begins an exercise.
+fn begin_pushing(sideways: Int, fields: Str) -> json.Doc {
+  _ = send("center", joystick(1, 0, sideways, 0))
+  wait(30s)
+  send("instructor", fields)
+}
+
+test "a ship that's pushed on slides along the quay as it would in open water" {
+  with_ship(() => {
+    _ = begin_pushing(300, exercise(1, (0, 0, 0), 2.0))
+    wait(60s)
+    shown = status()
+    expect (figure(shown, "ahead_m") - 60.5).abs() <= 0.1 and gaps(shown) == (0.0, 0.0)
+    expect effort(shown, "delivered") == (0, 300, 0)
+
+    _ = send("instructor", open_water(2, (0, 0, 0)))
+    wait(60s)
+    expect position("east_m") > 5.0
+  })
+}
+
+test "the quay neither holds a ship nor shelters it from an offshore wind" {
+  with_ship(() => {
+    _ = send("instructor", `"seq":1,"command":"wind","knots":20,"from_deg":90`)
+    _ = send("instructor", exercise(2, (0, 0, 0)))
+    wait(60s)
+    (fore, aft) = gaps(status())
+    expect (fore - 11.5).abs() <= 0.1 and (aft - 11.5).abs() <= 0.1
+  })
+}

@@ -1,6 +1,6 @@
 // A berth, the quay beside it, and how the hull lies to them. Units are SI.
 import json { Json }
-import ./hull { Corner, Hull, Velocity, half_beam }
+import ./hull { Corner, Direction, Hull, Velocity, half_beam }
 
 // A hull that's any further than this beyond the face is inside the quay.
 const max_overlap = 0.01
@@ -20,16 +20,13 @@ pub Side is Json
 pub data Berth { north_m: Coordinate, east_m: Coordinate, heading_deg: Heading, side: Side }
 pub Berth is Json
 
-// A direction over the ground, one meter long.
-data Direction { north: F64, east: F64 }
-
 fn Berth.along(self) -> Direction {
   heading = F64(@heading_deg).to_radians()
   Direction { north: heading.cos(), east: heading.sin() }
 }
 
 // Straight into the face.
-fn Berth.inward(self) -> Direction {
+pub fn Berth.inward(self) -> Direction {
   along = @along()
   Direction { north: -@side.sign * along.east, east: @side.sign * along.north }
 }

@@ -1,6 +1,7 @@
 // The whole simulated ship, and what the consoles may ask of it.
 import ./angle
 import ./console { Sender }
+import ./contact
 import ./control { Control, Station }
 import ./exercise { Exercise }
 import ./hull { Hull }
@@ -34,6 +35,8 @@ pub type Ship {
 }
   // An offer's id is this count, which never goes back, so a late acceptance can't fit a new offer.
   claim every method { @control.offers_made >= old @control.offers_made }
+  // No part of the hull is ever over 1 cm beyond the quay's face.
+  claim if @berth is some(berth) { berth.keeps_out(@hull) }
 
 pub fn Ship.new() -> Ship {
   Ship {
@@ -176,10 +179,16 @@ pub fn Ship.advance(edit self) {
   }
 
   // The hull feels what the thrusters give, which may not be what was asked of them.
-  claim before Hull.advance(_, _, thrust, _, _) { thrust == (old @propulsion).delivered() }
+  claim before Hull.accelerate(_, _, thrust, _, _) { thrust == (old @propulsion).delivered() }
 
   @elapsed += step
   @control.advance(step)
-  @hull.advance(step, @propulsion.delivered(), @wind.velocity(), @current.velocity())
+  (thrust, wind, current) = (@propulsion.delivered(), @wind.velocity(), @current.velocity())
+  if @berth is some(berth) {
+    @hull = contact.advance(berth, @hull, step, thrust, wind, current).hull
+  } else {
+    @hull.advance(step, thrust, wind, current)
+  }
+
   @propulsion.advance()
 }
