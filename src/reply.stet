@@ -4,6 +4,7 @@ import json { Json }
 import ./angle { Angle }
 import ./console { Sender }
 import ./control { Control, Station }
+import ./docking { Docking, Verdict }
 import ./hull { Hull, Velocity }
 import ./propulsion { Propulsion }
 import ./quay { Berth }
@@ -56,6 +57,9 @@ data DockingReport {
   fore_closing_cm_s: F64,
   aft_closing_cm_s: F64,
   ahead_m: F64,
+  hardest_touch_cm_s: F64,
+  verdict: Verdict,
+  elapsed_ms: Int,
 }
 
 // Adding zero turns -0 into 0.
@@ -81,7 +85,8 @@ fn report_motion(body: Hull) -> MotionReport {
 // To a tenth.
 fn centimeters_a_second(speed: F64) -> F64 { (speed * 1000.0).round() / 10.0 + 0.0 }
 
-fn report_docking(berth: Berth, body: Hull) -> DockingReport {
+fn report_docking(attempt: Docking, body: Hull) -> DockingReport {
+  berth = attempt.berth
   fore = berth.approach(body, berth.fore_shoulder())
   aft = berth.approach(body, berth.aft_shoulder())
   DockingReport {
@@ -91,6 +96,9 @@ fn report_docking(berth: Berth, body: Hull) -> DockingReport {
     fore_closing_cm_s: centimeters_a_second(fore.closing),
     aft_closing_cm_s: centimeters_a_second(aft.closing),
     ahead_m: two_places(berth.ahead(body)),
+    hardest_touch_cm_s: (attempt.hardest_touch * 1000.0).ceil() / 10.0,
+    verdict: attempt.verdict,
+    elapsed_ms: attempt.elapsed.ms(),
   }
 }
 
@@ -249,7 +257,7 @@ fn report(session: Session, recipient: Sender, outcome: Outcome) -> Reply {
     thrusters: report_thrusters(ship.propulsion),
     wind: ship.wind,
     current: ship.current,
-    docking: ship.berth.map(berth => report_docking(berth, ship.hull)),
+    docking: ship.docking.map(attempt => report_docking(attempt, ship.hull)),
   }
 }
 
@@ -261,4 +269,17 @@ pub fn write(session: Session, recipient: Sender, outcome: Outcome) -> Text {
 
 test "a heading just short of north is shown as 0, and not as 360" {
   expect report_position(Hull { heading: F64(359.999).to_radians() }).heading_deg == 0.0
+}
+
+test "a touch is rounded up, so it's shown as over 15 just when it did damage" {
+  (touch, shown, verdict) = each(
+    (0.00001, 0.1, Verdict.under_way),
+    (0.15, 15.0, Verdict.under_way),
+    (F64.from_bits(F64(0.15).bits() + 1), 15.1, Verdict.damaged),
+  )
+
+  var attempt = Docking(Berth { north_m: 0, east_m: 0, heading_deg: 0, side: :port }, Hull {})
+  attempt.judge(100ms, Hull {}, touch)
+  figures = report_docking(attempt, Hull {})
+  expect figures.hardest_touch_cm_s == shown and figures.verdict == verdict
 }

@@ -3,10 +3,10 @@ import ./angle
 import ./console { Sender }
 import ./contact
 import ./control { Control, Station }
+import ./docking { Docking }
 import ./exercise { Exercise }
 import ./hull { Hull }
 import ./propulsion { Propulsion }
-import ./quay { Berth }
 import ./refusal { Refusal }
 import ./thrusters { Effort, Watts }
 import ./weather { Current, Wind }
@@ -31,12 +31,12 @@ pub type Ship {
   pub readonly hull: Hull,
   pub readonly wind: Wind,
   pub readonly current: Current,
-  pub readonly berth: Berth?,
+  pub readonly docking: Docking?,  // none in open water
 }
   // An offer's id is this count, which never goes back, so a late acceptance can't fit a new offer.
   claim every method { @control.offers_made >= old @control.offers_made }
   // No part of the hull is ever over 1 cm beyond the quay's face.
-  claim if @berth is some(berth) { berth.keeps_out(@hull) }
+  claim if @docking is some(attempt) { attempt.berth.keeps_out(@hull) }
 
 pub fn Ship.new() -> Ship {
   Ship {
@@ -46,7 +46,7 @@ pub fn Ship.new() -> Ship {
     hull: Hull {},
     wind: weather.calm,
     current: weather.slack_water,
-    berth: none,
+    docking: none,
   }
 }
 
@@ -148,7 +148,7 @@ pub fn Ship.obey(edit self, sender: Sender, command: Command) fails Refusal {
     :begin(exercise) => {
       if exercise.is_inside_the_quay() { fail :inside_the_quay }
       @hull = exercise.placing()
-      @berth = exercise.berth
+      @docking = exercise.berth.map(berth => Docking(berth, @hull))
     }
   }
 }
@@ -184,8 +184,10 @@ pub fn Ship.advance(edit self) {
   @elapsed += step
   @control.advance(step)
   (thrust, wind, current) = (@propulsion.delivered(), @wind.velocity(), @current.velocity())
-  if @berth is some(berth) {
-    @hull = contact.advance(berth, @hull, step, thrust, wind, current).hull
+  if edit @docking is some(attempt) {
+    passage = contact.advance(attempt.berth, @hull, step, thrust, wind, current)
+    @hull = passage.hull
+    attempt.judge(step, passage.hull, passage.touch)
   } else {
     @hull.advance(step, thrust, wind, current)
   }
