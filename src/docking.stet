@@ -21,6 +21,7 @@ pub type Docking {
   pub readonly elapsed: Duration,         // until the verdict first changed
   pub readonly alongside_for: Duration?,  // without a break, and none while it's not alongside
 }
+  claim @hardest_touch >= 0.0
   claim (@verdict == :damaged) == (@hardest_touch > 0.15)
 
 // Distances are judged as the consoles show them.

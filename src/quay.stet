@@ -67,5 +67,7 @@ pub fn Berth.aft_shoulder(self) -> Corner {
 
 // The outline is convex, so no part of it is further in than its corners are.
 pub fn Berth.keeps_out(self, body: Hull) -> Bool {
+  claim result == every corner: Corner { @approach(body, corner).gap >= -0.01 }
+
   Corner.all.all(corner => @approach(body, corner).gap >= -max_overlap)
 }

@@ -236,6 +236,16 @@ fn report(session: Session, recipient: Sender, outcome: Outcome) -> Reply {
   claim result.control.holder == session.ship.control.holder
   claim result.last_seq == session.last_seq(recipient)
 
+  // It has `docking` just when there's a berth, with that docking's own verdict and time.
+  claim if session.ship.docking is some(attempt) {
+    result.docking is some(shown)
+      and shown.berth == attempt.berth
+      and shown.verdict == attempt.verdict
+      and shown.elapsed_ms == attempt.elapsed.ms()
+  } else {
+    result.docking is none
+  }
+
   ship = session.ship
   Reply {
     result: match outcome {

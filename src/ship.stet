@@ -133,6 +133,17 @@ pub fn Ship.obey(edit self, sender: Sender, command: Command) fails Refusal {
     identical(@hull, old @hull)
   }
 
+  // Only an exercise changes the berth or wipes the verdict, and it starts them afresh.
+  claim if succeeds and command is :begin(exercise) {
+    if exercise.berth is some(berth) {
+      @docking is some(attempt) and identical(attempt, Docking(berth, @hull))
+    } else {
+      @docking is none
+    }
+  } else {
+    identical(@docking, old @docking)
+  }
+
   match command {
     :joystick(request) => {
       if station_of(sender) != @control.holder { fail :not_in_control }
@@ -151,6 +162,12 @@ pub fn Ship.obey(edit self, sender: Sender, command: Command) fails Refusal {
       @docking = exercise.berth.map(berth => Docking(berth, @hull))
     }
   }
+}
+
+// This is for claims, which can't call a method that edits.
+fn judged(take attempt: Docking, passage: contact.Passage) -> Docking {
+  attempt.judge(100ms, passage.hull, passage.touch)
+  attempt
 }
 
 pub fn Ship.advance(edit self) {
@@ -180,6 +197,24 @@ pub fn Ship.advance(edit self) {
 
   // The hull feels what the thrusters give, which may not be what was asked of them.
   claim before Hull.accelerate(_, _, thrust, _, _) { thrust == (old @propulsion).delivered() }
+
+  // While there's a berth, every step is judged, by where it left the hull and how hard it touched.
+  claim if old @docking is some(earlier) {
+    thrust = (old @propulsion).delivered()
+    passage = contact.advance(
+      earlier.berth,
+      old @hull,
+      100ms,
+      thrust,
+      @wind.velocity(),
+      @current.velocity(),
+    )
+    identical(@hull, passage.hull)
+      and @docking is some(attempt)
+      and identical(attempt, judged(earlier, passage))
+  } else {
+    @docking is none
+  }
 
   @elapsed += step
   @control.advance(step)
