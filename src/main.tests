@@ -974,3 +974,18 @@ test "a docking is judged the same through a stall" {
     expect stalled.at("docking").json() == watched.at("docking").json()
   })
 }
+
+test "when an exercise races its copy and an acceptance, it begins once and control still passes" {
+  with_ship(() => {
+    _ = send("center", `"seq":1,"command":"offer","to":"port_wing"`)
+    message = `{"token":"` + token_of("instructor") + `",` + exercise(1, (0, -50, 0)) + "}"
+    acceptance = `{"token":"` + token_of("port_wing") + `","seq":1,"command":"accept","offer":1}`
+    racers = [("instructor", message), ("center", message), ("port_wing", acceptance)]
+    results = simulate(only: [], () => tasks.map(racers, ((socket, bytes)) => {
+      json.parse(send_raw(socket, bytes)).at("result").text()
+    }))
+
+    expect results[..2].sorted() == ["ok", "out_of_order"] and results[2] == "ok"
+    expect holder() == "port_wing" and gaps(status()) == (50.0, 50.0)
+  })
+}

@@ -1,5 +1,6 @@
 // Checks the built server on real sockets: it hands control over, survives junk of every size,
-// answers a busy joystick without falling behind real time, and stops cleanly.
+// answers a busy joystick without falling behind real time, runs exercises at their limits, and
+// stops cleanly.
 import exec
 import json
 import net
@@ -8,6 +9,7 @@ import tasks
 
 const center = "center-0123456789abcdef"
 const wing = "wing-0123456789abcdef"
+const instructor = "instructor-0123456789abcdef"
 
 fn ask(socket: net.Socket, token: Str, fields: Str) -> json.Doc {
   _ = Udp.write(socket, `{"token":"` + token + `",` + fields + "}")
@@ -26,13 +28,32 @@ fn joystick(seq: Int, forward: Int, sideways: Int, turn: Int) -> Text {
     + "\"forward_kn\":{forward},\"sideways_kn\":{sideways},\"turn_knm\":{turn}"
 }
 
+// The ship is placed at 10 knots, heading east, and the face is at 9,982 m east.
+fn exercise(seq: Int, east: Int) -> Text {
+  "\"seq\":{seq},\"command\":\"exercise\",\"east_m\":{east},"
+    + `"north_m":-10000,"heading_deg":90,"forward_knots":10,`
+    + `"berth":{"north_m":10000,"east_m":9964,"heading_deg":360,"side":"starboard"}`
+}
+
+fn strike_the_quay_in_a_storm(socket: net.Socket) {
+  _ = ask(socket, instructor, `"seq":1,"command":"wind","knots":100,"from_deg":270`)
+  _ = ask(socket, instructor, `"seq":2,"command":"current","knots":10,"toward_deg":90`)
+  _ = ask(socket, wing, joystick(5001, 100_000, -100_000, -10_000_000))
+  _ = ask(socket, instructor, exercise(3, -10_000))
+  _ = ask(socket, instructor, exercise(4, 9835))
+  _ = tasks.sleep(1s)
+  struck = ask(socket, center, `"command":"status"`)
+  if struck.at("docking").at("verdict").text() != "damaged" { panic("the strike did no damage") }
+  if struck.at("position").at("east_m").float() > 9837.01 { panic("the bow is inside the quay") }
+}
+
 fn main() {
   program = Env.get("PROGRAM") else panic("PROGRAM isn't set")
   port = settings.port("PORT") else panic("PORT isn't set")
   command = exec.any_program(program, ["--listen", "127.0.0.1:{port}"])
   consoles = exec.EnvVar {
     name: "CONSOLES",
-    value: "center:center-0123456789abcdef,port_wing:wing-0123456789abcdef",
+    value: "center:center-0123456789abcdef,port_wing:wing-0123456789abcdef,instructor:instructor-0123456789abcdef",
   }
 
   :started(server) = exec.start(command, exec.Start {
@@ -61,5 +82,6 @@ fn main() {
   last = ask(socket, center, `"command":"status"`)
   if last.at("time_ms").int() < real_ms - 1000 { panic("the ship fell behind real time") }
   if last.at("position").at("north_m").float() <= 0.0 { panic("the ship didn't move ahead") }
+  strike_the_quay_in_a_storm(socket)
   if exec.stop(server, :term, 10s) is not :exited(0) { panic("the server didn't stop cleanly") }
 }
