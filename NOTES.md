@@ -1,7 +1,7 @@
 # Notes
 
 ## Open questions
-There are none.
+- Does every reply have to fit in one Ethernet frame, which holds 1,472 bytes? `docking` adds about 270. A reply to a malformed command, with an offer open and every figure near its longest, then came to 1,543. Such a reply is sent whole, and the network splits it.
 
 ## Rules that must always hold
 1. Exactly one station has control, and it changes hands only when that station offers it and the station that it was offered to accepts.

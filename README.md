@@ -1,6 +1,6 @@
 # Ship Thruster Console
 
-A simulated cruise ship for docking practice. Training consoles send it joystick requests over UDP. It divides each among three bow thrusters and two slowly swiveling stern pods, moves the hull against wind and current in real time, and replies with the ship's position, each thruster's state and the part of the request that isn't being met.
+A simulated cruise ship for docking practice. Training consoles send it joystick requests over UDP. It divides each among three bow thrusters and two slowly swiveling stern pods, moves the hull against wind and current in real time, and replies with the ship's position, each thruster's state and the part of the request that isn't being met. An instructor sets exercises at a quay, and each docking gets a verdict.
 
 ## Running it
 
@@ -21,6 +21,14 @@ Once it's listening, the same bash shell can play the consoles:
     ask $WING '"seq":2,"command":"joystick","forward_kn":0,"sideways_kn":-600,"turn_knm":0'
     sleep 20  # The request is unmet until the pods come around.
     ask $WING '"command":"status"'
+
+For an exercise, the instructor drops the wind and places the ship a meter off a berth, which the standing request then walks it into:
+
+    ask $INSTRUCTOR '"seq":2,"command":"wind","knots":0,"from_deg":0'
+    BERTH='"berth":{"north_m":0,"east_m":0,"heading_deg":0,"side":"port"}'
+    ask $INSTRUCTOR '"seq":3,"command":"exercise","north_m":0,"east_m":1,"heading_deg":0,"forward_knots":0,'$BERTH
+    sleep 50  # It touches at about 11 cm/s after 18 seconds, and is `docked` 30 seconds later.
+    ask $WING '"command":"status"'
     kill $!
 
 ## The ship
@@ -33,7 +41,29 @@ Once it's listening, the same bash shell can play the consoles:
 
 A thruster's angle is the way it pushes the ship, clockwise from the bow. In its forbidden sector, a pod's wash would hit the other pod, so it swivels through with its propeller stopped. Ahead, starboard and clockwise are positive.
 
-The ship starts at rest at the origin, heading north, in a calm, with 18 MW. Nothing is saved, so a restart begins there again.
+The ship starts at rest at the origin, heading north, in open water and a calm, with 18 MW. Nothing is saved, so a restart begins there again.
+
+## Exercises
+
+An exercise places the ship's middle, going straight ahead over the ground and not turning, and replaces any earlier one. Control, an open offer, the request, the pods, power, weather, each `seq` and `time_ms` all carry on. Without a `berth`, the water is open.
+
+A `berth` has the `north_m`, `east_m` and `heading_deg` at which the ship should end, and the `side` that goes to the quay, `port` or `starboard`. The quay's face is straight and endless, and runs along that heading, 18 m to that side.
+
+The hull has six corners: the bow and the stern, 145 m from the middle, and four shoulders, 70 m ahead or astern and 18 m to either side. An exercise that would put one over 1 cm beyond the face is refused as `inside_the_quay`. A corner that reaches the face stops closing, without a bounce. The quay pushes only straight out, so the ship can pivot, slide along or leave. It gives no shelter, and its push is no part of `effort`.
+
+While there's a berth, every reply has `docking`:
+
+| Field | What it holds |
+|-|-|
+| `berth` | As it was set |
+| `fore_gap_m`, `aft_gap_m` | From the face to the two shoulders on the berth's `side` of the ship, to the centimeter |
+| `fore_closing_cm_s`, `aft_closing_cm_s` | How fast those gaps shrink, to a tenth. They're negative when opening |
+| `ahead_m` | How far the ship's middle is past the berth's, along the berth's heading, to the centimeter |
+| `hardest_touch_cm_s` | The fastest that any corner was closing as it met the face in this exercise, rounded up to a tenth |
+| `verdict` | `under_way`, `docked` or `damaged` |
+| `elapsed_ms` | Time since the exercise began, which stops when the verdict first changes |
+
+The ship is `docked` after 30 unbroken seconds with both gaps at most 0.5 m, `ahead_m` within 5 m either way, and its middle moving at no more than 0.1 knots over the ground. It stays so if it then leaves. It's `damaged` by any touch above 15 cm/s, even after `docked`, and stays so until the next exercise, though it still answers the joystick.
 
 ## The protocol
 
@@ -51,15 +81,15 @@ The bridge stations are `center`, which starts with control, `port_wing` and `st
 | `wind` | The instructor | `knots`, up to 100, and `from_deg` |
 | `current` | The instructor | `knots`, up to 10, and `toward_deg` |
 | `power` | The instructor | `available_kw`, a whole number up to 18,000 |
-| `exercise` | The instructor | `north_m` and `east_m`, up to ±10,000, `heading_deg`, 0 to 360, and `forward_knots`, 0 to 10. All but `forward_knots` are whole numbers |
+| `exercise` | The instructor | `north_m` and `east_m`, up to ±10,000, `heading_deg`, 0 to 360, and `forward_knots`, 0 to 10. An optional `berth` has its own first three, and a `side`. All numbers but `forward_knots` are whole |
 
 Every command but `status` also has a `seq`, which has to be above that console's last, by no more than a billion. Start at 1. One that was refused for being too high stays refused, and after 100 of those, each further one also rules out all above it. That sets a ceiling, which is over a billion. A console that climbs to its ceiling can neither steer nor hand over until the server is restarted. If a reply is lost, it's safe to send the same datagram again. A console that restarts can read `last_seq` from a `status`. The server sends nothing unasked, so consoles poll to see offers and movement.
 
-Every reply is one JSON object with the whole state:
+Every reply is one JSON object with the whole state. With a berth it can pass 1,500 bytes, so a console should have room for 2,000.
 
 | Field | What it holds |
 |-|-|
-| `result` | `ok`, `out_of_order`, `not_in_control`, `already_in_control`, `no_such_offer`, `not_a_station`, `not_the_instructor`, or `malformed` with a `detail` beside it |
+| `result` | `ok`, `out_of_order`, `not_in_control`, `already_in_control`, `no_such_offer`, `not_a_station`, `not_the_instructor`, `inside_the_quay`, or `malformed` with a `detail` beside it |
 | `last_seq` | The highest `seq` that this console has used. A refused command counts, unless it's `malformed` or `out_of_order` |
 | `time_ms` | Time since the start, in steps of 100 |
 | `control` | The `holder`, and any open `offer`, with its `id`, `to` and `expires_in_ms` |
@@ -69,6 +99,7 @@ Every reply is one JSON object with the whole state:
 | `power` | `used_kw` and `available_kw` |
 | `thrusters` | For each, its `name`, `thrust_kn`, `power_kw`, `angle_deg`, a pod's `target_deg`, and a `state`: `idle`, `pushing`, `swiveling` (when it may also push) or `in_forbidden_sector` |
 | `wind`, `current` | As the instructor set them |
+| `docking` | While there's a berth, as above |
 
 ## What's proved, and what isn't
 
@@ -76,13 +107,22 @@ Proved of the commands:
 - Exactly one station has control. Only it can make an offer, and control changes hands just when the station that was named accepts that offer. An offer lapses after 30 seconds of the ship's time, and its `id` is never used again.
 - The request is always the last one taken from the station that had control. The power limit, the wind and the current stay as the instructor last set them.
 - Whether a well-formed command was obeyed or refused, a copy of it changes nothing, and nor does a command whose `seq` isn't above its console's last.
-- A command that's in order is obeyed just when the table above allows it.
+- A command that's in order is obeyed just when the table above allows it, and it isn't an exercise that's inside the quay.
+- No command but an exercise places the ship, changes the berth or wipes a verdict. An exercise leaves control, an open offer and the thrusters just as they were.
 - There's no reply, and no command is passed on, unless the token check has passed. One that's passed on goes as it was read, in the name of that token's console, and after the ship has been told to catch up with real time.
 
 Proved of the pods and the hull:
 - A pod swivels at most 0.6° in a step of 100 ms, no command moves it, and it's never aimed into its forbidden sector.
 - While the request and the power stay the same, the pods' targets change at most once.
 - The only thrust that the hull is given is what the thrusters deliver.
+
+Proved of a docking, given each step's gaps, speed and touch, which are only tested:
+- It starts `under_way`, and every step of the ship is judged.
+- It's `damaged` just when a touch in this exercise was above 15 cm/s.
+- Otherwise it's `docked` just when the ship has been alongside for 30 unbroken seconds in this exercise. The limits of what counts as alongside are only tested.
+- Its time stops when the verdict first changes.
+
+That no corner is over 1 cm beyond the face is checked at every placing and after every step, and it's proved that the ship is never in a state that fails the check. A step that failed it would stop the server, and none has in tests, which go up to the strongest wind and current.
 
 A formula and a numerical search propose each setting of the thrusters, and each way for the pods to go. These rules are checked on every proposal, and one that fails gives way to a safe one. It's proved that what's in use always meets them:
 - No pod pushes while it points into its forbidden sector.
@@ -94,11 +134,12 @@ A formula and a numerical search propose each setting of the thrusters, and each
 Proved of the reply's JSON:
 - `unmet` is exactly `requested` minus `delivered`, and those are the standing request and what the thrusters give, to the nearest kN or kN·m.
 - It has the right `holder`, `power` and thrusts, and each pod's own angle and target.
+- It has `docking` just when there's a berth, with the right `berth`, `verdict` and `elapsed_ms`.
 
 The proofs measure force, turn and power by the program's own formulas, which are only tested, against figures worked by hand and the table of thrusters above. They cover calls that return: nothing proves that the program can't panic, and overflow and ranges are checked at run time.
 
-Also only tested: that a moderate request is met, that the pods come to rest where the turn is met or is at least 95% of the hardest that they could give, that a trembling hand doesn't keep a pod in its sector, the hull's motion and the weather's effect on it, which tokens pass and that no reply gives one away, reading datagrams and passing them on, the rest of the reply and sending it, and keeping the ship's time in step with real time. The ship's figures are plausible, and aren't from a real one.
+Also only tested: that a moderate request is met, that the pods come to rest where the turn is met or is at least 95% of the hardest that they could give, that a trembling hand doesn't keep a pod in its sector, the hull's motion and the weather's effect on it, where an exercise places it, where its corners are, how the quay stops them and how hard they touch, which tokens pass and that no reply gives one away, reading datagrams and passing them on, the rest of the reply and sending it, and keeping the ship's time in step with real time. The ship's figures are plausible, and aren't from a real one.
 
 ## The code
 
-main.stet has the socket and the clock, and protocol.stet and reply.stet have the JSON. A command goes through session.stet, which checks its `seq` by numbering.stet, to ship.stet, which holds a `Control`, a `Propulsion` and a `Hull`. aiming.stet chooses where the pods go, allocation.stet chooses the thrusts, and both rank their choices by priorities.stet, within the power and the push that limits.stet allows. turning.stet has the formula for a turn alone, and src/proofs/ shows that sideways force costs no turn.
+main.stet has the socket and the clock, and protocol.stet and reply.stet have the JSON. A command goes through session.stet, which checks its `seq` by numbering.stet, to ship.stet, which holds a `Control`, a `Propulsion`, a `Hull` and any `Docking`. aiming.stet chooses where the pods go, allocation.stet chooses the thrusts, and both rank their choices by priorities.stet, within the power and the push that limits.stet allows. turning.stet has the formula for a turn alone, and src/proofs/ shows that sideways force costs no turn. exercise.stet places the ship, quay.stet measures how it lies to a berth, contact.stet stops it at the face, and docking.stet gives the verdict.
