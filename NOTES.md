@@ -1,7 +1,7 @@
 # Notes
 
 ## Open questions
-- Does every reply have to fit in one Ethernet frame, which holds 1,472 bytes? `docking` adds about 270. A reply to a malformed command, with an offer open and every figure near its longest, then came to 1,543. Such a reply is sent whole, and the network splits it.
+None.
 
 ## Rules that must always hold
 1. Exactly one station has control, and it changes hands only when that station offers it and the station that it was offered to accepts.
@@ -16,10 +16,13 @@
 10. No part of the hull is ever over 1 cm beyond the quay's face, at any speed and in any weather.
 11. I'm told `damaged` exactly when I've touched above 15 cm/s in this exercise, and `docked` only when I've earned it.
 12. Beginning an exercise never changes who has control, and never makes a pod jump.
+13. A tripped thruster gives no push and draws no power until it's restored.
+14. Only the instructor trips or restores a thruster, and that never changes who has control or what they've asked for.
+15. A reply is never over 2,000 bytes.
 
 ## Other rules
 - Holding the heading means meeting the turn that's asked for, even when that's zero. Nothing steers back to a compass heading.
-- Rule 4 compares a request with the same one without its sideways force, sent at the same moment. A later request or a cut in power may cost turn while the pods come around.
+- Rule 4 compares a request with the same one without its sideways force, sent at the same moment. A later request, a cut in power, a trip or a restore may cost turn while the pods come around.
 - Forward force may send a pod across its sector, which can cost part of a hard turn for seven seconds.
 - A station that goes silent keeps control, and its request stands.
 - A datagram with a wild `seq` isn't "a newer one" in rule 7, so lower numbers still work. It's never forgotten.
@@ -29,7 +32,8 @@
 - A pod that has entered its sector carries on through while the stern's force leans the way that it's going, however slightly. No request is smoothed or delayed for that.
 - The pods swivel for sideways force only once the turn can be met in full at every step of the way. Until then they go where they would without it.
 - With nothing asked of them, or no power, the pods stop where they are, or at the edge of a forbidden sector if they're in it.
-- The three bow thrusters always share their load equally, and have no forbidden sector.
+- The bow thrusters that work share their load equally, and have no forbidden sector. Their push acts 120 m ahead of the middle, whichever are tripped.
+- With all three tripped, the turn still comes first. So sideways force goes unmet, and any turn brings an unasked one.
 - While the pods swivel, the thrusters give a force only if it's at least three times the unasked force that comes with it.
 - Within rule 8, the turn comes before both forces. At rest it's met, or is at least 95% of the hardest that the thrusters could give on that power at any angles. A turn that needs rule 8's 20 kN uses it.
 - A hard turn brings an unasked sideways force. With the pods pointing ahead, it also kicks the ship ahead until they come to rest.
@@ -45,3 +49,4 @@
 - `docked` goes by the gaps and `ahead_m` as they're shown, to the centimeter, and by the exact speed.
 - The gaps are always those of the berth's `side` of the ship, so a ship that lies the wrong way around is never `docked`.
 - A station's exercise is `not_the_instructor`, even if it's also inside the quay.
+- A station's `trip` or `restore` is `malformed`, and not `not_the_instructor`, if it names no bow thruster.
