@@ -12,7 +12,7 @@ import ./angle { Angle, degree }
 import ./limits { Limits }
 import ./priorities { Cost, Stern }
 import ./search { Span }
-import ./thrusters { Effort, Pods, Side, Watts, max_pod_thrust, sector_half_width }
+import ./thrusters { Effort, Pods, Side, Supply, max_pod_thrust, sector_half_width }
 import ./turning
 
 // Crossing its sector costs a pod seven seconds of thrust. So when the wanted direction is this
@@ -36,7 +36,7 @@ pub fn Track.new(previous: Pods<Angle>, present: Pods<Angle>) -> Track {
   Track { previous, present }
 }
 
-fn cost_of_stern_force(forward: F64, sideways: F64, request: Effort, available: Watts) -> Cost {
+fn cost_of_stern_force(forward: F64, sideways: F64, request: Effort, available: Supply) -> Cost {
   // Near abeam the pods are spread, at worst to the sector's edges, and so have to push harder.
   spread = angle.to_radians(sector_half_width).cos()
   each_pod = max((forward * forward + sideways * sideways).sqrt(), sideways.abs() / spread) / 2.0
@@ -47,7 +47,7 @@ fn cost_of_stern_force(forward: F64, sideways: F64, request: Effort, available: 
 }
 
 // Returns none if the stern has nothing to do.
-fn stern_direction(request: Effort, available: Watts) -> Angle? {
+fn stern_direction(request: Effort, available: Supply) -> Angle? {
   forces = Span { low: F64(-2 * max_pod_thrust), high: F64(2 * max_pod_thrust) }
   best = search.lowest(forces, forces, (sideways, forward) => {
     cost_of_stern_force(forward, sideways, request, available)
@@ -137,7 +137,7 @@ fn lean_within(turn: Int, hardest: Pods<Angle>, at_rest: Limits) -> Pods<Angle> 
   balanced = balance(hardest)
   for lean in 0..sector_half_width + toe {
     leaning = move_toward(hardest, balanced, lean)
-    thrusts = turning.propose(turn, leaning, at_rest.power)
+    thrusts = turning.propose(turn, leaning, at_rest.available)
     if at_rest.allows_forward(thrusts.effort(leaning).forward) { return leaning }
   }
 
@@ -154,7 +154,7 @@ fn swing_needed(turn: Int, from: Pods<Angle>, to: Pods<Angle>, at_rest: Limits) 
     swung = move_toward(from, to, swing)
 
     // The first test is only there to spare the second a search.
-    if allocation.can_meet_turn(turn, swung, Limits.swiveling(at_rest.power))
+    if allocation.can_meet_turn(turn, swung, Limits.swiveling(at_rest.available))
         and allocation.can_meet_turn(turn, swung, at_rest) {
       return swing
     }
@@ -240,7 +240,7 @@ fn both_carry_on(wanted: Angle, track: Track) -> Pods<Angle> {
   }
 }
 
-fn propose(request: Effort, track: Track, available: Watts) -> Pods<Angle> {
+fn propose(request: Effort, track: Track, available: Supply) -> Pods<Angle> {
   claim are_allowed(result)
 
   wanted =
@@ -250,7 +250,7 @@ fn propose(request: Effort, track: Track, available: Watts) -> Pods<Angle> {
 }
 
 // How far the turn would be from the one asked for, once the pods had reached these directions.
-fn turn_missed_at(directions: Pods<Angle>, request: Effort, available: Watts) -> Int {
+fn turn_missed_at(directions: Pods<Angle>, request: Effort, available: Supply) -> Int {
   thrusts = allocation.allocate(request, directions, Limits.at_rest(request, available))
   allocation.turn_missed(thrusts, request.turn, directions)
 }
@@ -275,7 +275,7 @@ spec fn is_way_clear(
   request: Effort,
   from: Pods<Angle>,
   to: Pods<Angle>,
-  available: Watts,
+  available: Supply,
 ) -> Bool {
   decreases way_left(from, to)
 
@@ -287,7 +287,7 @@ fn can_meet_turn_all_the_way(
   request: Effort,
   from: Pods<Angle>,
   to: Pods<Angle>,
-  available: Watts,
+  available: Supply,
 ) -> Bool {
   claim result == is_way_clear(request, from, to, available)
   claim if result {
@@ -312,7 +312,7 @@ fn can_meet_turn_all_the_way(
 
 // The pods go for sideways force only if the turn can be met in full at every step of the way.
 // Until then, they go just where they would without it.
-pub fn aim(request: Effort, track: Track, available: Watts) -> Pods<Angle> {
+pub fn aim(request: Effort, track: Track, available: Supply) -> Pods<Angle> {
   claim are_allowed(result)
 
   claim result
@@ -351,7 +351,7 @@ pub fn aim(request: Effort, track: Track, available: Watts) -> Pods<Angle> {
 }
 
 // The turn can be met from here to where the whole request wants the pods.
-pub spec fn has_clear_way(request: Effort, track: Track, available: Watts) -> Bool {
+pub spec fn has_clear_way(request: Effort, track: Track, available: Supply) -> Bool {
   opaque
 
   propose(request, track, available) returns _

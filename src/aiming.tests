@@ -1,15 +1,16 @@
 import random
-import ./thrusters { full_power }
+import ./trips { with_trips }
 import ./turning
 
+const full_power = Supply(thrusters.full_power)
 const ahead = Pods<Angle> { port: 0, starboard: 0 }
 const astern = Pods<Angle> { port: 1800, starboard: 1800 }
 
-fn aim_from_rest(request: Effort, present: Pods<Angle>, available: Watts) -> Pods<Angle> {
+fn aim_from_rest(request: Effort, present: Pods<Angle>, available: Supply) -> Pods<Angle> {
   aim(request, Track(present, present), available)
 }
 
-fn settled(request: Effort, present: Pods<Angle>, available: Watts) -> Effort {
+fn settled(request: Effort, present: Pods<Angle>, available: Supply) -> Effort {
   directions = aim_from_rest(request, present, available)
   allocation.allocate(request, directions, Limits.at_rest(request, available)).effort(directions)
 }
@@ -49,7 +50,8 @@ test "idle pods stay where they are, but not in a forbidden sector" {
 
 test "too much sideways force brings no turn and no forward force with it" {
   // Worked by hand. The first two use all the power, and the last is limited by the bow's 900 kN.
-  (available, kilonewtons) = each((1_000_000, 347), (6_000_000, 1146), (full_power, 1710))
+  (available, kilonewtons) =
+    each((Supply(1_000_000), 347), (Supply(6_000_000), 1146), (full_power, 1710))
   effort = settled(Effort { sideways: 5_000_000 }, ahead, available)
   expect effort.sideways / 1000 == kilonewtons
     and effort.forward.abs() < 500
@@ -75,12 +77,68 @@ test "any moderate request is met, to within the pods' tenth of a degree" (
     < 2000
 }
 
+test "with a trip, too much sideways force still brings no turn and no forward force" {
+  // By hand, pods at 110 and 70 degrees balance the bow's 600 or 300 kN with 90% as much.
+  (trips, kilonewtons) = each((1, 1140), (2, 570), (3, 0))
+  effort = settled(Effort { sideways: 5_000_000 }, ahead, with_trips(trips))
+  expect effort.sideways / 1000 == kilonewtons
+    and effort.forward.abs() < 500
+    and effort.turn.abs() < 500
+}
+
+test "with one or two tripped, a request that leaves the bow some room is met" (
+  seed: u64,
+  present: Pods<Angle>,
+) {
+  var rng = random.new(seed)
+  available = with_trips(each(1, 2))
+  bow = up_to(edit rng, available.working_tunnels() * 270_000)
+  stern = up_to(edit rng, 800_000)
+  request = Effort {
+    forward: up_to(edit rng, 800_000),
+    sideways: bow + stern,
+    turn: 120 * bow - 130 * stern,
+  }
+
+  // The pods may have to come around for the turn before they set out for the sideways force.
+  effort = settled(request, aim_from_rest(request, present, available), available)
+  expect (effort.turn - request.turn).abs() < 500
+  expect (effort.forward - request.forward).abs() + (effort.sideways - request.sideways).abs()
+    < 2000
+}
+
+test "with all three tripped, forward force is met and sideways force isn't" (
+  seed: u64,
+  present: Pods<Angle>,
+) {
+  var rng = random.new(seed)
+  request = Effort { forward: up_to(edit rng, 1_600_000), sideways: up_to(edit rng, 900_000) }
+  effort = settled(request, present, with_trips(3))
+  expect effort.turn.abs() < 500 and effort.sideways.abs() < 500
+  expect (effort.forward - request.forward).abs() < 500
+}
+
+test "with all three tripped, the pods alone meet a moderate turn" (
+  seed: u64,
+  present: Pods<Angle>,
+) {
+  var rng = random.new(seed)
+  request = Effort { forward: up_to(edit rng, 800_000), turn: up_to(edit rng, 100_000_000) }
+  effort = settled(request, present, with_trips(3))
+  expect (effort.turn - request.turn).abs() < 500
+
+  // The turn brings an unasked force, and forward force only gives way to save a third as much of
+  // that. By hand, the pods' lever is 130 m, or 125.8 at their widest spread of 110 and 60°.
+  saved = request.turn.abs() * 10 / 1258 - effort.sideways.abs()
+  expect (effort.forward - request.forward).abs() < 3 * saved + 2000
+}
+
 // The most turn that this power can buy, if the pods pushed straight abeam and nothing else
 // counted. It's the closed form for power that goes as thrust to the 1.5, below the thrusters' own
 // limits.
-fn ideal_turn(available: Watts) -> F64 {
+fn ideal_turn(available: Supply) -> F64 {
   leverage = 3.0 * F64(120).powi(3) * 75.0 * 75.0 + 2.0 * F64(130).powi(3) * 130.0 * 130.0
-  (leverage * F64(available).powi(2)).cbrt()
+  (leverage * F64(available.power).powi(2)).cbrt()
 }
 
 test "on short power the turn is met, or is within a tenth of the ideal" (
@@ -88,7 +146,7 @@ test "on short power the turn is met, or is within a tenth of the ideal" (
   present: Pods<Angle>,
 ) {
   var rng = random.new(seed)
-  available = 10_000 + rng.below(12_000_000)
+  available = Supply(10_000 + rng.below(12_000_000))
   request = Effort {
     forward: up_to(edit rng, 2_000_000),
     sideways: up_to(edit rng, 3_000_000),
@@ -101,7 +159,7 @@ test "on short power the turn is met, or is within a tenth of the ideal" (
 }
 
 // Tries every pair of directions, two degrees apart, that pushes at most 20 kN ahead or astern.
-fn hardest_turn(sign: Int, available: Watts, may_use: fn(Pods<Angle>) -> Bool) -> Int {
+fn hardest_turn(sign: Int, available: Supply, may_use: fn(Pods<Angle>) -> Bool) -> Int {
   var hardest = 0
   for port in 0..3600 by 20 {
     for starboard in 0..3600 by 20 {
@@ -122,7 +180,7 @@ fn is_ahead_of_sector(directions: Pods<Angle>, turn_sign: Int) -> Bool {
 
 test "whatever else is asked, the turn is met or is as hard as it can be with no push" (seed: u64) {
   var rng = random.new(seed)
-  available = min(1000 * (1 + rng.below(24_000)), full_power)
+  available = Supply(min(1000 * (1 + rng.below(24_000)), thrusters.full_power))
   sign = 2 * rng.below(2) - 1
 
   // One pod has its sector in the way of the turn, and is only held to the best on its side of it.

@@ -40,19 +40,22 @@ fn propose(request: Effort, directions: Pods<Angle>, limits: Limits) -> Thrusts 
 
   best = search.lowest(pods.port.thrusts, pods.starboard.thrusts, (port, starboard) => {
     tried = stern(pods, port, starboard)
-    cost = tried.cost(request, limits.power)
+    cost = tried.cost(request, limits.available)
     Cost { ..cost, overload: cost.overload + limits.excess_forward(tried.forward) }
   })
 
-  bow = stern(pods, best.0, best.1).bow_force(request, limits.power)
+  bow = stern(pods, best.0, best.1).bow_force(request, limits.available)
+  working = limits.available.working_tunnels()
   Thrusts {
-    each_tunnel: newtons(bow / F64(thrusters.tunnel_count)),
+    tunnels: limits.available.run_tunnels(
+      if working == 0 { 0 } else { newtons(bow / F64(working)) }
+    ),
     pods: Pods { port: newtons(best.0), starboard: newtons(best.1) },
   }
 }
 
 pub fn is_safe(thrusts: Thrusts, directions: Pods<Angle>, limits: Limits) -> Bool {
-  thrusts.power() <= limits.power
+  thrusts.power() <= limits.available.power
     and limits.allows_forward(thrusts.effort(directions).forward)
     and (thrusts.pods.port == 0 or not Side.port.forbids(directions.port))
     and (thrusts.pods.starboard == 0 or not Side.starboard.forbids(directions.starboard))
@@ -81,7 +84,7 @@ fn choose(
 
 fn turn_alone(turn: Int, directions: Pods<Angle>, limits: Limits) -> Thrusts {
   // The formula takes no account of the forward force, so a search steps in if that's too much.
-  by_formula = turning.propose(turn, directions, limits.power)
+  by_formula = turning.propose(turn, directions, limits.available)
   proposed = if limits.allows_forward(by_formula.effort(directions).forward) {
     by_formula
   } else {

@@ -1,8 +1,9 @@
 import random
-import ./thrusters { Watts }
+import ./thrusters { Supply, Watts }
+import ./trips { with_trips }
 
 const ahead = Pods<Angle> { port: 0, starboard: 0 }
-const full_power = Limits.swiveling(thrusters.full_power)
+const full_power = Limits.swiveling(Supply(thrusters.full_power))
 const to_starboard = Pods<Angle> { port: 1100, starboard: 700 }
 
 fn in_kilonewtons(forward: Int, sideways: Int, turn: Int) -> Effort {
@@ -14,18 +15,18 @@ fn given(
   directions: Pods<Angle>,
   available: Watts = thrusters.full_power,
 ) -> Effort {
-  allocate(request, directions, Limits.swiveling(available)).effort(directions)
+  allocate(request, directions, Limits.swiveling(Supply(available))).effort(directions)
 }
 
 test "going ahead is shared equally by the pods" {
-  thrusts = allocate(in_kilonewtons(1000, 0, 0), ahead, full_power)
-  expect thrusts.each_tunnel == 0
+  thrusts = allocate(in_kilonewtons(1000, 0, 0), ahead, Limits.swiveling(with_trips(each(0..=3))))
+  expect thrusts.tunnels == [0, 0, 0]
   expect (thrusts.pods.port - 500_000).abs() < 10 and (thrusts.pods.starboard - 500_000).abs() < 10
 }
 
 test "nothing runs with the joystick centered, or in a blackout" (directions: Pods<Angle>) {
   expect allocate(Effort {}, directions, full_power) == thrusters.stopped
-  expect allocate(in_kilonewtons(100, 100, 100), directions, Limits.swiveling(0))
+  expect allocate(in_kilonewtons(100, 100, 100), directions, Limits.swiveling(Supply(0)))
     == thrusters.stopped
 }
 
@@ -57,9 +58,9 @@ fn any_directions(edit rng: random.Rng) -> Pods<Angle> {
   Pods { port: rng.below(3600), starboard: rng.below(3600) }
 }
 
-fn any_thrusts(edit rng: random.Rng, directions: Pods<Angle>) -> Thrusts {
+fn any_thrusts(edit rng: random.Rng, directions: Pods<Angle>, available: Supply) -> Thrusts {
   Thrusts {
-    each_tunnel: rng.below(600_001) - 300_000,
+    tunnels: available.run_tunnels(rng.below(600_001) - 300_000),
     pods: Pods {
       port: if Side.port.forbids(directions.port) { 0 } else { rng.below(800_001) },
       starboard: if Side.starboard.forbids(directions.starboard) { 0 } else { rng.below(800_001) },
@@ -70,9 +71,11 @@ fn any_thrusts(edit rng: random.Rng, directions: Pods<Angle>) -> Thrusts {
 test "a request that some setting meets is met, on about that setting's power" (seed: u64) {
   var rng = random.new(seed)
   directions = any_directions(edit rng)
-  setting = any_thrusts(edit rng, directions)
+  trips = each(0..=3)
+  setting = any_thrusts(edit rng, directions, with_trips(trips))
   request = setting.effort(directions)
-  effort = given(request, directions, setting.power() + 100)
+  limits = Limits.swiveling(with_trips(trips, setting.power() + 100))
+  effort = allocate(request, directions, limits).effort(directions)
   expect (effort.turn - request.turn).abs() <= turn_tolerance
   expect (effort.forward - request.forward).abs() + (effort.sideways - request.sideways).abs()
     < 1000
@@ -81,7 +84,7 @@ test "a request that some setting meets is met, on about that setting's power" (
 test "no setting on a grid comes closer to the turn" (seed: u64) {
   var rng = random.new(seed)
   directions = any_directions(edit rng)
-  available = rng.below(thrusters.full_power)
+  available = with_trips(each(0..=3), rng.below(thrusters.full_power))
   request =
     in_kilonewtons(rng.below(4000) - 2000, rng.below(4000) - 2000, rng.below(600_000) - 300_000)
   missed = turn_missed(
@@ -92,7 +95,11 @@ test "no setting on a grid comes closer to the turn" (seed: u64) {
   for each_tunnel in -300_000..=300_000 by 50_000 {
     for port in 0..=800_000 by 100_000 {
       for starboard in 0..=800_000 by 100_000 {
-        other = Thrusts { each_tunnel, pods: Pods { port, starboard } }
+        other = Thrusts {
+          tunnels: available.run_tunnels(each_tunnel),
+          pods: Pods { port, starboard },
+        }
+
         if not is_safe(other, directions, Limits.swiveling(available)) { continue }
         expect missed <= turn_missed(other, request.turn, directions) + turn_tolerance
       }
@@ -102,7 +109,9 @@ test "no setting on a grid comes closer to the turn" (seed: u64) {
 
 test "the formula for a turn is safe, and comes as close as the search does" (seed: u64) {
   var rng = random.new(seed)
-  for available in [0, 50, 51, rng.below(100_000), rng.below(18_000_000), 18_000_000] {
+  trips = each(0..=3)
+  for power in [0, 50, 51, rng.below(100_000), rng.below(18_000_000), 18_000_000] {
+    available = with_trips(trips, power)
     directions = any_directions(edit rng)
     turn = rng.below(700_000_000) - 350_000_000
     by_formula = turning.propose(turn, directions, available)
@@ -120,18 +129,33 @@ test "with both pods in their sectors, the most turn is the bow's 900 kN at 120 
   expect not can_meet_turn(sign * 108_001_000, blocked, full_power)
 }
 
+test "the bow thrusters that work share the load equally, each within its limit" {
+  (tripped, turn, tunnels) = each(
+    ([false, true, false], 48_000, [200_000, 0, 200_000]),
+    ([true, false, false], 108_000, [0, 300_000, 300_000]),
+    ([true, true, false], -24_000, [0, 0, -200_000]),
+    ([false, true, true], -108_000, [-300_000, 0, 0]),
+    ([true, true, true], 108_000, [0, 0, 0]),
+  )
+
+  blocked = Pods<Angle> { port: 2700, starboard: 900 }
+  limits = Limits.swiveling(Supply { power: thrusters.full_power, tripped })
+  thrusts = allocate(in_kilonewtons(0, 0, turn), blocked, limits)
+  expect thrusts.tunnels == tunnels and thrusts.effort(blocked).turn == 120 * tunnels.sum()
+}
+
 test "at rest, no drawn setting comes closer to the turn without an unasked push" (seed: u64) {
   var rng = random.new(seed)
   directions = any_directions(edit rng)
-  available = rng.below(thrusters.full_power)
+  available = with_trips(each(0..=3), rng.below(thrusters.full_power))
   request =
     in_kilonewtons(rng.below(600) - 300, rng.below(4000) - 2000, rng.below(600_000) - 300_000)
   (low, high) = (min(request.forward, 0) - 20_000, max(request.forward, 0) + 20_000)
   thrusts = allocate(request, directions, Limits.at_rest(request, available))
   expect low <= thrusts.effort(directions).forward <= high
   for _ in 0..2000 {
-    other = any_thrusts(edit rng, directions)
-    if other.power() > available or not (low <= other.effort(directions).forward <= high) {
+    other = any_thrusts(edit rng, directions, available)
+    if other.power() > available.power or not (low <= other.effort(directions).forward <= high) {
       continue
     }
 

@@ -1,6 +1,6 @@
 // What a setting of the thrusters has to stay within, even at the cost of the turn.
 import ./angle { Angle }
-import ./thrusters { Effort, Pods, Watts, max_pod_thrust }
+import ./thrusters { Effort, Pods, Supply, max_pod_thrust }
 
 // In newtons. Any more would send the ship along the berth against the officer's hand.
 const max_unasked_push = 20_000
@@ -13,20 +13,20 @@ const rounding_reserve_newtons = 3.0
 
 pub type Push = Int where it >= 0
 
-// The most power that the thrusters may draw, and the hardest that they may push the ship each way.
-pub data Limits { power: Watts, astern: Push, ahead: Push }
+// What the thrusters have to work with, and the hardest that they may push the ship each way.
+pub data Limits { available: Supply, astern: Push, ahead: Push }
 
 // Until the pods have come around, a turn may bring any kick with it.
-pub fn Limits.swiveling(available: Watts) -> Limits {
+pub fn Limits.swiveling(available: Supply) -> Limits {
   any_push = flat_out + max_unasked_push
-  Limits { power: available, astern: any_push, ahead: any_push }
+  Limits { available, astern: any_push, ahead: any_push }
 }
 
-pub fn Limits.at_rest(request: Effort, available: Watts) -> Limits {
+pub fn Limits.at_rest(request: Effort, available: Supply) -> Limits {
   claim never panics
 
   Limits {
-    power: available,
+    available,
     astern: max_unasked_push - request.forward.clamp(-flat_out, 0),
     ahead: max_unasked_push + request.forward.clamp(0, flat_out),
   }
@@ -37,7 +37,7 @@ pub fn Limits.on_way(
   request: Effort,
   directions: Pods<Angle>,
   targets: Pods<Angle>,
-  available: Watts,
+  available: Supply,
 ) -> Limits {
   claim never panics
 

@@ -1,6 +1,6 @@
 // What to give up when a request can't be met. A search tries out pushes at the stern, and this
 // module completes each with the bow thrusters and says how good the whole is.
-import ./thrusters { Effort, Watts, max_tunnel_thrust, tunnel_count, tunnels_ahead }
+import ./thrusters { Effort, Supply, max_tunnel_thrust, tunnels_ahead }
 
 // Kept back so that rounding thrusts to whole newtons can't overdraw the power.
 pub const rounding_reserve_watts = 50.0
@@ -10,6 +10,10 @@ const unasked_penalty = 2.0
 
 // Small enough to matter only between settings that meet the request equally well.
 const newtons_per_watt = 0.0001
+
+// In newtons at the bow. With every bow thruster tripped, nothing makes up the last of a turn, and
+// a search would give up any force to chase its own rounding. So a turn this close counts as met.
+const slack_without_bow = 1.0
 
 // What both pods do together.
 pub data Stern { forward: F64, sideways: F64, turn: F64, power: F64 }
@@ -23,8 +27,8 @@ pub Cost is Ordered
 // This is `thrusters.pod_power` without its rounding, whose steps would mislead a search.
 pub fn pod_power(thrust: F64) -> F64 { thrust * thrust.sqrt() / F64(thrusters.pod_efficiency) }
 
-fn Stern.spare_power(self, available: Watts) -> F64 {
-  F64(available) - rounding_reserve_watts - @power
+fn Stern.spare_power(self, available: Supply) -> F64 {
+  F64(available.power) - rounding_reserve_watts - @power
 }
 
 fn Stern.bow_force_needed(self, request: Effort) -> F64 {
@@ -32,10 +36,12 @@ fn Stern.bow_force_needed(self, request: Effort) -> F64 {
 }
 
 // The total force at the bow that comes closest to the requested turn, on the power that's left.
-pub fn Stern.bow_force(self, request: Effort, available: Watts) -> F64 {
-  watts_each = max(@spare_power(available), 0.0) / F64(tunnel_count)
+pub fn Stern.bow_force(self, request: Effort, available: Supply) -> F64 {
+  working = available.working_tunnels()
+  if working == 0 { return 0.0 }
+  watts_each = max(@spare_power(available), 0.0) / F64(working)
   affordable = (watts_each * F64(thrusters.tunnel_efficiency)).cbrt().powi(2)
-  limit = F64(tunnel_count) * min(affordable, F64(max_tunnel_thrust))
+  limit = F64(working) * min(affordable, F64(max_tunnel_thrust))
   @bow_force_needed(request).clamp(-limit, limit)
 }
 
@@ -44,12 +50,13 @@ fn force_missed(asked: F64, given: F64) -> F64 {
   (asked - given).abs() + unasked_penalty * unasked.abs()
 }
 
-pub fn Stern.cost(self, request: Effort, available: Watts) -> Cost {
+pub fn Stern.cost(self, request: Effort, available: Supply) -> Cost {
   bow = @bow_force(request, available)
+  slack = if available.working_tunnels() == 0 { slack_without_bow } else { 0.0 }
   Cost {
     overload: max(-@spare_power(available), 0.0),
     // As a force at the bow, so that it's exactly zero whenever the turn is met.
-    turn_missed: (@bow_force_needed(request) - bow).abs(),
+    turn_missed: max((@bow_force_needed(request) - bow).abs() - slack, 0.0),
     force_missed: force_missed(F64(request.forward), @forward)
       + force_missed(F64(request.sideways), @sideways + bow)
       + newtons_per_watt * @power,

@@ -5,11 +5,11 @@ import ./aiming { Track }
 import ./allocation
 import ./angle { Angle }
 import ./limits { Limits }
-import ./thrusters { Effort, Pods, Thrusts, Watts }
+import ./thrusters { Effort, Pods, Supply, Thrusts }
 
 pub type Propulsion {
   pub readonly request: Effort,
-  pub readonly available: Watts,
+  pub readonly available: Supply,
   pub readonly targets: Pods<Angle>,
   pub readonly directions: Pods<Angle>,
   previous: Pods<Angle>,  // the directions before the last swivel
@@ -20,7 +20,7 @@ pub type Propulsion {
   claim if 700 < @directions.starboard < 1100 { @thrusts.pods.starboard == 0 }
   claim aiming.are_allowed(@targets)
   // The thrusters never draw more power than there is.
-  claim @thrusts.power() <= @available
+  claim @thrusts.power() <= @available.power
   // At rest, they push ahead or astern by at most 20 kN more than was asked for in that direction.
   claim if @directions == @targets {
     min(@request.forward, 0) - 20_000
@@ -44,14 +44,14 @@ fn allocate(
   request: Effort,
   directions: Pods<Angle>,
   targets: Pods<Angle>,
-  available: Watts,
+  available: Supply,
 ) -> Thrusts {
   allocation.allocate(request, directions, Limits.on_way(request, directions, targets, available))
 }
 
 pub fn Propulsion.new() -> Propulsion {
   request = Effort {}
-  available = thrusters.full_power
+  available = Supply(thrusters.full_power)
   directions = Pods<Angle> { port: 0, starboard: 0 }
   targets = aiming.aim(request, Track(directions, directions), available)
   thrusts = allocate(request, directions, targets, available)
@@ -59,7 +59,7 @@ pub fn Propulsion.new() -> Propulsion {
 }
 
 // The thrusts change at once, and the pods follow as time passes.
-pub fn Propulsion.set(edit self, request: Effort, available: Watts) {
+pub fn Propulsion.set(edit self, request: Effort, available: Supply) {
   claim @request == request and @available == available and @directions == old @directions
   claim @previous == old @previous
   claim @targets == aiming.aim(request, Track(@previous, @directions), available)

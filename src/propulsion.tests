@@ -1,5 +1,6 @@
 import random
-import ./thrusters { full_power }
+
+const full_power = Supply(thrusters.full_power)
 
 fn settle(edit propulsion: Propulsion) {
   while propulsion.directions != propulsion.targets { propulsion.advance() }
@@ -43,7 +44,7 @@ test "losing power cuts the sideways force at once, and leaves the turn" {
   request = Effort { sideways: 1_200_000, turn: -30_000_000 }
   propulsion.set(request, full_power)
   settle(edit propulsion)
-  propulsion.set(request, 2_000_000)
+  propulsion.set(request, Supply(2_000_000))
   expect propulsion.thrusts.power() <= 2_000_000
   expect 0 < propulsion.delivered().sideways < 600_000
   expect (propulsion.delivered().turn - request.turn).abs() <= 500
@@ -57,7 +58,7 @@ test "the pods come to rest though a console repeats its request at every step" 
     turn: rng.below(600_000_000) - 300_000_000,
   }
 
-  available = rng.below(full_power)
+  available = Supply(rng.below(thrusters.full_power))
   for _ in 0..400 {
     propulsion.set(request, available)
     if propulsion.directions == propulsion.targets { break }
@@ -69,7 +70,7 @@ test "the pods come to rest though a console repeats its request at every step" 
 }
 
 // The most turn that's lost while the pods swivel, when sideways force is added to a request.
-fn turn_lost_on_the_way(request: Effort, available: Watts) -> Int {
+fn turn_lost_on_the_way(request: Effort, available: Supply) -> Int {
   var propulsion = Propulsion()
   propulsion.set(Effort { ..request, sideways: 0 }, available)
   settle(edit propulsion)
@@ -86,9 +87,9 @@ fn turn_lost_on_the_way(request: Effort, available: Watts) -> Int {
 
 test "sideways force doesn't send a pod across its sector while the turn needs it" {
   (request, available) = each(
-    (Effort { forward: -26_339, sideways: 189_862, turn: 96_831_451 }, 3_602_333),
-    (Effort { forward: -37_634, sideways: 763_348, turn: 121_353_324 }, 4_805_541),
-    (Effort { forward: -37_280, sideways: -211_785, turn: -125_489_334 }, 5_414_932),
+    (Effort { forward: -26_339, sideways: 189_862, turn: 96_831_451 }, Supply(3_602_333)),
+    (Effort { forward: -37_634, sideways: 763_348, turn: 121_353_324 }, Supply(4_805_541)),
+    (Effort { forward: -37_280, sideways: -211_785, turn: -125_489_334 }, Supply(5_414_932)),
   )
 
   expect turn_lost_on_the_way(request, available) <= 1000
@@ -102,7 +103,7 @@ test "adding sideways force costs no turn while the pods swivel" (seed: u64) {
     turn: rng.below(300_000_000) - 150_000_000,
   }
 
-  expect turn_lost_on_the_way(request, rng.below(6_000_000)) <= 1000
+  expect turn_lost_on_the_way(request, Supply(rng.below(6_000_000))) <= 1000
 }
 
 fn in_kilonewtons(forward: Int, sideways: Int, turn: Int) -> Effort {
@@ -111,7 +112,7 @@ fn in_kilonewtons(forward: Int, sideways: Int, turn: Int) -> Effort {
 
 // Gives one ship the request, and its twin the same without the sideways force. Until both come to
 // rest, the first has to meet the turn, or come as close as its twin.
-fn expect_no_turn_lost(start: Propulsion, request: Effort, available: Watts) {
+fn expect_no_turn_lost(start: Propulsion, request: Effort, available: Supply) {
   var ship = start, twin = start
   ship.set(request, available)
   twin.set(Effort { ..request, sideways: 0 }, available)
@@ -127,7 +128,7 @@ fn expect_no_turn_lost(start: Propulsion, request: Effort, available: Watts) {
 test "sideways force costs no turn when the turn is reversed along with it" {
   (first, second, available) = each(
     (in_kilonewtons(30, -10, -32_431), in_kilonewtons(-148, 709, 129_832), full_power),
-    (in_kilonewtons(0, -109, 87_249), in_kilonewtons(88, -1276, -66_282), 2_829_000),
+    (in_kilonewtons(0, -109, 87_249), in_kilonewtons(88, -1276, -66_282), Supply(2_829_000)),
   )
 
   var propulsion = Propulsion()
@@ -149,13 +150,13 @@ test "sideways force costs no turn, wherever an earlier request has got the pods
   propulsion.set(any_request(edit rng), full_power)
   for _ in 0..rng.below(300) { propulsion.advance() }
   request = any_request(edit rng)
-  expect_no_turn_lost(propulsion, request, rng.below(full_power))
+  expect_no_turn_lost(propulsion, request, Supply(rng.below(thrusters.full_power)))
 }
 
 test "sideways force that had to wait for the turn comes without being asked for again" {
   var propulsion = Propulsion()
   request = in_kilonewtons(200, 500, -70_000)
-  propulsion.set(request, 3_000_000)
+  propulsion.set(request, Supply(3_000_000))
   expect propulsion.delivered().turn > -69_000_000
   settle(edit propulsion)
   expect (propulsion.delivered().turn - request.turn).abs() <= 500
@@ -166,7 +167,7 @@ test "sideways force that had to wait for the turn comes without being asked for
 test "a joystick that trembles at every step doesn't hold the pods back from the turn" (seed: u64) {
   var rng = random.new(seed), propulsion = Propulsion()
   request = any_request(edit rng)
-  available = rng.below(full_power)
+  available = Supply(rng.below(thrusters.full_power))
   var twin = Propulsion()
   twin.set(Effort { ..request, sideways: 0 }, available)
   best = allocate(twin.request, twin.targets, twin.targets, available).effort(twin.targets)
@@ -193,7 +194,7 @@ test "sideways force is given when the bow and the pods are all flat out" {
 test "a turn that can be met isn't left short for the sake of the forward force" {
   (request, available) = each(
     (in_kilonewtons(1600, 0, 250_200), full_power),
-    (in_kilonewtons(-316, 0, -184_967), 8_108_000),
+    (in_kilonewtons(-316, 0, -184_967), Supply(8_108_000)),
     (in_kilonewtons(0, 0, 309_000), full_power),
   )
 
@@ -208,14 +209,14 @@ test "the turn comes back after the power is cut in the middle of a sideways wal
   request = in_kilonewtons(0, 1200, 60_000)
   propulsion.set(request, full_power)
   settle(edit propulsion)
-  propulsion.set(request, 1_540_000)
+  propulsion.set(request, Supply(1_540_000))
   settle(edit propulsion)
   expect (propulsion.delivered().turn - request.turn).abs() <= 500
 }
 
 // The hardest turn at any angles, worked out from README.md's table. Each thruster has its best
 // lever, its efficiency and its most thrust, and all get as much turn from their last watt.
-fn hardest_turn(available: Watts) -> F64 {
+fn hardest_turn(available: Supply) -> F64 {
   bow = (120.0, 75.0, 300_000.0)
   edge = F64(20).to_radians()
   free_pod = (F64(130).hypot(9.0), 130.0, 800_000.0)
@@ -230,7 +231,7 @@ fn hardest_turn(available: Watts) -> F64 {
       power += thrust.pow(1.5) / efficiency
     }
 
-    if power > F64(available) {
+    if power > F64(available.power) {
       high = scale
     } else {
       low = scale
@@ -243,12 +244,12 @@ fn hardest_turn(available: Watts) -> F64 {
 
 // The owner's figures, which are in whole kN·m.
 expect (hardest_turn(full_power) / 1000.0 - 312_439.0).abs() < 1.0
-expect (hardest_turn(3_000_000) / 1000.0 - 96_470.0).abs() < 1.0
+expect (hardest_turn(Supply(3_000_000)) / 1000.0 - 96_470.0).abs() < 1.0
 
 fn expect_turn_without_unasked_push(
   edit propulsion: Propulsion,
   request: Effort,
-  available: Watts,
+  available: Supply,
 ) {
   propulsion.set(request, available)
   settle(edit propulsion)
@@ -263,7 +264,7 @@ test "at rest there's no unasked push, and the turn is met or is nearly the hard
   propulsion.set(any_request(edit rng), full_power)
   for _ in 0..rng.below(300) { propulsion.advance() }
 
-  available = 1000 * min(1 + rng.below(24_000) / (1 + rng.below(3)).pow(4), 18_000)
+  available = Supply(1000 * min(1 + rng.below(24_000) / (1 + rng.below(3)).pow(4), 18_000))
   percent = if rng.below(2) == 0 { rng.below(130) } else { 94 + rng.below(8) }
   Effort { forward, sideways, turn } = any_request(edit rng)
   request = Effort {
@@ -281,14 +282,14 @@ test "hard over from either side of a sector, on the least power and on the most
   settle(edit propulsion)
   request = Effort { turn: each(-400_000_000, 400_000_000) }
   for kilowatts in [1, 2, 10, 50, 100, 300, 1000, 3000, 9000, 14_000, 16_000, 17_000, 18_000] {
-    expect_turn_without_unasked_push(edit propulsion, request, 1000 * kilowatts)
+    expect_turn_without_unasked_push(edit propulsion, request, Supply(1000 * kilowatts))
   }
 }
 
 test "a turn that could only be met with an unasked push gives way" {
   (first, request, available) = each(
     (Effort {}, in_kilonewtons(0, 0, 310_000), full_power),
-    (in_kilonewtons(0, 1200, 60_000), in_kilonewtons(0, 1200, 60_000), 1_520_000),
+    (in_kilonewtons(0, 1200, 60_000), in_kilonewtons(0, 1200, 60_000), Supply(1_520_000)),
   )
 
   var propulsion = Propulsion()

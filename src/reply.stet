@@ -167,7 +167,7 @@ fn report_pod(side: Side, thrust: PodThrust, direction: Angle, target: Angle) ->
 
 fn report_thrusters(propulsion: Propulsion) -> List<ThrusterReport> {
   Propulsion { thrusts, directions, targets, .. } = propulsion
-  List.filled_by(thrusters.tunnel_count, i => report_tunnel(i + 1, thrusts.each_tunnel)) + [
+  List.filled_by(thrusters.tunnel_count, i => report_tunnel(i + 1, thrusts.tunnels[i])) + [
     report_pod(:port, thrusts.pods.port, directions.port, targets.port),
     report_pod(:starboard, thrusts.pods.starboard, directions.starboard, targets.starboard),
   ]
@@ -223,7 +223,7 @@ fn report(session: Session, recipient: Sender, outcome: Outcome) -> Reply {
     Propulsion { thrusts, directions, targets, .. } = session.ship.propulsion
     shown = result.thrusters
     shown.size == 5
-      and every i in 0..3 { shows(shown[i].thrust_kn, thrusts.each_tunnel) }
+      and every i in 0..3 { shows(shown[i].thrust_kn, thrusts.tunnels[i]) }
       and shown[3].shows_pod(:port, thrusts.pods.port, directions.port, targets.port)
       and shown[4].shows_pod(
         :starboard, thrusts.pods.starboard, directions.starboard, targets.starboard,
@@ -231,7 +231,7 @@ fn report(session: Session, recipient: Sender, outcome: Outcome) -> Reply {
   }
 
   claim shows(result.power.used_kw, session.ship.propulsion.thrusts.power())
-  claim shows(result.power.available_kw, session.ship.propulsion.available)
+  claim shows(result.power.available_kw, session.ship.propulsion.available.power)
   claim result.power.used_kw <= result.power.available_kw
   claim result.control.holder == session.ship.control.holder
   claim result.last_seq == session.last_seq(recipient)
@@ -262,7 +262,7 @@ fn report(session: Session, recipient: Sender, outcome: Outcome) -> Reply {
     effort: report_effort(ship.propulsion.request, ship.propulsion.delivered()),
     power: PowerReport {
       used_kw: thousands(ship.propulsion.thrusts.power()),
-      available_kw: thousands(ship.propulsion.available),
+      available_kw: thousands(ship.propulsion.available.power),
     },
     thrusters: report_thrusters(ship.propulsion),
     wind: ship.wind,

@@ -8,7 +8,7 @@ import ./exercise { Exercise }
 import ./hull { Hull }
 import ./propulsion { Propulsion }
 import ./refusal { Refusal }
-import ./thrusters { Effort, Watts }
+import ./thrusters { Effort, Supply, Watts }
 import ./weather { Current, Wind }
 
 // The simulation moves on in steps of this length.
@@ -107,11 +107,11 @@ pub fn Ship.obey(edit self, sender: Sender, command: Command) fails Refusal {
     }
 
   // The power, the wind and the current are what the instructor last set.
-  claim @propulsion.available
+  claim @propulsion.available.power
     == if sender == :instructor and command is :set(:power(watts)) {
       watts
     } else {
-      old @propulsion.available
+      old @propulsion.available.power
     }
 
   claim identical(
@@ -155,7 +155,8 @@ pub fn Ship.obey(edit self, sender: Sender, command: Command) fails Refusal {
     :set(_) | :begin(_) if sender != :instructor => fail :not_the_instructor
     :set(:wind(wind)) => @wind = wind
     :set(:current(current)) => @current = current
-    :set(:power(available)) => @propulsion.set(@propulsion.request, available)
+    :set(:power(power)) =>
+      @propulsion.set(@propulsion.request, Supply { ..@propulsion.available, power })
     :begin(exercise) => {
       if exercise.is_inside_the_quay() { fail :inside_the_quay }
       @hull = exercise.placing()

@@ -2,14 +2,15 @@
 //
 // Positions are in meters from the middle of the ship, forces in newtons, and power in watts.
 // Ahead, to starboard and clockwise are positive.
+import arrays
 import ./angle { Angle, degree }
 
 // A push on the hull, with its turning moment in newton meters.
 pub data Effort { forward: Int = 0, sideways: Int = 0, turn: Int = 0 }
 
-// Three fixed tunnel thrusters in the bow push to either side, and always share the load equally.
+// Three fixed tunnel thrusters in the bow push to either side.
 pub const tunnel_count = 3
-pub const tunnels_ahead = 120  // the position of the middle one
+pub const tunnels_ahead = 120  // where their push acts, whichever of them give it
 pub const max_tunnel_thrust = 300_000
 
 pub type TunnelThrust = Int where -max_tunnel_thrust <= it <= max_tunnel_thrust
@@ -32,14 +33,26 @@ pub const sector_half_width = 20 * degree
 // A value for each pod.
 pub data Pods<T> { port: T, starboard: T }
 
-pub data Thrusts { each_tunnel: TunnelThrust, pods: Pods<PodThrust> }
+pub data Thrusts { tunnels: [TunnelThrust; tunnel_count], pods: Pods<PodThrust> }
 
-pub const stopped = Thrusts { each_tunnel: 0, pods: Pods { port: 0, starboard: 0 } }
+pub const stopped = Thrusts { tunnels: [0, 0, 0], pods: Pods { port: 0, starboard: 0 } }
 
 // This is enough to run every thruster flat out.
 pub const full_power = 18_000_000
 
 pub type Watts = Int where 0 <= it <= full_power
+
+// What the thrusters have to work with: the power, and which of the bow's are out of action.
+pub data Supply { power: Watts, tripped: [Bool; tunnel_count] }
+
+pub fn Supply.new(power: Watts) -> Supply { Supply { power, tripped: [false, false, false] } }
+
+pub fn Supply.working_tunnels(self) -> Int { @tripped.count(is_tripped => not is_tripped) }
+
+// The bow thrusters that work share the load equally, so one figure sets them all.
+pub fn Supply.run_tunnels(self, thrust: TunnelThrust) -> [TunnelThrust; tunnel_count] {
+  arrays.map(@tripped, is_tripped => if is_tripped { 0 } else { thrust })
+}
 
 // A propeller's power is its thrust to the power of 1.5, divided by one of these.
 pub const tunnel_efficiency = 75
@@ -70,7 +83,7 @@ pub fn tunnel_power(thrust: TunnelThrust) -> Int {
 pub fn pod_power(thrust: PodThrust) -> Int { (thrust * thrust * thrust).isqrt() / pod_efficiency }
 
 pub fn Thrusts.power(self) -> Int {
-  tunnel_count * tunnel_power(@each_tunnel) + pod_power(@pods.port) + pod_power(@pods.starboard)
+  @tunnels.sum(tunnel_power) + pod_power(@pods.port) + pod_power(@pods.starboard)
 }
 
 // The part of a thrust that acts along an axis, given the cosine between the two.
@@ -89,7 +102,7 @@ fn Side.effort(self, direction: Angle, thrust: PodThrust) -> Effort {
 pub fn Thrusts.effort(self, directions: Pods<Angle>) -> Effort {
   claim if self == stopped { result == Effort {} }
 
-  bow = tunnel_count * @each_tunnel
+  bow = @tunnels.sum()
   port = Side.port.effort(directions.port, @pods.port)
   starboard = Side.starboard.effort(directions.starboard, @pods.starboard)
   Effort {

@@ -2,15 +2,18 @@
 // it's quick enough to try at every step of a swivel before the pods set out.
 import ./angle { Angle }
 import ./priorities
-import ./thrusters { Pods, Side, Thrusts, Watts }
+import ./thrusters { Pods, Side, Supply, Thrusts }
 
 // A pod, or the bow thrusters together, as a means of turning the ship one way.
 data Lever { turn_per_newton: F64, efficiency: F64, max_thrust: F64 }
 
-const bow = Lever {
-  turn_per_newton: F64(thrusters.tunnel_count * thrusters.tunnels_ahead),
-  efficiency: F64(thrusters.tunnel_efficiency) / F64(thrusters.tunnel_count),
-  max_thrust: F64(thrusters.max_tunnel_thrust),
+fn tunnels(working: Int) -> Lever {
+  efficiency = F64(thrusters.tunnel_efficiency)
+  Lever {
+    turn_per_newton: F64(working * thrusters.tunnels_ahead),
+    efficiency: if working == 0 { efficiency } else { efficiency / F64(working) },
+    max_thrust: F64(thrusters.max_tunnel_thrust),
+  }
 }
 
 // A pod is no use in its forbidden sector, or where it would turn the ship the other way.
@@ -53,10 +56,11 @@ fn share_power(levers: [Lever], watts: F64) -> F64 {
 }
 
 // The setting that turns the ship hardest, scaled down if that's more than was asked for.
-pub fn propose(turn: Int, directions: Pods<Angle>, available: Watts) -> Thrusts {
-  watts = F64(available) - priorities.rounding_reserve_watts
+pub fn propose(turn: Int, directions: Pods<Angle>, available: Supply) -> Thrusts {
+  watts = F64(available.power) - priorities.rounding_reserve_watts
   if turn == 0 or watts <= 0.0 { return thrusters.stopped }
 
+  bow = tunnels(available.working_tunnels())
   port = pod(:port, directions.port, turn)
   starboard = pod(:starboard, directions.starboard, turn)
   watts_per_share = share_power([bow, port, starboard], watts)
@@ -68,7 +72,7 @@ pub fn propose(turn: Int, directions: Pods<Angle>, available: Watts) -> Thrusts 
     + starboard_thrust * starboard.turn_per_newton
   scale = min(F64(turn).abs() / hardest, 1.0)
   Thrusts {
-    each_tunnel: turn.sign() * thrusters.newtons(scale * bow_thrust),
+    tunnels: available.run_tunnels(turn.sign() * thrusters.newtons(scale * bow_thrust)),
     pods: Pods {
       port: thrusters.newtons(scale * port_thrust),
       starboard: thrusters.newtons(scale * starboard_thrust),

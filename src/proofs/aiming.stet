@@ -90,7 +90,12 @@ proof fn swiveling_keeps_the_pointing(
   }
 }
 
-proof fn swiveling_keeps_the_targets(request: Effort, track: Track, next: Track, available: Watts) {
+proof fn swiveling_keeps_the_targets(
+  request: Effort,
+  track: Track,
+  next: Track,
+  available: Supply,
+) {
   require propose(request, track, available) returns _, propose(request, next, available) returns _
   require next == track.step(propose(request, track, available))
   claim propose(request, next, available) == propose(request, track, available)
@@ -104,7 +109,12 @@ proof fn swiveling_keeps_the_targets(request: Effort, track: Track, next: Track,
   }
 }
 
-pub proof fn a_clear_way_stays_clear(request: Effort, track: Track, next: Track, available: Watts) {
+pub proof fn a_clear_way_stays_clear(
+  request: Effort,
+  track: Track,
+  next: Track,
+  available: Supply,
+) {
   require aim(request, track, available) returns _, aim(request, next, available) returns _
   require next == track.step(aim(request, track, available))
   claim if has_clear_way(request, track, available) { has_clear_way(request, next, available) }
@@ -114,7 +124,7 @@ pub proof fn a_clear_way_stays_clear(request: Effort, track: Track, next: Track,
   }
 }
 
-pub proof fn a_clear_way_meets_the_turn(request: Effort, track: Track, available: Watts) {
+pub proof fn a_clear_way_meets_the_turn(request: Effort, track: Track, available: Supply) {
   require aim(request, track, available) returns _
   claim if has_clear_way(request, track, available) {
     here = Limits.on_way(request, track.present, aim(request, track, available), available)
@@ -140,7 +150,7 @@ pub proof fn targets_change_only_as_the_way_clears(
   request: Effort,
   track: Track,
   next: Track,
-  available: Watts,
+  available: Supply,
 ) {
   require aim(request, track, available) returns _, aim(request, next, available) returns _
   require next == track.step(aim(request, track, available))

@@ -7,7 +7,7 @@ part of propulsion
 pub fn sideways_force_costs_no_turn(
   start: Propulsion,
   request: Effort,
-  available: Watts,
+  available: Supply,
   steps: Size,
 ) -> Bool {
   claim result
