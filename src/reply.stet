@@ -10,7 +10,7 @@ import ./propulsion { Propulsion }
 import ./quay { Berth }
 import ./refusal { Refusal }
 import ./session { Session }
-import ./thrusters { Effort, PodThrust, Side, TunnelThrust }
+import ./thrusters { Effort, PodThrust, Side, Tunnel, TunnelThrust }
 import ./weather { Current, Wind }
 
 pub type Outcome = ok | refused(Refusal) | malformed(detail: Text)
@@ -39,7 +39,7 @@ data Axes { forward_kn: Int, sideways_kn: Int, turn_knm: Int }
 data EffortReport { requested: Axes, delivered: Axes, unmet: Axes }
 data PowerReport { used_kw: Int, available_kw: Int }
 
-type ThrusterState = idle | pushing | swiveling | in_forbidden_sector
+type ThrusterState = idle | pushing | swiveling | in_forbidden_sector | tripped
 
 data ThrusterReport {
   name: Text,
@@ -135,10 +135,10 @@ fn report_effort(request: Effort, given: Effort) -> EffortReport {
   EffortReport { requested, delivered, unmet }
 }
 
-fn report_tunnel(number: Int, thrust: TunnelThrust) -> ThrusterReport {
+fn report_tunnel(tunnel: Tunnel, thrust: TunnelThrust, is_tripped: Bool) -> ThrusterReport {
   ThrusterReport {
-    name: "bow_{number}",
-    state: if thousands(thrust) == 0 { :idle } else { :pushing },
+    name: tunnel.name,
+    state: if is_tripped { :tripped } else if thousands(thrust) == 0 { :idle } else { :pushing },
     thrust_kn: thousands(thrust),
     power_kw: thousands(thrusters.tunnel_power(thrust)),
     angle_deg: 90.0,
@@ -166,8 +166,12 @@ fn report_pod(side: Side, thrust: PodThrust, direction: Angle, target: Angle) ->
 }
 
 fn report_thrusters(propulsion: Propulsion) -> List<ThrusterReport> {
-  Propulsion { thrusts, directions, targets, .. } = propulsion
-  List.filled_by(thrusters.tunnel_count, i => report_tunnel(i + 1, thrusts.tunnels[i])) + [
+  Propulsion { thrusts, directions, targets, available, .. } = propulsion
+  tunnels = List.filled_by(
+    thrusters.tunnel_count,
+    i => report_tunnel(Tunnel.all[i], thrusts.tunnels[i], available.tripped[i]),
+  )
+  tunnels + [
     report_pod(:port, thrusts.pods.port, directions.port, targets.port),
     report_pod(:starboard, thrusts.pods.starboard, directions.starboard, targets.starboard),
   ]

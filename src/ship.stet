@@ -8,7 +8,7 @@ import ./exercise { Exercise }
 import ./hull { Hull }
 import ./propulsion { Propulsion }
 import ./refusal { Refusal }
-import ./thrusters { Effort, Supply, Watts }
+import ./thrusters { Effort, Supply, Tunnel, Watts }
 import ./weather { Current, Wind }
 
 // The simulation moves on in steps of this length.
@@ -22,7 +22,7 @@ pub type Command =
   | set(Condition)
   | begin(Exercise)
 
-pub type Condition = wind(Wind) | current(Current) | power(Watts)
+pub type Condition = wind(Wind) | current(Current) | power(Watts) | trip(Tunnel) | restore(Tunnel)
 
 pub type Ship {
   pub readonly elapsed: Duration,
@@ -157,12 +157,18 @@ pub fn Ship.obey(edit self, sender: Sender, command: Command) fails Refusal {
     :set(:current(current)) => @current = current
     :set(:power(power)) =>
       @propulsion.set(@propulsion.request, Supply { ..@propulsion.available, power })
+    :set(:trip(tunnel)) => @set_tripped(tunnel, true)
+    :set(:restore(tunnel)) => @set_tripped(tunnel, false)
     :begin(exercise) => {
       if exercise.is_inside_the_quay() { fail :inside_the_quay }
       @hull = exercise.placing()
       @docking = exercise.berth.map(berth => Docking(berth, @hull))
     }
   }
+}
+
+fn Ship.set_tripped(edit self, tunnel: Tunnel, is_tripped: Bool) {
+  @propulsion.set(@propulsion.request, @propulsion.available.with_tripped(tunnel, is_tripped))
 }
 
 // This is for claims, which can't call a method that edits.

@@ -3,6 +3,7 @@
 // Positions are in meters from the middle of the ship, forces in newtons, and power in watts.
 // Ahead, to starboard and clockwise are positive.
 import arrays
+import json { Json }
 import ./angle { Angle, degree }
 
 // A push on the hull, with its turning moment in newton meters.
@@ -12,6 +13,9 @@ pub data Effort { forward: Int = 0, sideways: Int = 0, turn: Int = 0 }
 pub const tunnel_count = 3
 pub const tunnels_ahead = 120  // where their push acts, whichever of them give it
 pub const max_tunnel_thrust = 300_000
+
+pub type Tunnel = bow_1 | bow_2 | bow_3
+pub Tunnel is Json
 
 pub type TunnelThrust = Int where -max_tunnel_thrust <= it <= max_tunnel_thrust
 
@@ -46,6 +50,11 @@ pub type Watts = Int where 0 <= it <= full_power
 pub data Supply { power: Watts, tripped: [Bool; tunnel_count] }
 
 pub fn Supply.new(power: Watts) -> Supply { Supply { power, tripped: [false, false, false] } }
+
+pub fn Supply.with_tripped(take self, tunnel: Tunnel, is_tripped: Bool) -> Supply {
+  @tripped[Int(tunnel)] = is_tripped
+  self
+}
 
 pub fn Supply.working_tunnels(self) -> Int { @tripped.count(is_tripped => not is_tripped) }
 
