@@ -34,6 +34,7 @@ None.
 - With nothing asked of them, or no power, the pods stop where they are, or at the edge of a forbidden sector if they're in it.
 - The bow thrusters that work share their load equally, and have no forbidden sector. Their push acts 120 m ahead of the middle, whichever are tripped.
 - With all three tripped, the turn still comes first. So sideways force goes unmet, and any turn brings an unasked one. Forward force may give way to lessen that, by up to three times what it saves.
+- With all three tripped, in a sideways request with no turn, the pods don't swivel for a forward force of 20 kN or less, which may go unmet. That keeps rule 9.
 - While the pods swivel, the thrusters give a force only if it's at least three times the unasked force that comes with it.
 - Within rule 8, the turn comes before both forces. At rest it's met, or is at least 95% of the hardest that the thrusters could give on that power at any angles. A turn that needs rule 8's 20 kN uses it.
 - A hard turn brings an unasked sideways force. With the pods pointing ahead, it also kicks the ship ahead until they come to rest.

@@ -29,6 +29,9 @@ const toe = 4 * degree
 // In newtons. The direction of a smaller force is mostly the search's rounding.
 const least_force_to_aim = 100.0
 
+// In newtons. A hand may wander by this much in the forward force without meaning to.
+const tremble = 20_000
+
 // Where the pods point, and where they did before their last step.
 pub data Track { previous: Pods<Angle>, present: Pods<Angle> }
 
@@ -240,12 +243,20 @@ fn both_carry_on(wanted: Angle, track: Track) -> Pods<Angle> {
   }
 }
 
+// With every bow thruster tripped, the stern has no sideways force to give in a walk, so the least
+// tremble would swing `wanted` from dead ahead to dead astern.
+fn is_only_a_tremble(request: Effort, available: Supply) -> Bool {
+  is_walk = request.sideways != 0 and request.turn == 0
+  is_walk and available.working_tunnels() == 0 and -tremble <= request.forward <= tremble
+}
+
 fn propose(request: Effort, track: Track, available: Supply) -> Pods<Angle> {
   claim are_allowed(result)
 
   wanted =
     stern_direction(request, available) else return both_allowed(track.present, track.present)
   from = both_carry_on(wanted, track)
+  if is_only_a_tremble(request, available) { return both_allowed(from, from) }
   point_for_turn(wanted, request.turn, from, Limits.at_rest(request, available))
 }
 

@@ -115,7 +115,20 @@ test "with all three tripped, forward force is met and sideways force isn't" (
   request = Effort { forward: up_to(edit rng, 1_600_000), sideways: up_to(edit rng, 900_000) }
   effort = settled(request, present, with_trips(3))
   expect effort.turn.abs() < 500 and effort.sideways.abs() < 500
-  expect (effort.forward - request.forward).abs() < 500
+
+  // In a walk, the pods don't come around for what may be a tremble.
+  is_tremble = request.sideways != 0 and request.forward.abs() <= 20_000
+  expect is_tremble or (effort.forward - request.forward).abs() < 500
+}
+
+test "with all three tripped, the pods come around for any forward force but a tremble in a walk" {
+  (request, targets) = each(
+    (Effort { forward: -20_000, sideways: 600_000 }, ahead),
+    (Effort { forward: -21_000, sideways: 600_000 }, astern),
+    (Effort { forward: -1000 }, astern),
+  )
+
+  expect aim_from_rest(request, ahead, with_trips(3)) == targets
 }
 
 test "with all three tripped, the pods alone meet a moderate turn" (

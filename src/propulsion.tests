@@ -1,4 +1,5 @@
 import random
+import ./trips { with_trips }
 
 const full_power = Supply(thrusters.full_power)
 
@@ -316,7 +317,7 @@ fn expect_no_pod_kept_in_sector(edit propulsion: Propulsion, low: Int, edit rng:
     if hold == 0 {
       hold = 1 + rng.below(longest_hold)
       forward = low + 1000 * (rng.below(61) - 20).clamp(0, 20)
-      propulsion.set(Effort { ..propulsion.request, forward }, full_power)
+      propulsion.set(Effort { ..propulsion.request, forward }, propulsion.available)
     }
 
     hold -= 1
@@ -364,4 +365,26 @@ test "nor does one that trembles in a turn that the far side can only just meet"
   propulsion.set(in_kilonewtons(0, 0, turn), full_power)
   settle(edit propulsion)
   expect_no_pod_kept_in_sector(edit propulsion, -1000 * (100 + rng.below(200)), edit rng)
+}
+
+test "nor does one that trembles in a walk in which bow thrusters have tripped" (seed: u64) {
+  var rng = random.new(seed), propulsion = Propulsion()
+  _ = start_any_walk(edit propulsion, edit rng)
+  propulsion.set(propulsion.request, with_trips(1 + rng.below(3)))
+  settle(edit propulsion)
+  expect_no_pod_kept_in_sector(edit propulsion, any_band(600, edit rng), edit rng)
+}
+
+test "with all three tripped, a hand that wavers about zero doesn't keep a pod stopped" {
+  var propulsion = Propulsion(), steps_in_sector = 0
+  propulsion.set(in_kilonewtons(0, 600, 0), full_power)
+  settle(edit propulsion)
+  low = each(-30, -21, -20, -11, -10, -1, 1)
+  for step in 0..600 {
+    propulsion.set(in_kilonewtons(low + step / 5 % 2 * 20, 600, 0), with_trips(3))
+    propulsion.advance()
+    if 700 < propulsion.directions.starboard < 1100 { steps_in_sector += 1 }
+  }
+
+  expect steps_in_sector <= 100
 }
