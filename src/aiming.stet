@@ -32,6 +32,12 @@ const least_force_to_aim = 100.0
 // In newtons. A hand may wander by this much in the forward force without meaning to.
 const tremble = 20_000
 
+// A turn that isn't met has to be at least this much of the hardest that the thrusters could give.
+const least_share_of_turn = 0.95
+
+const ahead = Pods<Angle> { port: 0, starboard: 0 }
+const astern = Pods<Angle> { port: 180 * degree, starboard: 180 * degree }
+
 // Where the pods point, and where they did before their last step.
 pub data Track { previous: Pods<Angle>, present: Pods<Angle> }
 
@@ -243,6 +249,27 @@ fn both_carry_on(wanted: Angle, track: Track) -> Pods<Angle> {
   }
 }
 
+// A pod has less leverage astern of its sector than ahead of it. That only costs too much of the
+// turn once a trip has left the pods with more of the work.
+fn is_weak_astern(wanted: Angle, request: Effort, available: Supply) -> Bool {
+  if available.working_tunnels() == thrusters.tunnel_count { return false }
+  at_rest = Limits.at_rest(request, available)
+  best_astern = lean_within(request.turn, hardest_turning(wanted, astern), at_rest)
+  shortfall = allocation.turn_shortfall(request.turn, best_astern, at_rest)
+  given = request.turn.abs() - shortfall - allocation.turn_tolerance
+  hardest = turning.hardest_turn(request.turn, hardest_turning(wanted, ahead), available)
+  shortfall > 0 and F64(given) < least_share_of_turn * hardest
+}
+
+// Where the pods count as being, when it's decided which side of a sector they go to.
+fn starting_point(wanted: Angle, request: Effort, track: Track, available: Supply) -> Pods<Angle> {
+  if is_weak_astern(wanted, request, available) { return ahead }
+
+  // Asking for force astern lets a pod turn harder there, but a tremble mustn't call one back.
+  trembled = Effort { ..request, forward: request.forward + tremble }
+  both_carry_on(if is_weak_astern(wanted, trembled, available) { 0 } else { wanted }, track)
+}
+
 // With every bow thruster tripped, the stern has no sideways force to give in a walk, so the least
 // tremble would swing `wanted` from dead ahead to dead astern.
 fn is_only_a_tremble(request: Effort, available: Supply) -> Bool {
@@ -255,7 +282,7 @@ fn propose(request: Effort, track: Track, available: Supply) -> Pods<Angle> {
 
   wanted =
     stern_direction(request, available) else return both_allowed(track.present, track.present)
-  from = both_carry_on(wanted, track)
+  from = starting_point(wanted, request, track, available)
   if is_only_a_tremble(request, available) { return both_allowed(from, from) }
   point_for_turn(wanted, request.turn, from, Limits.at_rest(request, available))
 }

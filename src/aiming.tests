@@ -3,8 +3,6 @@ import ./trips { with_trips }
 import ./turning
 
 const full_power = Supply(thrusters.full_power)
-const ahead = Pods<Angle> { port: 0, starboard: 0 }
-const astern = Pods<Angle> { port: 1800, starboard: 1800 }
 
 fn aim_from_rest(request: Effort, present: Pods<Angle>, available: Supply) -> Pods<Angle> {
   aim(request, Track(present, present), available)

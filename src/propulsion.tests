@@ -222,11 +222,12 @@ fn hardest_turn(available: Supply) -> F64 {
   edge = F64(20).to_radians()
   free_pod = (F64(130).hypot(9.0), 130.0, 800_000.0)
   held_pod = (130.0 * edge.cos() + 9.0 * edge.sin(), 130.0, 800_000.0)
+  trips = available.tripped.count(is_tripped => is_tripped)
   var low = 0.0, high = 1.0, hardest = 0.0
   for _ in 0..60 {
     scale = (low + high) / 2.0
     var turn = 0.0, power = 0.0
-    for (lever, efficiency, most) in [bow, bow, bow, free_pod, held_pod] {
+    for (lever, efficiency, most) in [bow, bow, bow, free_pod, held_pod][trips..] {
       thrust = min(scale * (lever * efficiency).powi(2), most)
       turn += lever * thrust
       power += thrust.pow(1.5) / efficiency
@@ -260,12 +261,13 @@ fn expect_turn_without_unasked_push(
     or F64(turn * request.turn.sign()) >= 0.95 * hardest_turn(available)
 }
 
-test "at rest there's no unasked push, and the turn is met or is nearly the hardest" (seed: u64) {
-  var rng = random.new(seed), propulsion = Propulsion()
+fn expect_any_turn_without_unasked_push(trips: Int, edit rng: random.Rng) {
+  var propulsion = Propulsion()
   propulsion.set(any_request(edit rng), full_power)
   for _ in 0..rng.below(300) { propulsion.advance() }
 
-  available = Supply(1000 * min(1 + rng.below(24_000) / (1 + rng.below(3)).pow(4), 18_000))
+  available =
+    with_trips(trips, 1000 * min(1 + rng.below(24_000) / (1 + rng.below(3)).pow(4), 18_000))
   percent = if rng.below(2) == 0 { rng.below(130) } else { 94 + rng.below(8) }
   Effort { forward, sideways, turn } = any_request(edit rng)
   request = Effort {
@@ -277,13 +279,24 @@ test "at rest there's no unasked push, and the turn is met or is nearly the hard
   expect_turn_without_unasked_push(edit propulsion, request, available)
 }
 
+test "at rest there's no unasked push, and the turn is met or is nearly the hardest" (seed: u64) {
+  var rng = random.new(seed)
+  expect_any_turn_without_unasked_push(0, edit rng)
+}
+
+test "and so it is with bow thrusters tripped" (seed: u64) {
+  var rng = random.new(seed)
+  expect_any_turn_without_unasked_push(1 + rng.below(3), edit rng)
+}
+
 test "hard over from either side of a sector, on the least power and on the most" {
   var propulsion = Propulsion()
   propulsion.set(Effort { sideways: each(-600_000, 600_000) }, full_power)
   settle(edit propulsion)
   request = Effort { turn: each(-400_000_000, 400_000_000) }
+  trips = each(0..=3)
   for kilowatts in [1, 2, 10, 50, 100, 300, 1000, 3000, 9000, 14_000, 16_000, 17_000, 18_000] {
-    expect_turn_without_unasked_push(edit propulsion, request, Supply(1000 * kilowatts))
+    expect_turn_without_unasked_push(edit propulsion, request, with_trips(trips, 1000 * kilowatts))
   }
 }
 
@@ -387,4 +400,37 @@ test "with all three tripped, a hand that wavers about zero doesn't keep a pod s
   }
 
   expect steps_in_sector <= 100
+}
+
+test "a pod crosses its sector for a turn only if a trip leaves it too weak where it is" {
+  (trips, forward, turn, edge) = each(
+    (0, 0, 400_000, 2500),
+    (1, 0, 400_000, 2500),
+    (2, 0, 400_000, 2900),
+    (3, 0, 400_000, 2900),
+    (3, 0, 190_000, 2500),
+    (3, -300, 400_000, 2500),
+  )
+
+  var propulsion = Propulsion()
+  propulsion.set(in_kilonewtons(0, 600, 0), full_power)
+  settle(edit propulsion)
+  propulsion.set(in_kilonewtons(0, 0, 150_000), full_power)
+  settle(edit propulsion)
+  expect propulsion.directions.port == 2500
+
+  propulsion.set(in_kilonewtons(forward, 0, turn), with_trips(trips))
+  settle(edit propulsion)
+  expect propulsion.directions.port == edge
+}
+
+test "a trembling hand doesn't call back a pod that's crossing for the turn" (seed: u64) {
+  var rng = random.new(seed), propulsion = Propulsion()
+  available = with_trips(2 + rng.below(2), 1000 * (3000 + rng.below(15_001)))
+  turn = thrusters.newtons(hardest_turn(available)) * (930 + rng.below(60)) / 1000
+  propulsion.set(Effort { forward: -300_000 }, available)
+  settle(edit propulsion)
+  propulsion.set(Effort { forward: -300_000, turn: turn * (2 * rng.below(2) - 1) }, available)
+  settle(edit propulsion)
+  expect_no_pod_kept_in_sector(edit propulsion, -1000 * rng.below(70), edit rng)
 }

@@ -55,6 +55,18 @@ fn share_power(levers: [Lever], watts: F64) -> F64 {
   watts_per_share
 }
 
+// The most that the thrusters could give toward this turn, with no power kept back.
+pub fn hardest_turn(turn: Int, directions: Pods<Angle>, available: Supply) -> F64 {
+  levers = [
+    tunnels(available.working_tunnels()),
+    pod(:port, directions.port, turn),
+    pod(:starboard, directions.starboard, turn),
+  ]
+
+  watts_per_share = share_power(levers, F64(available.power))
+  levers.sum(lever => lever.thrust(watts_per_share) * lever.turn_per_newton)
+}
+
 // The setting that turns the ship hardest, scaled down if that's more than was asked for.
 pub fn propose(turn: Int, directions: Pods<Angle>, available: Supply) -> Thrusts {
   watts = F64(available.power) - priorities.rounding_reserve_watts
