@@ -279,6 +279,7 @@ fn is_only_a_tremble(request: Effort, available: Supply) -> Bool {
 
 fn propose(request: Effort, track: Track, available: Supply) -> Pods<Angle> {
   claim are_allowed(result)
+  claim is_proposal(result, request, track, available)
 
   wanted =
     stern_direction(request, available) else return both_allowed(track.present, track.present)

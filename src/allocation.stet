@@ -33,6 +33,8 @@ fn stern(pods: Pods<Reach>, port: F64, starboard: F64) -> Stern {
 }
 
 fn propose(request: Effort, directions: Pods<Angle>, limits: Limits) -> Thrusts {
+  claim limits.available.is_shared(result.tunnels)
+
   pods = Pods {
     port: reach(:port, directions.port),
     starboard: reach(:starboard, directions.starboard),
@@ -112,6 +114,7 @@ fn without_sideways(forward: Int, turn: Int, directions: Pods<Angle>, limits: Li
 
 pub fn allocate(request: Effort, directions: Pods<Angle>, limits: Limits) -> Thrusts {
   claim is_safe(result, directions, limits)
+  claim limits.available.is_shared(result.tunnels)
 
   // On any power, the turn is met as well as if no sideways force had been asked for.
   claim {

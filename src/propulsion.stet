@@ -19,6 +19,13 @@ pub type Propulsion {
   claim if 2500 < @directions.port < 2900 { @thrusts.pods.port == 0 }
   claim if 700 < @directions.starboard < 1100 { @thrusts.pods.starboard == 0 }
   claim aiming.are_allowed(@targets)
+  // A tripped thruster gives no push and draws no power, and the others share the bow's load.
+  claim every i in 0..3 {
+    if @available.tripped[i] {
+      @thrusts.tunnels[i] == 0 and thrusters.tunnel_power(@thrusts.tunnels[i]) == 0
+    }
+  }
+  claim @available.is_shared(@thrusts.tunnels)
   // The thrusters never draw more power than there is.
   claim @thrusts.power() <= @available.power
   // At rest, they push ahead or astern by at most 20 kN more than was asked for in that direction.
@@ -50,6 +57,8 @@ fn allocate(
 }
 
 pub fn Propulsion.new() -> Propulsion {
+  claim result.available.tripped == [false, false, false]
+
   request = Effort {}
   available = Supply(thrusters.full_power)
   directions = Pods<Angle> { port: 0, starboard: 0 }
@@ -60,7 +69,7 @@ pub fn Propulsion.new() -> Propulsion {
 
 // The thrusts change at once, and the pods follow as time passes.
 pub fn Propulsion.set(edit self, request: Effort, available: Supply) {
-  claim @request == request and @available == available and @directions == old @directions
+  claim @request == request and identical(@available, available) and @directions == old @directions
   claim @previous == old @previous
   claim @targets == aiming.aim(request, Track(@previous, @directions), available)
 
@@ -71,7 +80,7 @@ pub fn Propulsion.set(edit self, request: Effort, available: Supply) {
 }
 
 pub fn Propulsion.advance(edit self) {
-  claim @request == old @request and @available == old @available
+  claim @request == old @request and identical(@available, old @available)
   claim @directions == aiming.swivel(old @directions, old @targets)
   claim Track(@previous, @directions) == Track(old @previous, old @directions).step(old @targets)
 

@@ -234,6 +234,13 @@ fn report(session: Session, recipient: Sender, outcome: Outcome) -> Reply {
       )
   }
 
+  // A bow thruster is shown as tripped just when it is, and then with no thrust and no power.
+  claim every i in 0..3 {
+    shown = result.thrusters[i]
+    (shown.state == :tripped) == session.ship.propulsion.available.tripped[i]
+      and (shown.state != :tripped or (shown.thrust_kn == 0 and shown.power_kw == 0))
+  }
+
   claim shows(result.power.used_kw, session.ship.propulsion.thrusts.power())
   claim shows(result.power.available_kw, session.ship.propulsion.available.power)
   claim result.power.used_kw <= result.power.available_kw

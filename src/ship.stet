@@ -123,6 +123,25 @@ pub fn Ship.obey(edit self, sender: Sender, command: Command) fails Refusal {
     if sender == :instructor and command is :set(:current(flow)) { flow } else { old @current },
   )
 
+  // A thruster is tripped from when the instructor trips it until the instructor restores it.
+  claim every tunnel: Tunnel {
+    @propulsion.available.tripped[Int(tunnel)]
+      == if sender == :instructor and command == :set(:trip(tunnel)) {
+        true
+      } else if sender == :instructor and command == :set(:restore(tunnel)) {
+        false
+      } else {
+        old @propulsion.available.tripped[Int(tunnel)]
+      }
+  }
+
+  // Neither touches control, an offer or the request, and one that's needless changes nothing.
+  claim if command is :set(:trip(_)) | :set(:restore(_)) {
+    @control == old @control
+      and @propulsion.request == old @propulsion.request
+      and (@propulsion.available != old @propulsion.available or identical(self, old self))
+  }
+
   // Only time moves a pod, so a flood of commands can't swivel one faster.
   claim @propulsion.directions == old @propulsion.directions and @elapsed == old @elapsed
 

@@ -58,8 +58,21 @@ pub fn Supply.with_tripped(take self, tunnel: Tunnel, is_tripped: Bool) -> Suppl
 
 pub fn Supply.working_tunnels(self) -> Int { @tripped.count(is_tripped => not is_tripped) }
 
+// The tripped ones give nothing, and the others all give the same.
+pub spec fn Supply.is_shared(self, tunnels: [TunnelThrust; tunnel_count]) -> Bool {
+  every i in 0..3 {
+    if @tripped[i] {
+      tunnels[i] == 0
+    } else {
+      every j in 0..3 { @tripped[j] or tunnels[j] == tunnels[i] }
+    }
+  }
+}
+
 // The bow thrusters that work share the load equally, so one figure sets them all.
 pub fn Supply.run_tunnels(self, thrust: TunnelThrust) -> [TunnelThrust; tunnel_count] {
+  claim @is_shared(result)
+
   arrays.map(@tripped, is_tripped => if is_tripped { 0 } else { thrust })
 }
 
@@ -92,7 +105,9 @@ pub fn tunnel_power(thrust: TunnelThrust) -> Int {
 pub fn pod_power(thrust: PodThrust) -> Int { (thrust * thrust * thrust).isqrt() / pod_efficiency }
 
 pub fn Thrusts.power(self) -> Int {
-  @tunnels.sum(tunnel_power) + pod_power(@pods.port) + pod_power(@pods.starboard)
+  [first, second, third] = @tunnels
+  bow = tunnel_power(first) + tunnel_power(second) + tunnel_power(third)
+  bow + pod_power(@pods.port) + pod_power(@pods.starboard)
 }
 
 // The part of a thrust that acts along an axis, given the cosine between the two.
@@ -111,7 +126,7 @@ fn Side.effort(self, direction: Angle, thrust: PodThrust) -> Effort {
 pub fn Thrusts.effort(self, directions: Pods<Angle>) -> Effort {
   claim if self == stopped { result == Effort {} }
 
-  bow = @tunnels.sum()
+  bow = @tunnels[0] + @tunnels[1] + @tunnels[2]
   port = Side.port.effort(directions.port, @pods.port)
   starboard = Side.starboard.effort(directions.starboard, @pods.starboard)
   Effort {

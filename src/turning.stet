@@ -69,6 +69,8 @@ pub fn hardest_turn(turn: Int, directions: Pods<Angle>, available: Supply) -> F6
 
 // The setting that turns the ship hardest, scaled down if that's more than was asked for.
 pub fn propose(turn: Int, directions: Pods<Angle>, available: Supply) -> Thrusts {
+  claim available.is_shared(result.tunnels)
+
   watts = F64(available.power) - priorities.rounding_reserve_watts
   if turn == 0 or watts <= 0.0 { return thrusters.stopped }
 

@@ -53,11 +53,16 @@ pub spec fn Track.step(self, targets: Pods<Angle>) -> Track {
   if @present == targets { self } else { Track(@present, swivel(@present, targets)) }
 }
 
-proof fn swiveling_changes_side_at_most_once(wanted: Angle, track: Track, to: Pods<Angle>) {
+proof fn swiveling_changes_side_at_most_once(
+  wanted: Angle,
+  lean: Angle,
+  track: Track,
+  to: Pods<Angle>,
+) {
   require are_allowed(to), is_on_beam(wanted, to)
   claim {
-    next = both_carry_on(wanted, track.step(to))
-    on_same_side(wanted, next, both_carry_on(wanted, track)) or on_same_side(wanted, next, to)
+    next = both_carry_on(lean, track.step(to))
+    on_same_side(wanted, next, both_carry_on(lean, track)) or on_same_side(wanted, next, to)
   }
 }
 
@@ -90,6 +95,41 @@ proof fn swiveling_keeps_the_pointing(
   }
 }
 
+// What `propose` works out. With its searches, it's too large for the prover to look inside.
+spec fn is_proposal(
+  targets: Pods<Angle>,
+  request: Effort,
+  track: Track,
+  available: Supply,
+) -> Bool {
+  stern_direction(request, available) returns _
+    and if stern_direction(request, available) is some(wanted) {
+      starting_point(wanted, request, track, available) returns _
+        and is_proposal_from(
+          targets,
+          wanted,
+          starting_point(wanted, request, track, available),
+          request,
+          available,
+        )
+    } else {
+      targets == both_allowed(track.present, track.present)
+    }
+}
+
+spec fn is_proposal_from(
+  targets: Pods<Angle>,
+  wanted: Angle,
+  from: Pods<Angle>,
+  request: Effort,
+  available: Supply,
+) -> Bool {
+  if is_only_a_tremble(request, available) { return targets == both_allowed(from, from) }
+  at_rest = Limits.at_rest(request, available)
+  point_for_turn(wanted, request.turn, from, at_rest) returns _
+    and targets == point_for_turn(wanted, request.turn, from, at_rest)
+}
+
 proof fn swiveling_keeps_the_targets(
   request: Effort,
   track: Track,
@@ -100,12 +140,21 @@ proof fn swiveling_keeps_the_targets(
   require next == track.step(propose(request, track, available))
   claim propose(request, next, available) == propose(request, track, available)
 
+  prove is_proposal(propose(request, track, available), request, track, available)
+  prove is_proposal(propose(request, next, available), request, next, available)
+
   if stern_direction(request, available) is some(wanted) {
     at_rest = Limits.at_rest(request, available)
-    from = both_carry_on(wanted, track)
-    targets = point_for_turn(wanted, request.turn, from, at_rest)
-    swiveling_changes_side_at_most_once(wanted, track, targets)
-    swiveling_keeps_the_pointing(wanted, request.turn, from, both_carry_on(wanted, next), at_rest)
+    from = starting_point(wanted, request, track, available)
+    next_from = starting_point(wanted, request, next, available)
+    prove is_proposal_from(propose(request, track, available), wanted, from, request, available)
+    prove is_proposal_from(propose(request, next, available), wanted, next_from, request, available)
+    if not is_only_a_tremble(request, available) {
+      targets = point_for_turn(wanted, request.turn, from, at_rest)
+      swiveling_changes_side_at_most_once(wanted, wanted, track, targets)
+      swiveling_changes_side_at_most_once(wanted, 0, track, targets)
+      swiveling_keeps_the_pointing(wanted, request.turn, from, next_from, at_rest)
+    }
   }
 }
 

@@ -31,7 +31,7 @@ spec fn Propulsion.track(self) -> Track { Track(@previous, @directions) }
 // are, unless they've left on a way where the turn can always be met.
 spec fn are_twins(ship: Propulsion, twin: Propulsion) -> Bool {
   twin.request == Effort { ..ship.request, sideways: 0 }
-    and twin.available == ship.available
+    and identical(twin.available, ship.available)
     and (ship.track() == twin.track()
       or aiming.has_clear_way(ship.request, ship.track(), ship.available))
 }
@@ -45,7 +45,11 @@ fn advance_twins(edit ship: Propulsion, edit twin: Propulsion) {
     ship.targets == twin.targets or aiming.has_clear_way(ship.request, track, ship.available)
   }
 
+  spec targets = ship.targets
   ship.advance()
+  prove ship.track() == track.step(targets)
+  prove identical(targets, aiming.aim(ship.request, track, ship.available))
+  prove ship.track() == track.step(aiming.aim(ship.request, track, ship.available))
   proof aiming.a_clear_way_stays_clear(ship.request, track, ship.track(), ship.available)
   twin.advance()
 }
