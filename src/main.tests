@@ -1141,3 +1141,39 @@ test "when a trip races its restore and a joystick, the restore and the joystick
     expect bow(status()) == "pushing 105, pushing 105, pushing 105"
   })
 }
+
+test "a reply stays within 2,000 bytes, with long figures and whatever was malformed" {
+  long = "x".repeat(1000)
+  knots = 0.000_001_234_567_890_123_456_7
+  berth = (-10_000, -10_000, 225)
+  with_ship(() => {
+    conditions: List<Text> = [
+      "\"command\":\"wind\",\"knots\":{knots},\"from_deg\":360",
+      "\"command\":\"current\",\"knots\":{knots},\"toward_deg\":360",
+    ]
+
+    for index, fields in conditions {
+      expect result_of("instructor", "\"seq\":{index + 1},{fields}") == "ok"
+    }
+
+    expect result_of("instructor", trip(3, "bow_2")) == "ok"
+    expect result_of("instructor", exercise(1_000_000_000, (-10_000, 10_000, 333), 9.87, berth))
+      == "ok"
+    _ = send("center", joystick(1, -100_000, -100_000, -10_000_000))
+    _ = send("center", `"seq":2,"command":"offer","to":"starboard_wing"`)
+    wait(17.3s)
+    messages: List<Text> = [
+      trip(1, long),
+      restore(1, long),
+      "\"command\":\"{long}\"",
+      "\"command\":\"offer\",\"to\":\"{long}\"",
+      exercise(1, (0, 0, 0), side: long[..900]),
+      joystick(1, 0, 0, Int.max_value()),
+    ]
+
+    for fields in messages {
+      shown = send_raw("instructor", `{"token":"` + token_of("instructor") + `",` + fields + "}")
+      expect shown.starts_with(`{"result":"malformed"`) and shown.size <= 2000
+    }
+  })
+}

@@ -1,6 +1,6 @@
 // Checks the built server on real sockets: it hands control over, survives junk of every size,
-// answers a busy joystick without falling behind real time, runs exercises at their limits, and
-// stops cleanly.
+// answers a busy joystick without falling behind real time, also with bow thrusters tripped, runs
+// exercises at their limits, and stops cleanly.
 import exec
 import json
 import net
@@ -15,8 +15,8 @@ fn ask(socket: net.Socket, token: Str, fields: Str) -> json.Doc {
   _ = Udp.write(socket, `{"token":"` + token + `",` + fields + "}")
   var bytes = List<u8>()
 
-  // A reply has to fit in one Ethernet frame.
-  :ok(_, _) = tasks.limit_waits(10s, () => Udp.receive(socket, edit bytes, 1400))
+  // README.md tells consoles to have this much room.
+  :ok(_, _) = tasks.limit_waits(10s, () => Udp.receive(socket, edit bytes, 2000))
     else panic("no reply to {fields}")
   reply = json.parse(bytes)
   if reply.at("result").text() != "ok" { panic("refused: {bytes.utf8_lossy()}") }
@@ -45,6 +45,25 @@ fn strike_the_quay_in_a_storm(socket: net.Socket) {
   struck = ask(socket, center, `"command":"status"`)
   if struck.at("docking").at("verdict").text() != "damaged" { panic("the strike did no damage") }
   if struck.at("position").at("east_m").float() > 9837.01 { panic("the bow is inside the quay") }
+}
+
+fn command_thruster(socket: net.Socket, seq: Int, command: Str, number: Int) -> Text {
+  fields = "\"seq\":{seq},\"command\":\"{command}\",\"thruster\":\"bow_{number}\""
+  ask(socket, instructor, fields).at("thrusters").item(number - 1).at("state").text()
+}
+
+fn trip_each_under_a_busy_joystick(socket: net.Socket) {
+  for number in 1..=3 {
+    if command_thruster(socket, 10 + number, "trip", number) != "tripped" { panic("no trip") }
+    for i in 1..=300 {
+      seq = 6000 + 300 * number + i
+      _ = ask(socket, wing, joystick(seq, -100_000 / i, 100_000 / i, 10_000_000 / i))
+    }
+  }
+
+  for number in 1..=3 {
+    if command_thruster(socket, 20 + number, "restore", number) == "tripped" { panic("no restore") }
+  }
 }
 
 fn main() {
@@ -83,5 +102,6 @@ fn main() {
   if last.at("time_ms").int() < real_ms - 1000 { panic("the ship fell behind real time") }
   if last.at("position").at("north_m").float() <= 0.0 { panic("the ship didn't move ahead") }
   strike_the_quay_in_a_storm(socket)
+  trip_each_under_a_busy_joystick(socket)
   if exec.stop(server, :term, 10s) is not :exited(0) { panic("the server didn't stop cleanly") }
 }
