@@ -1,6 +1,6 @@
 # Ship Thruster Console
 
-A simulated cruise ship for docking practice. Training consoles send it joystick requests over UDP. It divides each among three bow thrusters and two slowly swiveling stern pods, moves the hull against wind and current in real time, and replies with the ship's position, each thruster's state and the part of the request that isn't being met. An instructor sets exercises at a quay, and each docking gets a verdict.
+A simulated cruise ship for docking practice. Training consoles send it joystick requests over UDP. It divides each among three bow thrusters and two slowly swiveling stern pods, moves the hull against wind and current in real time, and replies with the ship's position, each thruster's state and the part of the request that isn't being met. An instructor sets exercises at a quay and can trip a bow thruster, and each docking gets a verdict.
 
 ## Running it
 
@@ -29,6 +29,11 @@ For an exercise, the instructor drops the wind and places the ship a meter off a
     ask $INSTRUCTOR '"seq":3,"command":"exercise","north_m":0,"east_m":1,"heading_deg":0,"forward_knots":0,'$BERTH
     sleep 50  # It touches at about 11 cm/s after 18 seconds, and is `docked` 30 seconds later.
     ask $WING '"command":"status"'
+
+When the instructor trips a bow thruster, the other two take up its load:
+
+    ask $INSTRUCTOR '"seq":4,"command":"trip","thruster":"bow_2"'
+    ask $INSTRUCTOR '"seq":5,"command":"restore","thruster":"bow_2"'
     kill $!
 
 ## The ship
@@ -41,11 +46,13 @@ For an exercise, the instructor drops the wind and places the ship a meter off a
 
 A thruster's angle is the way it pushes the ship, clockwise from the bow. In its forbidden sector, a pod's wash would hit the other pod, so it swivels through with its propeller stopped. Ahead, starboard and clockwise are positive.
 
-The ship starts at rest at the origin, heading north, in open water and a calm, with 18 MW. Nothing is saved, so a restart begins there again.
+The instructor may trip any of the bow thrusters, or all three. A tripped one stops at once, and those that still work share the bow's load equally, each within its limit. A trip lasts until the instructor restores that thruster, which then takes its share again at once. Tripping one that's tripped, or restoring one that isn't, is `ok` and only uses up its `seq`.
+
+The ship starts at rest at the origin, heading north, in open water and a calm, with 18 MW and nothing tripped. Nothing is saved, so a restart begins there again.
 
 ## Exercises
 
-An exercise places the ship's middle, going straight ahead over the ground and not turning, and replaces any earlier one. Control, an open offer, the request, the pods, power, weather, each `seq` and `time_ms` all carry on. Without a `berth`, the water is open.
+An exercise places the ship's middle, going straight ahead over the ground and not turning, and replaces any earlier one. Control, an open offer, the request, the pods, power, trips, weather, each `seq` and `time_ms` all carry on. Without a `berth`, the water is open.
 
 A `berth` has the `north_m`, `east_m` and `heading_deg` at which the ship should end, and the `side` that goes to the quay, `port` or `starboard`. The quay's face is straight and endless, and runs along that heading, 18 m to that side.
 
@@ -69,7 +76,7 @@ The ship is `docked` after 30 unbroken seconds with both gaps at most 0.5 m, `ah
 
 A datagram is one JSON object of up to 1,200 bytes, with a `token` and a `command`. One that's larger, isn't JSON or has no valid token gets no reply. Tokens travel in the clear, so keep the server on a network that you trust.
 
-The bridge stations are `center`, which starts with control, `port_wing` and `starboard_wing`. The `instructor` sets the conditions and begins exercises.
+The bridge stations are `center`, which starts with control, `port_wing` and `starboard_wing`. The `instructor` sets the conditions, trips thrusters and begins exercises.
 
 | `command` | Sender | Other fields |
 |-|-|-|
@@ -81,6 +88,7 @@ The bridge stations are `center`, which starts with control, `port_wing` and `st
 | `wind` | The instructor | `knots`, up to 100, and `from_deg` |
 | `current` | The instructor | `knots`, up to 10, and `toward_deg` |
 | `power` | The instructor | `available_kw`, a whole number up to 18,000 |
+| `trip`, `restore` | The instructor | `thruster`, which is `bow_1`, `bow_2` or `bow_3` |
 | `exercise` | The instructor | `north_m` and `east_m`, up to ±10,000, `heading_deg`, 0 to 360, and `forward_knots`, 0 to 10. An optional `berth` has its own first three, and a `side`. All numbers but `forward_knots` are whole |
 
 Every command but `status` also has a `seq`, which has to be above that console's last, by no more than a billion. Start at 1. One that was refused for being too high stays refused, and after 100 of those, each further one also rules out all above it. That sets a ceiling, which is over a billion. A console that climbs to its ceiling can neither steer nor hand over until the server is restarted. If a reply is lost, it's safe to send the same datagram again. A console that restarts can read `last_seq` from a `status`. The server sends nothing unasked, so consoles poll to see offers and movement.
@@ -97,7 +105,7 @@ Every reply is one JSON object with the whole state. With a berth it can pass 1,
 | `motion` | `forward_knots` and `sideways_knots` over the ground, and `turn_deg_per_min` |
 | `effort` | `requested`, `delivered` and `unmet`, each with the joystick's three fields. `unmet` is requested minus delivered, so it also shows a push that wasn't asked for |
 | `power` | `used_kw` and `available_kw` |
-| `thrusters` | For each, its `name`, `thrust_kn`, `power_kw`, `angle_deg`, a pod's `target_deg`, and a `state`: `idle`, `pushing`, `swiveling` (when it may also push) or `in_forbidden_sector` |
+| `thrusters` | For each, its `name`, `thrust_kn`, `power_kw`, `angle_deg`, a pod's `target_deg`, and a `state`: `idle`, `pushing`, `swiveling` (when it may also push), `in_forbidden_sector` or `tripped` |
 | `wind`, `current` | As the instructor set them |
 | `docking` | While there's a berth, as above |
 
@@ -106,14 +114,16 @@ Every reply is one JSON object with the whole state. With a berth it can pass 1,
 Proved of the commands:
 - Exactly one station has control. Only it can make an offer, and control changes hands just when the station that was named accepts that offer. An offer lapses after 30 seconds of the ship's time, and its `id` is never used again.
 - The request is always the last one taken from the station that had control. The power limit, the wind and the current stay as the instructor last set them.
+- A bow thruster is tripped from when the instructor trips it until the instructor restores it. Neither command changes control, an open offer or the request, and one that's needless leaves the ship just as it was.
 - Whether a well-formed command was obeyed or refused, a copy of it changes nothing, and nor does a command whose `seq` isn't above its console's last.
 - A command that's in order is obeyed just when the table above allows it, and it isn't an exercise that's inside the quay.
 - No command but an exercise places the ship, changes the berth or wipes a verdict. An exercise leaves control, an open offer and the thrusters just as they were.
 - There's no reply, and no command is passed on, unless the token check has passed. One that's passed on goes as it was read, in the name of that token's console, and after the ship has been told to catch up with real time.
 
-Proved of the pods and the hull:
+Proved of the thrusters and the hull:
+- A tripped thruster gives no thrust and draws no power, and the bow thrusters that work all give the same thrust.
 - A pod swivels at most 0.6° in a step of 100 ms, no command moves it, and it's never aimed into its forbidden sector.
-- While the request and the power stay the same, the pods' targets change at most once.
+- While the request, the power and the trips stay the same, the pods' targets change at most once.
 - The only thrust that the hull is given is what the thrusters deliver.
 
 Proved of a docking, given each step's gaps, speed and touch, which are only tested:
@@ -124,22 +134,23 @@ Proved of a docking, given each step's gaps, speed and touch, which are only tes
 
 That no corner is over 1 cm beyond the face is checked at every placing and after every step, and it's proved that the ship is never in a state that fails the check. A step that failed it would stop the server, and none has in tests, which go up to the strongest wind and current.
 
-A formula and a numerical search propose each setting of the thrusters, and each way for the pods to go. These rules are checked on every proposal, and one that fails gives way to a safe one. It's proved that what's in use always meets them:
+A formula and a numerical search propose each setting of the thrusters, and each way for the pods to go. These rules are checked on every proposal, and one that fails gives way to a safe one. It's proved that what's in use always meets them, whichever bow thrusters are tripped:
 - No pod pushes while it points into its forbidden sector.
 - The thrusters draw no more power than there is.
 - Whenever both pods are at their targets, the forward force is between zero and the one asked for, to within 20 kN.
-- Sideways force costs no turn. From any state, and at every step until the request or the power changes, the turn is either met to within 0.5 kN·m, or is at least as close as it would be if that request had asked for no sideways force.
+- Sideways force costs no turn. From any state, and at every step until the request, the power or a trip changes, the turn is either met to within 0.5 kN·m, or is at least as close as it would be if that request had asked for no sideways force.
 - The thrusters don't turn the ship the wrong way, or when no turn is asked for, by more than 0.5 kN·m.
 
 Proved of the reply's JSON:
 - `unmet` is exactly `requested` minus `delivered`, and those are the standing request and what the thrusters give, to the nearest kN or kN·m.
 - It has the right `holder`, `power` and thrusts, and each pod's own angle and target.
+- A bow thruster is `tripped` just when it's tripped, and then shows no thrust and no power.
 - It has `docking` just when there's a berth, with the right `berth`, `verdict` and `elapsed_ms`.
 
 The proofs measure force, turn and power by the program's own formulas, which are only tested, against figures worked by hand and the table of thrusters above. They cover calls that return: nothing proves that the program can't panic, and overflow and ranges are checked at run time.
 
-Also only tested: that a moderate request is met, that the pods come to rest where the turn is met or is at least 95% of the hardest that they could give, that a trembling hand doesn't keep a pod in its sector, the hull's motion and the weather's effect on it, where an exercise places it, where its corners are, how the quay stops them and how hard they touch, which tokens pass and that no reply gives one away, reading datagrams and passing them on, the rest of the reply and sending it, and keeping the ship's time in step with real time. The ship's figures are plausible, and aren't from a real one.
+Also only tested: that a moderate request is met, that the other bow thrusters take up a tripped one's load, that the pods come to rest where the turn is met or is at least 95% of the hardest that they could give, that a trembling hand doesn't keep a pod in its sector, the hull's motion and the weather's effect on it, where an exercise places it, where its corners are, how the quay stops them and how hard they touch, which tokens pass and that no reply gives one away, reading datagrams and passing them on, the rest of the reply, its size and sending it, and keeping the ship's time in step with real time. The ship's figures are plausible, and aren't from a real one.
 
 ## The code
 
-main.stet has the socket and the clock, and protocol.stet and reply.stet have the JSON. A command goes through session.stet, which checks its `seq` by numbering.stet, to ship.stet, which holds a `Control`, a `Propulsion`, a `Hull` and any `Docking`. aiming.stet chooses where the pods go, allocation.stet chooses the thrusts, and both rank their choices by priorities.stet, within the power and the push that limits.stet allows. turning.stet has the formula for a turn alone, and src/proofs/ shows that sideways force costs no turn. exercise.stet places the ship, quay.stet measures how it lies to a berth, contact.stet stops it at the face, and docking.stet gives the verdict.
+main.stet has the socket and the clock, and protocol.stet and reply.stet have the JSON. A command goes through session.stet, which checks its `seq` by numbering.stet, to ship.stet, which holds a `Control`, a `Propulsion`, a `Hull` and any `Docking`. aiming.stet chooses where the pods go, allocation.stet chooses the thrusts, and both rank their choices by priorities.stet, within the power, the working thrusters and the push that limits.stet allows. turning.stet has the formula for a turn alone, and src/proofs/ shows that sideways force costs no turn. exercise.stet places the ship, quay.stet measures how it lies to a berth, contact.stet stops it at the face, and docking.stet gives the verdict.
