@@ -2,7 +2,6 @@
 //
 // Positions are in meters from the middle of the ship, forces in newtons, and power in watts.
 // Ahead, to starboard and clockwise are positive.
-import arrays
 import json { Json }
 import ./angle { Angle, degree }
 
@@ -73,7 +72,12 @@ pub spec fn Supply.is_shared(self, tunnels: [TunnelThrust; tunnel_count]) -> Boo
 pub fn Supply.run_tunnels(self, thrust: TunnelThrust) -> [TunnelThrust; tunnel_count] {
   claim @is_shared(result)
 
-  arrays.map(@tripped, is_tripped => if is_tripped { 0 } else { thrust })
+  var tunnels: [TunnelThrust; tunnel_count] = [thrust; tunnel_count]
+  for i in 0..tunnel_count {
+    if @tripped[i] { tunnels[i] = 0 }
+  }
+
+  tunnels
 }
 
 // A propeller's power is its thrust to the power of 1.5, divided by one of these.
