@@ -1124,12 +1124,10 @@ test "a trip leaves control and the request alone, and outlasts a handover, powe
 
 test "when a trip races its restore and a joystick, the restore and the joystick both stand" {
   with_ship(() => {
-    _ = send("center", joystick(1, 0, 300, 0))
-    wait(30s)
     racers: List<(Text, Text, Text)> = [
       ("instructor", "instructor", trip(1, "bow_2")),
       ("port_wing", "instructor", restore(2, "bow_2")),
-      ("starboard_wing", "center", joystick(2, 0, 600, 0)),
+      ("starboard_wing", "center", joystick(1, 0, 0, 36_000)),
     ]
 
     results = simulate(only: [], () => tasks.map(racers, ((socket, console, fields)) => {
@@ -1138,7 +1136,9 @@ test "when a trip races its restore and a joystick, the restore and the joystick
     }))
 
     expect results == ["ok", "ok", "ok"] or results == ["out_of_order", "ok", "ok"]
-    expect bow(status()) == "pushing 105, pushing 105, pushing 105"
+    shown = status()
+    expect effort(shown, "delivered").2 == 36_000
+    expect bow(shown) == "pushing 100, pushing 100, pushing 100"
   })
 }
 
