@@ -115,7 +115,7 @@ Proved of the commands:
 - Exactly one station has control. Only it can make an offer, and control changes hands just when the station that was named accepts that offer. An offer lapses after 30 seconds of the ship's time, and its `id` is never used again.
 - The request is always the last one taken from the station that had control. The power limit, the wind and the current stay as the instructor last set them.
 - A bow thruster is tripped from when the instructor trips it until the instructor restores it. Neither command changes control, an open offer or the request, and one that's needless leaves the ship just as it was.
-- Whether a well-formed command was obeyed or refused, a copy of it changes nothing, and nor does a command whose `seq` isn't above its console's last.
+- Whether a well-formed command was obeyed or refused, a copy of it changes nothing, and nor does a command whose `seq` isn't above its console's last. A restart forgets every `seq`, so a copy from before it may be obeyed.
 - A command that's in order is obeyed just when the table above allows it, and it isn't an exercise that's inside the quay.
 - No command but an exercise places the ship, changes the berth or wipes a verdict. An exercise leaves control, an open offer and the thrusters just as they were.
 - There's no reply, and no command is passed on, unless the token check has passed. One that's passed on goes as it was read, in the name of that token's console, and after the ship has been told to catch up with real time.
@@ -137,9 +137,9 @@ That no corner is over 1 cm beyond the face is checked at every placing and afte
 A formula and a numerical search propose each setting of the thrusters, and each way for the pods to go. These rules are checked on every proposal, and one that fails gives way to a safe one. It's proved that what's in use always meets them, whichever bow thrusters are tripped:
 - No pod pushes while it points into its forbidden sector.
 - The thrusters draw no more power than there is.
-- Whenever both pods are at their targets, the forward force is between zero and the one asked for, to within 20 kN.
+- Whenever both pods are at their targets, the forward force is between zero and the one asked for, to within 20 kN. There's no such limit while they swivel, when a turn can kick the ship ahead or astern.
 - Sideways force costs no turn. From any state, and at every step until the request, the power or a trip changes, the turn is either met to within 0.5 kN·m, or is at least as close as it would be if that request had asked for no sideways force.
-- The thrusters don't turn the ship the wrong way, or when no turn is asked for, by more than 0.5 kN·m.
+- To within 0.5 kN·m, the thrusters never turn the ship the wrong way, and give no turn when none is asked for.
 
 Proved of the reply's JSON:
 - `unmet` is exactly `requested` minus `delivered`, and those are the standing request and what the thrusters give, to the nearest kN or kN·m.
@@ -149,7 +149,16 @@ Proved of the reply's JSON:
 
 The proofs measure force, turn and power by the program's own formulas, which are only tested, against figures worked by hand and the table of thrusters above. They cover calls that return: nothing proves that the program can't panic, and overflow and ranges are checked at run time.
 
-Also only tested: that a moderate request is met, that the other bow thrusters take up a tripped one's load, that the pods come to rest where the turn is met or is at least 95% of the hardest that they could give, that a trembling hand doesn't keep a pod in its sector, the hull's motion and the weather's effect on it, where an exercise places it, where its corners are, how the quay stops them and how hard they touch, which tokens pass and that no reply gives one away, reading datagrams and passing them on, the rest of the reply, its size and sending it, and keeping the ship's time in step with real time. The ship's figures are plausible, and aren't from a real one.
+Also only tested:
+- That a moderate request is met, and that the other bow thrusters take up a tripped one's load.
+- That the pods come to rest where the turn is met, or is at least 95% of the hardest that they could give.
+- That a trembling hand doesn't keep a pod in its sector, in a sideways walk on full power with no turn. With a gentle turn, it can.
+- The hull's motion and the weather's effect on it, where an exercise places it, where its corners are, how the quay stops them and how hard they touch.
+- Which tokens pass, that no reply gives one away, and reading datagrams and passing them on.
+- The reply's size, sending it, and its other fields, such as `result` and the thrusters' names.
+- Keeping the ship's time in step with real time.
+
+The ship's figures are plausible, and aren't from a real one.
 
 ## The code
 
