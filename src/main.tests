@@ -1177,3 +1177,76 @@ test "a reply stays within 2,000 bytes, with long figures and whatever was malfo
     }
   })
 }
+
+// Forward and sideways in kN, and a turn in kN·m.
+type Request = (Int, Int, Int)
+
+fn steer(request: Request) -> json.Doc {
+  seq = status().at("last_seq").int() + 1
+  send("center", joystick(seq, request.0, request.1, request.2))
+}
+
+fn trip_first(count: Int) {
+  for number in 1..=count { _ = send("instructor", trip(number, "bow_{number}")) }
+}
+
+// Changes between two requests every half second for a minute, and returns ten replies a second.
+fn tremble(first: Request, second: Request) -> List<json.Doc> {
+  var replies = List<json.Doc>()
+  for i in 0..600 {
+    replies.push(steer(if i / 5 % 2 == 0 { first } else { second }))
+    wait(100ms)
+  }
+
+  replies
+}
+
+fn expect_no_pod_kept_in_sector(replies: [json.Doc]) {
+  for pod in 3..5 {
+    states = replies.map(shown => shown.at("thrusters").item(pod).at("state").text())
+    expect states.count(state => state == "in_forbidden_sector") <= 100
+  }
+}
+
+fn is_turn_met(shown: json.Doc) -> Bool { effort(shown, "unmet").2.abs() <= 1 }
+
+test "after trips, a tremble in a hard turn neither keeps a pod stopped nor loses the turn" {
+  (trips, lower, higher) = each((2, 227_000, 228_000), (3, 191_000, 192_000), (3, 191_607, 191_608))
+  with_ship(() => {
+    _ = steer((-300, 0, 0))
+    wait(31s)
+    trip_first(trips)
+    _ = steer((0, 0, lower))
+    wait(25s)
+    replies = tremble((0, 0, higher), (0, 0, lower))
+    expect_no_pod_kept_in_sector(replies)
+    expect replies[300..].all(shown => is_turn_met(shown))
+  })
+}
+
+test "a tremble doesn't keep a pod stopped in a gentle walk" {
+  trips = each(0, 2)
+  with_ship(() => {
+    trip_first(trips)
+    _ = steer((0, 300, 0))
+    wait(30s)
+    replies = tremble((-20, 300, 0), (0, 300, 0))
+    expect_no_pod_kept_in_sector(replies)
+    for shown in replies[300..] {
+      (forward, sideways, turn) = effort(shown, "unmet")
+      expect forward.abs() <= 20 and sideways == 0 and turn == 0
+    }
+  })
+}
+
+test "a tremble doesn't keep a pod stopped in a gentle turn" {
+  (trips, sideways, turn, met_from) = each((0, 0, -10_000, 0), (3, 600, -5000, 300))
+  with_ship(() => {
+    trip_first(trips)
+    _ = steer((0, sideways, turn))
+    wait(30s)
+    replies = tremble((-10, sideways, turn), (10, sideways, turn))
+    expect_no_pod_kept_in_sector(replies)
+    expect replies[met_from..].all(shown => is_turn_met(shown))
+  })
+}
