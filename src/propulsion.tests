@@ -434,3 +434,72 @@ test "a trembling hand doesn't call back a pod that's crossing for the turn" (se
   settle(edit propulsion)
   expect_no_pod_kept_in_sector(edit propulsion, -1000 * rng.below(70), edit rng)
 }
+
+// Up to `most` either way, and as often small as large.
+fn any_size(edit rng: random.Rng, most: Int) -> Int {
+  (rng.below(2 * most + 1) - most) / 3.pow(rng.below(6))
+}
+
+// Somewhere in the bands above `least`, and mostly at one end of each.
+fn any_tremble(least: Effort, edit rng: random.Rng) -> Effort {
+  Effort {
+    forward: least.forward + 1000 * (rng.below(61) - 20).clamp(0, 20),
+    sideways: least.sideways,
+    turn: least.turn + 1000 * (rng.below(3001) - 1000).clamp(0, 1000),
+  }
+}
+
+// Comes to rest at this request, and then trembles about it for a minute, quickly or slowly.
+fn expect_no_harm_from_a_tremble(
+  edit propulsion: Propulsion,
+  rest: Effort,
+  available: Supply,
+  edit rng: random.Rng,
+) {
+  propulsion.set(rest, available)
+  settle(edit propulsion)
+  least = Effort {
+    ..rest,
+    forward: rest.forward - 1000 * rng.below(21),
+    turn: rest.turn - 1000 * rng.below(1001),
+  }
+
+  longest_hold = 1 + any_size(edit rng, 300).abs()
+  var events = List<Effort?>()
+  while events.size < 600 {
+    events.push(any_tremble(least, edit rng))
+    events.grow_by(1 + rng.below(longest_hold), none)
+  }
+
+  steps = a_tremble_keeps_no_pod_in_its_sector(propulsion, least, events)
+  expect steps.port <= 100 and steps.starboard <= 100
+}
+
+test "from rest at any request, no tremble keeps a pod in its sector" (seed: u64) {
+  var rng = random.new(seed), propulsion = Propulsion()
+  for trips in 0..=3 {
+    rest = in_kilonewtons(
+      any_size(edit rng, 300),
+      any_size(edit rng, 1600) * rng.below(2),
+      any_size(edit rng, 300_000) * rng.below(2),
+    )
+
+    expect_no_harm_from_a_tremble(edit propulsion, rest, with_trips(trips), edit rng)
+  }
+}
+
+test "nor does one in a turn that a pod can only just meet from astern of its sector" (seed: u64) {
+  var rng = random.new(seed), astern = Propulsion()
+  astern.set(Effort { forward: -300_000 }, full_power)
+  settle(edit astern)
+  for trips in 0..=3 {
+    var propulsion = copy astern
+    available = with_trips(trips)
+
+    // By hand, a pod at the astern edge has a lever of 119 m, and so has the one that balances it.
+    // That makes 190,500 kN·m, and each bow thruster adds 36,000.
+    turn = (190_500 + rng.below(2000) + 36_000 * (3 - trips)) * (2 * rng.below(2) - 1)
+    rest = in_kilonewtons(any_size(edit rng, 60), any_size(edit rng, 600) * rng.below(2), turn)
+    expect_no_harm_from_a_tremble(edit propulsion, rest, available, edit rng)
+  }
+}

@@ -70,3 +70,39 @@ fn turns_as_well(ship: Propulsion, twin: Propulsion) -> Bool {
 
   missed <= 500 or missed <= (ship.request.turn - twin.delivered().turn).abs()
 }
+
+// The hand may wander by 20 kN in either force and 1,000 kN·m in the turn, upward from `least`.
+spec fn is_in_band(request: Effort, least: Effort) -> Bool {
+  0 <= request.forward - least.forward <= 20_000
+    and 0 <= request.sideways - least.sideways <= 20_000
+    and 0 <= request.turn - least.turn <= 1_000_000
+}
+
+// A trembling hand never keeps a pod in its sector. Nothing calls this: it's proved from any state
+// of rest, on any power and with any trips. Each event is a request, or else a step of 100 ms.
+// Returns how many steps each pod spent in its sector.
+pub fn a_tremble_keeps_no_pod_in_its_sector(
+  start: Propulsion,
+  least: Effort,
+  events: [Effort?],
+) -> Pods<Int> {
+  proved require start.directions == start.targets
+  proved require every event in events {
+    if event is some(request) { is_in_band(request, least) }
+  }
+
+  claim result.port <= 100 and result.starboard <= 100
+
+  var ship = start, steps = Pods { port: 0, starboard: 0 }
+  for event in events {
+    if event is some(request) {
+      ship.set(request, ship.available)
+    } else {
+      ship.advance()
+      if 2500 < ship.directions.port < 2900 { steps.port += 1 }
+      if 700 < ship.directions.starboard < 1100 { steps.starboard += 1 }
+    }
+  }
+
+  steps
+}
