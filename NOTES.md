@@ -12,7 +12,7 @@ None.
 6. The reply tells me exactly what part of my request isn't being met.
 7. A datagram that arrives twice, or after a newer one, changes nothing.
 8. Once the pods are at rest, the thrusters never push me ahead or astern by over 20 kN more than I asked for in that direction.
-9. A trembling hand never keeps a pod in its forbidden sector. From rest in a sideways walk of 600 to 1,600 kN, on full power and with no turn, a forward force that wanders in any band of 20 kN puts no pod there for more than 10 seconds in all.
+9. A trembling hand never keeps a pod in its forbidden sector, however many bow thrusters are tripped. From rest at any request, on full power, a forward force that wanders in a band of 20 kN and a turn that wanders in a band of 1,000 kN·m put no pod there for more than 10 seconds in all.
 10. No part of the hull is ever over 1 cm beyond the quay's face, at any speed and in any weather.
 11. I'm told `damaged` exactly when I've touched above 15 cm/s in this exercise, and `docked` only when I've earned it.
 12. Beginning an exercise never changes who has control, and never makes a pod jump.
@@ -28,13 +28,15 @@ None.
 - A datagram with a wild `seq` isn't "a newer one" in rule 7, so lower numbers still work. It's never forgotten.
 - A request stands until the station in control sends another, even across a handover, so that the ship doesn't lurch.
 - Thrust changes at once. Only swiveling takes time.
-- A pod takes the shorter way around, even if that's through its forbidden sector.
-- A pod that has entered its sector carries on through while the stern's force leans the way that it's going, however slightly. No request is smoothed or delayed for that.
+- A pod takes the shorter way around, even if that's through its forbidden sector, unless it's bound.
+- A pod that enters its sector, or turns back inside it, is bound: it carries on through and then keeps out, going the long way around if it must. A forward force that would call it back isn't aimed for, so up to 20 kN may go unmet. That keeps rule 9.
+- A pod is freed at once by a trip, a restore or a change in power, and by a request that's over 20 kN forward or 1,000 kN·m from the last one, or from the one that bound it. Time doesn't free it.
+- A jump of over 20 kN sideways frees it too, but not a jump to zero, or one for which the pods would have to wait for the turn. Those would break rule 4.
+- A pod that's freed inside its sector carries on through while the stern's force leans the way that it's going, however slightly.
 - The pods swivel for sideways force only once the turn can be met in full at every step of the way. Until then they go where they would without it.
-- With nothing asked of them, or no power, the pods stop where they are, or at the edge of a forbidden sector if they're in it.
+- With nothing asked of them, or no power, the pods stop where they are, or at an edge of a forbidden sector if they're in it.
 - The bow thrusters that work share their load equally, and have no forbidden sector. Their push acts 120 m ahead of the middle, whichever are tripped.
 - With all three tripped, the turn still comes first. So sideways force goes unmet, and any turn brings an unasked one. Forward force may give way to lessen that, by up to three times what it saves.
-- With all three tripped, in a sideways request with no turn, the pods don't swivel for a forward force of 20 kN or less, which may go unmet. That keeps rule 9.
 - While the pods swivel, the thrusters give a force only if it's at least three times the unasked force that comes with it.
 - Within rule 8, the turn comes before both forces. At rest it's met, or is at least 95% of the hardest that the thrusters could give on that power at any angles. A turn that needs rule 8's 20 kN uses it.
 - A hard turn brings an unasked sideways force. With the pods pointing ahead, it also kicks the ship ahead until they come to rest.

@@ -46,6 +46,8 @@ When the instructor trips a bow thruster, the other two take up its load:
 
 A thruster's angle is the way it pushes the ship, clockwise from the bow. In its forbidden sector, a pod's wash would hit the other pod, so it swivels through with its propeller stopped. Ahead, starboard and clockwise are positive.
 
+A trembling hand sends a pod across its sector once at most. The pod then keeps to that side until the forward force moves by more than 20 kN, or the turn by more than 1,000 kN·m, and up to 20 kN of forward force may go unmet meanwhile. NOTES.md says what else frees it.
+
 The instructor may trip any of the bow thrusters, or all three. A tripped one stops at once, and those that still work share the bow's load equally, each within its limit. A trip lasts until the instructor restores that thruster, which then takes its share again at once. Tripping one that's tripped, or restoring one that isn't, is `ok` and only uses up its `seq`.
 
 The ship starts at rest at the origin, heading north, in open water and a calm, with 18 MW and nothing tripped. Nothing is saved, so a restart begins there again.
@@ -124,6 +126,7 @@ Proved of the thrusters and the hull:
 - A tripped thruster gives no thrust and draws no power, and the bow thrusters that work all give the same thrust.
 - A pod swivels at most 0.6° in a step of 100 ms, no command moves it, and it's never aimed into its forbidden sector.
 - While the request, the power and the trips stay the same, the pods' targets change at most once.
+- A trembling hand never keeps a pod in its sector. From rest, while the power and the trips stay the same, forces that each wander in a band of 20 kN and a turn that wanders in a band of 1,000 kN·m put no pod there for more than 10 seconds in all.
 - The only thrust that the hull is given is what the thrusters deliver.
 
 Proved of a docking, given each step's gaps, speed and touch, which are only tested:
@@ -152,7 +155,7 @@ The proofs measure force, turn and power by the program's own formulas, which ar
 Also only tested:
 - That a moderate request is met, and that the other bow thrusters take up a tripped one's load.
 - That the pods come to rest where the turn is met, or is at least 95% of the hardest that they could give.
-- That a trembling hand doesn't keep a pod in its sector, in a sideways walk on full power with no turn. With a gentle turn, it can.
+- That keeping a pod out of its sector in a tremble costs at most 20 kN of forward force, and that a larger change gets its answer at once.
 - The hull's motion and the weather's effect on it, where an exercise places it, where its corners are, how the quay stops them and how hard they touch.
 - Which tokens pass, that no reply gives one away, and reading datagrams and passing them on.
 - The reply's size, sending it, and its other fields, such as `result` and the thrusters' names.
@@ -162,4 +165,4 @@ The ship's figures are plausible, and aren't from a real one.
 
 ## The code
 
-main.stet has the socket and the clock, and protocol.stet and reply.stet have the JSON. A command goes through session.stet, which checks its `seq` by numbering.stet, to ship.stet, which holds a `Control`, a `Propulsion`, a `Hull` and any `Docking`. aiming.stet chooses where the pods go, allocation.stet chooses the thrusts, and both rank their choices by priorities.stet, within the power, the working thrusters and the push that limits.stet allows. turning.stet has the formula for a turn alone, and src/proofs/ shows that sideways force costs no turn. exercise.stet places the ship, quay.stet measures how it lies to a berth, contact.stet stops it at the face, and docking.stet gives the verdict.
+main.stet has the socket and the clock, and protocol.stet and reply.stet have the JSON. A command goes through session.stet, which checks its `seq` by numbering.stet, to ship.stet, which holds a `Control`, a `Propulsion`, a `Hull` and any `Docking`. aiming.stet chooses where the pods go, allocation.stet chooses the thrusts, and both rank their choices by priorities.stet, within the power, the working thrusters and the push that limits.stet allows. track.stet takes the pods to their targets, and keeps a tremble from calling one back. turning.stet has the formula for a turn alone, and src/proofs/ shows that sideways force costs no turn, and that a tremble keeps no pod in its sector. exercise.stet places the ship, quay.stet measures how it lies to a berth, contact.stet stops it at the face, and docking.stet gives the verdict.

@@ -13,14 +13,12 @@ import ./limits { Limits }
 import ./priorities { Cost, Stern }
 import ./search { Span }
 import ./thrusters { Effort, Pods, Side, Supply, max_pod_thrust, sector_half_width }
+import ./track { Crossing, Track, leads_to, no_crossings, shorten, swivel, tremble }
 import ./turning
 
 // Crossing its sector costs a pod seven seconds of thrust. So when the wanted direction is this
 // close to the sector's middle, the pod takes whichever edge it's nearer to.
 const crossing_margin = 5 * degree
-
-// In tenths of a degree for each step of 100 ms, so half a turn takes 30 seconds.
-const swivel_per_step = 6
 
 // A pod turns the ship hardest at right angles to the line from the ship's middle, which is this
 // far from abeam.
@@ -29,21 +27,12 @@ const toe = 4 * degree
 // In newtons. The direction of a smaller force is mostly the search's rounding.
 const least_force_to_aim = 100.0
 
-// In newtons. A hand may wander by this much in the forward force without meaning to.
-const tremble = 20_000
-
 // A turn that isn't met has to be at least this much of the hardest that the thrusters could give.
 const least_share_of_turn = 0.95
 
 const ahead = Pods<Angle> { port: 0, starboard: 0 }
 const astern = Pods<Angle> { port: 180 * degree, starboard: 180 * degree }
-
-// Where the pods point, and where they did before their last step.
-pub data Track { previous: Pods<Angle>, present: Pods<Angle> }
-
-pub fn Track.new(previous: Pods<Angle>, present: Pods<Angle>) -> Track {
-  Track { previous, present }
-}
+const arrived = Pods<Int> { port: 0, starboard: 0 }
 
 fn cost_of_stern_force(forward: F64, sideways: F64, request: Effort, available: Supply) -> Cost {
   // Near abeam the pods are spread, at worst to the sector's edges, and so have to push harder.
@@ -228,8 +217,7 @@ fn point_for_turn(wanted: Angle, turn: Int, present: Pods<Angle>, at_rest: Limit
 }
 
 // A pod in its sector counts as being through it, so long as `wanted` is on the side that it's
-// moving toward. Sending it in took `crossing_margin` more than that, which is 25 kN of forward
-// force in a walk of 600 kN, so a hand that trembles by less can't call it back.
+// moving toward.
 fn carry_on(side: Side, wanted: Angle, previous: Angle, present: Angle) -> Angle {
   middle = side.sector_middle
   way = angle.offset(previous, present).sign()
@@ -263,28 +251,47 @@ fn is_weak_astern(wanted: Angle, request: Effort, available: Supply) -> Bool {
 
 // Where the pods count as being, when it's decided which side of a sector they go to.
 fn starting_point(wanted: Angle, request: Effort, track: Track, available: Supply) -> Pods<Angle> {
-  if is_weak_astern(wanted, request, available) { return ahead }
+  if is_weak_astern(wanted, request, available) { return at_exits(ahead, track.crossings) }
 
-  // Asking for force astern lets a pod turn harder there, but a tremble mustn't call one back.
-  trembled = Effort { ..request, forward: request.forward + tremble }
-  both_carry_on(if is_weak_astern(wanted, trembled, available) { 0 } else { wanted }, track)
+  // A pod that turned back astern would have to stay there, even if a tremble then left it weak.
+  trembled = Effort {
+    forward: request.forward + tremble.forward,
+    turn: request.turn + request.turn.sign() * tremble.turn,
+  }
+
+  lean = if is_weak_astern(wanted, trembled, available) { 0 } else { wanted }
+  at_exits(both_carry_on(lean, track), track.crossings)
 }
 
-// With every bow thruster tripped, the stern has no sideways force to give in a walk, so the least
-// tremble would swing `wanted` from dead ahead to dead astern.
-fn is_only_a_tremble(request: Effort, available: Supply) -> Bool {
-  is_walk = request.sideways != 0 and request.turn == 0
-  is_walk and available.working_tunnels() == 0 and -tremble <= request.forward <= tremble
+// A pod that's bound by a crossing counts as being where that ends.
+fn at_exits(directions: Pods<Angle>, crossings: Pods<Crossing?>) -> Pods<Angle> {
+  Pods {
+    port: crossings.port?.exit(:port) else directions.port,
+    starboard: crossings.starboard?.exit(:starboard) else directions.starboard,
+  }
+}
+
+// A pod with nothing to do stops where it is, but not in its sector.
+fn stop(side: Side, present: Angle, crossing: Crossing?) -> Angle {
+  if side.forbids(present) and crossing is some(made) { return made.exit(side) }
+  nearest_allowed(side, present, present)
+}
+
+fn both_stop(track: Track) -> Pods<Angle> {
+  claim never panics
+
+  Pods {
+    port: stop(:port, track.present.port, track.crossings.port),
+    starboard: stop(:starboard, track.present.starboard, track.crossings.starboard),
+  }
 }
 
 fn propose(request: Effort, track: Track, available: Supply) -> Pods<Angle> {
   claim are_allowed(result)
   claim is_proposal(result, request, track, available)
 
-  wanted =
-    stern_direction(request, available) else return both_allowed(track.present, track.present)
+  wanted = stern_direction(track.steady(request), available) else return both_stop(track)
   from = starting_point(wanted, request, track, available)
-  if is_only_a_tremble(request, available) { return both_allowed(from, from) }
   point_for_turn(wanted, request.turn, from, Limits.at_rest(request, available))
 }
 
@@ -292,15 +299,6 @@ fn propose(request: Effort, track: Track, available: Supply) -> Pods<Angle> {
 fn turn_missed_at(directions: Pods<Angle>, request: Effort, available: Supply) -> Int {
   thrusts = allocation.allocate(request, directions, Limits.at_rest(request, available))
   allocation.turn_missed(thrusts, request.turn, directions)
-}
-
-// Where the pods point one step later.
-pub fn swivel(from: Pods<Angle>, to: Pods<Angle>) -> Pods<Angle> {
-  move_toward(from, to, swivel_per_step)
-}
-
-spec fn way_left(from: Pods<Angle>, to: Pods<Angle>) -> Int {
-  angle.distance(from.port, to.port) + angle.distance(from.starboard, to.starboard)
 }
 
 spec fn is_clear_at(turn: Int, directions: Pods<Angle>, limits: Limits) -> Bool {
@@ -313,37 +311,40 @@ spec fn is_clear_at(turn: Int, directions: Pods<Angle>, limits: Limits) -> Bool 
 spec fn is_way_clear(
   request: Effort,
   from: Pods<Angle>,
+  ways: Pods<Int>,
   to: Pods<Angle>,
   available: Supply,
 ) -> Bool {
-  decreases way_left(from, to)
+  decreases ways.port.abs() + ways.starboard.abs()
 
   is_clear_at(request.turn, from, Limits.on_way(request, from, to, available))
-    and (from == to or is_way_clear(request, swivel(from, to), to, available))
+    and (ways == arrived or is_way_clear(request, swivel(from, ways), shorten(ways), to, available))
 }
 
 fn can_meet_turn_all_the_way(
   request: Effort,
-  from: Pods<Angle>,
+  track: Track,
   to: Pods<Angle>,
   available: Supply,
 ) -> Bool {
-  claim result == is_way_clear(request, from, to, available)
+  claim result == is_way_clear(request, track.present, track.ways(to), to, available)
   claim if result {
     allocation.can_meet_turn(request.turn, to, Limits.at_rest(request, available))
   }
 
-  var directions = from
+  var directions = track.present, ways = track.ways(to)
   while allocation.can_meet_turn(
     request.turn,
     directions,
     Limits.on_way(request, directions, to, available),
   ) {
-    invariant is_way_clear(request, directions, to, available)
-      == is_way_clear(request, from, to, available)
+    invariant is_way_clear(request, directions, ways, to, available)
+      == is_way_clear(request, track.present, track.ways(to), to, available)
+    invariant leads_to(directions, ways, to)
 
-    if directions == to { return true }
-    directions = swivel(directions, to)
+    if ways == arrived { return true }
+    directions = swivel(directions, ways)
+    ways = shorten(ways)
   }
 
   false
@@ -381,8 +382,7 @@ pub fn aim(request: Effort, track: Track, available: Supply) -> Pods<Angle> {
   }
 
   proposed = propose(request, track, available)
-  if request.sideways == 0
-      or can_meet_turn_all_the_way(request, track.present, proposed, available) {
+  if request.sideways == 0 or can_meet_turn_all_the_way(request, track, proposed, available) {
     proposed
   } else {
     propose(Effort { ..request, sideways: 0 }, track, available)
@@ -394,5 +394,36 @@ pub spec fn has_clear_way(request: Effort, track: Track, available: Supply) -> B
   opaque
 
   propose(request, track, available) returns _
-    and is_way_clear(request, track.present, propose(request, track, available), available)
+    and is_way_clear(
+      request,
+      track.present,
+      track.ways(propose(request, track, available)),
+      propose(request, track, available),
+      available,
+    )
+}
+
+// The crossings that bind the pods, once this request has replaced the standing one.
+pub fn crossings_for(
+  request: Effort,
+  standing: Effort,
+  track: Track,
+  available: Supply,
+) -> Pods<Crossing?> {
+  claim result == track.still_binding(standing, request)
+    or (request.sideways != 0
+      and (request.sideways - standing.sideways).abs() > 20_000
+      and result == no_crossings
+      and has_clear_way(request, Track { ..track, crossings: no_crossings }, available))
+
+  binding = track.still_binding(standing, request)
+
+  // A jump in the sideways force frees the pods too, but only if they can then go straight for it.
+  // Otherwise they have to do just what they would without it.
+  freed = Track { ..track, crossings: no_crossings }
+  is_freed = binding != no_crossings
+    and request.sideways != 0
+    and (request.sideways - standing.sideways).abs() > tremble.sideways
+    and can_meet_turn_all_the_way(request, freed, propose(request, freed, available), available)
+  if is_freed { no_crossings } else { binding }
 }

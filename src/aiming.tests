@@ -35,6 +35,7 @@ test "a pod that has entered its sector carries on, until the trim is taken off"
   track = Track {
     previous: Pods { port: 1100, starboard: 724 },
     present: Pods { port: 1094, starboard: 730 },
+    crossings: no_crossings,
   }
 
   (forward, edge) = each((-60_000, 1100), (-5000, 1100), (0, 700), (10_000, 700))
@@ -113,20 +114,17 @@ test "with all three tripped, forward force is met and sideways force isn't" (
   request = Effort { forward: up_to(edit rng, 1_600_000), sideways: up_to(edit rng, 900_000) }
   effort = settled(request, present, with_trips(3))
   expect effort.turn.abs() < 500 and effort.sideways.abs() < 500
-
-  // In a walk, the pods don't come around for what may be a tremble.
-  is_tremble = request.sideways != 0 and request.forward.abs() <= 20_000
-  expect is_tremble or (effort.forward - request.forward).abs() < 500
+  expect (effort.forward - request.forward).abs() < 500
 }
 
-test "with all three tripped, the pods come around for any forward force but a tremble in a walk" {
-  (request, targets) = each(
-    (Effort { forward: -20_000, sideways: 600_000 }, ahead),
-    (Effort { forward: -21_000, sideways: 600_000 }, astern),
-    (Effort { forward: -1000 }, astern),
+test "with all three tripped, the pods come around for any forward force" {
+  request = each(
+    Effort { forward: -20_000, sideways: 600_000 },
+    Effort { forward: -21_000, sideways: 600_000 },
+    Effort { forward: -1000 },
   )
 
-  expect aim_from_rest(request, ahead, with_trips(3)) == targets
+  expect aim_from_rest(request, ahead, with_trips(3)) == astern
 }
 
 test "with all three tripped, the pods alone meet a moderate turn" (

@@ -1,11 +1,12 @@
 // The thrusters as they run: the standing request, where the pods have got to, and what each gives.
 part proofs/propulsion
 
-import ./aiming { Track }
+import ./aiming
 import ./allocation
 import ./angle { Angle }
 import ./limits { Limits }
 import ./thrusters { Effort, Pods, Supply, Thrusts }
+import ./track { Crossing, Track, is_in_band, no_crossings }
 
 pub type Propulsion {
   pub readonly request: Effort,
@@ -13,6 +14,7 @@ pub type Propulsion {
   pub readonly targets: Pods<Angle>,
   pub readonly directions: Pods<Angle>,
   previous: Pods<Angle>,  // the directions before the last swivel
+  crossings: Pods<Crossing?>,
   pub readonly thrusts: Thrusts,
 }
   // No pod pushes while it points into its forbidden sector, or is left pointing there.
@@ -37,10 +39,12 @@ pub type Propulsion {
   // The thrusts are never out of date, so what `allocate` claims about the heading always holds.
   claim @thrusts == allocate(@request, @directions, @targets, @available)
   // Nor are the targets, so a console that repeats its request changes nothing.
-  claim @targets == aiming.aim(@request, Track(@previous, @directions), @available)
+  claim @targets == aiming.aim(@request, Track(@previous, @directions, @crossings), @available)
   // Both of those calls were really made, so proofs can use their claims.
   claim allocate(@request, @directions, @targets, @available) returns _
-  claim aiming.aim(@request, Track(@previous, @directions), @available) returns _
+  claim aiming.aim(@request, Track(@previous, @directions, @crossings), @available) returns _
+  // Each crossing that binds a pod was made within a tremble of the request.
+  claim Track(@previous, @directions, @crossings).is_bound_by(@request)
   // A pod never jumps.
   claim every method {
     angle.distance(old @directions.port, @directions.port) <= 6
@@ -64,31 +68,60 @@ pub fn Propulsion.new() -> Propulsion {
   directions = Pods<Angle> { port: 0, starboard: 0 }
   targets = aiming.aim(request, Track(directions, directions), available)
   thrusts = allocate(request, directions, targets, available)
-  Propulsion { request, available, targets, directions, previous: directions, thrusts }
+  Propulsion {
+    request,
+    available,
+    targets,
+    directions,
+    previous: directions,
+    crossings: no_crossings,
+    thrusts,
+  }
 }
+
+fn Propulsion.track(self) -> Track { Track(@previous, @directions, @crossings) }
 
 // The thrusts change at once, and the pods follow as time passes.
 pub fn Propulsion.set(edit self, request: Effort, available: Supply) {
   claim @request == request and identical(@available, available) and @directions == old @directions
   claim @previous == old @previous
-  claim @targets == aiming.aim(request, Track(@previous, @directions), available)
+  claim @crossings
+    == if available == old @available {
+      aiming.crossings_for(request, old @request, (old self).track(), available)
+    } else {
+      no_crossings
+    }
+
+  claim @targets == aiming.aim(request, Track(@previous, @directions, @crossings), available)
+
+  // A trip or a change in the power is no tremble.
+  @crossings = if available == @available {
+    aiming.crossings_for(request, @request, @track(), available)
+  } else {
+    no_crossings
+  }
 
   @request = request
   @available = available
-  @targets = aiming.aim(request, Track(@previous, @directions), available)
+  @targets = aiming.aim(request, Track(@previous, @directions, @crossings), available)
   @thrusts = allocate(request, @directions, @targets, available)
 }
 
 pub fn Propulsion.advance(edit self) {
   claim @request == old @request and identical(@available, old @available)
-  claim @directions == aiming.swivel(old @directions, old @targets)
-  claim Track(@previous, @directions) == Track(old @previous, old @directions).step(old @targets)
+  claim @track() == (old self).track().step(@request, old @targets)
 
   if @directions == @targets { return }
-  @previous = @directions
-  @directions = aiming.swivel(@directions, @targets)
-  @targets = aiming.aim(@request, Track(@previous, @directions), @available)
+  next = @track().step(@request, @targets)
+  (@previous, @directions, @crossings) = (next.previous, next.present, next.crossings)
+  @targets = aiming.aim(@request, Track(@previous, @directions, @crossings), @available)
   @thrusts = allocate(@request, @directions, @targets, @available)
+  prove allocation.is_safe(
+    @thrusts,
+    @directions,
+    Limits.on_way(@request, @directions, @targets, @available),
+  )
+  prove @available.is_shared(@thrusts.tunnels)
 }
 
 pub fn Propulsion.delivered(self) -> Effort { @thrusts.effort(@directions) }

@@ -465,14 +465,27 @@ fn expect_no_harm_from_a_tremble(
   }
 
   longest_hold = 1 + any_size(edit rng, 300).abs()
-  var events = List<Effort?>()
-  while events.size < 600 {
-    events.push(any_tremble(least, edit rng))
-    events.grow_by(1 + rng.below(longest_hold), none)
+  var port_steps = 0, starboard_steps = 0, hold = 0
+  for _ in 0..600 {
+    if hold == 0 {
+      hold = 1 + rng.below(longest_hold)
+      propulsion.set(any_tremble(least, edit rng), available)
+    }
+
+    hold -= 1
+    propulsion.advance()
+    if 2500 < propulsion.directions.port < 2900 { port_steps += 1 }
+    if 700 < propulsion.directions.starboard < 1100 { starboard_steps += 1 }
   }
 
-  steps = a_tremble_keeps_no_pod_in_its_sector(propulsion, least, events)
-  expect steps.port <= 100 and steps.starboard <= 100
+  expect port_steps <= 100 and starboard_steps <= 100
+
+  // When the hand stops, that has cost no turn, and at most 20 kN of a forward force that's easy.
+  request = propulsion.request
+  expect_turn_without_unasked_push(edit propulsion, request, available)
+  if request.turn.abs() <= 30_000_000 and request.sideways.abs() <= 300_000 {
+    expect (propulsion.delivered().forward - request.forward).abs() <= 21_000
+  }
 }
 
 test "from rest at any request, no tremble keeps a pod in its sector" (seed: u64) {
@@ -502,4 +515,71 @@ test "nor does one in a turn that a pod can only just meet from astern of its se
     rest = in_kilonewtons(any_size(edit rng, 60), any_size(edit rng, 600) * rng.below(2), turn)
     expect_no_harm_from_a_tremble(edit propulsion, rest, available, edit rng)
   }
+}
+
+test "a hand that starts to tremble doesn't keep a pod that's crossing in a gentle walk" {
+  var rng = random.new(0), propulsion = Propulsion()
+  propulsion.set(in_kilonewtons(0, 300, 0), full_power)
+  settle(edit propulsion)
+  propulsion.set(in_kilonewtons(-300, 300, 0), full_power)
+  for _ in 0..each(1, 20, 33, 34, 60) { propulsion.advance() }
+  expect_no_pod_kept_in_sector(edit propulsion, each(-20_000, -10_000, 0), edit rng)
+}
+
+// A gentle walk, in which a trim astern has just sent the starboard pod a step into its sector.
+fn starting_to_cross() -> Propulsion {
+  var propulsion = Propulsion()
+  propulsion.set(in_kilonewtons(0, 100, 0), full_power)
+  settle(edit propulsion)
+  propulsion.set(in_kilonewtons(-10, 100, 0), full_power)
+  propulsion.advance()
+  expect propulsion.directions.starboard == 706 and propulsion.targets.starboard == 1100
+  propulsion
+}
+
+test "a tremble doesn't call a pod back, and any larger change does at once" {
+  (requests, available, edge) = each(
+    ([(-10, 100, 0), (10, 120, 1000)], full_power, 1100),
+    ([(-30, 80, -1000), (-10, 100, 0)], full_power, 1100),
+    ([(-10, 100, 0), (11, 100, 0)], full_power, 700),
+    ([(-10, 100, 0), (10, 121, 0)], full_power, 700),
+    ([(-10, 100, 0), (10, 100, 1001)], full_power, 700),
+    ([(0, 100, 0), (11, 100, 0)], full_power, 700),   // It creeps.
+    ([(-20, 100, 0), (1, 100, 0)], full_power, 700),  // It jumps across the request that sent it.
+    ([(-10, 100, 0), (10, 100, 0)], with_trips(1), 700),
+    ([(-10, 100, 0), (10, 100, 0)], Supply(17_000_000), 700),
+  )
+
+  var propulsion = starting_to_cross()
+  for (forward, sideways, turn) in requests {
+    propulsion.set(in_kilonewtons(forward, sideways, turn), available)
+  }
+
+  expect propulsion.targets.starboard == edge
+}
+
+test "a pod that's near its sector's astern edge doesn't turn back to where a tremble is too much" {
+  var propulsion = Propulsion()
+  propulsion.set(Effort { forward: -300_000 }, full_power)
+  settle(edit propulsion)
+  propulsion.set(in_kilonewtons(0, 0, 400_000), with_trips(3))
+  while propulsion.directions.port < 2550 { propulsion.advance() }
+  for turn in [191_000, 192_000] {
+    propulsion.set(in_kilonewtons(0, 0, turn), with_trips(3))
+    settle(edit propulsion)
+    expect (propulsion.delivered().turn - 1000 * turn).abs() <= 500
+  }
+}
+
+test "a small force that calls no pod back is met, even while one is bound" {
+  var propulsion = starting_to_cross()
+  propulsion.set(in_kilonewtons(-300, 0, 0), full_power)
+  for _ in 0..10 { propulsion.advance() }
+  for forward in [0, 15] {
+    propulsion.set(in_kilonewtons(forward, 0, 0), full_power)
+    settle(edit propulsion)
+  }
+
+  expect propulsion.crossings.starboard is not none
+  expect (propulsion.delivered().forward - 15_000).abs() < 10
 }

@@ -48,21 +48,24 @@ proof fn swinging_crosses_no_sector(
   }
 }
 
-// The pods' track one step later, as `Propulsion.advance` leaves it.
-pub spec fn Track.step(self, targets: Pods<Angle>) -> Track {
-  if @present == targets { self } else { Track(@present, swivel(@present, targets)) }
-}
-
 proof fn swiveling_changes_side_at_most_once(
   wanted: Angle,
   lean: Angle,
+  request: Effort,
   track: Track,
   to: Pods<Angle>,
 ) {
   require are_allowed(to), is_on_beam(wanted, to)
   claim {
-    next = both_carry_on(lean, track.step(to))
-    on_same_side(wanted, next, both_carry_on(lean, track)) or on_same_side(wanted, next, to)
+    next = track.step(request, to)
+    from = at_exits(both_carry_on(lean, next), next.crossings)
+    on_same_side(wanted, from, at_exits(both_carry_on(lean, track), track.crossings))
+      or on_same_side(wanted, from, to)
+  }
+
+  claim {
+    from = at_exits(ahead, track.step(request, to).crossings)
+    on_same_side(wanted, from, at_exits(ahead, track.crossings)) or on_same_side(wanted, from, to)
   }
 }
 
@@ -102,8 +105,8 @@ spec fn is_proposal(
   track: Track,
   available: Supply,
 ) -> Bool {
-  stern_direction(request, available) returns _
-    and if stern_direction(request, available) is some(wanted) {
+  stern_direction(track.steady(request), available) returns _
+    and if stern_direction(track.steady(request), available) is some(wanted) {
       starting_point(wanted, request, track, available) returns _
         and is_proposal_from(
           targets,
@@ -113,7 +116,7 @@ spec fn is_proposal(
           available,
         )
     } else {
-      targets == both_allowed(track.present, track.present)
+      targets == both_stop(track)
     }
 }
 
@@ -124,10 +127,13 @@ spec fn is_proposal_from(
   request: Effort,
   available: Supply,
 ) -> Bool {
-  if is_only_a_tremble(request, available) { return targets == both_allowed(from, from) }
   at_rest = Limits.at_rest(request, available)
   point_for_turn(wanted, request.turn, from, at_rest) returns _
     and targets == point_for_turn(wanted, request.turn, from, at_rest)
+}
+
+proof fn swiveling_keeps_the_stop(request: Effort, track: Track) {
+  claim both_stop(track.step(request, both_stop(track))) == both_stop(track)
 }
 
 proof fn swiveling_keeps_the_targets(
@@ -137,24 +143,25 @@ proof fn swiveling_keeps_the_targets(
   available: Supply,
 ) {
   require propose(request, track, available) returns _, propose(request, next, available) returns _
-  require next == track.step(propose(request, track, available))
+  require next == track.step(request, propose(request, track, available))
   claim propose(request, next, available) == propose(request, track, available)
 
+  track.stepping_keeps_the_aim(request, propose(request, track, available))
   prove is_proposal(propose(request, track, available), request, track, available)
   prove is_proposal(propose(request, next, available), request, next, available)
 
-  if stern_direction(request, available) is some(wanted) {
+  if stern_direction(track.steady(request), available) is some(wanted) {
     at_rest = Limits.at_rest(request, available)
     from = starting_point(wanted, request, track, available)
     next_from = starting_point(wanted, request, next, available)
     prove is_proposal_from(propose(request, track, available), wanted, from, request, available)
     prove is_proposal_from(propose(request, next, available), wanted, next_from, request, available)
-    if not is_only_a_tremble(request, available) {
-      targets = point_for_turn(wanted, request.turn, from, at_rest)
-      swiveling_changes_side_at_most_once(wanted, wanted, track, targets)
-      swiveling_changes_side_at_most_once(wanted, 0, track, targets)
-      swiveling_keeps_the_pointing(wanted, request.turn, from, next_from, at_rest)
-    }
+    targets = point_for_turn(wanted, request.turn, from, at_rest)
+    swiveling_changes_side_at_most_once(wanted, wanted, request, track, targets)
+    swiveling_changes_side_at_most_once(wanted, 0, request, track, targets)
+    swiveling_keeps_the_pointing(wanted, request.turn, from, next_from, at_rest)
+  } else {
+    swiveling_keeps_the_stop(request, track)
   }
 }
 
@@ -165,11 +172,12 @@ pub proof fn a_clear_way_stays_clear(
   available: Supply,
 ) {
   require aim(request, track, available) returns _, aim(request, next, available) returns _
-  require next == track.step(aim(request, track, available))
+  require next == track.step(request, aim(request, track, available))
   claim if has_clear_way(request, track, available) { has_clear_way(request, next, available) }
 
   if has_clear_way(request, track, available) {
     swiveling_keeps_the_targets(request, track, next, available)
+    track.stepping_keeps_the_ways(request, propose(request, track, available))
   }
 }
 
@@ -184,7 +192,7 @@ pub proof fn a_clear_way_meets_the_turn(request: Effort, track: Track, available
   if has_clear_way(request, track, available) {
     targets = aim(request, track, available)
     prove targets == propose(request, track, available)
-    prove is_way_clear(request, track.present, targets, available)
+    prove is_way_clear(request, track.present, track.ways(targets), targets, available)
     prove is_clear_at(
       request.turn,
       track.present,
@@ -202,13 +210,15 @@ pub proof fn targets_change_only_as_the_way_clears(
   available: Supply,
 ) {
   require aim(request, track, available) returns _, aim(request, next, available) returns _
-  require next == track.step(aim(request, track, available))
+  require next == track.step(request, aim(request, track, available))
   claim aim(request, next, available) == aim(request, track, available)
     or (not has_clear_way(request, track, available) and has_clear_way(request, next, available))
 
   if has_clear_way(request, track, available) {
     swiveling_keeps_the_targets(request, track, next, available)
   } else if not has_clear_way(request, next, available) {
-    swiveling_keeps_the_targets(Effort { ..request, sideways: 0 }, track, next, available)
+    plain = Effort { ..request, sideways: 0 }
+    prove next == track.step(plain, aim(request, track, available))
+    swiveling_keeps_the_targets(plain, track, next, available)
   }
 }

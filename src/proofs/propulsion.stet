@@ -25,8 +25,6 @@ pub fn sideways_force_costs_no_turn(
   turns_as_well(ship, twin)
 }
 
-spec fn Propulsion.track(self) -> Track { Track(@previous, @directions) }
-
 // The twin has the same request but for the sideways force. The ship's pods are where the twin's
 // are, unless they've left on a way where the turn can always be met.
 spec fn are_twins(ship: Propulsion, twin: Propulsion) -> Bool {
@@ -47,9 +45,9 @@ fn advance_twins(edit ship: Propulsion, edit twin: Propulsion) {
 
   spec targets = ship.targets
   ship.advance()
-  prove ship.track() == track.step(targets)
+  prove ship.track() == track.step(ship.request, targets)
   prove identical(targets, aiming.aim(ship.request, track, ship.available))
-  prove ship.track() == track.step(aiming.aim(ship.request, track, ship.available))
+  prove ship.track() == track.step(ship.request, aiming.aim(ship.request, track, ship.available))
   proof aiming.a_clear_way_stays_clear(ship.request, track, ship.track(), ship.available)
   twin.advance()
 }
@@ -71,13 +69,6 @@ fn turns_as_well(ship: Propulsion, twin: Propulsion) -> Bool {
   missed <= 500 or missed <= (ship.request.turn - twin.delivered().turn).abs()
 }
 
-// The hand may wander by 20 kN in either force and 1,000 kN·m in the turn, upward from `least`.
-spec fn is_in_band(request: Effort, least: Effort) -> Bool {
-  0 <= request.forward - least.forward <= 20_000
-    and 0 <= request.sideways - least.sideways <= 20_000
-    and 0 <= request.turn - least.turn <= 1_000_000
-}
-
 // A trembling hand never keeps a pod in its sector. Nothing calls this: it's proved from any state
 // of rest, on any power and with any trips. Each event is a request, or else a step of 100 ms.
 // Returns how many steps each pod spent in its sector.
@@ -95,14 +86,40 @@ pub fn a_tremble_keeps_no_pod_in_its_sector(
 
   var ship = start, steps = Pods { port: 0, starboard: 0 }
   for event in events {
+    invariant is_trembling(ship, steps, least)
+
     if event is some(request) {
-      ship.set(request, ship.available)
+      tremble(edit ship, request, steps, least)
     } else {
-      ship.advance()
-      if 2500 < ship.directions.port < 2900 { steps.port += 1 }
-      if 700 < ship.directions.starboard < 1100 { steps.starboard += 1 }
+      advance_and_count(edit ship, edit steps, least)
     }
   }
 
   steps
+}
+
+// Nothing moves until the first request in the band, and no later one leaves it.
+spec fn is_trembling(ship: Propulsion, steps: Pods<Int>, least: Effort) -> Bool {
+  ship.track().is_in_time(steps, least)
+    and (is_in_band(ship.request, least)
+      or (ship.directions == ship.targets and steps.port == 0 and steps.starboard == 0))
+}
+
+fn tremble(edit ship: Propulsion, request: Effort, steps: Pods<Int>, least: Effort) {
+  proved require is_trembling(ship, steps, least), is_in_band(request, least)
+  claim is_trembling(ship, steps, least)
+
+  ship.set(request, ship.available)
+}
+
+fn advance_and_count(edit ship: Propulsion, edit steps: Pods<Int>, least: Effort) {
+  proved require is_trembling(ship, steps, least)
+  claim is_trembling(ship, steps, least)
+
+  spec before = ship
+  spec earlier = steps
+  ship.advance()
+  if 2500 < ship.directions.port < 2900 { steps.port += 1 }
+  if 700 < ship.directions.starboard < 1100 { steps.starboard += 1 }
+  proof before.track().stepping_stays_in_time(before.request, before.targets, earlier, steps, least)
 }
