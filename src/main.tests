@@ -1250,3 +1250,29 @@ test "a tremble doesn't keep a pod stopped in a gentle turn" {
     expect replies[met_from..].all(shown => is_turn_met(shown))
   })
 }
+
+test "with all three tripped, a turn that trembles about the center doesn't drive the ship ahead" {
+  with_ship(() => {
+    trip_first(3)
+    replies = tremble((0, 0, 1000), (0, 0, -1000))
+    expect replies.all(shown => effort(shown, "delivered").0.abs() <= 20)
+
+    position = status().at("position")
+    expect position.at("north_m").float().hypot(position.at("east_m").float()) <= 1.0
+  })
+}
+
+test "with all three tripped, a gentle turn waits for the pods sooner than kick the ship ahead" {
+  with_ship(() => {
+    trip_first(3)
+    _ = steer((-300, 0, 7000))
+    for step in 0..=400 {
+      shown = status()
+      expect effort(shown, "delivered").0 <= 70
+      if step >= 100 { expect is_turn_met(shown) }
+      wait(100ms)
+    }
+
+    expect effort(status(), "delivered").0 == -300
+  })
+}
