@@ -36,6 +36,14 @@ pub type Propulsion {
       <= @thrusts.effort(@directions).forward
       <= max(@request.forward, 0) + 20_000
   }
+  // With all three tripped, there's a limit even while they swivel: those 20 kN, or 1 kN for each
+  // 100 kN·m of the turn that was asked for.
+  claim if @available.tripped == [true, true, true] {
+    unasked = max(20_000, @request.turn.abs() / 100)
+    min(@request.forward, 0) - unasked
+      <= @thrusts.effort(@directions).forward
+      <= max(@request.forward, 0) + unasked
+  }
   // The thrusts are never out of date, so what `allocate` claims about the heading always holds.
   claim @thrusts == allocate(@request, @directions, @targets, @available)
   // Nor are the targets, so a console that repeats its request changes nothing.
