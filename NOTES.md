@@ -19,6 +19,7 @@ None.
 13. A tripped thruster gives no push and draws no power until it's restored.
 14. Only the instructor trips or restores a thruster, and that never changes who has control or what they've asked for.
 15. A reply is never over 2,000 bytes.
+16. With all three bow thrusters tripped, I'm never pushed ahead or astern unasked by more than 20 kN, or 1 kN for each 100 kN·m of the turn that I asked for, whichever is more. That holds even while the pods swivel, and the turn may wait for it. Unasked means outside the span from zero to my forward request.
 
 ## Other rules
 - Holding the heading means meeting the turn that's asked for, even when that's zero. Nothing steers back to a compass heading.
@@ -39,7 +40,7 @@ None.
 - With all three tripped, the turn still comes first. So sideways force goes unmet, and any turn brings an unasked one. Forward force may give way to lessen that, by up to three times what it saves.
 - While the pods swivel, the thrusters give a force only if it's at least three times the unasked force that comes with it.
 - Within rule 8, the turn comes before both forces. At rest it's met, or is at least 95% of the hardest that the thrusters could give on that power at any angles. A turn that needs rule 8's 20 kN uses it.
-- A hard turn brings an unasked sideways force. With the pods pointing ahead, it also kicks the ship ahead until they come to rest.
+- A hard turn brings an unasked sideways force. With the pods pointing ahead, it also kicks the ship ahead until they come to rest, within rule 16.
 - A pod doesn't cross its sector just to turn the ship harder, unless a trip would otherwise leave the turn short of that 95%. It doesn't set out to cross for a force, if the turn would then be met less well.
 - When both forces can't be met, the thrusters give the most in total, which may not be in the joystick's proportions.
 - The pods are aimed to push together, and never against each other. So near the thrusters' limits, some force may be unmet that other angles could give.

@@ -48,7 +48,7 @@ A thruster's angle is the way it pushes the ship, clockwise from the bow. In its
 
 A trembling hand sends a pod across its sector once at most. The pod then keeps to that side until the forward force moves by more than 20 kN, or the turn by more than 1,000 kN·m, and up to 20 kN of forward force may go unmet meanwhile. NOTES.md says what else frees it.
 
-The instructor may trip any of the bow thrusters, or all three. A tripped one stops at once, and those that still work share the bow's load equally, each within its limit. A trip lasts until the instructor restores that thruster, which then takes its share again at once. Tripping one that's tripped, or restoring one that isn't, is `ok` and only uses up its `seq`.
+The instructor may trip any of the bow thrusters, or all three. A tripped one stops at once, and those that still work share the bow's load equally, each within its limit. A trip lasts until the instructor restores that thruster, which then takes its share again at once. Tripping one that's tripped, or restoring one that isn't, is `ok` and only uses up its `seq`. With all three tripped, a turn may wait for the pods to come around, so that it doesn't drive the ship ahead or astern.
 
 The ship starts at rest at the origin, heading north, in open water and a calm, with 18 MW and nothing tripped. Nothing is saved, so a restart begins there again.
 
@@ -140,7 +140,8 @@ That no corner is over 1 cm beyond the face is checked at every placing and afte
 A formula and a numerical search propose each setting of the thrusters, and each way for the pods to go. These rules are checked on every proposal, and one that fails gives way to a safe one. It's proved that what's in use always meets them, whichever bow thrusters are tripped:
 - No pod pushes while it points into its forbidden sector.
 - The thrusters draw no more power than there is.
-- Whenever both pods are at their targets, the forward force is between zero and the one asked for, to within 20 kN. There's no such limit while they swivel, when a turn can kick the ship ahead or astern.
+- Whenever both pods are at their targets, the forward force is between zero and the one asked for, to within 20 kN.
+- With all three bow thrusters tripped, that holds while they swivel too, to within 20 kN or 1 kN for each 100 kN·m of the turn that's asked for, whichever is more. With any bow thruster working there's no such limit, and a turn can kick the ship ahead or astern until the pods come to rest.
 - Sideways force costs no turn. From any state, and at every step until the request, the power or a trip changes, the turn is either met to within 0.5 kN·m, or is at least as close as it would be if that request had asked for no sideways force.
 - To within 0.5 kN·m, the thrusters never turn the ship the wrong way, and give no turn when none is asked for.
 

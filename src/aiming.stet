@@ -152,7 +152,7 @@ fn swing_needed(turn: Int, from: Pods<Angle>, to: Pods<Angle>, at_rest: Limits) 
     swung = move_toward(from, to, swing)
 
     // The first test is only there to spare the second a search.
-    if allocation.can_meet_turn(turn, swung, Limits.swiveling(at_rest.available))
+    if allocation.can_meet_turn(turn, swung, Limits.any_push(at_rest.available))
         and allocation.can_meet_turn(turn, swung, at_rest) {
       return swing
     }

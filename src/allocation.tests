@@ -3,7 +3,7 @@ import ./thrusters { Supply, Watts }
 import ./trips { with_trips }
 
 const ahead = Pods<Angle> { port: 0, starboard: 0 }
-const full_power = Limits.swiveling(Supply(thrusters.full_power))
+const full_power = Limits.any_push(Supply(thrusters.full_power))
 const to_starboard = Pods<Angle> { port: 1100, starboard: 700 }
 
 fn in_kilonewtons(forward: Int, sideways: Int, turn: Int) -> Effort {
@@ -15,18 +15,18 @@ fn given(
   directions: Pods<Angle>,
   available: Watts = thrusters.full_power,
 ) -> Effort {
-  allocate(request, directions, Limits.swiveling(Supply(available))).effort(directions)
+  allocate(request, directions, Limits.any_push(Supply(available))).effort(directions)
 }
 
 test "going ahead is shared equally by the pods" {
-  thrusts = allocate(in_kilonewtons(1000, 0, 0), ahead, Limits.swiveling(with_trips(each(0..=3))))
+  thrusts = allocate(in_kilonewtons(1000, 0, 0), ahead, Limits.any_push(with_trips(each(0..=3))))
   expect thrusts.tunnels == [0, 0, 0]
   expect (thrusts.pods.port - 500_000).abs() < 10 and (thrusts.pods.starboard - 500_000).abs() < 10
 }
 
 test "nothing runs with the joystick centered, or in a blackout" (directions: Pods<Angle>) {
   expect allocate(Effort {}, directions, full_power) == thrusters.stopped
-  expect allocate(in_kilonewtons(100, 100, 100), directions, Limits.swiveling(Supply(0)))
+  expect allocate(in_kilonewtons(100, 100, 100), directions, Limits.any_push(Supply(0)))
     == thrusters.stopped
 }
 
@@ -74,7 +74,7 @@ test "a request that some setting meets is met, on about that setting's power" (
   trips = each(0..=3)
   setting = any_thrusts(edit rng, directions, with_trips(trips))
   request = setting.effort(directions)
-  limits = Limits.swiveling(with_trips(trips, setting.power() + 100))
+  limits = Limits.any_push(with_trips(trips, setting.power() + 100))
   effort = allocate(request, directions, limits).effort(directions)
   expect (effort.turn - request.turn).abs() <= turn_tolerance
   expect (effort.forward - request.forward).abs() + (effort.sideways - request.sideways).abs()
@@ -87,11 +87,8 @@ test "no setting on a grid comes closer to the turn" (seed: u64) {
   available = with_trips(each(0..=3), rng.below(thrusters.full_power))
   request =
     in_kilonewtons(rng.below(4000) - 2000, rng.below(4000) - 2000, rng.below(600_000) - 300_000)
-  missed = turn_missed(
-    allocate(request, directions, Limits.swiveling(available)),
-    request.turn,
-    directions,
-  )
+  missed =
+    turn_missed(allocate(request, directions, Limits.any_push(available)), request.turn, directions)
   for each_tunnel in -300_000..=300_000 by 50_000 {
     for port in 0..=800_000 by 100_000 {
       for starboard in 0..=800_000 by 100_000 {
@@ -100,7 +97,7 @@ test "no setting on a grid comes closer to the turn" (seed: u64) {
           pods: Pods { port, starboard },
         }
 
-        if not is_safe(other, directions, Limits.swiveling(available)) { continue }
+        if not is_safe(other, directions, Limits.any_push(available)) { continue }
         expect missed <= turn_missed(other, request.turn, directions) + turn_tolerance
       }
     }
@@ -115,8 +112,8 @@ test "the formula for a turn is safe, and comes as close as the search does" (se
     directions = any_directions(edit rng)
     turn = rng.below(700_000_000) - 350_000_000
     by_formula = turning.propose(turn, directions, available)
-    by_search = propose(Effort { turn }, directions, Limits.swiveling(available))
-    expect is_safe(by_formula, directions, Limits.swiveling(available))
+    by_search = propose(Effort { turn }, directions, Limits.any_push(available))
+    expect is_safe(by_formula, directions, Limits.any_push(available))
     gap = turn_missed(by_formula, turn, directions) - turn_missed(by_search, turn, directions)
     expect gap.abs() <= 500
   }
@@ -139,7 +136,7 @@ test "the bow thrusters that work share the load equally, each within its limit"
   )
 
   blocked = Pods<Angle> { port: 2700, starboard: 900 }
-  limits = Limits.swiveling(Supply { power: thrusters.full_power, tripped })
+  limits = Limits.any_push(Supply { power: thrusters.full_power, tripped })
   thrusts = allocate(in_kilonewtons(0, 0, turn), blocked, limits)
   expect thrusts.tunnels == tunnels and thrusts.effort(blocked).turn == 120 * tunnels.sum()
 }

@@ -5,6 +5,9 @@ import ./thrusters { Effort, Pods, Supply, max_pod_thrust }
 // In newtons. Any more would send the ship along the berth against the officer's hand.
 const max_unasked_push = 20_000
 
+// In newton meters, with every bow thruster tripped and the pods still swiveling.
+const turn_per_unasked_newton = 100
+
 // Asking for more than this can't bring more.
 const flat_out = 2 * max_pod_thrust
 
@@ -16,20 +19,33 @@ pub type Push = Int where it >= 0
 // What the thrusters have to work with, and the hardest that they may push the ship each way.
 pub data Limits { available: Supply, astern: Push, ahead: Push }
 
-// Until the pods have come around, a turn may bring any kick with it.
-pub fn Limits.swiveling(available: Supply) -> Limits {
+// Allows whatever the pods can give.
+pub fn Limits.any_push(available: Supply) -> Limits {
   any_push = flat_out + max_unasked_push
   Limits { available, astern: any_push, ahead: any_push }
+}
+
+// Allows this much beyond the span from zero to the forward force that's asked for.
+fn with_unasked(unasked: Push, request: Effort, available: Supply) -> Limits {
+  Limits {
+    available,
+    astern: unasked - request.forward.clamp(-flat_out, 0),
+    ahead: unasked + request.forward.clamp(0, flat_out),
+  }
 }
 
 pub fn Limits.at_rest(request: Effort, available: Supply) -> Limits {
   claim never panics
 
-  Limits {
-    available,
-    astern: max_unasked_push - request.forward.clamp(-flat_out, 0),
-    ahead: max_unasked_push + request.forward.clamp(0, flat_out),
-  }
+  with_unasked(max_unasked_push, request, available)
+}
+
+// Until the pods have come around, a turn may bring any kick with it. But with no bow thruster,
+// even a gentle turn would take all that they have, so there the kick has to be in proportion.
+fn swiveling(request: Effort, available: Supply) -> Limits {
+  if available.working_tunnels() > 0 { return Limits.any_push(available) }
+  kick = (request.turn / turn_per_unasked_newton).abs()
+  with_unasked(max(kick, max_unasked_push), request, available)
 }
 
 // For pods on their way to `targets`, which they may have reached.
@@ -44,7 +60,7 @@ pub fn Limits.on_way(
   if directions == targets {
     Limits.at_rest(request, available)
   } else {
-    Limits.swiveling(available)
+    swiveling(request, available)
   }
 }
 

@@ -113,6 +113,11 @@ pub fn Propulsion.set(edit self, request: Effort, available: Supply) {
   @available = available
   @targets = aiming.aim(request, Track(@previous, @directions, @crossings), available)
   @thrusts = allocate(request, @directions, @targets, available)
+  prove allocation.is_safe(
+    @thrusts,
+    @directions,
+    Limits.on_way(request, @directions, @targets, available),
+  )
 }
 
 pub fn Propulsion.advance(edit self) {

@@ -583,3 +583,13 @@ test "a small force that calls no pod back is met, even while one is bound" {
   expect propulsion.crossings.starboard is not none
   expect (propulsion.delivered().forward - 15_000).abs() < 10
 }
+
+test "with all three tripped, the turn waits only as far as the limit on its kick needs" {
+  (turn, forward, given) = each((1000, 20, 180), (-7000, 70, -630), (50_000, 500, 4500))
+  var propulsion = Propulsion()
+  propulsion.set(in_kilonewtons(0, 0, turn), with_trips(3))
+
+  // By hand, one pod pushes ahead on its lever of 9 m.
+  expect (propulsion.delivered().forward - 1000 * forward).abs() < 10
+  expect (propulsion.delivered().turn - 1000 * given).abs() <= 500
+}
