@@ -1276,3 +1276,15 @@ test "with all three tripped, a gentle turn waits for the pods sooner than kick 
     expect effort(status(), "delivered").0 == -300
   })
 }
+
+test "with all three tripped, a tiny turn is given" {
+  turn = each(12, 13)
+  with_ship(() => {
+    _ = steer((0, 600, 0))
+    wait(30s)
+    trip_first(3)
+    _ = steer((0, 0, turn))
+    wait(40s)
+    expect effort(status(), "delivered").2 == turn
+  })
+}
