@@ -236,3 +236,21 @@ test "what the thrusters give flat out is given when it's asked for" (seed: u64)
       < 7000
   }
 }
+
+test "a turn that's easy is met at rest, however small it is" (seed: u64) {
+  var rng = random.new(seed)
+  for trips in 0..=3 {
+    // As many turns have one digit of kN·m as have four, and either force is often left out.
+    for digits in 1..=4 {
+      request = Effort {
+        forward: up_to(edit rng, 2000) / 4.pow(rng.below(6)) * 1000 * rng.below(2),
+        sideways: up_to(edit rng, 2000) / 4.pow(rng.below(6)) * 1000 * rng.below(2),
+        turn: (1 + rng.below(10.pow(digits))) * 1000 * (2 * rng.below(2) - 1),
+      }
+
+      present = Pods<Angle> { port: rng.below(3600), starboard: rng.below(3600) }
+      available = with_trips(trips, 1000 * (200 + rng.below(17_801)))
+      expect (settled(request, present, available).turn - request.turn).abs() <= 500
+    }
+  }
+}
