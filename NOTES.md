@@ -20,6 +20,7 @@ None.
 14. Only the instructor trips or restores a thruster, and that never changes who has control or what they've asked for.
 15. A reply is never over 2,000 bytes.
 16. With all three bow thrusters tripped, I'm never pushed ahead or astern unasked by more than 20 kN, or 1 kN for each 100 kN·m of the turn that I asked for, whichever is more. That holds even while the pods swivel, and the turn may wait for it. Unasked means outside the span from zero to my forward request.
+17. Once the pods are at rest, a turn that they could give with ease is met, however small it is.
 
 ## Other rules
 - Holding the heading means meeting the turn that's asked for, even when that's zero. Nothing steers back to a compass heading.

@@ -27,6 +27,9 @@ const toe = 4 * degree
 // In newtons. The direction of a smaller force is mostly the search's rounding.
 const least_force_to_aim = 100.0
 
+// In newtons, for a turn that only the pods can give. One that needs less is within the tolerance.
+const least_force_to_turn = 2.0
+
 // A turn that isn't met has to be at least this much of the hardest that the thrusters could give.
 const least_share_of_turn = 0.95
 
@@ -53,7 +56,9 @@ fn stern_direction(request: Effort, available: Supply) -> Angle? {
 
   (sideways, forward) = best
   force = forward.hypot(sideways)
-  if force < least_force_to_aim { return none }
+  needs_pods = request.turn != 0 and available.working_tunnels() == 0
+  least_force = if needs_pods { least_force_to_turn } else { least_force_to_aim }
+  if force < least_force { return none }
 
   // Near ahead and astern, this rounds to the side that helps the turn. If the bow were flat out,
   // a pod would have to give up much of its thrust to make up for rounding the other way.

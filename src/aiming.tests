@@ -254,3 +254,8 @@ test "a turn that's easy is met at rest, however small it is" (seed: u64) {
     }
   }
 }
+
+test "in a blackout, the pods don't come around even for a turn that only they could give" {
+  request = Effort { turn: each(1000, -400_000_000) }
+  expect aim_from_rest(request, astern, with_trips(3, 0)) == astern
+}
