@@ -41,7 +41,9 @@ None.
 - With all three tripped, the turn still comes first. So sideways force goes unmet, and any turn brings an unasked one. Forward force may give way to lessen that, by up to three times what it saves.
 - While the pods swivel, the thrusters give a force only if it's at least three times the unasked force that comes with it.
 - Within rule 8, the turn comes before both forces. At rest it's met, or is at least 95% of the hardest that the thrusters could give on that power at any angles. A turn that needs rule 8's 20 kN uses it.
-- A hard turn brings an unasked sideways force. With the pods pointing ahead, it also kicks the ship ahead until they come to rest, within rule 16.
+- Until the pods come around, even a moderate turn can push the ship sideways against the joystick, since the turn comes first.
+- A turn beyond what the thrusters can give may take all of the force astern.
+- A hard turn brings an unasked sideways force even at rest. With the pods pointing ahead, it also kicks the ship ahead until they come to rest, within rule 16.
 - A pod doesn't cross its sector just to turn the ship harder, unless a trip would otherwise leave the turn short of that 95%. It doesn't set out to cross for a force, if the turn would then be met less well.
 - When both forces can't be met, the thrusters give the most in total, which may not be in the joystick's proportions.
 - The pods are aimed to push together, and never against each other. So near the thrusters' limits, some force may be unmet that other angles could give.

@@ -46,6 +46,8 @@ When the instructor trips a bow thruster, the other two take up its load:
 
 A thruster's angle is the way it pushes the ship, clockwise from the bow. In its forbidden sector, a pod's wash would hit the other pod, so it swivels through with its propeller stopped. Ahead, starboard and clockwise are positive.
 
+The turn comes first, so until the pods come around, even a moderate one can push the ship sideways against the joystick. Take care with that beside a quay: after a walk of 600 kN to starboard, asking for 600 kN to port with a turn of 50,000 kN·m begins with 417 kN to starboard.
+
 A trembling hand sends a pod across its sector once at most. The pod then keeps to that side until the forward force moves by more than 20 kN, or the turn by more than 1,000 kN·m, and up to 20 kN of forward force may go unmet meanwhile. NOTES.md says what else frees it.
 
 The instructor may trip any of the bow thrusters, or all three. A tripped one stops at once, and those that still work share the bow's load equally, each within its limit. A trip lasts until the instructor restores that thruster, which then takes its share again at once. Tripping one that's tripped, or restoring one that isn't, is `ok` and only uses up its `seq`. With all three tripped, a turn may wait for the pods to come around, so that it doesn't drive the ship ahead or astern.

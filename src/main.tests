@@ -1288,3 +1288,13 @@ test "with all three tripped, a tiny turn is given" {
     expect effort(status(), "delivered").2 == turn
   })
 }
+
+test "until the pods come around, a moderate turn pushes the ship against the joystick" {
+  with_ship(() => {
+    _ = steer((0, 600, 0))
+    wait(30s)
+    expect effort(steer((0, -600, 50_000)), "delivered") == (0, 417, 50_000)
+    wait(30s)
+    expect effort(status(), "delivered") == (0, -600, 50_000)
+  })
+}
