@@ -40,7 +40,7 @@ None.
 - The bow thrusters that work share their load equally, and have no forbidden sector. Their push acts 120 m ahead of the middle, whichever are tripped.
 - With all three tripped, the turn still comes first. So sideways force goes unmet, and any turn brings an unasked one. Forward force may give way to lessen that, by up to three times what it saves.
 - While the pods swivel, the thrusters give a force only if it's at least three times the unasked force that comes with it.
-- Within rule 8, the turn comes before both forces. At rest it's met, or is at least 95% of the hardest that the thrusters could give on that power at any angles. A turn that needs rule 8's 20 kN uses it.
+- Within rule 8, the turn comes before both forces. At rest it's met, or is at least 95% of the hardest that the thrusters could give on that power at any angles. On 1 kW, a bound pod may leave it just short of that. A turn that needs rule 8's 20 kN uses it.
 - Until the pods come around, even a moderate turn can push the ship sideways against the joystick, since the turn comes first.
 - A turn beyond what the thrusters can give may take all of the force astern.
 - A hard turn brings an unasked sideways force even at rest. With the pods pointing ahead, it also kicks the ship ahead until they come to rest, within rule 16.

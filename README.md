@@ -48,7 +48,7 @@ A thruster's angle is the way it pushes the ship, clockwise from the bow. In its
 
 The turn comes first, so until the pods come around, even a moderate one can push the ship sideways against the joystick. Take care with that beside a quay: after a walk of 600 kN to starboard, asking for 600 kN to port with a turn of 50,000 kN·m begins with 417 kN to starboard.
 
-A trembling hand sends a pod across its sector once at most. The pod then keeps to that side until the forward force moves by more than 20 kN, or the turn by more than 1,000 kN·m, and up to 20 kN of forward force may go unmet meanwhile. NOTES.md says what else frees it.
+From rest, a trembling hand sends a pod across its sector once at most. The pod then keeps to that side until the forward force moves by more than 20 kN, or the turn by more than 1,000 kN·m, and up to 20 kN of forward force may go unmet meanwhile. NOTES.md says what else frees it.
 
 The instructor may trip any of the bow thrusters, or all three. A tripped one stops at once, and those that still work share the bow's load equally, each within its limit. A trip lasts until the instructor restores that thruster, which then takes its share again at once. Tripping one that's tripped, or restoring one that isn't, is `ok` and only uses up its `seq`. With all three tripped, a turn may wait for the pods to come around, so that it doesn't drive the ship ahead or astern.
 
@@ -157,7 +157,7 @@ The proofs measure force, turn and power by the program's own formulas, which ar
 
 Also only tested:
 - That a moderate request is met, and that the other bow thrusters take up a tripped one's load.
-- That the pods come to rest where the turn is met, however small it is, or else is at least 95% of the hardest that they could give.
+- That the pods come to rest where the turn is met, however small it is, or else is at least 95% of the hardest that they could give. On 1 kW, a pod that's kept to one side of its sector may fall just short of that.
 - That keeping a pod out of its sector in a tremble costs at most 20 kN of forward force, and that a larger change gets its answer at once.
 - The hull's motion and the weather's effect on it, where an exercise places it, where its corners are, how the quay stops them and how hard they touch.
 - Which tokens pass, that no reply gives one away, and reading datagrams and passing them on.
