@@ -89,7 +89,6 @@ proof fn swiveling_keeps_the_pointing(
   // The pod is on the side where it began or where it's going, and `along` is the same from both.
   pointing_again_changes_nothing(wanted, present)
   only_the_side_matters(wanted, next, along)
-  only_the_side_matters(wanted, next, present)
   prove on_same_side(wanted, targets, along) or on_same_side(wanted, targets, present)
   prove point_along(wanted, next) == along
   if not on_same_side(wanted, next, present) {
@@ -147,6 +146,8 @@ proof fn swiveling_keeps_the_targets(
   claim propose(request, next, available) == propose(request, track, available)
 
   track.stepping_keeps_the_aim(request, propose(request, track, available))
+
+  // Both proposals come from the same steps, and differ only in where they start.
   prove is_proposal(propose(request, track, available), request, track, available)
   prove is_proposal(propose(request, next, available), request, next, available)
 
@@ -215,6 +216,8 @@ pub proof fn targets_change_only_as_the_way_clears(
     or (not has_clear_way(request, track, available) and has_clear_way(request, next, available))
 
   if has_clear_way(request, track, available) {
+    // The way stays clear, so the pods are still aimed for the whole request.
+    a_clear_way_stays_clear(request, track, next, available)
     swiveling_keeps_the_targets(request, track, next, available)
   } else if not has_clear_way(request, next, available) {
     plain = Effort { ..request, sideways: 0 }

@@ -43,11 +43,7 @@ fn advance_twins(edit ship: Propulsion, edit twin: Propulsion) {
     ship.targets == twin.targets or aiming.has_clear_way(ship.request, track, ship.available)
   }
 
-  spec targets = ship.targets
   ship.advance()
-  prove ship.track() == track.step(ship.request, targets)
-  prove identical(targets, aiming.aim(ship.request, track, ship.available))
-  prove ship.track() == track.step(ship.request, aiming.aim(ship.request, track, ship.available))
   proof aiming.a_clear_way_stays_clear(ship.request, track, ship.track(), ship.available)
   twin.advance()
 }
@@ -86,6 +82,7 @@ pub fn a_tremble_keeps_no_pod_in_its_sector(
 
   var ship = start, steps = Pods { port: 0, starboard: 0 }
   for event in events {
+    // Each pod crosses once at most, and is on course to be through in time.
     invariant is_trembling(ship, steps, least)
 
     if event is some(request) {
