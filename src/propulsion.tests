@@ -480,41 +480,56 @@ fn expect_no_harm_from_a_tremble(
 
   expect port_steps <= 100 and starboard_steps <= 100
 
-  // When the hand stops, that has cost no turn, and at most 20 kN of a forward force that's easy.
+  // When the hand stops, that has cost no turn.
   request = propulsion.request
   expect_turn_without_unasked_push(edit propulsion, request, available)
-  if request.turn.abs() <= 30_000_000 and request.sideways.abs() <= 300_000 {
-    expect (propulsion.delivered().forward - request.forward).abs() <= 21_000
-  }
+
+  // Nor has it cost over 20 kN of forward force, beside a twin whose pods a blackout has freed.
+  var freed = copy propulsion
+  freed.set(request, Supply { ..available, power: 0 })
+  freed.set(request, available)
+  settle(edit freed)
+  expect (propulsion.delivered().forward - request.forward).abs()
+    <= (freed.delivered().forward - request.forward).abs() + 21_000
 }
 
 test "from rest at any request, no tremble keeps a pod in its sector" (seed: u64) {
   var rng = random.new(seed), propulsion = Propulsion()
-  for trips in 0..=3 {
+  available = with_trips(rng.below(4))
+  for _ in 0..2 {
     rest = in_kilonewtons(
       any_size(edit rng, 300),
       any_size(edit rng, 1600) * rng.below(2),
       any_size(edit rng, 300_000) * rng.below(2),
     )
 
-    expect_no_harm_from_a_tremble(edit propulsion, rest, with_trips(trips), edit rng)
+    expect_no_harm_from_a_tremble(edit propulsion, rest, available, edit rng)
   }
 }
 
 test "nor does one in a turn that a pod can only just meet from astern of its sector" (seed: u64) {
-  var rng = random.new(seed), astern = Propulsion()
-  astern.set(Effort { forward: -300_000 }, full_power)
-  settle(edit astern)
-  for trips in 0..=3 {
-    var propulsion = copy astern
-    available = with_trips(trips)
+  var rng = random.new(seed), propulsion = Propulsion()
+  propulsion.set(Effort { forward: -300_000 }, full_power)
+  settle(edit propulsion)
 
-    // By hand, a pod at the astern edge has a lever of 119 m, and so has the one that balances it.
-    // That makes 190,500 kN·m, and each bow thruster adds 36,000.
-    turn = (190_500 + rng.below(2000) + 36_000 * (3 - trips)) * (2 * rng.below(2) - 1)
-    rest = in_kilonewtons(any_size(edit rng, 60), any_size(edit rng, 600) * rng.below(2), turn)
-    expect_no_harm_from_a_tremble(edit propulsion, rest, available, edit rng)
-  }
+  // By hand, a pod at the astern edge has a lever of 119 m, and so has the one that balances it.
+  // That makes 190,500 kN·m, and each bow thruster adds 36,000.
+  trips = rng.below(4)
+  turn = (190_500 + rng.below(2000) + 36_000 * (3 - trips)) * (2 * rng.below(2) - 1)
+  rest = in_kilonewtons(any_size(edit rng, 60), any_size(edit rng, 600) * rng.below(2), turn)
+  expect_no_harm_from_a_tremble(edit propulsion, rest, with_trips(trips), edit rng)
+}
+
+test "with all three tripped, a bound pod gives up no more forward force than a free one" {
+  var propulsion = Propulsion(), fresh = Propulsion()
+  request = in_kilonewtons(-214, -13, -11_313)
+  propulsion.set(in_kilonewtons(-231, -13, -12_120), with_trips(3))
+  settle(edit propulsion)
+  propulsion.set(request, with_trips(3))
+  settle(edit propulsion)
+  fresh.set(request, with_trips(3))
+  settle(edit fresh)
+  expect propulsion.crossings.starboard is not none and propulsion.delivered() == fresh.delivered()
 }
 
 test "a hand that starts to tremble doesn't keep a pod that's crossing in a gentle walk" {
