@@ -1298,3 +1298,60 @@ test "until the pods come around, a moderate turn pushes the ship against the jo
     expect effort(status(), "delivered") == (0, -600, 50_000)
   })
 }
+
+fn is_met(shown: json.Doc) -> Bool {
+  (forward, sideways, turn) = effort(shown, "unmet")
+  forward.abs() <= 1 and sideways.abs() <= 1 and turn.abs() <= 1
+}
+
+// Walks for 30 seconds, and then reverses the walk by `stride` kN every 100 ms. Returns ten replies
+// a second, for 30 seconds from the first stride.
+fn reverse_walk(walk: Request, stride: Int) -> List<json.Doc> {
+  _ = steer(walk)
+  wait(30s)
+  var replies = List<json.Doc>(), sideways = walk.1
+  for _ in 0..300 {
+    if sideways == -walk.1 {
+      replies.push(status())
+    } else {
+      sideways -= stride * walk.1.sign()
+      replies.push(steer((walk.0, sideways, walk.2)))
+    }
+
+    wait(100ms)
+  }
+
+  replies
+}
+
+test "a walk that's eased across is checked without delay, and keeps its turn all the while" {
+  (trips, walk, stride, met_from) = each(
+    (0, (-5, 600, 0), 20, 180),
+    (0, (-5, 300, 0), 15, 160),
+    (0, (-5, -300, 0), 15, 160),
+    (2, (-5, 300, 0), 15, 160),
+    (2, (-5, -300, 0), 15, 160),
+    (0, (-5, 300, 5000), 15, 160),
+  )
+
+  with_ship(() => {
+    trip_first(trips)
+    replies = reverse_walk(walk, stride)
+    expect replies.all(shown => effort(shown, "delivered").2 == walk.2)
+    expect replies[met_from..].all(shown => is_met(shown))
+  })
+}
+
+test "a walk that's reversed in one jump is met in 13 seconds" {
+  with_ship(() => {
+    expect reverse_walk((-5, 300, 0), 600)[130..].all(shown => is_met(shown))
+  })
+}
+
+test "a tremble in both forces doesn't keep a pod stopped" {
+  with_ship(() => {
+    _ = steer((0, 300, 0))
+    wait(30s)
+    expect_no_pod_kept_in_sector(tremble((-20, 290, 0), (0, 310, 0)))
+  })
+}
