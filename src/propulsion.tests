@@ -608,3 +608,54 @@ test "with all three tripped, the turn waits only as far as the limit on its kic
   expect (propulsion.delivered().forward - 1000 * forward).abs() < 10
   expect (propulsion.delivered().turn - 1000 * given).abs() <= 500
 }
+
+// The hand has come further than it could have by trembling.
+fn has_moved(from: Effort, to: Effort) -> Bool {
+  (to.forward - from.forward).abs() > 20_000
+    or (to.turn - from.turn).abs() > 1_000_000
+    or ((to.sideways - from.sideways).abs() > 20_000 and to.sideways != 0)
+}
+
+test "a hand that moves smoothly by more than a tremble is answered as if no pod were bound" (
+  seed: u64,
+) {
+  var rng = random.new(seed), propulsion = Propulsion()
+
+  // One bow thruster can give any turn that's reached here, so the pods never have to wait for it.
+  available = with_trips(rng.below(3))
+  walk = (30 + rng.below(100)) * (2 * rng.below(2) - 1)
+  for forward in [15, -10 - rng.below(10)] {
+    settle(edit propulsion)
+    propulsion.set(in_kilonewtons(forward, walk, 0), available)
+  }
+
+  // Each figure creeps one way or the other, or stays still.
+  stride = in_kilonewtons(
+    (rng.below(41) - 20) * (rng.below(3) / 2),
+    (rng.below(41) - 20) * min(rng.below(3), 1),
+    (rng.below(2001) - 1000) * (rng.below(3) / 2),
+  )
+
+  for _ in 0..1 + rng.below(100) { propulsion.advance() }
+  var bound_by = Pods { port: propulsion.request, starboard: propulsion.request }
+  for _ in 0..30 {
+    request = Effort {
+      forward: propulsion.request.forward + stride.forward,
+      sideways: propulsion.request.sideways + stride.sideways,
+      turn: propulsion.request.turn + stride.turn,
+    }
+
+    is_held = (propulsion.crossings.port is not none and not has_moved(bound_by.port, request))
+      or (propulsion.crossings.starboard is not none and not has_moved(bound_by.starboard, request))
+    propulsion.set(request, available)
+    if not is_held {
+      free = Track(propulsion.previous, propulsion.directions)
+      expect propulsion.track() == free
+        and propulsion.targets == aiming.aim(request, free, available)
+    }
+
+    if propulsion.crossings.port is none { bound_by.port = request }
+    if propulsion.crossings.starboard is none { bound_by.starboard = request }
+    propulsion.advance()
+  }
+}
