@@ -21,6 +21,7 @@ None.
 15. A reply is never over 2,000 bytes.
 16. With all three bow thrusters tripped, I'm never pushed ahead or astern unasked by more than 20 kN, or 1 kN for each 100 kN·m of the turn that I asked for, whichever is more. That holds even while the pods swivel, and the turn may wait for it. Unasked means outside the span from zero to my forward request.
 17. Once the pods are at rest, a turn that they could give with ease is met, however small it is.
+18. A hand that moves by more than a tremble gets its answer at once, whether it jumps or moves smoothly, except where that would break rule 4.
 
 ## Other rules
 - Holding the heading means meeting the turn that's asked for, even when that's zero. Nothing steers back to a compass heading.
@@ -33,7 +34,7 @@ None.
 - A pod takes the shorter way around, even if that's through its forbidden sector, unless it's bound.
 - A pod that enters its sector, or turns back inside it, is bound: it carries on through and then keeps out, going the long way around if it must. A forward force that would call it back isn't aimed for, so up to 20 kN may go unmet. That keeps rule 9.
 - A pod is freed at once by a trip, a restore or a change in power, and by a request that's over 20 kN forward or 1,000 kN·m from the last one, or from the one that bound it. Time doesn't free it.
-- A jump of over 20 kN sideways frees it too, but not a jump to zero, or one for which the pods would have to wait for the turn. Those would break rule 4.
+- A new request that's over 20 kN sideways from either of those frees it too, but not one with no sideways force, or one for which the pods would have to wait for the turn. Those would break rule 4. Repeating a request frees nothing.
 - A pod that's freed inside its sector carries on through while the stern's force leans the way that it's going, however slightly.
 - The pods swivel for sideways force only once the turn can be met in full at every step of the way. Until then they go where they would without it.
 - With nothing asked of them, or no power, the pods stop where they are, or at an edge of a forbidden sector if they're in it.

@@ -48,7 +48,7 @@ A thruster's angle is the way it pushes the ship, clockwise from the bow. In its
 
 The turn comes first, so until the pods come around, even a moderate one can push the ship sideways against the joystick. Take care with that beside a quay: after a walk of 600 kN to starboard, asking for 600 kN to port with a turn of 50,000 kN·m begins with 417 kN to starboard.
 
-From rest, a trembling hand sends a pod across its sector once at most. The pod then keeps to that side until the forward force moves by more than 20 kN, or the turn by more than 1,000 kN·m, and up to 20 kN of forward force may go unmet meanwhile. NOTES.md says what else frees it.
+From rest, a trembling hand sends a pod across its sector once at most. The pod then keeps to that side until either force has moved by more than 20 kN, or the turn by more than 1,000 kN·m, whether in one jump or in small steps. Up to 20 kN of forward force may go unmet meanwhile. So that sideways force never costs any turn, there are two exceptions: a move in the sideways force doesn't free the pod if it's to zero, or if the pods would have to wait for the turn before they could go for it. NOTES.md says what else frees it.
 
 The instructor may trip any of the bow thrusters, or all three. A tripped one stops at once, and those that still work share the bow's load equally, each within its limit. A trip lasts until the instructor restores that thruster, which then takes its share again at once. Tripping one that's tripped, or restoring one that isn't, is `ok` and only uses up its `seq`. With all three tripped, a turn may wait for the pods to come around, so that it doesn't drive the ship ahead or astern.
 
@@ -129,6 +129,7 @@ Proved of the thrusters and the hull:
 - A pod swivels at most 0.6° in a step of 100 ms, no command moves it, and it's never aimed into its forbidden sector.
 - While the request, the power and the trips stay the same, the pods' targets change at most once.
 - A trembling hand never keeps a pod in its sector. From rest, while the power and the trips stay the same, forces that each wander in a band of 20 kN and a turn that wanders in a band of 1,000 kN·m put no pod there for more than 10 seconds in all.
+- No pod is kept to one side of its sector once the forward force is over 20 kN, or the turn over 1,000 kN·m, from the request that sent it there. A new request that's over 20 kN sideways from each that sent a pod frees them too, but for the two exceptions above.
 - The only thrust that the hull is given is what the thrusters deliver.
 
 Proved of a docking, given each step's gaps, speed and touch, which are only tested:

@@ -415,20 +415,30 @@ pub fn crossings_for(
   track: Track,
   available: Supply,
 ) -> Pods<Crossing?> {
-  claim result == track.still_binding(standing, request)
-    or (request.sideways != 0
-      and (request.sideways - standing.sideways).abs() > 20_000
-      and result == no_crossings
-      and has_clear_way(request, Track { ..track, crossings: no_crossings }, available))
+  claim {
+    freed = Track { ..track, crossings: track.still_binding(standing, request, true) }
+    result
+      == if request != standing
+          and request.sideways != 0
+          and has_clear_way(request, freed, available) {
+            freed.crossings
+          } else {
+            track.still_binding(standing, request, false)
+          }
+  }
 
-  binding = track.still_binding(standing, request)
+  binding = track.still_binding(standing, request, counts_sideways: false)
 
-  // A jump in the sideways force frees the pods too, but only if they can then go straight for it.
-  // Otherwise they have to do just what they would without it.
-  freed = Track { ..track, crossings: no_crossings }
-  is_freed = binding != no_crossings
+  // A move in the sideways force frees a pod too, but only if the pods can then go straight for it.
+  // Otherwise they have to do just what they would without it. A repeated request is no move.
+  freed = Track {
+    ..track,
+    crossings: track.still_binding(standing, request, counts_sideways: true),
+  }
+
+  is_freed = freed.crossings != binding
+    and request != standing
     and request.sideways != 0
-    and (request.sideways - standing.sideways).abs() > tremble.sideways
     and can_meet_turn_all_the_way(request, freed, propose(request, freed, available), available)
-  if is_freed { no_crossings } else { binding }
+  if is_freed { freed.crossings } else { binding }
 }

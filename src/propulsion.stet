@@ -102,6 +102,13 @@ pub fn Propulsion.set(edit self, request: Effort, available: Supply) {
 
   claim @targets == aiming.aim(request, Track(@previous, @directions, @crossings), available)
 
+  // However small its steps were, a move of over 20 kN sideways is answered as by free pods, unless
+  // it's to zero or they would have to wait for the turn.
+  claim if request != old @request and (old self).track().is_left_behind_by(request) {
+    free = Track(@previous, @directions)
+    @track() == free or request.sideways == 0 or not aiming.has_clear_way(request, free, available)
+  }
+
   // A trip or a change in the power is no tremble.
   @crossings = if available == @available {
     aiming.crossings_for(request, @request, @track(), available)

@@ -561,6 +561,9 @@ test "a tremble doesn't call a pod back, and any larger change does at once" {
     ([(-10, 100, 0), (10, 100, 1001)], full_power, 700),
     ([(0, 100, 0), (11, 100, 0)], full_power, 700),   // It creeps.
     ([(-20, 100, 0), (1, 100, 0)], full_power, 700),  // It jumps across the request that sent it.
+    ([(-10, 110, 0), (10, 120, 0)], full_power, 1100),
+    ([(-10, 110, 0), (10, 121, 0)], full_power, 700),  // It creeps sideways.
+    ([(-10, 90, 0), (10, 79, 0)], full_power, 700),
     ([(-10, 100, 0), (10, 100, 0)], with_trips(1), 700),
     ([(-10, 100, 0), (10, 100, 0)], Supply(17_000_000), 700),
   )
@@ -658,4 +661,36 @@ test "a hand that moves smoothly by more than a tremble is answered as if no pod
     if propulsion.crossings.starboard is none { bound_by.starboard = request }
     propulsion.advance()
   }
+}
+
+test "a hand that creeps to no sideways force frees no pod, until it goes on past" {
+  var propulsion = Propulsion()
+  propulsion.set(in_kilonewtons(0, 30, 0), full_power)
+  settle(edit propulsion)
+  propulsion.set(in_kilonewtons(-10, 30, 0), full_power)
+  settle(edit propulsion)
+  for (sideways, is_bound) in [(15, true), (0, true), (-1, false)] {
+    propulsion.set(in_kilonewtons(-10, sideways, 0), full_power)
+    expect (propulsion.crossings.starboard is not none) == is_bound
+  }
+}
+
+test "nor does one that has to wait for the turn, until it moves again when the way is clear" {
+  var propulsion = Propulsion()
+  available = with_trips(2)
+  propulsion.set(in_kilonewtons(300, 0, -140_000), available)
+  settle(edit propulsion)
+  propulsion.set(in_kilonewtons(-600, 0, -140_000), available)
+  while propulsion.crossings.starboard is none { propulsion.advance() }
+
+  // By hand, the turn is beyond the bow's 36,000 kN·m and one pod's 104,300.
+  for sideways in [15, 30] {
+    propulsion.set(in_kilonewtons(-600, sideways, -140_500), available)
+  }
+
+  settle(edit propulsion)
+  propulsion.set(propulsion.request, available)
+  expect propulsion.crossings.starboard is not none
+  propulsion.set(in_kilonewtons(-600, 31, -140_500), available)
+  expect propulsion.crossings.starboard is none
 }

@@ -14,8 +14,8 @@ const swivel_per_step = 6
 // A hand may wander by this much without meaning to.
 pub const tremble = Effort { forward: 20_000, sideways: 20_000, turn: 1_000_000 }
 
-// Which way a pod set out across its sector, and the forward force and the turn that sent it.
-pub data Crossing { is_clockwise: Bool, forward: Int, turn: Int }
+// Which way a pod set out across its sector, and the request that sent it.
+pub data Crossing { is_clockwise: Bool, request: Effort }
 
 pub const no_crossings = Pods<Crossing?> { port: none, starboard: none }
 
@@ -35,22 +35,28 @@ pub fn Crossing.exit(self, side: Side) -> Angle {
   side.sector_middle + if @is_clockwise { sector_half_width } else { -sector_half_width }
 }
 
-fn is_a_tremble_from(forward: Int, turn: Int, request: Effort) -> Bool {
-  (request.forward - forward).abs() <= tremble.forward
-    and (request.turn - turn).abs() <= tremble.turn
+fn is_a_tremble_from(earlier: Effort, request: Effort, counts_sideways: Bool) -> Bool {
+  (request.forward - earlier.forward).abs() <= tremble.forward
+    and (request.turn - earlier.turn).abs() <= tremble.turn
+    and (not counts_sideways or (request.sideways - earlier.sideways).abs() <= tremble.sideways)
 }
 
-fn if_it_binds(crossing: Crossing?, request: Effort) -> Crossing? {
-  Crossing { forward, turn, .. } = try crossing
-  if is_a_tremble_from(forward, turn, request) { crossing } else { none }
+fn if_it_binds(crossing: Crossing?, request: Effort, counts_sideways: Bool) -> Crossing? {
+  made = try crossing
+  if is_a_tremble_from(made.request, request, counts_sideways) { crossing } else { none }
 }
 
 // A crossing stops binding once the hand jumps or creeps by more than a tremble.
-pub fn Track.still_binding(self, standing: Effort, request: Effort) -> Pods<Crossing?> {
-  if not is_a_tremble_from(standing.forward, standing.turn, request) { return no_crossings }
+pub fn Track.still_binding(
+  self,
+  standing: Effort,
+  request: Effort,
+  counts_sideways: Bool,
+) -> Pods<Crossing?> {
+  if not is_a_tremble_from(standing, request, counts_sideways) { return no_crossings }
   Pods {
-    port: if_it_binds(@crossings.port, request),
-    starboard: if_it_binds(@crossings.starboard, request),
+    port: if_it_binds(@crossings.port, request, counts_sideways),
+    starboard: if_it_binds(@crossings.starboard, request, counts_sideways),
   }
 }
 
@@ -58,7 +64,7 @@ pub fn Track.still_binding(self, standing: Effort, request: Effort) -> Pods<Cros
 fn calls_back(side: Side, crossing: Crossing?, forward: Int) -> Bool {
   made = crossing else return false
   ends_ahead = made.is_clockwise == (side == :port)
-  ends_ahead == (forward < 0) and forward.sign() != made.forward.sign()
+  ends_ahead == (forward < 0) and forward.sign() != made.request.forward.sign()
 }
 
 // What to aim for. A forward force that would call a pod back is only a tremble, and is left out.
@@ -116,7 +122,7 @@ fn new_crossing(
   is_clockwise = angle.offset(present, next) > 0
   is_carrying_on = side.forbids(present) and is_clockwise == (angle.offset(previous, present) > 0)
   if is_carrying_on or not side.forbids(next) { return none }
-  Crossing { is_clockwise, forward: request.forward, turn: request.turn }
+  Crossing { is_clockwise, request }
 }
 
 // The track one step later.

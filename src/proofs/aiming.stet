@@ -135,17 +135,21 @@ proof fn swiveling_keeps_the_stop(request: Effort, track: Track) {
   claim both_stop(track.step(request, both_stop(track))) == both_stop(track)
 }
 
+// The pods are aimed for `request`, which may leave out the sideways force of the one that was
+// sent.
 proof fn swiveling_keeps_the_targets(
+  sent: Effort,
   request: Effort,
   track: Track,
   next: Track,
   available: Supply,
 ) {
   require propose(request, track, available) returns _, propose(request, next, available) returns _
-  require next == track.step(request, propose(request, track, available))
+  require sent.forward == request.forward
+  require next == track.step(sent, propose(request, track, available))
   claim propose(request, next, available) == propose(request, track, available)
 
-  track.stepping_keeps_the_aim(request, propose(request, track, available))
+  track.stepping_keeps_the_aim(sent, request, propose(request, track, available))
 
   // Both proposals come from the same steps, and differ only in where they start.
   prove is_proposal(propose(request, track, available), request, track, available)
@@ -158,11 +162,46 @@ proof fn swiveling_keeps_the_targets(
     prove is_proposal_from(propose(request, track, available), wanted, from, request, available)
     prove is_proposal_from(propose(request, next, available), wanted, next_from, request, available)
     targets = point_for_turn(wanted, request.turn, from, at_rest)
-    swiveling_changes_side_at_most_once(wanted, wanted, request, track, targets)
-    swiveling_changes_side_at_most_once(wanted, 0, request, track, targets)
+    swiveling_changes_side_at_most_once(wanted, wanted, sent, track, targets)
+    swiveling_changes_side_at_most_once(wanted, 0, sent, track, targets)
     swiveling_keeps_the_pointing(wanted, request.turn, from, next_from, at_rest)
   } else {
-    swiveling_keeps_the_stop(request, track)
+    swiveling_keeps_the_stop(sent, track)
+  }
+}
+
+// The sideways force that bound a pod only says when it's freed, and not where it goes.
+proof fn twins_propose_alike(request: Effort, track: Track, twin: Track, available: Supply) {
+  require propose(request, track, available) returns _, propose(request, twin, available) returns _
+  require track.without_sideways() == twin.without_sideways()
+  claim propose(request, track, available) == propose(request, twin, available)
+
+  prove track.steady(request) == twin.steady(request)
+  prove is_proposal(propose(request, track, available), request, track, available)
+  prove is_proposal(propose(request, twin, available), request, twin, available)
+
+  if stern_direction(track.steady(request), available) is some(wanted) {
+    prove starting_point(wanted, request, track, available)
+      == starting_point(wanted, request, twin, available)
+  }
+}
+
+// Until the way is clear, the pods are aimed just as a twin's that's asked for no sideways force.
+pub proof fn twins_aim_alike(
+  request: Effort,
+  track: Track,
+  plain: Effort,
+  twin: Track,
+  available: Supply,
+) {
+  require aim(request, track, available) returns _, aim(plain, twin, available) returns _
+  require plain == Effort { ..request, sideways: 0 }
+  require track.without_sideways() == twin.without_sideways()
+  claim aim(request, track, available) == aim(plain, twin, available)
+    or has_clear_way(request, track, available)
+
+  if not has_clear_way(request, track, available) {
+    twins_propose_alike(plain, track, twin, available)
   }
 }
 
@@ -177,7 +216,7 @@ pub proof fn a_clear_way_stays_clear(
   claim if has_clear_way(request, track, available) { has_clear_way(request, next, available) }
 
   if has_clear_way(request, track, available) {
-    swiveling_keeps_the_targets(request, track, next, available)
+    swiveling_keeps_the_targets(request, request, track, next, available)
     track.stepping_keeps_the_ways(request, propose(request, track, available))
   }
 }
@@ -218,10 +257,8 @@ pub proof fn targets_change_only_as_the_way_clears(
   if has_clear_way(request, track, available) {
     // The way stays clear, so the pods are still aimed for the whole request.
     a_clear_way_stays_clear(request, track, next, available)
-    swiveling_keeps_the_targets(request, track, next, available)
+    swiveling_keeps_the_targets(request, request, track, next, available)
   } else if not has_clear_way(request, next, available) {
-    plain = Effort { ..request, sideways: 0 }
-    prove next == track.step(plain, aim(request, track, available))
-    swiveling_keeps_the_targets(plain, track, next, available)
+    swiveling_keeps_the_targets(request, Effort { ..request, sideways: 0 }, track, next, available)
   }
 }

@@ -30,8 +30,19 @@ pub fn sideways_force_costs_no_turn(
 spec fn are_twins(ship: Propulsion, twin: Propulsion) -> Bool {
   twin.request == Effort { ..ship.request, sideways: 0 }
     and identical(twin.available, ship.available)
-    and (ship.track() == twin.track()
+    and (ship.track().without_sideways() == twin.track().without_sideways()
       or aiming.has_clear_way(ship.request, ship.track(), ship.available))
+}
+
+proof fn twins_share_targets(ship: Propulsion, twin: Propulsion) {
+  claim if are_twins(ship, twin) {
+    ship.targets == twin.targets or aiming.has_clear_way(ship.request, ship.track(), ship.available)
+  }
+
+  if are_twins(ship, twin)
+      and not aiming.has_clear_way(ship.request, ship.track(), ship.available) {
+    aiming.twins_aim_alike(ship.request, ship.track(), twin.request, twin.track(), ship.available)
+  }
 }
 
 fn advance_twins(edit ship: Propulsion, edit twin: Propulsion) {
@@ -39,10 +50,8 @@ fn advance_twins(edit ship: Propulsion, edit twin: Propulsion) {
   claim are_twins(ship, twin) and ship.request == old ship.request
 
   spec track = ship.track()
-  prove if track == twin.track() {
-    ship.targets == twin.targets or aiming.has_clear_way(ship.request, track, ship.available)
-  }
-
+  proof twins_share_targets(ship, twin)
+  proof track.stepping_keeps_twins(twin.track(), ship.request, ship.targets)
   ship.advance()
   proof aiming.a_clear_way_stays_clear(ship.request, track, ship.track(), ship.available)
   twin.advance()
@@ -51,6 +60,7 @@ fn advance_twins(edit ship: Propulsion, edit twin: Propulsion) {
 fn turns_as_well(ship: Propulsion, twin: Propulsion) -> Bool {
   claim if are_twins(ship, twin) { result }
 
+  proof twins_share_targets(ship, twin)
   proof aiming.a_clear_way_meets_the_turn(ship.request, ship.track(), ship.available)
   prove allocate(ship.request, ship.directions, ship.targets, ship.available) returns _
   missed = (ship.request.turn - ship.delivered().turn).abs()

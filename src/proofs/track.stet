@@ -8,7 +8,33 @@ pub spec fn Track.is_bound_by(self, request: Effort) -> Bool {
 
 spec fn is_near(crossing: Crossing?, request: Effort) -> Bool {
   made = crossing else return true
-  (request.forward - made.forward).abs() <= 20_000 and (request.turn - made.turn).abs() <= 1_000_000
+  (request.forward - made.request.forward).abs() <= 20_000
+    and (request.turn - made.request.turn).abs() <= 1_000_000
+}
+
+// Each crossing was made over 20 kN sideways from this request.
+pub spec fn Track.is_left_behind_by(self, request: Effort) -> Bool {
+  is_left_behind(@crossings.port, request) and is_left_behind(@crossings.starboard, request)
+}
+
+spec fn is_left_behind(crossing: Crossing?, request: Effort) -> Bool {
+  made = crossing else return true
+  (request.sideways - made.request.sideways).abs() > 20_000
+}
+
+// The same track, but with no record of the sideways force that sent each pod.
+pub spec fn Track.without_sideways(self) -> Track {
+  crossings = Pods {
+    port: without_sideways(@crossings.port),
+    starboard: without_sideways(@crossings.starboard),
+  }
+
+  Track { ..self, crossings }
+}
+
+spec fn without_sideways(crossing: Crossing?) -> Crossing? {
+  made = crossing else return none
+  Crossing { ..made, request: Effort { ..made.request, sideways: 0 } }
 }
 
 pub spec fn leads_to(from: Pods<Angle>, ways: Pods<Int>, to: Pods<Angle>) -> Bool {
@@ -17,8 +43,22 @@ pub spec fn leads_to(from: Pods<Angle>, ways: Pods<Int>, to: Pods<Angle>) -> Boo
 }
 
 // A step changes nothing that the pods are aimed for.
-pub proof fn Track.stepping_keeps_the_aim(self, request: Effort, targets: Pods<Angle>) {
-  claim @step(request, targets).steady(request) == @steady(request)
+pub proof fn Track.stepping_keeps_the_aim(
+  self,
+  sent: Effort,
+  request: Effort,
+  targets: Pods<Angle>,
+) {
+  require sent.forward == request.forward
+  claim @step(sent, targets).steady(request) == @steady(request)
+}
+
+// Twins that go to the same targets stay twins, though only one is asked for sideways force.
+pub proof fn Track.stepping_keeps_twins(self, twin: Track, request: Effort, targets: Pods<Angle>) {
+  claim if @without_sideways() == twin.without_sideways() {
+    @step(request, targets).without_sideways()
+      == twin.step(Effort { ..request, sideways: 0 }, targets).without_sideways()
+  }
 }
 
 // Nor does it change the way that they take, even as one enters its sector.
@@ -47,8 +87,7 @@ spec fn is_in_time(
   if steps == 0 { return not side.forbids(present) }
   made = crossing else return false
   left = if side.forbids(present) { angle.distance(present, made.exit(side)) } else { 0 }
-  is_in_band(Effort { ..least, forward: made.forward, turn: made.turn }, least)
-    and 0 < 6 * steps <= 405 - left
+  is_in_band(made.request, least) and 0 < 6 * steps <= 405 - left
 }
 
 pub spec fn Track.is_in_time(self, steps: Pods<Int>, least: Effort) -> Bool {
