@@ -1355,3 +1355,16 @@ test "a tremble in both forces doesn't keep a pod stopped" {
     expect_no_pod_kept_in_sector(tremble((-20, 290, 0), (0, 310, 0)))
   })
 }
+
+test "on 1 kW, a pod that's bound astern of its sector still gives 95% of the hardest turn" {
+  (trips, least_turn) = each((3, 393), (2, 410))
+  with_ship(() => {
+    trip_first(trips)
+    _ = send("instructor", `"seq":4,"command":"power","available_kw":1`)
+    _ = steer((-10, 0, 100))
+    wait(40s)
+    _ = steer((0, 0, 520))
+    wait(40s)
+    expect effort(status(), "delivered").2 >= least_turn
+  })
+}
