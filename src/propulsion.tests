@@ -694,3 +694,34 @@ test "nor does one that has to wait for the turn, until it moves again when the 
   propulsion.set(in_kilonewtons(-600, 31, -140_500), available)
   expect propulsion.crossings.starboard is none
 }
+
+// Binds a pod astern of its sector if a small force can, and then trembles toward a hard turn.
+fn expect_turn_from_a_bound_pod(available: Supply, edit rng: random.Rng) {
+  var propulsion = Propulsion()
+  hardest = thrusters.newtons(hardest_turn(available))
+  sign = 2 * rng.below(2) - 1
+  last = Effort {
+    forward: -1000 * (rng.below(hardest / 1_000_000 + 11) - 10),
+    sideways: 1000 * any_size(edit rng, 1600) * rng.below(2),
+    turn: sign * (hardest * (930 + rng.below(100)) / 1000 + rng.below(200_000)),
+  }
+
+  first = Effort {
+    ..last,
+    forward: last.forward - 1000 * (11 + rng.below(10)),
+    turn: last.turn - sign * min(rng.below(1_000_001), last.turn.abs() * 9 / 10),
+  }
+
+  for request in [first, last] {
+    expect_turn_without_unasked_push(edit propulsion, request, available)
+  }
+}
+
+test "on any power, a pod that's bound still gives the turn, or nearly the hardest" (seed: u64) {
+  var rng = random.new(seed)
+
+  // The least power is always tried, and then about as many have one digit of kW as have four.
+  for kilowatts in [1, 1 + rng.below(18_000 / 4.pow(rng.below(7)))] {
+    expect_turn_from_a_bound_pod(with_trips(rng.below(4), 1000 * kilowatts), edit rng)
+  }
+}
