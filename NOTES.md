@@ -22,6 +22,7 @@ None.
 16. With all three bow thrusters tripped, I'm never pushed ahead or astern unasked by more than 20 kN, or 1 kN for each 100 kN·m of the turn that I asked for, whichever is more. That holds even while the pods swivel, and the turn may wait for it. Unasked means outside the span from zero to my forward request.
 17. Once the pods are at rest, a turn that they could give with ease is met, however small it is.
 18. A hand that moves by more than a tremble gets its answer at once, whether it jumps or moves smoothly, except where that would break rule 4.
+19. At rest, on any power, the turn is met or is at least 95% of the hardest that the thrusters could give on that power at any angles.
 
 ## Other rules
 - Holding the heading means meeting the turn that's asked for, even when that's zero. Nothing steers back to a compass heading.
@@ -41,11 +42,11 @@ None.
 - The bow thrusters that work share their load equally, and have no forbidden sector. Their push acts 120 m ahead of the middle, whichever are tripped.
 - With all three tripped, the turn still comes first. So sideways force goes unmet, and any turn brings an unasked one. Forward force may give way to lessen that, by up to three times what it saves.
 - While the pods swivel, the thrusters give a force only if it's at least three times the unasked force that comes with it.
-- Within rule 8, the turn comes before both forces. At rest it's met, or is at least 95% of the hardest that the thrusters could give on that power at any angles. On 1 kW, a bound pod may leave it just short of that. A turn that needs rule 8's 20 kN uses it.
+- Within rule 8, the turn comes before both forces. A turn that needs rule 8's 20 kN uses it.
 - Until the pods come around, even a moderate turn can push the ship sideways against the joystick, since the turn comes first.
 - A turn beyond what the thrusters can give may take all of the force astern.
 - A hard turn brings an unasked sideways force even at rest. With the pods pointing ahead, it also kicks the ship ahead until they come to rest, within rule 16.
-- A pod doesn't cross its sector just to turn the ship harder, unless a trip would otherwise leave the turn short of that 95%. It doesn't set out to cross for a force, if the turn would then be met less well.
+- A pod doesn't cross its sector just to turn the ship harder, unless a trip would otherwise leave the turn short of rule 19's 95%. It doesn't set out to cross for a force, if the turn would then be met less well.
 - When both forces can't be met, the thrusters give the most in total, which may not be in the joystick's proportions.
 - The pods are aimed to push together, and never against each other. So near the thrusters' limits, some force may be unmet that other angles could give.
 - After a stall, the ship makes up the lost time under its standing request, and then takes the commands that were waiting.

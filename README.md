@@ -158,7 +158,7 @@ The proofs measure force, turn and power by the program's own formulas, which ar
 
 Also only tested:
 - That a moderate request is met, and that the other bow thrusters take up a tripped one's load.
-- That the pods come to rest where the turn is met, however small it is, or else is at least 95% of the hardest that they could give. On 1 kW, a pod that's kept to one side of its sector may fall just short of that.
+- That the pods come to rest where the turn is met, however small it is, or else is at least 95% of the hardest that they could give, on any power.
 - That keeping a pod out of its sector in a tremble costs at most 20 kN of forward force, and that a larger change gets its answer at once.
 - The hull's motion and the weather's effect on it, where an exercise places it, where its corners are, how the quay stops them and how hard they touch.
 - Which tokens pass, that no reply gives one away, and reading datagrams and passing them on.

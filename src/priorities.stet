@@ -3,7 +3,11 @@
 import ./thrusters { Effort, Supply, max_tunnel_thrust, tunnels_ahead }
 
 // Kept back so that rounding thrusts to whole newtons can't overdraw the power.
-pub const rounding_reserve_watts = 50.0
+const rounding_reserve_watts = 50.0
+
+// Rounding costs less at a small thrust, and to keep back more than this share of the power could
+// leave a turn short of 95% of the hardest.
+const most_share_in_reserve = 0.025
 
 // Beside a quay, a push that nobody asked for is worse than one that's missing.
 const unasked_penalty = 2.0
@@ -27,9 +31,13 @@ pub Cost is Ordered
 // This is `thrusters.pod_power` without its rounding, whose steps would mislead a search.
 pub fn pod_power(thrust: F64) -> F64 { thrust * thrust.sqrt() / F64(thrusters.pod_efficiency) }
 
-fn Stern.spare_power(self, available: Supply) -> F64 {
-  F64(available.power) - rounding_reserve_watts - @power
+// The power that a proposal may plan to draw.
+pub fn usable_power(available: Supply) -> F64 {
+  power = F64(available.power)
+  power - min(rounding_reserve_watts, most_share_in_reserve * power)
 }
+
+fn Stern.spare_power(self, available: Supply) -> F64 { usable_power(available) - @power }
 
 fn Stern.bow_force_needed(self, request: Effort) -> F64 {
   (F64(request.turn) - @turn) / F64(tunnels_ahead)

@@ -71,7 +71,7 @@ pub fn hardest_turn(turn: Int, directions: Pods<Angle>, available: Supply) -> F6
 pub fn propose(turn: Int, directions: Pods<Angle>, available: Supply) -> Thrusts {
   claim available.is_shared(result.tunnels)
 
-  watts = F64(available.power) - priorities.rounding_reserve_watts
+  watts = priorities.usable_power(available)
   if turn == 0 or watts <= 0.0 { return thrusters.stopped }
 
   bow = tunnels(available.working_tunnels())
