@@ -129,7 +129,7 @@ Proved of the thrusters and the hull:
 - A pod swivels at most 0.6° in a step of 100 ms, no command moves it, and it's never aimed into its forbidden sector.
 - While the request, the power and the trips stay the same, the pods' targets change at most once.
 - A trembling hand never keeps a pod in its sector. From rest, while the power and the trips stay the same, forces that each wander in a band of 20 kN and a turn that wanders in a band of 1,000 kN·m put no pod there for more than 10 seconds in all.
-- No pod is kept to one side of its sector once the forward force is over 20 kN, or the turn over 1,000 kN·m, from the request that sent it there. A new request that's over 20 kN sideways from each that sent a pod frees them too, but for the two exceptions above.
+- A pod that has set out across its sector is free to cross back once the forward force is over 20 kN, or the turn over 1,000 kN·m, from the request that sent it. The pods are also freed by a new request that's over 20 kN sideways from each one that sent them, unless it has no sideways force or they would have to wait for the turn.
 - The only thrust that the hull is given is what the thrusters deliver.
 
 Proved of a docking, given each step's gaps, speed and touch, which are only tested:
@@ -159,7 +159,7 @@ The proofs measure force, turn and power by the program's own formulas, which ar
 Also only tested:
 - That a moderate request is met, and that the other bow thrusters take up a tripped one's load.
 - That the pods come to rest where the turn is met, however small it is, or else is at least 95% of the hardest that they could give, on any power.
-- That keeping a pod out of its sector in a tremble costs at most 20 kN of forward force, and that a larger change gets its answer at once.
+- That keeping a pod out of its sector in a tremble costs at most 20 kN of forward force, and how soon a freed pod answers a larger change.
 - The hull's motion and the weather's effect on it, where an exercise places it, where its corners are, how the quay stops them and how hard they touch.
 - Which tokens pass, that no reply gives one away, and reading datagrams and passing them on.
 - The reply's size, sending it, and its other fields, such as `result` and the thrusters' names.

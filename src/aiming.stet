@@ -416,15 +416,13 @@ pub fn crossings_for(
   available: Supply,
 ) -> Pods<Crossing?> {
   claim {
-    freed = Track { ..track, crossings: track.still_binding(standing, request, true) }
-    result
-      == if request != standing
-          and request.sideways != 0
-          and has_clear_way(request, freed, available) {
-            freed.crossings
-          } else {
-            track.still_binding(standing, request, false)
-          }
+    crossings = track.still_binding(standing, request, counts_sideways: true)
+    is_clear = has_clear_way(request, Track { ..track, crossings }, available)
+    if request != standing and request.sideways != 0 and is_clear {
+      result == crossings
+    } else {
+      result == track.still_binding(standing, request, counts_sideways: false)
+    }
   }
 
   binding = track.still_binding(standing, request, counts_sideways: false)

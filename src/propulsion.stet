@@ -51,7 +51,7 @@ pub type Propulsion {
   // Both of those calls were really made, so proofs can use their claims.
   claim allocate(@request, @directions, @targets, @available) returns _
   claim aiming.aim(@request, Track(@previous, @directions, @crossings), @available) returns _
-  // Each crossing that binds a pod was made within a tremble of the request.
+  // Each crossing that binds a pod was made within a tremble of the forward force and the turn.
   claim Track(@previous, @directions, @crossings).is_bound_by(@request)
   // A pod never jumps.
   claim every method {

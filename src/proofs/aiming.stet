@@ -135,8 +135,7 @@ proof fn swiveling_keeps_the_stop(request: Effort, track: Track) {
   claim both_stop(track.step(request, both_stop(track))) == both_stop(track)
 }
 
-// The pods are aimed for `request`, which may leave out the sideways force of the one that was
-// sent.
+// The pods are aimed for `request`, which may leave out the sideways force that was `sent`.
 proof fn swiveling_keeps_the_targets(
   sent: Effort,
   request: Effort,

@@ -1,7 +1,7 @@
 // Shows that a step leaves the pods' course alone, and that a tremble lets each cross only once.
 part of track
 
-// Each crossing was made within a tremble of this request.
+// Each crossing was made within a tremble of this request's forward force and turn.
 pub spec fn Track.is_bound_by(self, request: Effort) -> Bool {
   is_near(@crossings.port, request) and is_near(@crossings.starboard, request)
 }
@@ -53,19 +53,19 @@ pub proof fn Track.stepping_keeps_the_aim(
   claim @step(sent, targets).steady(request) == @steady(request)
 }
 
+// Nor does it change the way that they take, even as one enters its sector.
+pub proof fn Track.stepping_keeps_the_ways(self, request: Effort, targets: Pods<Angle>) {
+  require not Side.port.forbids(targets.port), not Side.starboard.forbids(targets.starboard)
+  claim @step(request, targets).ways(targets) == shorten(@ways(targets))
+  claim @step(request, targets).present == swivel(@present, @ways(targets))
+}
+
 // Twins that go to the same targets stay twins, though only one is asked for sideways force.
 pub proof fn Track.stepping_keeps_twins(self, twin: Track, request: Effort, targets: Pods<Angle>) {
   claim if @without_sideways() == twin.without_sideways() {
     @step(request, targets).without_sideways()
       == twin.step(Effort { ..request, sideways: 0 }, targets).without_sideways()
   }
-}
-
-// Nor does it change the way that they take, even as one enters its sector.
-pub proof fn Track.stepping_keeps_the_ways(self, request: Effort, targets: Pods<Angle>) {
-  require not Side.port.forbids(targets.port), not Side.starboard.forbids(targets.starboard)
-  claim @step(request, targets).ways(targets) == shorten(@ways(targets))
-  claim @step(request, targets).present == swivel(@present, @ways(targets))
 }
 
 // The hand may wander by 20 kN in either force and 1,000 kN·m in the turn, upward from `least`.
