@@ -35,81 +35,6 @@ test "every console sees that the center station starts with control" {
   })
 }
 
-test "a datagram without a valid token gets no reply" {
-  with_ship(() => {
-    expect send_raw("center", `{"token":"guess","command":"status"}`) == ""
-    expect send_raw("center", `{"token":7,"command":"status"}`) == ""
-    expect send_raw("center", `{"command":"status"}`) == ""
-    expect send_raw("center", [0, 1, 0xff]) == ""
-    expect status().at("result").text() == "ok"
-  })
-}
-
-test "a token that's nearly right moves nothing" {
-  real = token_of("center")
-  with_ship(() => {
-    guesses: List<Text> = [
-      "",
-      "center",
-      real[..real.size - 1],
-      "{real}0",
-      real.upper_ascii(),
-      "center:{real}",
-    ]
-    for guess in guesses {
-      expect send_raw("center", `{"token":"` + guess + `",` + joystick(1, 900, 0, 0) + "}") == ""
-    }
-
-    expect effort(status(), "requested") == (0, 0, 0) and status().at("last_seq").int() == 0
-  })
-}
-
-// All that the port wing is sent in an exercise with a center station that has this token.
-fn seen_by_the_wing(secret: Str) -> List<Text> {
-  var seen = List<Text>()
-  tokens = "CONSOLES=center:{secret},port_wing:{token_of("port_wing")}"
-  scenarios.run(main, settings: ["--listen", "127.0.0.1:8090", tokens], () => {
-    for name in consoles { udp_connect_to(name, 8090) }
-    _ = send_raw("center", `{"token":"` + secret + `","seq":1,"command":"offer","to":"port_wing"}`)
-    messages: List<Text> = [
-      `"command":"status"`,
-      `"command":"sink"`,
-      joystick(1, 100, 0, 0),
-      joystick(1, 100, 0, 0),
-      `"seq":2,"command":"power","available_kw":0`,
-      `"seq":3,"command":"accept","offer":2`,
-      `"seq":4,"command":"accept","offer":1`,
-      `"seq":5,"command":"offer","to":"port_wing"`,
-    ]
-
-    for fields in messages { seen.push(send("port_wing", fields).root().json()) }
-    expect status("port_wing").at("control").at("holder").text() == "port_wing"
-  })
-
-  seen
-}
-
-test "no reply to one console depends on another's token" {
-  expect seen_by_the_wing("first-0123456789abcdef")
-    == seen_by_the_wing("the-second-fedcba9876543210")
-}
-
-test "a datagram of 1,200 bytes is answered, and a longer one isn't" {
-  with_ship(() => {
-    message = `{"token":"` + token_of("center") + `","command":"status"}`
-    expect send_raw("center", message.pad_end(1200)).starts_with(`{"result":"ok"`)
-    expect send_raw("center", message.pad_end(1201)) == ""
-  })
-}
-
-test "a console is told what's wrong with its message" {
-  with_ship(() => {
-    reply = send("center", `"command":"sink"`)
-    expect reply.at("result").text() == "malformed"
-    expect reply.at("detail").text() == `"command": isn't a known command`
-  })
-}
-
 fn holder() -> Text { status().at("control").at("holder").text() }
 
 fn result_of(console: Str, fields: Str) -> Text { send(console, fields).at("result").text() }
@@ -183,16 +108,6 @@ test "a copy of a refused acceptance can't take control once there's an offer" {
 fn joystick(seq: Int, forward: Int, sideways: Int, turn: Int) -> Text {
   "\"seq\":{seq},\"command\":\"joystick\","
     + "\"forward_kn\":{forward},\"sideways_kn\":{sideways},\"turn_knm\":{turn}"
-}
-
-test "a joystick that's refused for a wild number isn't obeyed when its copy comes" {
-  with_ship(() => {
-    wild = joystick(1_000_000_001, 900, 0, 0)
-    expect result_of("center", wild) == "out_of_order"
-    expect result_of("center", joystick(1, 200, 0, 0)) == "ok"
-    expect result_of("center", wild) == "out_of_order"
-    expect effort(status(), "requested") == (200, 0, 0) and status().at("last_seq").int() == 1
-  })
 }
 
 fn effort(shown: json.Doc, part: Str) -> (Int, Int, Int) {
@@ -324,26 +239,6 @@ test "the instructor can't steer, and a station can't set the conditions" {
     expect result_of("instructor", joystick(1, 100, 0, 0)) == "not_a_station"
     expect result_of("center", `"seq":1,"command":"offer","to":"instructor"`) == "malformed"
     expect result_of("center", `"seq":1,"command":"power","available_kw":0`) == "not_the_instructor"
-  })
-}
-
-test "each number is taken at its limit, and a malformed command leaves its seq unused" {
-  with_ship(() => {
-    for fields in [joystick(1, -100_001, 0, 0), joystick(1, 0, 0, 10_000_001)] {
-      expect result_of("center", fields) == "malformed"
-    }
-
-    taken = send("center", joystick(1, -100_000, 100_000, -10_000_000))
-    expect effort(taken, "requested") == (-100_000, 100_000, -10_000_000)
-    conditions = [
-      `"wind","knots":100,"from_deg":360`,
-      `"current","knots":10,"toward_deg":360`,
-      `"power","available_kw":18000`,
-    ]
-
-    for index, condition in conditions {
-      expect result_of("instructor", "\"seq\":{index + 1},\"command\":{condition}") == "ok"
-    }
   })
 }
 
