@@ -27,83 +27,9 @@ fn send(console: Str, fields: Str) -> json.Doc {
 
 fn status(console: Str = "center") -> json.Doc { send(console, `"command":"status"`) }
 
-test "every console sees that the center station starts with control" {
-  with_ship(() => {
-    for console in consoles {
-      expect status(console).at("control").at("holder").text() == "center"
-    }
-  })
-}
-
 fn holder() -> Text { status().at("control").at("holder").text() }
 
 fn result_of(console: Str, fields: Str) -> Text { send(console, fields).at("result").text() }
-
-test "a wing sees an offer, accepts it, and has control" {
-  with_ship(() => {
-    expect result_of("center", `"seq":1,"command":"offer","to":"port_wing"`) == "ok"
-    expect status("port_wing").at("control").at("offer").at("id").int() == 1
-    expect holder() == "center"
-    expect result_of("port_wing", `"seq":1,"command":"accept","offer":1`) == "ok"
-    expect holder() == "port_wing"
-    expect result_of("center", `"seq":2,"command":"offer","to":"center"`) == "not_in_control"
-  })
-}
-
-test "control goes around the bridge, each time by the newest offer's id" {
-  with_ship(() => {
-    stations: List<Text> = ["center", "starboard_wing", "port_wing", "center"]
-    for id in 1..=3 {
-      (from, to) = (stations[id - 1], stations[id])
-      offered = send(from, "\"seq\":{10 * id},\"command\":\"offer\",\"to\":\"{to}\"")
-      expect offered.at("control").at("offer").at("id").int() == id
-
-      stale = send(to, "\"seq\":{10 * id + 1},\"command\":\"accept\",\"offer\":{id - 1}")
-      expect stale.at("result").text() == "no_such_offer" and holder() == from
-      expect stale.at("last_seq").int() == 10 * id + 1
-
-      expect result_of(to, "\"seq\":{10 * id + 2},\"command\":\"accept\",\"offer\":{id}") == "ok"
-      expect holder() == to
-    }
-  })
-}
-
-test "an offer lapses as real time passes" {
-  with_ship(() => {
-    _ = send("center", `"seq":1,"command":"offer","to":"port_wing"`)
-    wait(30s)
-    expect result_of("port_wing", `"seq":1,"command":"accept","offer":1`) == "no_such_offer"
-  })
-}
-
-test "when a withdrawal races two acceptances, exactly one of them wins" {
-  with_ship(() => {
-    _ = send("center", `"seq":1,"command":"offer","to":"port_wing"`)
-    accept = `"seq":1,"command":"accept","offer":1`
-    racers = [
-      ("center", `"seq":2,"command":"withdraw"`),
-      ("port_wing", accept),
-      ("starboard_wing", accept),
-    ]
-    results =
-      simulate(only: [], () => tasks.map(racers, ((name, fields)) => result_of(name, fields)))
-    if holder() == "center" {
-      expect results == ["ok", "no_such_offer", "no_such_offer"]
-    } else {
-      expect holder() == "port_wing" and results == ["not_in_control", "ok", "no_such_offer"]
-    }
-  })
-}
-
-test "a copy of a refused acceptance can't take control once there's an offer" {
-  with_ship(() => {
-    accept = `"seq":5,"command":"accept","offer":1`
-    expect result_of("port_wing", accept) == "no_such_offer"
-    _ = send("center", `"seq":1,"command":"offer","to":"port_wing"`)
-    expect result_of("port_wing", accept) == "out_of_order"
-    expect holder() == "center" and status("port_wing").at("last_seq").int() == 5
-  })
-}
 
 fn joystick(seq: Int, forward: Int, sideways: Int, turn: Int) -> Text {
   "\"seq\":{seq},\"command\":\"joystick\","
@@ -142,18 +68,6 @@ test "a console sees a pod stopped in its forbidden sector" {
     _ = send("center", joystick(1, -300, 300, -40_000))
     wait(14.95s)  // The scene began 62 ms in, so this makes 150 steps.
     expect thruster(status(), 4) == "starboard_pod in_forbidden_sector 0 90"
-  })
-}
-
-test "only the joystick in control counts, and its request outlasts a handover" {
-  with_ship(() => {
-    _ = send("center", `"seq":1,"command":"offer","to":"port_wing"`)
-    expect result_of("center", joystick(2, 200, 0, 0)) == "ok"
-    expect result_of("port_wing", joystick(1, 900, 0, 0)) == "not_in_control"
-    _ = send("port_wing", `"seq":2,"command":"accept","offer":1`)
-    expect result_of("center", joystick(3, 900, 0, 0)) == "not_in_control"
-    expect effort(status(), "delivered") == (200, 0, 0)
-    expect effort(send("port_wing", joystick(3, 50, 0, 0)), "delivered") == (50, 0, 0)
   })
 }
 
@@ -231,14 +145,6 @@ test "the instructor's power limit outlasts joysticks, a handover, the weather a
       wait(2s)
       expect status().at("power").json() == `{"used_kw":2000,"available_kw":2000}`
     }
-  })
-}
-
-test "the instructor can't steer, and a station can't set the conditions" {
-  with_ship(() => {
-    expect result_of("instructor", joystick(1, 100, 0, 0)) == "not_a_station"
-    expect result_of("center", `"seq":1,"command":"offer","to":"instructor"`) == "malformed"
-    expect result_of("center", `"seq":1,"command":"power","available_kw":0`) == "not_the_instructor"
   })
 }
 

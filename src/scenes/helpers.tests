@@ -1,6 +1,7 @@
 // What the scenes share. A scene is a test that runs the real main on a simulated network and
 // clock, where sending a datagram takes no time.
 import json
+import tasks
 import server/scenarios { udp_connect_to, write_bytes }
 import ../main
 
@@ -48,9 +49,20 @@ pub fn issue(console: Str, command: Str) -> json.Doc {
 
 pub fn instruct(command: Str) -> json.Doc { issue("instructor", command) }
 
+pub fn steer(request: Axes) -> json.Doc { issue("center", joystick(request)) }
+
+// Each racer is a socket, the console whose token it sends, and the fields. They're sent at once,
+// and the test is run again for other orders of arrival. Returns their results.
+pub fn race(racers: [(Text, Text, Text)]) -> List<Text> {
+  simulate(only: [], () => tasks.map(racers, ((socket, console, fields)) => {
+    result_of(json.parse(send_raw(socket, datagram(token_of(console), fields))))
+  }))
+}
+
 // Commands, as fields without a `seq`
 
 pub const ask_status = `"command":"status"`
+pub const withdraw = `"command":"withdraw"`
 pub const unknown_command = `"command":"sink"`
 
 // Forward and sideways in kN, and a turn in kN·m.
