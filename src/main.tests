@@ -47,124 +47,7 @@ fn thruster(shown: json.Doc, index: Int) -> Text {
     .join(" ")
 }
 
-test "a sideways request is unmet until the pods have swiveled" {
-  with_ship(() => {
-    first = send("center", joystick(1, 0, 600, 0))
-    expect effort(first, "unmet") == (0, 600, 0)
-    expect thruster(first, 0) == "bow_1 idle 0 90"
-      and thruster(first, 3) == "port_pod swiveling 0 0"
-
-    wait(20s)
-    later = status("port_wing")
-    expect effort(later, "delivered") == (0, 600, 0) and effort(later, "unmet") == (0, 0, 0)
-    expect thruster(later, 2) == "bow_3 pushing 105 90"
-    expect thruster(later, 3) == "port_pod pushing 151 110"
-    expect thruster(later, 4) == "starboard_pod pushing 151 70"
-  })
-}
-
-test "a console sees a pod stopped in its forbidden sector" {
-  with_ship(() => {
-    _ = send("center", joystick(1, -300, 300, -40_000))
-    wait(14.95s)  // The scene began 62 ms in, so this makes 150 steps.
-    expect thruster(status(), 4) == "starboard_pod in_forbidden_sector 0 90"
-  })
-}
-
-test "a huge request is partly met, and one that's out of range is rejected" {
-  with_ship(() => {
-    expect effort(send("center", joystick(1, 100_000, 0, 0)), "unmet") == (98_400, 0, 0)
-    rejected = send("center", joystick(2, 0, Int.max_value(), 0))
-    expect rejected.at("detail").text()
-      == `"sideways_kn": must be a whole number from -100000 to 100000`
-    expect effort(rejected, "requested") == (100_000, 0, 0)
-  })
-}
-
 fn position(field: Str) -> F64 { status().at("position").at(field).float() }
-
-test "a sideways request walks the ship to port on a steady heading" {
-  with_ship(() => {
-    _ = send("center", joystick(1, 0, -600, 0))
-    wait(2m)
-    expect -36.0 < position("east_m") < -30.0 and position("north_m").abs() < 2.0
-    expect position("heading_deg").to_radians().cos() > 0.9999
-    expect thruster(status(), 0) == "bow_1 pushing -105 90"
-    expect -1.2 < status().at("motion").at("sideways_knots").float() < -0.9
-  })
-}
-
-test "a wind from the west and a current toward the east both carry the ship east" {
-  condition = each(`"wind","knots":20,"from_deg":270`, `"current","knots":1.5,"toward_deg":90`)
-  with_ship(() => {
-    expect result_of("instructor", `"seq":1,"command":` + condition) == "ok"
-    wait(1m)
-    expect position("east_m") > 5.0 and position("north_m") == 0.0
-  })
-}
-
-test "when the instructor cuts the power, sideways force is unmet and the turn isn't" {
-  with_ship(() => {
-    _ = send("center", joystick(1, 0, 1000, -30_000))
-    wait(20s)
-    expect effort(status(), "unmet") == (0, 0, 0)
-
-    short = send("instructor", `"seq":1,"command":"power","available_kw":2000`)
-
-    // By hand, 2 MW gives this turn and 562 kN sideways.
-    expect effort(short, "unmet") == (0, 438, 0) and short.at("power").at("used_kw").int() == 2000
-
-    blackout = send("instructor", `"seq":2,"command":"power","available_kw":0`)
-    expect effort(blackout, "delivered") == (0, 0, 0)
-  })
-}
-
-test "in a blackout, no request moves the ship" {
-  with_ship(() => {
-    _ = send("instructor", `"seq":1,"command":"power","available_kw":0`)
-    _ = send("center", joystick(1, 1000, 1000, 100_000))
-    wait(30s)
-    expect status().at("position").json() == `{"north_m":0,"east_m":0,"heading_deg":0}`
-  })
-}
-
-test "the instructor's power limit outlasts joysticks, a handover, the weather and time" {
-  with_ship(() => {
-    _ = send("center", joystick(1, 1000, 0, 0))
-    commands: List<(Text, Text)> = [
-      ("instructor", `"seq":1,"command":"power","available_kw":2000`),
-      ("center", joystick(2, 1600, 0, 0)),
-      ("center", `"seq":3,"command":"offer","to":"port_wing"`),
-      ("port_wing", `"seq":1,"command":"accept","offer":1`),
-      ("instructor", `"seq":2,"command":"wind","knots":20,"from_deg":270`),
-      ("port_wing", joystick(2, 1600, 500, 0)),
-    ]
-
-    for (console, fields) in commands {
-      expect result_of(console, fields) == "ok"
-      wait(2s)
-      expect status().at("power").json() == `{"used_kw":2000,"available_kw":2000}`
-    }
-  })
-}
-
-test "conditions that are out of range are rejected" {
-  with_ship(() => {
-    conditions = [
-      `"wind","knots":101,"from_deg":0`,
-      `"wind","knots":"NaN","from_deg":0`,
-      `"wind","knots":5,"from_deg":1e999`,
-      `"current","knots":-1,"toward_deg":0`,
-      `"current","knots":10.1,"toward_deg":0`,
-      `"current","knots":1`,
-      `"power","available_kw":18001`,
-    ]
-
-    for condition in conditions {
-      expect result_of("instructor", `"seq":1,"command":` + condition) == "malformed"
-    }
-  })
-}
 
 test "a reply has every field that README.md lists" {
   with_ship(() => {
@@ -195,22 +78,6 @@ test "a reply has every field that README.md lists" {
     ]
 
     expect send("center", joystick(7, 500, 0, 0)).root().json() == expected.join(",")
-  })
-}
-
-test "a pod shows its target from the start, and swivels there at 6 degrees a second" {
-  with_ship(() => {
-    _ = send("center", joystick(1, 0, 600, 0))
-    for _ in 0..10 {
-      wait(2s)
-      shown = status()
-      for (index, target) in [(3, 110.0), (4, 70.0)] {
-        pod = shown.at("thrusters").item(index)
-        expect pod.at("target_deg").float() == target
-        expect pod.at("angle_deg").float()
-          == min(6.0 * shown.at("time_ms").float() / 1000.0, target)
-      }
-    }
   })
 }
 

@@ -100,3 +100,12 @@ pub fn effort(shown: json.Doc, part: Str) -> Axes {
   axes = shown.at("effort").at(part)
   (axes.at("forward_kn").int(), axes.at("sideways_kn").int(), axes.at("turn_knm").int())
 }
+
+pub fn position(shown: json.Doc, field: Str) -> F64 { shown.at("position").at(field).float() }
+
+// A thruster's name, state, thrust and angle. The bow's are 0 to 2, and the pods are 3 and 4.
+pub fn thruster(shown: json.Doc, index: Int) -> Text {
+  ["name", "state", "thrust_kn", "angle_deg"]
+    .map(field => shown.at("thrusters").item(index).at(field).json().replace(`"`, ""))
+    .join(" ")
+}
