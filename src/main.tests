@@ -324,75 +324,6 @@ fn open_water(seq: Int, place: Place, knots: F64 = 0.0) -> Text {
   "\"seq\":{seq},\"command\":\"exercise\",{place_fields(place)},\"forward_knots\":{knots}"
 }
 
-test "an exercise places the ship, going straight ahead over the ground" {
-  with_ship(() => {
-    _ = send("instructor", `"seq":1,"command":"current","knots":2,"toward_deg":280`)
-    _ = send("center", joystick(1, 900, -400, 60_000))
-    wait(1m)
-    placed = send("instructor", open_water(2, (-100, 50, 210), 2.5))
-    expect placed.at("position").json() == `{"north_m":-100,"east_m":50,"heading_deg":210}`
-    expect placed.at("motion").json()
-      == `{"forward_knots":2.5,"sideways_knots":0,"turn_deg_per_min":0}`
-  })
-}
-
-test "a handover, the request, the pods and the conditions carry on through an exercise" {
-  fields = each(open_water(4, (0, -50, 0)), exercise(4, (0, -50, 0)))
-  with_ship(() => {
-    _ = send("instructor", `"seq":1,"command":"wind","knots":15,"from_deg":270`)
-    _ = send("instructor", `"seq":2,"command":"current","knots":0.5,"toward_deg":45`)
-    _ = send("instructor", `"seq":3,"command":"power","available_kw":9000`)
-    _ = send("center", `"seq":1,"command":"offer","to":"port_wing"`)
-    _ = send("port_wing", `"seq":1,"command":"accept","offer":1`)
-    _ = send("port_wing", `"seq":2,"command":"offer","to":"center"`)
-    _ = send("port_wing", joystick(3, 0, 600, 0))
-    wait(5s)
-    before = status("port_wing")
-    expect thruster(before, 3) == "port_pod swiveling 0 30"
-
-    expect result_of("instructor", fields) == "ok"
-    after = status("port_wing")
-    for field in [
-      "last_seq", "time_ms", "control", "effort", "power", "thrusters", "wind", "current",
-    ] {
-      expect after.at(field).json() == before.at(field).json()
-    }
-
-    wait(1s)
-    expect thruster(status(), 3) == "port_pod swiveling 0 36" and holder() == "port_wing"
-    expect result_of("center", `"seq":2,"command":"accept","offer":2`) == "ok"
-  })
-}
-
-test "a station can't begin an exercise" {
-  with_ship(() => {
-    expect result_of("center", open_water(1, (100, 0, 0))) == "not_the_instructor"
-    expect position("north_m") == 0.0
-  })
-}
-
-test "a placing is taken at its limits, and is malformed beyond them" {
-  with_ship(() => {
-    rejected: List<Text> = [
-      open_water(1, (10_001, 0, 0)),
-      open_water(1, (0, -10_001, 0)),
-      open_water(1, (0, 0, -1)),
-      open_water(1, (0, 0, 361)),
-      open_water(1, (0, 0, 0), -0.1),
-      open_water(1, (0, 0, 0), 10.1),
-      open_water(1, (7, 0, 0)).replace("7", "7.5"),
-      open_water(1, (0, 0, 7)).replace("7", "7.5"),
-      open_water(1, (0, 0, 0), 7.0).replace("7", `"NaN"`),
-      open_water(1, (0, 0, 0)).replace("forward_knots", "knots"),
-    ]
-
-    for fields in rejected { expect result_of("instructor", fields) == "malformed" }
-
-    placed = send("instructor", open_water(1, (-10_000, 10_000, 360), 10.0))
-    expect placed.at("position").json() == `{"north_m":-10000,"east_m":10000,"heading_deg":0}`
-  })
-}
-
 // Unless a test says otherwise, the quay's face is at 18 m east.
 fn exercise(
   seq: Int,
@@ -441,45 +372,6 @@ test "in a turn, one shoulder closes as the other opens" {
     shown = status()
     expect 7.0 < figure(shown, "fore_closing_cm_s") < 7.8
     expect -7.8 < figure(shown, "aft_closing_cm_s") < -7.0
-  })
-}
-
-test "an exercise that's inside the quay only uses up its seq" {
-  place = each((0, 1, 0), (0, -126, 90), (0, -126, 270), (0, 5000, 0))
-  with_ship(() => {
-    _ = send("instructor", exercise(1, (40, -50, 10), 2.0, berth: (5, 5, 5)))
-    wait(10s)
-    before = status()
-    refused = send("instructor", exercise(2, place))
-    expect refused.at("result").text() == "inside_the_quay" and refused.at("last_seq").int() == 2
-    for field in ["position", "motion", "docking"] {
-      expect refused.at(field).json() == before.at(field).json()
-    }
-
-    expect result_of("center", exercise(1, place)) == "not_the_instructor"
-  })
-}
-
-test "an exercise may begin on the face" {
-  with_ship(() => {
-    expect result_of("instructor", exercise(1, (0, -127, 90))) == "ok"
-    berth = (200, 300, 37)
-    expect result_of("instructor", exercise(2, berth, 0.0, berth, "port")) == "ok"
-    expect result_of("instructor", exercise(3, berth, 0.0, berth, "starboard")) == "ok"
-    expect status().at("docking").at("fore_gap_m").json() == "0"
-  })
-}
-
-test "a berth is taken at its limits, and is malformed beyond them" {
-  with_ship(() => {
-    for berth in [(-10_001, 0, 0), (0, 10_001, 0), (0, 0, 361)] {
-      expect result_of("instructor", exercise(1, (0, -50, 0), berth: berth)) == "malformed"
-    }
-
-    expect result_of("instructor", exercise(1, (0, -50, 0), side: "left")) == "malformed"
-    taken = send("instructor", exercise(1, (0, -50, 0), berth: (-10_000, 10_000, 360)))
-    expect taken.at("docking").at("berth").json()
-      == `{"north_m":-10000,"east_m":10000,"heading_deg":360,"side":"starboard"}`
   })
 }
 
@@ -621,17 +513,6 @@ test "a docked ship that comes back too hard is damaged, and its time stays stop
   })
 }
 
-test "a second copy of an exercise takes back neither the ship nor its time" {
-  with_ship(() => {
-    fields = exercise(1, (0, -50, 0), 2.0)
-    before = status_at(send("instructor", fields), 10s)
-    copied = send("instructor", fields)
-    expect copied.at("result").text() == "out_of_order" and elapsed_ms(copied) == 10_000
-    expect copied.at("position").json() == before.at("position").json()
-    expect position("north_m") > 10.0
-  })
-}
-
 test "a docking is judged the same through a stall" {
   (sideways, east, expected) = each((300, -1, "docked"), (1200, -3, "damaged"))
   with_ship(() => {
@@ -640,21 +521,6 @@ test "a docking is judged the same through a stall" {
     stalled = send_in_a_stall(90s, "center", `"command":"status"`)
     expect verdict(stalled) == expected
     expect stalled.at("docking").json() == watched.at("docking").json()
-  })
-}
-
-test "when an exercise races its copy and an acceptance, it begins once and control still passes" {
-  with_ship(() => {
-    _ = send("center", `"seq":1,"command":"offer","to":"port_wing"`)
-    message = `{"token":"` + token_of("instructor") + `",` + exercise(1, (0, -50, 0)) + "}"
-    acceptance = `{"token":"` + token_of("port_wing") + `","seq":1,"command":"accept","offer":1}`
-    racers = [("instructor", message), ("center", message), ("port_wing", acceptance)]
-    results = simulate(only: [], () => tasks.map(racers, ((socket, bytes)) => {
-      json.parse(send_raw(socket, bytes)).at("result").text()
-    }))
-
-    expect results[..2].sorted() == ["ok", "out_of_order"] and results[2] == "ok"
-    expect holder() == "port_wing" and gaps(status()) == (50.0, 50.0)
   })
 }
 

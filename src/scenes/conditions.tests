@@ -1,11 +1,11 @@
 // The wind, the current and the power that the instructor sets.
 import server/scenarios { wait }
 import ./helpers {
-  accept, current, effort, instruct, issue, joystick, offer, position, power, result_of, status,
-  steer, wind, with_ship,
+  SeqCounts, Seqs, accept, current, effort, instruct, issue, joystick, offer, position, power,
+  result_of, status, steer, wind, with_ship,
 }
 
-with scenarios
+with scenarios, Seqs = SeqCounts {}
 
 test "a wind from the west and a current toward the east both carry the ship east" {
   condition = each(wind(20.0, 270), current(1.5, 90))

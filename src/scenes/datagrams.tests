@@ -1,12 +1,12 @@
 // Which datagrams are answered and obeyed: their tokens, their size, their form and their `seq`.
 import server/scenarios
 import ./helpers {
-  accept, ask_status, current, datagram, effort, holder, instruct, joystick, last_seq, numbered,
-  offer, power, result_of, send, send_raw, status, token_of, unknown_command, wind, with_ship,
-  with_tokens,
+  SeqCounts, Seqs, accept, ask_status, current, datagram, effort, holder, instruct, joystick,
+  last_seq, numbered, offer, power, result_of, send, send_raw, status, token_of, unknown_command,
+  wind, with_ship, with_tokens,
 }
 
-with scenarios
+with scenarios, Seqs = SeqCounts {}
 
 test "a datagram without a valid token gets no reply" {
   with_ship(() => {

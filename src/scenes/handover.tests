@@ -2,11 +2,11 @@
 import json
 import server/scenarios { wait }
 import ./helpers {
-  accept, consoles, effort, holder, instruct, issue, joystick, last_seq, numbered, offer, power,
-  race, result_of, send, status, steer, with_ship, withdraw,
+  SeqCounts, Seqs, accept, consoles, effort, holder, instruct, issue, joystick, last_seq, numbered,
+  offer, power, race, result_of, send, status, steer, with_ship, withdraw,
 }
 
-with scenarios
+with scenarios, Seqs = SeqCounts {}
 
 fn offer_id(shown: json.Doc) -> Int { shown.at("control").at("offer").at("id").int() }
 
@@ -38,7 +38,7 @@ test "control goes around the bridge, each time by the newest offer's id" {
       expect result_of(stale) == "no_such_offer" and holder(status()) == from
       expect last_seq(stale) == 10 * id + 1
 
-      expect result_of(issue(to, accept(id))) == "ok"
+      expect result_of(send(to, numbered(10 * id + 2, accept(id)))) == "ok"
       expect holder(status()) == to
     }
   })

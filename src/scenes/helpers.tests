@@ -1,8 +1,8 @@
 // What the scenes share. A scene is a test that runs the real main on a simulated network and
-// clock, where sending a datagram takes no time.
+// clock, where a datagram and its reply take 3 ms.
 import json
 import tasks
-import server/scenarios { udp_connect_to, write_bytes }
+import server/scenarios { udp_connect_to, wait, write_bytes }
 import ../main
 
 // Running the server
@@ -37,19 +37,37 @@ pub fn send(console: Str, fields: Str) -> json.Doc {
   json.parse(send_raw(console, datagram(token_of(console), fields)))
 }
 
-// For a test that has to choose a command's `seq`.
+// For a test that has to choose a command's `seq`. It then chooses all of that console's, since
+// `issue` only counts its own.
 pub fn numbered(seq: Int, command: Str) -> Text { "\"seq\":{seq},{command}" }
 
 pub fn status(console: Str = "center") -> json.Doc { send(console, ask_status) }
 
+// How many commands each console has issued. A file of scenes provides it to each of its tests.
+pub data SeqCounts { issued: Map<Text, Int> = Map() }
+
+fn SeqCounts.next(edit self, console: Str) -> Int {
+  edit count = @issued.get_or_insert(console, 0)
+  count += 1
+  count
+}
+
+pub shared port Seqs = SeqCounts { next }
+
 // Sends a command with the console's next `seq`.
 pub fn issue(console: Str, command: Str) -> json.Doc {
-  send(console, numbered(last_seq(status(console)) + 1, command))
+  send(console, numbered(Seqs.next(console), command))
 }
 
 pub fn instruct(command: Str) -> json.Doc { issue("instructor", command) }
 
 pub fn steer(request: Axes) -> json.Doc { issue("center", joystick(request)) }
+
+// Waits until this long after an earlier reply, and returns the status then.
+pub fn status_at(earlier: json.Doc, time: Duration) -> json.Doc {
+  wait(Duration.from_ms(time_ms(earlier) + time.ms() - time_ms(status())))
+  status()
+}
 
 // Each racer is a socket, the console whose token it sends, and the fields. They're sent at once,
 // and the test is run again for other orders of arrival. Returns their results.
@@ -88,11 +106,35 @@ pub fn current(knots: F64, toward_deg: Int) -> Text {
 
 pub fn power(kilowatts: Int) -> Text { "\"command\":\"power\",\"available_kw\":{kilowatts}" }
 
+// Meters north, meters east, and a heading in degrees.
+pub type Place = (Int, Int, Int)
+
+fn place_fields(place: Place) -> Text {
+  "\"north_m\":{place.0},\"east_m\":{place.1},\"heading_deg\":{place.2}"
+}
+
+// An exercise with no berth.
+pub fn open_water(place: Place, knots: F64 = 0.0) -> Text {
+  "\"command\":\"exercise\",{place_fields(place)},\"forward_knots\":{knots}"
+}
+
+// Unless a test says otherwise, the quay's face is at 18 m east.
+pub fn exercise(
+  place: Place,
+  knots: F64 = 0.0,
+  berth: Place = (0, 0, 0),
+  side: Str = "starboard",
+) -> Text {
+  "{open_water(place, knots)},\"berth\":\{{place_fields(berth)},\"side\":\"{side}\"}"
+}
+
 // Reading a reply
 
 pub fn result_of(shown: json.Doc) -> Text { shown.at("result").text() }
 
 pub fn last_seq(shown: json.Doc) -> Int { shown.at("last_seq").int() }
+
+pub fn time_ms(shown: json.Doc) -> Int { shown.at("time_ms").int() }
 
 pub fn holder(shown: json.Doc) -> Text { shown.at("control").at("holder").text() }
 
@@ -109,3 +151,11 @@ pub fn thruster(shown: json.Doc, index: Int) -> Text {
     .map(field => shown.at("thrusters").item(index).at(field).json().replace(`"`, ""))
     .join(" ")
 }
+
+pub fn docking_figure(shown: json.Doc, field: Str) -> F64 { shown.at("docking").at(field).float() }
+
+pub fn gaps(shown: json.Doc) -> (F64, F64) {
+  (docking_figure(shown, "fore_gap_m"), docking_figure(shown, "aft_gap_m"))
+}
+
+pub fn elapsed_ms(shown: json.Doc) -> Int { shown.at("docking").at("elapsed_ms").int() }

@@ -1,8 +1,8 @@
 // How the thrusters and the hull answer the joystick.
 import server/scenarios { wait }
-import ./helpers { effort, position, status, steer, thruster, with_ship }
+import ./helpers { SeqCounts, Seqs, effort, position, status, steer, thruster, with_ship }
 
-with scenarios
+with scenarios, Seqs = SeqCounts {}
 
 test "a sideways request is unmet until the pods have swiveled" {
   with_ship(() => {
