@@ -69,6 +69,13 @@ pub fn status_at(earlier: json.Doc, time: Duration) -> json.Doc {
   status()
 }
 
+// Stops the server for a while, and sends it these fields 200 ms before it wakes.
+pub fn send_in_a_stall(length: Duration, console: Str, fields: Str) -> json.Doc {
+  scenarios.main_host().pause(length)
+  wait(length - 200ms)
+  json.parse(send_raw(console, datagram(token_of(console), fields), 1s))
+}
+
 // Each racer is a socket, the console whose token it sends, and the fields. They're sent at once,
 // and the test is run again for other orders of arrival. Returns their results.
 pub fn race(racers: [(Text, Text, Text)]) -> List<Text> {
