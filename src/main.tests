@@ -41,12 +41,6 @@ fn effort(shown: json.Doc, part: Str) -> (Int, Int, Int) {
   (axes.at("forward_kn").int(), axes.at("sideways_kn").int(), axes.at("turn_knm").int())
 }
 
-fn thruster(shown: json.Doc, index: Int) -> Text {
-  ["name", "state", "thrust_kn", "angle_deg"]
-    .map(field => shown.at("thrusters").item(index).at(field).json().replace(`"`, ""))
-    .join(" ")
-}
-
 fn position(field: Str) -> F64 { status().at("position").at(field).float() }
 
 test "a reply has every field that README.md lists" {
@@ -340,152 +334,6 @@ fn trip(seq: Int, name: Str) -> Text {
 }
 
 fn restore(seq: Int, name: Str) -> Text { trip(seq, name).replace("trip", "restore") }
-
-// Each bow thruster's state and thrust.
-fn bow(shown: json.Doc) -> Text {
-  [0, 1, 2]
-    .map(index => {
-      item = shown.at("thrusters").item(index)
-      "{item.at("state").text()} {item.at("thrust_kn").int()}"
-    })
-    .join(", ")
-}
-
-test "the others take up a tripped thruster's load, and it takes its share again when restored" {
-  with_ship(() => {
-    _ = send("center", joystick(1, 0, 600, 0))
-    wait(30s)
-    expect bow(status()) == "pushing 105, pushing 105, pushing 105"
-
-    tripped = send("instructor", trip(1, "bow_2"))
-    expect bow(tripped) == "pushing 158, tripped 0, pushing 158"
-    expect tripped.at("thrusters").item(1).at("power_kw").int() == 0
-    expect effort(tripped, "delivered") == (0, 600, 0)
-
-    expect bow(send("instructor", restore(2, "bow_2"))) == "pushing 105, pushing 105, pushing 105"
-    wait(30s)
-    expect bow(status()) == "pushing 105, pushing 105, pushing 105"
-  })
-}
-
-test "one bow thruster is enough for a gentle walk" {
-  with_ship(() => {
-    _ = send("instructor", trip(1, "bow_1"))
-    _ = send("instructor", trip(2, "bow_3"))
-    _ = send("center", joystick(1, 0, -400, 0))
-    wait(30s)
-    shown = status()
-    expect bow(shown) == "tripped 0, pushing -210, tripped 0"
-    expect effort(shown, "delivered") == (0, -400, 0)
-    expect_thrusters_to_add_up(shown)
-  })
-}
-
-fn trip_all_three() -> json.Doc {
-  _ = send("instructor", trip(1, "bow_1"))
-  _ = send("instructor", trip(2, "bow_2"))
-  send("instructor", trip(3, "bow_3"))
-}
-
-test "with all three tripped, the pods still drive the ship ahead" {
-  with_ship(() => {
-    expect bow(trip_all_three()) == "tripped 0, tripped 0, tripped 0"
-    shown = send("center", joystick(1, 800, 0, 0))
-    expect effort(shown, "delivered") == (800, 0, 0)
-    expect thruster(shown, 3) == "port_pod pushing 400 0"
-    expect thruster(shown, 4) == "starboard_pod pushing 400 0"
-    expect shown.at("power").at("used_kw").int() == 3892
-  })
-}
-
-test "losing all three in a walk stops the push and holds the heading, until one is restored" {
-  with_ship(() => {
-    _ = send("center", joystick(1, 0, 400, 0))
-    wait(30s)
-    lost = trip_all_three()
-    expect effort(lost, "unmet") == (0, 400, 0) and lost.at("power").at("used_kw").int() == 0
-    wait(30s)
-    expect status().at("motion").at("turn_deg_per_min").float() == 0.0
-    expect effort(send("instructor", restore(4, "bow_3")), "delivered") == (0, 400, 0)
-  })
-}
-
-test "trips don't add up, and a late copy of one doesn't undo a restore" {
-  with_ship(() => {
-    expect result_of("instructor", trip(1, "bow_3")) == "ok"
-    again = send("instructor", trip(2, "bow_3"))
-    expect again.at("result").text() == "ok" and again.at("last_seq").int() == 2
-    expect bow(again) == "idle 0, idle 0, tripped 0"
-    expect bow(send("instructor", restore(3, "bow_3"))) == "idle 0, idle 0, idle 0"
-
-    late = send("instructor", trip(2, "bow_3"))
-    expect late.at("result").text() == "out_of_order" and bow(late) == "idle 0, idle 0, idle 0"
-    needless = send("instructor", restore(4, "bow_1"))
-    expect needless.at("result").text() == "ok" and needless.at("last_seq").int() == 4
-    expect bow(needless) == "idle 0, idle 0, idle 0"
-  })
-}
-
-test "only the instructor trips or restores a thruster, and only one at the bow" {
-  with_ship(() => {
-    expect result_of("center", trip(1, "bow_1")) == "not_the_instructor"
-    for fields in [trip(1, "port_pod"), trip(1, "bow_4"), `"seq":1,"command":"trip"`] {
-      expect result_of("instructor", fields) == "malformed"
-      expect result_of("instructor", fields.replace("trip", "restore")) == "malformed"
-    }
-
-    expect result_of("center", trip(2, "port_pod")) == "malformed"
-    expect bow(status()) == "idle 0, idle 0, idle 0"
-
-    expect result_of("instructor", trip(1, "bow_1")) == "ok"
-    expect result_of("center", restore(2, "bow_1")) == "not_the_instructor"
-    expect bow(status()) == "tripped 0, idle 0, idle 0"
-  })
-}
-
-test "a trip leaves control and the request alone, and outlasts a handover, power and an exercise" {
-  with_ship(() => {
-    _ = send("center", joystick(1, 0, 300, 0))
-    _ = send("center", `"seq":2,"command":"offer","to":"port_wing"`)
-    tripped = send("instructor", trip(1, "bow_1"))
-    expect holder() == "center" and effort(tripped, "requested") == (0, 300, 0)
-    commands: List<(Text, Text)> = [
-      ("port_wing", `"seq":1,"command":"accept","offer":1`),
-      ("instructor", `"seq":2,"command":"power","available_kw":9000`),
-      ("instructor", exercise(3, (0, -50, 0))),
-      ("port_wing", joystick(2, 0, 200, 0)),
-    ]
-
-    for (console, fields) in commands {
-      expect result_of(console, fields) == "ok"
-      wait(10s)
-      expect thruster(status(), 0) == "bow_1 tripped 0 90" and holder() == "port_wing"
-    }
-
-    restored = send("instructor", restore(4, "bow_1"))
-    expect restored.at("power").at("available_kw").int() == 9000
-  })
-}
-
-test "when a trip races its restore and a joystick, the restore and the joystick both stand" {
-  with_ship(() => {
-    racers: List<(Text, Text, Text)> = [
-      ("instructor", "instructor", trip(1, "bow_2")),
-      ("port_wing", "instructor", restore(2, "bow_2")),
-      ("starboard_wing", "center", joystick(1, 0, 0, 36_000)),
-    ]
-
-    results = simulate(only: [], () => tasks.map(racers, ((socket, console, fields)) => {
-      message = `{"token":"` + token_of(console) + `",` + fields + "}"
-      json.parse(send_raw(socket, message)).at("result").text()
-    }))
-
-    expect results == ["ok", "ok", "ok"] or results == ["out_of_order", "ok", "ok"]
-    shown = status()
-    expect effort(shown, "delivered").2 == 36_000
-    expect bow(shown) == "pushing 100, pushing 100, pushing 100"
-  })
-}
 
 test "a reply stays within 2,000 bytes, with long figures and whatever was malformed" {
   long = "x".repeat(1000)

@@ -63,6 +63,13 @@ pub fn instruct(command: Str) -> json.Doc { issue("instructor", command) }
 
 pub fn steer(request: Axes) -> json.Doc { issue("center", joystick(request)) }
 
+// Trips the first `count` bow thrusters, and returns the last reply.
+pub fn trip_first(count: Int) -> json.Doc {
+  var shown = status("instructor")
+  for number in 1..=count { shown = instruct(trip("bow_{number}")) }
+  shown
+}
+
 // Waits until this long after an earlier reply, and returns the status then.
 pub fn status_at(earlier: json.Doc, time: Duration) -> json.Doc {
   wait(Duration.from_ms(time_ms(earlier) + time.ms() - time_ms(status())))
@@ -112,6 +119,10 @@ pub fn current(knots: F64, toward_deg: Int) -> Text {
 }
 
 pub fn power(kilowatts: Int) -> Text { "\"command\":\"power\",\"available_kw\":{kilowatts}" }
+
+pub fn trip(name: Str) -> Text { "\"command\":\"trip\",\"thruster\":\"{name}\"" }
+
+pub fn restore(name: Str) -> Text { "\"command\":\"restore\",\"thruster\":\"{name}\"" }
 
 // Meters north, meters east, and a heading in degrees.
 pub type Place = (Int, Int, Int)
@@ -166,3 +177,34 @@ pub fn gaps(shown: json.Doc) -> (F64, F64) {
 }
 
 pub fn elapsed_ms(shown: json.Doc) -> Int { shown.at("docking").at("elapsed_ms").int() }
+
+// From README.md's table: meters ahead, meters to starboard, and the most thrust with its power.
+const layout = [
+  (120.0, 0.0, 300.0, 2200.0),
+  (120.0, 0.0, 300.0, 2200.0),
+  (120.0, 0.0, 300.0, 2200.0),
+  (-130.0, -9.0, 800.0, 5500.0),
+  (-130.0, 9.0, 800.0, 5500.0),
+]
+
+// The margins allow for each figure being rounded by up to a half.
+pub fn expect_thrusters_to_add_up(shown: json.Doc) {
+  var forward = 0.0, sideways = 0.0, turn = 0.0, power = 0.0
+  for index, (ahead, abeam, most_kn, most_kw) in layout {
+    item = shown.at("thrusters").item(index)
+    thrust = item.at("thrust_kn").float()
+    radians = item.at("angle_deg").float().to_radians()
+    forward += thrust * radians.cos()
+    sideways += thrust * radians.sin()
+    turn += thrust * (ahead * radians.sin() - abeam * radians.cos())
+
+    kilowatts = item.at("power_kw").float()
+    expect (kilowatts - most_kw * (thrust.abs() / most_kn).pow(1.5)).abs() < 16.0
+    power += kilowatts
+  }
+
+  delivered = effort(shown, "delivered")
+  expect (F64(delivered.0) - forward).abs() <= 1.5 and (F64(delivered.1) - sideways).abs() <= 3.0
+  expect (F64(delivered.2) - turn).abs() <= 311.0
+  expect (shown.at("power").at("used_kw").float() - power).abs() <= 3.0
+}
