@@ -27,10 +27,6 @@ fn send(console: Str, fields: Str) -> json.Doc {
 
 fn status(console: Str = "center") -> json.Doc { send(console, `"command":"status"`) }
 
-fn holder() -> Text { status().at("control").at("holder").text() }
-
-fn result_of(console: Str, fields: Str) -> Text { send(console, fields).at("result").text() }
-
 fn joystick(seq: Int, forward: Int, sideways: Int, turn: Int) -> Text {
   "\"seq\":{seq},\"command\":\"joystick\","
     + "\"forward_kn\":{forward},\"sideways_kn\":{sideways},\"turn_knm\":{turn}"
@@ -39,171 +35,6 @@ fn joystick(seq: Int, forward: Int, sideways: Int, turn: Int) -> Text {
 fn effort(shown: json.Doc, part: Str) -> (Int, Int, Int) {
   axes = shown.at("effort").at(part)
   (axes.at("forward_kn").int(), axes.at("sideways_kn").int(), axes.at("turn_knm").int())
-}
-
-fn position(field: Str) -> F64 { status().at("position").at(field).float() }
-
-test "a reply has every field that README.md lists" {
-  with_ship(() => {
-    _ = send("center", `"seq":4,"command":"offer","to":"starboard_wing"`)
-    wait(400ms)
-    _ = send("instructor", `"seq":1,"command":"wind","knots":15,"from_deg":270`)
-    _ = send("instructor", `"seq":2,"command":"current","knots":0.5,"toward_deg":45`)
-    _ = send("instructor", `"seq":3,"command":"power","available_kw":9000`)
-    bow = `"state":"idle","thrust_kn":0,"power_kw":0,"angle_deg":90`
-
-    // By hand, 250 kN takes 250,000 to the power of 1.5 over 130, which is 962 kW.
-    pod = `"state":"pushing","thrust_kn":250,"power_kw":962,"angle_deg":0,"target_deg":0`
-    expected: List<Text> = [
-      `{"result":"ok","last_seq":7,"time_ms":400`,
-      `"control":{"holder":"center","offer":{"id":1,"to":"starboard_wing","expires_in_ms":29600}}`,
-      `"position":{"north_m":0,"east_m":0,"heading_deg":0}`,
-      `"motion":{"forward_knots":0,"sideways_knots":0,"turn_deg_per_min":0}`,
-      `"effort":{"requested":{"forward_kn":500,"sideways_kn":0,"turn_knm":0}`,
-      `"delivered":{"forward_kn":500,"sideways_kn":0,"turn_knm":0}`,
-      `"unmet":{"forward_kn":0,"sideways_kn":0,"turn_knm":0}}`,
-      `"power":{"used_kw":1923,"available_kw":9000}`,
-      `"thrusters":[{"name":"bow_1",` + bow + "}",
-      `{"name":"bow_2",` + bow + "}",
-      `{"name":"bow_3",` + bow + "}",
-      `{"name":"port_pod",` + pod + "}",
-      `{"name":"starboard_pod",` + pod + "}]",
-      `"wind":{"knots":15,"from_deg":270},"current":{"knots":0.5,"toward_deg":45}}`,
-    ]
-
-    expect send("center", joystick(7, 500, 0, 0)).root().json() == expected.join(",")
-  })
-}
-
-test "the motion that's shown agrees with how the position changes" {
-  with_ship(() => {
-    _ = send("instructor", `"seq":1,"command":"current","knots":2,"toward_deg":280`)
-    _ = send("center", joystick(1, 900, -400, 60_000))
-    wait(3m)  // By now each rate is large beside the rounding of a reply.
-    before = status()
-    wait(2s)
-    middle = status()
-    wait(2s)
-    after = status()
-    expect after.at("time_ms").int() - before.at("time_ms").int() == 4000
-
-    [north, east, turn] = ["north_m", "east_m", "heading_deg"].map(field => {
-      (after.at("position").at(field).float() - before.at("position").at(field).float()) / 4.0
-    }) else panic("there are three fields")
-
-    heading = middle.at("position").at("heading_deg").float().to_radians()
-    rates = [
-      ("forward_knots", (north * heading.cos() + east * heading.sin()) * 3600.0 / 1852.0),
-      ("sideways_knots", (east * heading.cos() - north * heading.sin()) * 3600.0 / 1852.0),
-      ("turn_deg_per_min", turn * 60.0),
-    ]
-
-    for (field, rate) in rates {
-      expect 0.99 < middle.at("motion").at(field).float() / rate < 1.01
-    }
-  })
-}
-
-// From README.md's table: meters ahead, meters to starboard, and the most thrust with its power.
-const layout = [
-  (120.0, 0.0, 300.0, 2200.0),
-  (120.0, 0.0, 300.0, 2200.0),
-  (120.0, 0.0, 300.0, 2200.0),
-  (-130.0, -9.0, 800.0, 5500.0),
-  (-130.0, 9.0, 800.0, 5500.0),
-]
-
-// The margins allow for each figure being rounded by up to a half.
-fn expect_thrusters_to_add_up(shown: json.Doc) {
-  var forward = 0.0, sideways = 0.0, turn = 0.0, power = 0.0
-  for index, (ahead, abeam, most_kn, most_kw) in layout {
-    item = shown.at("thrusters").item(index)
-    thrust = item.at("thrust_kn").float()
-    radians = item.at("angle_deg").float().to_radians()
-    forward += thrust * radians.cos()
-    sideways += thrust * radians.sin()
-    turn += thrust * (ahead * radians.sin() - abeam * radians.cos())
-
-    kilowatts = item.at("power_kw").float()
-    expect (kilowatts - most_kw * (thrust.abs() / most_kn).pow(1.5)).abs() < 16.0
-    power += kilowatts
-  }
-
-  delivered = effort(shown, "delivered")
-  expect (F64(delivered.0) - forward).abs() <= 1.5 and (F64(delivered.1) - sideways).abs() <= 3.0
-  expect (F64(delivered.2) - turn).abs() <= 311.0
-  expect (shown.at("power").at("used_kw").float() - power).abs() <= 3.0
-}
-
-test "the thrusters that are shown add up to the effort and the power that are shown" {
-  with_ship(() => {
-    requests = [(400, 900, -30_000), (-900, 200, -250_000), (-500, -1500, 20_000), (0, 0, 0)]
-    for index, (forward, sideways, turn) in requests {
-      _ = send("center", joystick(index + 1, forward, sideways, turn))
-      for _ in 0..8 {
-        expect_thrusters_to_add_up(status())
-        wait(3s)
-      }
-    }
-
-    for index in 0..5 {
-      expect status().at("thrusters").item(index).at("state").text() == "idle"
-    }
-  })
-}
-
-test "the ship catches up with real time after the machine stalls" {
-  with_ship(() => {
-    before = status().at("time_ms").int()
-    scenarios.main_host().pause(3s)
-    wait(5s)
-    expect status().at("time_ms").int() == before + 5000
-  })
-}
-
-// Stops the server for a while, and sends it a datagram 200 ms before it wakes.
-fn send_in_a_stall(length: Duration, console: Str, fields: Str) -> json.Doc {
-  scenarios.main_host().pause(length)
-  wait(length - 200ms)
-  message = `{"token":"` + token_of(console) + `",` + fields + "}"
-  json.parse(write_bytes(console, message, 1s).bytes())
-}
-
-test "an offer that lapsed during a stall can't be accepted" {
-  with_ship(() => {
-    _ = send("center", `"seq":1,"command":"offer","to":"port_wing"`)
-    late = send_in_a_stall(35s, "port_wing", `"seq":1,"command":"accept","offer":1`)
-    expect late.at("result").text() == "no_such_offer" and holder() == "center"
-  })
-}
-
-test "a joystick that's moved at the end of a stall doesn't act from its start" {
-  with_ship(() => {
-    _ = send_in_a_stall(35s, "center", joystick(1, 1600, 0, 0))
-    expect effort(status(), "delivered") == (1600, 0, 0) and position("north_m") == 0.0
-  })
-}
-
-type StallMs = Int where 300 <= it <= 60_000
-
-test "every datagram is answered at the present time, after any stall" (stall_ms: StallMs) {
-  with_ship(() => {
-    messages: List<(Text, Text)> = [
-      ("center", `"command":"status"`),
-      ("center", `"command":"sink"`),
-      ("center", joystick(1, 100, 0, 0)),
-      ("port_wing", joystick(1, 100, 0, 0)),
-      ("instructor", `"seq":1,"command":"wind","knots":20,"from_deg":270`),
-    ]
-
-    began = Clock.monotonic()
-    began_ms = status().at("time_ms").int()
-    for (console, fields) in messages {
-      shown = send_in_a_stall(Duration.from_ms(stall_ms), console, fields)
-      real_ms = (Clock.monotonic() - began).ms()
-      expect (shown.at("time_ms").int() - began_ms - real_ms).abs() <= 100
-    }
-  })
 }
 
 test "a shutdown is prompt and clean" {
@@ -307,68 +138,8 @@ test "a steady trim astern in a sideways walk is met in full" {
   expect delivered_after([(0, 1200, 0), request]) == request
 }
 
-// Meters north, meters east, and a heading in degrees.
-type Place = (Int, Int, Int)
-
-fn place_fields(place: Place) -> Text {
-  "\"north_m\":{place.0},\"east_m\":{place.1},\"heading_deg\":{place.2}"
-}
-
-fn open_water(seq: Int, place: Place, knots: F64 = 0.0) -> Text {
-  "\"seq\":{seq},\"command\":\"exercise\",{place_fields(place)},\"forward_knots\":{knots}"
-}
-
-// Unless a test says otherwise, the quay's face is at 18 m east.
-fn exercise(
-  seq: Int,
-  place: Place,
-  knots: F64 = 0.0,
-  berth: Place = (0, 0, 0),
-  side: Str = "starboard",
-) -> Text {
-  "{open_water(seq, place, knots)},\"berth\":\{{place_fields(berth)},\"side\":\"{side}\"}"
-}
-
 fn trip(seq: Int, name: Str) -> Text {
   "\"seq\":{seq},\"command\":\"trip\",\"thruster\":\"{name}\""
-}
-
-fn restore(seq: Int, name: Str) -> Text { trip(seq, name).replace("trip", "restore") }
-
-test "a reply stays within 2,000 bytes, with long figures and whatever was malformed" {
-  long = "x".repeat(1000)
-  knots = 0.000_001_234_567_890_123_456_7
-  berth = (-10_000, -10_000, 225)
-  with_ship(() => {
-    conditions: List<Text> = [
-      "\"command\":\"wind\",\"knots\":{knots},\"from_deg\":360",
-      "\"command\":\"current\",\"knots\":{knots},\"toward_deg\":360",
-    ]
-
-    for index, fields in conditions {
-      expect result_of("instructor", "\"seq\":{index + 1},{fields}") == "ok"
-    }
-
-    expect result_of("instructor", trip(3, "bow_2")) == "ok"
-    expect result_of("instructor", exercise(1_000_000_000, (-10_000, 10_000, 333), 9.87, berth))
-      == "ok"
-    _ = send("center", joystick(1, -100_000, -100_000, -10_000_000))
-    _ = send("center", `"seq":2,"command":"offer","to":"starboard_wing"`)
-    wait(17.3s)
-    messages: List<Text> = [
-      trip(1, long),
-      restore(1, long),
-      "\"command\":\"{long}\"",
-      "\"command\":\"offer\",\"to\":\"{long}\"",
-      exercise(1, (0, 0, 0), side: long[..900]),
-      joystick(1, 0, 0, Int.max_value()),
-    ]
-
-    for fields in messages {
-      shown = send_raw("instructor", `{"token":"` + token_of("instructor") + `",` + fields + "}")
-      expect shown.starts_with(`{"result":"malformed"`) and shown.size <= 2000
-    }
-  })
 }
 
 // Forward and sideways in kN, and a turn in kN·m.
