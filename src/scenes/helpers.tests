@@ -91,6 +91,23 @@ pub fn race(racers: [(Text, Text, Text)]) -> List<Text> {
   }))
 }
 
+// What a fresh ship delivers a minute after the last of these requests, which come 30 s apart.
+pub fn delivered_after(requests: [Axes], available_kw: Int = 18_000) -> Axes {
+  var delivered = (0, 0, 0)
+  with_ship(() => {
+    _ = instruct(power(available_kw))
+    for request in requests {
+      _ = steer(request)
+      wait(30s)
+    }
+
+    wait(30s)
+    delivered = effort(status(), "delivered")
+  })
+
+  delivered
+}
+
 // Commands, as fields without a `seq`
 
 pub const ask_status = `"command":"status"`
@@ -160,6 +177,8 @@ pub fn effort(shown: json.Doc, part: Str) -> Axes {
   axes = shown.at("effort").at(part)
   (axes.at("forward_kn").int(), axes.at("sideways_kn").int(), axes.at("turn_knm").int())
 }
+
+pub fn is_turn_met(shown: json.Doc) -> Bool { effort(shown, "unmet").2.abs() <= 1 }
 
 pub fn position(shown: json.Doc, field: Str) -> F64 { shown.at("position").at(field).float() }
 
