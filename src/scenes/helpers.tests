@@ -178,6 +178,15 @@ pub fn effort(shown: json.Doc, part: Str) -> Axes {
   (axes.at("forward_kn").int(), axes.at("sideways_kn").int(), axes.at("turn_knm").int())
 }
 
+// Each figure is at most 1 out.
+pub fn is_near(figures: Axes, expected: Axes) -> Bool {
+  (figures.0 - expected.0).abs() <= 1
+    and (figures.1 - expected.1).abs() <= 1
+    and (figures.2 - expected.2).abs() <= 1
+}
+
+pub fn is_met(shown: json.Doc) -> Bool { is_near(effort(shown, "unmet"), (0, 0, 0)) }
+
 pub fn is_turn_met(shown: json.Doc) -> Bool { effort(shown, "unmet").2.abs() <= 1 }
 
 pub fn position(shown: json.Doc, field: Str) -> F64 { shown.at("position").at(field).float() }
