@@ -1,8 +1,8 @@
 // The wind, the current and the power that the instructor sets.
 import server/scenarios { wait }
 import ./helpers {
-  SeqCounts, Seqs, accept, current, effort, instruct, issue, joystick, offer, position, power,
-  result_of, status, steer, wind, with_ship,
+  SeqCounts, Seqs, accept, current, delivered_after, effort, instruct, is_near, issue, joystick,
+  offer, position, power, result_of, status, steer, wind, with_ship,
 }
 
 with scenarios, Seqs = SeqCounts {}
@@ -30,6 +30,11 @@ test "when the instructor cuts the power, sideways force is unmet and the turn i
     blackout = instruct(power(0))
     expect effort(blackout, "delivered") == (0, 0, 0)
   })
+}
+
+test "on short power the thrusters give the most force in total, whatever proportions were asked" {
+  request = each((1500, 600, 0), (600, 1500, 0))
+  expect is_near(delivered_after([request], available_kw: 3000), (401, 553, 0))
 }
 
 test "in a blackout, no request moves the ship" {

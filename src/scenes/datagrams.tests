@@ -2,8 +2,8 @@
 import server/scenarios
 import ./helpers {
   SeqCounts, Seqs, accept, ask_status, current, datagram, effort, holder, instruct, joystick,
-  last_seq, numbered, offer, power, result_of, send, send_raw, status, token_of, unknown_command,
-  wind, with_ship, with_tokens,
+  last_seq, numbered, offer, power, result_of, send, send_raw, send_with, status, token_of,
+  unknown_command, wind, with_ship, with_tokens,
 }
 
 with scenarios, Seqs = SeqCounts {}
@@ -41,7 +41,7 @@ test "a token that's nearly right moves nothing" {
 fn seen_by_the_wing(secret: Str) -> List<Text> {
   var seen = List<Text>()
   with_tokens("center:{secret},port_wing:{token_of("port_wing")}", () => {
-    _ = send_raw("center", datagram(secret, numbered(1, offer("port_wing"))))
+    _ = send_with("center", secret, numbered(1, offer("port_wing")))
     messages: List<Text> = [
       ask_status,
       unknown_command,
@@ -81,6 +81,19 @@ test "a console is told what's wrong with its message" {
   })
 }
 
+test "a joystick with a fraction in it, or with no seq, is malformed and uses no seq" {
+  with_ship(() => {
+    messages: List<Text> = [
+      numbered(1, joystick((7, 0, 0))).replace("7", "1.5"),
+      numbered(7, joystick((100, 0, 0))).replace("7", "1.5"),
+      joystick((100, 0, 0)),
+    ]
+
+    for fields in messages { expect result_of(send("center", fields)) == "malformed" }
+    expect last_seq(status()) == 0
+  })
+}
+
 test "each number is taken at its limit, and a malformed command leaves its seq unused" {
   with_ship(() => {
     for request in [(-100_001, 0, 0), (0, 0, 10_000_001)] {
@@ -101,5 +114,18 @@ test "a joystick that's refused for a wild number isn't obeyed when its copy com
     expect result_of(send("center", numbered(1, joystick((200, 0, 0))))) == "ok"
     expect result_of(send("center", wild)) == "out_of_order"
     expect effort(status(), "requested") == (200, 0, 0) and last_seq(status()) == 1
+  })
+}
+
+test "two consoles that share a station's name share its run of seq" {
+  (first, second) = (token_of("first"), token_of("second"))
+  with_tokens("center:{first},center:{second}", () => {
+    expect result_of(send_with("center", first, numbered(5, joystick((100, 0, 0))))) == "ok"
+
+    late = send_with("center", second, numbered(5, joystick((200, 0, 0))))
+    expect result_of(late) == "out_of_order" and last_seq(late) == 5
+    expect effort(late, "requested") == (100, 0, 0)
+
+    expect result_of(send_with("center", second, numbered(6, joystick((200, 0, 0))))) == "ok"
   })
 }

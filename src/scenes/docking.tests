@@ -3,8 +3,8 @@ import json
 import server/scenarios { wait }
 import ./helpers {
   SeqCounts, Seqs, ask_status, docking_figure, effort, elapsed_ms, exercise, gaps, instruct,
-  open_water, position, send, send_in_a_stall, status, status_at, steer, unknown_command, wind,
-  with_ship,
+  open_water, position, result_of, send, send_in_a_stall, status, status_at, steer, unknown_command,
+  wind, with_ship,
 }
 
 with scenarios, Seqs = SeqCounts {}
@@ -122,6 +122,16 @@ test "a ship that lies 6 m past its berth isn't docked" {
   with_ship(() => {
     shown = status_at(begin_pushing(300, exercise((6, -1, 0))), 120s)
     expect gaps(shown) == (0.0, 0.0) and verdict(shown) == "under_way"
+  })
+}
+
+test "a ship that lies in its berth the wrong way around isn't docked" {
+  with_ship(() => {
+    began = instruct(exercise((0, 0, 180)))
+    expect result_of(began) == "ok"
+    shown = status_at(began, 40s)
+    expect gaps(shown) == (36.0, 36.0) and docking_figure(shown, "ahead_m") == 0.0
+    expect verdict(shown) == "under_way"
   })
 }
 

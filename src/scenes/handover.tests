@@ -44,6 +44,16 @@ test "control goes around the bridge, each time by the newest offer's id" {
   })
 }
 
+test "a station that offers control to itself only uses up its seq, and its open offer stands" {
+  with_ship(() => {
+    _ = send("center", numbered(1, offer("port_wing")))
+    refused = send("center", numbered(2, offer("center")))
+    expect result_of(refused) == "already_in_control" and last_seq(refused) == 2
+    expect offer_id(refused) == 1
+    expect refused.at("control").at("offer").at("to").text() == "port_wing"
+  })
+}
+
 test "an offer lapses as real time passes" {
   with_ship(() => {
     _ = issue("center", offer("port_wing"))

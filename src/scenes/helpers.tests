@@ -32,10 +32,12 @@ pub fn send_raw(socket: Str, bytes: [u8], time_limit: Duration = 100ms) -> Text 
   write_bytes(socket, bytes, time_limit).bytes().utf8_lossy()
 }
 
-// Sends just these fields, with the console's token.
-pub fn send(console: Str, fields: Str) -> json.Doc {
-  json.parse(send_raw(console, datagram(token_of(console), fields)))
+pub fn send_with(socket: Str, token: Str, fields: Str) -> json.Doc {
+  json.parse(send_raw(socket, datagram(token, fields)))
 }
+
+// Sends just these fields, from the console's socket and with its token.
+pub fn send(console: Str, fields: Str) -> json.Doc { send_with(console, token_of(console), fields) }
 
 // For a test that has to choose a command's `seq`. It then chooses all of that console's, since
 // `issue` only counts its own.
@@ -87,7 +89,7 @@ pub fn send_in_a_stall(length: Duration, console: Str, fields: Str) -> json.Doc 
 // and the test is run again for other orders of arrival. Returns their results.
 pub fn race(racers: [(Text, Text, Text)]) -> List<Text> {
   simulate(only: [], () => tasks.map(racers, ((socket, console, fields)) => {
-    result_of(json.parse(send_raw(socket, datagram(token_of(console), fields))))
+    result_of(send_with(socket, token_of(console), fields))
   }))
 }
 
