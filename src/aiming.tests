@@ -1,8 +1,6 @@
 import random
-import ./trips { with_trips }
+import ./helpers { full_supply, with_trips }
 import ./turning
-
-const full_power = Supply(thrusters.full_power)
 
 fn aim_from_rest(request: Effort, present: Pods<Angle>, available: Supply) -> Pods<Angle> {
   aim(request, Track(present, present), available)
@@ -14,21 +12,21 @@ fn settled(request: Effort, present: Pods<Angle>, available: Supply) -> Effort {
 }
 
 test "both pods point along the force when they may" {
-  expect aim_from_rest(Effort { forward: 500_000 }, astern, full_power) == ahead
-  expect aim_from_rest(Effort { forward: -500_000 }, ahead, full_power) == astern
+  expect aim_from_rest(Effort { forward: 500_000 }, astern, full_supply) == ahead
+  expect aim_from_rest(Effort { forward: -500_000 }, ahead, full_supply) == astern
 }
 
 test "to push abeam the pods spread, and neither crosses its sector to get there" {
   to_starboard = Effort { sideways: 600_000 }
-  expect aim_from_rest(to_starboard, ahead, full_power) == Pods { port: 1100, starboard: 700 }
-  expect aim_from_rest(to_starboard, astern, full_power) == Pods { port: 700, starboard: 1100 }
-  expect aim_from_rest(Effort { sideways: -600_000 }, ahead, full_power)
+  expect aim_from_rest(to_starboard, ahead, full_supply) == Pods { port: 1100, starboard: 700 }
+  expect aim_from_rest(to_starboard, astern, full_supply) == Pods { port: 700, starboard: 1100 }
+  expect aim_from_rest(Effort { sideways: -600_000 }, ahead, full_supply)
     == Pods { port: 2900, starboard: 2500 }
 }
 
 test "a trembling joystick doesn't send a pod across its sector" {
   request = Effort { forward: each(-10_000, 10_000), sideways: 600_000 }
-  expect aim_from_rest(request, Pods { port: 1100, starboard: 700 }, full_power).starboard == 700
+  expect aim_from_rest(request, Pods { port: 1100, starboard: 700 }, full_supply).starboard == 700
 }
 
 test "a pod that has entered its sector carries on, until the trim is taken off" {
@@ -39,18 +37,18 @@ test "a pod that has entered its sector carries on, until the trim is taken off"
   }
 
   (forward, edge) = each((-60_000, 1100), (-5000, 1100), (0, 700), (10_000, 700))
-  expect aim(Effort { forward, sideways: 1_200_000 }, track, full_power).starboard == edge
+  expect aim(Effort { forward, sideways: 1_200_000 }, track, full_supply).starboard == edge
 }
 
 test "idle pods stay where they are, but not in a forbidden sector" {
-  expect aim_from_rest(Effort {}, Pods { port: 950, starboard: 950 }, full_power)
+  expect aim_from_rest(Effort {}, Pods { port: 950, starboard: 950 }, full_supply)
     == Pods { port: 950, starboard: 1100 }
 }
 
 test "too much sideways force brings no turn and no forward force with it" {
   // Worked by hand. The first two use all the power, and the last is limited by the bow's 900 kN.
   (available, kilonewtons) =
-    each((Supply(1_000_000), 347), (Supply(6_000_000), 1146), (full_power, 1710))
+    each((Supply(1_000_000), 347), (Supply(6_000_000), 1146), (full_supply, 1710))
   effort = settled(Effort { sideways: 5_000_000 }, ahead, available)
   expect effort.sideways / 1000 == kilonewtons
     and effort.forward.abs() < 500
@@ -70,7 +68,7 @@ test "any moderate request is met, to within the pods' tenth of a degree" (
     turn: up_to(edit rng, 100_000_000),
   }
 
-  effort = settled(request, present, full_power)
+  effort = settled(request, present, full_supply)
   expect (effort.turn - request.turn).abs() < 500
   expect (effort.forward - request.forward).abs() + (effort.sideways - request.sideways).abs()
     < 2000
@@ -225,12 +223,12 @@ test "what the thrusters give flat out is given when it's asked for" (seed: u64)
     }
 
     var directions = ahead
-    while directions != aim_from_rest(request, directions, full_power) {
-      directions = aim_from_rest(request, directions, full_power)
+    while directions != aim_from_rest(request, directions, full_supply) {
+      directions = aim_from_rest(request, directions, full_supply)
     }
 
     // A tenth of a degree is 2.8 kN at the stern, and takes 3 kN off the bow.
-    effort = settled(request, directions, full_power)
+    effort = settled(request, directions, full_supply)
     expect (effort.turn - request.turn).abs() <= 500
     expect (effort.forward - request.forward).abs() + (effort.sideways - request.sideways).abs()
       < 7000

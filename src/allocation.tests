@@ -1,14 +1,10 @@
 import random
+import ./helpers { full_supply, in_kilonewtons, with_trips }
 import ./thrusters { Supply, Watts }
-import ./trips { with_trips }
 
 const ahead = Pods<Angle> { port: 0, starboard: 0 }
-const full_power = Limits.any_push(Supply(thrusters.full_power))
+const loosest_limits = Limits.any_push(full_supply)
 const to_starboard = Pods<Angle> { port: 1100, starboard: 700 }
-
-fn in_kilonewtons(forward: Int, sideways: Int, turn: Int) -> Effort {
-  Effort { forward: forward * 1000, sideways: sideways * 1000, turn: turn * 1000 }
-}
 
 fn given(
   request: Effort,
@@ -25,7 +21,7 @@ test "going ahead is shared equally by the pods" {
 }
 
 test "nothing runs with the joystick centered, or in a blackout" (directions: Pods<Angle>) {
-  expect allocate(Effort {}, directions, full_power) == thrusters.stopped
+  expect allocate(Effort {}, directions, loosest_limits) == thrusters.stopped
   expect allocate(in_kilonewtons(100, 100, 100), directions, Limits.any_push(Supply(0)))
     == thrusters.stopped
 }
@@ -33,11 +29,11 @@ test "nothing runs with the joystick centered, or in a blackout" (directions: Po
 test "pods that face each other don't push against each other for nothing" {
   directions =
     each(Pods<Angle> { port: 963, starboard: 2772 }, Pods<Angle> { port: 900, starboard: 2700 })
-  expect allocate(Effort {}, directions, full_power) == thrusters.stopped
+  expect allocate(Effort {}, directions, loosest_limits) == thrusters.stopped
 }
 
 test "the bow doesn't push sideways until the stern can balance it" {
-  expect allocate(in_kilonewtons(0, 600, 0), ahead, full_power) == thrusters.stopped
+  expect allocate(in_kilonewtons(0, 600, 0), ahead, loosest_limits) == thrusters.stopped
 }
 
 test "as power falls, the sideways force gives way, and the turn is met for as long as it can be" {
@@ -122,8 +118,8 @@ test "the formula for a turn is safe, and comes as close as the search does" (se
 test "with both pods in their sectors, the most turn is the bow's 900 kN at 120 m" {
   blocked = Pods<Angle> { port: 2700, starboard: 900 }
   sign = each(1, -1)
-  expect can_meet_turn(sign * 108_000_000, blocked, full_power)
-  expect not can_meet_turn(sign * 108_001_000, blocked, full_power)
+  expect can_meet_turn(sign * 108_000_000, blocked, loosest_limits)
+  expect not can_meet_turn(sign * 108_001_000, blocked, loosest_limits)
 }
 
 test "the bow thrusters that work share the load equally, each within its limit" {

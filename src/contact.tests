@@ -1,16 +1,14 @@
 import random
+import ./helpers { origin, within }
 import ./hull { Motion }
 
 const calm = Velocity {}
-const origin = Berth { north_m: 0, east_m: 0, heading_deg: 0, side: :starboard }
 
 fn coast(berth: Berth, body: Hull) -> Passage { advance(berth, body, 100ms, Effort {}, calm, calm) }
 
 fn least_gap(berth: Berth, body: Hull) -> F64 {
   Corner.all.map(corner => berth.approach(body, corner).gap).min() else panic("there are corners")
 }
-
-fn within(edit rng: random.Rng, limit: F64) -> F64 { (2.0 * rng.float() - 1.0) * limit }
 
 // A hull in any motion, this far off the face. It often lies with two corners about as near.
 fn hull_off(berth: Berth, gap: F64, edit rng: random.Rng) -> Hull {

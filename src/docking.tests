@@ -1,6 +1,5 @@
+import ./helpers { origin }
 import ./hull { Velocity }
-
-const origin = Berth { north_m: 0, east_m: 0, heading_deg: 0, side: :starboard }
 
 fn degrees(angle: F64) -> F64 { angle.to_radians() }
 
@@ -40,7 +39,7 @@ test "a ship that's placed in its berth is docked after exactly 30 seconds" {
 // In steps of ten seconds, short runs of these dock the ship, break its stay and damage it.
 type Event = lie | lie_longer | drift_off | touch_at_the_limit | touch_too_hard
 
-// The ticket's verdict on a whole history, in which the first entry is the placing.
+// README.md's verdict on a whole history, in which the first entry is the placing.
 fn plain_verdict(history: [(Bool, F64)]) -> Verdict {
   if history.any(((_, touch)) => touch > 0.15) { return :damaged }
   for last in 3..history.size {

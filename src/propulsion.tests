@@ -1,7 +1,5 @@
 import random
-import ./trips { with_trips }
-
-const full_power = Supply(thrusters.full_power)
+import ./helpers { full_supply, in_kilonewtons, with_trips }
 
 fn settle(edit propulsion: Propulsion) {
   while propulsion.directions != propulsion.targets { propulsion.advance() }
@@ -9,7 +7,7 @@ fn settle(edit propulsion: Propulsion) {
 
 test "going astern takes 30 seconds of swiveling, and never pushes ahead" {
   var propulsion = Propulsion()
-  propulsion.set(Effort { forward: -600_000 }, full_power)
+  propulsion.set(Effort { forward: -600_000 }, full_supply)
   for _ in 0..300 {
     expect propulsion.directions != propulsion.targets and propulsion.delivered().forward <= 0
     propulsion.advance()
@@ -22,11 +20,11 @@ test "going astern takes 30 seconds of swiveling, and never pushes ahead" {
 test "a pod stops while it crosses its sector, and the others hold the turn" {
   var propulsion = Propulsion()
   request = Effort { forward: 300_000, sideways: 300_000, turn: -40_000_000 }
-  propulsion.set(request, full_power)
+  propulsion.set(request, full_supply)
   settle(edit propulsion)
   expect propulsion.thrusts.pods.starboard > 100_000
 
-  propulsion.set(Effort { ..request, forward: -300_000 }, full_power)
+  propulsion.set(Effort { ..request, forward: -300_000 }, full_supply)
   var steps_in_sector = 0
   while propulsion.directions != propulsion.targets {
     propulsion.advance()
@@ -43,7 +41,7 @@ test "a pod stops while it crosses its sector, and the others hold the turn" {
 test "losing power cuts the sideways force at once, and leaves the turn" {
   var propulsion = Propulsion()
   request = Effort { sideways: 1_200_000, turn: -30_000_000 }
-  propulsion.set(request, full_power)
+  propulsion.set(request, full_supply)
   settle(edit propulsion)
   propulsion.set(request, Supply(2_000_000))
   expect propulsion.thrusts.power() <= 2_000_000
@@ -107,10 +105,6 @@ test "adding sideways force costs no turn while the pods swivel" (seed: u64) {
   expect turn_lost_on_the_way(request, Supply(rng.below(6_000_000))) <= 1000
 }
 
-fn in_kilonewtons(forward: Int, sideways: Int, turn: Int) -> Effort {
-  Effort { forward: forward * 1000, sideways: sideways * 1000, turn: turn * 1000 }
-}
-
 // Gives one ship the request, and its twin the same without the sideways force. Until both come to
 // rest, the first has to meet the turn, or come as close as its twin.
 fn expect_no_turn_lost(start: Propulsion, request: Effort, available: Supply) {
@@ -128,7 +122,7 @@ fn expect_no_turn_lost(start: Propulsion, request: Effort, available: Supply) {
 
 test "sideways force costs no turn when the turn is reversed along with it" {
   (first, second, available) = each(
-    (in_kilonewtons(30, -10, -32_431), in_kilonewtons(-148, 709, 129_832), full_power),
+    (in_kilonewtons(30, -10, -32_431), in_kilonewtons(-148, 709, 129_832), full_supply),
     (in_kilonewtons(0, -109, 87_249), in_kilonewtons(88, -1276, -66_282), Supply(2_829_000)),
   )
 
@@ -148,7 +142,7 @@ fn any_request(edit rng: random.Rng) -> Effort {
 
 test "sideways force costs no turn, wherever an earlier request has got the pods to" (seed: u64) {
   var rng = random.new(seed), propulsion = Propulsion()
-  propulsion.set(any_request(edit rng), full_power)
+  propulsion.set(any_request(edit rng), full_supply)
   for _ in 0..rng.below(300) { propulsion.advance() }
   request = any_request(edit rng)
   expect_no_turn_lost(propulsion, request, Supply(rng.below(thrusters.full_power)))
@@ -184,7 +178,7 @@ test "a joystick that trembles at every step doesn't hold the pods back from the
 
 test "sideways force is given when the bow and the pods are all flat out" {
   var propulsion = Propulsion()
-  propulsion.set(in_kilonewtons(1600, 600, 150_000), full_power)
+  propulsion.set(in_kilonewtons(1600, 600, 150_000), full_supply)
   settle(edit propulsion)
 
   // By hand, the turn takes 323 kN to port at the stern, which leaves 577 of the bow's 900.
@@ -194,9 +188,9 @@ test "sideways force is given when the bow and the pods are all flat out" {
 
 test "a turn that can be met isn't left short for the sake of the forward force" {
   (request, available) = each(
-    (in_kilonewtons(1600, 0, 250_200), full_power),
+    (in_kilonewtons(1600, 0, 250_200), full_supply),
     (in_kilonewtons(-316, 0, -184_967), Supply(8_108_000)),
-    (in_kilonewtons(0, 0, 309_000), full_power),
+    (in_kilonewtons(0, 0, 309_000), full_supply),
   )
 
   var propulsion = Propulsion()
@@ -208,7 +202,7 @@ test "a turn that can be met isn't left short for the sake of the forward force"
 test "the turn comes back after the power is cut in the middle of a sideways walk" {
   var propulsion = Propulsion()
   request = in_kilonewtons(0, 1200, 60_000)
-  propulsion.set(request, full_power)
+  propulsion.set(request, full_supply)
   settle(edit propulsion)
   propulsion.set(request, Supply(1_540_000))
   settle(edit propulsion)
@@ -244,8 +238,8 @@ fn hardest_turn(available: Supply) -> F64 {
   hardest
 }
 
-// The owner's figures, which are in whole kN·m.
-expect (hardest_turn(full_power) / 1000.0 - 312_439.0).abs() < 1.0
+// The hardest turns on full power and on 3 MW, to the nearest kN·m, as a check on that model.
+expect (hardest_turn(full_supply) / 1000.0 - 312_439.0).abs() < 1.0
 expect (hardest_turn(Supply(3_000_000)) / 1000.0 - 96_470.0).abs() < 1.0
 
 fn expect_turn_without_unasked_push(
@@ -263,7 +257,7 @@ fn expect_turn_without_unasked_push(
 
 fn expect_any_turn_without_unasked_push(trips: Int, edit rng: random.Rng) {
   var propulsion = Propulsion()
-  propulsion.set(any_request(edit rng), full_power)
+  propulsion.set(any_request(edit rng), full_supply)
   for _ in 0..rng.below(300) { propulsion.advance() }
 
   available =
@@ -291,7 +285,7 @@ test "and so it is with bow thrusters tripped" (seed: u64) {
 
 test "hard over from either side of a sector, on the least power and on the most" {
   var propulsion = Propulsion()
-  propulsion.set(Effort { sideways: each(-600_000, 600_000) }, full_power)
+  propulsion.set(Effort { sideways: each(-600_000, 600_000) }, full_supply)
   settle(edit propulsion)
   request = Effort { turn: each(-400_000_000, 400_000_000) }
   trips = each(0..=3)
@@ -302,19 +296,19 @@ test "hard over from either side of a sector, on the least power and on the most
 
 test "a turn that could only be met with an unasked push gives way" {
   (first, request, available) = each(
-    (Effort {}, in_kilonewtons(0, 0, 310_000), full_power),
+    (Effort {}, in_kilonewtons(0, 0, 310_000), full_supply),
     (in_kilonewtons(0, 1200, 60_000), in_kilonewtons(0, 1200, 60_000), Supply(1_520_000)),
   )
 
   var propulsion = Propulsion()
-  propulsion.set(first, full_power)
+  propulsion.set(first, full_supply)
   settle(edit propulsion)
   expect_turn_without_unasked_push(edit propulsion, request, available)
 }
 
 test "the turn still kicks the ship ahead while the pods swivel" {
   var propulsion = Propulsion()
-  propulsion.set(in_kilonewtons(0, 0, 400_000), full_power)
+  propulsion.set(in_kilonewtons(0, 0, 400_000), full_supply)
   for _ in 0..50 { propulsion.advance() }
 
   // By hand, both pods are flat out at 30 degrees, and the bow's 900 kN is at 120 m.
@@ -346,7 +340,7 @@ fn expect_no_pod_kept_in_sector(edit propulsion: Propulsion, low: Int, edit rng:
 fn start_any_walk(edit propulsion: Propulsion, edit rng: random.Rng) -> Int {
   kilonewtons = (400 + rng.below(1400)).clamp(600, 1600)
   sideways = kilonewtons * (2 * rng.below(2) - 1)
-  propulsion.set(in_kilonewtons(rng.below(601) - 300, sideways, 0), full_power)
+  propulsion.set(in_kilonewtons(rng.below(601) - 300, sideways, 0), full_supply)
   settle(edit propulsion)
   kilonewtons
 }
@@ -367,7 +361,7 @@ test "nor does a hand that starts to tremble while a pod is crossing" (seed: u64
   var rng = random.new(seed), propulsion = Propulsion()
   walk = start_any_walk(edit propulsion, edit rng)
   forward = if propulsion.request.forward < 0 { 300_000 } else { -300_000 }
-  propulsion.set(Effort { ..propulsion.request, forward }, full_power)
+  propulsion.set(Effort { ..propulsion.request, forward }, full_supply)
   for _ in 0..rng.below(100) { propulsion.advance() }
   expect_no_pod_kept_in_sector(edit propulsion, any_band(walk, edit rng), edit rng)
 }
@@ -375,7 +369,7 @@ test "nor does a hand that starts to tremble while a pod is crossing" (seed: u64
 test "nor does one that trembles in a turn that the far side can only just meet" (seed: u64) {
   var rng = random.new(seed), propulsion = Propulsion()
   turn = (2 * rng.below(2) - 1) * (300_000 + rng.below(7000))
-  propulsion.set(in_kilonewtons(0, 0, turn), full_power)
+  propulsion.set(in_kilonewtons(0, 0, turn), full_supply)
   settle(edit propulsion)
   expect_no_pod_kept_in_sector(edit propulsion, -1000 * (100 + rng.below(200)), edit rng)
 }
@@ -390,7 +384,7 @@ test "nor does one that trembles in a walk in which bow thrusters have tripped" 
 
 test "with all three tripped, a hand that wavers about zero doesn't keep a pod stopped" {
   var propulsion = Propulsion(), steps_in_sector = 0
-  propulsion.set(in_kilonewtons(0, 600, 0), full_power)
+  propulsion.set(in_kilonewtons(0, 600, 0), full_supply)
   settle(edit propulsion)
   low = each(-30, -21, -20, -11, -10, -1, 1)
   for step in 0..600 {
@@ -413,9 +407,9 @@ test "a pod crosses its sector for a turn only if a trip leaves it too weak wher
   )
 
   var propulsion = Propulsion()
-  propulsion.set(in_kilonewtons(0, 600, 0), full_power)
+  propulsion.set(in_kilonewtons(0, 600, 0), full_supply)
   settle(edit propulsion)
-  propulsion.set(in_kilonewtons(0, 0, 150_000), full_power)
+  propulsion.set(in_kilonewtons(0, 0, 150_000), full_supply)
   settle(edit propulsion)
   expect propulsion.directions.port == 2500
 
@@ -509,7 +503,7 @@ test "from rest at any request, no tremble keeps a pod in its sector" (seed: u64
 
 test "nor does one in a turn that a pod can only just meet from astern of its sector" (seed: u64) {
   var rng = random.new(seed), propulsion = Propulsion()
-  propulsion.set(Effort { forward: -300_000 }, full_power)
+  propulsion.set(Effort { forward: -300_000 }, full_supply)
   settle(edit propulsion)
 
   // By hand, a pod at the astern edge has a lever of 119 m, and so has the one that balances it.
@@ -534,9 +528,9 @@ test "with all three tripped, a bound pod gives up no more forward force than a 
 
 test "a hand that starts to tremble doesn't keep a pod that's crossing in a gentle walk" {
   var rng = random.new(0), propulsion = Propulsion()
-  propulsion.set(in_kilonewtons(0, 300, 0), full_power)
+  propulsion.set(in_kilonewtons(0, 300, 0), full_supply)
   settle(edit propulsion)
-  propulsion.set(in_kilonewtons(-300, 300, 0), full_power)
+  propulsion.set(in_kilonewtons(-300, 300, 0), full_supply)
   for _ in 0..each(1, 20, 33, 34, 60) { propulsion.advance() }
   expect_no_pod_kept_in_sector(edit propulsion, each(-20_000, -10_000, 0), edit rng)
 }
@@ -544,9 +538,9 @@ test "a hand that starts to tremble doesn't keep a pod that's crossing in a gent
 // A gentle walk, in which a trim astern has just sent the starboard pod a step into its sector.
 fn starting_to_cross() -> Propulsion {
   var propulsion = Propulsion()
-  propulsion.set(in_kilonewtons(0, 100, 0), full_power)
+  propulsion.set(in_kilonewtons(0, 100, 0), full_supply)
   settle(edit propulsion)
-  propulsion.set(in_kilonewtons(-10, 100, 0), full_power)
+  propulsion.set(in_kilonewtons(-10, 100, 0), full_supply)
   propulsion.advance()
   expect propulsion.directions.starboard == 706 and propulsion.targets.starboard == 1100
   propulsion
@@ -554,16 +548,16 @@ fn starting_to_cross() -> Propulsion {
 
 test "a tremble doesn't call a pod back, and any larger change does at once" {
   (requests, available, edge) = each(
-    ([(-10, 100, 0), (10, 120, 1000)], full_power, 1100),
-    ([(-30, 80, -1000), (-10, 100, 0)], full_power, 1100),
-    ([(-10, 100, 0), (11, 100, 0)], full_power, 700),
-    ([(-10, 100, 0), (10, 121, 0)], full_power, 700),
-    ([(-10, 100, 0), (10, 100, 1001)], full_power, 700),
-    ([(0, 100, 0), (11, 100, 0)], full_power, 700),   // It creeps.
-    ([(-20, 100, 0), (1, 100, 0)], full_power, 700),  // It jumps across the request that sent it.
-    ([(-10, 110, 0), (10, 120, 0)], full_power, 1100),
-    ([(-10, 110, 0), (10, 121, 0)], full_power, 700),  // It creeps sideways.
-    ([(-10, 90, 0), (10, 79, 0)], full_power, 700),
+    ([(-10, 100, 0), (10, 120, 1000)], full_supply, 1100),
+    ([(-30, 80, -1000), (-10, 100, 0)], full_supply, 1100),
+    ([(-10, 100, 0), (11, 100, 0)], full_supply, 700),
+    ([(-10, 100, 0), (10, 121, 0)], full_supply, 700),
+    ([(-10, 100, 0), (10, 100, 1001)], full_supply, 700),
+    ([(0, 100, 0), (11, 100, 0)], full_supply, 700),   // It creeps.
+    ([(-20, 100, 0), (1, 100, 0)], full_supply, 700),  // It jumps across the request that sent it.
+    ([(-10, 110, 0), (10, 120, 0)], full_supply, 1100),
+    ([(-10, 110, 0), (10, 121, 0)], full_supply, 700),  // It creeps sideways.
+    ([(-10, 90, 0), (10, 79, 0)], full_supply, 700),
     ([(-10, 100, 0), (10, 100, 0)], with_trips(1), 700),
     ([(-10, 100, 0), (10, 100, 0)], Supply(17_000_000), 700),
   )
@@ -578,7 +572,7 @@ test "a tremble doesn't call a pod back, and any larger change does at once" {
 
 test "a pod that's near its sector's astern edge doesn't turn back to where a tremble is too much" {
   var propulsion = Propulsion()
-  propulsion.set(Effort { forward: -300_000 }, full_power)
+  propulsion.set(Effort { forward: -300_000 }, full_supply)
   settle(edit propulsion)
   propulsion.set(in_kilonewtons(0, 0, 400_000), with_trips(3))
   while propulsion.directions.port < 2550 { propulsion.advance() }
@@ -591,10 +585,10 @@ test "a pod that's near its sector's astern edge doesn't turn back to where a tr
 
 test "a small force that calls no pod back is met, even while one is bound" {
   var propulsion = starting_to_cross()
-  propulsion.set(in_kilonewtons(-300, 0, 0), full_power)
+  propulsion.set(in_kilonewtons(-300, 0, 0), full_supply)
   for _ in 0..10 { propulsion.advance() }
   for forward in [0, 15] {
-    propulsion.set(in_kilonewtons(forward, 0, 0), full_power)
+    propulsion.set(in_kilonewtons(forward, 0, 0), full_supply)
     settle(edit propulsion)
   }
 
@@ -665,12 +659,12 @@ test "a hand that moves smoothly by more than a tremble is answered as if no pod
 
 test "a hand that creeps to no sideways force frees no pod, until it goes on past" {
   var propulsion = Propulsion()
-  propulsion.set(in_kilonewtons(0, 30, 0), full_power)
+  propulsion.set(in_kilonewtons(0, 30, 0), full_supply)
   settle(edit propulsion)
-  propulsion.set(in_kilonewtons(-10, 30, 0), full_power)
+  propulsion.set(in_kilonewtons(-10, 30, 0), full_supply)
   settle(edit propulsion)
   for (sideways, is_bound) in [(15, true), (0, true), (-1, false)] {
-    propulsion.set(in_kilonewtons(-10, sideways, 0), full_power)
+    propulsion.set(in_kilonewtons(-10, sideways, 0), full_supply)
     expect (propulsion.crossings.starboard is not none) == is_bound
   }
 }

@@ -1,6 +1,7 @@
 import random
+import ./helpers { origin, within }
 
-// The ticket's outline, in meters ahead and to starboard, in the order of `Corner.all`.
+// README.md's outline, in meters ahead and to starboard, in the order of `Corner.all`.
 const outline = [
   (145.0, 0.0),
   (70.0, 18.0),
@@ -20,8 +21,6 @@ fn plain_gaps(berth: Berth, body: Hull) -> List<F64> {
     18.0 - north.hypot(east) * (east.atan2(north) - to_quay).cos()
   })
 }
-
-fn within(edit rng: random.Rng, limit: F64) -> F64 { (2.0 * rng.float() - 1.0) * limit }
 
 fn hull_near(berth: Berth, edit rng: random.Rng) -> Hull {
   Hull {
@@ -53,8 +52,6 @@ test "gaps agree with the chart, and shrink as fast as they're said to" (berth: 
 
   expect berth.keeps_out(body) == gaps.all(gap => gap >= -0.01)
 }
-
-const origin = Berth { north_m: 0, east_m: 0, heading_deg: 0, side: :starboard }
 
 test "a hull may be a centimeter beyond the face, and no more" {
   expect origin.keeps_out(Hull { east: 0.0099 }) and not origin.keeps_out(Hull { east: 0.0101 })
