@@ -56,7 +56,7 @@ fn stern_direction(request: Effort, available: Supply) -> Angle? {
 
   (sideways, forward) = best
   force = forward.hypot(sideways)
-  needs_pods = request.turn != 0 and available.working_tunnels() == 0
+  needs_pods = request.turn != 0 and available.working_bow_thrusters() == 0
   least_force = if needs_pods { least_force_to_turn } else { least_force_to_aim }
   if force < least_force { return none }
 
@@ -245,7 +245,7 @@ fn both_carry_on(wanted: Angle, track: Track) -> Pods<Angle> {
 // A pod has less leverage astern of its sector than ahead of it. That only costs too much of the
 // turn once a trip has left the pods with more of the work.
 fn is_weak_astern(wanted: Angle, request: Effort, available: Supply) -> Bool {
-  if available.working_tunnels() == thrusters.tunnel_count { return false }
+  if available.working_bow_thrusters() == thrusters.bow_thruster_count { return false }
   at_rest = Limits.at_rest(request, available)
   best_astern = lean_within(request.turn, hardest_turning(wanted, astern), at_rest)
   shortfall = allocation.turn_shortfall(request.turn, best_astern, at_rest)

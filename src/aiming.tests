@@ -89,7 +89,7 @@ test "with one or two tripped, a request that leaves the bow some room is met" (
 ) {
   var rng = random.new(seed)
   available = with_trips(each(1, 2))
-  bow = up_to(edit rng, available.working_tunnels() * 270_000)
+  bow = up_to(edit rng, available.working_bow_thrusters() * 270_000)
   stern = up_to(edit rng, 800_000)
   request = Effort {
     forward: up_to(edit rng, 800_000),

@@ -6,7 +6,7 @@ import ./angle { Angle }
 import ./limits { Limits }
 import ./priorities { Cost, Stern }
 import ./search { Span }
-import ./thrusters { Effort, PodThrust, Pods, Side, Thrusts, TunnelThrust, newtons }
+import ./thrusters { Effort, PodThrust, Pods, Side, Thrusts, BowThrust, newtons }
 import ./turning
 
 // In newton meters. It covers rounding thrusts to whole newtons, and is about 4 N at the bow.
@@ -33,7 +33,7 @@ fn stern(pods: Pods<Reach>, port: F64, starboard: F64) -> Stern {
 }
 
 fn propose(request: Effort, directions: Pods<Angle>, limits: Limits) -> Thrusts {
-  claim limits.available.is_shared(result.tunnels)
+  claim limits.available.is_shared(result.bow)
 
   pods = Pods {
     port: reach(:port, directions.port),
@@ -46,11 +46,11 @@ fn propose(request: Effort, directions: Pods<Angle>, limits: Limits) -> Thrusts 
     Cost { ..cost, overload: cost.overload + limits.excess_forward(tried.forward) }
   })
 
-  bow = stern(pods, best.0, best.1).bow_force(request, limits.available)
-  working = limits.available.working_tunnels()
+  bow_force = stern(pods, best.0, best.1).bow_force(request, limits.available)
+  working = limits.available.working_bow_thrusters()
   Thrusts {
-    tunnels: limits.available.run_tunnels(
-      if working == 0 { 0 } else { newtons(bow / F64(working)) }
+    bow: limits.available.run_bow_thrusters(
+      if working == 0 { 0 } else { newtons(bow_force / F64(working)) }
     ),
     pods: Pods { port: newtons(best.0), starboard: newtons(best.1) },
   }
@@ -114,7 +114,7 @@ fn without_sideways(forward: Int, turn: Int, directions: Pods<Angle>, limits: Li
 
 pub fn allocate(request: Effort, directions: Pods<Angle>, limits: Limits) -> Thrusts {
   claim is_safe(result, directions, limits)
-  claim limits.available.is_shared(result.tunnels)
+  claim limits.available.is_shared(result.bow)
 
   // On any power, the turn is met as well as if no sideways force had been asked for.
   claim {

@@ -16,7 +16,7 @@ fn given(
 
 test "going ahead is shared equally by the pods" {
   thrusts = allocate(in_kilonewtons(1000, 0, 0), ahead, Limits.any_push(with_trips(each(0..=3))))
-  expect thrusts.tunnels == [0, 0, 0]
+  expect thrusts.bow == [0, 0, 0]
   expect (thrusts.pods.port - 500_000).abs() < 10 and (thrusts.pods.starboard - 500_000).abs() < 10
 }
 
@@ -56,7 +56,7 @@ fn any_directions(edit rng: random.Rng) -> Pods<Angle> {
 
 fn any_thrusts(edit rng: random.Rng, directions: Pods<Angle>, available: Supply) -> Thrusts {
   Thrusts {
-    tunnels: available.run_tunnels(rng.below(600_001) - 300_000),
+    bow: available.run_bow_thrusters(rng.below(600_001) - 300_000),
     pods: Pods {
       port: if Side.port.forbids(directions.port) { 0 } else { rng.below(800_001) },
       starboard: if Side.starboard.forbids(directions.starboard) { 0 } else { rng.below(800_001) },
@@ -85,11 +85,11 @@ test "no setting on a grid comes closer to the turn" (seed: u64) {
     in_kilonewtons(rng.below(4000) - 2000, rng.below(4000) - 2000, rng.below(600_000) - 300_000)
   missed =
     turn_missed(allocate(request, directions, Limits.any_push(available)), request.turn, directions)
-  for each_tunnel in -300_000..=300_000 by 50_000 {
+  for each_bow_thruster in -300_000..=300_000 by 50_000 {
     for port in 0..=800_000 by 100_000 {
       for starboard in 0..=800_000 by 100_000 {
         other = Thrusts {
-          tunnels: available.run_tunnels(each_tunnel),
+          bow: available.run_bow_thrusters(each_bow_thruster),
           pods: Pods { port, starboard },
         }
 
@@ -123,7 +123,7 @@ test "with both pods in their sectors, the most turn is the bow's 900 kN at 120 
 }
 
 test "the bow thrusters that work share the load equally, each within its limit" {
-  (tripped, turn, tunnels) = each(
+  (tripped, turn, bow) = each(
     ([false, true, false], 48_000, [200_000, 0, 200_000]),
     ([true, false, false], 108_000, [0, 300_000, 300_000]),
     ([true, true, false], -24_000, [0, 0, -200_000]),
@@ -134,7 +134,7 @@ test "the bow thrusters that work share the load equally, each within its limit"
   blocked = Pods<Angle> { port: 2700, starboard: 900 }
   limits = Limits.any_push(Supply { power: thrusters.full_power, tripped })
   thrusts = allocate(in_kilonewtons(0, 0, turn), blocked, limits)
-  expect thrusts.tunnels == tunnels and thrusts.effort(blocked).turn == 120 * tunnels.sum()
+  expect thrusts.bow == bow and thrusts.effort(blocked).turn == 120 * bow.sum()
 }
 
 test "at rest, no drawn setting comes closer to the turn without an unasked push" (seed: u64) {

@@ -43,7 +43,7 @@ pub fn Limits.at_rest(request: Effort, available: Supply) -> Limits {
 // Until the pods have come around, a turn may bring any kick with it. But with no bow thruster,
 // even a gentle turn would take all that they have, so there the kick has to be in proportion.
 fn swiveling(request: Effort, available: Supply) -> Limits {
-  if available.working_tunnels() > 0 { return Limits.any_push(available) }
+  if available.working_bow_thrusters() > 0 { return Limits.any_push(available) }
   kick = (request.turn / turn_per_unasked_newton).abs()
   with_unasked(max(kick, max_unasked_push), request, available)
 }

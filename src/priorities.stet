@@ -1,6 +1,6 @@
 // What to give up when a request can't be met. A search tries out pushes at the stern, and this
 // module completes each with the bow thrusters and says how good the whole is.
-import ./thrusters { Effort, Supply, max_tunnel_thrust, tunnels_ahead }
+import ./thrusters { Effort, Supply, max_bow_thrust, bow_thrusters_ahead }
 
 // Kept back so that rounding thrusts to whole newtons can't overdraw the power.
 const rounding_reserve_watts = 50.0
@@ -40,16 +40,16 @@ pub fn usable_power(available: Supply) -> F64 {
 fn Stern.spare_power(self, available: Supply) -> F64 { usable_power(available) - @power }
 
 fn Stern.bow_force_needed(self, request: Effort) -> F64 {
-  (F64(request.turn) - @turn) / F64(tunnels_ahead)
+  (F64(request.turn) - @turn) / F64(bow_thrusters_ahead)
 }
 
 // The total force at the bow that comes closest to the requested turn, on the power that's left.
 pub fn Stern.bow_force(self, request: Effort, available: Supply) -> F64 {
-  working = available.working_tunnels()
+  working = available.working_bow_thrusters()
   if working == 0 { return 0.0 }
   watts_each = max(@spare_power(available), 0.0) / F64(working)
-  affordable = (watts_each * F64(thrusters.tunnel_efficiency)).cbrt().powi(2)
-  limit = F64(working) * min(affordable, F64(max_tunnel_thrust))
+  affordable = (watts_each * F64(thrusters.bow_efficiency)).cbrt().powi(2)
+  limit = F64(working) * min(affordable, F64(max_bow_thrust))
   @bow_force_needed(request).clamp(-limit, limit)
 }
 
@@ -60,7 +60,7 @@ fn force_missed(asked: F64, given: F64) -> F64 {
 
 pub fn Stern.cost(self, request: Effort, available: Supply) -> Cost {
   bow = @bow_force(request, available)
-  slack = if available.working_tunnels() == 0 { slack_without_bow } else { 0.0 }
+  slack = if available.working_bow_thrusters() == 0 { slack_without_bow } else { 0.0 }
   Cost {
     overload: max(-@spare_power(available), 0.0),
     // As a force at the bow, so that it's exactly zero whenever the turn is met.

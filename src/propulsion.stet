@@ -24,10 +24,10 @@ pub type Propulsion {
   // A tripped thruster gives no push and draws no power, and the others share the bow's load.
   claim every i in 0..3 {
     if @available.tripped[i] {
-      @thrusts.tunnels[i] == 0 and thrusters.tunnel_power(@thrusts.tunnels[i]) == 0
+      @thrusts.bow[i] == 0 and thrusters.bow_thruster_power(@thrusts.bow[i]) == 0
     }
   }
-  claim @available.is_shared(@thrusts.tunnels)
+  claim @available.is_shared(@thrusts.bow)
   // The thrusters never draw more power than there is.
   claim @thrusts.power() <= @available.power
   // At rest, they push ahead or astern by at most 20 kN more than was asked for in that direction.
@@ -141,7 +141,7 @@ pub fn Propulsion.advance(edit self) {
     @directions,
     Limits.on_way(@request, @directions, @targets, @available),
   )
-  prove @available.is_shared(@thrusts.tunnels)
+  prove @available.is_shared(@thrusts.bow)
 }
 
 pub fn Propulsion.delivered(self) -> Effort { @thrusts.effort(@directions) }

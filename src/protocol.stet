@@ -3,7 +3,7 @@ import json
 import ./control { Station }
 import ./exercise { Exercise }
 import ./ship { Command }
-import ./thrusters { Effort, Tunnel, full_power }
+import ./thrusters { Effort, BowThruster, full_power }
 import ./weather { Current, Wind }
 
 // These are well past what the thrusters can give, which is a matter for the reply's `unmet`.
@@ -30,8 +30,8 @@ fn read_command(message: json.Node) -> Command fails json.Error {
     "wind" => :set(:wind(message.decode<Wind>()))
     "current" => :set(:current(message.decode<Current>()))
     "power" => :set(:power(1000 * message.at("available_kw").int(0, full_power / 1000)))
-    "trip" => :set(:trip(message.at("thruster").decode<Tunnel>()))
-    "restore" => :set(:restore(message.at("thruster").decode<Tunnel>()))
+    "trip" => :set(:trip(message.at("thruster").decode<BowThruster>()))
+    "restore" => :set(:restore(message.at("thruster").decode<BowThruster>()))
     "exercise" => :begin(message.decode<Exercise>())
     else => fail message.at("command").error("isn't a known command")
   }

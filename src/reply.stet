@@ -10,7 +10,7 @@ import ./propulsion { Propulsion }
 import ./quay { Berth }
 import ./refusal { Refusal }
 import ./session { Session }
-import ./thrusters { Effort, PodThrust, Side, Tunnel, TunnelThrust }
+import ./thrusters { Effort, PodThrust, Side, BowThruster, BowThrust }
 import ./weather { Current, Wind }
 
 pub type Outcome = ok | refused(Refusal) | malformed(detail: Text)
@@ -135,12 +135,16 @@ fn report_effort(request: Effort, given: Effort) -> EffortReport {
   EffortReport { requested, delivered, unmet }
 }
 
-fn report_tunnel(tunnel: Tunnel, thrust: TunnelThrust, is_tripped: Bool) -> ThrusterReport {
+fn report_bow_thruster(
+  thruster: BowThruster,
+  thrust: BowThrust,
+  is_tripped: Bool,
+) -> ThrusterReport {
   ThrusterReport {
-    name: tunnel.name,
+    name: thruster.name,
     state: if is_tripped { :tripped } else if thousands(thrust) == 0 { :idle } else { :pushing },
     thrust_kn: thousands(thrust),
-    power_kw: thousands(thrusters.tunnel_power(thrust)),
+    power_kw: thousands(thrusters.bow_thruster_power(thrust)),
     angle_deg: 90.0,
     target_deg: none,
   }
@@ -167,11 +171,11 @@ fn report_pod(side: Side, thrust: PodThrust, direction: Angle, target: Angle) ->
 
 fn report_thrusters(propulsion: Propulsion) -> List<ThrusterReport> {
   Propulsion { thrusts, directions, targets, available, .. } = propulsion
-  tunnels = List.filled_by(
-    thrusters.tunnel_count,
-    i => report_tunnel(Tunnel.all[i], thrusts.tunnels[i], available.tripped[i]),
+  bow = List.filled_by(
+    thrusters.bow_thruster_count,
+    i => report_bow_thruster(BowThruster.all[i], thrusts.bow[i], available.tripped[i]),
   )
-  tunnels + [
+  bow + [
     report_pod(:port, thrusts.pods.port, directions.port, targets.port),
     report_pod(:starboard, thrusts.pods.starboard, directions.starboard, targets.starboard),
   ]
@@ -227,7 +231,7 @@ fn report(session: Session, recipient: Sender, outcome: Outcome) -> Reply {
     Propulsion { thrusts, directions, targets, .. } = session.ship.propulsion
     shown = result.thrusters
     shown.size == 5
-      and every i in 0..3 { shows(shown[i].thrust_kn, thrusts.tunnels[i]) }
+      and every i in 0..3 { shows(shown[i].thrust_kn, thrusts.bow[i]) }
       and shown[3].shows_pod(:port, thrusts.pods.port, directions.port, targets.port)
       and shown[4].shows_pod(
         :starboard, thrusts.pods.starboard, directions.starboard, targets.starboard,

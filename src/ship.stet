@@ -8,7 +8,7 @@ import ./exercise { Exercise }
 import ./hull { Hull }
 import ./propulsion { Propulsion }
 import ./refusal { Refusal }
-import ./thrusters { Effort, Supply, Tunnel, Watts }
+import ./thrusters { Effort, Supply, BowThruster, Watts }
 import ./weather { Current, Wind }
 
 // The simulation moves on in steps of this length.
@@ -22,7 +22,12 @@ pub type Command =
   | set(Condition)
   | begin(Exercise)
 
-pub type Condition = wind(Wind) | current(Current) | power(Watts) | trip(Tunnel) | restore(Tunnel)
+pub type Condition =
+  | wind(Wind)
+  | current(Current)
+  | power(Watts)
+  | trip(BowThruster)
+  | restore(BowThruster)
 
 pub type Ship {
   pub readonly elapsed: Duration,
@@ -124,14 +129,14 @@ pub fn Ship.obey(edit self, sender: Sender, command: Command) fails Refusal {
   )
 
   // A thruster is tripped from when the instructor trips it until the instructor restores it.
-  claim every tunnel: Tunnel {
-    @propulsion.available.tripped[Int(tunnel)]
-      == if sender == :instructor and command == :set(:trip(tunnel)) {
+  claim every thruster: BowThruster {
+    @propulsion.available.tripped[Int(thruster)]
+      == if sender == :instructor and command == :set(:trip(thruster)) {
         true
-      } else if sender == :instructor and command == :set(:restore(tunnel)) {
+      } else if sender == :instructor and command == :set(:restore(thruster)) {
         false
       } else {
-        old @propulsion.available.tripped[Int(tunnel)]
+        old @propulsion.available.tripped[Int(thruster)]
       }
   }
 
@@ -176,8 +181,8 @@ pub fn Ship.obey(edit self, sender: Sender, command: Command) fails Refusal {
     :set(:current(current)) => @current = current
     :set(:power(power)) =>
       @propulsion.set(@propulsion.request, Supply { ..@propulsion.available, power })
-    :set(:trip(tunnel)) => @set_tripped(tunnel, true)
-    :set(:restore(tunnel)) => @set_tripped(tunnel, false)
+    :set(:trip(thruster)) => @set_tripped(thruster, true)
+    :set(:restore(thruster)) => @set_tripped(thruster, false)
     :begin(exercise) => {
       if exercise.is_inside_the_quay() { fail :inside_the_quay }
       @hull = exercise.placing()
@@ -186,8 +191,8 @@ pub fn Ship.obey(edit self, sender: Sender, command: Command) fails Refusal {
   }
 }
 
-fn Ship.set_tripped(edit self, tunnel: Tunnel, is_tripped: Bool) {
-  @propulsion.set(@propulsion.request, @propulsion.available.with_tripped(tunnel, is_tripped))
+fn Ship.set_tripped(edit self, thruster: BowThruster, is_tripped: Bool) {
+  @propulsion.set(@propulsion.request, @propulsion.available.with_tripped(thruster, is_tripped))
 }
 
 // This is for claims, which can't call a method that edits.

@@ -8,15 +8,16 @@ import ./angle { Angle, degree }
 // A push on the hull, with its turning moment in newton meters.
 pub data Effort { forward: Int = 0, sideways: Int = 0, turn: Int = 0 }
 
-// Three fixed tunnel thrusters in the bow push to either side.
-pub const tunnel_count = 3
-pub const tunnels_ahead = 120  // where their push acts, whichever of them give it
-pub const max_tunnel_thrust = 300_000
+// Three fixed thrusters in the bow push to either side.
+pub const bow_thruster_count = 3
+pub const bow_thrusters_ahead = 120  // where their push acts, whichever of them give it
+pub const max_bow_thrust = 300_000
 
-pub type Tunnel = bow_1 | bow_2 | bow_3
-pub Tunnel is Json
+pub type BowThruster = bow_1 | bow_2 | bow_3
+pub BowThruster is Json
 
-pub type TunnelThrust = Int where -max_tunnel_thrust <= it <= max_tunnel_thrust
+// What one of them gives.
+pub type BowThrust = Int where -max_bow_thrust <= it <= max_bow_thrust
 
 // Two pods at the stern swivel all the way around. A pod pushes the ship the way that it points,
 // and throws its wash the other way.
@@ -36,9 +37,9 @@ pub const sector_half_width = 20 * degree
 // A value for each pod.
 pub data Pods<T> { port: T, starboard: T }
 
-pub data Thrusts { tunnels: [TunnelThrust; tunnel_count], pods: Pods<PodThrust> }
+pub data Thrusts { bow: [BowThrust; bow_thruster_count], pods: Pods<PodThrust> }
 
-pub const stopped = Thrusts { tunnels: [0, 0, 0], pods: Pods { port: 0, starboard: 0 } }
+pub const stopped = Thrusts { bow: [0, 0, 0], pods: Pods { port: 0, starboard: 0 } }
 
 // This is enough to run every thruster flat out.
 pub const full_power = 18_000_000
@@ -46,42 +47,42 @@ pub const full_power = 18_000_000
 pub type Watts = Int where 0 <= it <= full_power
 
 // What the thrusters have to work with: the power, and which of the bow's are out of action.
-pub data Supply { power: Watts, tripped: [Bool; tunnel_count] }
+pub data Supply { power: Watts, tripped: [Bool; bow_thruster_count] }
 
 pub fn Supply.new(power: Watts) -> Supply { Supply { power, tripped: [false, false, false] } }
 
-pub fn Supply.with_tripped(take self, tunnel: Tunnel, is_tripped: Bool) -> Supply {
-  @tripped[Int(tunnel)] = is_tripped
+pub fn Supply.with_tripped(take self, thruster: BowThruster, is_tripped: Bool) -> Supply {
+  @tripped[Int(thruster)] = is_tripped
   self
 }
 
-pub fn Supply.working_tunnels(self) -> Int { @tripped.count(is_tripped => not is_tripped) }
+pub fn Supply.working_bow_thrusters(self) -> Int { @tripped.count(is_tripped => not is_tripped) }
 
 // The tripped ones give nothing, and the others all give the same.
-pub spec fn Supply.is_shared(self, tunnels: [TunnelThrust; tunnel_count]) -> Bool {
+pub spec fn Supply.is_shared(self, bow: [BowThrust; bow_thruster_count]) -> Bool {
   every i in 0..3 {
     if @tripped[i] {
-      tunnels[i] == 0
+      bow[i] == 0
     } else {
-      every j in 0..3 { @tripped[j] or tunnels[j] == tunnels[i] }
+      every j in 0..3 { @tripped[j] or bow[j] == bow[i] }
     }
   }
 }
 
 // The bow thrusters that work share the load equally, so one figure sets them all.
-pub fn Supply.run_tunnels(self, thrust: TunnelThrust) -> [TunnelThrust; tunnel_count] {
+pub fn Supply.run_bow_thrusters(self, thrust: BowThrust) -> [BowThrust; bow_thruster_count] {
   claim @is_shared(result)
 
-  var tunnels: [TunnelThrust; tunnel_count] = [thrust; tunnel_count]
-  for i in 0..tunnel_count {
-    if @tripped[i] { tunnels[i] = 0 }
+  var bow: [BowThrust; bow_thruster_count] = [thrust; bow_thruster_count]
+  for i in 0..bow_thruster_count {
+    if @tripped[i] { bow[i] = 0 }
   }
 
-  tunnels
+  bow
 }
 
 // A propeller's power is its thrust to the power of 1.5, divided by one of these.
-pub const tunnel_efficiency = 75
+pub const bow_efficiency = 75
 pub const pod_efficiency = 130
 
 // The edges of the sector are allowed.
@@ -102,16 +103,16 @@ pub fn Side.turn_per_newton(self, direction: Angle) -> F64 {
 
 pub fn newtons(force: F64) -> Int { force.round().to_int() else panic("a thrust is a number") }
 
-pub fn tunnel_power(thrust: TunnelThrust) -> Int {
-  (thrust * thrust * thrust.abs()).isqrt() / tunnel_efficiency
+pub fn bow_thruster_power(thrust: BowThrust) -> Int {
+  (thrust * thrust * thrust.abs()).isqrt() / bow_efficiency
 }
 
 pub fn pod_power(thrust: PodThrust) -> Int { (thrust * thrust * thrust).isqrt() / pod_efficiency }
 
 pub fn Thrusts.power(self) -> Int {
-  [first, second, third] = @tunnels
-  bow = tunnel_power(first) + tunnel_power(second) + tunnel_power(third)
-  bow + pod_power(@pods.port) + pod_power(@pods.starboard)
+  [first, second, third] = @bow
+  at_bow = bow_thruster_power(first) + bow_thruster_power(second) + bow_thruster_power(third)
+  at_bow + pod_power(@pods.port) + pod_power(@pods.starboard)
 }
 
 // The part of a thrust that acts along an axis, given the cosine between the two.
@@ -130,12 +131,12 @@ fn Side.effort(self, direction: Angle, thrust: PodThrust) -> Effort {
 pub fn Thrusts.effort(self, directions: Pods<Angle>) -> Effort {
   claim if self == stopped { result == Effort {} }
 
-  bow = @tunnels[0] + @tunnels[1] + @tunnels[2]
+  at_bow = @bow[0] + @bow[1] + @bow[2]
   port = Side.port.effort(directions.port, @pods.port)
   starboard = Side.starboard.effort(directions.starboard, @pods.starboard)
   Effort {
     forward: port.forward + starboard.forward,
-    sideways: bow + port.sideways + starboard.sideways,
-    turn: tunnels_ahead * bow + port.turn + starboard.turn,
+    sideways: at_bow + port.sideways + starboard.sideways,
+    turn: bow_thrusters_ahead * at_bow + port.turn + starboard.turn,
   }
 }

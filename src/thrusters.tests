@@ -1,8 +1,8 @@
 const ahead = Pods<Angle> { port: 0, starboard: 0 }
-const port_pod_only = Thrusts { tunnels: [0; 3], pods: Pods { port: 1000, starboard: 0 } }
+const port_pod_only = Thrusts { bow: [0; 3], pods: Pods { port: 1000, starboard: 0 } }
 
 test "pushing the bow to starboard turns the ship clockwise" {
-  thrusts = Thrusts { ..stopped, tunnels: [1000; 3] }
+  thrusts = Thrusts { ..stopped, bow: [1000; 3] }
   expect thrusts.effort(ahead) == Effort { sideways: 3000, turn: 360_000 }
 }
 
@@ -17,7 +17,7 @@ test "the port pod going ahead alone turns the ship a little to starboard" {
 
 test "full power is enough for every thruster at once" {
   pods = Pods<PodThrust> { port: max_pod_thrust, starboard: max_pod_thrust }
-  power = Thrusts { tunnels: [-max_tunnel_thrust; 3], pods }.power()
+  power = Thrusts { bow: [-max_bow_thrust; 3], pods }.power()
   expect power / 1000 == 17_581 and power <= full_power
 }
 

@@ -7,17 +7,17 @@ import ./thrusters { Pods, Side, Supply, Thrusts }
 // A pod, or the bow thrusters together, as a means of turning the ship one way.
 data Lever { turn_per_newton: F64, efficiency: F64, max_thrust: F64 }
 
-fn tunnels(working: Int) -> Lever {
-  efficiency = F64(thrusters.tunnel_efficiency)
+fn bow_lever(working: Int) -> Lever {
+  efficiency = F64(thrusters.bow_efficiency)
   Lever {
-    turn_per_newton: F64(working * thrusters.tunnels_ahead),
+    turn_per_newton: F64(working * thrusters.bow_thrusters_ahead),
     efficiency: if working == 0 { efficiency } else { efficiency / F64(working) },
-    max_thrust: F64(thrusters.max_tunnel_thrust),
+    max_thrust: F64(thrusters.max_bow_thrust),
   }
 }
 
 // A pod is no use in its forbidden sector, or where it would turn the ship the other way.
-fn pod(side: Side, direction: Angle, turn: Int) -> Lever {
+fn pod_lever(side: Side, direction: Angle, turn: Int) -> Lever {
   arm = F64(turn.sign()) * side.turn_per_newton(direction)
   Lever {
     turn_per_newton: if side.forbids(direction) { 0.0 } else { max(arm, 0.0) },
@@ -58,9 +58,9 @@ fn share_power(levers: [Lever], watts: F64) -> F64 {
 // The most that the thrusters could give toward this turn, with no power kept back.
 pub fn hardest_turn(turn: Int, directions: Pods<Angle>, available: Supply) -> F64 {
   levers = [
-    tunnels(available.working_tunnels()),
-    pod(:port, directions.port, turn),
-    pod(:starboard, directions.starboard, turn),
+    bow_lever(available.working_bow_thrusters()),
+    pod_lever(:port, directions.port, turn),
+    pod_lever(:starboard, directions.starboard, turn),
   ]
 
   watts_per_share = share_power(levers, F64(available.power))
@@ -69,14 +69,14 @@ pub fn hardest_turn(turn: Int, directions: Pods<Angle>, available: Supply) -> F6
 
 // The setting that turns the ship hardest, scaled down if that's more than was asked for.
 pub fn propose(turn: Int, directions: Pods<Angle>, available: Supply) -> Thrusts {
-  claim available.is_shared(result.tunnels)
+  claim available.is_shared(result.bow)
 
   watts = priorities.usable_power(available)
   if turn == 0 or watts <= 0.0 { return thrusters.stopped }
 
-  bow = tunnels(available.working_tunnels())
-  port = pod(:port, directions.port, turn)
-  starboard = pod(:starboard, directions.starboard, turn)
+  bow = bow_lever(available.working_bow_thrusters())
+  port = pod_lever(:port, directions.port, turn)
+  starboard = pod_lever(:starboard, directions.starboard, turn)
   watts_per_share = share_power([bow, port, starboard], watts)
   bow_thrust = bow.thrust(watts_per_share)
   port_thrust = port.thrust(watts_per_share)
@@ -86,7 +86,7 @@ pub fn propose(turn: Int, directions: Pods<Angle>, available: Supply) -> Thrusts
     + starboard_thrust * starboard.turn_per_newton
   scale = min(F64(turn).abs() / hardest, 1.0)
   Thrusts {
-    tunnels: available.run_tunnels(turn.sign() * thrusters.newtons(scale * bow_thrust)),
+    bow: available.run_bow_thrusters(turn.sign() * thrusters.newtons(scale * bow_thrust)),
     pods: Pods {
       port: thrusters.newtons(scale * port_thrust),
       starboard: thrusters.newtons(scale * starboard_thrust),
