@@ -37,26 +37,26 @@ const ahead = Pods<Angle> { port: 0, starboard: 0 }
 const astern = Pods<Angle> { port: 180 * degree, starboard: 180 * degree }
 const arrived = Pods<Int> { port: 0, starboard: 0 }
 
-fn cost_of_stern_force(forward: F64, sideways: F64, request: Effort, available: Supply) -> Cost {
+fn cost_of_stern_force(forward: F64, sideways: F64, request: Effort, supply: Supply) -> Cost {
   // Near abeam the pods are spread, at worst to the sector's edges, and so have to push harder.
   spread = angle.to_radians(sector_half_width).cos()
   each_pod = max((forward * forward + sideways * sideways).sqrt(), sideways.abs() / spread) / 2.0
   turn = F64(thrusters.pods_ahead) * sideways
   stern = Stern { forward, sideways, turn, power: 2.0 * priorities.pod_power(each_pod) }
-  cost = stern.cost(request, available)
+  cost = stern.cost(request, supply)
   Cost { ..cost, overload: cost.overload + max(each_pod - F64(max_pod_thrust), 0.0) }
 }
 
 // Returns none if the stern has nothing to do.
-fn stern_direction(request: Effort, available: Supply) -> Angle? {
+fn stern_direction(request: Effort, supply: Supply) -> Angle? {
   forces = Span { low: F64(-2 * max_pod_thrust), high: F64(2 * max_pod_thrust) }
   best = search.lowest(forces, forces, (sideways, forward) => {
-    cost_of_stern_force(forward, sideways, request, available)
+    cost_of_stern_force(forward, sideways, request, supply)
   })
 
   (sideways, forward) = best
   force = forward.hypot(sideways)
-  needs_pods = request.turn != 0 and available.working_bow_thrusters() == 0
+  needs_pods = request.turn != 0 and supply.working_bow_thrusters() == 0
   least_force = if needs_pods { least_force_to_turn } else { least_force_to_aim }
   if force < least_force { return none }
 
@@ -140,7 +140,7 @@ fn lean_within(turn: Int, hardest: Pods<Angle>, at_rest: Limits) -> Pods<Angle> 
   balanced = balance(hardest)
   for lean in 0..sector_half_width + toe {
     leaning = move_toward(hardest, balanced, lean)
-    thrusts = turning.propose(turn, leaning, at_rest.available)
+    thrusts = turning.propose(turn, leaning, at_rest.supply)
     if at_rest.allows_forward(thrusts.effort(leaning).forward) { return leaning }
   }
 
@@ -157,7 +157,7 @@ fn swing_needed(turn: Int, from: Pods<Angle>, to: Pods<Angle>, at_rest: Limits) 
     swung = move_toward(from, to, swing)
 
     // The first test is only there to spare the second a search.
-    if allocation.can_meet_turn(turn, swung, Limits.any_push(at_rest.available))
+    if allocation.can_meet_turn(turn, swung, Limits.any_push(at_rest.supply))
         and allocation.can_meet_turn(turn, swung, at_rest) {
       return swing
     }
@@ -244,19 +244,19 @@ fn both_carry_on(wanted: Angle, track: Track) -> Pods<Angle> {
 
 // A pod has less leverage astern of its sector than ahead of it. That only costs too much of the
 // turn once a trip has left the pods with more of the work.
-fn is_weak_astern(wanted: Angle, request: Effort, available: Supply) -> Bool {
-  if available.working_bow_thrusters() == thrusters.bow_thruster_count { return false }
-  at_rest = Limits.at_rest(request, available)
+fn is_weak_astern(wanted: Angle, request: Effort, supply: Supply) -> Bool {
+  if supply.working_bow_thrusters() == thrusters.bow_thruster_count { return false }
+  at_rest = Limits.at_rest(request, supply)
   best_astern = lean_within(request.turn, hardest_turning(wanted, astern), at_rest)
   shortfall = allocation.turn_shortfall(request.turn, best_astern, at_rest)
   given = request.turn.abs() - shortfall - allocation.turn_tolerance
-  hardest = turning.hardest_turn(request.turn, hardest_turning(wanted, ahead), available)
+  hardest = turning.hardest_turn(request.turn, hardest_turning(wanted, ahead), supply)
   shortfall > 0 and F64(given) < least_share_of_turn * hardest
 }
 
 // Where the pods count as being, when it's decided which side of a sector they go to.
-fn starting_point(wanted: Angle, request: Effort, track: Track, available: Supply) -> Pods<Angle> {
-  if is_weak_astern(wanted, request, available) { return at_exits(ahead, track.crossings) }
+fn starting_point(wanted: Angle, request: Effort, track: Track, supply: Supply) -> Pods<Angle> {
+  if is_weak_astern(wanted, request, supply) { return at_exits(ahead, track.crossings) }
 
   // A pod that turned back astern would have to stay there, even if a tremble then left it weak.
   trembled = Effort {
@@ -264,7 +264,7 @@ fn starting_point(wanted: Angle, request: Effort, track: Track, available: Suppl
     turn: request.turn + request.turn.sign() * tremble.turn,
   }
 
-  lean = if is_weak_astern(wanted, trembled, available) { 0 } else { wanted }
+  lean = if is_weak_astern(wanted, trembled, supply) { 0 } else { wanted }
   at_exits(both_carry_on(lean, track), track.crossings)
 }
 
@@ -291,18 +291,18 @@ fn both_stop(track: Track) -> Pods<Angle> {
   }
 }
 
-fn propose(request: Effort, track: Track, available: Supply) -> Pods<Angle> {
+fn propose(request: Effort, track: Track, supply: Supply) -> Pods<Angle> {
   claim are_allowed(result)
-  claim is_proposal(result, request, track, available)
+  claim is_proposal(result, request, track, supply)
 
-  wanted = stern_direction(track.steady(request), available) else return both_stop(track)
-  from = starting_point(wanted, request, track, available)
-  point_for_turn(wanted, request.turn, from, Limits.at_rest(request, available))
+  wanted = stern_direction(track.steady(request), supply) else return both_stop(track)
+  from = starting_point(wanted, request, track, supply)
+  point_for_turn(wanted, request.turn, from, Limits.at_rest(request, supply))
 }
 
 // How far the turn would be from the one asked for, once the pods had reached these directions.
-fn turn_missed_at(directions: Pods<Angle>, request: Effort, available: Supply) -> Int {
-  thrusts = allocation.allocate(request, directions, Limits.at_rest(request, available))
+fn turn_missed_at(directions: Pods<Angle>, request: Effort, supply: Supply) -> Int {
+  thrusts = allocation.allocate(request, directions, Limits.at_rest(request, supply))
   allocation.turn_missed(thrusts, request.turn, directions)
 }
 
@@ -318,33 +318,33 @@ spec fn is_way_clear(
   from: Pods<Angle>,
   ways: Pods<Int>,
   to: Pods<Angle>,
-  available: Supply,
+  supply: Supply,
 ) -> Bool {
   decreases ways.port.abs() + ways.starboard.abs()
 
-  is_clear_at(request.turn, from, Limits.on_way(request, from, to, available))
-    and (ways == arrived or is_way_clear(request, swivel(from, ways), shorten(ways), to, available))
+  is_clear_at(request.turn, from, Limits.on_way(request, from, to, supply))
+    and (ways == arrived or is_way_clear(request, swivel(from, ways), shorten(ways), to, supply))
 }
 
 fn can_meet_turn_all_the_way(
   request: Effort,
   track: Track,
   to: Pods<Angle>,
-  available: Supply,
+  supply: Supply,
 ) -> Bool {
-  claim result == is_way_clear(request, track.present, track.ways(to), to, available)
+  claim result == is_way_clear(request, track.present, track.ways(to), to, supply)
   claim if result {
-    allocation.can_meet_turn(request.turn, to, Limits.at_rest(request, available))
+    allocation.can_meet_turn(request.turn, to, Limits.at_rest(request, supply))
   }
 
   var directions = track.present, ways = track.ways(to)
   while allocation.can_meet_turn(
     request.turn,
     directions,
-    Limits.on_way(request, directions, to, available),
+    Limits.on_way(request, directions, to, supply),
   ) {
-    invariant is_way_clear(request, directions, ways, to, available)
-      == is_way_clear(request, track.present, track.ways(to), to, available)
+    invariant is_way_clear(request, directions, ways, to, supply)
+      == is_way_clear(request, track.present, track.ways(to), to, supply)
     invariant leads_to(directions, ways, to)
 
     if ways == arrived { return true }
@@ -357,54 +357,54 @@ fn can_meet_turn_all_the_way(
 
 // The pods go for sideways force only if the turn can be met in full at every step of the way.
 // Until then, they go just where they would without it.
-pub fn aim(request: Effort, track: Track, available: Supply) -> Pods<Angle> {
+pub fn aim(request: Effort, track: Track, supply: Supply) -> Pods<Angle> {
   claim are_allowed(result)
 
   claim result
-    == if has_clear_way(request, track, available) {
-      propose(request, track, available)
+    == if has_clear_way(request, track, supply) {
+      propose(request, track, supply)
     } else {
-      propose(Effort { ..request, sideways: 0 }, track, available)
+      propose(Effort { ..request, sideways: 0 }, track, supply)
     }
 
   // Those calls were really made, so proofs can use their claims.
-  claim propose(request, track, available) returns _
-  claim has_clear_way(request, track, available)
-    or propose(Effort { ..request, sideways: 0 }, track, available) returns _
+  claim propose(request, track, supply) returns _
+  claim has_clear_way(request, track, supply)
+    or propose(Effort { ..request, sideways: 0 }, track, supply) returns _
 
   // Asking for sideways force never sends the pods to where they'd turn the ship less well.
   claim if request.sideways == 0 {
-    result == propose(Effort { ..request, sideways: 0 }, track, available)
+    result == propose(Effort { ..request, sideways: 0 }, track, supply)
   }
 
   claim {
     plain_request = Effort { ..request, sideways: 0 }
-    plain = propose(plain_request, track, available)
-    if turn_missed_at(result, request, available) returns missed
-        and turn_missed_at(plain, plain_request, available) returns plain_missed {
+    plain = propose(plain_request, track, supply)
+    if turn_missed_at(result, request, supply) returns missed
+        and turn_missed_at(plain, plain_request, supply) returns plain_missed {
       missed <= max(plain_missed, 500)
     }
   }
 
-  proposed = propose(request, track, available)
-  if request.sideways == 0 or can_meet_turn_all_the_way(request, track, proposed, available) {
+  proposed = propose(request, track, supply)
+  if request.sideways == 0 or can_meet_turn_all_the_way(request, track, proposed, supply) {
     proposed
   } else {
-    propose(Effort { ..request, sideways: 0 }, track, available)
+    propose(Effort { ..request, sideways: 0 }, track, supply)
   }
 }
 
 // The turn can be met from here to where the whole request wants the pods.
-pub spec fn has_clear_way(request: Effort, track: Track, available: Supply) -> Bool {
+pub spec fn has_clear_way(request: Effort, track: Track, supply: Supply) -> Bool {
   opaque
 
-  propose(request, track, available) returns _
+  propose(request, track, supply) returns _
     and is_way_clear(
       request,
       track.present,
-      track.ways(propose(request, track, available)),
-      propose(request, track, available),
-      available,
+      track.ways(propose(request, track, supply)),
+      propose(request, track, supply),
+      supply,
     )
 }
 
@@ -413,11 +413,11 @@ pub fn crossings_for(
   request: Effort,
   standing: Effort,
   track: Track,
-  available: Supply,
+  supply: Supply,
 ) -> Pods<Crossing?> {
   claim {
     crossings = track.still_binding(standing, request, counts_sideways: true)
-    is_clear = has_clear_way(request, Track { ..track, crossings }, available)
+    is_clear = has_clear_way(request, Track { ..track, crossings }, supply)
     if request != standing and request.sideways != 0 and is_clear {
       result == crossings
     } else {
@@ -437,6 +437,6 @@ pub fn crossings_for(
   is_freed = freed.crossings != binding
     and request != standing
     and request.sideways != 0
-    and can_meet_turn_all_the_way(request, freed, propose(request, freed, available), available)
+    and can_meet_turn_all_the_way(request, freed, propose(request, freed, supply), supply)
   if is_freed { freed.crossings } else { binding }
 }

@@ -2,13 +2,13 @@ import random
 import ./helpers { full_supply, with_trips }
 import ./turning
 
-fn aim_from_rest(request: Effort, present: Pods<Angle>, available: Supply) -> Pods<Angle> {
-  aim(request, Track(present, present), available)
+fn aim_from_rest(request: Effort, present: Pods<Angle>, supply: Supply) -> Pods<Angle> {
+  aim(request, Track(present, present), supply)
 }
 
-fn settled(request: Effort, present: Pods<Angle>, available: Supply) -> Effort {
-  directions = aim_from_rest(request, present, available)
-  allocation.allocate(request, directions, Limits.at_rest(request, available)).effort(directions)
+fn settled(request: Effort, present: Pods<Angle>, supply: Supply) -> Effort {
+  directions = aim_from_rest(request, present, supply)
+  allocation.allocate(request, directions, Limits.at_rest(request, supply)).effort(directions)
 }
 
 test "both pods point along the force when they may" {
@@ -47,9 +47,9 @@ test "idle pods stay where they are, but not in a forbidden sector" {
 
 test "too much sideways force brings no turn and no forward force with it" {
   // Worked by hand. The first two use all the power, and the last is limited by the bow's 900 kN.
-  (available, kilonewtons) =
+  (supply, kilonewtons) =
     each((Supply(1_000_000), 347), (Supply(6_000_000), 1146), (full_supply, 1710))
-  effort = settled(Effort { sideways: 5_000_000 }, ahead, available)
+  effort = settled(Effort { sideways: 5_000_000 }, ahead, supply)
   expect effort.sideways / 1000 == kilonewtons
     and effort.forward.abs() < 500
     and effort.turn.abs() < 500
@@ -88,8 +88,8 @@ test "with one or two tripped, a request that leaves the bow some room is met" (
   present: Pods<Angle>,
 ) {
   var rng = random.new(seed)
-  available = with_trips(each(1, 2))
-  bow = up_to(edit rng, available.working_bow_thrusters() * 270_000)
+  supply = with_trips(each(1, 2))
+  bow = up_to(edit rng, supply.working_bow_thrusters() * 270_000)
   stern = up_to(edit rng, 800_000)
   request = Effort {
     forward: up_to(edit rng, 800_000),
@@ -98,7 +98,7 @@ test "with one or two tripped, a request that leaves the bow some room is met" (
   }
 
   // The pods may have to come around for the turn before they set out for the sideways force.
-  effort = settled(request, aim_from_rest(request, present, available), available)
+  effort = settled(request, aim_from_rest(request, present, supply), supply)
   expect (effort.turn - request.turn).abs() < 500
   expect (effort.forward - request.forward).abs() + (effort.sideways - request.sideways).abs()
     < 2000
@@ -143,9 +143,9 @@ test "with all three tripped, the pods alone meet a moderate turn" (
 // The most turn that this power can buy, if the pods pushed straight abeam and nothing else
 // counted. It's the closed form for power that goes as thrust to the 1.5, below the thrusters' own
 // limits.
-fn ideal_turn(available: Supply) -> F64 {
+fn ideal_turn(supply: Supply) -> F64 {
   leverage = 3.0 * F64(120).powi(3) * 75.0 * 75.0 + 2.0 * F64(130).powi(3) * 130.0 * 130.0
-  (leverage * F64(available.power).powi(2)).cbrt()
+  (leverage * F64(supply.power).powi(2)).cbrt()
 }
 
 test "on short power the turn is met, or is within a tenth of the ideal" (
@@ -153,26 +153,26 @@ test "on short power the turn is met, or is within a tenth of the ideal" (
   present: Pods<Angle>,
 ) {
   var rng = random.new(seed)
-  available = Supply(10_000 + rng.below(12_000_000))
+  supply = Supply(10_000 + rng.below(12_000_000))
   request = Effort {
     forward: up_to(edit rng, 2_000_000),
     sideways: up_to(edit rng, 3_000_000),
     turn: up_to(edit rng, 300_000_000),
   }
 
-  turn = settled(request, present, available).turn
+  turn = settled(request, present, supply).turn
   expect (turn - request.turn).abs() <= 1000
-    or F64(turn * request.turn.sign()) > 0.9 * ideal_turn(available)
+    or F64(turn * request.turn.sign()) > 0.9 * ideal_turn(supply)
 }
 
 // Tries every pair of directions, two degrees apart, that pushes at most 20 kN ahead or astern.
-fn hardest_turn(sign: Int, available: Supply, may_use: fn(Pods<Angle>) -> Bool) -> Int {
+fn hardest_turn(sign: Int, supply: Supply, may_use: fn(Pods<Angle>) -> Bool) -> Int {
   var hardest = 0
   for port in 0..3600 by 20 {
     for starboard in 0..3600 by 20 {
       directions = Pods<Angle> { port, starboard }
       if not may_use(directions) { continue }
-      thrusts = turning.propose(sign * 1_000_000_000, directions, available)
+      thrusts = turning.propose(sign * 1_000_000_000, directions, supply)
       effort = thrusts.effort(directions)
       if effort.forward.abs() <= 20_000 { hardest = max(hardest, sign * effort.turn) }
     }
@@ -187,12 +187,12 @@ fn is_ahead_of_sector(directions: Pods<Angle>, turn_sign: Int) -> Bool {
 
 test "whatever else is asked, the turn is met or is as hard as it can be with no push" (seed: u64) {
   var rng = random.new(seed)
-  available = Supply(min(1000 * (1 + rng.below(24_000)), thrusters.full_power))
+  supply = Supply(min(1000 * (1 + rng.below(24_000)), thrusters.full_power))
   sign = 2 * rng.below(2) - 1
 
   // One pod has its sector in the way of the turn, and is only held to the best on its side of it.
-  from_ahead = hardest_turn(sign, available, pods => is_ahead_of_sector(pods, sign))
-  from_astern = hardest_turn(sign, available, pods => not is_ahead_of_sector(pods, sign))
+  from_ahead = hardest_turn(sign, supply, pods => is_ahead_of_sector(pods, sign))
+  from_astern = hardest_turn(sign, supply, pods => not is_ahead_of_sector(pods, sign))
   expect from_ahead >= from_astern >= from_ahead * 96 / 100
   for _ in 0..30 {
     present = Pods<Angle> { port: rng.below(3600), starboard: rng.below(3600) }
@@ -202,9 +202,9 @@ test "whatever else is asked, the turn is met or is as hard as it can be with no
       turn: sign * from_ahead * (800 + rng.below(300)) / 1000,
     }
 
-    directions = aim_from_rest(request, present, available)
+    directions = aim_from_rest(request, present, supply)
     hardest = if is_ahead_of_sector(directions, sign) { from_ahead } else { from_astern }
-    turn = settled(request, present, available).turn
+    turn = settled(request, present, supply).turn
     expect sign * turn >= min(sign * request.turn, hardest) - 500
   }
 }
@@ -247,8 +247,8 @@ test "a turn that's easy is met at rest, however small it is" (seed: u64) {
       }
 
       present = Pods<Angle> { port: rng.below(3600), starboard: rng.below(3600) }
-      available = with_trips(trips, 1000 * (200 + rng.below(17_801)))
-      expect (settled(request, present, available).turn - request.turn).abs() <= 500
+      supply = with_trips(trips, 1000 * (200 + rng.below(17_801)))
+      expect (settled(request, present, supply).turn - request.turn).abs() <= 500
     }
   }
 }

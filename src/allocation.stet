@@ -33,7 +33,7 @@ fn stern(pods: Pods<Reach>, port: F64, starboard: F64) -> Stern {
 }
 
 fn propose(request: Effort, directions: Pods<Angle>, limits: Limits) -> Thrusts {
-  claim limits.available.is_shared(result.bow)
+  claim limits.supply.is_shared(result.bow)
 
   pods = Pods {
     port: reach(:port, directions.port),
@@ -42,14 +42,14 @@ fn propose(request: Effort, directions: Pods<Angle>, limits: Limits) -> Thrusts 
 
   best = search.lowest(pods.port.thrusts, pods.starboard.thrusts, (port, starboard) => {
     tried = stern(pods, port, starboard)
-    cost = tried.cost(request, limits.available)
+    cost = tried.cost(request, limits.supply)
     Cost { ..cost, overload: cost.overload + limits.excess_forward(tried.forward) }
   })
 
-  bow_force = stern(pods, best.0, best.1).bow_force(request, limits.available)
-  working = limits.available.working_bow_thrusters()
+  bow_force = stern(pods, best.0, best.1).bow_force(request, limits.supply)
+  working = limits.supply.working_bow_thrusters()
   Thrusts {
-    bow: limits.available.run_bow_thrusters(
+    bow: limits.supply.run_bow_thrusters(
       if working == 0 { 0 } else { newtons(bow_force / F64(working)) }
     ),
     pods: Pods { port: newtons(best.0), starboard: newtons(best.1) },
@@ -57,7 +57,7 @@ fn propose(request: Effort, directions: Pods<Angle>, limits: Limits) -> Thrusts 
 }
 
 pub fn is_safe(thrusts: Thrusts, directions: Pods<Angle>, limits: Limits) -> Bool {
-  thrusts.power() <= limits.available.power
+  thrusts.power() <= limits.supply.power
     and limits.allows_forward(thrusts.effort(directions).forward)
     and (thrusts.pods.port == 0 or not Side.port.forbids(directions.port))
     and (thrusts.pods.starboard == 0 or not Side.starboard.forbids(directions.starboard))
@@ -86,7 +86,7 @@ fn choose(
 
 fn turn_alone(turn: Int, directions: Pods<Angle>, limits: Limits) -> Thrusts {
   // The formula takes no account of the forward force, so a search steps in if that's too much.
-  by_formula = turning.propose(turn, directions, limits.available)
+  by_formula = turning.propose(turn, directions, limits.supply)
   proposed = if limits.allows_forward(by_formula.effort(directions).forward) {
     by_formula
   } else {
@@ -114,7 +114,7 @@ fn without_sideways(forward: Int, turn: Int, directions: Pods<Angle>, limits: Li
 
 pub fn allocate(request: Effort, directions: Pods<Angle>, limits: Limits) -> Thrusts {
   claim is_safe(result, directions, limits)
-  claim limits.available.is_shared(result.bow)
+  claim limits.supply.is_shared(result.bow)
 
   // On any power, the turn is met as well as if no sideways force had been asked for.
   claim {

@@ -6,12 +6,8 @@ const ahead = Pods<Angle> { port: 0, starboard: 0 }
 const loosest_limits = Limits.any_push(full_supply)
 const to_starboard = Pods<Angle> { port: 1100, starboard: 700 }
 
-fn given(
-  request: Effort,
-  directions: Pods<Angle>,
-  available: Watts = thrusters.full_power,
-) -> Effort {
-  allocate(request, directions, Limits.any_push(Supply(available))).effort(directions)
+fn given(request: Effort, directions: Pods<Angle>, supply: Watts = thrusters.full_power) -> Effort {
+  allocate(request, directions, Limits.any_push(Supply(supply))).effort(directions)
 }
 
 test "going ahead is shared equally by the pods" {
@@ -54,9 +50,9 @@ fn any_directions(edit rng: random.Rng) -> Pods<Angle> {
   Pods { port: rng.below(3600), starboard: rng.below(3600) }
 }
 
-fn any_thrusts(edit rng: random.Rng, directions: Pods<Angle>, available: Supply) -> Thrusts {
+fn any_thrusts(edit rng: random.Rng, directions: Pods<Angle>, supply: Supply) -> Thrusts {
   Thrusts {
-    bow: available.run_bow_thrusters(rng.below(600_001) - 300_000),
+    bow: supply.run_bow_thrusters(rng.below(600_001) - 300_000),
     pods: Pods {
       port: if Side.port.forbids(directions.port) { 0 } else { rng.below(800_001) },
       starboard: if Side.starboard.forbids(directions.starboard) { 0 } else { rng.below(800_001) },
@@ -80,20 +76,20 @@ test "a request that some setting meets is met, on about that setting's power" (
 test "no setting on a grid comes closer to the turn" (seed: u64) {
   var rng = random.new(seed)
   directions = any_directions(edit rng)
-  available = with_trips(each(0..=3), rng.below(thrusters.full_power))
+  supply = with_trips(each(0..=3), rng.below(thrusters.full_power))
   request =
     in_kilonewtons(rng.below(4000) - 2000, rng.below(4000) - 2000, rng.below(600_000) - 300_000)
   missed =
-    turn_missed(allocate(request, directions, Limits.any_push(available)), request.turn, directions)
+    turn_missed(allocate(request, directions, Limits.any_push(supply)), request.turn, directions)
   for each_bow_thruster in -300_000..=300_000 by 50_000 {
     for port in 0..=800_000 by 100_000 {
       for starboard in 0..=800_000 by 100_000 {
         other = Thrusts {
-          bow: available.run_bow_thrusters(each_bow_thruster),
+          bow: supply.run_bow_thrusters(each_bow_thruster),
           pods: Pods { port, starboard },
         }
 
-        if not is_safe(other, directions, Limits.any_push(available)) { continue }
+        if not is_safe(other, directions, Limits.any_push(supply)) { continue }
         expect missed <= turn_missed(other, request.turn, directions) + turn_tolerance
       }
     }
@@ -104,12 +100,12 @@ test "the formula for a turn is safe, and comes as close as the search does" (se
   var rng = random.new(seed)
   trips = each(0..=3)
   for power in [0, 50, 51, rng.below(100_000), rng.below(18_000_000), 18_000_000] {
-    available = with_trips(trips, power)
+    supply = with_trips(trips, power)
     directions = any_directions(edit rng)
     turn = rng.below(700_000_000) - 350_000_000
-    by_formula = turning.propose(turn, directions, available)
-    by_search = propose(Effort { turn }, directions, Limits.any_push(available))
-    expect is_safe(by_formula, directions, Limits.any_push(available))
+    by_formula = turning.propose(turn, directions, supply)
+    by_search = propose(Effort { turn }, directions, Limits.any_push(supply))
+    expect is_safe(by_formula, directions, Limits.any_push(supply))
     gap = turn_missed(by_formula, turn, directions) - turn_missed(by_search, turn, directions)
     expect gap.abs() <= 500
   }
@@ -140,15 +136,15 @@ test "the bow thrusters that work share the load equally, each within its limit"
 test "at rest, no drawn setting comes closer to the turn without an unasked push" (seed: u64) {
   var rng = random.new(seed)
   directions = any_directions(edit rng)
-  available = with_trips(each(0..=3), rng.below(thrusters.full_power))
+  supply = with_trips(each(0..=3), rng.below(thrusters.full_power))
   request =
     in_kilonewtons(rng.below(600) - 300, rng.below(4000) - 2000, rng.below(600_000) - 300_000)
   (low, high) = (min(request.forward, 0) - 20_000, max(request.forward, 0) + 20_000)
-  thrusts = allocate(request, directions, Limits.at_rest(request, available))
+  thrusts = allocate(request, directions, Limits.at_rest(request, supply))
   expect low <= thrusts.effort(directions).forward <= high
   for _ in 0..2000 {
-    other = any_thrusts(edit rng, directions, available)
-    if other.power() > available.power or not (low <= other.effort(directions).forward <= high) {
+    other = any_thrusts(edit rng, directions, supply)
+    if other.power() > supply.power or not (low <= other.effort(directions).forward <= high) {
       continue
     }
 

@@ -32,22 +32,22 @@ pub Cost is Ordered
 pub fn pod_power(thrust: F64) -> F64 { thrust * thrust.sqrt() / F64(thrusters.pod_efficiency) }
 
 // The power that a proposal may plan to draw.
-pub fn usable_power(available: Supply) -> F64 {
-  power = F64(available.power)
+pub fn usable_power(supply: Supply) -> F64 {
+  power = F64(supply.power)
   power - min(rounding_reserve_watts, most_share_in_reserve * power)
 }
 
-fn Stern.spare_power(self, available: Supply) -> F64 { usable_power(available) - @power }
+fn Stern.spare_power(self, supply: Supply) -> F64 { usable_power(supply) - @power }
 
 fn Stern.bow_force_needed(self, request: Effort) -> F64 {
   (F64(request.turn) - @turn) / F64(bow_thrusters_ahead)
 }
 
 // The total force at the bow that comes closest to the requested turn, on the power that's left.
-pub fn Stern.bow_force(self, request: Effort, available: Supply) -> F64 {
-  working = available.working_bow_thrusters()
+pub fn Stern.bow_force(self, request: Effort, supply: Supply) -> F64 {
+  working = supply.working_bow_thrusters()
   if working == 0 { return 0.0 }
-  watts_each = max(@spare_power(available), 0.0) / F64(working)
+  watts_each = max(@spare_power(supply), 0.0) / F64(working)
   affordable = (watts_each * F64(thrusters.bow_efficiency)).cbrt().powi(2)
   limit = F64(working) * min(affordable, F64(max_bow_thrust))
   @bow_force_needed(request).clamp(-limit, limit)
@@ -58,11 +58,11 @@ fn force_missed(asked: F64, given: F64) -> F64 {
   (asked - given).abs() + unasked_penalty * unasked.abs()
 }
 
-pub fn Stern.cost(self, request: Effort, available: Supply) -> Cost {
-  bow = @bow_force(request, available)
-  slack = if available.working_bow_thrusters() == 0 { slack_without_bow } else { 0.0 }
+pub fn Stern.cost(self, request: Effort, supply: Supply) -> Cost {
+  bow = @bow_force(request, supply)
+  slack = if supply.working_bow_thrusters() == 0 { slack_without_bow } else { 0.0 }
   Cost {
-    overload: max(-@spare_power(available), 0.0),
+    overload: max(-@spare_power(supply), 0.0),
     // As a force at the bow, so that it's exactly zero whenever the turn is met.
     turn_missed: max((@bow_force_needed(request) - bow).abs() - slack, 0.0),
     force_missed: force_missed(F64(request.forward), @forward)

@@ -57,24 +57,24 @@ test "the pods come to rest though a console repeats its request at every step" 
     turn: rng.below(600_000_000) - 300_000_000,
   }
 
-  available = Supply(rng.below(thrusters.full_power))
+  supply = Supply(rng.below(thrusters.full_power))
   for _ in 0..400 {
-    propulsion.set(request, available)
+    propulsion.set(request, supply)
     if propulsion.directions == propulsion.targets { break }
     propulsion.advance()
   }
 
-  propulsion.set(request, available)
+  propulsion.set(request, supply)
   expect propulsion.directions == propulsion.targets
 }
 
 // The most turn that's lost while the pods swivel, when sideways force is added to a request.
-fn turn_lost_on_the_way(request: Effort, available: Supply) -> Int {
+fn turn_lost_on_the_way(request: Effort, supply: Supply) -> Int {
   var propulsion = Propulsion()
-  propulsion.set(Effort { ..request, sideways: 0 }, available)
+  propulsion.set(Effort { ..request, sideways: 0 }, supply)
   settle(edit propulsion)
   missed_before = (propulsion.delivered().turn - request.turn).abs()
-  propulsion.set(request, available)
+  propulsion.set(request, supply)
   var worst = 0
   for _ in 0..=300 {
     worst = max(worst, (propulsion.delivered().turn - request.turn).abs())
@@ -85,13 +85,13 @@ fn turn_lost_on_the_way(request: Effort, available: Supply) -> Int {
 }
 
 test "sideways force doesn't send a pod across its sector while the turn needs it" {
-  (request, available) = each(
+  (request, supply) = each(
     (Effort { forward: -26_339, sideways: 189_862, turn: 96_831_451 }, Supply(3_602_333)),
     (Effort { forward: -37_634, sideways: 763_348, turn: 121_353_324 }, Supply(4_805_541)),
     (Effort { forward: -37_280, sideways: -211_785, turn: -125_489_334 }, Supply(5_414_932)),
   )
 
-  expect turn_lost_on_the_way(request, available) <= 1000
+  expect turn_lost_on_the_way(request, supply) <= 1000
 }
 
 test "adding sideways force costs no turn while the pods swivel" (seed: u64) {
@@ -107,10 +107,10 @@ test "adding sideways force costs no turn while the pods swivel" (seed: u64) {
 
 // Gives one ship the request, and its twin the same without the sideways force. Until both come to
 // rest, the first has to meet the turn, or come as close as its twin.
-fn expect_no_turn_lost(start: Propulsion, request: Effort, available: Supply) {
+fn expect_no_turn_lost(start: Propulsion, request: Effort, supply: Supply) {
   var ship = start, twin = start
-  ship.set(request, available)
-  twin.set(Effort { ..request, sideways: 0 }, available)
+  ship.set(request, supply)
+  twin.set(Effort { ..request, sideways: 0 }, supply)
   loop {
     expect (ship.delivered().turn - request.turn).abs()
       <= max((twin.delivered().turn - request.turn).abs(), 500)
@@ -121,15 +121,15 @@ fn expect_no_turn_lost(start: Propulsion, request: Effort, available: Supply) {
 }
 
 test "sideways force costs no turn when the turn is reversed along with it" {
-  (first, second, available) = each(
+  (first, second, supply) = each(
     (in_kilonewtons(30, -10, -32_431), in_kilonewtons(-148, 709, 129_832), full_supply),
     (in_kilonewtons(0, -109, 87_249), in_kilonewtons(88, -1276, -66_282), Supply(2_829_000)),
   )
 
   var propulsion = Propulsion()
-  propulsion.set(first, available)
+  propulsion.set(first, supply)
   settle(edit propulsion)
-  expect_no_turn_lost(propulsion, second, available)
+  expect_no_turn_lost(propulsion, second, supply)
 }
 
 fn any_request(edit rng: random.Rng) -> Effort {
@@ -162,12 +162,12 @@ test "sideways force that had to wait for the turn comes without being asked for
 test "a joystick that trembles at every step doesn't hold the pods back from the turn" (seed: u64) {
   var rng = random.new(seed), propulsion = Propulsion()
   request = any_request(edit rng)
-  available = Supply(rng.below(thrusters.full_power))
+  supply = Supply(rng.below(thrusters.full_power))
   var twin = Propulsion()
-  twin.set(Effort { ..request, sideways: 0 }, available)
-  best = allocate(twin.request, twin.targets, twin.targets, available).effort(twin.targets)
+  twin.set(Effort { ..request, sideways: 0 }, supply)
+  best = allocate(twin.request, twin.targets, twin.targets, supply).effort(twin.targets)
   for _ in 0..300 {
-    propulsion.set(Effort { ..request, sideways: request.sideways + rng.below(5000) }, available)
+    propulsion.set(Effort { ..request, sideways: request.sideways + rng.below(5000) }, supply)
     if propulsion.directions == propulsion.targets { break }
     propulsion.advance()
   }
@@ -187,14 +187,14 @@ test "sideways force is given when the bow and the pods are all flat out" {
 }
 
 test "a turn that can be met isn't left short for the sake of the forward force" {
-  (request, available) = each(
+  (request, supply) = each(
     (in_kilonewtons(1600, 0, 250_200), full_supply),
     (in_kilonewtons(-316, 0, -184_967), Supply(8_108_000)),
     (in_kilonewtons(0, 0, 309_000), full_supply),
   )
 
   var propulsion = Propulsion()
-  propulsion.set(request, available)
+  propulsion.set(request, supply)
   settle(edit propulsion)
   expect (propulsion.delivered().turn - request.turn).abs() <= 500
 }
@@ -211,12 +211,12 @@ test "the turn comes back after the power is cut in the middle of a sideways wal
 
 // The hardest turn at any angles, worked out from README.md's table. Each thruster has its best
 // lever, its efficiency and its most thrust, and all get as much turn from their last watt.
-fn hardest_turn(available: Supply) -> F64 {
+fn hardest_turn(supply: Supply) -> F64 {
   bow = (120.0, 75.0, 300_000.0)
   edge = F64(20).to_radians()
   free_pod = (F64(130).hypot(9.0), 130.0, 800_000.0)
   held_pod = (130.0 * edge.cos() + 9.0 * edge.sin(), 130.0, 800_000.0)
-  trips = available.tripped.count(is_tripped => is_tripped)
+  trips = supply.tripped.count(is_tripped => is_tripped)
   var low = 0.0, high = 1.0, hardest = 0.0
   for _ in 0..60 {
     scale = (low + high) / 2.0
@@ -227,7 +227,7 @@ fn hardest_turn(available: Supply) -> F64 {
       power += thrust.pow(1.5) / efficiency
     }
 
-    if power > F64(available.power) {
+    if power > F64(supply.power) {
       high = scale
     } else {
       low = scale
@@ -242,17 +242,13 @@ fn hardest_turn(available: Supply) -> F64 {
 expect (hardest_turn(full_supply) / 1000.0 - 312_439.0).abs() < 1.0
 expect (hardest_turn(Supply(3_000_000)) / 1000.0 - 96_470.0).abs() < 1.0
 
-fn expect_turn_without_unasked_push(
-  edit propulsion: Propulsion,
-  request: Effort,
-  available: Supply,
-) {
-  propulsion.set(request, available)
+fn expect_turn_without_unasked_push(edit propulsion: Propulsion, request: Effort, supply: Supply) {
+  propulsion.set(request, supply)
   settle(edit propulsion)
   Effort { forward, turn, .. } = propulsion.delivered()
   expect min(request.forward, 0) - 20_000 <= forward <= max(request.forward, 0) + 20_000
   expect (turn - request.turn).abs() <= 500
-    or F64(turn * request.turn.sign()) >= 0.95 * hardest_turn(available)
+    or F64(turn * request.turn.sign()) >= 0.95 * hardest_turn(supply)
 }
 
 fn expect_any_turn_without_unasked_push(trips: Int, edit rng: random.Rng) {
@@ -260,17 +256,16 @@ fn expect_any_turn_without_unasked_push(trips: Int, edit rng: random.Rng) {
   propulsion.set(any_request(edit rng), full_supply)
   for _ in 0..rng.below(300) { propulsion.advance() }
 
-  available =
-    with_trips(trips, 1000 * min(1 + rng.below(24_000) / (1 + rng.below(3)).pow(4), 18_000))
+  supply = with_trips(trips, 1000 * min(1 + rng.below(24_000) / (1 + rng.below(3)).pow(4), 18_000))
   percent = if rng.below(2) == 0 { rng.below(130) } else { 94 + rng.below(8) }
   Effort { forward, sideways, turn } = any_request(edit rng)
   request = Effort {
     forward: forward * rng.below(3),
     sideways: sideways * rng.below(2),
-    turn: turn.sign() * thrusters.newtons(hardest_turn(available)) * percent / 100,
+    turn: turn.sign() * thrusters.newtons(hardest_turn(supply)) * percent / 100,
   }
 
-  expect_turn_without_unasked_push(edit propulsion, request, available)
+  expect_turn_without_unasked_push(edit propulsion, request, supply)
 }
 
 test "at rest there's no unasked push, and the turn is met or is nearly the hardest" (seed: u64) {
@@ -295,7 +290,7 @@ test "hard over from either side of a sector, on the least power and on the most
 }
 
 test "a turn that could only be met with an unasked push gives way" {
-  (first, request, available) = each(
+  (first, request, supply) = each(
     (Effort {}, in_kilonewtons(0, 0, 310_000), full_supply),
     (in_kilonewtons(0, 1200, 60_000), in_kilonewtons(0, 1200, 60_000), Supply(1_520_000)),
   )
@@ -303,7 +298,7 @@ test "a turn that could only be met with an unasked push gives way" {
   var propulsion = Propulsion()
   propulsion.set(first, full_supply)
   settle(edit propulsion)
-  expect_turn_without_unasked_push(edit propulsion, request, available)
+  expect_turn_without_unasked_push(edit propulsion, request, supply)
 }
 
 test "the turn still kicks the ship ahead while the pods swivel" {
@@ -324,7 +319,7 @@ fn expect_no_pod_kept_in_sector(edit propulsion: Propulsion, low: Int, edit rng:
     if hold == 0 {
       hold = 1 + rng.below(longest_hold)
       forward = low + 1000 * (rng.below(61) - 20).clamp(0, 20)
-      propulsion.set(Effort { ..propulsion.request, forward }, propulsion.available)
+      propulsion.set(Effort { ..propulsion.request, forward }, propulsion.supply)
     }
 
     hold -= 1
@@ -420,11 +415,11 @@ test "a pod crosses its sector for a turn only if a trip leaves it too weak wher
 
 test "a trembling hand doesn't call back a pod that's crossing for the turn" (seed: u64) {
   var rng = random.new(seed), propulsion = Propulsion()
-  available = with_trips(2 + rng.below(2), 1000 * (3000 + rng.below(15_001)))
-  turn = thrusters.newtons(hardest_turn(available)) * (930 + rng.below(60)) / 1000
-  propulsion.set(Effort { forward: -300_000 }, available)
+  supply = with_trips(2 + rng.below(2), 1000 * (3000 + rng.below(15_001)))
+  turn = thrusters.newtons(hardest_turn(supply)) * (930 + rng.below(60)) / 1000
+  propulsion.set(Effort { forward: -300_000 }, supply)
   settle(edit propulsion)
-  propulsion.set(Effort { forward: -300_000, turn: turn * (2 * rng.below(2) - 1) }, available)
+  propulsion.set(Effort { forward: -300_000, turn: turn * (2 * rng.below(2) - 1) }, supply)
   settle(edit propulsion)
   expect_no_pod_kept_in_sector(edit propulsion, -1000 * rng.below(70), edit rng)
 }
@@ -447,10 +442,10 @@ fn any_tremble(least: Effort, edit rng: random.Rng) -> Effort {
 fn expect_no_harm_from_a_tremble(
   edit propulsion: Propulsion,
   rest: Effort,
-  available: Supply,
+  supply: Supply,
   edit rng: random.Rng,
 ) {
-  propulsion.set(rest, available)
+  propulsion.set(rest, supply)
   settle(edit propulsion)
   least = Effort {
     ..rest,
@@ -463,7 +458,7 @@ fn expect_no_harm_from_a_tremble(
   for _ in 0..600 {
     if hold == 0 {
       hold = 1 + rng.below(longest_hold)
-      propulsion.set(any_tremble(least, edit rng), available)
+      propulsion.set(any_tremble(least, edit rng), supply)
     }
 
     hold -= 1
@@ -476,12 +471,12 @@ fn expect_no_harm_from_a_tremble(
 
   // When the hand stops, that has cost no turn.
   request = propulsion.request
-  expect_turn_without_unasked_push(edit propulsion, request, available)
+  expect_turn_without_unasked_push(edit propulsion, request, supply)
 
   // Nor has it cost over 20 kN of forward force, beside a twin whose pods a blackout has freed.
   var freed = copy propulsion
-  freed.set(request, Supply { ..available, power: 0 })
-  freed.set(request, available)
+  freed.set(request, Supply { ..supply, power: 0 })
+  freed.set(request, supply)
   settle(edit freed)
   expect (propulsion.delivered().forward - request.forward).abs()
     <= (freed.delivered().forward - request.forward).abs() + 21_000
@@ -489,7 +484,7 @@ fn expect_no_harm_from_a_tremble(
 
 test "from rest at any request, no tremble keeps a pod in its sector" (seed: u64) {
   var rng = random.new(seed), propulsion = Propulsion()
-  available = with_trips(rng.below(4))
+  supply = with_trips(rng.below(4))
   for _ in 0..2 {
     rest = in_kilonewtons(
       any_size(edit rng, 300),
@@ -497,7 +492,7 @@ test "from rest at any request, no tremble keeps a pod in its sector" (seed: u64
       any_size(edit rng, 300_000) * rng.below(2),
     )
 
-    expect_no_harm_from_a_tremble(edit propulsion, rest, available, edit rng)
+    expect_no_harm_from_a_tremble(edit propulsion, rest, supply, edit rng)
   }
 }
 
@@ -547,7 +542,7 @@ fn starting_to_cross() -> Propulsion {
 }
 
 test "a tremble doesn't call a pod back, and any larger change does at once" {
-  (requests, available, edge) = each(
+  (requests, supply, edge) = each(
     ([(-10, 100, 0), (10, 120, 1000)], full_supply, 1100),
     ([(-30, 80, -1000), (-10, 100, 0)], full_supply, 1100),
     ([(-10, 100, 0), (11, 100, 0)], full_supply, 700),
@@ -564,7 +559,7 @@ test "a tremble doesn't call a pod back, and any larger change does at once" {
 
   var propulsion = starting_to_cross()
   for (forward, sideways, turn) in requests {
-    propulsion.set(in_kilonewtons(forward, sideways, turn), available)
+    propulsion.set(in_kilonewtons(forward, sideways, turn), supply)
   }
 
   expect propulsion.targets.starboard == edge
@@ -619,11 +614,11 @@ test "a hand that moves smoothly by more than a tremble is answered as if no pod
   var rng = random.new(seed), propulsion = Propulsion()
 
   // One bow thruster can give any turn that's reached here, so the pods never have to wait for it.
-  available = with_trips(rng.below(3))
+  supply = with_trips(rng.below(3))
   walk = (30 + rng.below(100)) * (2 * rng.below(2) - 1)
   for forward in [15, -10 - rng.below(10)] {
     settle(edit propulsion)
-    propulsion.set(in_kilonewtons(forward, walk, 0), available)
+    propulsion.set(in_kilonewtons(forward, walk, 0), supply)
   }
 
   // Each figure creeps one way or the other, or stays still.
@@ -644,11 +639,10 @@ test "a hand that moves smoothly by more than a tremble is answered as if no pod
 
     is_held = (propulsion.crossings.port is not none and not has_moved(bound_by.port, request))
       or (propulsion.crossings.starboard is not none and not has_moved(bound_by.starboard, request))
-    propulsion.set(request, available)
+    propulsion.set(request, supply)
     if not is_held {
       free = Track(propulsion.previous, propulsion.directions)
-      expect propulsion.track() == free
-        and propulsion.targets == aiming.aim(request, free, available)
+      expect propulsion.track() == free and propulsion.targets == aiming.aim(request, free, supply)
     }
 
     if propulsion.crossings.port is none { bound_by.port = request }
@@ -671,28 +665,28 @@ test "a hand that creeps to no sideways force frees no pod, until it goes on pas
 
 test "nor does one that has to wait for the turn, until it moves again when the way is clear" {
   var propulsion = Propulsion()
-  available = with_trips(2)
-  propulsion.set(in_kilonewtons(300, 0, -140_000), available)
+  supply = with_trips(2)
+  propulsion.set(in_kilonewtons(300, 0, -140_000), supply)
   settle(edit propulsion)
-  propulsion.set(in_kilonewtons(-600, 0, -140_000), available)
+  propulsion.set(in_kilonewtons(-600, 0, -140_000), supply)
   while propulsion.crossings.starboard is none { propulsion.advance() }
 
   // By hand, the turn is beyond the bow's 36,000 kN·m and one pod's 104,300.
   for sideways in [15, 30] {
-    propulsion.set(in_kilonewtons(-600, sideways, -140_500), available)
+    propulsion.set(in_kilonewtons(-600, sideways, -140_500), supply)
   }
 
   settle(edit propulsion)
-  propulsion.set(propulsion.request, available)
+  propulsion.set(propulsion.request, supply)
   expect propulsion.crossings.starboard is not none
-  propulsion.set(in_kilonewtons(-600, 31, -140_500), available)
+  propulsion.set(in_kilonewtons(-600, 31, -140_500), supply)
   expect propulsion.crossings.starboard is none
 }
 
 // Binds a pod astern of its sector if a small force can, and then trembles toward a hard turn.
-fn expect_turn_from_a_bound_pod(available: Supply, edit rng: random.Rng) {
+fn expect_turn_from_a_bound_pod(supply: Supply, edit rng: random.Rng) {
   var propulsion = Propulsion()
-  hardest = thrusters.newtons(hardest_turn(available))
+  hardest = thrusters.newtons(hardest_turn(supply))
   sign = 2 * rng.below(2) - 1
   last = Effort {
     forward: -1000 * (rng.below(hardest / 1_000_000 + 11) - 10),
@@ -707,7 +701,7 @@ fn expect_turn_from_a_bound_pod(available: Supply, edit rng: random.Rng) {
   }
 
   for request in [first, last] {
-    expect_turn_without_unasked_push(edit propulsion, request, available)
+    expect_turn_without_unasked_push(edit propulsion, request, supply)
   }
 }
 

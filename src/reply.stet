@@ -170,10 +170,10 @@ fn report_pod(side: Side, thrust: PodThrust, direction: Angle, target: Angle) ->
 }
 
 fn report_thrusters(propulsion: Propulsion) -> List<ThrusterReport> {
-  Propulsion { thrusts, directions, targets, available, .. } = propulsion
+  Propulsion { thrusts, directions, targets, supply, .. } = propulsion
   bow = List.filled_by(
     thrusters.bow_thruster_count,
-    i => report_bow_thruster(BowThruster.all[i], thrusts.bow[i], available.tripped[i]),
+    i => report_bow_thruster(BowThruster.all[i], thrusts.bow[i], supply.tripped[i]),
   )
   bow + [
     report_pod(:port, thrusts.pods.port, directions.port, targets.port),
@@ -241,12 +241,12 @@ fn report(session: Session, recipient: Sender, outcome: Outcome) -> Reply {
   // A bow thruster is shown as tripped just when it is, and then with no thrust and no power.
   claim every i in 0..3 {
     shown = result.thrusters[i]
-    (shown.state == :tripped) == session.ship.propulsion.available.tripped[i]
+    (shown.state == :tripped) == session.ship.propulsion.supply.tripped[i]
       and (shown.state != :tripped or (shown.thrust_kn == 0 and shown.power_kw == 0))
   }
 
   claim shows(result.power.used_kw, session.ship.propulsion.thrusts.power())
-  claim shows(result.power.available_kw, session.ship.propulsion.available.power)
+  claim shows(result.power.available_kw, session.ship.propulsion.supply.power)
   claim result.power.used_kw <= result.power.available_kw
   claim result.control.holder == session.ship.control.holder
   claim result.last_seq == session.last_seq(recipient)
@@ -277,7 +277,7 @@ fn report(session: Session, recipient: Sender, outcome: Outcome) -> Reply {
     effort: report_effort(ship.propulsion.request, ship.propulsion.delivered()),
     power: PowerReport {
       used_kw: thousands(ship.propulsion.thrusts.power()),
-      available_kw: thousands(ship.propulsion.available.power),
+      available_kw: thousands(ship.propulsion.supply.power),
     },
     thrusters: report_thrusters(ship.propulsion),
     wind: ship.wind,

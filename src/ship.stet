@@ -112,11 +112,11 @@ pub fn Ship.obey(edit self, sender: Sender, command: Command) fails Refusal {
     }
 
   // The power, the wind and the current are what the instructor last set.
-  claim @propulsion.available.power
+  claim @propulsion.supply.power
     == if sender == :instructor and command is :set(:power(watts)) {
       watts
     } else {
-      old @propulsion.available.power
+      old @propulsion.supply.power
     }
 
   claim identical(
@@ -130,13 +130,13 @@ pub fn Ship.obey(edit self, sender: Sender, command: Command) fails Refusal {
 
   // A thruster is tripped from when the instructor trips it until the instructor restores it.
   claim every thruster: BowThruster {
-    @propulsion.available.tripped[Int(thruster)]
+    @propulsion.supply.tripped[Int(thruster)]
       == if sender == :instructor and command == :set(:trip(thruster)) {
         true
       } else if sender == :instructor and command == :set(:restore(thruster)) {
         false
       } else {
-        old @propulsion.available.tripped[Int(thruster)]
+        old @propulsion.supply.tripped[Int(thruster)]
       }
   }
 
@@ -144,7 +144,7 @@ pub fn Ship.obey(edit self, sender: Sender, command: Command) fails Refusal {
   claim if command is :set(:trip(_)) | :set(:restore(_)) {
     @control == old @control
       and @propulsion.request == old @propulsion.request
-      and (@propulsion.available != old @propulsion.available or identical(self, old self))
+      and (@propulsion.supply != old @propulsion.supply or identical(self, old self))
   }
 
   // Only time moves a pod, so a flood of commands can't swivel one faster.
@@ -171,7 +171,7 @@ pub fn Ship.obey(edit self, sender: Sender, command: Command) fails Refusal {
   match command {
     :joystick(request) => {
       if station_of(sender) != @control.holder { fail :not_in_control }
-      @propulsion.set(request, @propulsion.available)
+      @propulsion.set(request, @propulsion.supply)
     }
     :offer(to) => @control.make_offer(station_of(sender), to)
     :accept(offer_id) => @control.accept(station_of(sender), offer_id)
@@ -180,7 +180,7 @@ pub fn Ship.obey(edit self, sender: Sender, command: Command) fails Refusal {
     :set(:wind(wind)) => @wind = wind
     :set(:current(current)) => @current = current
     :set(:power(power)) =>
-      @propulsion.set(@propulsion.request, Supply { ..@propulsion.available, power })
+      @propulsion.set(@propulsion.request, Supply { ..@propulsion.supply, power })
     :set(:trip(thruster)) => @set_tripped(thruster, true)
     :set(:restore(thruster)) => @set_tripped(thruster, false)
     :begin(exercise) => {
@@ -192,7 +192,7 @@ pub fn Ship.obey(edit self, sender: Sender, command: Command) fails Refusal {
 }
 
 fn Ship.set_tripped(edit self, thruster: BowThruster, is_tripped: Bool) {
-  @propulsion.set(@propulsion.request, @propulsion.available.with_tripped(thruster, is_tripped))
+  @propulsion.set(@propulsion.request, @propulsion.supply.with_tripped(thruster, is_tripped))
 }
 
 // This is for claims, which can't call a method that edits.
@@ -209,7 +209,7 @@ pub fn Ship.advance(edit self) {
   }
 
   // Nor does it change what the instructor set.
-  claim @propulsion.available == old @propulsion.available
+  claim @propulsion.supply == old @propulsion.supply
   claim identical(@wind, old @wind) and identical(@current, old @current)
 
   // A pod swivels at most 0.6 degrees in 100 ms.

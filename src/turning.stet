@@ -56,25 +56,25 @@ fn share_power(levers: [Lever], watts: F64) -> F64 {
 }
 
 // The most that the thrusters could give toward this turn, with no power kept back.
-pub fn hardest_turn(turn: Int, directions: Pods<Angle>, available: Supply) -> F64 {
+pub fn hardest_turn(turn: Int, directions: Pods<Angle>, supply: Supply) -> F64 {
   levers = [
-    bow_lever(available.working_bow_thrusters()),
+    bow_lever(supply.working_bow_thrusters()),
     pod_lever(:port, directions.port, turn),
     pod_lever(:starboard, directions.starboard, turn),
   ]
 
-  watts_per_share = share_power(levers, F64(available.power))
+  watts_per_share = share_power(levers, F64(supply.power))
   levers.sum(lever => lever.thrust(watts_per_share) * lever.turn_per_newton)
 }
 
 // The setting that turns the ship hardest, scaled down if that's more than was asked for.
-pub fn propose(turn: Int, directions: Pods<Angle>, available: Supply) -> Thrusts {
-  claim available.is_shared(result.bow)
+pub fn propose(turn: Int, directions: Pods<Angle>, supply: Supply) -> Thrusts {
+  claim supply.is_shared(result.bow)
 
-  watts = priorities.usable_power(available)
+  watts = priorities.usable_power(supply)
   if turn == 0 or watts <= 0.0 { return thrusters.stopped }
 
-  bow = bow_lever(available.working_bow_thrusters())
+  bow = bow_lever(supply.working_bow_thrusters())
   port = pod_lever(:port, directions.port, turn)
   starboard = pod_lever(:starboard, directions.starboard, turn)
   watts_per_share = share_power([bow, port, starboard], watts)
@@ -86,7 +86,7 @@ pub fn propose(turn: Int, directions: Pods<Angle>, available: Supply) -> Thrusts
     + starboard_thrust * starboard.turn_per_newton
   scale = min(F64(turn).abs() / hardest, 1.0)
   Thrusts {
-    bow: available.run_bow_thrusters(turn.sign() * thrusters.newtons(scale * bow_thrust)),
+    bow: supply.run_bow_thrusters(turn.sign() * thrusters.newtons(scale * bow_thrust)),
     pods: Pods {
       port: thrusters.newtons(scale * port_thrust),
       starboard: thrusters.newtons(scale * starboard_thrust),

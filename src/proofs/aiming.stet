@@ -98,21 +98,16 @@ proof fn swiveling_keeps_the_pointing(
 }
 
 // What `propose` works out. With its searches, it's too large for the prover to look inside.
-spec fn is_proposal(
-  targets: Pods<Angle>,
-  request: Effort,
-  track: Track,
-  available: Supply,
-) -> Bool {
-  stern_direction(track.steady(request), available) returns _
-    and if stern_direction(track.steady(request), available) is some(wanted) {
-      starting_point(wanted, request, track, available) returns _
+spec fn is_proposal(targets: Pods<Angle>, request: Effort, track: Track, supply: Supply) -> Bool {
+  stern_direction(track.steady(request), supply) returns _
+    and if stern_direction(track.steady(request), supply) is some(wanted) {
+      starting_point(wanted, request, track, supply) returns _
         and is_proposal_from(
           targets,
           wanted,
-          starting_point(wanted, request, track, available),
+          starting_point(wanted, request, track, supply),
           request,
-          available,
+          supply,
         )
     } else {
       targets == both_stop(track)
@@ -124,9 +119,9 @@ spec fn is_proposal_from(
   wanted: Angle,
   from: Pods<Angle>,
   request: Effort,
-  available: Supply,
+  supply: Supply,
 ) -> Bool {
-  at_rest = Limits.at_rest(request, available)
+  at_rest = Limits.at_rest(request, supply)
   point_for_turn(wanted, request.turn, from, at_rest) returns _
     and targets == point_for_turn(wanted, request.turn, from, at_rest)
 }
@@ -141,25 +136,25 @@ proof fn swiveling_keeps_the_targets(
   request: Effort,
   track: Track,
   next: Track,
-  available: Supply,
+  supply: Supply,
 ) {
-  require propose(request, track, available) returns _, propose(request, next, available) returns _
+  require propose(request, track, supply) returns _, propose(request, next, supply) returns _
   require sent.forward == request.forward
-  require next == track.step(sent, propose(request, track, available))
-  claim propose(request, next, available) == propose(request, track, available)
+  require next == track.step(sent, propose(request, track, supply))
+  claim propose(request, next, supply) == propose(request, track, supply)
 
-  track.stepping_keeps_the_aim(sent, request, propose(request, track, available))
+  track.stepping_keeps_the_aim(sent, request, propose(request, track, supply))
 
   // Both proposals come from the same steps, and differ only in where they start.
-  prove is_proposal(propose(request, track, available), request, track, available)
-  prove is_proposal(propose(request, next, available), request, next, available)
+  prove is_proposal(propose(request, track, supply), request, track, supply)
+  prove is_proposal(propose(request, next, supply), request, next, supply)
 
-  if stern_direction(track.steady(request), available) is some(wanted) {
-    at_rest = Limits.at_rest(request, available)
-    from = starting_point(wanted, request, track, available)
-    next_from = starting_point(wanted, request, next, available)
-    prove is_proposal_from(propose(request, track, available), wanted, from, request, available)
-    prove is_proposal_from(propose(request, next, available), wanted, next_from, request, available)
+  if stern_direction(track.steady(request), supply) is some(wanted) {
+    at_rest = Limits.at_rest(request, supply)
+    from = starting_point(wanted, request, track, supply)
+    next_from = starting_point(wanted, request, next, supply)
+    prove is_proposal_from(propose(request, track, supply), wanted, from, request, supply)
+    prove is_proposal_from(propose(request, next, supply), wanted, next_from, request, supply)
     targets = point_for_turn(wanted, request.turn, from, at_rest)
     swiveling_changes_side_at_most_once(wanted, wanted, sent, track, targets)
     swiveling_changes_side_at_most_once(wanted, 0, sent, track, targets)
@@ -170,18 +165,18 @@ proof fn swiveling_keeps_the_targets(
 }
 
 // The sideways force that bound a pod only says when it's freed, and not where it goes.
-proof fn twins_propose_alike(request: Effort, track: Track, twin: Track, available: Supply) {
-  require propose(request, track, available) returns _, propose(request, twin, available) returns _
+proof fn twins_propose_alike(request: Effort, track: Track, twin: Track, supply: Supply) {
+  require propose(request, track, supply) returns _, propose(request, twin, supply) returns _
   require track.without_sideways() == twin.without_sideways()
-  claim propose(request, track, available) == propose(request, twin, available)
+  claim propose(request, track, supply) == propose(request, twin, supply)
 
   prove track.steady(request) == twin.steady(request)
-  prove is_proposal(propose(request, track, available), request, track, available)
-  prove is_proposal(propose(request, twin, available), request, twin, available)
+  prove is_proposal(propose(request, track, supply), request, track, supply)
+  prove is_proposal(propose(request, twin, supply), request, twin, supply)
 
-  if stern_direction(track.steady(request), available) is some(wanted) {
-    prove starting_point(wanted, request, track, available)
-      == starting_point(wanted, request, twin, available)
+  if stern_direction(track.steady(request), supply) is some(wanted) {
+    prove starting_point(wanted, request, track, supply)
+      == starting_point(wanted, request, twin, supply)
   }
 }
 
@@ -191,51 +186,44 @@ pub proof fn twins_aim_alike(
   track: Track,
   plain: Effort,
   twin: Track,
-  available: Supply,
+  supply: Supply,
 ) {
-  require aim(request, track, available) returns _, aim(plain, twin, available) returns _
+  require aim(request, track, supply) returns _, aim(plain, twin, supply) returns _
   require plain == Effort { ..request, sideways: 0 }
   require track.without_sideways() == twin.without_sideways()
-  claim aim(request, track, available) == aim(plain, twin, available)
-    or has_clear_way(request, track, available)
+  claim aim(request, track, supply) == aim(plain, twin, supply)
+    or has_clear_way(request, track, supply)
 
-  if not has_clear_way(request, track, available) {
-    twins_propose_alike(plain, track, twin, available)
+  if not has_clear_way(request, track, supply) { twins_propose_alike(plain, track, twin, supply) }
+}
+
+pub proof fn a_clear_way_stays_clear(request: Effort, track: Track, next: Track, supply: Supply) {
+  require aim(request, track, supply) returns _, aim(request, next, supply) returns _
+  require next == track.step(request, aim(request, track, supply))
+  claim if has_clear_way(request, track, supply) { has_clear_way(request, next, supply) }
+
+  if has_clear_way(request, track, supply) {
+    swiveling_keeps_the_targets(request, request, track, next, supply)
+    track.stepping_keeps_the_ways(request, propose(request, track, supply))
   }
 }
 
-pub proof fn a_clear_way_stays_clear(
-  request: Effort,
-  track: Track,
-  next: Track,
-  available: Supply,
-) {
-  require aim(request, track, available) returns _, aim(request, next, available) returns _
-  require next == track.step(request, aim(request, track, available))
-  claim if has_clear_way(request, track, available) { has_clear_way(request, next, available) }
-
-  if has_clear_way(request, track, available) {
-    swiveling_keeps_the_targets(request, request, track, next, available)
-    track.stepping_keeps_the_ways(request, propose(request, track, available))
-  }
-}
-
-pub proof fn a_clear_way_meets_the_turn(request: Effort, track: Track, available: Supply) {
-  require aim(request, track, available) returns _
-  claim if has_clear_way(request, track, available) {
-    here = Limits.on_way(request, track.present, aim(request, track, available), available)
+pub proof fn a_clear_way_meets_the_turn(request: Effort, track: Track, supply: Supply) {
+  require aim(request, track, supply) returns _
+  claim if has_clear_way(request, track, supply) {
+    here = Limits.on_way(request, track.present, aim(request, track, supply), supply)
     allocation.can_meet_turn(request.turn, track.present, here) returns _
       and allocation.can_meet_turn(request.turn, track.present, here)
   }
 
-  if has_clear_way(request, track, available) {
-    targets = aim(request, track, available)
-    prove targets == propose(request, track, available)
-    prove is_way_clear(request, track.present, track.ways(targets), targets, available)
+  if has_clear_way(request, track, supply) {
+    targets = aim(request, track, supply)
+    prove targets == propose(request, track, supply)
+    prove is_way_clear(request, track.present, track.ways(targets), targets, supply)
     prove is_clear_at(
       request.turn,
       track.present,
-      Limits.on_way(request, track.present, targets, available),
+      Limits.on_way(request, track.present, targets, supply),
     )
   }
 }
@@ -246,18 +234,18 @@ pub proof fn targets_change_only_as_the_way_clears(
   request: Effort,
   track: Track,
   next: Track,
-  available: Supply,
+  supply: Supply,
 ) {
-  require aim(request, track, available) returns _, aim(request, next, available) returns _
-  require next == track.step(request, aim(request, track, available))
-  claim aim(request, next, available) == aim(request, track, available)
-    or (not has_clear_way(request, track, available) and has_clear_way(request, next, available))
+  require aim(request, track, supply) returns _, aim(request, next, supply) returns _
+  require next == track.step(request, aim(request, track, supply))
+  claim aim(request, next, supply) == aim(request, track, supply)
+    or (not has_clear_way(request, track, supply) and has_clear_way(request, next, supply))
 
-  if has_clear_way(request, track, available) {
+  if has_clear_way(request, track, supply) {
     // The way stays clear, so the pods are still aimed for the whole request.
-    a_clear_way_stays_clear(request, track, next, available)
-    swiveling_keeps_the_targets(request, request, track, next, available)
-  } else if not has_clear_way(request, next, available) {
-    swiveling_keeps_the_targets(request, Effort { ..request, sideways: 0 }, track, next, available)
+    a_clear_way_stays_clear(request, track, next, supply)
+    swiveling_keeps_the_targets(request, request, track, next, supply)
+  } else if not has_clear_way(request, next, supply) {
+    swiveling_keeps_the_targets(request, Effort { ..request, sideways: 0 }, track, next, supply)
   }
 }

@@ -7,14 +7,14 @@ part of propulsion
 pub fn sideways_force_costs_no_turn(
   start: Propulsion,
   request: Effort,
-  available: Supply,
+  supply: Supply,
   steps: Size,
 ) -> Bool {
   claim result
 
   var ship = start, twin = start
-  ship.set(request, available)
-  twin.set(Effort { ..request, sideways: 0 }, available)
+  ship.set(request, supply)
+  twin.set(Effort { ..request, sideways: 0 }, supply)
   for _ in 0..steps {
     // The two start as twins, and each step keeps them so.
     invariant ship.request == request and are_twins(ship, twin)
@@ -29,19 +29,18 @@ pub fn sideways_force_costs_no_turn(
 // are, unless they've left on a way where the turn can always be met.
 spec fn are_twins(ship: Propulsion, twin: Propulsion) -> Bool {
   twin.request == Effort { ..ship.request, sideways: 0 }
-    and identical(twin.available, ship.available)
+    and identical(twin.supply, ship.supply)
     and (ship.track().without_sideways() == twin.track().without_sideways()
-      or aiming.has_clear_way(ship.request, ship.track(), ship.available))
+      or aiming.has_clear_way(ship.request, ship.track(), ship.supply))
 }
 
 proof fn twins_share_targets(ship: Propulsion, twin: Propulsion) {
   claim if are_twins(ship, twin) {
-    ship.targets == twin.targets or aiming.has_clear_way(ship.request, ship.track(), ship.available)
+    ship.targets == twin.targets or aiming.has_clear_way(ship.request, ship.track(), ship.supply)
   }
 
-  if are_twins(ship, twin)
-      and not aiming.has_clear_way(ship.request, ship.track(), ship.available) {
-    aiming.twins_aim_alike(ship.request, ship.track(), twin.request, twin.track(), ship.available)
+  if are_twins(ship, twin) and not aiming.has_clear_way(ship.request, ship.track(), ship.supply) {
+    aiming.twins_aim_alike(ship.request, ship.track(), twin.request, twin.track(), ship.supply)
   }
 }
 
@@ -53,7 +52,7 @@ fn advance_twins(edit ship: Propulsion, edit twin: Propulsion) {
   proof twins_share_targets(ship, twin)
   proof track.stepping_keeps_twins(twin.track(), ship.request, ship.targets)
   ship.advance()
-  proof aiming.a_clear_way_stays_clear(ship.request, track, ship.track(), ship.available)
+  proof aiming.a_clear_way_stays_clear(ship.request, track, ship.track(), ship.supply)
   twin.advance()
 }
 
@@ -61,15 +60,15 @@ fn turns_as_well(ship: Propulsion, twin: Propulsion) -> Bool {
   claim if are_twins(ship, twin) { result }
 
   proof twins_share_targets(ship, twin)
-  proof aiming.a_clear_way_meets_the_turn(ship.request, ship.track(), ship.available)
-  prove allocate(ship.request, ship.directions, ship.targets, ship.available) returns _
+  proof aiming.a_clear_way_meets_the_turn(ship.request, ship.track(), ship.supply)
+  prove allocate(ship.request, ship.directions, ship.targets, ship.supply) returns _
   missed = (ship.request.turn - ship.delivered().turn).abs()
-  prove if aiming.has_clear_way(ship.request, ship.track(), ship.available) { missed <= 500 }
+  prove if aiming.has_clear_way(ship.request, ship.track(), ship.supply) { missed <= 500 }
   prove if are_twins(ship, twin)
-      and not aiming.has_clear_way(ship.request, ship.track(), ship.available) {
+      and not aiming.has_clear_way(ship.request, ship.track(), ship.supply) {
     ship.targets == twin.targets
-      and Limits.on_way(ship.request, ship.directions, ship.targets, ship.available)
-        == Limits.on_way(twin.request, twin.directions, twin.targets, twin.available)
+      and Limits.on_way(ship.request, ship.directions, ship.targets, ship.supply)
+        == Limits.on_way(twin.request, twin.directions, twin.targets, twin.supply)
   }
 
   missed <= 500 or missed <= (ship.request.turn - twin.delivered().turn).abs()
@@ -116,7 +115,7 @@ fn tremble(edit ship: Propulsion, request: Effort, steps: Pods<Int>, least: Effo
   proved require is_trembling(ship, steps, least), is_in_band(request, least)
   claim is_trembling(ship, steps, least)
 
-  ship.set(request, ship.available)
+  ship.set(request, ship.supply)
 }
 
 fn advance_and_count(edit ship: Propulsion, edit steps: Pods<Int>, least: Effort) {
