@@ -12,7 +12,7 @@ import ./angle { Angle, degree }
 import ./limits { Limits }
 import ./priorities { Cost, Stern }
 import ./search { Span }
-import ./thrusters { Effort, Pods, Side, Supply, max_pod_thrust, sector_half_width }
+import ./thrusters { Effort, Pod, Pods, Supply, max_pod_thrust, sector_half_width }
 import ./track { Crossing, Track, leads_to, no_crossings, shorten, swivel, tremble }
 import ./turning
 
@@ -67,11 +67,11 @@ fn stern_direction(request: Effort, supply: Supply) -> Angle? {
 }
 
 // The allowed direction that stands in for `wanted`, for a pod that points at `present`.
-fn nearest_allowed(side: Side, wanted: Angle, present: Angle) -> Angle {
-  claim not side.forbids(result)
+fn nearest_allowed(pod: Pod, wanted: Angle, present: Angle) -> Angle {
+  claim not pod.forbids(result)
 
-  if not side.forbids(wanted) { return wanted }
-  middle = side.sector_middle
+  if not pod.forbids(wanted) { return wanted }
+  middle = pod.sector_middle
   guide = if angle.distance(wanted, middle) <= crossing_margin { present } else { wanted }
   if angle.offset(middle, guide) < 0 {
     middle - sector_half_width
@@ -81,7 +81,7 @@ fn nearest_allowed(side: Side, wanted: Angle, present: Angle) -> Angle {
 }
 
 pub spec fn are_allowed(directions: Pods<Angle>) -> Bool {
-  not Side.port.forbids(directions.port) and not Side.starboard.forbids(directions.starboard)
+  not Pod.port.forbids(directions.port) and not Pod.starboard.forbids(directions.starboard)
 }
 
 fn both_allowed(wanted: Pods<Angle>, present: Pods<Angle>) -> Pods<Angle> {
@@ -223,10 +223,10 @@ fn point_for_turn(wanted: Angle, turn: Int, present: Pods<Angle>, at_rest: Limit
 
 // A pod in its sector counts as being through it, so long as `wanted` is on the side that it's
 // moving toward.
-fn carry_on(side: Side, wanted: Angle, previous: Angle, present: Angle) -> Angle {
-  middle = side.sector_middle
+fn carry_on(pod: Pod, wanted: Angle, previous: Angle, present: Angle) -> Angle {
+  middle = pod.sector_middle
   way = angle.offset(previous, present).sign()
-  if side.forbids(present) and way != 0 and way == angle.offset(middle, wanted).sign() {
+  if pod.forbids(present) and way != 0 and way == angle.offset(middle, wanted).sign() {
     middle + way * sector_half_width
   } else {
     present
@@ -277,9 +277,9 @@ fn at_exits(directions: Pods<Angle>, crossings: Pods<Crossing?>) -> Pods<Angle> 
 }
 
 // A pod with nothing to do stops where it is, but not in its sector.
-fn stop(side: Side, present: Angle, crossing: Crossing?) -> Angle {
-  if side.forbids(present) and crossing is some(made) { return made.exit(side) }
-  nearest_allowed(side, present, present)
+fn stop(pod: Pod, present: Angle, crossing: Crossing?) -> Angle {
+  if pod.forbids(present) and crossing is some(made) { return made.exit(pod) }
+  nearest_allowed(pod, present, present)
 }
 
 fn both_stop(track: Track) -> Pods<Angle> {

@@ -6,7 +6,7 @@ import ./angle { Angle }
 import ./limits { Limits }
 import ./priorities { Cost, Stern }
 import ./search { Span }
-import ./thrusters { Effort, PodThrust, Pods, Side, Thrusts, BowThrust, newtons }
+import ./thrusters { BowThrust, Effort, Pod, PodThrust, Pods, Thrusts, newtons }
 import ./turning
 
 // In newton meters. It covers rounding thrusts to whole newtons, and is about 4 N at the bow.
@@ -15,11 +15,11 @@ pub const turn_tolerance = 500
 // What a newton of a pod's thrust does to the hull, and how many it may give.
 data Reach { forward: F64, sideways: F64, turn: F64, thrusts: Span }
 
-fn reach(side: Side, direction: Angle) -> Reach {
+fn reach(pod: Pod, direction: Angle) -> Reach {
   forward = angle.to_radians(direction).cos()
   sideways = angle.to_radians(direction).sin()
-  high = if side.forbids(direction) { 0.0 } else { F64(thrusters.max_pod_thrust) }
-  turn = side.turn_per_newton(direction)
+  high = if pod.forbids(direction) { 0.0 } else { F64(thrusters.max_pod_thrust) }
+  turn = pod.turn_per_newton(direction)
   Reach { forward, sideways, turn, thrusts: Span { low: 0.0, high } }
 }
 
@@ -59,8 +59,8 @@ fn propose(request: Effort, directions: Pods<Angle>, limits: Limits) -> Thrusts 
 pub fn is_safe(thrusts: Thrusts, directions: Pods<Angle>, limits: Limits) -> Bool {
   thrusts.power() <= limits.supply.power
     and limits.allows_forward(thrusts.effort(directions).forward)
-    and (thrusts.pods.port == 0 or not Side.port.forbids(directions.port))
-    and (thrusts.pods.starboard == 0 or not Side.starboard.forbids(directions.starboard))
+    and (thrusts.pods.port == 0 or not Pod.port.forbids(directions.port))
+    and (thrusts.pods.starboard == 0 or not Pod.starboard.forbids(directions.starboard))
 }
 
 pub fn turn_missed(thrusts: Thrusts, turn: Int, directions: Pods<Angle>) -> Int {

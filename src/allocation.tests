@@ -54,8 +54,8 @@ fn any_thrusts(edit rng: random.Rng, directions: Pods<Angle>, supply: Supply) ->
   Thrusts {
     bow: supply.run_bow_thrusters(rng.below(600_001) - 300_000),
     pods: Pods {
-      port: if Side.port.forbids(directions.port) { 0 } else { rng.below(800_001) },
-      starboard: if Side.starboard.forbids(directions.starboard) { 0 } else { rng.below(800_001) },
+      port: if Pod.port.forbids(directions.port) { 0 } else { rng.below(800_001) },
+      starboard: if Pod.starboard.forbids(directions.starboard) { 0 } else { rng.below(800_001) },
     },
   }
 }

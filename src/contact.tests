@@ -128,7 +128,7 @@ test "running along the face isn't a touch, at any heading" {
     north_m: 9000,
     east_m: -9000,
     heading_deg: each(0..360),
-    side: each(quay.Side.all),
+    side: each(quay.BerthSide.all),
   }
 
   heading = F64(berth.heading_deg).to_radians()

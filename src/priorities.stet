@@ -1,6 +1,6 @@
 // What to give up when a request can't be met. A search tries out pushes at the stern, and this
 // module completes each with the bow thrusters and says how good the whole is.
-import ./thrusters { Effort, Supply, max_bow_thrust, bow_thrusters_ahead }
+import ./thrusters { Effort, Supply, bow_thrusters_ahead, max_bow_thrust }
 
 // Kept back so that rounding thrusts to whole newtons can't overdraw the power.
 const rounding_reserve_watts = 50.0

@@ -3,7 +3,7 @@ import json
 import ./control { Station }
 import ./exercise { Exercise }
 import ./ship { Command }
-import ./thrusters { Effort, BowThruster, full_power }
+import ./thrusters { BowThruster, Effort, full_power }
 import ./weather { Current, Wind }
 
 // These are well past what the thrusters can give, which is a matter for the reply's `unmet`.

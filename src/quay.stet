@@ -8,16 +8,17 @@ const max_overlap = 0.01
 pub type Coordinate = Int where -10_000 <= it <= 10_000
 pub type Heading = Int where 0 <= it <= 360
 
-pub table Side | sign: F64 {
-  port         | -1.0
-  starboard    | 1.0
+// The side of the ship that goes to the quay.
+pub table BerthSide | sign: F64 {
+  port              | -1.0
+  starboard         | 1.0
 }
 
-pub Side is Json
+pub BerthSide is Json
 
 // Where the ship should end. The quay's face runs along that heading without end, half a beam to
 // that side.
-pub data Berth { north_m: Coordinate, east_m: Coordinate, heading_deg: Heading, side: Side }
+pub data Berth { north_m: Coordinate, east_m: Coordinate, heading_deg: Heading, side: BerthSide }
 pub Berth is Json
 
 fn Berth.along(self) -> Direction {

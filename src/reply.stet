@@ -10,7 +10,7 @@ import ./propulsion { Propulsion }
 import ./quay { Berth }
 import ./refusal { Refusal }
 import ./session { Session }
-import ./thrusters { Effort, PodThrust, Side, BowThruster, BowThrust }
+import ./thrusters { BowThrust, BowThruster, Effort, Pod, PodThrust }
 import ./weather { Current, Wind }
 
 pub type Outcome = ok | refused(Refusal) | malformed(detail: Text)
@@ -150,10 +150,10 @@ fn report_bow_thruster(
   }
 }
 
-fn report_pod(side: Side, thrust: PodThrust, direction: Angle, target: Angle) -> ThrusterReport {
+fn report_pod(pod: Pod, thrust: PodThrust, direction: Angle, target: Angle) -> ThrusterReport {
   ThrusterReport {
-    name: "{side.name}_pod",
-    state: if side.forbids(direction) {
+    name: "{pod.name}_pod",
+    state: if pod.forbids(direction) {
       :in_forbidden_sector
     } else if direction != target {
       :swiveling
@@ -200,7 +200,7 @@ spec fn Axes.show(self, effort: Effort) -> Bool {
 
 spec fn ThrusterReport.shows_pod(
   self,
-  side: Side,
+  pod: Pod,
   thrust: PodThrust,
   direction: Angle,
   target: Angle,
@@ -210,8 +210,8 @@ spec fn ThrusterReport.shows_pod(
     and identical(@angle_deg, F64(direction) / 10.0)
     and @target_deg is some(degrees)
     and identical(degrees, F64(target) / 10.0)
-    and (@state == :in_forbidden_sector) == side.forbids(direction)
-    and (@state == :swiveling) == (direction != target and not side.forbids(direction))
+    and (@state == :in_forbidden_sector) == pod.forbids(direction)
+    and (@state == :swiveling) == (direction != target and not pod.forbids(direction))
 }
 
 fn report(session: Session, recipient: Sender, outcome: Outcome) -> Reply {

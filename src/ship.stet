@@ -8,7 +8,7 @@ import ./exercise { Exercise }
 import ./hull { Hull }
 import ./propulsion { Propulsion }
 import ./refusal { Refusal }
-import ./thrusters { Effort, Supply, BowThruster, Watts }
+import ./thrusters { BowThruster, Effort, Supply, Watts }
 import ./weather { Current, Wind }
 
 // The simulation moves on in steps of this length.

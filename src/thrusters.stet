@@ -27,9 +27,9 @@ pub const max_pod_thrust = 800_000
 pub type PodThrust = Int where 0 <= it <= max_pod_thrust
 
 // At `sector_middle`, a pod's wash goes straight into the other pod.
-pub table Side | abeam: Int | sector_middle: Angle {
-  port         | -9         | 2700
-  starboard    | 9          | 900
+pub table Pod | abeam: Int | sector_middle: Angle {
+  port        | -9         | 2700
+  starboard   | 9          | 900
 }
 
 pub const sector_half_width = 20 * degree
@@ -86,7 +86,7 @@ pub const bow_efficiency = 75
 pub const pod_efficiency = 130
 
 // The edges of the sector are allowed.
-pub fn Side.forbids(self, direction: Angle) -> Bool {
+pub fn Pod.forbids(self, direction: Angle) -> Bool {
   claim result == match self {
     :port => 2500 < direction < 2900
     :starboard => 700 < direction < 1100
@@ -96,7 +96,7 @@ pub fn Side.forbids(self, direction: Angle) -> Bool {
 }
 
 // The turning moment of a newton of this pod's thrust.
-pub fn Side.turn_per_newton(self, direction: Angle) -> F64 {
+pub fn Pod.turn_per_newton(self, direction: Angle) -> F64 {
   radians = angle.to_radians(direction)
   F64(pods_ahead) * radians.sin() - F64(@abeam) * radians.cos()
 }
@@ -121,7 +121,7 @@ fn component(thrust: PodThrust, cosine: F64) -> Int {
   (F64(thrust) * cosine).round().to_int(-thrust, thrust) else panic("a cosine is from -1 to 1")
 }
 
-fn Side.effort(self, direction: Angle, thrust: PodThrust) -> Effort {
+fn Pod.effort(self, direction: Angle, thrust: PodThrust) -> Effort {
   forward = component(thrust, angle.to_radians(direction).cos())
   sideways = component(thrust, angle.to_radians(direction).sin())
   Effort { forward, sideways, turn: pods_ahead * sideways - @abeam * forward }
@@ -132,8 +132,8 @@ pub fn Thrusts.effort(self, directions: Pods<Angle>) -> Effort {
   claim if self == stopped { result == Effort {} }
 
   at_bow = @bow[0] + @bow[1] + @bow[2]
-  port = Side.port.effort(directions.port, @pods.port)
-  starboard = Side.starboard.effort(directions.starboard, @pods.starboard)
+  port = Pod.port.effort(directions.port, @pods.port)
+  starboard = Pod.starboard.effort(directions.starboard, @pods.starboard)
   Effort {
     forward: port.forward + starboard.forward,
     sideways: at_bow + port.sideways + starboard.sideways,

@@ -22,10 +22,10 @@ test "full power is enough for every thruster at once" {
 }
 
 test "a direction is forbidden just when its wash goes within 20 degrees of the other pod" {
-  (side, other) = each((Side.port, Side.starboard), (Side.starboard, Side.port))
+  (pod, other) = each((Pod.port, Pod.starboard), (Pod.starboard, Pod.port))
   for direction in 0..3600 {
     wash_to_starboard = -angle.to_radians(direction).sin()
-    toward_other = wash_to_starboard * F64((other.abeam - side.abeam).sign())
-    expect side.forbids(direction) == (toward_other > F64(19.95).to_radians().cos())
+    toward_other = wash_to_starboard * F64((other.abeam - pod.abeam).sign())
+    expect pod.forbids(direction) == (toward_other > F64(19.95).to_radians().cos())
   }
 }

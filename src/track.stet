@@ -6,7 +6,7 @@
 part proofs/track
 
 import ./angle { Angle, degree }
-import ./thrusters { Effort, Pods, Side, sector_half_width }
+import ./thrusters { Effort, Pod, Pods, sector_half_width }
 
 // In tenths of a degree for each step of 100 ms, so half a turn takes 30 seconds.
 const swivel_per_step = 6
@@ -31,8 +31,8 @@ pub fn Track.new(
 }
 
 // The edge of the sector where the crossing ends.
-pub fn Crossing.exit(self, side: Side) -> Angle {
-  side.sector_middle + if @is_clockwise { sector_half_width } else { -sector_half_width }
+pub fn Crossing.exit(self, pod: Pod) -> Angle {
+  pod.sector_middle + if @is_clockwise { sector_half_width } else { -sector_half_width }
 }
 
 fn is_a_tremble_from(earlier: Effort, request: Effort, counts_sideways: Bool) -> Bool {
@@ -61,9 +61,9 @@ pub fn Track.still_binding(
 }
 
 // The force points back across the sector, which it didn't when the pod set out.
-fn calls_back(side: Side, crossing: Crossing?, forward: Int) -> Bool {
+fn calls_back(pod: Pod, crossing: Crossing?, forward: Int) -> Bool {
   made = crossing else return false
-  ends_ahead = made.is_clockwise == (side == :port)
+  ends_ahead = made.is_clockwise == (pod == :port)
   ends_ahead == (forward < 0) and forward.sign() != made.request.forward.sign()
 }
 
@@ -78,13 +78,13 @@ pub fn Track.steady(self, request: Effort) -> Effort {
 }
 
 // How far a pod has to swivel, which is positive if it's clockwise.
-fn way(side: Side, present: Angle, crossing: Crossing?, target: Angle) -> Int {
+fn way(pod: Pod, present: Angle, crossing: Crossing?, target: Angle) -> Int {
   made = crossing else return angle.offset(present, target)
 
   // Both are measured clockwise from the sector's clockwise edge, so the sector itself comes last.
-  edge = side.sector_middle + sector_half_width
+  edge = pod.sector_middle + sector_half_width
   way_around = angle.wrap(target - edge) - angle.wrap(present - edge)
-  if side.forbids(present) and made.is_clockwise { way_around + 360 * degree } else { way_around }
+  if pod.forbids(present) and made.is_clockwise { way_around + 360 * degree } else { way_around }
 }
 
 pub fn Track.ways(self, targets: Pods<Angle>) -> Pods<Int> {
@@ -113,15 +113,15 @@ pub fn shorten(ways: Pods<Int>) -> Pods<Int> {
 
 // A pod sets out across its sector when it enters it, or turns back inside it.
 fn new_crossing(
-  side: Side,
+  pod: Pod,
   previous: Angle,
   present: Angle,
   next: Angle,
   request: Effort,
 ) -> Crossing? {
   is_clockwise = angle.offset(present, next) > 0
-  is_carrying_on = side.forbids(present) and is_clockwise == (angle.offset(previous, present) > 0)
-  if is_carrying_on or not side.forbids(next) { return none }
+  is_carrying_on = pod.forbids(present) and is_clockwise == (angle.offset(previous, present) > 0)
+  if is_carrying_on or not pod.forbids(next) { return none }
   Crossing { is_clockwise, request }
 }
 

@@ -2,7 +2,7 @@
 // it's quick enough to try at every step of a swivel before the pods set out.
 import ./angle { Angle }
 import ./priorities
-import ./thrusters { Pods, Side, Supply, Thrusts }
+import ./thrusters { Pod, Pods, Supply, Thrusts }
 
 // A pod, or the bow thrusters together, as a means of turning the ship one way.
 data Lever { turn_per_newton: F64, efficiency: F64, max_thrust: F64 }
@@ -17,10 +17,10 @@ fn bow_lever(working: Int) -> Lever {
 }
 
 // A pod is no use in its forbidden sector, or where it would turn the ship the other way.
-fn pod_lever(side: Side, direction: Angle, turn: Int) -> Lever {
-  arm = F64(turn.sign()) * side.turn_per_newton(direction)
+fn pod_lever(pod: Pod, direction: Angle, turn: Int) -> Lever {
+  arm = F64(turn.sign()) * pod.turn_per_newton(direction)
   Lever {
-    turn_per_newton: if side.forbids(direction) { 0.0 } else { max(arm, 0.0) },
+    turn_per_newton: if pod.forbids(direction) { 0.0 } else { max(arm, 0.0) },
     efficiency: F64(thrusters.pod_efficiency),
     max_thrust: F64(thrusters.max_pod_thrust),
   }

@@ -55,7 +55,7 @@ pub proof fn Track.stepping_keeps_the_aim(
 
 // Nor does it change the way that they take, even as one enters its sector.
 pub proof fn Track.stepping_keeps_the_ways(self, request: Effort, targets: Pods<Angle>) {
-  require not Side.port.forbids(targets.port), not Side.starboard.forbids(targets.starboard)
+  require not Pod.port.forbids(targets.port), not Pod.starboard.forbids(targets.starboard)
   claim @step(request, targets).ways(targets) == shorten(@ways(targets))
   claim @step(request, targets).present == swivel(@present, @ways(targets))
 }
@@ -78,15 +78,15 @@ pub spec fn is_in_band(request: Effort, least: Effort) -> Bool {
 // Either a pod has kept out of its sector so far, or it's bound by a crossing that was made in the
 // band. Then the steps that it has spent there, and those that it still needs, come to 67 at most.
 spec fn is_in_time(
-  side: Side,
+  pod: Pod,
   steps: Int,
   present: Angle,
   crossing: Crossing?,
   least: Effort,
 ) -> Bool {
-  if steps == 0 { return not side.forbids(present) }
+  if steps == 0 { return not pod.forbids(present) }
   made = crossing else return false
-  left = if side.forbids(present) { angle.distance(present, made.exit(side)) } else { 0 }
+  left = if pod.forbids(present) { angle.distance(present, made.exit(pod)) } else { 0 }
   is_in_band(made.request, least) and 0 < 6 * steps <= 405 - left
 }
 
@@ -103,12 +103,12 @@ pub proof fn Track.stepping_stays_in_time(
   counted: Pods<Int>,
   least: Effort,
 ) {
-  require not Side.port.forbids(targets.port), not Side.starboard.forbids(targets.starboard)
+  require not Pod.port.forbids(targets.port), not Pod.starboard.forbids(targets.starboard)
   require @is_in_time(steps, least), @present == targets or is_in_band(request, least)
   require counted.port
-    == steps.port + if Side.port.forbids(@step(request, targets).present.port) { 1 } else { 0 }
+    == steps.port + if Pod.port.forbids(@step(request, targets).present.port) { 1 } else { 0 }
   require counted.starboard
     == steps.starboard
-      + if Side.starboard.forbids(@step(request, targets).present.starboard) { 1 } else { 0 }
+      + if Pod.starboard.forbids(@step(request, targets).present.starboard) { 1 } else { 0 }
   claim @step(request, targets).is_in_time(counted, least)
 }
