@@ -140,7 +140,7 @@ fn lean_within(turn: Int, hardest: Pods<Angle>, at_rest: Limits) -> Pods<Angle> 
   balanced = balance(hardest)
   for lean in 0..sector_half_width + toe {
     leaning = move_toward(hardest, balanced, lean)
-    thrusts = turning.propose(turn, leaning, at_rest.supply)
+    thrusts = turning.thrusts_for_turn(turn, leaning, at_rest.supply)
     if at_rest.allows_forward(thrusts.effort(leaning).forward) { return leaning }
   }
 
@@ -291,7 +291,7 @@ fn both_stop(track: Track) -> Pods<Angle> {
   }
 }
 
-fn propose(request: Effort, track: Track, supply: Supply) -> Pods<Angle> {
+fn propose_targets(request: Effort, track: Track, supply: Supply) -> Pods<Angle> {
   claim are_allowed(result)
   claim is_proposal(result, request, track, supply)
 
@@ -362,35 +362,35 @@ pub fn aim(request: Effort, track: Track, supply: Supply) -> Pods<Angle> {
 
   claim result
     == if has_clear_way(request, track, supply) {
-      propose(request, track, supply)
+      propose_targets(request, track, supply)
     } else {
-      propose(Effort { ..request, sideways: 0 }, track, supply)
+      propose_targets(Effort { ..request, sideways: 0 }, track, supply)
     }
 
   // Those calls were really made, so proofs can use their claims.
-  claim propose(request, track, supply) returns _
+  claim propose_targets(request, track, supply) returns _
   claim has_clear_way(request, track, supply)
-    or propose(Effort { ..request, sideways: 0 }, track, supply) returns _
+    or propose_targets(Effort { ..request, sideways: 0 }, track, supply) returns _
 
   // Asking for sideways force never sends the pods to where they'd turn the ship less well.
   claim if request.sideways == 0 {
-    result == propose(Effort { ..request, sideways: 0 }, track, supply)
+    result == propose_targets(Effort { ..request, sideways: 0 }, track, supply)
   }
 
   claim {
     plain_request = Effort { ..request, sideways: 0 }
-    plain = propose(plain_request, track, supply)
+    plain = propose_targets(plain_request, track, supply)
     if turn_missed_at(result, request, supply) returns missed
         and turn_missed_at(plain, plain_request, supply) returns plain_missed {
       missed <= max(plain_missed, 500)
     }
   }
 
-  proposed = propose(request, track, supply)
+  proposed = propose_targets(request, track, supply)
   if request.sideways == 0 or can_meet_turn_all_the_way(request, track, proposed, supply) {
     proposed
   } else {
-    propose(Effort { ..request, sideways: 0 }, track, supply)
+    propose_targets(Effort { ..request, sideways: 0 }, track, supply)
   }
 }
 
@@ -398,12 +398,12 @@ pub fn aim(request: Effort, track: Track, supply: Supply) -> Pods<Angle> {
 pub spec fn has_clear_way(request: Effort, track: Track, supply: Supply) -> Bool {
   opaque
 
-  propose(request, track, supply) returns _
+  propose_targets(request, track, supply) returns _
     and is_way_clear(
       request,
       track.present,
-      track.ways(propose(request, track, supply)),
-      propose(request, track, supply),
+      track.ways(propose_targets(request, track, supply)),
+      propose_targets(request, track, supply),
       supply,
     )
 }
@@ -437,6 +437,6 @@ pub fn crossings_for(
   is_freed = freed.crossings != binding
     and request != standing
     and request.sideways != 0
-    and can_meet_turn_all_the_way(request, freed, propose(request, freed, supply), supply)
+    and can_meet_turn_all_the_way(request, freed, propose_targets(request, freed, supply), supply)
   if is_freed { freed.crossings } else { binding }
 }

@@ -172,7 +172,7 @@ fn hardest_turn(sign: Int, supply: Supply, may_use: fn(Pods<Angle>) -> Bool) -> 
     for starboard in 0..3600 by 20 {
       directions = Pods<Angle> { port, starboard }
       if not may_use(directions) { continue }
-      thrusts = turning.propose(sign * 1_000_000_000, directions, supply)
+      thrusts = turning.thrusts_for_turn(sign * 1_000_000_000, directions, supply)
       effort = thrusts.effort(directions)
       if effort.forward.abs() <= 20_000 { hardest = max(hardest, sign * effort.turn) }
     }

@@ -32,7 +32,7 @@ fn stern(pods: Pods<Reach>, port: F64, starboard: F64) -> Stern {
   }
 }
 
-fn propose(request: Effort, directions: Pods<Angle>, limits: Limits) -> Thrusts {
+fn search_for_thrusts(request: Effort, directions: Pods<Angle>, limits: Limits) -> Thrusts {
   claim limits.supply.is_shared(result.bow)
 
   pods = Pods {
@@ -86,11 +86,11 @@ fn choose(
 
 fn turn_alone(turn: Int, directions: Pods<Angle>, limits: Limits) -> Thrusts {
   // The formula takes no account of the forward force, so a search steps in if that's too much.
-  by_formula = turning.propose(turn, directions, limits.supply)
+  by_formula = turning.thrusts_for_turn(turn, directions, limits.supply)
   proposed = if limits.allows_forward(by_formula.effort(directions).forward) {
     by_formula
   } else {
-    propose(Effort { turn }, directions, limits)
+    search_for_thrusts(Effort { turn }, directions, limits)
   }
 
   choose(proposed, thrusters.stopped, turn, directions, limits)
@@ -108,7 +108,7 @@ pub fn can_meet_turn(turn: Int, directions: Pods<Angle>, limits: Limits) -> Bool
 fn without_sideways(forward: Int, turn: Int, directions: Pods<Angle>, limits: Limits) -> Thrusts {
   // A search could leave two pods that face each other pushing a little.
   if forward == 0 and turn == 0 { return thrusters.stopped }
-  proposed = propose(Effort { forward, turn }, directions, limits)
+  proposed = search_for_thrusts(Effort { forward, turn }, directions, limits)
   choose(proposed, turn_alone(turn, directions, limits), turn, directions, limits)
 }
 
@@ -138,6 +138,6 @@ pub fn allocate(request: Effort, directions: Pods<Angle>, limits: Limits) -> Thr
 
   heading_first = without_sideways(request.forward, request.turn, directions, limits)
   if request.sideways == 0 { return heading_first }
-  proposed = propose(request, directions, limits)
+  proposed = search_for_thrusts(request, directions, limits)
   choose(proposed, heading_first, request.turn, directions, limits)
 }

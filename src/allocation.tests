@@ -103,8 +103,8 @@ test "the formula for a turn is safe, and comes as close as the search does" (se
     supply = with_trips(trips, power)
     directions = any_directions(edit rng)
     turn = rng.below(700_000_000) - 350_000_000
-    by_formula = turning.propose(turn, directions, supply)
-    by_search = propose(Effort { turn }, directions, Limits.any_push(supply))
+    by_formula = turning.thrusts_for_turn(turn, directions, supply)
+    by_search = search_for_thrusts(Effort { turn }, directions, Limits.any_push(supply))
     expect is_safe(by_formula, directions, Limits.any_push(supply))
     gap = turn_missed(by_formula, turn, directions) - turn_missed(by_search, turn, directions)
     expect gap.abs() <= 500

@@ -68,7 +68,7 @@ pub fn hardest_turn(turn: Int, directions: Pods<Angle>, supply: Supply) -> F64 {
 }
 
 // The setting that turns the ship hardest, scaled down if that's more than was asked for.
-pub fn propose(turn: Int, directions: Pods<Angle>, supply: Supply) -> Thrusts {
+pub fn thrusts_for_turn(turn: Int, directions: Pods<Angle>, supply: Supply) -> Thrusts {
   claim supply.is_shared(result.bow)
 
   watts = priorities.usable_power(supply)

@@ -138,23 +138,30 @@ proof fn swiveling_keeps_the_targets(
   next: Track,
   supply: Supply,
 ) {
-  require propose(request, track, supply) returns _, propose(request, next, supply) returns _
+  require propose_targets(request, track, supply) returns _,
+    propose_targets(request, next, supply) returns _
   require sent.forward == request.forward
-  require next == track.step(sent, propose(request, track, supply))
-  claim propose(request, next, supply) == propose(request, track, supply)
+  require next == track.step(sent, propose_targets(request, track, supply))
+  claim propose_targets(request, next, supply) == propose_targets(request, track, supply)
 
-  track.stepping_keeps_the_aim(sent, request, propose(request, track, supply))
+  track.stepping_keeps_the_aim(sent, request, propose_targets(request, track, supply))
 
   // Both proposals come from the same steps, and differ only in where they start.
-  prove is_proposal(propose(request, track, supply), request, track, supply)
-  prove is_proposal(propose(request, next, supply), request, next, supply)
+  prove is_proposal(propose_targets(request, track, supply), request, track, supply)
+  prove is_proposal(propose_targets(request, next, supply), request, next, supply)
 
   if stern_direction(track.steady(request), supply) is some(wanted) {
     at_rest = Limits.at_rest(request, supply)
     from = starting_point(wanted, request, track, supply)
     next_from = starting_point(wanted, request, next, supply)
-    prove is_proposal_from(propose(request, track, supply), wanted, from, request, supply)
-    prove is_proposal_from(propose(request, next, supply), wanted, next_from, request, supply)
+    prove is_proposal_from(propose_targets(request, track, supply), wanted, from, request, supply)
+    prove is_proposal_from(
+      propose_targets(request, next, supply),
+      wanted,
+      next_from,
+      request,
+      supply,
+    )
     targets = point_for_turn(wanted, request.turn, from, at_rest)
     swiveling_changes_side_at_most_once(wanted, wanted, sent, track, targets)
     swiveling_changes_side_at_most_once(wanted, 0, sent, track, targets)
@@ -166,13 +173,14 @@ proof fn swiveling_keeps_the_targets(
 
 // The sideways force that bound a pod only says when it's freed, and not where it goes.
 proof fn twins_propose_alike(request: Effort, track: Track, twin: Track, supply: Supply) {
-  require propose(request, track, supply) returns _, propose(request, twin, supply) returns _
+  require propose_targets(request, track, supply) returns _,
+    propose_targets(request, twin, supply) returns _
   require track.without_sideways() == twin.without_sideways()
-  claim propose(request, track, supply) == propose(request, twin, supply)
+  claim propose_targets(request, track, supply) == propose_targets(request, twin, supply)
 
   prove track.steady(request) == twin.steady(request)
-  prove is_proposal(propose(request, track, supply), request, track, supply)
-  prove is_proposal(propose(request, twin, supply), request, twin, supply)
+  prove is_proposal(propose_targets(request, track, supply), request, track, supply)
+  prove is_proposal(propose_targets(request, twin, supply), request, twin, supply)
 
   if stern_direction(track.steady(request), supply) is some(wanted) {
     prove starting_point(wanted, request, track, supply)
@@ -204,7 +212,7 @@ pub proof fn a_clear_way_stays_clear(request: Effort, track: Track, next: Track,
 
   if has_clear_way(request, track, supply) {
     swiveling_keeps_the_targets(request, request, track, next, supply)
-    track.stepping_keeps_the_ways(request, propose(request, track, supply))
+    track.stepping_keeps_the_ways(request, propose_targets(request, track, supply))
   }
 }
 
@@ -218,7 +226,7 @@ pub proof fn a_clear_way_meets_the_turn(request: Effort, track: Track, supply: S
 
   if has_clear_way(request, track, supply) {
     targets = aim(request, track, supply)
-    prove targets == propose(request, track, supply)
+    prove targets == propose_targets(request, track, supply)
     prove is_way_clear(request, track.present, track.ways(targets), targets, supply)
     prove is_clear_at(
       request.turn,
