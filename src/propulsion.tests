@@ -2,18 +2,18 @@ import random
 import ./helpers { full_supply, in_kilonewtons, with_trips }
 
 fn settle(edit propulsion: Propulsion) {
-  while propulsion.directions != propulsion.targets { propulsion.advance() }
+  while not propulsion.is_at_rest() { propulsion.advance() }
 }
 
 test "going astern takes 30 seconds of swiveling, and never pushes ahead" {
   var propulsion = Propulsion()
   propulsion.set(Effort { forward: -600_000 }, full_supply)
   for _ in 0..300 {
-    expect propulsion.directions != propulsion.targets and propulsion.delivered().forward <= 0
+    expect not propulsion.is_at_rest() and propulsion.delivered().forward <= 0
     propulsion.advance()
   }
 
-  expect propulsion.directions == Pods { port: 1800, starboard: 1800 }
+  expect propulsion.directions() == Pods { port: 1800, starboard: 1800 }
   expect (propulsion.delivered().forward + 600_000).abs() < 10
 }
 
@@ -26,10 +26,10 @@ test "a pod stops while it crosses its sector, and the others hold the turn" {
 
   propulsion.set(Effort { ..request, forward: -300_000 }, full_supply)
   var steps_in_sector = 0
-  while propulsion.directions != propulsion.targets {
+  while not propulsion.is_at_rest() {
     propulsion.advance()
     expect (propulsion.delivered().turn - request.turn).abs() <= 500
-    if 700 < propulsion.directions.starboard < 1100 {
+    if 700 < propulsion.directions().starboard < 1100 {
       expect propulsion.thrusts.pods.starboard == 0
       steps_in_sector += 1
     }
@@ -60,12 +60,12 @@ test "the pods come to rest though a console repeats its request at every step" 
   supply = Supply(rng.below(thrusters.full_power))
   for _ in 0..400 {
     propulsion.set(request, supply)
-    if propulsion.directions == propulsion.targets { break }
+    if propulsion.is_at_rest() { break }
     propulsion.advance()
   }
 
   propulsion.set(request, supply)
-  expect propulsion.directions == propulsion.targets
+  expect propulsion.is_at_rest()
 }
 
 // The most turn that's lost while the pods swivel, when sideways force is added to a request.
@@ -114,7 +114,7 @@ fn expect_no_turn_lost(start: Propulsion, request: Effort, supply: Supply) {
   loop {
     expect (ship.delivered().turn - request.turn).abs()
       <= max((twin.delivered().turn - request.turn).abs(), 500)
-    if ship.directions == ship.targets and twin.directions == twin.targets { return }
+    if ship.is_at_rest() and twin.is_at_rest() { return }
     ship.advance()
     twin.advance()
   }
@@ -168,7 +168,7 @@ test "a joystick that trembles at every step doesn't hold the pods back from the
   best = allocate(twin.request, twin.targets, twin.targets, supply).effort(twin.targets)
   for _ in 0..300 {
     propulsion.set(Effort { ..request, sideways: request.sideways + rng.below(5000) }, supply)
-    if propulsion.directions == propulsion.targets { break }
+    if propulsion.is_at_rest() { break }
     propulsion.advance()
   }
 
@@ -324,8 +324,8 @@ fn expect_no_pod_kept_in_sector(edit propulsion: Propulsion, low: Int, edit rng:
 
     hold -= 1
     propulsion.advance()
-    if 2500 < propulsion.directions.port < 2900 { port_steps += 1 }
-    if 700 < propulsion.directions.starboard < 1100 { starboard_steps += 1 }
+    if 2500 < propulsion.directions().port < 2900 { port_steps += 1 }
+    if 700 < propulsion.directions().starboard < 1100 { starboard_steps += 1 }
   }
 
   expect port_steps <= 100 and starboard_steps <= 100
@@ -385,7 +385,7 @@ test "with all three tripped, a hand that wavers about zero doesn't keep a pod s
   for step in 0..600 {
     propulsion.set(in_kilonewtons(low + step / 5 % 2 * 20, 600, 0), with_trips(3))
     propulsion.advance()
-    if 700 < propulsion.directions.starboard < 1100 { steps_in_sector += 1 }
+    if 700 < propulsion.directions().starboard < 1100 { steps_in_sector += 1 }
   }
 
   expect steps_in_sector <= 100
@@ -406,11 +406,11 @@ test "a pod crosses its sector for a turn only if a trip leaves it too weak wher
   settle(edit propulsion)
   propulsion.set(in_kilonewtons(0, 0, 150_000), full_supply)
   settle(edit propulsion)
-  expect propulsion.directions.port == 2500
+  expect propulsion.directions().port == 2500
 
   propulsion.set(in_kilonewtons(forward, 0, turn), with_trips(trips))
   settle(edit propulsion)
-  expect propulsion.directions.port == edge
+  expect propulsion.directions().port == edge
 }
 
 test "a trembling hand doesn't call back a pod that's crossing for the turn" (seed: u64) {
@@ -463,8 +463,8 @@ fn expect_no_harm_from_a_tremble(
 
     hold -= 1
     propulsion.advance()
-    if 2500 < propulsion.directions.port < 2900 { port_steps += 1 }
-    if 700 < propulsion.directions.starboard < 1100 { starboard_steps += 1 }
+    if 2500 < propulsion.directions().port < 2900 { port_steps += 1 }
+    if 700 < propulsion.directions().starboard < 1100 { starboard_steps += 1 }
   }
 
   expect port_steps <= 100 and starboard_steps <= 100
@@ -518,7 +518,8 @@ test "with all three tripped, a bound pod gives up no more forward force than a 
   settle(edit propulsion)
   fresh.set(request, with_trips(3))
   settle(edit fresh)
-  expect propulsion.crossings.starboard is not none and propulsion.delivered() == fresh.delivered()
+  expect propulsion.track.crossings.starboard is not none
+    and propulsion.delivered() == fresh.delivered()
 }
 
 test "a hand that starts to tremble doesn't keep a pod that's crossing in a gentle walk" {
@@ -537,7 +538,7 @@ fn starting_to_cross() -> Propulsion {
   settle(edit propulsion)
   propulsion.set(in_kilonewtons(-10, 100, 0), full_supply)
   propulsion.advance()
-  expect propulsion.directions.starboard == 706 and propulsion.targets.starboard == 1100
+  expect propulsion.directions().starboard == 706 and propulsion.targets.starboard == 1100
   propulsion
 }
 
@@ -570,7 +571,7 @@ test "a pod that's near its sector's astern edge doesn't turn back to where a tr
   propulsion.set(Effort { forward: -300_000 }, full_supply)
   settle(edit propulsion)
   propulsion.set(in_kilonewtons(0, 0, 400_000), with_trips(3))
-  while propulsion.directions.port < 2550 { propulsion.advance() }
+  while propulsion.directions().port < 2550 { propulsion.advance() }
   for turn in [191_000, 192_000] {
     propulsion.set(in_kilonewtons(0, 0, turn), with_trips(3))
     settle(edit propulsion)
@@ -587,7 +588,7 @@ test "a small force that calls no pod back is met, even while one is bound" {
     settle(edit propulsion)
   }
 
-  expect propulsion.crossings.starboard is not none
+  expect propulsion.track.crossings.starboard is not none
   expect (propulsion.delivered().forward - 15_000).abs() < 10
 }
 
@@ -637,16 +638,18 @@ test "a hand that moves smoothly by more than a tremble is answered as if no pod
       turn: propulsion.request.turn + stride.turn,
     }
 
-    is_held = (propulsion.crossings.port is not none and not has_moved(bound_by.port, request))
-      or (propulsion.crossings.starboard is not none and not has_moved(bound_by.starboard, request))
+    is_held = (propulsion.track.crossings.port is not none
+        and not has_moved(bound_by.port, request))
+      or (propulsion.track.crossings.starboard is not none
+        and not has_moved(bound_by.starboard, request))
     propulsion.set(request, supply)
     if not is_held {
-      free = Track(propulsion.previous, propulsion.directions)
-      expect propulsion.track() == free and propulsion.targets == aiming.aim(request, free, supply)
+      free = Track(propulsion.track.previous, propulsion.directions())
+      expect propulsion.track == free and propulsion.targets == aiming.aim(request, free, supply)
     }
 
-    if propulsion.crossings.port is none { bound_by.port = request }
-    if propulsion.crossings.starboard is none { bound_by.starboard = request }
+    if propulsion.track.crossings.port is none { bound_by.port = request }
+    if propulsion.track.crossings.starboard is none { bound_by.starboard = request }
     propulsion.advance()
   }
 }
@@ -659,7 +662,7 @@ test "a hand that creeps to no sideways force frees no pod, until it goes on pas
   settle(edit propulsion)
   for (sideways, is_bound) in [(15, true), (0, true), (-1, false)] {
     propulsion.set(in_kilonewtons(-10, sideways, 0), full_supply)
-    expect (propulsion.crossings.starboard is not none) == is_bound
+    expect (propulsion.track.crossings.starboard is not none) == is_bound
   }
 }
 
@@ -669,7 +672,7 @@ test "nor does one that has to wait for the turn, until it moves again when the 
   propulsion.set(in_kilonewtons(300, 0, -140_000), supply)
   settle(edit propulsion)
   propulsion.set(in_kilonewtons(-600, 0, -140_000), supply)
-  while propulsion.crossings.starboard is none { propulsion.advance() }
+  while propulsion.track.crossings.starboard is none { propulsion.advance() }
 
   // By hand, the turn is beyond the bow's 36,000 kN·m and one pod's 104,300.
   for sideways in [15, 30] {
@@ -678,9 +681,9 @@ test "nor does one that has to wait for the turn, until it moves again when the 
 
   settle(edit propulsion)
   propulsion.set(propulsion.request, supply)
-  expect propulsion.crossings.starboard is not none
+  expect propulsion.track.crossings.starboard is not none
   propulsion.set(in_kilonewtons(-600, 31, -140_500), supply)
-  expect propulsion.crossings.starboard is none
+  expect propulsion.track.crossings.starboard is none
 }
 
 // Binds a pod astern of its sector if a small force can, and then trembles toward a hard turn.

@@ -165,7 +165,8 @@ fn report_pod(pod: Pod, thrust: PodThrust, direction: Angle, target: Angle) -> T
 }
 
 fn report_thrusters(propulsion: Propulsion) -> List<ThrusterReport> {
-  Propulsion { thrusts, directions, targets, supply, .. } = propulsion
+  Propulsion { thrusts, targets, supply, .. } = propulsion
+  directions = propulsion.directions()
   bow = List.filled_by(
     thrusters.bow_thruster_count,
     i => report_bow_thruster(BowThruster.all[i], thrusts.bow[i], supply.tripped[i]),
@@ -212,7 +213,8 @@ spec fn ThrusterReport.shows_pod(
 fn report(session: Session, recipient: Sender, outcome: Outcome) -> Reply {
   // It shows the standing request, what the thrusters give now, and the exact difference.
   claim {
-    Propulsion { request, thrusts, directions, .. } = session.ship.propulsion
+    Propulsion { request, thrusts, .. } = session.ship.propulsion
+    directions = session.ship.propulsion.directions()
     EffortReport { requested, delivered, unmet } = result.effort
     requested.show(request)
       and delivered.show(thrusts.effort(directions))
@@ -223,7 +225,8 @@ fn report(session: Session, recipient: Sender, outcome: Outcome) -> Reply {
 
   // Each thruster's figures are its own.
   claim {
-    Propulsion { thrusts, directions, targets, .. } = session.ship.propulsion
+    Propulsion { thrusts, targets, .. } = session.ship.propulsion
+    directions = session.ship.propulsion.directions()
     shown = result.thrusters
     shown.size == 5
       and every i in 0..3 { shows(shown[i].thrust_kn, thrusts.bow[i]) }

@@ -148,7 +148,7 @@ pub fn Ship.obey(edit self, sender: Sender, command: Command) fails Refusal {
   }
 
   // Only time moves a pod, so a flood of commands can't swivel one faster.
-  claim @propulsion.directions == old @propulsion.directions and @elapsed == old @elapsed
+  claim @propulsion.directions() == (old @propulsion).directions() and @elapsed == old @elapsed
 
   // Only an exercise places the hull, and it leaves the thrusters just as they were.
   claim if succeeds and command is :begin(exercise) {
@@ -214,8 +214,9 @@ pub fn Ship.advance(edit self) {
 
   // A pod swivels at most 0.6 degrees in 100 ms.
   claim @elapsed == old @elapsed + 100ms
-  claim angle.distance(old @propulsion.directions.port, @propulsion.directions.port) <= 6
-  claim angle.distance(old @propulsion.directions.starboard, @propulsion.directions.starboard) <= 6
+  claim angle.distance((old @propulsion).directions().port, @propulsion.directions().port) <= 6
+  claim angle.distance((old @propulsion).directions().starboard, @propulsion.directions().starboard)
+    <= 6
 
   // An offer lapses just when its time is up.
   claim if old @control.offer is some(earlier) {

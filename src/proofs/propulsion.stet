@@ -30,17 +30,17 @@ pub fn sideways_force_costs_no_turn(
 spec fn are_twins(ship: Propulsion, twin: Propulsion) -> Bool {
   twin.request == Effort { ..ship.request, sideways: 0 }
     and identical(twin.supply, ship.supply)
-    and (ship.track().without_sideways() == twin.track().without_sideways()
-      or aiming.has_clear_way(ship.request, ship.track(), ship.supply))
+    and (ship.track.without_sideways() == twin.track.without_sideways()
+      or aiming.has_clear_way(ship.request, ship.track, ship.supply))
 }
 
 proof fn twins_share_targets(ship: Propulsion, twin: Propulsion) {
   claim if are_twins(ship, twin) {
-    ship.targets == twin.targets or aiming.has_clear_way(ship.request, ship.track(), ship.supply)
+    ship.targets == twin.targets or aiming.has_clear_way(ship.request, ship.track, ship.supply)
   }
 
-  if are_twins(ship, twin) and not aiming.has_clear_way(ship.request, ship.track(), ship.supply) {
-    aiming.twins_aim_alike(ship.request, ship.track(), twin.request, twin.track(), ship.supply)
+  if are_twins(ship, twin) and not aiming.has_clear_way(ship.request, ship.track, ship.supply) {
+    aiming.twins_aim_alike(ship.request, ship.track, twin.request, twin.track, ship.supply)
   }
 }
 
@@ -48,11 +48,11 @@ fn advance_twins(edit ship: Propulsion, edit twin: Propulsion) {
   proved require are_twins(ship, twin)
   claim are_twins(ship, twin) and ship.request == old ship.request
 
-  spec track = ship.track()
+  spec track = ship.track
   proof twins_share_targets(ship, twin)
-  proof track.stepping_keeps_twins(twin.track(), ship.request, ship.targets)
+  proof track.stepping_keeps_twins(twin.track, ship.request, ship.targets)
   ship.advance()
-  proof aiming.a_clear_way_stays_clear(ship.request, track, ship.track(), ship.supply)
+  proof aiming.a_clear_way_stays_clear(ship.request, track, ship.track, ship.supply)
   twin.advance()
 }
 
@@ -60,15 +60,15 @@ fn turns_as_well(ship: Propulsion, twin: Propulsion) -> Bool {
   claim if are_twins(ship, twin) { result }
 
   proof twins_share_targets(ship, twin)
-  proof aiming.a_clear_way_meets_the_turn(ship.request, ship.track(), ship.supply)
-  prove allocate(ship.request, ship.directions, ship.targets, ship.supply) returns _
+  proof aiming.a_clear_way_meets_the_turn(ship.request, ship.track, ship.supply)
+  prove allocate(ship.request, ship.directions(), ship.targets, ship.supply) returns _
   missed = (ship.request.turn - ship.delivered().turn).abs()
-  prove if aiming.has_clear_way(ship.request, ship.track(), ship.supply) { missed <= 500 }
+  prove if aiming.has_clear_way(ship.request, ship.track, ship.supply) { missed <= 500 }
   prove if are_twins(ship, twin)
-      and not aiming.has_clear_way(ship.request, ship.track(), ship.supply) {
+      and not aiming.has_clear_way(ship.request, ship.track, ship.supply) {
     ship.targets == twin.targets
-      and Limits.on_way(ship.request, ship.directions, ship.targets, ship.supply)
-        == Limits.on_way(twin.request, twin.directions, twin.targets, twin.supply)
+      and Limits.on_way(ship.request, ship.directions(), ship.targets, ship.supply)
+        == Limits.on_way(twin.request, twin.directions(), twin.targets, twin.supply)
   }
 
   missed <= 500 or missed <= (ship.request.turn - twin.delivered().turn).abs()
@@ -82,7 +82,7 @@ pub fn a_tremble_keeps_no_pod_in_its_sector(
   least: Effort,
   events: [Effort?],
 ) -> Pods<Int> {
-  proved require start.directions == start.targets
+  proved require start.is_at_rest()
   proved require every event in events {
     if event is some(request) { is_in_band(request, least) }
   }
@@ -106,9 +106,9 @@ pub fn a_tremble_keeps_no_pod_in_its_sector(
 
 // Nothing moves until the first request in the band, and no later one leaves it.
 spec fn is_trembling(ship: Propulsion, steps: Pods<Int>, least: Effort) -> Bool {
-  ship.track().is_in_time(steps, least)
+  ship.track.is_in_time(steps, least)
     and (is_in_band(ship.request, least)
-      or (ship.directions == ship.targets and steps.port == 0 and steps.starboard == 0))
+      or (ship.is_at_rest() and steps.port == 0 and steps.starboard == 0))
 }
 
 fn tremble(edit ship: Propulsion, request: Effort, steps: Pods<Int>, least: Effort) {
@@ -125,7 +125,7 @@ fn advance_and_count(edit ship: Propulsion, edit steps: Pods<Int>, least: Effort
   spec before = ship
   spec earlier = steps
   ship.advance()
-  if 2500 < ship.directions.port < 2900 { steps.port += 1 }
-  if 700 < ship.directions.starboard < 1100 { steps.starboard += 1 }
-  proof before.track().stepping_stays_in_time(before.request, before.targets, earlier, steps, least)
+  if 2500 < ship.directions().port < 2900 { steps.port += 1 }
+  if 700 < ship.directions().starboard < 1100 { steps.starboard += 1 }
+  proof before.track.stepping_stays_in_time(before.request, before.targets, earlier, steps, least)
 }
