@@ -9,11 +9,12 @@ part proofs/aiming
 
 import ./allocation
 import ./angle { Angle, degree }
+import ./binding { Crossing, tremble }
 import ./limits { Limits }
 import ./priorities { Cost, Stern }
 import ./search { Span }
 import ./thrusters { Effort, Pod, Pods, Supply, max_pod_thrust, sector_half_width }
-import ./track { Crossing, Track, leads_to, no_crossings, shorten, swivel, tremble }
+import ./track { Track, leads_to, shorten, swivel }
 import ./turning
 
 // Crossing its sector costs a pod seven seconds of thrust. So when the wanted direction is this
@@ -33,6 +34,7 @@ const least_force_to_turn = 2.0
 // A turn that isn't met has to be at least this much of the hardest that the thrusters could give.
 const least_share_of_turn = 0.95
 
+const dead_ahead: Angle = 0
 const ahead = Pods<Angle> { port: 0, starboard: 0 }
 const astern = Pods<Angle> { port: 180 * degree, starboard: 180 * degree }
 const arrived = Pods<Int> { port: 0, starboard: 0 }
@@ -221,27 +223,6 @@ fn point_for_turn(wanted: Angle, turn: Int, present: Pods<Angle>, at_rest: Limit
   )
 }
 
-// A pod in its sector counts as being through it, so long as `wanted` is on the side that it's
-// moving toward.
-fn carry_on(pod: Pod, wanted: Angle, previous: Angle, present: Angle) -> Angle {
-  middle = pod.sector_middle
-  way = angle.offset(previous, present).sign()
-  if pod.forbids(present) and way != 0 and way == angle.offset(middle, wanted).sign() {
-    middle + way * sector_half_width
-  } else {
-    present
-  }
-}
-
-fn both_carry_on(wanted: Angle, track: Track) -> Pods<Angle> {
-  claim never panics
-
-  Pods {
-    port: carry_on(:port, wanted, track.previous.port, track.present.port),
-    starboard: carry_on(:starboard, wanted, track.previous.starboard, track.present.starboard),
-  }
-}
-
 // A pod has less leverage astern of its sector than ahead of it. That only costs too much of the
 // turn once a trip has left the pods with more of the work.
 fn is_weak_astern(wanted: Angle, request: Effort, supply: Supply) -> Bool {
@@ -256,24 +237,28 @@ fn is_weak_astern(wanted: Angle, request: Effort, supply: Supply) -> Bool {
 
 // Where the pods count as being, when it's decided which side of a sector they go to.
 fn starting_point(wanted: Angle, request: Effort, track: Track, supply: Supply) -> Pods<Angle> {
-  if is_weak_astern(wanted, request, supply) { return at_exits(ahead, track.crossings) }
+  binding.carry_bound_pods_on(free_starting_point(wanted, request, track, supply), track.crossings)
+}
 
-  // A pod that turned back astern would have to stay there, even if a tremble then left it weak.
+fn free_starting_point(
+  wanted: Angle,
+  request: Effort,
+  track: Track,
+  supply: Supply,
+) -> Pods<Angle> {
+  // A pod that would be too weak astern of its sector counts as ahead of it, wherever it is.
+  if is_weak_astern(wanted, request, supply) { return ahead }
+
+  // A pod that turned back astern would be bound there, even if a tremble then left it too weak. So
+  // where one could, the force counts as leaning dead ahead, whatever `wanted` is. That carries a
+  // pod on if it's going to its sector's forward edge, and not if it's going astern.
   trembled = Effort {
     forward: request.forward + tremble.forward,
     turn: request.turn + request.turn.sign() * tremble.turn,
   }
 
-  lean = if is_weak_astern(wanted, trembled, supply) { 0 } else { wanted }
-  at_exits(both_carry_on(lean, track), track.crossings)
-}
-
-// A pod that's bound by a crossing counts as being where that ends.
-fn at_exits(directions: Pods<Angle>, crossings: Pods<Crossing?>) -> Pods<Angle> {
-  Pods {
-    port: crossings.port?.exit(:port) else directions.port,
-    starboard: crossings.starboard?.exit(:starboard) else directions.starboard,
-  }
+  lean = if is_weak_astern(wanted, trembled, supply) { dead_ahead } else { wanted }
+  binding.carry_free_pods_on(lean, track)
 }
 
 // A pod with nothing to do stops where it is, but not in its sector.
@@ -295,7 +280,8 @@ fn propose_targets(request: Effort, track: Track, supply: Supply) -> Pods<Angle>
   claim are_allowed(result)
   claim is_proposal(result, request, track, supply)
 
-  wanted = stern_direction(track.steady(request), supply) else return both_stop(track)
+  wanted =
+    stern_direction(binding.steady(request, track.crossings), supply) else return both_stop(track)
   from = starting_point(wanted, request, track, supply)
   point_for_turn(wanted, request.turn, from, Limits.at_rest(request, supply))
 }
@@ -408,35 +394,9 @@ pub spec fn has_clear_way(request: Effort, track: Track, supply: Supply) -> Bool
     )
 }
 
-// The crossings that bind the pods, once this request has replaced the standing one.
-pub fn crossings_for(
-  request: Effort,
-  standing: Effort,
-  track: Track,
-  supply: Supply,
-) -> Pods<Crossing?> {
-  claim {
-    crossings = track.still_binding(standing, request, counts_sideways: true)
-    is_clear = has_clear_way(request, Track { ..track, crossings }, supply)
-    if request != standing and request.sideways != 0 and is_clear {
-      result == crossings
-    } else {
-      result == track.still_binding(standing, request, counts_sideways: false)
-    }
-  }
+// Whether `aim` would send the pods for the whole request, sideways force and all.
+pub fn can_set_out(request: Effort, track: Track, supply: Supply) -> Bool {
+  claim result == has_clear_way(request, track, supply)
 
-  binding = track.still_binding(standing, request, counts_sideways: false)
-
-  // A move in the sideways force frees a pod too, but only if the pods can then go straight for it.
-  // Otherwise they have to do just what they would without it. A repeated request is no move.
-  freed = Track {
-    ..track,
-    crossings: track.still_binding(standing, request, counts_sideways: true),
-  }
-
-  is_freed = freed.crossings != binding
-    and request != standing
-    and request.sideways != 0
-    and can_meet_turn_all_the_way(request, freed, propose_targets(request, freed, supply), supply)
-  if is_freed { freed.crossings } else { binding }
+  can_meet_turn_all_the_way(request, track, propose_targets(request, track, supply), supply)
 }

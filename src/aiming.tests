@@ -33,7 +33,7 @@ test "a pod that has entered its sector carries on, until the trim is taken off"
   track = Track {
     previous: Pods { port: 1100, starboard: 724 },
     present: Pods { port: 1094, starboard: 730 },
-    crossings: no_crossings,
+    crossings: binding.no_crossings,
   }
 
   (forward, edge) = each((-60_000, 1100), (-5000, 1100), (0, 700), (10_000, 700))

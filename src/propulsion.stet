@@ -4,9 +4,10 @@ part proofs/propulsion
 import ./aiming
 import ./allocation
 import ./angle { Angle }
+import ./binding
 import ./limits { Limits }
 import ./thrusters { Effort, Pods, Supply, Thrusts }
-import ./track { Track, is_in_band, no_crossings }
+import ./track { Track, is_in_band }
 
 pub type Propulsion {
   pub readonly request: Effort,
@@ -94,11 +95,7 @@ pub fn Propulsion.set(edit self, request: Effort, supply: Supply) {
   claim @request == request and identical(@supply, supply)
   claim @track.present == old @track.present and @track.previous == old @track.previous
   claim @track.crossings
-    == if supply == old @supply {
-      aiming.crossings_for(request, old @request, old @track, supply)
-    } else {
-      no_crossings
-    }
+    == binding.after_change(old @track, old @request, old @supply, request, supply)
 
   // However small its steps were, a move of over 20 kN sideways is answered as by free pods, unless
   // it's to zero or they would have to wait for the turn.
@@ -107,13 +104,7 @@ pub fn Propulsion.set(edit self, request: Effort, supply: Supply) {
     @track == free or request.sideways == 0 or not aiming.has_clear_way(request, free, supply)
   }
 
-  // A trip or a change in the power is no tremble.
-  crossings = if supply == @supply {
-    aiming.crossings_for(request, @request, @track, supply)
-  } else {
-    no_crossings
-  }
-
+  crossings = binding.after_change(@track, @request, @supply, request, supply)
   self = answering(request, Track { ..@track, crossings }, supply)
 }
 

@@ -58,14 +58,18 @@ proof fn swiveling_changes_side_at_most_once(
   require are_allowed(to), is_on_beam(wanted, to)
   claim {
     next = track.step(request, to)
-    from = at_exits(both_carry_on(lean, next), next.crossings)
-    on_same_side(wanted, from, at_exits(both_carry_on(lean, track), track.crossings))
-      or on_same_side(wanted, from, to)
+    from = binding.carry_bound_pods_on(binding.carry_free_pods_on(lean, next), next.crossings)
+    on_same_side(
+      wanted,
+      from,
+      binding.carry_bound_pods_on(binding.carry_free_pods_on(lean, track), track.crossings),
+    ) or on_same_side(wanted, from, to)
   }
 
   claim {
-    from = at_exits(ahead, track.step(request, to).crossings)
-    on_same_side(wanted, from, at_exits(ahead, track.crossings)) or on_same_side(wanted, from, to)
+    from = binding.carry_bound_pods_on(ahead, track.step(request, to).crossings)
+    on_same_side(wanted, from, binding.carry_bound_pods_on(ahead, track.crossings))
+      or on_same_side(wanted, from, to)
   }
 }
 
@@ -97,10 +101,11 @@ proof fn swiveling_keeps_the_pointing(
   }
 }
 
-// What `propose` works out. With its searches, it's too large for the prover to look inside.
+// What `propose_targets` works out. With its searches, it's too large for the prover to look
+// inside.
 spec fn is_proposal(targets: Pods<Angle>, request: Effort, track: Track, supply: Supply) -> Bool {
-  stern_direction(track.steady(request), supply) returns _
-    and if stern_direction(track.steady(request), supply) is some(wanted) {
+  stern_direction(binding.steady(request, track.crossings), supply) returns _
+    and if stern_direction(binding.steady(request, track.crossings), supply) is some(wanted) {
       starting_point(wanted, request, track, supply) returns _
         and is_proposal_from(
           targets,
@@ -150,7 +155,7 @@ proof fn swiveling_keeps_the_targets(
   prove is_proposal(propose_targets(request, track, supply), request, track, supply)
   prove is_proposal(propose_targets(request, next, supply), request, next, supply)
 
-  if stern_direction(track.steady(request), supply) is some(wanted) {
+  if stern_direction(binding.steady(request, track.crossings), supply) is some(wanted) {
     at_rest = Limits.at_rest(request, supply)
     from = starting_point(wanted, request, track, supply)
     next_from = starting_point(wanted, request, next, supply)
@@ -164,7 +169,7 @@ proof fn swiveling_keeps_the_targets(
     )
     targets = point_for_turn(wanted, request.turn, from, at_rest)
     swiveling_changes_side_at_most_once(wanted, wanted, sent, track, targets)
-    swiveling_changes_side_at_most_once(wanted, 0, sent, track, targets)
+    swiveling_changes_side_at_most_once(wanted, dead_ahead, sent, track, targets)
     swiveling_keeps_the_pointing(wanted, request.turn, from, next_from, at_rest)
   } else {
     swiveling_keeps_the_stop(sent, track)
@@ -178,11 +183,11 @@ proof fn twins_propose_alike(request: Effort, track: Track, twin: Track, supply:
   require track.without_sideways() == twin.without_sideways()
   claim propose_targets(request, track, supply) == propose_targets(request, twin, supply)
 
-  prove track.steady(request) == twin.steady(request)
+  prove binding.steady(request, track.crossings) == binding.steady(request, twin.crossings)
   prove is_proposal(propose_targets(request, track, supply), request, track, supply)
   prove is_proposal(propose_targets(request, twin, supply), request, twin, supply)
 
-  if stern_direction(track.steady(request), supply) is some(wanted) {
+  if stern_direction(binding.steady(request, track.crossings), supply) is some(wanted) {
     prove starting_point(wanted, request, track, supply)
       == starting_point(wanted, request, twin, supply)
   }

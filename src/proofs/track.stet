@@ -50,7 +50,8 @@ pub proof fn Track.stepping_keeps_the_aim(
   targets: Pods<Angle>,
 ) {
   require sent.forward == request.forward
-  claim @step(sent, targets).steady(request) == @steady(request)
+  claim binding.steady(request, @step(sent, targets).crossings)
+    == binding.steady(request, @crossings)
 }
 
 // Nor does it change the way that they take, even as one enters its sector.
