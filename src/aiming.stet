@@ -10,11 +10,11 @@ part proofs/aiming
 import ./allocation
 import ./angle { Angle, degree }
 import ./binding { Crossing, tremble }
+import ./clear_way { can_meet_turn_all_the_way, is_clear_at, is_way_clear }
 import ./limits { Limits }
-import ./priorities { Cost, Stern }
-import ./search { Span }
-import ./thrusters { Effort, Pod, Pods, Supply, max_pod_thrust, sector_half_width }
-import ./track { Track, leads_to, shorten, swivel }
+import ./stern_force
+import ./thrusters { Effort, Pod, Pods, Supply, sector_half_width }
+import ./track { Track }
 import ./turning
 
 // Crossing its sector costs a pod seven seconds of thrust. So when the wanted direction is this
@@ -25,48 +25,12 @@ const crossing_margin = 5 * degree
 // far from abeam.
 const toe = 4 * degree
 
-// In newtons. The direction of a smaller force is mostly the search's rounding.
-const least_force_to_aim = 100.0
-
-// In newtons, for a turn that only the pods can give. One that needs less is within the tolerance.
-const least_force_to_turn = 2.0
-
 // A turn that isn't met has to be at least this much of the hardest that the thrusters could give.
 const least_share_of_turn = 0.95
 
 const dead_ahead: Angle = 0
 const ahead = Pods<Angle> { port: 0, starboard: 0 }
 const astern = Pods<Angle> { port: 180 * degree, starboard: 180 * degree }
-const arrived = Pods<Int> { port: 0, starboard: 0 }
-
-fn cost_of_stern_force(forward: F64, sideways: F64, request: Effort, supply: Supply) -> Cost {
-  // Near abeam the pods are spread, at worst to the sector's edges, and so have to push harder.
-  spread = angle.to_radians(sector_half_width).cos()
-  each_pod = max((forward * forward + sideways * sideways).sqrt(), sideways.abs() / spread) / 2.0
-  turn = F64(thrusters.pods_ahead) * sideways
-  stern = Stern { forward, sideways, turn, power: 2.0 * priorities.pod_power(each_pod) }
-  cost = stern.cost(request, supply)
-  Cost { ..cost, overload: cost.overload + max(each_pod - F64(max_pod_thrust), 0.0) }
-}
-
-// Returns none if the stern has nothing to do.
-fn stern_direction(request: Effort, supply: Supply) -> Angle? {
-  forces = Span { low: F64(-2 * max_pod_thrust), high: F64(2 * max_pod_thrust) }
-  best = search.lowest(forces, forces, (sideways, forward) => {
-    cost_of_stern_force(forward, sideways, request, supply)
-  })
-
-  (sideways, forward) = best
-  force = forward.hypot(sideways)
-  needs_pods = request.turn != 0 and supply.working_bow_thrusters() == 0
-  least_force = if needs_pods { least_force_to_turn } else { least_force_to_aim }
-  if force < least_force { return none }
-
-  // Near ahead and astern, this rounds to the side that helps the turn. If the bow were flat out,
-  // a pod would have to give up much of its thrust to make up for rounding the other way.
-  half_a_tenth = force * angle.to_radians(1) / 2.0
-  angle.of_force(forward, sideways - F64(request.turn.sign()) * half_a_tenth)
-}
 
 // The allowed direction that stands in for `wanted`, for a pod that points at `present`.
 fn nearest_allowed(pod: Pod, wanted: Angle, present: Angle) -> Angle {
@@ -280,8 +244,8 @@ fn propose_targets(request: Effort, track: Track, supply: Supply) -> Pods<Angle>
   claim are_allowed(result)
   claim is_proposal(result, request, track, supply)
 
-  wanted =
-    stern_direction(binding.steady(request, track.crossings), supply) else return both_stop(track)
+  wanted = stern_force.direction(binding.steady(request, track.crossings), supply)
+    else return both_stop(track)
   from = starting_point(wanted, request, track, supply)
   point_for_turn(wanted, request.turn, from, Limits.at_rest(request, supply))
 }
@@ -290,55 +254,6 @@ fn propose_targets(request: Effort, track: Track, supply: Supply) -> Pods<Angle>
 fn turn_missed_at(directions: Pods<Angle>, request: Effort, supply: Supply) -> Int {
   thrusts = allocation.allocate(request, directions, Limits.at_rest(request, supply))
   allocation.turn_missed(thrusts, request.turn, directions)
-}
-
-spec fn is_clear_at(turn: Int, directions: Pods<Angle>, limits: Limits) -> Bool {
-  opaque
-
-  allocation.can_meet_turn(turn, directions, limits) returns _
-    and allocation.can_meet_turn(turn, directions, limits)
-}
-
-spec fn is_way_clear(
-  request: Effort,
-  from: Pods<Angle>,
-  ways: Pods<Int>,
-  to: Pods<Angle>,
-  supply: Supply,
-) -> Bool {
-  decreases ways.port.abs() + ways.starboard.abs()
-
-  is_clear_at(request.turn, from, Limits.on_way(request, from, to, supply))
-    and (ways == arrived or is_way_clear(request, swivel(from, ways), shorten(ways), to, supply))
-}
-
-fn can_meet_turn_all_the_way(
-  request: Effort,
-  track: Track,
-  to: Pods<Angle>,
-  supply: Supply,
-) -> Bool {
-  claim result == is_way_clear(request, track.present, track.ways(to), to, supply)
-  claim if result {
-    allocation.can_meet_turn(request.turn, to, Limits.at_rest(request, supply))
-  }
-
-  var directions = track.present, ways = track.ways(to)
-  while allocation.can_meet_turn(
-    request.turn,
-    directions,
-    Limits.on_way(request, directions, to, supply),
-  ) {
-    invariant is_way_clear(request, directions, ways, to, supply)
-      == is_way_clear(request, track.present, track.ways(to), to, supply)
-    invariant leads_to(directions, ways, to)
-
-    if ways == arrived { return true }
-    directions = swivel(directions, ways)
-    ways = shorten(ways)
-  }
-
-  false
 }
 
 // The pods go for sideways force only if the turn can be met in full at every step of the way.

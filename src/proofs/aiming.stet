@@ -1,6 +1,8 @@
 // Shows that pods which have set out for sideways force keep to their way.
 part of aiming
 
+import ../stern_force
+
 // The pod whose sector is toward `wanted` is on the same side of that sector in both.
 spec fn on_same_side(wanted: Angle, a: Pods<Angle>, b: Pods<Angle>) -> Bool {
   hardest_turning(wanted, a) == hardest_turning(wanted, b)
@@ -104,8 +106,8 @@ proof fn swiveling_keeps_the_pointing(
 // What `propose_targets` works out. With its searches, it's too large for the prover to look
 // inside.
 spec fn is_proposal(targets: Pods<Angle>, request: Effort, track: Track, supply: Supply) -> Bool {
-  stern_direction(binding.steady(request, track.crossings), supply) returns _
-    and if stern_direction(binding.steady(request, track.crossings), supply) is some(wanted) {
+  stern_force.direction(binding.steady(request, track.crossings), supply) returns _
+    and if stern_force.direction(binding.steady(request, track.crossings), supply) is some(wanted) {
       starting_point(wanted, request, track, supply) returns _
         and is_proposal_from(
           targets,
@@ -155,7 +157,7 @@ proof fn swiveling_keeps_the_targets(
   prove is_proposal(propose_targets(request, track, supply), request, track, supply)
   prove is_proposal(propose_targets(request, next, supply), request, next, supply)
 
-  if stern_direction(binding.steady(request, track.crossings), supply) is some(wanted) {
+  if stern_force.direction(binding.steady(request, track.crossings), supply) is some(wanted) {
     at_rest = Limits.at_rest(request, supply)
     from = starting_point(wanted, request, track, supply)
     next_from = starting_point(wanted, request, next, supply)
@@ -187,7 +189,7 @@ proof fn twins_propose_alike(request: Effort, track: Track, twin: Track, supply:
   prove is_proposal(propose_targets(request, track, supply), request, track, supply)
   prove is_proposal(propose_targets(request, twin, supply), request, twin, supply)
 
-  if stern_direction(binding.steady(request, track.crossings), supply) is some(wanted) {
+  if stern_force.direction(binding.steady(request, track.crossings), supply) is some(wanted) {
     prove starting_point(wanted, request, track, supply)
       == starting_point(wanted, request, twin, supply)
   }
