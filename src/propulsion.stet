@@ -6,6 +6,7 @@ import ./allocation
 import ./angle { Angle }
 import ./binding
 import ./limits { Limits }
+import ./pointing
 import ./thrusters { Effort, Pods, Supply, Thrusts }
 import ./track { Track, is_in_band }
 
@@ -19,7 +20,7 @@ pub type Propulsion {
   // No pod pushes while it points into its forbidden sector, or is left pointing there.
   claim if 2500 < @track.present.port < 2900 { @thrusts.pods.port == 0 }
   claim if 700 < @track.present.starboard < 1100 { @thrusts.pods.starboard == 0 }
-  claim aiming.are_allowed(@targets)
+  claim pointing.are_allowed(@targets)
   // A tripped thruster gives no push and draws no power, and the others share the bow's load.
   claim every i in 0..3 {
     if @supply.tripped[i] {
