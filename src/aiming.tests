@@ -1,5 +1,6 @@
 import random
 import ./helpers { full_supply, with_trips }
+import ./thrusters { ahead, astern }
 import ./turning
 
 fn aim_from_rest(request: Effort, present: Pods<Angle>, supply: Supply) -> Pods<Angle> {

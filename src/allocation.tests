@@ -1,8 +1,7 @@
 import random
 import ./helpers { full_supply, in_kilonewtons, with_trips }
-import ./thrusters { Supply, Watts }
+import ./thrusters { Supply, Watts, ahead }
 
-const ahead = Pods<Angle> { port: 0, starboard: 0 }
 const loosest_limits = Limits.any_push(full_supply)
 const to_starboard = Pods<Angle> { port: 1100, starboard: 700 }
 

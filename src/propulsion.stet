@@ -7,7 +7,7 @@ import ./angle { Angle }
 import ./binding
 import ./limits { Limits }
 import ./pointing
-import ./thrusters { Effort, Pods, Supply, Thrusts }
+import ./thrusters { Effort, Pods, Supply, Thrusts, ahead }
 import ./track { Track, is_in_band }
 
 pub type Propulsion {
@@ -87,7 +87,6 @@ fn answering(request: Effort, track: Track, supply: Supply) -> Propulsion {
 pub fn Propulsion.new() -> Propulsion {
   claim result.supply.tripped == [false, false, false]
 
-  ahead = Pods<Angle> { port: 0, starboard: 0 }
   answering(Effort {}, Track(ahead, ahead), Supply(thrusters.full_power))
 }
 

@@ -37,6 +37,9 @@ pub const sector_half_width = 20 * degree
 // A value for each pod.
 pub data Pods<T> { port: T, starboard: T }
 
+pub const ahead = Pods<Angle> { port: 0, starboard: 0 }
+pub const astern = Pods<Angle> { port: 180 * degree, starboard: 180 * degree }
+
 pub data Thrusts { bow: [BowThrust; bow_thruster_count], pods: Pods<PodThrust> }
 
 pub const stopped = Thrusts { bow: [0, 0, 0], pods: Pods { port: 0, starboard: 0 } }

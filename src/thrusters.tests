@@ -1,4 +1,3 @@
-const ahead = Pods<Angle> { port: 0, starboard: 0 }
 const port_pod_only = Thrusts { bow: [0; 3], pods: Pods { port: 1000, starboard: 0 } }
 
 test "pushing the bow to starboard turns the ship clockwise" {

@@ -3,59 +3,6 @@ part of aiming
 
 import ../stern_force
 
-proof fn swiveling_changes_side_at_most_once(
-  wanted: Angle,
-  lean: Angle,
-  request: Effort,
-  track: Track,
-  to: Pods<Angle>,
-) {
-  require are_allowed(to), is_on_beam(wanted, to)
-  claim {
-    next = track.step(request, to)
-    from = binding.carry_bound_pods_on(binding.carry_free_pods_on(lean, next), next.crossings)
-    on_same_side(
-      wanted,
-      from,
-      binding.carry_bound_pods_on(binding.carry_free_pods_on(lean, track), track.crossings),
-    ) or on_same_side(wanted, from, to)
-  }
-
-  claim {
-    from = binding.carry_bound_pods_on(ahead, track.step(request, to).crossings)
-    on_same_side(wanted, from, binding.carry_bound_pods_on(ahead, track.crossings))
-      or on_same_side(wanted, from, to)
-  }
-}
-
-proof fn swiveling_keeps_the_pointing(
-  wanted: Angle,
-  turn: Int,
-  present: Pods<Angle>,
-  next: Pods<Angle>,
-  at_rest: Limits,
-) {
-  require point_for_turn(wanted, turn, present, at_rest) returns _
-  require point_for_turn(wanted, turn, next, at_rest) returns _
-  require on_same_side(wanted, next, present)
-    or on_same_side(wanted, next, point_for_turn(wanted, turn, present, at_rest))
-  claim point_for_turn(wanted, turn, next, at_rest)
-    == point_for_turn(wanted, turn, present, at_rest)
-
-  targets = point_for_turn(wanted, turn, present, at_rest)
-  along = point_along(wanted, present)
-
-  // The pod is on the side where it began or where it's going, and `along` is the same from both.
-  pointing.pointing_again_changes_nothing(wanted, present)
-  pointing.only_the_side_matters(wanted, next, along)
-  prove on_same_side(wanted, targets, along) or on_same_side(wanted, targets, present)
-  prove point_along(wanted, next) == along
-  if not on_same_side(wanted, next, present) {
-    prove not on_same_side(wanted, targets, present)
-    prove on_same_side(wanted, next, along)
-  }
-}
-
 // What `propose_targets` works out. With its searches, it's too large for the prover to look
 // inside.
 spec fn is_proposal(targets: Pods<Angle>, request: Effort, track: Track, supply: Supply) -> Bool {
@@ -84,10 +31,6 @@ spec fn is_proposal_from(
   at_rest = Limits.at_rest(request, supply)
   point_for_turn(wanted, request.turn, from, at_rest) returns _
     and targets == point_for_turn(wanted, request.turn, from, at_rest)
-}
-
-proof fn swiveling_keeps_the_stop(request: Effort, track: Track) {
-  claim both_stop(track.step(request, both_stop(track))) == both_stop(track)
 }
 
 // The pods are aimed for `request`, which may leave out the sideways force that was `sent`.
@@ -123,11 +66,11 @@ proof fn swiveling_keeps_the_targets(
       supply,
     )
     targets = point_for_turn(wanted, request.turn, from, at_rest)
-    swiveling_changes_side_at_most_once(wanted, wanted, sent, track, targets)
-    swiveling_changes_side_at_most_once(wanted, dead_ahead, sent, track, targets)
-    swiveling_keeps_the_pointing(wanted, request.turn, from, next_from, at_rest)
+    sides.swiveling_changes_side_at_most_once(wanted, wanted, sent, track, targets)
+    sides.swiveling_changes_side_at_most_once(wanted, sides.dead_ahead, sent, track, targets)
+    sides.swiveling_keeps_the_pointing(wanted, request.turn, from, next_from, at_rest)
   } else {
-    swiveling_keeps_the_stop(sent, track)
+    sides.swiveling_keeps_the_stop(sent, track)
   }
 }
 
