@@ -85,7 +85,7 @@ pub spec fn has_clear_way(request: Effort, track: Track, supply: Supply) -> Bool
     )
 }
 
-// Whether `aim` would send the pods for the whole request, sideways force and all.
+// Whether the pods could go for the whole request now, without having to wait for the turn.
 pub fn can_set_out(request: Effort, track: Track, supply: Supply) -> Bool {
   claim result == has_clear_way(request, track, supply)
 

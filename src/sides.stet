@@ -35,17 +35,10 @@ fn is_weak_astern(wanted: Angle, request: Effort, supply: Supply) -> Bool {
 
 // Where the pods count as being, when it's decided which side of a sector they go to.
 pub fn starting_point(wanted: Angle, request: Effort, track: Track, supply: Supply) -> Pods<Angle> {
-  binding.carry_bound_pods_on(free_starting_point(wanted, request, track, supply), track.crossings)
-}
-
-fn free_starting_point(
-  wanted: Angle,
-  request: Effort,
-  track: Track,
-  supply: Supply,
-) -> Pods<Angle> {
-  // A pod that would be too weak astern of its sector counts as ahead of it, wherever it is.
-  if is_weak_astern(wanted, request, supply) { return ahead }
+  // A free pod that would be too weak astern of its sector counts as ahead of it, wherever it is.
+  if is_weak_astern(wanted, request, supply) {
+    return binding.carry_bound_pods_on(ahead, track.crossings)
+  }
 
   // A pod that turned back astern would be bound there, even if a tremble then left it too weak. So
   // where one could, the force counts as leaning dead ahead, whatever `wanted` is. That carries a
@@ -56,7 +49,7 @@ fn free_starting_point(
   }
 
   lean = if is_weak_astern(wanted, trembled, supply) { dead_ahead } else { wanted }
-  binding.carry_free_pods_on(lean, track)
+  binding.carry_bound_pods_on(binding.carry_free_pods_on(lean, track), track.crossings)
 }
 
 // `hardest_here` is on the side of the sector where the pod is now, which `along` may not be.
