@@ -5,6 +5,11 @@ fn settle(edit propulsion: Propulsion) {
   while not propulsion.is_at_rest() { propulsion.advance() }
 }
 
+fn settle_at(edit propulsion: Propulsion, request: Effort, supply: Supply) {
+  propulsion.set(request, supply)
+  settle(edit propulsion)
+}
+
 test "going astern takes 30 seconds of swiveling, and never pushes ahead" {
   var propulsion = Propulsion()
   propulsion.set(Effort { forward: -600_000 }, full_supply)
@@ -20,8 +25,7 @@ test "going astern takes 30 seconds of swiveling, and never pushes ahead" {
 test "a pod stops while it crosses its sector, and the others hold the turn" {
   var propulsion = Propulsion()
   request = Effort { forward: 300_000, sideways: 300_000, turn: -40_000_000 }
-  propulsion.set(request, full_supply)
-  settle(edit propulsion)
+  settle_at(edit propulsion, request, full_supply)
   expect propulsion.thrusts.pods.starboard > 100_000
 
   propulsion.set(Effort { ..request, forward: -300_000 }, full_supply)
@@ -41,8 +45,7 @@ test "a pod stops while it crosses its sector, and the others hold the turn" {
 test "losing power cuts the sideways force at once, and leaves the turn" {
   var propulsion = Propulsion()
   request = Effort { sideways: 1_200_000, turn: -30_000_000 }
-  propulsion.set(request, full_supply)
-  settle(edit propulsion)
+  settle_at(edit propulsion, request, full_supply)
   propulsion.set(request, Supply(2_000_000))
   expect propulsion.thrusts.power() <= 2_000_000
   expect 0 < propulsion.delivered().sideways < 600_000
@@ -68,20 +71,11 @@ test "the pods come to rest though a console repeats its request at every step" 
   expect propulsion.is_at_rest()
 }
 
-// The most turn that's lost while the pods swivel, when sideways force is added to a request.
-fn turn_lost_on_the_way(request: Effort, supply: Supply) -> Int {
+// Comes to rest at the request without its sideways force, and then adds that.
+fn expect_no_turn_lost_by_adding_sideways(request: Effort, supply: Supply) {
   var propulsion = Propulsion()
-  propulsion.set(Effort { ..request, sideways: 0 }, supply)
-  settle(edit propulsion)
-  missed_before = (propulsion.delivered().turn - request.turn).abs()
-  propulsion.set(request, supply)
-  var worst = 0
-  for _ in 0..=300 {
-    worst = max(worst, (propulsion.delivered().turn - request.turn).abs())
-    propulsion.advance()
-  }
-
-  worst - missed_before
+  settle_at(edit propulsion, Effort { ..request, sideways: 0 }, supply)
+  expect_no_turn_lost(propulsion, request, supply)
 }
 
 test "sideways force doesn't send a pod across its sector while the turn needs it" {
@@ -91,7 +85,7 @@ test "sideways force doesn't send a pod across its sector while the turn needs i
     (Effort { forward: -37_280, sideways: -211_785, turn: -125_489_334 }, Supply(5_414_932)),
   )
 
-  expect turn_lost_on_the_way(request, supply) <= 1000
+  expect_no_turn_lost_by_adding_sideways(request, supply)
 }
 
 test "adding sideways force costs no turn while the pods swivel" (seed: u64) {
@@ -102,7 +96,7 @@ test "adding sideways force costs no turn while the pods swivel" (seed: u64) {
     turn: rng.below(300_000_000) - 150_000_000,
   }
 
-  expect turn_lost_on_the_way(request, Supply(rng.below(6_000_000))) <= 1000
+  expect_no_turn_lost_by_adding_sideways(request, Supply(rng.below(6_000_000)))
 }
 
 // Gives one ship the request, and its twin the same without the sideways force. Until both come to
@@ -127,8 +121,7 @@ test "sideways force costs no turn when the turn is reversed along with it" {
   )
 
   var propulsion = Propulsion()
-  propulsion.set(first, supply)
-  settle(edit propulsion)
+  settle_at(edit propulsion, first, supply)
   expect_no_turn_lost(propulsion, second, supply)
 }
 
@@ -178,8 +171,7 @@ test "a joystick that trembles at every step doesn't hold the pods back from the
 
 test "sideways force is given when the bow and the pods are all flat out" {
   var propulsion = Propulsion()
-  propulsion.set(in_kilonewtons(1600, 600, 150_000), full_supply)
-  settle(edit propulsion)
+  settle_at(edit propulsion, in_kilonewtons(1600, 600, 150_000), full_supply)
 
   // By hand, the turn takes 323 kN to port at the stern, which leaves 577 of the bow's 900.
   expect (propulsion.delivered().turn - 150_000_000).abs() <= 500
@@ -194,18 +186,15 @@ test "a turn that can be met isn't left short for the sake of the forward force"
   )
 
   var propulsion = Propulsion()
-  propulsion.set(request, supply)
-  settle(edit propulsion)
+  settle_at(edit propulsion, request, supply)
   expect (propulsion.delivered().turn - request.turn).abs() <= 500
 }
 
 test "the turn comes back after the power is cut in the middle of a sideways walk" {
   var propulsion = Propulsion()
   request = in_kilonewtons(0, 1200, 60_000)
-  propulsion.set(request, full_supply)
-  settle(edit propulsion)
-  propulsion.set(request, Supply(1_540_000))
-  settle(edit propulsion)
+  settle_at(edit propulsion, request, full_supply)
+  settle_at(edit propulsion, request, Supply(1_540_000))
   expect (propulsion.delivered().turn - request.turn).abs() <= 500
 }
 
@@ -243,8 +232,7 @@ expect (hardest_turn(full_supply) / 1000.0 - 312_439.0).abs() < 1.0
 expect (hardest_turn(Supply(3_000_000)) / 1000.0 - 96_470.0).abs() < 1.0
 
 fn expect_turn_without_unasked_push(edit propulsion: Propulsion, request: Effort, supply: Supply) {
-  propulsion.set(request, supply)
-  settle(edit propulsion)
+  settle_at(edit propulsion, request, supply)
   Effort { forward, turn, .. } = propulsion.delivered()
   expect min(request.forward, 0) - 20_000 <= forward <= max(request.forward, 0) + 20_000
   expect (turn - request.turn).abs() <= 500
@@ -280,8 +268,7 @@ test "and so it is with bow thrusters tripped" (seed: u64) {
 
 test "hard over from either side of a sector, on the least power and on the most" {
   var propulsion = Propulsion()
-  propulsion.set(Effort { sideways: each(-600_000, 600_000) }, full_supply)
-  settle(edit propulsion)
+  settle_at(edit propulsion, Effort { sideways: each(-600_000, 600_000) }, full_supply)
   request = Effort { turn: each(-400_000_000, 400_000_000) }
   trips = each(0..=3)
   for kilowatts in [1, 2, 10, 50, 100, 300, 1000, 3000, 9000, 14_000, 16_000, 17_000, 18_000] {
@@ -296,8 +283,7 @@ test "a turn that could only be met with an unasked push gives way" {
   )
 
   var propulsion = Propulsion()
-  propulsion.set(first, full_supply)
-  settle(edit propulsion)
+  settle_at(edit propulsion, first, full_supply)
   expect_turn_without_unasked_push(edit propulsion, request, supply)
 }
 
@@ -311,15 +297,19 @@ test "the turn still kicks the ship ahead while the pods swivel" {
   expect (propulsion.delivered().turn - 212_000_000).abs() <= 500
 }
 
-// For 40 seconds, the forward force wanders in the 20 kN above `low`, mostly from end to end.
-fn expect_no_pod_kept_in_sector(edit propulsion: Propulsion, low: Int, edit rng: random.Rng) {
-  longest_hold = 1 + rng.below(30)
+// For this many steps, the hand holds each request that's drawn for up to `longest_hold` of them.
+fn expect_no_pod_kept_in_sector(
+  edit propulsion: Propulsion,
+  steps: Int,
+  longest_hold: Int,
+  edit rng: random.Rng,
+  draw_request: fn(edit random.Rng) -> Effort,
+) {
   var port_steps = 0, starboard_steps = 0, hold = 0
-  for _ in 0..400 {
+  for _ in 0..steps {
     if hold == 0 {
       hold = 1 + rng.below(longest_hold)
-      forward = low + 1000 * (rng.below(61) - 20).clamp(0, 20)
-      propulsion.set(Effort { ..propulsion.request, forward }, propulsion.supply)
+      propulsion.set(draw_request(edit rng), propulsion.supply)
     }
 
     hold -= 1
@@ -331,12 +321,29 @@ fn expect_no_pod_kept_in_sector(edit propulsion: Propulsion, low: Int, edit rng:
   expect port_steps <= 100 and starboard_steps <= 100
 }
 
+// From 0 to `width` kN or kN·m, and mostly at one end or the other.
+fn anywhere_in_band(width: Int, edit rng: random.Rng) -> Int {
+  1000 * (rng.below(3 * width + 1) - width).clamp(0, width)
+}
+
+// For 40 seconds, the forward force wanders in the 20 kN above `low`.
+fn expect_forward_tremble_keeps_no_pod(
+  edit propulsion: Propulsion,
+  low: Int,
+  edit rng: random.Rng,
+) {
+  standing = propulsion.request
+  longest_hold = 1 + rng.below(30)
+  expect_no_pod_kept_in_sector(edit propulsion, 400, longest_hold, edit rng, (edit hand) => {
+    Effort { ..standing, forward: low + anywhere_in_band(20, edit hand) }
+  })
+}
+
 // A sideways walk at rest, with its pod on either side of the sector. Returns its size in kN.
 fn start_any_walk(edit propulsion: Propulsion, edit rng: random.Rng) -> Int {
   kilonewtons = (400 + rng.below(1400)).clamp(600, 1600)
   sideways = kilonewtons * (2 * rng.below(2) - 1)
-  propulsion.set(in_kilonewtons(rng.below(601) - 300, sideways, 0), full_supply)
-  settle(edit propulsion)
+  settle_at(edit propulsion, in_kilonewtons(rng.below(601) - 300, sideways, 0), full_supply)
   kilonewtons
 }
 
@@ -349,7 +356,7 @@ fn any_band(walk_kilonewtons: Int, edit rng: random.Rng) -> Int {
 test "in a sideways walk, no band of 20 kN keeps a pod in its sector" (seed: u64) {
   var rng = random.new(seed), propulsion = Propulsion()
   walk = start_any_walk(edit propulsion, edit rng)
-  expect_no_pod_kept_in_sector(edit propulsion, any_band(walk, edit rng), edit rng)
+  expect_forward_tremble_keeps_no_pod(edit propulsion, any_band(walk, edit rng), edit rng)
 }
 
 test "nor does a hand that starts to tremble while a pod is crossing" (seed: u64) {
@@ -358,29 +365,26 @@ test "nor does a hand that starts to tremble while a pod is crossing" (seed: u64
   forward = if propulsion.request.forward < 0 { 300_000 } else { -300_000 }
   propulsion.set(Effort { ..propulsion.request, forward }, full_supply)
   for _ in 0..rng.below(100) { propulsion.advance() }
-  expect_no_pod_kept_in_sector(edit propulsion, any_band(walk, edit rng), edit rng)
+  expect_forward_tremble_keeps_no_pod(edit propulsion, any_band(walk, edit rng), edit rng)
 }
 
 test "nor does one that trembles in a turn that the far side can only just meet" (seed: u64) {
   var rng = random.new(seed), propulsion = Propulsion()
   turn = (2 * rng.below(2) - 1) * (300_000 + rng.below(7000))
-  propulsion.set(in_kilonewtons(0, 0, turn), full_supply)
-  settle(edit propulsion)
-  expect_no_pod_kept_in_sector(edit propulsion, -1000 * (100 + rng.below(200)), edit rng)
+  settle_at(edit propulsion, in_kilonewtons(0, 0, turn), full_supply)
+  expect_forward_tremble_keeps_no_pod(edit propulsion, -1000 * (100 + rng.below(200)), edit rng)
 }
 
 test "nor does one that trembles in a walk in which bow thrusters have tripped" (seed: u64) {
   var rng = random.new(seed), propulsion = Propulsion()
   _ = start_any_walk(edit propulsion, edit rng)
-  propulsion.set(propulsion.request, with_trips(1 + rng.below(3)))
-  settle(edit propulsion)
-  expect_no_pod_kept_in_sector(edit propulsion, any_band(600, edit rng), edit rng)
+  settle_at(edit propulsion, propulsion.request, with_trips(1 + rng.below(3)))
+  expect_forward_tremble_keeps_no_pod(edit propulsion, any_band(600, edit rng), edit rng)
 }
 
 test "with all three tripped, a hand that wavers about zero doesn't keep a pod stopped" {
   var propulsion = Propulsion(), steps_in_sector = 0
-  propulsion.set(in_kilonewtons(0, 600, 0), full_supply)
-  settle(edit propulsion)
+  settle_at(edit propulsion, in_kilonewtons(0, 600, 0), full_supply)
   low = each(-30, -21, -20, -11, -10, -1, 1)
   for step in 0..600 {
     propulsion.set(in_kilonewtons(low + step / 5 % 2 * 20, 600, 0), with_trips(3))
@@ -402,14 +406,11 @@ test "a pod crosses its sector for a turn only if a trip leaves it too weak wher
   )
 
   var propulsion = Propulsion()
-  propulsion.set(in_kilonewtons(0, 600, 0), full_supply)
-  settle(edit propulsion)
-  propulsion.set(in_kilonewtons(0, 0, 150_000), full_supply)
-  settle(edit propulsion)
+  settle_at(edit propulsion, in_kilonewtons(0, 600, 0), full_supply)
+  settle_at(edit propulsion, in_kilonewtons(0, 0, 150_000), full_supply)
   expect propulsion.directions().port == 2500
 
-  propulsion.set(in_kilonewtons(forward, 0, turn), with_trips(trips))
-  settle(edit propulsion)
+  settle_at(edit propulsion, in_kilonewtons(forward, 0, turn), with_trips(trips))
   expect propulsion.directions().port == edge
 }
 
@@ -417,25 +418,18 @@ test "a trembling hand doesn't call back a pod that's crossing for the turn" (se
   var rng = random.new(seed), propulsion = Propulsion()
   supply = with_trips(2 + rng.below(2), 1000 * (3000 + rng.below(15_001)))
   turn = thrusters.newtons(hardest_turn(supply)) * (930 + rng.below(60)) / 1000
-  propulsion.set(Effort { forward: -300_000 }, supply)
-  settle(edit propulsion)
-  propulsion.set(Effort { forward: -300_000, turn: turn * (2 * rng.below(2) - 1) }, supply)
-  settle(edit propulsion)
-  expect_no_pod_kept_in_sector(edit propulsion, -1000 * rng.below(70), edit rng)
+  settle_at(edit propulsion, Effort { forward: -300_000 }, supply)
+  settle_at(
+    edit propulsion,
+    Effort { forward: -300_000, turn: turn * (2 * rng.below(2) - 1) },
+    supply,
+  )
+  expect_forward_tremble_keeps_no_pod(edit propulsion, -1000 * rng.below(70), edit rng)
 }
 
 // Up to `most` either way, and as often small as large.
 fn any_size(edit rng: random.Rng, most: Int) -> Int {
   (rng.below(2 * most + 1) - most) / 3.pow(rng.below(6))
-}
-
-// Somewhere in the bands above `least`, and mostly at one end of each.
-fn any_tremble(least: Effort, edit rng: random.Rng) -> Effort {
-  Effort {
-    forward: least.forward + 1000 * (rng.below(61) - 20).clamp(0, 20),
-    sideways: least.sideways,
-    turn: least.turn + 1000 * (rng.below(3001) - 1000).clamp(0, 1000),
-  }
 }
 
 // Comes to rest at this request, and then trembles about it for a minute, quickly or slowly.
@@ -445,8 +439,7 @@ fn expect_no_harm_from_a_tremble(
   supply: Supply,
   edit rng: random.Rng,
 ) {
-  propulsion.set(rest, supply)
-  settle(edit propulsion)
+  settle_at(edit propulsion, rest, supply)
   least = Effort {
     ..rest,
     forward: rest.forward - 1000 * rng.below(21),
@@ -454,20 +447,13 @@ fn expect_no_harm_from_a_tremble(
   }
 
   longest_hold = 1 + any_size(edit rng, 300).abs()
-  var port_steps = 0, starboard_steps = 0, hold = 0
-  for _ in 0..600 {
-    if hold == 0 {
-      hold = 1 + rng.below(longest_hold)
-      propulsion.set(any_tremble(least, edit rng), supply)
+  expect_no_pod_kept_in_sector(edit propulsion, 600, longest_hold, edit rng, (edit hand) => {
+    Effort {
+      ..least,
+      forward: least.forward + anywhere_in_band(20, edit hand),
+      turn: least.turn + anywhere_in_band(1000, edit hand),
     }
-
-    hold -= 1
-    propulsion.advance()
-    if 2500 < propulsion.directions().port < 2900 { port_steps += 1 }
-    if 700 < propulsion.directions().starboard < 1100 { starboard_steps += 1 }
-  }
-
-  expect port_steps <= 100 and starboard_steps <= 100
+  })
 
   // When the hand stops, that has cost no turn.
   request = propulsion.request
@@ -476,8 +462,7 @@ fn expect_no_harm_from_a_tremble(
   // Nor has it cost over 20 kN of forward force, beside a twin whose pods a blackout has freed.
   var freed = copy propulsion
   freed.set(request, Supply { ..supply, power: 0 })
-  freed.set(request, supply)
-  settle(edit freed)
+  settle_at(edit freed, request, supply)
   expect (propulsion.delivered().forward - request.forward).abs()
     <= (freed.delivered().forward - request.forward).abs() + 21_000
 }
@@ -498,8 +483,7 @@ test "from rest at any request, no tremble keeps a pod in its sector" (seed: u64
 
 test "nor does one in a turn that a pod can only just meet from astern of its sector" (seed: u64) {
   var rng = random.new(seed), propulsion = Propulsion()
-  propulsion.set(Effort { forward: -300_000 }, full_supply)
-  settle(edit propulsion)
+  settle_at(edit propulsion, Effort { forward: -300_000 }, full_supply)
 
   // By hand, a pod at the astern edge has a lever of 119 m, and so has the one that balances it.
   // That makes 190,500 kN·m, and each bow thruster adds 36,000.
@@ -512,30 +496,25 @@ test "nor does one in a turn that a pod can only just meet from astern of its se
 test "with all three tripped, a bound pod gives up no more forward force than a free one" {
   var propulsion = Propulsion(), fresh = Propulsion()
   request = in_kilonewtons(-214, -13, -11_313)
-  propulsion.set(in_kilonewtons(-231, -13, -12_120), with_trips(3))
-  settle(edit propulsion)
-  propulsion.set(request, with_trips(3))
-  settle(edit propulsion)
-  fresh.set(request, with_trips(3))
-  settle(edit fresh)
+  settle_at(edit propulsion, in_kilonewtons(-231, -13, -12_120), with_trips(3))
+  settle_at(edit propulsion, request, with_trips(3))
+  settle_at(edit fresh, request, with_trips(3))
   expect propulsion.track.crossings.starboard is not none
     and propulsion.delivered() == fresh.delivered()
 }
 
 test "a hand that starts to tremble doesn't keep a pod that's crossing in a gentle walk" {
   var rng = random.new(0), propulsion = Propulsion()
-  propulsion.set(in_kilonewtons(0, 300, 0), full_supply)
-  settle(edit propulsion)
+  settle_at(edit propulsion, in_kilonewtons(0, 300, 0), full_supply)
   propulsion.set(in_kilonewtons(-300, 300, 0), full_supply)
   for _ in 0..each(1, 20, 33, 34, 60) { propulsion.advance() }
-  expect_no_pod_kept_in_sector(edit propulsion, each(-20_000, -10_000, 0), edit rng)
+  expect_forward_tremble_keeps_no_pod(edit propulsion, each(-20_000, -10_000, 0), edit rng)
 }
 
 // A gentle walk, in which a trim astern has just sent the starboard pod a step into its sector.
 fn starting_to_cross() -> Propulsion {
   var propulsion = Propulsion()
-  propulsion.set(in_kilonewtons(0, 100, 0), full_supply)
-  settle(edit propulsion)
+  settle_at(edit propulsion, in_kilonewtons(0, 100, 0), full_supply)
   propulsion.set(in_kilonewtons(-10, 100, 0), full_supply)
   propulsion.advance()
   expect propulsion.directions().starboard == 706 and propulsion.targets.starboard == 1100
@@ -568,13 +547,11 @@ test "a tremble doesn't call a pod back, and any larger change does at once" {
 
 test "a pod that's near its sector's astern edge doesn't turn back to where a tremble is too much" {
   var propulsion = Propulsion()
-  propulsion.set(Effort { forward: -300_000 }, full_supply)
-  settle(edit propulsion)
+  settle_at(edit propulsion, Effort { forward: -300_000 }, full_supply)
   propulsion.set(in_kilonewtons(0, 0, 400_000), with_trips(3))
   while propulsion.directions().port < 2550 { propulsion.advance() }
   for turn in [191_000, 192_000] {
-    propulsion.set(in_kilonewtons(0, 0, turn), with_trips(3))
-    settle(edit propulsion)
+    settle_at(edit propulsion, in_kilonewtons(0, 0, turn), with_trips(3))
     expect (propulsion.delivered().turn - 1000 * turn).abs() <= 500
   }
 }
@@ -584,8 +561,7 @@ test "a small force that calls no pod back is met, even while one is bound" {
   propulsion.set(in_kilonewtons(-300, 0, 0), full_supply)
   for _ in 0..10 { propulsion.advance() }
   for forward in [0, 15] {
-    propulsion.set(in_kilonewtons(forward, 0, 0), full_supply)
-    settle(edit propulsion)
+    settle_at(edit propulsion, in_kilonewtons(forward, 0, 0), full_supply)
   }
 
   expect propulsion.track.crossings.starboard is not none
@@ -656,10 +632,8 @@ test "a hand that moves smoothly by more than a tremble is answered as if no pod
 
 test "a hand that creeps to no sideways force frees no pod, until it goes on past" {
   var propulsion = Propulsion()
-  propulsion.set(in_kilonewtons(0, 30, 0), full_supply)
-  settle(edit propulsion)
-  propulsion.set(in_kilonewtons(-10, 30, 0), full_supply)
-  settle(edit propulsion)
+  settle_at(edit propulsion, in_kilonewtons(0, 30, 0), full_supply)
+  settle_at(edit propulsion, in_kilonewtons(-10, 30, 0), full_supply)
   for (sideways, is_bound) in [(15, true), (0, true), (-1, false)] {
     propulsion.set(in_kilonewtons(-10, sideways, 0), full_supply)
     expect (propulsion.track.crossings.starboard is not none) == is_bound
@@ -669,8 +643,7 @@ test "a hand that creeps to no sideways force frees no pod, until it goes on pas
 test "nor does one that has to wait for the turn, until it moves again when the way is clear" {
   var propulsion = Propulsion()
   supply = with_trips(2)
-  propulsion.set(in_kilonewtons(300, 0, -140_000), supply)
-  settle(edit propulsion)
+  settle_at(edit propulsion, in_kilonewtons(300, 0, -140_000), supply)
   propulsion.set(in_kilonewtons(-600, 0, -140_000), supply)
   while propulsion.track.crossings.starboard is none { propulsion.advance() }
 
