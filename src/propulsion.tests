@@ -261,12 +261,14 @@ test "at rest there's no unasked push, and the turn is met or is nearly the hard
   expect_any_turn_without_unasked_push(0, edit rng)
 }
 
-test "and so it is with bow thrusters tripped" (seed: u64) {
+test "after trips there's no unasked push at rest, and the turn is met or nearly the hardest" (
+  seed: u64,
+) {
   var rng = random.new(seed)
   expect_any_turn_without_unasked_push(1 + rng.below(3), edit rng)
 }
 
-test "hard over from either side of a sector, on the least power and on the most" {
+test "hard over from either side of a sector, on any power, the turn is nearly the hardest" {
   var propulsion = Propulsion()
   settle_at(edit propulsion, Effort { sideways: each(-600_000, 600_000) }, full_supply)
   request = Effort { turn: each(-400_000_000, 400_000_000) }
@@ -287,7 +289,7 @@ test "a turn that could only be met with an unasked push gives way" {
   expect_turn_without_unasked_push(edit propulsion, request, supply)
 }
 
-test "the turn still kicks the ship ahead while the pods swivel" {
+test "a hard turn kicks the ship ahead while the pods swivel" {
   var propulsion = Propulsion()
   propulsion.set(in_kilonewtons(0, 0, 400_000), full_supply)
   for _ in 0..50 { propulsion.advance() }
@@ -359,7 +361,9 @@ test "in a sideways walk, no band of 20 kN keeps a pod in its sector" (seed: u64
   expect_forward_tremble_keeps_no_pod(edit propulsion, any_band(walk, edit rng), edit rng)
 }
 
-test "nor does a hand that starts to tremble while a pod is crossing" (seed: u64) {
+test "a hand that starts to tremble while a pod is crossing keeps no pod in its sector" (
+  seed: u64,
+) {
   var rng = random.new(seed), propulsion = Propulsion()
   walk = start_any_walk(edit propulsion, edit rng)
   forward = if propulsion.request.forward < 0 { 300_000 } else { -300_000 }
@@ -368,14 +372,18 @@ test "nor does a hand that starts to tremble while a pod is crossing" (seed: u64
   expect_forward_tremble_keeps_no_pod(edit propulsion, any_band(walk, edit rng), edit rng)
 }
 
-test "nor does one that trembles in a turn that the far side can only just meet" (seed: u64) {
+test "a tremble keeps no pod in its sector in a turn that the far side can only just meet" (
+  seed: u64,
+) {
   var rng = random.new(seed), propulsion = Propulsion()
   turn = (2 * rng.below(2) - 1) * (300_000 + rng.below(7000))
   settle_at(edit propulsion, in_kilonewtons(0, 0, turn), full_supply)
   expect_forward_tremble_keeps_no_pod(edit propulsion, -1000 * (100 + rng.below(200)), edit rng)
 }
 
-test "nor does one that trembles in a walk in which bow thrusters have tripped" (seed: u64) {
+test "a tremble keeps no pod in its sector in a walk in which bow thrusters have tripped" (
+  seed: u64,
+) {
   var rng = random.new(seed), propulsion = Propulsion()
   _ = start_any_walk(edit propulsion, edit rng)
   settle_at(edit propulsion, propulsion.request, with_trips(1 + rng.below(3)))
@@ -481,7 +489,9 @@ test "from rest at any request, no tremble keeps a pod in its sector" (seed: u64
   }
 }
 
-test "nor does one in a turn that a pod can only just meet from astern of its sector" (seed: u64) {
+test "a tremble does no harm in a turn that a pod can only just meet from astern of its sector" (
+  seed: u64,
+) {
   var rng = random.new(seed), propulsion = Propulsion()
   settle_at(edit propulsion, Effort { forward: -300_000 }, full_supply)
 
@@ -640,7 +650,7 @@ test "a hand that creeps to no sideways force frees no pod, until it goes on pas
   }
 }
 
-test "nor does one that has to wait for the turn, until it moves again when the way is clear" {
+test "a sideways move that waits for the turn frees no pod, until another finds the way clear" {
   var propulsion = Propulsion()
   supply = with_trips(2)
   settle_at(edit propulsion, in_kilonewtons(300, 0, -140_000), supply)
