@@ -10,6 +10,21 @@ fn settle_at(edit propulsion: Propulsion, request: Effort, supply: Supply) {
   settle(edit propulsion)
 }
 
+fn any_request(edit rng: random.Rng) -> Effort {
+  Effort {
+    forward: (rng.below(2_000_000) - 1_000_000) / (1 + rng.below(10)),
+    sideways: rng.below(3_000_000) - 1_500_000,
+    turn: rng.below(400_000_000) - 200_000_000,
+  }
+}
+
+// Up to `most` either way, and as often small as large.
+fn any_size(edit rng: random.Rng, most: Int) -> Int {
+  (rng.below(2 * most + 1) - most) / 3.pow(rng.below(6))
+}
+
+// Swiveling
+
 test "going astern takes 30 seconds of swiveling, and never pushes ahead" {
   var propulsion = Propulsion()
   propulsion.set(Effort { forward: -600_000 }, full_supply)
@@ -42,16 +57,6 @@ test "a pod stops while it crosses its sector, and the others hold the turn" {
   expect steps_in_sector >= 66 and propulsion.thrusts.pods.starboard > 100_000
 }
 
-test "losing power cuts the sideways force at once, and leaves the turn" {
-  var propulsion = Propulsion()
-  request = Effort { sideways: 1_200_000, turn: -30_000_000 }
-  settle_at(edit propulsion, request, full_supply)
-  propulsion.set(request, Supply(2_000_000))
-  expect propulsion.thrusts.power() <= 2_000_000
-  expect 0 < propulsion.delivered().sideways < 600_000
-  expect (propulsion.delivered().turn - request.turn).abs() <= 500
-}
-
 test "the pods come to rest though a console repeats its request at every step" (seed: u64) {
   var rng = random.new(seed), propulsion = Propulsion()
   request = Effort {
@@ -69,6 +74,42 @@ test "the pods come to rest though a console repeats its request at every step" 
 
   propulsion.set(request, supply)
   expect propulsion.is_at_rest()
+}
+
+test "a pod crosses its sector for a turn only if a trip leaves it too weak where it is" {
+  (trips, forward, turn, edge) = each(
+    (0, 0, 400_000, 2500),
+    (1, 0, 400_000, 2500),
+    (2, 0, 400_000, 2900),
+    (3, 0, 400_000, 2900),
+    (3, 0, 190_000, 2500),
+    (3, -300, 400_000, 2500),
+  )
+
+  var propulsion = Propulsion()
+  settle_at(edit propulsion, in_kilonewtons(0, 600, 0), full_supply)
+  settle_at(edit propulsion, in_kilonewtons(0, 0, 150_000), full_supply)
+  expect propulsion.directions().port == 2500
+
+  settle_at(edit propulsion, in_kilonewtons(forward, 0, turn), with_trips(trips))
+  expect propulsion.directions().port == edge
+}
+
+// Sideways force costs no turn
+
+// Gives one ship the request, and its twin the same without the sideways force. Until both come to
+// rest, the first has to meet the turn, or come as close as its twin.
+fn expect_no_turn_lost(start: Propulsion, request: Effort, supply: Supply) {
+  var ship = start, twin = start
+  ship.set(request, supply)
+  twin.set(Effort { ..request, sideways: 0 }, supply)
+  loop {
+    expect (ship.delivered().turn - request.turn).abs()
+      <= max((twin.delivered().turn - request.turn).abs(), 500)
+    if ship.is_at_rest() and twin.is_at_rest() { return }
+    ship.advance()
+    twin.advance()
+  }
 }
 
 // Comes to rest at the request without its sideways force, and then adds that.
@@ -99,21 +140,6 @@ test "adding sideways force costs no turn while the pods swivel" (seed: u64) {
   expect_no_turn_lost_by_adding_sideways(request, Supply(rng.below(6_000_000)))
 }
 
-// Gives one ship the request, and its twin the same without the sideways force. Until both come to
-// rest, the first has to meet the turn, or come as close as its twin.
-fn expect_no_turn_lost(start: Propulsion, request: Effort, supply: Supply) {
-  var ship = start, twin = start
-  ship.set(request, supply)
-  twin.set(Effort { ..request, sideways: 0 }, supply)
-  loop {
-    expect (ship.delivered().turn - request.turn).abs()
-      <= max((twin.delivered().turn - request.turn).abs(), 500)
-    if ship.is_at_rest() and twin.is_at_rest() { return }
-    ship.advance()
-    twin.advance()
-  }
-}
-
 test "sideways force costs no turn when the turn is reversed along with it" {
   (first, second, supply) = each(
     (in_kilonewtons(30, -10, -32_431), in_kilonewtons(-148, 709, 129_832), full_supply),
@@ -123,14 +149,6 @@ test "sideways force costs no turn when the turn is reversed along with it" {
   var propulsion = Propulsion()
   settle_at(edit propulsion, first, supply)
   expect_no_turn_lost(propulsion, second, supply)
-}
-
-fn any_request(edit rng: random.Rng) -> Effort {
-  Effort {
-    forward: (rng.below(2_000_000) - 1_000_000) / (1 + rng.below(10)),
-    sideways: rng.below(3_000_000) - 1_500_000,
-    turn: rng.below(400_000_000) - 200_000_000,
-  }
 }
 
 test "sideways force costs no turn, wherever an earlier request has got the pods to" (seed: u64) {
@@ -178,15 +196,13 @@ test "sideways force is given when the bow and the pods are all flat out" {
   expect propulsion.delivered().sideways > 570_000
 }
 
-test "a turn that can be met isn't left short for the sake of the forward force" {
-  (request, supply) = each(
-    (in_kilonewtons(1600, 0, 250_200), full_supply),
-    (in_kilonewtons(-316, 0, -184_967), Supply(8_108_000)),
-    (in_kilonewtons(0, 0, 309_000), full_supply),
-  )
-
+test "losing power cuts the sideways force at once, and leaves the turn" {
   var propulsion = Propulsion()
-  settle_at(edit propulsion, request, supply)
+  request = Effort { sideways: 1_200_000, turn: -30_000_000 }
+  settle_at(edit propulsion, request, full_supply)
+  propulsion.set(request, Supply(2_000_000))
+  expect propulsion.thrusts.power() <= 2_000_000
+  expect 0 < propulsion.delivered().sideways < 600_000
   expect (propulsion.delivered().turn - request.turn).abs() <= 500
 }
 
@@ -197,6 +213,8 @@ test "the turn comes back after the power is cut in the middle of a sideways wal
   settle_at(edit propulsion, request, Supply(1_540_000))
   expect (propulsion.delivered().turn - request.turn).abs() <= 500
 }
+
+// The turn, and the push that may come with it
 
 // The hardest turn at any angles, worked out from README.md's table. Each thruster has its best
 // lever, its efficiency and its most thrust, and all get as much turn from their last watt.
@@ -278,6 +296,18 @@ test "hard over from either side of a sector, on any power, the turn is nearly t
   }
 }
 
+test "a turn that can be met isn't left short for the sake of the forward force" {
+  (request, supply) = each(
+    (in_kilonewtons(1600, 0, 250_200), full_supply),
+    (in_kilonewtons(-316, 0, -184_967), Supply(8_108_000)),
+    (in_kilonewtons(0, 0, 309_000), full_supply),
+  )
+
+  var propulsion = Propulsion()
+  settle_at(edit propulsion, request, supply)
+  expect (propulsion.delivered().turn - request.turn).abs() <= 500
+}
+
 test "a turn that could only be met with an unasked push gives way" {
   (first, request, supply) = each(
     (Effort {}, in_kilonewtons(0, 0, 310_000), full_supply),
@@ -298,6 +328,18 @@ test "a hard turn kicks the ship ahead while the pods swivel" {
   expect propulsion.delivered().forward / 1000 == 1385
   expect (propulsion.delivered().turn - 212_000_000).abs() <= 500
 }
+
+test "with all three tripped, the turn waits only as far as the limit on its kick needs" {
+  (turn, forward, given) = each((1000, 20, 180), (-7000, 70, -630), (50_000, 500, 4500))
+  var propulsion = Propulsion()
+  propulsion.set(in_kilonewtons(0, 0, turn), with_trips(3))
+
+  // By hand, one pod pushes ahead on its lever of 9 m.
+  expect (propulsion.delivered().forward - 1000 * forward).abs() < 10
+  expect (propulsion.delivered().turn - 1000 * given).abs() <= 500
+}
+
+// A trembling hand keeps no pod in its sector
 
 // For this many steps, the hand holds each request that's drawn for up to `longest_hold` of them.
 fn expect_no_pod_kept_in_sector(
@@ -341,105 +383,6 @@ fn expect_forward_tremble_keeps_no_pod(
   })
 }
 
-// A sideways walk at rest, with its pod on either side of the sector. Returns its size in kN.
-fn start_any_walk(edit propulsion: Propulsion, edit rng: random.Rng) -> Int {
-  kilonewtons = (400 + rng.below(1400)).clamp(600, 1600)
-  sideways = kilonewtons * (2 * rng.below(2) - 1)
-  settle_at(edit propulsion, in_kilonewtons(rng.below(601) - 300, sideways, 0), full_supply)
-  kilonewtons
-}
-
-// Mostly within a few degrees of abeam at the stern, where a pod has two edges to choose from.
-fn any_band(walk_kilonewtons: Int, edit rng: random.Rng) -> Int {
-  reach = walk_kilonewtons / if rng.below(4) == 0 { 2 } else { 16 }
-  1000 * (rng.below(2 * reach + 1) - reach - 10)
-}
-
-test "in a sideways walk, no band of 20 kN keeps a pod in its sector" (seed: u64) {
-  var rng = random.new(seed), propulsion = Propulsion()
-  walk = start_any_walk(edit propulsion, edit rng)
-  expect_forward_tremble_keeps_no_pod(edit propulsion, any_band(walk, edit rng), edit rng)
-}
-
-test "a hand that starts to tremble while a pod is crossing keeps no pod in its sector" (
-  seed: u64,
-) {
-  var rng = random.new(seed), propulsion = Propulsion()
-  walk = start_any_walk(edit propulsion, edit rng)
-  forward = if propulsion.request.forward < 0 { 300_000 } else { -300_000 }
-  propulsion.set(Effort { ..propulsion.request, forward }, full_supply)
-  for _ in 0..rng.below(100) { propulsion.advance() }
-  expect_forward_tremble_keeps_no_pod(edit propulsion, any_band(walk, edit rng), edit rng)
-}
-
-test "a tremble keeps no pod in its sector in a turn that the far side can only just meet" (
-  seed: u64,
-) {
-  var rng = random.new(seed), propulsion = Propulsion()
-  turn = (2 * rng.below(2) - 1) * (300_000 + rng.below(7000))
-  settle_at(edit propulsion, in_kilonewtons(0, 0, turn), full_supply)
-  expect_forward_tremble_keeps_no_pod(edit propulsion, -1000 * (100 + rng.below(200)), edit rng)
-}
-
-test "a tremble keeps no pod in its sector in a walk in which bow thrusters have tripped" (
-  seed: u64,
-) {
-  var rng = random.new(seed), propulsion = Propulsion()
-  _ = start_any_walk(edit propulsion, edit rng)
-  settle_at(edit propulsion, propulsion.request, with_trips(1 + rng.below(3)))
-  expect_forward_tremble_keeps_no_pod(edit propulsion, any_band(600, edit rng), edit rng)
-}
-
-test "with all three tripped, a hand that wavers about zero doesn't keep a pod stopped" {
-  var propulsion = Propulsion(), steps_in_sector = 0
-  settle_at(edit propulsion, in_kilonewtons(0, 600, 0), full_supply)
-  low = each(-30, -21, -20, -11, -10, -1, 1)
-  for step in 0..600 {
-    propulsion.set(in_kilonewtons(low + step / 5 % 2 * 20, 600, 0), with_trips(3))
-    propulsion.advance()
-    if 700 < propulsion.directions().starboard < 1100 { steps_in_sector += 1 }
-  }
-
-  expect steps_in_sector <= 100
-}
-
-test "a pod crosses its sector for a turn only if a trip leaves it too weak where it is" {
-  (trips, forward, turn, edge) = each(
-    (0, 0, 400_000, 2500),
-    (1, 0, 400_000, 2500),
-    (2, 0, 400_000, 2900),
-    (3, 0, 400_000, 2900),
-    (3, 0, 190_000, 2500),
-    (3, -300, 400_000, 2500),
-  )
-
-  var propulsion = Propulsion()
-  settle_at(edit propulsion, in_kilonewtons(0, 600, 0), full_supply)
-  settle_at(edit propulsion, in_kilonewtons(0, 0, 150_000), full_supply)
-  expect propulsion.directions().port == 2500
-
-  settle_at(edit propulsion, in_kilonewtons(forward, 0, turn), with_trips(trips))
-  expect propulsion.directions().port == edge
-}
-
-test "a trembling hand doesn't call back a pod that's crossing for the turn" (seed: u64) {
-  var rng = random.new(seed), propulsion = Propulsion()
-  supply = with_trips(2 + rng.below(2), 1000 * (3000 + rng.below(15_001)))
-  turn = thrusters.newtons(hardest_turn(supply)) * (930 + rng.below(60)) / 1000
-  settle_at(edit propulsion, Effort { forward: -300_000 }, supply)
-  settle_at(
-    edit propulsion,
-    Effort { forward: -300_000, turn: turn * (2 * rng.below(2) - 1) },
-    supply,
-  )
-  expect_forward_tremble_keeps_no_pod(edit propulsion, -1000 * rng.below(70), edit rng)
-}
-
-// Up to `most` either way, and as often small as large.
-fn any_size(edit rng: random.Rng, most: Int) -> Int {
-  (rng.below(2 * most + 1) - most) / 3.pow(rng.below(6))
-}
-
 // Comes to rest at this request, and then trembles about it for a minute, quickly or slowly.
 fn expect_no_harm_from_a_tremble(
   edit propulsion: Propulsion,
@@ -475,6 +418,89 @@ fn expect_no_harm_from_a_tremble(
     <= (freed.delivered().forward - request.forward).abs() + 21_000
 }
 
+// A sideways walk at rest, with its pod on either side of the sector. Returns its size in kN.
+fn start_any_walk(edit propulsion: Propulsion, edit rng: random.Rng) -> Int {
+  kilonewtons = (400 + rng.below(1400)).clamp(600, 1600)
+  sideways = kilonewtons * (2 * rng.below(2) - 1)
+  settle_at(edit propulsion, in_kilonewtons(rng.below(601) - 300, sideways, 0), full_supply)
+  kilonewtons
+}
+
+// Mostly within a few degrees of abeam at the stern, where a pod has two edges to choose from.
+fn any_band(walk_kilonewtons: Int, edit rng: random.Rng) -> Int {
+  reach = walk_kilonewtons / if rng.below(4) == 0 { 2 } else { 16 }
+  1000 * (rng.below(2 * reach + 1) - reach - 10)
+}
+
+test "in a sideways walk, no band of 20 kN keeps a pod in its sector" (seed: u64) {
+  var rng = random.new(seed), propulsion = Propulsion()
+  walk = start_any_walk(edit propulsion, edit rng)
+  expect_forward_tremble_keeps_no_pod(edit propulsion, any_band(walk, edit rng), edit rng)
+}
+
+test "a hand that starts to tremble while a pod is crossing keeps no pod in its sector" (
+  seed: u64,
+) {
+  var rng = random.new(seed), propulsion = Propulsion()
+  walk = start_any_walk(edit propulsion, edit rng)
+  forward = if propulsion.request.forward < 0 { 300_000 } else { -300_000 }
+  propulsion.set(Effort { ..propulsion.request, forward }, full_supply)
+  for _ in 0..rng.below(100) { propulsion.advance() }
+  expect_forward_tremble_keeps_no_pod(edit propulsion, any_band(walk, edit rng), edit rng)
+}
+
+test "a hand that starts to tremble doesn't keep a pod that's crossing in a gentle walk" {
+  var rng = random.new(0), propulsion = Propulsion()
+  settle_at(edit propulsion, in_kilonewtons(0, 300, 0), full_supply)
+  propulsion.set(in_kilonewtons(-300, 300, 0), full_supply)
+  for _ in 0..each(1, 20, 33, 34, 60) { propulsion.advance() }
+  expect_forward_tremble_keeps_no_pod(edit propulsion, each(-20_000, -10_000, 0), edit rng)
+}
+
+test "a tremble keeps no pod in its sector in a walk in which bow thrusters have tripped" (
+  seed: u64,
+) {
+  var rng = random.new(seed), propulsion = Propulsion()
+  _ = start_any_walk(edit propulsion, edit rng)
+  settle_at(edit propulsion, propulsion.request, with_trips(1 + rng.below(3)))
+  expect_forward_tremble_keeps_no_pod(edit propulsion, any_band(600, edit rng), edit rng)
+}
+
+test "with all three tripped, a hand that wavers about zero doesn't keep a pod stopped" {
+  var propulsion = Propulsion(), steps_in_sector = 0
+  settle_at(edit propulsion, in_kilonewtons(0, 600, 0), full_supply)
+  low = each(-30, -21, -20, -11, -10, -1, 1)
+  for step in 0..600 {
+    propulsion.set(in_kilonewtons(low + step / 5 % 2 * 20, 600, 0), with_trips(3))
+    propulsion.advance()
+    if 700 < propulsion.directions().starboard < 1100 { steps_in_sector += 1 }
+  }
+
+  expect steps_in_sector <= 100
+}
+
+test "a tremble keeps no pod in its sector in a turn that the far side can only just meet" (
+  seed: u64,
+) {
+  var rng = random.new(seed), propulsion = Propulsion()
+  turn = (2 * rng.below(2) - 1) * (300_000 + rng.below(7000))
+  settle_at(edit propulsion, in_kilonewtons(0, 0, turn), full_supply)
+  expect_forward_tremble_keeps_no_pod(edit propulsion, -1000 * (100 + rng.below(200)), edit rng)
+}
+
+test "a trembling hand doesn't call back a pod that's crossing for the turn" (seed: u64) {
+  var rng = random.new(seed), propulsion = Propulsion()
+  supply = with_trips(2 + rng.below(2), 1000 * (3000 + rng.below(15_001)))
+  turn = thrusters.newtons(hardest_turn(supply)) * (930 + rng.below(60)) / 1000
+  settle_at(edit propulsion, Effort { forward: -300_000 }, supply)
+  settle_at(
+    edit propulsion,
+    Effort { forward: -300_000, turn: turn * (2 * rng.below(2) - 1) },
+    supply,
+  )
+  expect_forward_tremble_keeps_no_pod(edit propulsion, -1000 * rng.below(70), edit rng)
+}
+
 test "from rest at any request, no tremble keeps a pod in its sector" (seed: u64) {
   var rng = random.new(seed), propulsion = Propulsion()
   supply = with_trips(rng.below(4))
@@ -503,6 +529,59 @@ test "a tremble does no harm in a turn that a pod can only just meet from astern
   expect_no_harm_from_a_tremble(edit propulsion, rest, with_trips(trips), edit rng)
 }
 
+// What a bound pod gives, and what frees it
+
+// A gentle walk, in which a trim astern has just sent the starboard pod a step into its sector.
+fn starting_to_cross() -> Propulsion {
+  var propulsion = Propulsion()
+  settle_at(edit propulsion, in_kilonewtons(0, 100, 0), full_supply)
+  propulsion.set(in_kilonewtons(-10, 100, 0), full_supply)
+  propulsion.advance()
+  expect propulsion.directions().starboard == 706 and propulsion.targets.starboard == 1100
+  propulsion
+}
+
+// Binds a pod astern of its sector if a small force can, and then trembles toward a hard turn.
+fn expect_turn_from_a_bound_pod(supply: Supply, edit rng: random.Rng) {
+  var propulsion = Propulsion()
+  hardest = thrusters.newtons(hardest_turn(supply))
+  sign = 2 * rng.below(2) - 1
+  last = Effort {
+    forward: -1000 * (rng.below(hardest / 1_000_000 + 11) - 10),
+    sideways: 1000 * any_size(edit rng, 1600) * rng.below(2),
+    turn: sign * (hardest * (930 + rng.below(100)) / 1000 + rng.below(200_000)),
+  }
+
+  first = Effort {
+    ..last,
+    forward: last.forward - 1000 * (11 + rng.below(10)),
+    turn: last.turn - sign * min(rng.below(1_000_001), last.turn.abs() * 9 / 10),
+  }
+
+  for request in [first, last] {
+    expect_turn_without_unasked_push(edit propulsion, request, supply)
+  }
+}
+
+// The hand has come further than it could have by trembling.
+fn has_moved(from: Effort, to: Effort) -> Bool {
+  (to.forward - from.forward).abs() > 20_000
+    or (to.turn - from.turn).abs() > 1_000_000
+    or ((to.sideways - from.sideways).abs() > 20_000 and to.sideways != 0)
+}
+
+test "a small force that calls no pod back is met, even while one is bound" {
+  var propulsion = starting_to_cross()
+  propulsion.set(in_kilonewtons(-300, 0, 0), full_supply)
+  for _ in 0..10 { propulsion.advance() }
+  for forward in [0, 15] {
+    settle_at(edit propulsion, in_kilonewtons(forward, 0, 0), full_supply)
+  }
+
+  expect propulsion.track.crossings.starboard is not none
+  expect (propulsion.delivered().forward - 15_000).abs() < 10
+}
+
 test "with all three tripped, a bound pod gives up no more forward force than a free one" {
   var propulsion = Propulsion(), fresh = Propulsion()
   request = in_kilonewtons(-214, -13, -11_313)
@@ -513,22 +592,24 @@ test "with all three tripped, a bound pod gives up no more forward force than a 
     and propulsion.delivered() == fresh.delivered()
 }
 
-test "a hand that starts to tremble doesn't keep a pod that's crossing in a gentle walk" {
-  var rng = random.new(0), propulsion = Propulsion()
-  settle_at(edit propulsion, in_kilonewtons(0, 300, 0), full_supply)
-  propulsion.set(in_kilonewtons(-300, 300, 0), full_supply)
-  for _ in 0..each(1, 20, 33, 34, 60) { propulsion.advance() }
-  expect_forward_tremble_keeps_no_pod(edit propulsion, each(-20_000, -10_000, 0), edit rng)
+test "on any power, a pod that's bound still gives the turn, or nearly the hardest" (seed: u64) {
+  var rng = random.new(seed)
+
+  // The least power is always tried, and then about as many have one digit of kW as have four.
+  for kilowatts in [1, 1 + rng.below(18_000 / 4.pow(rng.below(7)))] {
+    expect_turn_from_a_bound_pod(with_trips(rng.below(4), 1000 * kilowatts), edit rng)
+  }
 }
 
-// A gentle walk, in which a trim astern has just sent the starboard pod a step into its sector.
-fn starting_to_cross() -> Propulsion {
+test "a pod that's near its sector's astern edge doesn't turn back to where a tremble is too much" {
   var propulsion = Propulsion()
-  settle_at(edit propulsion, in_kilonewtons(0, 100, 0), full_supply)
-  propulsion.set(in_kilonewtons(-10, 100, 0), full_supply)
-  propulsion.advance()
-  expect propulsion.directions().starboard == 706 and propulsion.targets.starboard == 1100
-  propulsion
+  settle_at(edit propulsion, Effort { forward: -300_000 }, full_supply)
+  propulsion.set(in_kilonewtons(0, 0, 400_000), with_trips(3))
+  while propulsion.directions().port < 2550 { propulsion.advance() }
+  for turn in [191_000, 192_000] {
+    settle_at(edit propulsion, in_kilonewtons(0, 0, turn), with_trips(3))
+    expect (propulsion.delivered().turn - 1000 * turn).abs() <= 500
+  }
 }
 
 test "a tremble doesn't call a pod back, and any larger change does at once" {
@@ -553,46 +634,6 @@ test "a tremble doesn't call a pod back, and any larger change does at once" {
   }
 
   expect propulsion.targets.starboard == edge
-}
-
-test "a pod that's near its sector's astern edge doesn't turn back to where a tremble is too much" {
-  var propulsion = Propulsion()
-  settle_at(edit propulsion, Effort { forward: -300_000 }, full_supply)
-  propulsion.set(in_kilonewtons(0, 0, 400_000), with_trips(3))
-  while propulsion.directions().port < 2550 { propulsion.advance() }
-  for turn in [191_000, 192_000] {
-    settle_at(edit propulsion, in_kilonewtons(0, 0, turn), with_trips(3))
-    expect (propulsion.delivered().turn - 1000 * turn).abs() <= 500
-  }
-}
-
-test "a small force that calls no pod back is met, even while one is bound" {
-  var propulsion = starting_to_cross()
-  propulsion.set(in_kilonewtons(-300, 0, 0), full_supply)
-  for _ in 0..10 { propulsion.advance() }
-  for forward in [0, 15] {
-    settle_at(edit propulsion, in_kilonewtons(forward, 0, 0), full_supply)
-  }
-
-  expect propulsion.track.crossings.starboard is not none
-  expect (propulsion.delivered().forward - 15_000).abs() < 10
-}
-
-test "with all three tripped, the turn waits only as far as the limit on its kick needs" {
-  (turn, forward, given) = each((1000, 20, 180), (-7000, 70, -630), (50_000, 500, 4500))
-  var propulsion = Propulsion()
-  propulsion.set(in_kilonewtons(0, 0, turn), with_trips(3))
-
-  // By hand, one pod pushes ahead on its lever of 9 m.
-  expect (propulsion.delivered().forward - 1000 * forward).abs() < 10
-  expect (propulsion.delivered().turn - 1000 * given).abs() <= 500
-}
-
-// The hand has come further than it could have by trembling.
-fn has_moved(from: Effort, to: Effort) -> Bool {
-  (to.forward - from.forward).abs() > 20_000
-    or (to.turn - from.turn).abs() > 1_000_000
-    or ((to.sideways - from.sideways).abs() > 20_000 and to.sideways != 0)
 }
 
 test "a hand that moves smoothly by more than a tremble is answered as if no pod were bound" (
@@ -667,35 +708,4 @@ test "a sideways move that waits for the turn frees no pod, until another finds 
   expect propulsion.track.crossings.starboard is not none
   propulsion.set(in_kilonewtons(-600, 31, -140_500), supply)
   expect propulsion.track.crossings.starboard is none
-}
-
-// Binds a pod astern of its sector if a small force can, and then trembles toward a hard turn.
-fn expect_turn_from_a_bound_pod(supply: Supply, edit rng: random.Rng) {
-  var propulsion = Propulsion()
-  hardest = thrusters.newtons(hardest_turn(supply))
-  sign = 2 * rng.below(2) - 1
-  last = Effort {
-    forward: -1000 * (rng.below(hardest / 1_000_000 + 11) - 10),
-    sideways: 1000 * any_size(edit rng, 1600) * rng.below(2),
-    turn: sign * (hardest * (930 + rng.below(100)) / 1000 + rng.below(200_000)),
-  }
-
-  first = Effort {
-    ..last,
-    forward: last.forward - 1000 * (11 + rng.below(10)),
-    turn: last.turn - sign * min(rng.below(1_000_001), last.turn.abs() * 9 / 10),
-  }
-
-  for request in [first, last] {
-    expect_turn_without_unasked_push(edit propulsion, request, supply)
-  }
-}
-
-test "on any power, a pod that's bound still gives the turn, or nearly the hardest" (seed: u64) {
-  var rng = random.new(seed)
-
-  // The least power is always tried, and then about as many have one digit of kW as have four.
-  for kilowatts in [1, 1 + rng.below(18_000 / 4.pow(rng.below(7)))] {
-    expect_turn_from_a_bound_pod(with_trips(rng.below(4), 1000 * kilowatts), edit rng)
-  }
 }
