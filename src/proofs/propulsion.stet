@@ -61,14 +61,14 @@ fn turns_as_well(ship: Propulsion, twin: Propulsion) -> Bool {
 
   proof twins_share_targets(ship, twin)
   proof aiming.a_clear_way_meets_the_turn(ship.request, ship.track, ship.supply)
-  prove allocate(ship.request, ship.directions(), ship.targets, ship.supply) returns _
+  prove allocate(ship.request, ship.track.present, ship.targets, ship.supply) returns _
   missed = (ship.request.turn - ship.delivered().turn).abs()
   prove if aiming.has_clear_way(ship.request, ship.track, ship.supply) { missed <= 500 }
   prove if are_twins(ship, twin)
       and not aiming.has_clear_way(ship.request, ship.track, ship.supply) {
     ship.targets == twin.targets
-      and Limits.on_way(ship.request, ship.directions(), ship.targets, ship.supply)
-        == Limits.on_way(twin.request, twin.directions(), twin.targets, twin.supply)
+      and Limits.on_way(ship.request, ship.track.present, ship.targets, ship.supply)
+        == Limits.on_way(twin.request, twin.track.present, twin.targets, twin.supply)
   }
 
   missed <= 500 or missed <= (ship.request.turn - twin.delivered().turn).abs()
@@ -82,7 +82,7 @@ pub fn a_tremble_keeps_no_pod_in_its_sector(
   least: Effort,
   events: [Effort?],
 ) -> Pods<Int> {
-  proved require start.is_at_rest()
+  proved require start.track.present == start.targets
   proved require every event in events {
     if event is some(request) { is_in_band(request, least) }
   }
@@ -108,7 +108,7 @@ pub fn a_tremble_keeps_no_pod_in_its_sector(
 spec fn is_trembling(ship: Propulsion, steps: Pods<Int>, least: Effort) -> Bool {
   ship.track.is_in_time(steps, least)
     and (is_in_band(ship.request, least)
-      or (ship.is_at_rest() and steps.port == 0 and steps.starboard == 0))
+      or (ship.track.present == ship.targets and steps.port == 0 and steps.starboard == 0))
 }
 
 fn tremble(edit ship: Propulsion, request: Effort, steps: Pods<Int>, least: Effort) {
@@ -125,7 +125,7 @@ fn advance_and_count(edit ship: Propulsion, edit steps: Pods<Int>, least: Effort
   spec before = ship
   spec earlier = steps
   ship.advance()
-  if 2500 < ship.directions().port < 2900 { steps.port += 1 }
-  if 700 < ship.directions().starboard < 1100 { steps.starboard += 1 }
+  if 2500 < ship.track.present.port < 2900 { steps.port += 1 }
+  if 700 < ship.track.present.starboard < 1100 { steps.starboard += 1 }
   proof before.track.stepping_stays_in_time(before.request, before.targets, earlier, steps, least)
 }
