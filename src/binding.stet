@@ -121,9 +121,9 @@ pub fn after_change(
   // A repeated request is no move. A needless trip or restore repeats it, and must change nothing.
   if request == standing { return bound }
 
-  // Sideways force must cost no turn, beside the same request without it. So it frees no pod in
-  // that plainer request, and frees one in this request only if the turn can then be met all the
-  // way. Otherwise the pods have to do just what they would without it.
+  // A sideways move frees a pod too, but it must cost no turn beside the same request with no
+  // sideways force. Unless the turn can be met all the way, the pods have to do just what they
+  // would for that plainer request. So they stay bound then, and so do the plainer request's.
   if request.sideways == 0 { return bound }
   freed = freed_by_sideways(bound, standing, request)
   if freed != bound and aiming.can_set_out(request, Track { ..track, crossings: freed }, supply) {
